@@ -1,0 +1,49 @@
+// The facts of one day, and the rides that could be planned for it.
+import time { Date }
+import ./lesson { Lesson, LessonId }
+import ./yard { Horse, HorseId, Kilos, Rider, RiderId, Saddle, SaddleId, Yard, weekday_of }
+
+pub data Day { date: Date, yard: Yard, lessons: Map<LessonId, Lesson> }
+
+// One rider's place in one lesson.
+pub data Seat { lesson: LessonId, rider: RiderId }
+
+pub data Ride { key seat: Seat, horse: HorseId, saddle: SaddleId }
+
+pub fn Day.has_seat(self, seat: Seat) -> Bool {
+  @yard.riders.has(seat.rider)
+    and @lessons.has(seat.lesson)
+    and @lessons[seat.lesson].riders.has(seat.rider)
+}
+
+// A ride that was saved earlier may name something that has since been removed.
+pub fn Day.knows(self, ride: Ride) -> Bool {
+  @has_seat(ride.seat) and @yard.horses.has(ride.horse) and @yard.saddles.has(ride.saddle)
+}
+
+// These four are only for a ride that the day knows.
+pub fn Day.lesson(self, ride: Ride) -> read Lesson { @lessons[ride.seat.lesson] }
+pub fn Day.rider(self, ride: Ride) -> read Rider { @yard.riders[ride.seat.rider] }
+pub fn Day.horse(self, ride: Ride) -> read Horse { @yard.horses[ride.horse] }
+pub fn Day.saddle(self, ride: Ride) -> read Saddle { @yard.saddles[ride.saddle] }
+
+pub fn Day.load(self, ride: Ride) -> Kilos { @rider(ride).weight + @saddle(ride).weight }
+
+pub fn Day.is_lame(self, horse: HorseId) -> Bool { @yard.is_lame(horse, @date) }
+
+pub fn Day.is_day_off(self, horse: Horse) -> Bool { horse.day_off == weekday_of(@date) }
+
+// Returns the points that these rides use of a horse's allowance.
+pub fn Day.work(self, rides: [Ride], horse: HorseId) -> Int {
+  rides.sum(ride => if ride.horse == horse { @lesson(ride).points() } else { 0 })
+}
+
+pub fn Day.timetable(self) -> List<LessonId> { @lessons.keys().sorted_by(id => @lessons[id].start) }
+
+pub fn Day.seats_in(self, lesson: LessonId) -> List<Seat> {
+  Set.of(@lessons[lesson].riders)
+    .map(rider => Seat { lesson, rider })
+    .filter(seat => @has_seat(seat))
+}
+
+pub fn Day.seats(self) -> List<Seat> { @timetable().flat_map(lesson => @seats_in(lesson)) }

@@ -1,0 +1,114 @@
+// What makes a day's rides safe, and the check that decides whether one more can join them. The
+// spec functions state the rules for the prover. The check is written apart from them, so that a
+// slip in either one fails the proof.
+import ./day { Day, Ride, Seat }
+import ./lesson { Lesson }
+import ./yard { HorseId, weekday_of }
+
+// It takes this long to saddle a horse, so a saddle needs this long to change backs.
+pub const saddling_minutes = 10
+
+pub spec fn is_safe(day: Day, rides: [Ride]) -> Bool {
+  (every ride in rides { day.knows(ride) and is_suitable(day, ride) })
+    and (every i in 0..rides.size {
+      every j in 0..rides.size { i == j or can_both_happen(day, rides[i], rides[j]) }
+    })
+    and (every id, horse in day.yard.horses { day.work(rides, id) <= horse.allowance })
+}
+
+pub spec fn can_join(day: Day, rides: [Ride], ride: Ride) -> Bool {
+  day.knows(ride)
+    and is_suitable(day, ride)
+    and (every other in rides { can_both_happen(day, ride, other) })
+    and day.work(rides, ride.horse) + day.lesson(ride).points() <= day.horse(ride).allowance
+}
+
+pub spec fn is_suitable(day: Day, ride: Ride) -> Bool {
+  horse = day.horse(ride)
+  day.saddle(ride).fits.has(ride.horse)
+    and day.rider(ride).weight + day.saddle(ride).weight <= horse.carrying_limit
+    and horse.temperament.needs.rank <= day.rider(ride).level.rank
+    and (horse.jumps or day.lesson(ride).activity != :jumping)
+    and not day.yard.is_lame(ride.horse, day.date)
+    and horse.day_off != weekday_of(day.date)
+}
+
+pub spec fn can_both_happen(day: Day, a: Ride, b: Ride) -> Bool {
+  (first, second) = (day.lesson(a), day.lesson(b))
+  (a.seat.rider != b.seat.rider or are_apart(first, second, 0))
+    and (a.horse != b.horse or are_apart(first, second, day.horse(a).rest_minutes))
+    and (a.saddle != b.saddle or a.horse == b.horse or are_apart(first, second, saddling_minutes))
+}
+
+pub spec fn are_apart(a: Lesson, b: Lesson, minutes: Int) -> Bool {
+  a.start + a.minutes + minutes <= b.start or b.start + b.minutes + minutes <= a.start
+}
+
+// Why a ride can't happen. A case that holds a ride names the one that's in the way.
+pub type Obstacle =
+  | unknown
+  | lame
+  | day_off
+  | above_level
+  | does_not_jump
+  | no_fitting_saddle
+  | too_heavy
+  | rider_busy(Ride)
+  | horse_busy(Ride)
+  | horse_resting(Ride)
+  | saddle_busy(Ride)
+  | overworked
+
+// Returns what stops a ride from joining the others. It refuses nothing that the rules allow.
+pub fn obstacle(day: Day, rides: [Ride], ride: Ride) -> Obstacle? {
+  claim (result is none) == can_join(day, rides, ride)
+
+  if mismatch(day, ride) is some(reason) { return reason }
+  if clash(day, rides, ride) is some(reason) { return reason }
+  work = day.work(rides, ride.horse) + day.lesson(ride).points()
+  if work > day.horse(ride).allowance { :overworked } else { none }
+}
+
+// Returns what would stop a ride even if it were the only one that day.
+pub fn mismatch(day: Day, ride: Ride) -> Obstacle? {
+  if not day.knows(ride) { return :unknown }
+  if horse_mismatch(day, ride.seat, ride.horse) is some(reason) { return reason }
+  if not day.saddle(ride).fits.has(ride.horse) { return :no_fitting_saddle }
+  if day.load(ride) > day.horse(ride).carrying_limit { return :too_heavy }
+  none
+}
+
+// Returns what rules a horse out for a seat, whichever saddle it wears.
+pub fn horse_mismatch(day: Day, seat: Seat, id: HorseId) -> Obstacle? {
+  horse = day.yard.horses[id]
+  if day.is_lame(id) { return :lame }
+  if day.is_day_off(horse) { return :day_off }
+  if day.yard.riders[seat.rider].level.rank < horse.temperament.needs.rank { return :above_level }
+  if day.lessons[seat.lesson].activity == :jumping and not horse.jumps { return :does_not_jump }
+  none
+}
+
+fn clash(day: Day, rides: [Ride], ride: Ride) -> Obstacle? {
+  claim (result is none) == every other in rides { can_both_happen(day, ride, other) }
+
+  for other in rides {
+    if clash_between(day, ride, other) is some(reason) { return reason }
+  }
+
+  none
+}
+
+fn clash_between(day: Day, ride: Ride, other: Ride) -> Obstacle? {
+  claim (result is none) == can_both_happen(day, ride, other)
+
+  gap = day.lesson(ride).gap_to(day.lesson(other))
+  if other.seat.rider == ride.seat.rider and gap < 0 { return :rider_busy(other) }
+  if other.horse == ride.horse {
+    if gap < 0 { return :horse_busy(other) }
+    if gap < day.horse(ride).rest_minutes { return :horse_resting(other) }
+  } else if other.saddle == ride.saddle and gap < saddling_minutes {
+    return :saddle_busy(other)
+  }
+
+  none
+}
