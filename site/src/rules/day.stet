@@ -1,6 +1,7 @@
 // The facts of one day, and the rides that could be planned for it.
 import time { Date }
 import ./lesson { Lesson, LessonId }
+import ./safety { points_used }
 import ./yard { Horse, HorseId, Kilos, Rider, RiderId, Saddle, SaddleId, Yard, weekday_of }
 
 pub data Day { date: Date, yard: Yard, lessons: Map<LessonId, Lesson> }
@@ -35,7 +36,14 @@ pub fn Day.is_day_off(self, horse: Horse) -> Bool { horse.day_off == weekday_of(
 
 // Returns the points that these rides use of a horse's allowance.
 pub fn Day.work(self, rides: [Ride], horse: HorseId) -> Int {
-  rides.sum(ride => if ride.horse == horse { @lesson(ride).points() } else { 0 })
+  claim result == points_used(self, rides, horse)
+
+  var points = 0
+  for ride in rides {
+    if ride.horse == horse { points += @lesson(ride).points() }
+  }
+
+  points
 }
 
 pub fn Day.timetable(self) -> List<LessonId> { @lessons.keys().sorted_by(id => @lessons[id].start) }

@@ -13,14 +13,14 @@ pub spec fn is_safe(day: Day, rides: [Ride]) -> Bool {
     and (every i in 0..rides.size {
       every j in 0..rides.size { i == j or can_both_happen(day, rides[i], rides[j]) }
     })
-    and (every id, horse in day.yard.horses { day.work(rides, id) <= horse.allowance })
+    and (every id, horse in day.yard.horses { points_used(day, rides, id) <= horse.allowance })
 }
 
 pub spec fn can_join(day: Day, rides: [Ride], ride: Ride) -> Bool {
   day.knows(ride)
     and is_suitable(day, ride)
     and (every other in rides { can_both_happen(day, ride, other) })
-    and day.work(rides, ride.horse) + day.lesson(ride).points() <= day.horse(ride).allowance
+    and points_used(day, rides, ride.horse) + day.lesson(ride).points() <= day.horse(ride).allowance
 }
 
 pub spec fn is_suitable(day: Day, ride: Ride) -> Bool {
@@ -44,6 +44,13 @@ pub spec fn are_apart(a: Lesson, b: Lesson, minutes: Int) -> Bool {
   a.start + a.minutes + minutes <= b.start or b.start + b.minutes + minutes <= a.start
 }
 
+pub spec fn points_used(day: Day, rides: [Ride], horse: HorseId) -> Int {
+  rides.sum(ride => match day.lessons.get(ride.seat.lesson) {
+    some(lesson) if ride.horse == horse => lesson.minutes * lesson.activity.points_a_minute
+    else => 0
+  })
+}
+
 // Why a ride can't happen. A case that holds a ride names the one that's in the way.
 pub type Obstacle =
   | unknown
@@ -61,6 +68,7 @@ pub type Obstacle =
 
 // Returns what stops a ride from joining the others. It refuses nothing that the rules allow.
 pub fn obstacle(day: Day, rides: [Ride], ride: Ride) -> Obstacle? {
+  require every other in rides { day.knows(other) }
   claim (result is none) == can_join(day, rides, ride)
 
   if mismatch(day, ride) is some(reason) { return reason }
@@ -89,6 +97,7 @@ pub fn horse_mismatch(day: Day, seat: Seat, id: HorseId) -> Obstacle? {
 }
 
 fn clash(day: Day, rides: [Ride], ride: Ride) -> Obstacle? {
+  proved require day.knows(ride) and every other in rides { day.knows(other) }
   claim (result is none) == every other in rides { can_both_happen(day, ride, other) }
 
   for other in rides {
@@ -99,6 +108,7 @@ fn clash(day: Day, rides: [Ride], ride: Ride) -> Obstacle? {
 }
 
 fn clash_between(day: Day, ride: Ride, other: Ride) -> Obstacle? {
+  proved require day.knows(ride) and day.knows(other)
   claim (result is none) == can_both_happen(day, ride, other)
 
   gap = day.lesson(ride).gap_to(day.lesson(other))

@@ -1,0 +1,59 @@
+// A day's board. Everything that the page shows, suggests or prints is read from one of these, and
+// there's no way to make one that breaks a rule.
+import ./day { Day, Ride, Seat }
+import ./safety { Obstacle, can_join, is_safe, obstacle }
+import ./yard { HorseId }
+
+pub type Board { pub readonly day: Day, pub readonly rides: List<Ride> }
+  claim is_safe(@day, @rides)
+
+// Makes a board from the rides that were chosen, leaving out any that the rules no longer allow,
+// as when a horse has gone lame or a lesson has moved. Of two that clash, the first one stays.
+pub fn Board.new(take day: Day, chosen: [Ride]) -> Board {
+  claim identical(result.day, day)
+  claim every ride in result.rides { chosen.has(ride) }
+
+  var board = Board { day, rides: [] }
+  for ride in chosen { _ = board.add(ride) }
+  board
+}
+
+fn Board.add(edit self, ride: Ride) -> Bool {
+  claim identical(@day, old @day)
+  claim result == can_join(@day, old @rides, ride)
+  claim @rides == if result { old @rides + [ride] } else { old @rides }
+
+  if obstacle(@day, @rides, ride) is not none { return false }
+  @rides.push(ride)
+  true
+}
+
+// Returns the board with all of these moves made at once, or none if that would break a rule.
+pub fn Board.after(self, moves: [Ride]) -> Board? {
+  claim if result is some(board) { identical(board.day, @day) }
+  claim if result is some(board) { board.rides == unmoved(@rides, moves) + moves }
+
+  var board = Board { day: @day, rides: [] }
+  wanted = unmoved(@rides, moves) + moves
+  for at, ride in wanted {
+    invariant board.rides == wanted[..at]
+
+    if not board.add(ride) { return none }
+  }
+
+  board
+}
+
+// Returns the rides of everyone whom the moves leave alone.
+pub fn unmoved(rides: [Ride], moves: [Ride]) -> List<Ride> {
+  rides.filter(ride => moves.all(move => move.seat != ride.seat))
+}
+
+pub fn Board.ride_of(self, seat: Seat) -> Ride? { @rides.first_where(ride => ride.seat == seat) }
+
+// Returns the seats that still need a horse, in the order of the day.
+pub fn Board.waiting(self) -> List<Seat> { @day.seats().filter(seat => @ride_of(seat) is none) }
+
+pub fn Board.work(self, horse: HorseId) -> Int { @day.work(@rides, horse) }
+
+pub fn Board.in_order(self) -> List<Ride> { @rides.sorted_by(ride => @day.lesson(ride).start) }

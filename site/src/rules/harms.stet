@@ -1,0 +1,44 @@
+// What must never happen in the yard, as a horse or a groom would put it. These go by the clock and
+// by names, and not by the gaps and ranks that the rules use, so they don't share the rules' slips.
+import ./board { Board }
+import ./day { Ride }
+
+spec fn is_under_way(board: Board, ride: Ride, minute: Int) -> Bool {
+  lesson = board.day.lesson(ride)
+  lesson.start <= minute < lesson.start + lesson.minutes
+}
+
+pub proof fn nothing_is_in_two_places_at_once(board: Board, i: Size, j: Size, minute: Int) {
+  require i < board.rides.size and j < board.rides.size and i != j
+  require is_under_way(board, board.rides[i], minute)
+    and is_under_way(board, board.rides[j], minute)
+  claim board.rides[i].saddle != board.rides[j].saddle
+  claim board.rides[i].horse != board.rides[j].horse
+  claim board.rides[i].seat.rider != board.rides[j].seat.rider
+}
+
+pub proof fn no_horse_is_ridden_while_it_rests(
+  board: Board,
+  earlier: Ride,
+  ride: Ride,
+  minute: Int,
+) {
+  require board.rides.has(earlier) and board.rides.has(ride) and earlier.horse == ride.horse
+  require 0 <= minute - board.day.lesson(earlier).end() < board.day.horse(ride).rest_minutes
+  claim not is_under_way(board, ride, minute)
+}
+
+pub proof fn no_saddle_counts_as_weightless(board: Board, ride: Ride) {
+  require board.rides.has(ride)
+  claim board.day.rider(ride).weight < board.day.horse(ride).carrying_limit
+}
+
+pub proof fn nobody_is_overhorsed(board: Board, ride: Ride) {
+  require board.rides.has(ride)
+  claim match board.day.horse(ride).temperament {
+    :steady => true
+    :willing => board.day.rider(ride).level != :beginner
+    :forward => board.day.rider(ride).level is :intermediate | :advanced
+    :sharp => board.day.rider(ride).level == :advanced
+  }
+}
