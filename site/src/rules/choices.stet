@@ -1,0 +1,64 @@
+// Which horses a rider could have, best first, and why the others won't do.
+import ./board { Board }
+import ./day { Day, Ride, Seat }
+import ./safety { Obstacle, horse_mismatch, mismatch, obstacle }
+import ./yard { HorseId }
+
+// Returns each horse and saddle that suits the seat, whether or not they're free.
+pub fn suitable_rides(day: Day, rides: [Ride], seat: Seat) -> List<Ride> {
+  horses_by_preference(day, rides, seat).flat_map(horse => saddlings(day, rides, seat, horse))
+}
+
+// A rider's favourite comes first. Then come the horses nearest to their level, which saves the
+// steady ones for beginners, and of those the one that has used the least of its allowance.
+fn horses_by_preference(day: Day, rides: [Ride], seat: Seat) -> List<HorseId> {
+  rider = day.yard.riders[seat.rider]
+  day.yard.horses.keys().sorted_by(id => {
+    horse = day.yard.horses[id]
+    percent_used = day.work(rides, id) * 100 / horse.allowance
+    (rider.favourite != id, -horse.temperament.needs.rank, percent_used)
+  })
+}
+
+// A saddle that the horse already wears that day comes first, and then one that no other horse
+// wears, since each saves the yard a change. After that, the lightest does.
+fn saddlings(day: Day, rides: [Ride], seat: Seat, horse: HorseId) -> List<Ride> {
+  fitting = day.yard.saddles_for(horse).map(saddle => Ride { seat, horse, saddle })
+  fitting.filter(ride => mismatch(day, ride) is none).sorted_by(ride => {
+    is_worn_here = rides.any(other => other.saddle == ride.saddle and other.horse == horse)
+    is_worn = rides.any(other => other.saddle == ride.saddle)
+    (not is_worn_here, is_worn, day.saddle(ride).weight)
+  })
+}
+
+pub data RuledOut { key horse: HorseId, reason: Obstacle }
+pub data Choices { free: List<Ride> = [], ruled_out: List<RuledOut> = [] }
+
+// Sorts the horses by whether the seat could have them with nobody else moved.
+pub fn choices_for(board: Board, seat: Seat) -> Choices {
+  others = board.rides.filter(ride => ride.seat != seat)
+  var choices = Choices {}
+  for horse in horses_by_preference(board.day, others, seat) {
+    ride = best_ride(board.day, others, seat, horse) catch reason {
+      choices.ruled_out.push(RuledOut { horse, reason })
+      continue
+    }
+
+    choices.free.push(ride)
+  }
+
+  choices
+}
+
+fn best_ride(day: Day, others: [Ride], seat: Seat, horse: HorseId) -> Ride {
+  if horse_mismatch(day, seat, horse) is some(reason) { fail reason }
+  if day.yard.saddles_for(horse).is_empty() { fail Obstacle.no_fitting_saddle }
+
+  var reasons = List<Obstacle>()
+  for ride in saddlings(day, others, seat, horse) {
+    reasons.push(obstacle(day, others, ride) else return ride)
+  }
+
+  // A busy saddle is the least of the reasons, since finding another saddle wouldn't cure the rest.
+  fail reasons.min_by(reason => reason is :saddle_busy(_)) else Obstacle.too_heavy
+}
