@@ -1,0 +1,103 @@
+// Short chains of replacements. The first move gives a rider a horse, and each later move finds
+// something else for a rider who has just given up a horse or a saddle.
+import ./board { Board, unmoved }
+import ./choices { suitable_rides }
+import ./day { Day, Ride, Seat }
+import ./safety { is_safe, obstacle }
+
+// A longer chain is more than anyone wants to explain in the yard.
+pub const max_moves = 3
+
+// A search gives up after this many checks, so that an overbooked day can't freeze the page.
+const max_checks = 20_000
+
+pub type Chain = List<Ride>
+
+// Returns up to `wanted` ways to mount a seat's rider, shortest first, each on a different horse.
+// None of them moves a ride that's in `pinned`.
+pub fn suggest(board: Board, seat: Seat, wanted: Size, pinned: [Ride] = []) -> List<Chain> {
+  claim every chain in result { is_safe(board.day, unmoved(board.rides, chain) + chain) }
+  claim every chain in result { 1 <= chain.size <= 3 and chain[0].seat == seat }
+
+  // The search only proposes. A chain is offered once the board has accepted it.
+  var offered = List<Chain>()
+  for chain in search(board, seat, wanted, pinned) {
+    is_for_seat = 1 <= chain.size <= max_moves and chain[0].seat == seat
+    if is_for_seat and board.after(chain) is not none { offered.push(chain) }
+  }
+
+  offered
+}
+
+fn search(board: Board, seat: Seat, wanted: Size, pinned: [Ride]) -> List<Chain> {
+  others = board.rides.filter(ride => ride.seat != seat)
+  var state = Search { pinned: copy pinned }, found = List<Chain>()
+  for length in 1..=max_moves {
+    start = Attempt { rides: copy others, spare_moves: length - 1 }
+    for first in suitable_rides(board.day, others, seat) {
+      if found.size == wanted { return found }
+      if found.any(chain => chain[0].horse == first.horse) { continue }
+      found.push(state.place(board, start, first) else continue)
+    }
+  }
+
+  found
+}
+
+type Search {
+  pinned: List<Ride>,
+  checks_left: Int = max_checks,
+  candidates: Map<Seat, List<Ride>> = Map(),  // These are worked out once for each seat.
+}
+
+// A chain that's partly made. `rides` is the board so far, and includes the `moves`.
+type Attempt { rides: List<Ride>, moves: Chain = [], displaced: List<Ride> = [], spare_moves: Int }
+
+// Adds a ride, displacing whoever is in its way, and then finishes the chain.
+fn Search.place(edit self, board: Board, attempt: Attempt, ride: Ride) -> Chain? {
+  if @checks_left == 0 { return none }
+  @checks_left -= 1
+
+  in_the_way: List<Ride> = match obstacle(board.day, attempt.rides, ride) {
+    none => return @finish(board, Attempt {
+      ..attempt,
+      rides: attempt.rides + [ride],
+      moves: attempt.moves + [ride],
+    })
+    some(:horse_busy(other) | :horse_resting(other) | :saddle_busy(other)) => [other]
+    some(:overworked) => attempt.rides.filter(other => other.horse == ride.horse)
+    else => []
+  }
+
+  if attempt.spare_moves == 0 { return none }
+  for other in in_the_way {
+    if attempt.moves.has(other) or @pinned.has(other) { continue }
+    if @place(board, attempt.displacing(other), ride) is some(chain) { return chain }
+  }
+
+  none
+}
+
+fn Search.finish(edit self, board: Board, take attempt: Attempt) -> Chain? {
+  lost = attempt.displaced.pop() else return attempt.moves
+  candidates = copy @candidates.get_or_insert_by(lost.seat, () => replacements(board, lost))
+  for ride in candidates {
+    if @place(board, attempt, ride) is some(chain) { return chain }
+  }
+
+  none
+}
+
+// A displaced rider keeps their horse if a change of saddle is enough.
+fn replacements(board: Board, lost: Ride) -> List<Ride> {
+  suitable_rides(board.day, board.rides, lost.seat).sorted_by(ride => ride.horse != lost.horse)
+}
+
+fn Attempt.displacing(self, other: Ride) -> Attempt {
+  Attempt {
+    rides: @rides.filter(ride => ride != other),
+    moves: @moves,
+    displaced: @displaced + [other],
+    spare_moves: @spare_moves - 1,
+  }
+}

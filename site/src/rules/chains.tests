@@ -1,0 +1,117 @@
+import ./lesson { Activity, LessonId }
+import ./small_yard {
+  add_lesson, ann, ben, blue, cat, dev, fern, friday, green, morning, moss, oak, pip, red, ride,
+  seat, tan,
+}
+import ./yard { HorseId, Level, RiderId, SaddleId, Temperament }
+
+// Each rider is a level above the last, and each horse a step sharper, with a saddle of its own.
+fn ladder() -> Day {
+  var day = friday()
+  for step in 0..4 {
+    day.yard.riders[RiderId(step + 1)].level = Level.all[step]
+    day.yard.horses[HorseId(step + 1)].temperament = Temperament.all[step]
+    day.yard.saddles[SaddleId(step + 1)].fits = [HorseId(step + 1)]
+  }
+
+  day
+}
+
+test "a free horse is offered before one that someone has to give up" {
+  board = Board(ladder(), [ride(morning, dev, fern, blue)])
+  expect suggest(board, seat(morning, ben), 3) == [
+    [ride(morning, ben, pip, red)],
+    [ride(morning, ben, fern, blue), ride(morning, dev, oak, tan)],
+  ]
+}
+
+test "two riders move up, to free the one steady horse for a beginner" {
+  board = Board(ladder(), [ride(morning, ben, pip, red), ride(morning, cat, fern, blue)])
+  expect suggest(board, seat(morning, ann), 3) == [
+    [ride(morning, ann, pip, red), ride(morning, ben, fern, blue), ride(morning, cat, moss, green)],
+  ]
+  expect suggest(board, seat(morning, ann), 3, pinned: board.rides[1..]).is_empty()
+}
+
+test "nothing is offered if the only free horses are above everyone's level" {
+  var day = ladder()
+  day.yard.mark_lame(fern, day.date)
+  expect suggest(Board(day, [ride(morning, ben, pip, red)]), seat(morning, ann), 3).is_empty()
+}
+
+test "a later rider gives a horse up, so that it keeps its rest" {
+  var day = ladder()
+  next = add_lesson(edit day, 10 * 60 + 15)
+  expect suggest(Board(day, [ride(next, ben, pip, red)]), seat(morning, ann), 3)
+    == [[ride(morning, ann, pip, red), ride(next, ben, fern, blue)]]
+}
+
+test "a horse is let off its jumping, so that it has the allowance for a walk" {
+  var day = ladder()
+  jumping = add_lesson(edit day, 15 * 60, minutes: 70, activity: :jumping)
+  expect suggest(Board(day, [ride(jumping, ben, pip, red)]), seat(morning, ann), 3)
+    == [[ride(morning, ann, pip, red), ride(jumping, ben, fern, blue)]]
+}
+
+test "a rider who only has to give up a saddle keeps their horse" {
+  var day = ladder()
+  day.yard.saddles[red].fits = [pip, fern]
+  expect suggest(Board(day, [ride(morning, dev, fern, red)]), seat(morning, ann), 3)
+    == [[ride(morning, ann, pip, red), ride(morning, dev, fern, blue)]]
+}
+
+// With four of everything, generated rides often compete.
+type Pick = Int where 1 <= it <= 4
+
+// Tries every horse and saddle for each of the seats in turn.
+fn can_mount(day: Day, rides: [Ride], seats: [Seat]) -> Bool {
+  next = seats.first() else return true
+  day.yard.horses.any((horse, _) => day.yard.saddles.any((saddle, _) => {
+    tried = Ride { seat: next, horse, saddle }
+    obstacle(day, rides, tried) is none and can_mount(day, rides + [tried], seats[1..])
+  }))
+}
+
+// Tries taking every one or two other riders off their horses.
+fn fewest_moves(board: Board, needy: Seat) -> Int? {
+  if can_mount(board.day, board.rides, [needy]) { return 1 }
+
+  var counts = List<Int>()
+  for a in board.rides {
+    for b in board.rides {
+      seats = Set.of([needy, a.seat, b.seat]).keys()
+      staying = board.rides.filter(other => other != a and other != b)
+      if can_mount(board.day, staying, seats) { counts.push(seats.size) }
+    }
+  }
+
+  counts.min()
+}
+
+test "the first chain is as short as any that brute force finds" (
+  fits: [(Pick, Pick); 3],
+  chosen: [(Pick, Pick, Pick, Pick); 40],
+) {
+  var day = ladder()
+  _ = add_lesson(edit day, 10 * 60 + 5, activity: :flatwork)
+  _ = add_lesson(edit day, 11 * 60 + 20, activity: :poles)
+  for (saddle, horse) in fits {
+    day.yard.saddles[SaddleId(saddle)].set_fit(HorseId(horse), true)
+  }
+
+  board = Board(
+    day,
+    chosen.map(
+      ((lesson, rider, horse, saddle)) => ride(
+        LessonId(lesson),
+        RiderId(rider),
+        HorseId(horse),
+        SaddleId(saddle),
+      )
+    ),
+  )
+
+  for needy in board.waiting() {
+    expect suggest(board, needy, 1).first()?.size == fewest_moves(board, needy)
+  }
+}
