@@ -33,7 +33,7 @@ pub fn Board.after(self, moves: [Ride]) -> Board? {
   claim if result is some(board) { identical(board.day, @day) }
   claim if result is some(board) { board.rides == unmoved(@rides, moves) + moves }
 
-  var board = Board { day: @day, rides: [] }
+  var board = Board { day: copy @day, rides: [] }
   wanted = unmoved(@rides, moves) + moves
   for at, ride in wanted {
     invariant board.rides == wanted[..at]
