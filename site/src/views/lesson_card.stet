@@ -1,0 +1,37 @@
+// One lesson on the board. It shows no weights, since riders can often see the office screen.
+import ../rules/board { Board }
+import ../rules/day { Seat }
+import ../rules/lesson { LessonId }
+import ./portrait { Portrait }
+
+pub view LessonCard(board: Board, id: LessonId) {
+  lesson = board.day.lessons.get(id) else return
+
+  <article class="lesson" data-activity={lesson.activity}>
+    <header>
+      <h3><time>{lesson.hours()}</time>" {lesson.title}"</h3>
+      <span class="effort">"{lesson.activity.label} · {lesson.points()} pts"</span>
+    </header>
+    <ul>
+      for seat in board.day.seats_in(id) key seat.rider { <SeatRow board={board} seat={seat}/> }
+    </ul>
+  </article>
+}
+
+view SeatRow(board: Board, seat: Seat) {
+  rider = board.day.yard.riders.get(seat.rider) else return
+
+  <li>
+    <div class="seat">
+      <span class="rider">{rider.name}<small>{rider.level.label}</small></span>
+      if board.ride_of(seat) is some(ride) {
+        horse = board.day.horse(ride)
+        <Portrait coat={horse.coat}/>
+        <span class="mount"><b>{horse.name}</b><small>{board.day.saddle(ride).name}</small></span>
+      } else {
+        <span class="vacancy" aria-hidden="true">"?"</span>
+        <span class="mount"><b class="warning">"Needs a horse"</b></span>
+      }
+    </div>
+  </li>
+}
