@@ -6,5 +6,6 @@
 }
 
 @media (min-width: 62rem) {
-  .board { grid-template-columns: 27rem minmax(0, 1fr) }
+  .board { grid-template-columns: 26rem minmax(0, 1fr) }
+  .beside { position: sticky; top: 1rem; max-height: calc(100dvh - 2rem); overflow-y: auto }
 }

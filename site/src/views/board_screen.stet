@@ -1,6 +1,7 @@
 import locale
 import ../state
 import ./lesson_card { LessonCard }
+import ./timeline { Timeline }
 
 pub view BoardScreen() {
   <div class="stack">
@@ -9,6 +10,7 @@ pub view BoardScreen() {
       <section class="stack" aria-label="Lessons">
         for id in state.board.day.timetable() { <LessonCard board={state.board} id={id}/> }
       </section>
+      <div class="beside"><Timeline board={state.board}/></div>
     </div>
   </div>
 }
