@@ -1,4 +1,6 @@
 import site
+import widgets/toasts
+import widgets/tooltips
 import ./views/board_screen { BoardScreen }
 import ./views/portrait { Portrait }
 
@@ -10,5 +12,7 @@ view Page() {
       <span class="name"><Portrait coat={:palomino}/>"Horse Board"</span>
     </header>
     <main><BoardScreen/></main>
+    <toasts.ToastList/>
+    <tooltips.Tooltips/>
   </div>
 }

@@ -2,7 +2,10 @@
 import locale
 import storage
 import time { Date }
+import widgets/toasts
+import ./rules/day { Ride, Seat }
 import ./rules/sample { sample_school }
+import ./rules/school { OutOfDate, School }
 
 fn local_today() -> Date { locale.local_date(Clock.now()) else time.date(Clock.now()) }
 
@@ -13,3 +16,18 @@ live saved = storage.slot("school", sample_school(@opened_on))
 
 pub live school = @saved.value
 pub live board = @school.board_on(@date)
+
+// Every change to the school goes through here.
+pub fn change<E>(make_change: pure fn(edit School) fails E) fails E { @saved.change(make_change) }
+
+// The same, for a change to the day that's on show.
+pub fn change_day<E>(make_change: pure fn(edit School, Date) fails E) fails E {
+  shown = @date
+  change(it => make_change(edit it, shown))
+}
+
+pub fn make_moves(moves: [Ride]) {
+  change_day((it, day) => it.make_moves(day, moves)) catch OutOfDate(_) {
+    toasts.show("The board has changed, and that's no longer possible.", kind: :warning)
+  }
+}

@@ -62,3 +62,9 @@ fn best_ride(day: Day, others: [Ride], seat: Seat, horse: HorseId) -> Ride {
   // A busy saddle is the least of the reasons, since finding another saddle wouldn't cure the rest.
   fail reasons.min_by(reason => reason is :saddle_busy(_)) else Obstacle.too_heavy
 }
+
+// Returns the same ride in each saddle that it could have instead.
+pub fn other_saddles(board: Board, ride: Ride) -> List<Ride> {
+  saddlings(board.day, board.rides, ride.seat, ride.horse)
+    .filter(other => other != ride and board.after([other]) is not none)
+}

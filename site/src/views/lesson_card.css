@@ -34,6 +34,8 @@ li + li { border-top: 1px solid var(--border) }
   overflow-wrap: anywhere;
 }
 
+.seat:hover { background: var(--muted) }
+.seat:focus-visible { outline-offset: -2px }
 small { display: block; color: var(--muted-foreground) }
 
 .vacancy {

@@ -1,10 +1,11 @@
 // One lesson on the board. It shows no weights, since riders can often see the office screen.
+import icons { Icon }
 import ../rules/board { Board }
 import ../rules/day { Seat }
 import ../rules/lesson { LessonId }
 import ./portrait { Portrait }
 
-pub view LessonCard(board: Board, id: LessonId) {
+pub view LessonCard(board: Board, id: LessonId, on.pick: Seat) {
   lesson = board.day.lessons.get(id) else return
 
   <article class="lesson" data-activity={lesson.activity}>
@@ -13,16 +14,18 @@ pub view LessonCard(board: Board, id: LessonId) {
       <span class="effort">"{lesson.activity.label} · {lesson.points()} pts"</span>
     </header>
     <ul>
-      for seat in board.day.seats_in(id) key seat.rider { <SeatRow board={board} seat={seat}/> }
+      for seat in board.day.seats_in(id) key seat.rider {
+        <SeatRow board={board} seat={seat} on.pick={on.pick(seat)}/>
+      }
     </ul>
   </article>
 }
 
-view SeatRow(board: Board, seat: Seat) {
+view SeatRow(board: Board, seat: Seat, on.pick) {
   rider = board.day.yard.riders.get(seat.rider) else return
 
   <li>
-    <div class="seat">
+    <button class="plain seat" aria-haspopup="dialog" on.click={on.pick()}>
       <span class="rider">{rider.name}<small>{rider.level.label}</small></span>
       if board.ride_of(seat) is some(ride) {
         horse = board.day.horse(ride)
@@ -32,6 +35,7 @@ view SeatRow(board: Board, seat: Seat) {
         <span class="vacancy" aria-hidden="true">"?"</span>
         <span class="mount"><b class="warning">"Needs a horse"</b></span>
       }
-    </div>
+      <Icon name={icons.chevron_right} class="muted"/>
+    </button>
   </li>
 }

@@ -1,7 +1,7 @@
 // Each horse's day: when it works, when it rests, and how much of its allowance that uses.
 import locale
 import ../rules/board { Board }
-import ../rules/day { Day, Ride }
+import ../rules/day { Day, Ride, Seat }
 import ../rules/lesson { Activity }
 import ../rules/yard { Horse, HorseId, Yard }
 import ./portrait { Portrait }
@@ -28,7 +28,7 @@ pub fn horses_by_name(yard: Yard) -> List<(HorseId, Horse)> {
   horses
 }
 
-pub view Timeline(board: Board) {
+pub view Timeline(board: Board, on.pick: Seat) {
   live scale = scale_for(board.day)
 
   <section class="timeline" aria-label="The horses' day">
@@ -41,14 +41,14 @@ pub view Timeline(board: Board) {
     </div>
     <ul>
       for (id, horse) in horses_by_name(board.day.yard) key id {
-        <HorseLine board={board} id={id} horse={horse} scale={@scale}/>
+        <HorseLine board={board} id={id} horse={horse} scale={@scale} on.pick={on.pick(value)}/>
       }
     </ul>
     <Legend/>
   </section>
 }
 
-view HorseLine(board: Board, id: HorseId, horse: Horse, scale: Scale) {
+view HorseLine(board: Board, id: HorseId, horse: Horse, scale: Scale, on.pick: Seat) {
   live rides = board.in_order().filter(ride => ride.horse == id)
   live is_lame = board.day.is_lame(id)
 
@@ -63,7 +63,9 @@ view HorseLine(board: Board, id: HorseId, horse: Horse, scale: Scale) {
       } else if board.day.is_day_off(horse) {
         <span class="out">"Day off"</span>
       }
-      for ride in @rides { <RideBar day={board.day} ride={ride} scale={scale}/> }
+      for ride in @rides {
+        <RideBar day={board.day} ride={ride} scale={scale} on.pick={on.pick(ride.seat)}/>
+      }
     </div>
     <div class="used">
       <div class="gauge" aria-hidden="true">
@@ -78,17 +80,21 @@ view HorseLine(board: Board, id: HorseId, horse: Horse, scale: Scale) {
   </li>
 }
 
-view RideBar(day: Day, ride: Ride, scale: Scale) {
+view RideBar(day: Day, ride: Ride, scale: Scale, on.pick) {
   lesson = day.lesson(ride)
+  summary = "{day.rider(ride).name} on {day.horse(ride).name}, {lesson.hours()}"
 
-  <span
-    class="ride"
+  <button
+    class="plain ride"
+    aria-label={summary}
+    data-tip={summary}
+    on.click={on.pick()}
     data-activity={lesson.activity}
     style.left="{scale.position(lesson.start)}%"
     style.width="{scale.width(lesson.minutes)}%"
   >
     {day.rider(ride).name.cut(' ').0}
-  </span>
+  </button>
   <span
     class="rest"
     style.left="{scale.position(lesson.end())}%"

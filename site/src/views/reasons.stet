@@ -1,0 +1,26 @@
+import ../rules/day { Day, Ride }
+import ../rules/safety { Obstacle }
+import ../rules/yard { Horse }
+
+// Says why a horse won't do, in words that follow its name. They never include a weight, since
+// they also show on the board.
+pub fn explain(day: Day, horse: Horse, reason: Obstacle) -> Text {
+  match reason {
+    :unknown => "can no longer take this ride"
+    :lame => "is lame"
+    :day_off => "has the day off"
+    :above_level => "needs a rider who's at least {horse.temperament.needs.name}"
+    :does_not_jump => "doesn't jump"
+    :no_fitting_saddle => "needs a saddle that fits"
+    :too_heavy => "would be over the carrying limit, with the saddle"
+    :rider_busy(other) =>
+      "can't have a rider who's on {day.horse(other).name} at {hours(day, other)}"
+    :horse_busy(other) => "has {day.rider(other).name} at {hours(day, other)}"
+    :horse_resting(other) =>
+      "needs {horse.rest_minutes} minutes' rest, and works at {hours(day, other)}"
+    :saddle_busy(other) => "needs the {day.saddle(other).name}, which is on {day.horse(other).name} at {hours(day, other)}"
+    :overworked => "hasn't enough allowance left"
+  }
+}
+
+fn hours(day: Day, ride: Ride) -> Text { day.lesson(ride).hours() }

@@ -1,0 +1,18 @@
+// Steps and questions that several page tests share. A test's first day is Monday, March 1, 2027.
+import test_tabs { BrowserTab, css }
+
+fn seat_of(rider: Str) -> Text { css(".seat", showing: rider) }
+
+// Returns what the board says beside a rider, such as "Pip Pony cub".
+pub fn mount_of(tab: BrowserTab, rider: Str) -> Text {
+  at = tab.texts(css(".seat .rider")).find_where(text => text.starts_with(rider))
+    else return "not booked"
+  tab.texts(css(".seat .mount"))[at]
+}
+
+pub fn open_picker(tab: BrowserTab, rider: Str) { tab.click(seat_of(rider)) }
+
+pub fn give_horse(tab: BrowserTab, rider: Str, horse: Str) {
+  open_picker(tab, rider)
+  tab.click(css(".free .option", showing: horse))
+}
