@@ -3,7 +3,7 @@ import locale
 import storage
 import time { Date }
 import widgets/toasts
-import ./rules/day { Ride, Seat }
+import ./rules/day { Ride }
 import ./rules/sample { sample_school }
 import ./rules/school { OutOfDate, School }
 
@@ -16,6 +16,7 @@ live saved = storage.slot("school", sample_school(@opened_on))
 
 pub live school = @saved.value
 pub live board = @school.board_on(@date)
+pub live chosen = @school.plan_on(@date).chosen
 
 // Every change to the school goes through here.
 pub fn change<E>(make_change: pure fn(edit School) fails E) fails E { @saved.change(make_change) }

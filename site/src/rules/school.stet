@@ -76,6 +76,12 @@ pub fn School.days_to_copy(self, to: Date) -> List<Date> {
   Set.of([same_weekday.max(), earlier.max()].filter_map(date => date)).keys()
 }
 
+pub fn School.days_booked_after(self, horse: HorseId, after: Date) -> List<Date> {
+  @plans.keys()
+    .filter(date => date > after and @plans[date].chosen.any(ride => ride.horse == horse))
+    .sorted()
+}
+
 pub fn School.remove_horse(edit self, id: HorseId) {
   @yard.remove_horse(id)
   for _, edit plan in @plans { plan.chosen.retain(ride => ride.horse != id) }

@@ -1,14 +1,26 @@
 import locale
 import ../rules/day { Seat }
+import ../rules/yard { HorseId }
 import ../state
 import ./horse_picker { HorsePicker }
 import ./lesson_card { LessonCard }
+import ./replacements { Replacements }
 import ./timeline { Timeline }
 
-type OpenDialog = picker(Seat)
+type OpenDialog = picker(Seat) | replacements(HorseId, List<Seat>)
 
 pub view BoardScreen() {
   var open: OpenDialog? = none
+
+  fn mark_lame(horse: HorseId) {
+    seats = state.board.in_order().filter(ride => ride.horse == horse).map(ride => ride.seat)
+    state.change_day((it, day) => it.yard.mark_lame(horse, day))
+    @open = :replacements(horse, seats)
+  }
+
+  fn mark_sound(horse: HorseId) {
+    state.change_day((it, day) => it.yard.mark_sound(horse, day))
+  }
 
   <div class="stack">
     <h1>{locale.date(state.date, style: :full)}</h1>
@@ -19,7 +31,19 @@ pub view BoardScreen() {
         }
       </section>
       <div class="beside">
-        <Timeline board={state.board} on.pick={@open = :picker(value)}/>
+        <Timeline board={state.board} on.pick={@open = :picker(value)}>
+          view horse_button(id, horse) {
+            is_lame = state.board.day.is_lame(id)
+            mark = if is_lame { "sound" } else { "lame" }
+            <button
+              class="small"
+              aria-label="Mark {horse.name} {mark}"
+              on.click={if is_lame { mark_sound(id) } else { mark_lame(id) }}
+            >
+              "Mark {mark}"
+            </button>
+          }
+        </Timeline>
       </div>
     </div>
   </div>
@@ -28,6 +52,12 @@ pub view BoardScreen() {
     some(:picker(seat)) => if state.board.day.has_seat(seat) {
       <HorsePicker board={state.board} seat={seat} on.close={@open = none}/>
     }
+    some(:replacements(horse, seats)) => <Replacements
+      board={state.board}
+      horse={horse}
+      seats={seats}
+      on.close={@open = none}
+    />
     none => {}
   }
 }

@@ -1,8 +1,10 @@
 // The dialog in which one rider is given a horse.
 import ../rules/board { Board }
+import ../rules/chains { suggest }
 import ../rules/choices { RuledOut, choices_for, other_saddles }
 import ../rules/day { Day, Ride, Seat }
 import ../state
+import ./chain_list { ChainList }
 import ./modal { Modal }
 import ./portrait { Portrait }
 import ./reasons { explain }
@@ -11,6 +13,9 @@ pub view HorsePicker(board: Board, seat: Seat, on.close) {
   live current = board.ride_of(seat)
   live choices = choices_for(board, seat)
   live free = @choices.free.filter(ride => ride.horse != @current?.horse)
+
+  // The first suggestions are the free horses, which are listed already.
+  live swaps = suggest(board, seat, @choices.free.size + 3).filter(chain => chain.size > 1)
 
   fn choose(moves: [Ride]) {
     state.make_moves(moves)
@@ -43,6 +48,12 @@ pub view HorsePicker(board: Board, seat: Seat, on.close) {
       }
       if @free.is_empty() { <p class="muted">"No spare horse suits this rider."</p> }
     </section>
+    if not @swaps.is_empty() {
+      <section>
+        <h3>"If others change"</h3>
+        <ChainList board={board} chains={@swaps} on.choose={choose(value)}/>
+      </section>
+    }
     if not @choices.ruled_out.is_empty() {
       <Reasons day={board.day} ruled_out={@choices.ruled_out}/>
     }

@@ -3,7 +3,9 @@ import icons { Icon }
 import ../rules/board { Board }
 import ../rules/day { Seat }
 import ../rules/lesson { LessonId }
+import ../state
 import ./portrait { Portrait }
+import ./reasons { what_went_wrong }
 
 pub view LessonCard(board: Board, id: LessonId, on.pick: Seat) {
   lesson = board.day.lessons.get(id) else return
@@ -33,7 +35,10 @@ view SeatRow(board: Board, seat: Seat, on.pick) {
         <span class="mount"><b>{horse.name}</b><small>{board.day.saddle(ride).name}</small></span>
       } else {
         <span class="vacancy" aria-hidden="true">"?"</span>
-        <span class="mount"><b class="warning">"Needs a horse"</b></span>
+        <span class="mount">
+          <b class="warning">"Needs a horse"</b>
+          if what_went_wrong(board, state.chosen, seat) is some(reason) { <small>{reason}</small> }
+        </span>
       }
       <Icon name={icons.chevron_right} class="muted"/>
     </button>

@@ -10,10 +10,10 @@ pub view Portrait(coat: Coat) {
     if coat == :piebald {
       <path
         class="white"
-        d="M25.4 33C29 29 33 31 38 27L41 40C35 37 31 45 21.8 42.5C23.5 39 25 36 25.4 33Z"
+        d="M27.5 33C30 29 34 31 38 27L41 40C36 37 32 43 26.5 41C25.5 38 27 36 27.5 33Z"
       />
     }
-    if coat is :piebald | :chestnut | :black {
+    if coat == :chestnut {
       <path class="white" d="M18 17.2L9.5 29L11.8 29L20 17.5Z"/>
     }
     <path

@@ -1,6 +1,15 @@
-import ../rules/day { Day, Ride }
-import ../rules/safety { Obstacle }
+import ../rules/board { Board }
+import ../rules/day { Day, Ride, Seat }
+import ../rules/safety { Obstacle, obstacle }
 import ../rules/yard { Horse }
+
+// Says why the horse that was chosen for a seat is no longer on the board.
+pub fn what_went_wrong(board: Board, chosen: [Ride], seat: Seat) -> Text? {
+  lost = try chosen.first_where(ride => ride.seat == seat)
+  horse = try board.day.yard.horses.get(lost.horse)
+  reason = try obstacle(board.day, board.rides, lost)
+  "{horse.name} {explain(board.day, horse, reason)}"
+}
 
 // Says why a horse won't do, in words that follow its name. They never include a weight, since
 // they also show on the board.

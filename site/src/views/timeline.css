@@ -10,7 +10,7 @@ small { display: block; color: var(--muted-foreground); font-size: 0.75rem }
 
 .line {
   display: grid;
-  grid-template: "horse track used action" / 7.5rem minmax(0, 1fr) 5.5rem 3.6rem;
+  grid-template: "horse track used action" / 7.5rem minmax(0, 1fr) 5.5rem 5.8rem;
   align-items: center;
   gap: 0.3rem 0.7rem;
   margin: 0;
@@ -91,5 +91,5 @@ h2 { margin: 0; font-size: 1.2rem }
 .legend i { width: 0.8rem; height: 0.8rem; border-radius: 0.2rem; background: var(--effort) }
 
 @container (max-width: 36rem) {
-  .line { grid-template: "horse used action" "track track track" / minmax(0, 1fr) 5.5rem 3.6rem }
+  .line { grid-template: "horse used action" "track track track" / minmax(0, 1fr) 5.5rem 5.8rem }
 }

@@ -28,7 +28,7 @@ pub fn horses_by_name(yard: Yard) -> List<(HorseId, Horse)> {
   horses
 }
 
-pub view Timeline(board: Board, on.pick: Seat) {
+pub view Timeline(board: Board, on.pick: Seat, horse_button: view(HorseId, Horse)) {
   live scale = scale_for(board.day)
 
   <section class="timeline" aria-label="The horses' day">
@@ -41,14 +41,23 @@ pub view Timeline(board: Board, on.pick: Seat) {
     </div>
     <ul>
       for (id, horse) in horses_by_name(board.day.yard) key id {
-        <HorseLine board={board} id={id} horse={horse} scale={@scale} on.pick={on.pick(value)}/>
+        <HorseLine board={board} id={id} horse={horse} scale={@scale} on.pick={on.pick(value)}>
+          horse_button(id, horse)
+        </HorseLine>
       }
     </ul>
     <Legend/>
   </section>
 }
 
-view HorseLine(board: Board, id: HorseId, horse: Horse, scale: Scale, on.pick: Seat) {
+view HorseLine(
+  board: Board,
+  id: HorseId,
+  horse: Horse,
+  scale: Scale,
+  on.pick: Seat,
+  children: view(),
+) {
   live rides = board.in_order().filter(ride => ride.horse == id)
   live is_lame = board.day.is_lame(id)
 
@@ -77,6 +86,7 @@ view HorseLine(board: Board, id: HorseId, horse: Horse, scale: Scale, on.pick: S
       </div>
       <small>"{board.work(id)} of {horse.allowance} pts"</small>
     </div>
+    children()
   </li>
 }
 

@@ -1,0 +1,62 @@
+import test_tabs { css, open_tab }
+import ./steps { mount_of, open_picker }
+
+with test_tabs
+
+test "marking a horse lame offers each of its riders the shortest chains first" {
+  tab = open_tab("/")
+  tab.click("Mark Bramble lame")
+  expect tab.texts(css(".replacement h3"))
+    == ["Noor Aziz Lead rein, 09:00–09:45", "Helen Marsh Adult improvers, 10:30–11:30"]
+  expect tab.texts(css(".chain li")) == [
+    "Noor Aziz takes Domino, in the Wide cob",
+    "Noor Aziz takes Pip, in the Pony cub",
+    "Poppy Hale moves from Pip to Domino, in the Wide cob",
+    "Noor Aziz takes Toffee, in the Pony GP",
+    "Arlo Reid moves from Toffee to Domino, in the Wide cob",
+    "Helen Marsh takes Domino, in the Wide cob",
+    "Marcus Obi moves from Domino to Juniper, in the Black GP",
+    "Priya Nair moves from Juniper to Maple, in the Tan jump",
+  ]
+}
+
+test "one press makes every move of a chain, and a rider who's left says why" {
+  tab = open_tab("/")
+  tab.click("Mark Bramble lame")
+  tab.click("Use Domino for Helen Marsh")
+  expect tab.is_visible("Now on Domino, in the Wide cob.")
+  tab.click("Done")
+  expect ["Helen", "Marcus", "Priya", "Ines", "Noor"].map(rider => mount_of(tab, rider)) == [
+    "Domino Wide cob",
+    "Juniper Black GP",
+    "Maple Tan jump",
+    "Fern Brown GP",
+    "Needs a horse Bramble is lame",
+  ]
+
+  tab.click("Mark Bramble sound")
+  expect mount_of(tab, "Noor") == "Bramble Light cob"
+    and mount_of(tab, "Helen") == "Domino Wide cob"
+}
+
+test "a beginner is left waiting sooner than be offered a livelier horse" {
+  tab = open_tab("/")
+  tab.click("Mark Domino lame")
+  tab.press("escape")
+  tab.click("Mark Bramble lame")
+  expect tab.has_text(css(".replacement", showing: "Helen"), "No safe replacement was found")
+  expect tab.count(css(".chain")) == 0
+}
+
+test "a horse with no lessons can be marked lame too" {
+  tab = open_tab("/")
+  tab.click("Mark Clover lame")
+  expect tab.is_visible("Clover had no lessons on this day.")
+}
+
+test "the picker offers a swap between two riders" {
+  tab = open_tab("/")
+  open_picker(tab, "Poppy")
+  tab.click("Use Toffee for Poppy Hale")
+  expect mount_of(tab, "Poppy") == "Toffee Pony GP" and mount_of(tab, "Arlo") == "Domino Wide cob"
+}
