@@ -19,4 +19,6 @@
   font: 700 1.35rem var(--font-heading);
 }
 
+.tools { display: flex; gap: 0.15rem; margin-inline-start: auto }
+
 main { padding: 1.25rem var(--margin) 4rem }

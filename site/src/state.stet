@@ -2,6 +2,7 @@
 import locale
 import storage
 import time { Date }
+import extra/undo
 import widgets/toasts
 import ./rules/day { Ride }
 import ./rules/sample { sample_school }
@@ -12,14 +13,25 @@ fn local_today() -> Date { locale.local_date(Clock.now()) else time.date(Clock.n
 var opened_on = local_today()
 pub var date = local_today()
 
-live saved = storage.slot("school", sample_school(@opened_on))
+pub var history = undo.History<School>.new(max_steps: 50)
+
+// Undo would erase another tab's work, so a change from there clears the history.
+live saved = storage.slot("school", sample_school(@opened_on), on.outside_change: @history.clear())
 
 pub live school = @saved.value
 pub live board = @school.board_on(@date)
 pub live chosen = @school.plan_on(@date).chosen
 
 // Every change to the school goes through here.
-pub fn change<E>(make_change: pure fn(edit School) fails E) fails E { @saved.change(make_change) }
+pub fn change<E>(make_change: pure fn(edit School) fails E) fails E {
+  before = @saved.change(it => {
+    unchanged = copy it
+    make_change(edit it)
+    unchanged
+  })
+
+  if before != @school { @history.record(before) }
+}
 
 // The same, for a change to the day that's on show.
 pub fn change_day<E>(make_change: pure fn(edit School, Date) fails E) fails E {
@@ -31,4 +43,17 @@ pub fn make_moves(moves: [Ride]) {
   change_day((it, day) => it.make_moves(day, moves)) catch OutOfDate(_) {
     toasts.show("The board has changed, and that's no longer possible.", kind: :warning)
   }
+}
+
+pub type Direction = back | forward
+
+// Undoes or redoes one change.
+pub fn step(direction: Direction) {
+  var restored = copy @school
+  has_moved = match direction {
+    :back => @history.undo(edit restored)
+    :forward => @history.redo(edit restored)
+  }
+
+  if has_moved { @saved.set(restored) }
 }

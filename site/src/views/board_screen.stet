@@ -2,6 +2,7 @@ import locale
 import ../rules/day { Seat }
 import ../rules/yard { HorseId }
 import ../state
+import ./day_status { DayStatus }
 import ./horse_picker { HorsePicker }
 import ./lesson_card { LessonCard }
 import ./replacements { Replacements }
@@ -24,6 +25,7 @@ pub view BoardScreen() {
 
   <div class="stack">
     <h1>{locale.date(state.date, style: :full)}</h1>
+    <DayStatus board={state.board}/>
     <div class="board">
       <section class="stack" aria-label="Lessons">
         for id in state.board.day.timetable() {

@@ -1,0 +1,23 @@
+import test_tabs { open_tab }
+import ./steps { mount_of }
+
+with test_tabs
+
+test "Find horses mounts everyone who's waiting, with a favourite where there is one" {
+  tab = open_tab("/")
+  expect tab.is_visible("3 of 17 rides still without a horse")
+  tab.click("Find horses")
+  expect ["Callum", "Zara", "Ruby"].map(rider => mount_of(tab, rider))
+    == ["Maple Brown GP", "Domino Wide cob", "Fern Brown GP"]
+  expect tab.is_visible("Mounted 3 riders.") and tab.is_visible("Every rider has a horse")
+  expect tab.is_disabled("Find horses")
+}
+
+test "it leaves a rider waiting sooner than move someone who has a horse" {
+  tab = open_tab("/")
+  tab.click("Mark Bramble lame")
+  tab.click("Done")
+  tab.click("Find horses")
+  expect tab.is_visible("1 of 17 rides still without a horse")
+  expect mount_of(tab, "Helen") == "Needs a horse Bramble is lame"
+}
