@@ -11,7 +11,18 @@ import ./rules/school { OutOfDate, School }
 fn local_today() -> Date { locale.local_date(Clock.now()) else time.date(Clock.now()) }
 
 var opened_on = local_today()
+pub var today = local_today()
 pub var date = local_today()
+
+// The page may be left open overnight. The day on show stays, since a form may be open for it.
+task follow_the_clock {
+  loop {
+    await sleep(1m)
+    @today = local_today()
+  }
+}
+
+pub fn show_day(day: Date) { @date = day }
 
 pub var history = undo.History<School>.new(max_steps: 50)
 

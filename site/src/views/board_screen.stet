@@ -1,8 +1,9 @@
-import locale
 import ../rules/day { Seat }
 import ../rules/yard { HorseId }
 import ../state
+import ./day_heading { DayHeading }
 import ./day_status { DayStatus }
+import ./empty_day { EmptyDay }
 import ./horse_picker { HorsePicker }
 import ./lesson_card { LessonCard }
 import ./replacements { Replacements }
@@ -24,13 +25,14 @@ pub view BoardScreen() {
   }
 
   <div class="stack">
-    <h1>{locale.date(state.date, style: :full)}</h1>
+    <DayHeading/>
     <DayStatus board={state.board}/>
     <div class="board">
       <section class="stack" aria-label="Lessons">
         for id in state.board.day.timetable() {
           <LessonCard board={state.board} id={id} on.pick={@open = :picker(value)}/>
         }
+        if state.board.day.lessons.is_empty() { <EmptyDay/> }
       </section>
       <div class="beside">
         <Timeline board={state.board} on.pick={@open = :picker(value)}>

@@ -1,0 +1,57 @@
+// The date that's on show, and the week around it.
+import icons { Icon }
+import locale
+import time { Date }
+import ../state
+
+pub view DayHeading() {
+  live week = [0, 1, 2, 3, 4, 5, 6].filter_map(days => state.date.monday().plus_days(days))
+
+  <header>
+    <h1>{locale.date(state.date, style: :full)}</h1>
+    if state.date == state.today {
+      <span class="badge">"Today"</span>
+    } else {
+      <button class="small" on.click={state.show_day(state.today)}>"Back to today"</button>
+    }
+    <nav aria-label="Days">
+      <button class="ghost icon" aria-label="Previous week" on.click={move_by(-7)}>
+        <Icon name={icons.chevron_left}/>
+      </button>
+      for date in @week key date.day_number() { <DayButton date={date}/> }
+      <button class="ghost icon" aria-label="Next week" on.click={move_by(7)}>
+        <Icon name={icons.chevron_right}/>
+      </button>
+    </nav>
+  </header>
+}
+
+fn move_by(days: Int) { state.show_day(state.date.plus_days(days) else return) }
+
+table Progress | label: Str {
+  blank        | "no lessons"
+  waiting      | "riders need horses"
+  ready        | "ready"
+}
+
+view DayButton(date: Date) {
+  live board = state.school.board_on(date)
+  live progress: Progress = if @board.day.lessons.is_empty() {
+    :blank
+  } else if @board.waiting().is_empty() {
+    :ready
+  } else {
+    :waiting
+  }
+
+  <button
+    class="plain day"
+    aria-label="{locale.date(date, style: :weekday)} {date.day}, {@progress.label}"
+    aria-current={if date == state.date { "date" }}
+    on.click={state.show_day(date)}
+  >
+    <small>{locale.date(date, style: :short_weekday)}</small>
+    <b>"{date.day}"</b>
+    <i data-progress={@progress}></i>
+  </button>
+}
