@@ -20,3 +20,6 @@ h3 { font: 700 1.1rem var(--font-heading) }
 [data-activity="flatwork"] { --effort: light-dark(#f5e3a3, #5a4b17); --effort-ink: light-dark(#54420a, #f7e9b5) }
 [data-activity="poles"] { --effort: light-dark(#f8c696, #6b3f16); --effort-ink: light-dark(#63330a, #fcdcbc) }
 [data-activity="jumping"] { --effort: light-dark(#f2a99c, #762e24); --effort-ink: light-dark(#641a10, #fdd5cd) }
+
+/* Fields that share a line of a form. */
+.pair { display: grid; grid-template-columns: repeat(auto-fit, minmax(8rem, 1fr)); align-items: start; gap: 1rem }

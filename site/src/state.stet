@@ -4,9 +4,11 @@ import storage
 import time { Date }
 import extra/undo
 import widgets/toasts
-import ./rules/day { Ride }
+import ./rules/day { Ride, Seat }
+import ./rules/lesson { Lesson, LessonId }
 import ./rules/sample { sample_school }
 import ./rules/school { OutOfDate, School }
+import ./rules/yard { HorseId }
 
 fn local_today() -> Date { locale.local_date(Clock.now()) else time.date(Clock.now()) }
 
@@ -34,7 +36,7 @@ pub live board = @school.board_on(@date)
 pub live chosen = @school.plan_on(@date).chosen
 
 // Every change to the school goes through here.
-pub fn change<E>(make_change: pure fn(edit School) fails E) fails E {
+fn change<E>(make_change: pure fn(edit School) fails E) fails E {
   before = @saved.change(it => {
     unchanged = copy it
     make_change(edit it)
@@ -45,7 +47,7 @@ pub fn change<E>(make_change: pure fn(edit School) fails E) fails E {
 }
 
 // The same, for a change to the day that's on show.
-pub fn change_day<E>(make_change: pure fn(edit School, Date) fails E) fails E {
+fn change_day<E>(make_change: pure fn(edit School, Date) fails E) fails E {
   shown = @date
   change(it => make_change(edit it, shown))
 }
@@ -55,6 +57,18 @@ pub fn make_moves(moves: [Ride]) {
     toasts.show("The board has changed, and that's no longer possible.", kind: :warning)
   }
 }
+
+pub fn dismount(seat: Seat) { change_day((it, day) => it.dismount(day, seat)) }
+pub fn mark_lame(horse: HorseId) { change_day((it, day) => it.yard.mark_lame(horse, day)) }
+pub fn mark_sound(horse: HorseId) { change_day((it, day) => it.yard.mark_sound(horse, day)) }
+
+pub fn put_lesson(id: LessonId, lesson: Lesson) {
+  change_day((it, day) => it.put_lesson(day, id, lesson))
+}
+
+pub fn remove_lesson(id: LessonId) { change_day((it, day) => it.remove_lesson(day, id)) }
+
+pub fn copy_from(source: Date) { change_day((it, day) => it.copy_day(source, day)) }
 
 pub type Direction = back | forward
 

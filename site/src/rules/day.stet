@@ -55,3 +55,14 @@ pub fn Day.seats_in(self, lesson: LessonId) -> List<Seat> {
 }
 
 pub fn Day.seats(self) -> List<Seat> { @timetable().flat_map(lesson => @seats_in(lesson)) }
+
+// Returns one of a lesson's riders who's due elsewhere at the same time, and the other lesson.
+pub fn Day.double_booking(self, id: LessonId, lesson: Lesson) -> (Rider, Lesson)? {
+  for other_id, other in @lessons {
+    if other_id == id or lesson.gap_to(other) >= 0 { continue }
+    rider = lesson.riders.first_where(rider => other.riders.has(rider)) else continue
+    return (@yard.riders.get(rider) else continue, other)
+  }
+
+  none
+}

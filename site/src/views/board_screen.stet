@@ -1,36 +1,40 @@
 import ../rules/day { Seat }
+import ../rules/lesson { LessonId }
 import ../rules/yard { HorseId }
 import ../state
 import ./day_heading { DayHeading }
 import ./day_status { DayStatus }
 import ./empty_day { EmptyDay }
+import ./form_parts { new_id }
 import ./horse_picker { HorsePicker }
 import ./lesson_card { LessonCard }
+import ./lesson_form { LessonForm }
 import ./replacements { Replacements }
 import ./timeline { Timeline }
 
-type OpenDialog = picker(Seat) | replacements(HorseId, List<Seat>)
+type OpenDialog = picker(Seat) | lesson(LessonId) | replacements(HorseId, List<Seat>)
 
 pub view BoardScreen() {
   var open: OpenDialog? = none
 
   fn mark_lame(horse: HorseId) {
     seats = state.board.in_order().filter(ride => ride.horse == horse).map(ride => ride.seat)
-    state.change_day((it, day) => it.yard.mark_lame(horse, day))
+    state.mark_lame(horse)
     @open = :replacements(horse, seats)
-  }
-
-  fn mark_sound(horse: HorseId) {
-    state.change_day((it, day) => it.yard.mark_sound(horse, day))
   }
 
   <div class="stack">
     <DayHeading/>
-    <DayStatus board={state.board}/>
+    <DayStatus board={state.board} on.add_lesson={@open = :lesson(LessonId(new_id()))}/>
     <div class="board">
       <section class="stack" aria-label="Lessons">
         for id in state.board.day.timetable() {
-          <LessonCard board={state.board} id={id} on.pick={@open = :picker(value)}/>
+          <LessonCard
+            board={state.board}
+            id={id}
+            on.pick={@open = :picker(value)}
+            on.open={@open = :lesson(id)}
+          />
         }
         if state.board.day.lessons.is_empty() { <EmptyDay/> }
       </section>
@@ -42,7 +46,7 @@ pub view BoardScreen() {
             <button
               class="small"
               aria-label="Mark {horse.name} {mark}"
-              on.click={if is_lame { mark_sound(id) } else { mark_lame(id) }}
+              on.click={if is_lame { state.mark_sound(id) } else { mark_lame(id) }}
             >
               "Mark {mark}"
             </button>
@@ -62,6 +66,7 @@ pub view BoardScreen() {
       seats={seats}
       on.close={@open = none}
     />
+    some(:lesson(id)) => <LessonForm id={id} on.close={@open = none}/>
     none => {}
   }
 }

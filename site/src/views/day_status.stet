@@ -1,11 +1,11 @@
-// How much of the day is planned, and the button that plans the rest.
+// How much of the day is planned, and the buttons that plan the rest.
 import icons { Icon }
 import widgets/toasts
 import ../rules/board { Board }
 import ../rules/fill { fill }
 import ../state
 
-pub view DayStatus(board: Board) {
+pub view DayStatus(board: Board, on.add_lesson) {
   live waiting = board.waiting().size
 
   <div class="row">
@@ -18,7 +18,8 @@ pub view DayStatus(board: Board) {
         "Every rider has a horse"
       }
     </p>
-    <button class="primary end" disabled={@waiting == 0} on.click={find_horses()}>
+    <button class="end" on.click={on.add_lesson()}><Icon name={icons.plus}/>"Add lesson"</button>
+    <button class="primary" disabled={@waiting == 0} on.click={find_horses()}>
       <Icon name={icons.wand_sparkles}/>"Find horses"
     </button>
   </div>

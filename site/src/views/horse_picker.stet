@@ -23,8 +23,7 @@ pub view HorsePicker(board: Board, seat: Seat, on.close) {
   }
 
   fn dismount() {
-    leaving = seat
-    state.change_day((it, day) => it.dismount(day, leaving))
+    state.dismount(seat)
     on.close()
   }
 

@@ -19,6 +19,8 @@ h3 { flex: 1; margin: 0; overflow-wrap: anywhere }
 time { margin-inline-end: 0.25rem; font: 600 0.8rem var(--font-sans) }
 .effort { font-size: 0.75rem; white-space: nowrap }
 
+header button { color: inherit }
+p { margin: 0.6rem 0.9rem }
 ul { margin: 0; padding: 0; list-style: none }
 li { margin: 0 }
 li + li { border-top: 1px solid var(--border) }

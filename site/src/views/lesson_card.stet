@@ -7,19 +7,30 @@ import ../state
 import ./portrait { Portrait }
 import ./reasons { what_went_wrong }
 
-pub view LessonCard(board: Board, id: LessonId, on.pick: Seat) {
+pub view LessonCard(board: Board, id: LessonId, on.pick: Seat, on.open) {
   lesson = board.day.lessons.get(id) else return
 
   <article class="lesson" data-activity={lesson.activity}>
     <header>
       <h3><time>{lesson.hours()}</time>" {lesson.title}"</h3>
       <span class="effort">"{lesson.activity.label} · {lesson.points()} pts"</span>
+      <button
+        class="ghost icon small"
+        aria-label="Edit {lesson.title}"
+        data-tip="Edit the lesson and its riders"
+        on.click={on.open()}
+      >
+        <Icon name={icons.pencil}/>
+      </button>
     </header>
     <ul>
       for seat in board.day.seats_in(id) key seat.rider {
         <SeatRow board={board} seat={seat} on.pick={on.pick(seat)}/>
       }
     </ul>
+    if lesson.riders.is_empty() {
+      <p><button class="link" on.click={on.open()}>"Add riders"</button></p>
+    }
   </article>
 }
 

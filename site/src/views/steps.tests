@@ -1,5 +1,5 @@
 // Steps and questions that several page tests share. A test's first day is Monday, March 1, 2027.
-import test_tabs { BrowserTab, css }
+import test_tabs { BrowserTab, css, role }
 
 fn seat_of(rider: Str) -> Text { css(".seat", showing: rider) }
 
@@ -15,4 +15,9 @@ pub fn open_picker(tab: BrowserTab, rider: Str) { tab.click(seat_of(rider)) }
 pub fn give_horse(tab: BrowserTab, rider: Str, horse: Str) {
   open_picker(tab, rider)
   tab.click(css(".free .option", showing: horse))
+}
+
+pub fn pick_name(tab: BrowserTab, field: Str, name: Str) {
+  tab.type(field, name)
+  tab.click(role(:option, name))
 }

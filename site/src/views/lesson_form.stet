@@ -1,0 +1,71 @@
+import calls
+import time { TimeOfDay }
+import ../rules/lesson { Activity, Length, Lesson, LessonId, Start, clock }
+import ../rules/yard { Name, RiderId }
+import ../state
+import ./form_parts { FormButtons, FormDialog, NamePicker }
+
+// Edits the lesson that has this id, or adds it if there's none.
+pub view LessonForm(id: LessonId, on.close) {
+  var saved: Lesson? = state.board.day.lessons.get(id)
+  var riders = (@saved?.riders else []).map(rider => Int(rider))
+
+  live yard = state.school.yard
+
+  fn save(title: Name, starts: TimeOfDay, minutes: Length, activity: Activity) {
+    start = Start.of(starts.hour * 60 + starts.minute)
+      else fail calls.invalid("Enter a time from 05:00 to 21:00.", field: "starts")
+    lesson = Lesson {
+      title: title.trim(),
+      start,
+      minutes,
+      activity,
+      riders: @riders.map(rider => RiderId(rider)),
+    }
+
+    if state.board.day.double_booking(id, lesson) is some((rider, other)) {
+      fail calls.invalid("{rider.name} is already in {other.title}, {other.hours()}.")
+    }
+
+    state.put_lesson(id, lesson)
+    on.close()
+  }
+
+  fn remove() {
+    state.remove_lesson(id)
+    on.close()
+  }
+
+  <FormDialog
+    title={if @saved is none { "New lesson" } else { "Edit lesson" }}
+    on.close={on.close()}
+  >
+    <form on.submit={save(form)}>
+      <label>"Name" <input name="title" value={@saved?.title else ""} autocomplete="off"/></label>
+      <div class="pair">
+        <label>
+          "Starts" <input name="starts" type="time" value={clock(@saved?.start else 600)}/>
+        </label>
+        <label>
+          "Minutes" <input name="minutes" inputmode="numeric" value={@saved?.minutes else 60}/>
+        </label>
+      </div>
+      <label>
+        "Work"
+        <select name="activity" value={@saved?.activity else :flatwork}>
+          for activity in Activity.all {
+            <option value={activity.name}>
+              "{activity.label}, {activity.points_a_minute.with_noun("point", "points")} a minute"
+            </option>
+          }
+        </select>
+      </label>
+      <NamePicker
+        label="Riders in this lesson"
+        names={@yard.riders.map((key, rider) => (Int(key), rider.name))}
+        picked={edit @riders}
+      />
+      <FormButtons can_remove={@saved is not none} on.remove={remove()} on.cancel={on.close()}/>
+    </form>
+  </FormDialog>
+}
