@@ -22,3 +22,11 @@
 .tools { display: flex; gap: 0.15rem; margin-inline-start: auto }
 
 main { padding: 1.25rem var(--margin) 4rem }
+
+.screens { border: 0; box-shadow: none }
+.screens :global([role="tab"]) { color: #c9d6cb }
+.screens :global([aria-selected="true"]) { color: #fff }
+
+@media (max-width: 48rem) {
+  .screens { order: 1; width: 100% }
+}

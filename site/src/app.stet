@@ -1,9 +1,11 @@
 import site
 import widgets/shortcuts { Command }
+import widgets/tabs
 import widgets/toasts
 import widgets/tooltips
 import ./state { Direction }
 import ./views/board_screen { BoardScreen }
+import ./views/horses_screen { HorsesScreen }
 import ./views/portrait { Portrait }
 import ./views/undo_buttons { UndoButtons }
 
@@ -14,7 +16,13 @@ const commands = [
   Command { id: Direction.forward, label: "Redo", keys: "mod+shift+z" },
 ]
 
+table Screen | label: Str {
+  board      | "Board"
+  horses     | "Horses"
+}
+
 view Page() {
+  var screen = Screen.board
   var keys = shortcuts.Listener()
 
   <div
@@ -23,9 +31,26 @@ view Page() {
   >
     <header class="top-bar dark">
       <span class="name"><Portrait coat={:palomino}/>"Horse Board"</span>
+      <tabs.Tabs
+        id="screens"
+        class="screens"
+        aria-label="Screens"
+        items={Screen.all}
+        selected={@screen}
+        on.select={@screen = value}
+      >
+        view label(item) { {item.label} }
+      </tabs.Tabs>
       <div class="tools"><UndoButtons/></div>
     </header>
-    <main><BoardScreen/></main>
+    <main>
+      <tabs.Panel id="screens">
+        match @screen {
+          :board => <BoardScreen/>
+          :horses => <HorsesScreen/>
+        }
+      </tabs.Panel>
+    </main>
     <toasts.ToastList/>
     <tooltips.Tooltips/>
   </div>

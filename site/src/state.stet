@@ -8,7 +8,7 @@ import ./rules/day { Ride, Seat }
 import ./rules/lesson { Lesson, LessonId }
 import ./rules/sample { sample_school }
 import ./rules/school { OutOfDate, School }
-import ./rules/yard { HorseId }
+import ./rules/yard { Horse, HorseId, SaddleId }
 
 fn local_today() -> Date { locale.local_date(Clock.now()) else time.date(Clock.now()) }
 
@@ -32,6 +32,7 @@ pub var history = undo.History<School>.new(max_steps: 50)
 live saved = storage.slot("school", sample_school(@opened_on), on.outside_change: @history.clear())
 
 pub live school = @saved.value
+pub live yard = @school.yard
 pub live board = @school.board_on(@date)
 pub live chosen = @school.plan_on(@date).chosen
 
@@ -52,6 +53,17 @@ fn change_day<E>(make_change: pure fn(edit School, Date) fails E) fails E {
   change(it => make_change(edit it, shown))
 }
 
+// The board isn't in sight while the yard is edited, so this says if anyone loses a horse by it.
+fn change_yard(make_change: pure fn(edit School)) {
+  mounted = @board.rides.map(ride => ride.seat)
+  change(make_change)
+
+  unseated = @board.waiting().filter(seat => mounted.has(seat))
+  if unseated.is_empty() { return }
+  names = Set.of(unseated.map(seat => "{@yard.riders[seat.rider].name}")).keys()
+  toasts.show("{locale.list(names)} will need another horse.", kind: :warning, duration: 10s)
+}
+
 pub fn make_moves(moves: [Ride]) {
   change_day((it, day) => it.make_moves(day, moves)) catch OutOfDate(_) {
     toasts.show("The board has changed, and that's no longer possible.", kind: :warning)
@@ -69,6 +81,12 @@ pub fn put_lesson(id: LessonId, lesson: Lesson) {
 pub fn remove_lesson(id: LessonId) { change_day((it, day) => it.remove_lesson(day, id)) }
 
 pub fn copy_from(source: Date) { change_day((it, day) => it.copy_day(source, day)) }
+
+pub fn put_horse(id: HorseId, horse: Horse, saddles: [SaddleId]) {
+  change_yard(it => it.yard.put_horse(id, horse, saddles))
+}
+
+pub fn remove_horse(id: HorseId) { change_yard(it => it.remove_horse(id)) }
 
 pub type Direction = back | forward
 

@@ -109,8 +109,11 @@ pub fn Yard.saddles_for(self, horse: HorseId) -> List<SaddleId> {
 }
 
 pub fn Saddle.set_fit(edit self, horse: HorseId, does_fit: Bool) {
-  @fits.retain(other => other != horse)
-  if does_fit { @fits.push(horse) }
+  if not does_fit {
+    @fits.retain(other => other != horse)
+  } else if not @fits.has(horse) {
+    @fits.push(horse)
+  }
 }
 
 // Adds or replaces a horse. Just these saddles fit it afterward.

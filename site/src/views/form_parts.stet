@@ -1,6 +1,8 @@
 // What the forms for lessons, horses, riders and saddles have in common.
+import calls
 import locale
 import text_search
+import unicode
 import widgets/combobox { MultiSelect, Option }
 import widgets/dialog
 import ../rules/yard { Name }
@@ -8,6 +10,19 @@ import ../rules/yard { Name }
 // A new record gets its id when its form opens, so saving twice can't add it twice. The id is
 // random, so that two tabs don't pick the same one.
 pub fn new_id() -> Int { Random.below(1 << 48) }
+
+// The yard list goes by names, so two of a kind can't share one.
+pub fn unused_name(typed: Name, taken: [Name]) -> Name {
+  name = Name.of(unicode.trim(typed)) else fail calls.invalid("Enter a name.", field: "name")
+  if taken.any(other => unicode.name_key(other) == unicode.name_key(name)) {
+    fail calls.invalid(
+      "That name is taken, and the yard couldn't tell the two apart.",
+      field: "name",
+    )
+  }
+
+  name
+}
 
 // A stray click outside doesn't close this, and so can't lose what has been typed.
 pub view FormDialog(title: Str, on.close, children: view()) {

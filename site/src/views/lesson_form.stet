@@ -10,8 +10,6 @@ pub view LessonForm(id: LessonId, on.close) {
   var saved: Lesson? = state.board.day.lessons.get(id)
   var riders = (@saved?.riders else []).map(rider => Int(rider))
 
-  live yard = state.school.yard
-
   fn save(title: Name, starts: TimeOfDay, minutes: Length, activity: Activity) {
     start = Start.of(starts.hour * 60 + starts.minute)
       else fail calls.invalid("Enter a time from 05:00 to 21:00.", field: "starts")
@@ -62,7 +60,7 @@ pub view LessonForm(id: LessonId, on.close) {
       </label>
       <NamePicker
         label="Riders in this lesson"
-        names={@yard.riders.map((key, rider) => (Int(key), rider.name))}
+        names={state.yard.riders.map((key, rider) => (Int(key), rider.name))}
         picked={edit @riders}
       />
       <FormButtons can_remove={@saved is not none} on.remove={remove()} on.cancel={on.close()}/>

@@ -21,3 +21,10 @@ pub fn pick_name(tab: BrowserTab, field: Str, name: Str) {
   tab.type(field, name)
   tab.click(role(:option, name))
 }
+
+pub fn go_to(tab: BrowserTab, screen: Str) { tab.click(role(:tab, screen)) }
+
+// Enters each text in the open form's field of that name.
+pub fn enter(tab: BrowserTab, entries: [(Str, Str)]) {
+  for (name, text) in entries { tab.type(css("dialog [name={name}]"), text) }
+}

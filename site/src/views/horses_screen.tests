@@ -1,0 +1,67 @@
+import test_tabs { css, open_tab }
+import ./steps { enter, give_horse, go_to, mount_of, pick_name }
+
+with test_tabs
+
+test "a new horse is listed with its limits, and can then be ridden" {
+  tab = open_tab("/")
+  go_to(tab, "Horses")
+  tab.click("Add horse")
+  enter(tab, [
+    ("name", " Apollo "), ("temperament", "forward"), ("carrying_limit", "82.5"),
+    ("day_off", "sunday"),
+  ])
+  tab.click("Can jump")
+  pick_name(tab, "Saddles that fit", "Black GP")
+  tab.click("Save")
+  expect tab.texts(css("tbody tr", showing: "Apollo"))
+    == ["Apollo Forward: intermediate and up 82.5 kg 360 pts 30 min Yes Sunday Black GP"]
+
+  go_to(tab, "Board")
+  give_horse(tab, "Callum", "Apollo")
+  expect mount_of(tab, "Callum") == "Apollo Black GP"
+}
+
+test "saving a horse as it is changes nothing" {
+  tab = open_tab("/")
+  go_to(tab, "Horses")
+  tab.click(each("Edit Clover", "Edit Bramble"))
+  tab.click("Save")
+  expect not tab.is_visible("Save") and tab.is_disabled("Undo")
+}
+
+test "a horse needs a temperament, a real limit and a name of its own" {
+  tab = open_tab("/")
+  go_to(tab, "Horses")
+  tab.click("Add horse")
+  enter(tab, [("name", "pip"), ("carrying_limit", "0")])
+  tab.click("Save")
+  expect tab.count(css(".field-error")) == 2
+    and tab.is_visible("Enter a weight from 0.1 to 300 kg.")
+  enter(tab, [("temperament", "steady"), ("carrying_limit", "60")])
+  tab.click("Save")
+  expect tab.is_visible("That name is taken, and the yard couldn't tell the two apart.")
+}
+
+test "a lower limit takes off the rider who's now too heavy with the saddle, and says so" {
+  tab = open_tab("/")
+  go_to(tab, "Horses")
+  tab.click("Edit Bramble")
+  enter(tab, [("carrying_limit", "76.9")])
+  tab.click("Save")
+  expect tab.is_visible("Helen Marsh will need another horse.")
+  go_to(tab, "Board")
+  expect mount_of(tab, "Helen")
+    == "Needs a horse Bramble would be over the carrying limit, with the saddle"
+}
+
+test "a horse that's removed by mistake comes back with its riders" {
+  tab = open_tab("/")
+  go_to(tab, "Horses")
+  tab.click("Edit Pip")
+  tab.click("Remove")
+  expect tab.is_visible("Poppy Hale and Mia Novak will need another horse.")
+  tab.click("Undo")
+  go_to(tab, "Board")
+  expect mount_of(tab, "Mia") == "Pip Pony cub"
+}
