@@ -7,6 +7,7 @@ import ./state { Direction }
 import ./views/board_screen { BoardScreen }
 import ./views/horses_screen { HorsesScreen }
 import ./views/portrait { Portrait }
+import ./views/riders_screen { RidersScreen }
 import ./views/undo_buttons { UndoButtons }
 
 const config = site.Config { base: "./" }
@@ -19,6 +20,7 @@ const commands = [
 table Screen | label: Str {
   board      | "Board"
   horses     | "Horses"
+  riders     | "Riders"
 }
 
 view Page() {
@@ -48,6 +50,7 @@ view Page() {
         match @screen {
           :board => <BoardScreen/>
           :horses => <HorsesScreen/>
+          :riders => <RidersScreen/>
         }
       </tabs.Panel>
     </main>

@@ -8,7 +8,7 @@ import ./rules/day { Ride, Seat }
 import ./rules/lesson { Lesson, LessonId }
 import ./rules/sample { sample_school }
 import ./rules/school { OutOfDate, School }
-import ./rules/yard { Horse, HorseId, SaddleId }
+import ./rules/yard { Horse, HorseId, Rider, RiderId, SaddleId, Yard }
 
 fn local_today() -> Date { locale.local_date(Clock.now()) else time.date(Clock.now()) }
 
@@ -33,8 +33,15 @@ live saved = storage.slot("school", sample_school(@opened_on), on.outside_change
 
 pub live school = @saved.value
 pub live yard = @school.yard
+pub live horses_by_name = sorted_horses(@yard)
 pub live board = @school.board_on(@date)
 pub live chosen = @school.plan_on(@date).chosen
+
+fn sorted_horses(yard: Yard) -> List<(HorseId, Horse)> {
+  var horses = yard.horses.map((id, horse) => (id, horse))
+  locale.sort_by(edit horses, entry => entry.1.name)
+  horses
+}
 
 // Every change to the school goes through here.
 fn change<E>(make_change: pure fn(edit School) fails E) fails E {
@@ -87,6 +94,9 @@ pub fn put_horse(id: HorseId, horse: Horse, saddles: [SaddleId]) {
 }
 
 pub fn remove_horse(id: HorseId) { change_yard(it => it.remove_horse(id)) }
+
+pub fn put_rider(id: RiderId, rider: Rider) { change_yard(it => it.yard.riders[id] = copy rider) }
+pub fn remove_rider(id: RiderId) { change_yard(it => it.remove_rider(id)) }
 
 pub type Direction = back | forward
 

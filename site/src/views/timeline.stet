@@ -1,9 +1,9 @@
 // Each horse's day: when it works, when it rests, and how much of its allowance that uses.
-import locale
 import ../rules/board { Board }
 import ../rules/day { Day, Ride, Seat }
 import ../rules/lesson { Activity }
-import ../rules/yard { Horse, HorseId, Yard }
+import ../rules/yard { Horse, HorseId }
+import ../state
 import ./portrait { Portrait }
 
 // The whole hours that the timeline spans.
@@ -22,12 +22,6 @@ fn Scale.width(self, minutes: Int) -> F64 {
 
 fn Scale.position(self, minute: Int) -> F64 { @width(minute - @first_hour * 60) }
 
-pub fn horses_by_name(yard: Yard) -> List<(HorseId, Horse)> {
-  var horses = yard.horses.map((id, horse) => (id, horse))
-  locale.sort_by(edit horses, entry => entry.1.name)
-  horses
-}
-
 pub view Timeline(board: Board, on.pick: Seat, horse_button: view(HorseId, Horse)) {
   live scale = scale_for(board.day)
 
@@ -40,7 +34,7 @@ pub view Timeline(board: Board, on.pick: Seat, horse_button: view(HorseId, Horse
       <small class="used">"Allowance used"</small>
     </div>
     <ul>
-      for (id, horse) in horses_by_name(board.day.yard) key id {
+      for (id, horse) in state.horses_by_name key id {
         <HorseLine board={board} id={id} horse={horse} scale={@scale} on.pick={on.pick(value)}>
           horse_button(id, horse)
         </HorseLine>

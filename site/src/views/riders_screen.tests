@@ -1,0 +1,43 @@
+import test_tabs { css, open_tab }
+import ./steps { enter, go_to, mount_of }
+
+with test_tabs
+
+test "a new rider is listed once, even if Save is pressed twice" {
+  tab = open_tab("/")
+  go_to(tab, "Riders")
+  tab.click("Add rider")
+  enter(tab, [
+    ("name", "Bea Stone"), ("weight", "47.5"), ("level", "novice"), ("favourite", "Toffee"),
+  ])
+  tab.double_click("Save")
+  expect tab.texts(css("tbody tr", showing: "Bea")) == ["BS Bea Stone Novice 47.5 kg Toffee"]
+}
+
+test "saving a rider as they are changes nothing" {
+  tab = open_tab("/")
+  go_to(tab, "Riders")
+  tab.click("Edit Ruby Quinn")
+  tab.click("Save")
+  expect not tab.is_visible("Save") and tab.is_disabled("Undo")
+}
+
+test "a rider who's moved down a level comes off a horse that's now above it" {
+  tab = open_tab("/")
+  go_to(tab, "Riders")
+  tab.click("Edit Freya Lund")
+  enter(tab, [("level", "novice")])
+  tab.click("Save")
+  go_to(tab, "Board")
+  expect mount_of(tab, "Freya") == "Needs a horse Maple needs a rider who's at least intermediate"
+}
+
+test "a rider who's removed leaves all of their lessons" {
+  tab = open_tab("/")
+  go_to(tab, "Riders")
+  tab.click("Edit Tomas Berg")
+  tab.click("Remove")
+  go_to(tab, "Board")
+  expect mount_of(tab, "Tomas") == "not booked"
+  expect tab.is_visible("3 of 15 rides still without a horse")
+}
