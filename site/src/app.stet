@@ -8,6 +8,7 @@ import ./views/board_screen { BoardScreen }
 import ./views/horses_screen { HorsesScreen }
 import ./views/portrait { Portrait }
 import ./views/riders_screen { RidersScreen }
+import ./views/saddles_screen { SaddlesScreen }
 import ./views/undo_buttons { UndoButtons }
 
 const config = site.Config { base: "./" }
@@ -21,6 +22,7 @@ table Screen | label: Str {
   board      | "Board"
   horses     | "Horses"
   riders     | "Riders"
+  saddles    | "Saddles"
 }
 
 view Page() {
@@ -51,6 +53,7 @@ view Page() {
           :board => <BoardScreen/>
           :horses => <HorsesScreen/>
           :riders => <RidersScreen/>
+          :saddles => <SaddlesScreen/>
         }
       </tabs.Panel>
     </main>

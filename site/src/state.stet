@@ -8,7 +8,7 @@ import ./rules/day { Ride, Seat }
 import ./rules/lesson { Lesson, LessonId }
 import ./rules/sample { sample_school }
 import ./rules/school { OutOfDate, School }
-import ./rules/yard { Horse, HorseId, Rider, RiderId, SaddleId, Yard }
+import ./rules/yard { Horse, HorseId, Rider, RiderId, Saddle, SaddleId, Yard }
 
 fn local_today() -> Date { locale.local_date(Clock.now()) else time.date(Clock.now()) }
 
@@ -97,6 +97,18 @@ pub fn remove_horse(id: HorseId) { change_yard(it => it.remove_horse(id)) }
 
 pub fn put_rider(id: RiderId, rider: Rider) { change_yard(it => it.yard.riders[id] = copy rider) }
 pub fn remove_rider(id: RiderId) { change_yard(it => it.remove_rider(id)) }
+
+pub fn put_saddle(id: SaddleId, saddle: Saddle) {
+  change_yard(it => it.yard.saddles[id] = copy saddle)
+}
+
+pub fn remove_saddle(id: SaddleId) { change_yard(it => it.remove_saddle(id)) }
+
+pub fn set_fit(id: SaddleId, horse: HorseId, does_fit: Bool) {
+  change_yard(it => {
+    if edit it.yard.saddles.get(id) is some(saddle) { saddle.set_fit(horse, does_fit) }
+  })
+}
 
 pub type Direction = back | forward
 
