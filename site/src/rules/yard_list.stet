@@ -1,8 +1,9 @@
 // What the yard has to saddle, and when.
 import ./board { Board }
-import ./day { Day, Ride }
-import ./lesson { LessonId, clock }
+import ./day { Ride }
+import ./lesson { Lesson, LessonId, clock }
 import ./safety { saddling_minutes }
+import ./yard { Horse, HorseId, Name, RiderId, Saddle, SaddleId }
 
 // A saddle that's wanted again this soon goes straight to the next horse.
 const handover_minutes = 30
@@ -16,63 +17,98 @@ pub data Round {
   waiting: List<Text>,
 }
 
-// The printed list is drawn from these alone, and they have nowhere to put a weight.
 pub data Job { horse: Text, saddle: Text, rider: Text, source: Text, afterwards: Text }
 
-pub fn yard_list(board: Board) -> List<Round> {
-  board.day.timetable().map(id => round_for(board, id))
+pub fn yard_list(board: Board) -> List<Round> { rounds(roster_of(board)) }
+
+// If two boards differ only in what the riders weigh, their lists are the same.
+pub proof fn weights_stay_off_the_list(a: Board, b: Board) {
+  require a.rides == b.rides and identical(a.day.lessons, b.day.lessons)
+  require identical(a.day.yard.horses, b.day.yard.horses)
+  require identical(a.day.yard.saddles, b.day.yard.saddles)
+  require a.day.yard.riders.keys() == b.day.yard.riders.keys()
+  require every id, rider in a.day.yard.riders { b.day.yard.riders.get(id)?.name == rider.name }
+  claim yard_list(a) == yard_list(b)
 }
 
-fn round_for(board: Board, id: LessonId) -> Round {
-  lesson = board.day.lessons[id]
-  waiting = board.waiting().filter(seat => seat.lesson == id)
+// The list is made from this alone, and all that it has of a rider is a name.
+type Roster {
+  lessons: Map<LessonId, Lesson>,
+  rides: List<Ride>,
+  horses: Map<HorseId, Horse>,
+  saddles: Map<SaddleId, Saddle>,
+  names: List<(RiderId, Name)>,
+}
+
+fn roster_of(board: Board) -> Roster {
+  yard = board.day.yard
+  Roster {
+    lessons: board.day.lessons,
+    rides: board.rides,
+    horses: yard.horses,
+    saddles: yard.saddles,
+    names: yard.riders.map((id, rider) => (id, rider.name)),
+  }
+}
+
+fn Roster.lesson(self, ride: Ride) -> read Lesson { @lessons[ride.seat.lesson] }
+
+fn Roster.name_of(self, rider: RiderId) -> Text? {
+  (try @names.first_where(entry => entry.0 == rider)).1
+}
+
+fn rounds(roster: Roster) -> List<Round> {
+  roster.lessons.keys().sorted_by(id => roster.lessons[id].start).map(id => roster.round_for(id))
+}
+
+fn Roster.round_for(self, id: LessonId) -> Round {
+  lesson = @lessons[id]
+  rides = @rides.filter(ride => ride.seat.lesson == id)
+  waiting = lesson.riders.filter(rider => rides.all(ride => ride.seat.rider != rider))
   Round {
     lesson: id,
     saddle_at: clock(lesson.start - saddling_minutes),
     heading: "{lesson.title}, {lesson.hours()} · {lesson.activity.label}",
-    jobs: board.rides
-      .filter(ride => ride.seat.lesson == id)
-      .map(ride => job_for(board.day, board.rides, ride)),
-    waiting: waiting.map(seat => "{board.day.yard.riders[seat.rider].name}"),
+    jobs: rides.map(ride => @job_for(ride)),
+    waiting: waiting.filter_map(rider => @name_of(rider)),
   }
 }
 
-fn job_for(day: Day, rides: [Ride], ride: Ride) -> Job {
-  start = day.lesson(ride).start
-  uses =
-    rides.filter(other => other.saddle == ride.saddle).sorted_by(other => day.lesson(other).start)
+fn Roster.job_for(self, ride: Ride) -> Job {
   Job {
-    horse: day.horse(ride).name,
-    saddle: day.saddle(ride).name,
-    rider: day.rider(ride).name,
-    source: source(day, ride, uses.last_where(other => day.lesson(other).start < start))
-      else "Tack room",
-    afterwards: next_step(day, ride, uses.first_where(other => day.lesson(other).start > start))
-      else "Put it away",
+    horse: @horses[ride.horse].name,
+    saddle: @saddles[ride.saddle].name,
+    rider: @name_of(ride.seat.rider) else panic("a board's riders are all in its yard"),
+    source: @source(ride) else "Tack room",
+    afterwards: @next_step(ride) else "Put it away",
   }
 }
 
-fn source(day: Day, ride: Ride, last_use: Ride?) -> Text? {
-  last = try last_use
-  match try handover(day, last, ride) {
+fn Roster.uses_of(self, saddle: SaddleId) -> List<Ride> {
+  @rides.filter(ride => ride.saddle == saddle).sorted_by(ride => @lesson(ride).start)
+}
+
+fn Roster.source(self, ride: Ride) -> Text? {
+  last = try @uses_of(ride.saddle).last_where(other => @lesson(other).start < @lesson(ride).start)
+  match try @handover(last, ride) {
     :stays_on => "Already on"
-    :changes_backs => "Off {day.horse(last).name} at {clock(day.lesson(last).end())}"
+    :changes_backs => "Off {@horses[last.horse].name} at {clock(@lesson(last).end())}"
   }
 }
 
-fn next_step(day: Day, ride: Ride, next_use: Ride?) -> Text? {
-  next = try next_use
-  match try handover(day, ride, next) {
+fn Roster.next_step(self, ride: Ride) -> Text? {
+  next = try @uses_of(ride.saddle).first_where(other => @lesson(other).start > @lesson(ride).start)
+  match try @handover(ride, next) {
     :stays_on => "Leave it on"
-    :changes_backs => "Take it to {day.horse(next).name}"
+    :changes_backs => "Take it to {@horses[next.horse].name}"
   }
 }
 
 type Handover = stays_on | changes_backs
 
 // Returns none if the saddle goes back to the tack room between these two uses.
-fn handover(day: Day, first: Ride, second: Ride) -> Handover? {
-  gap = day.lesson(first).gap_to(day.lesson(second))
+fn Roster.handover(self, first: Ride, second: Ride) -> Handover? {
+  gap = @lesson(first).gap_to(@lesson(second))
   if first.horse == second.horse and gap <= saddling_minutes { return :stays_on }
   if first.horse != second.horse and gap <= handover_minutes { return :changes_backs }
   none
