@@ -24,6 +24,13 @@ pub fn unused_name(typed: Name, taken: [Name]) -> Name {
   name
 }
 
+// Without this, a form that was left open could put back a weight that another tab has corrected.
+pub fn check_unchanged<T: Equal>(when_opened: T?, now: T?) {
+  if now != when_opened {
+    fail calls.invalid("Another tab has changed this. Cancel, and open it again.")
+  }
+}
+
 // A stray click outside doesn't close this, and so can't lose what has been typed.
 pub view FormDialog(title: Str, on.close, children: view()) {
   <dialog.AlertDialog aria-label={title} on.close={on.close()}>

@@ -1,13 +1,16 @@
 import ../rules/yard { Coat, Horse, HorseId, SaddleId, Temperament, Weekday }
 import ../state
-import ./form_parts { FormButtons, FormDialog, NamePicker, unused_name }
+import ./form_parts { FormButtons, FormDialog, NamePicker, check_unchanged, unused_name }
 
 // Edits the horse that has this id, or adds it if there's none.
 pub view HorseForm(id: HorseId, on.close) {
   var saved: Horse? = state.yard.horses.get(id)
-  var saddles = state.yard.saddles_for(id).map(saddle => Int(saddle))
+  var saved_saddles = state.yard.saddles_for(id)
+  var saddles = @saved_saddles.map(saddle => Int(saddle))
 
   fn save(horse: Horse) {
+    check_unchanged(@saved, state.yard.horses.get(id))
+    check_unchanged(@saved_saddles, state.yard.saddles_for(id))
     others = state.yard.horses.filter((other, _) => other != id)
     name = unused_name(horse.name, others.map((_, other) => other.name))
     state.put_horse(id, Horse { ..horse, name }, @saddles.map(saddle => SaddleId(saddle)))
@@ -20,6 +23,7 @@ pub view HorseForm(id: HorseId, on.close) {
   }
 
   <FormDialog title={if @saved is none { "New horse" } else { "Edit horse" }} on.close={on.close()}>
+    // allow(unchecked-edit): `save` refuses if the record has changed since the form opened.
     <form on.submit={save(form)}>
       <Character saved={@saved}/>
       <Limits saved={@saved}/>

@@ -3,7 +3,7 @@ import time { TimeOfDay }
 import ../rules/lesson { Activity, Length, Lesson, LessonId, Start, clock }
 import ../rules/yard { Name, RiderId }
 import ../state
-import ./form_parts { FormButtons, FormDialog, NamePicker }
+import ./form_parts { FormButtons, FormDialog, NamePicker, check_unchanged }
 
 // Edits the lesson that has this id, or adds it if there's none.
 pub view LessonForm(id: LessonId, on.close) {
@@ -11,6 +11,7 @@ pub view LessonForm(id: LessonId, on.close) {
   var riders = (@saved?.riders else []).map(rider => Int(rider))
 
   fn save(title: Name, starts: TimeOfDay, minutes: Length, activity: Activity) {
+    check_unchanged(@saved, state.board.day.lessons.get(id))
     start = Start.of(starts.hour * 60 + starts.minute)
       else fail calls.invalid("Enter a time from 05:00 to 21:00.", field: "starts")
     lesson = Lesson {
@@ -38,6 +39,7 @@ pub view LessonForm(id: LessonId, on.close) {
     title={if @saved is none { "New lesson" } else { "Edit lesson" }}
     on.close={on.close()}
   >
+    // allow(unchecked-edit): `save` refuses if the record has changed since the form opened.
     <form on.submit={save(form)}>
       <label>"Name" <input name="title" value={@saved?.title else ""} autocomplete="off"/></label>
       <div class="pair">

@@ -1,12 +1,13 @@
 import ../rules/yard { Level, Rider, RiderId }
 import ../state
-import ./form_parts { FormButtons, FormDialog, unused_name }
+import ./form_parts { FormButtons, FormDialog, check_unchanged, unused_name }
 
 // Edits the rider who has this id, or adds them if there's none.
 pub view RiderForm(id: RiderId, on.close) {
   var saved: Rider? = state.yard.riders.get(id)
 
   fn save(rider: Rider) {
+    check_unchanged(@saved, state.yard.riders.get(id))
     others = state.yard.riders.filter((other, _) => other != id)
     name = unused_name(rider.name, others.map((_, other) => other.name))
     state.put_rider(id, Rider { ..rider, name })
@@ -19,6 +20,7 @@ pub view RiderForm(id: RiderId, on.close) {
   }
 
   <FormDialog title={if @saved is none { "New rider" } else { "Edit rider" }} on.close={on.close()}>
+    // allow(unchecked-edit): `save` refuses if the record has changed since the form opened.
     <form on.submit={save(form)}>
       <label>"Name" <input name="name" value={@saved?.name else ""} autocomplete="off"/></label>
       <div class="pair">

@@ -41,3 +41,17 @@ test "a rider who's removed leaves all of their lessons" {
   expect mount_of(tab, "Tomas") == "not booked"
   expect tab.is_visible("3 of 15 rides still without a horse")
 }
+
+test "a form that was left open can't put back a weight that another tab has corrected" {
+  (office, barn) = (open_tab("/"), open_tab("/"))
+  for tab in [office, barn] {
+    go_to(tab, "Riders")
+    tab.click("Edit Mia Novak")
+  }
+
+  enter(barn, [("weight", "43")])
+  barn.click("Save")
+  office.click("Save")
+  expect office.is_visible("Another tab has changed this. Cancel, and open it again.")
+  expect barn.texts(css("tbody tr", showing: "Mia")) == ["MN Mia Novak Novice 43.0 kg"]
+}

@@ -1,6 +1,6 @@
 import ../rules/yard { HorseId, Name, Saddle, SaddleId, Weight }
 import ../state
-import ./form_parts { FormButtons, FormDialog, NamePicker, unused_name }
+import ./form_parts { FormButtons, FormDialog, NamePicker, check_unchanged, unused_name }
 
 // Edits the saddle that has this id, or adds it if there's none.
 pub view SaddleForm(id: SaddleId, on.close) {
@@ -8,6 +8,7 @@ pub view SaddleForm(id: SaddleId, on.close) {
   var horses = (@saved?.fits else []).map(horse => Int(horse))
 
   fn save(name: Name, weight: Weight) {
+    check_unchanged(@saved, state.yard.saddles.get(id))
     others = state.yard.saddles.filter((other, _) => other != id)
     saddle = Saddle {
       name: unused_name(name, others.map((_, other) => other.name)),
@@ -28,6 +29,7 @@ pub view SaddleForm(id: SaddleId, on.close) {
     title={if @saved is none { "New saddle" } else { "Edit saddle" }}
     on.close={on.close()}
   >
+    // allow(unchecked-edit): `save` refuses if the record has changed since the form opened.
     <form on.submit={save(form)}>
       <div class="pair">
         <label>"Name" <input name="name" value={@saved?.name else ""} autocomplete="off"/></label>
