@@ -23,3 +23,12 @@ h3 { font: 700 1.1rem var(--font-heading) }
 
 /* Fields that share a line of a form. */
 .pair { display: grid; grid-template-columns: repeat(auto-fit, minmax(8rem, 1fr)); align-items: start; gap: 1rem }
+
+/* Only the yard list prints, so that a stray Ctrl+P can't put riders' weights on paper. */
+@media print {
+  .screen-only { display: none !important }
+}
+
+@media screen {
+  .paper-only { display: none }
+}

@@ -21,7 +21,9 @@
 
 .tools { display: flex; gap: 0.15rem; margin-inline-start: auto }
 
-main { padding: 1.25rem var(--margin) 4rem }
+@media screen {
+  main { padding: 1.25rem var(--margin) 4rem }
+}
 
 .screens { border: 0; box-shadow: none }
 .screens :global([role="tab"]) { color: #c9d6cb }

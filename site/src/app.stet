@@ -10,6 +10,7 @@ import ./views/portrait { Portrait }
 import ./views/riders_screen { RidersScreen }
 import ./views/saddles_screen { SaddlesScreen }
 import ./views/undo_buttons { UndoButtons }
+import ./views/yard_sheet { PrintBar, YardSheet }
 
 const config = site.Config { base: "./" }
 
@@ -20,6 +21,7 @@ const commands = [
 
 table Screen | label: Str {
   board      | "Board"
+  yard_list  | "Yard list"
   horses     | "Horses"
   riders     | "Riders"
   saddles    | "Saddles"
@@ -33,7 +35,7 @@ view Page() {
     class="app"
     on.keydown={if @keys.press(event, commands) is some(direction) { state.step(direction) }}
   >
-    <header class="top-bar dark">
+    <header class="top-bar dark screen-only">
       <span class="name"><Portrait coat={:palomino}/>"Horse Board"</span>
       <tabs.Tabs
         id="screens"
@@ -49,12 +51,18 @@ view Page() {
     </header>
     <main>
       <tabs.Panel id="screens">
-        match @screen {
-          :board => <BoardScreen/>
-          :horses => <HorsesScreen/>
-          :riders => <RidersScreen/>
-          :saddles => <SaddlesScreen/>
-        }
+        <div class="screen-only">
+          match @screen {
+            :board => <BoardScreen/>
+            :yard_list => <PrintBar/>
+            :horses => <HorsesScreen/>
+            :riders => <RidersScreen/>
+            :saddles => <SaddlesScreen/>
+          }
+        </div>
+        <div class.paper-only={@screen != :yard_list}>
+          <YardSheet board={state.board}/>
+        </div>
       </tabs.Panel>
     </main>
     <toasts.ToastList/>

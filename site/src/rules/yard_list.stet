@@ -1,4 +1,5 @@
 // What the yard has to saddle, and when.
+import fields
 import ./board { Board }
 import ./day { Ride }
 import ./lesson { Lesson, LessonId, clock }
@@ -7,6 +8,9 @@ import ./yard { Horse, HorseId, Name, RiderId, Saddle, SaddleId }
 
 // A saddle that's wanted again this soon goes straight to the next horse.
 const handover_minutes = 30
+
+pub const from_tack_room = "Tack room"
+pub const to_tack_room = "Put it away"
 
 // The work for one lesson. `waiting` names the riders who have no horse yet.
 pub data Round {
@@ -18,6 +22,7 @@ pub data Round {
 }
 
 pub data Job { horse: Text, saddle: Text, rider: Text, source: Text, afterwards: Text }
+pub Job is fields.Fields
 
 pub fn yard_list(board: Board) -> List<Round> { rounds(roster_of(board)) }
 
@@ -79,8 +84,8 @@ fn Roster.job_for(self, ride: Ride) -> Job {
     horse: @horses[ride.horse].name,
     saddle: @saddles[ride.saddle].name,
     rider: @name_of(ride.seat.rider) else panic("a board's riders are all in its yard"),
-    source: @source(ride) else "Tack room",
-    afterwards: @next_step(ride) else "Put it away",
+    source: @source(ride) else from_tack_room,
+    afterwards: @next_step(ride) else to_tack_room,
   }
 }
 
