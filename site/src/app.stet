@@ -1,4 +1,5 @@
 import site
+import widgets/dialog
 import widgets/shortcuts { Command }
 import widgets/tabs
 import widgets/toasts
@@ -10,6 +11,7 @@ import ./views/portrait { Portrait }
 import ./views/riders_screen { RidersScreen }
 import ./views/saddles_screen { SaddlesScreen }
 import ./views/undo_buttons { UndoButtons }
+import ./views/welcome { Welcome }
 import ./views/yard_sheet { PrintBar, YardSheet }
 
 const config = site.Config { base: "./" }
@@ -52,6 +54,7 @@ view Page() {
     <main>
       <tabs.Panel id="screens">
         <div class="screen-only">
+          <Welcome/>
           match @screen {
             :board => <BoardScreen/>
             :yard_list => <PrintBar/>
@@ -65,7 +68,10 @@ view Page() {
         </div>
       </tabs.Panel>
     </main>
-    <toasts.ToastList/>
-    <tooltips.Tooltips/>
+    <div class="screen-only">
+      <dialog.ConfirmDialog/>
+      <toasts.ToastList/>
+      <tooltips.Tooltips/>
+    </div>
   </div>
 }

@@ -32,6 +32,7 @@ pub var history = undo.History<School>.new(max_steps: 50)
 live saved = storage.slot("school", sample_school(@opened_on), on.outside_change: @history.clear())
 
 pub live school = @saved.value
+pub live is_unreadable = @saved.is_unreadable
 pub live yard = @school.yard
 pub live horses_by_name = sorted_horses(@yard)
 pub live board = @school.board_on(@date)
@@ -109,6 +110,8 @@ pub fn set_fit(id: SaddleId, horse: HorseId, does_fit: Bool) {
     if edit it.yard.saddles.get(id) is some(saddle) { saddle.set_fit(horse, does_fit) }
   })
 }
+
+pub fn replace_school(replacement: School) { change(it => it = copy replacement) }
 
 pub type Direction = back | forward
 

@@ -1,0 +1,46 @@
+// What someone needs to know before they've entered a school of their own.
+import widgets/dialog
+import ../rules/school { School }
+import ../state
+
+pub view Welcome() {
+  if state.is_unreadable {
+    <p class="alert danger" role="alert">
+      "The school that's saved in this browser couldn't be read, so this is the sample. You can restore a backup from the menu."
+    </p>
+  } else if state.school.is_sample {
+    <aside class="row">
+      <span>
+        <b>"This is a sample school. "</b>
+        "On the board, choose any rider, or try marking Bramble lame."
+      </span>
+      <button class="link end" on.click={start_afresh()}>"Start my own school"</button>
+    </aside>
+  } else if state.yard.horses.is_empty()
+      or state.yard.saddles.is_empty()
+      or state.yard.riders.is_empty() {
+    <aside class="row">
+      <b>"To begin, use the tabs above to add your horses, saddles and riders."</b>
+      <Tally count={state.yard.horses.size} noun="horse"/>
+      <Tally count={state.yard.saddles.size} noun="saddle"/>
+      <Tally count={state.yard.riders.size} noun="rider"/>
+    </aside>
+  }
+}
+
+view Tally(count: Int, noun: Str) {
+  <span class="status" class.success={count > 0}>{count.with_noun(noun, "{noun}s")}</span>
+}
+
+pub action start_afresh() {
+  skip if running
+
+  is_sure = await dialog.confirm(
+    "Start with an empty school?",
+    detail: "This removes every horse, rider, saddle and lesson.",
+    accept: "Remove them all",
+    is_destructive: true,
+  )
+
+  if is_sure { state.replace_school(School()) }
+}
