@@ -1,3 +1,4 @@
+import icons { Icon }
 import site
 import widgets/dialog
 import widgets/shortcuts { Command }
@@ -5,6 +6,7 @@ import widgets/tabs
 import widgets/toasts
 import widgets/tooltips
 import ./state { Direction }
+import ./views/backups { Backups }
 import ./views/board_screen { BoardScreen }
 import ./views/horses_screen { HorsesScreen }
 import ./views/portrait { Portrait }
@@ -31,6 +33,7 @@ table Screen | label: Str {
 
 view Page() {
   var screen = Screen.board
+  var shows_backups = false
   var keys = shortcuts.Listener()
 
   <div
@@ -49,7 +52,17 @@ view Page() {
       >
         view label(item) { {item.label} }
       </tabs.Tabs>
-      <div class="tools"><UndoButtons/></div>
+      <div class="tools">
+        <UndoButtons/>
+        <button
+          class="ghost icon"
+          aria-label="Backups"
+          data-tip="Backups"
+          on.click={@shows_backups = true}
+        >
+          <Icon name={icons.archive}/>
+        </button>
+      </div>
     </header>
     <main>
       <tabs.Panel id="screens">
@@ -69,6 +82,7 @@ view Page() {
       </tabs.Panel>
     </main>
     <div class="screen-only">
+      if @shows_backups { <Backups on.close={@shows_backups = false}/> }
       <dialog.ConfirmDialog/>
       <toasts.ToastList/>
       <tooltips.Tooltips/>

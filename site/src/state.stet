@@ -113,6 +113,11 @@ pub fn set_fit(id: SaddleId, horse: HorseId, does_fit: Bool) {
 
 pub fn replace_school(replacement: School) { change(it => it = copy replacement) }
 
+pub fn forget_old_days() {
+  present = @today
+  change(it => it.forget_old_days(present))
+}
+
 pub type Direction = back | forward
 
 // Undoes or redoes one change.

@@ -1,0 +1,70 @@
+// The school lives only in this browser, so this dialog keeps a copy of it, and keeps it small.
+import browser
+import icons { Icon }
+import json
+import uploads { FileButton }
+import widgets/dialog
+import widgets/toasts
+import ../rules/school { School }
+import ../state
+import ./modal { Modal }
+import ./welcome
+
+pub view Backups(on.close) {
+  live old_days = state.school.old_days(state.today).size
+
+  <Modal
+    title="Your data"
+    subtitle="It's saved in this browser, and sent nowhere."
+    on.close={on.close()}
+  >
+    <ul class="list">
+      <li>
+        <div>"Keep a backup"<small>"The file includes riders' weights."</small></div>
+        <button on.click={download()}><Icon name={icons.download}/>"Download"</button>
+      </li>
+      <li>
+        <div>"Restore a backup"<small>"This also moves a school to another device."</small></div>
+        <FileButton accept=".json" multiple={false} on.files={for file in value { restore(file) }}>
+          <Icon name={icons.upload}/>"Choose file"
+        </FileButton>
+      </li>
+      <li>
+        <div>"Make room"<small>"Forget the lessons from more than four weeks ago."</small></div>
+        <button disabled={@old_days == 0} on.click={state.forget_old_days()}>
+          "Forget {@old_days.with_noun("day", "days")}"
+        </button>
+      </li>
+      <li>
+        <div>"Start again"<small>"Remove every horse, rider, saddle and lesson."</small></div>
+        <button on.click={welcome.start_afresh()}>"Empty the school"</button>
+      </li>
+    </ul>
+  </Modal>
+}
+
+fn download() {
+  Files.download(File([json.encode(state.school)], "horse-board-{state.today}.json"))
+}
+
+action restore(file: File) {
+  skip if running
+
+  text = await Files.read_text(file) else ""
+  restored = json.try_decode<School>(text)
+    else return toasts.show("That file isn't a Horse Board backup.", kind: :error)
+
+  horses = restored.yard.horses.size.with_noun("horse", "horses")
+  riders = restored.yard.riders.size.with_noun("rider", "riders")
+  is_sure = await dialog.confirm(
+    "Replace this school with the backup?",
+    detail: "The backup has {horses} and {riders}.",
+    accept: "Replace it",
+    is_destructive: true,
+  )
+
+  if is_sure {
+    state.replace_school(restored)
+    toasts.show("The backup is restored.", kind: :success)
+  }
+}
