@@ -3,7 +3,7 @@ import ./small_yard {
   add_lesson, ann, ben, blue, cat, dev, fern, friday, green, morning, moss, oak, pip, red, ride,
   seat, tan,
 }
-import ./yard { HorseId, Level, RiderId, SaddleId, Temperament }
+import ./yard { HorseId, Level, RiderId, Saddle, SaddleId, Temperament }
 
 // Each rider is a level above the last, and each horse a step sharper, with a saddle of its own.
 fn ladder() -> Day {
@@ -114,4 +114,20 @@ test "the first chain is as short as any that brute force finds" (
   for needy in board.waiting() {
     expect suggest(board, needy, 1).first()?.size == fewest_moves(board, needy)
   }
+}
+
+test "a search ends when thirty-one riders want thirty horses, and every swap looks possible" {
+  var day = friday(), rides = List<Ride>()
+  horses = List.filled_by(30, n => HorseId(n + 1))
+  for n in 1..=31 {
+    day.yard.riders[RiderId(n)] = day.yard.riders[ann]
+    day.yard.saddles[SaddleId(n)] = Saddle { name: "Any", weight: 6.0, fits: copy horses }
+    if n > 4 { day.lessons[morning].riders.push(RiderId(n)) }
+    if n <= 30 {
+      day.yard.horses[HorseId(n)] = day.yard.horses[pip]
+      rides.push(ride(morning, RiderId(n), HorseId(n), SaddleId(n)))
+    }
+  }
+
+  expect suggest(Board(day, rides), seat(morning, RiderId(31)), 3).is_empty()
 }

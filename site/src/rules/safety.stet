@@ -68,8 +68,7 @@ pub type Obstacle =
 
 // Returns what stops a ride from joining the others. It refuses nothing that the rules allow.
 pub fn obstacle(day: Day, rides: [Ride], ride: Ride) -> Obstacle? {
-  require every other in rides { day.knows(other) }
-  claim (result is none) == can_join(day, rides, ride)
+  claim if rides.all(other => day.knows(other)) { (result is none) == can_join(day, rides, ride) }
 
   if mismatch(day, ride) is some(reason) { return reason }
   if clash(day, rides, ride) is some(reason) { return reason }
@@ -97,8 +96,9 @@ pub fn horse_mismatch(day: Day, seat: Seat, id: HorseId) -> Obstacle? {
 }
 
 fn clash(day: Day, rides: [Ride], ride: Ride) -> Obstacle? {
-  proved require day.knows(ride) and every other in rides { day.knows(other) }
-  claim (result is none) == every other in rides { can_both_happen(day, ride, other) }
+  claim if day.knows(ride) and rides.all(other => day.knows(other)) {
+    (result is none) == every other in rides { can_both_happen(day, ride, other) }
+  }
 
   for other in rides {
     if clash_between(day, ride, other) is some(reason) { return reason }
@@ -108,8 +108,16 @@ fn clash(day: Day, rides: [Ride], ride: Ride) -> Obstacle? {
 }
 
 fn clash_between(day: Day, ride: Ride, other: Ride) -> Obstacle? {
-  proved require day.knows(ride) and day.knows(other)
-  claim (result is none) == can_both_happen(day, ride, other)
+  claim if day.knows(ride) and day.knows(other) {
+    (result is none) == can_both_happen(day, ride, other)
+  }
+
+  // Most pairs share nothing, and a search spends its time here, so they skip the lookups.
+  if other.horse != ride.horse
+      and other.saddle != ride.saddle
+      and other.seat.rider != ride.seat.rider {
+    return none
+  }
 
   gap = day.lesson(ride).gap_to(day.lesson(other))
   if other.seat.rider == ride.seat.rider and gap < 0 { return :rider_busy(other) }
