@@ -4,6 +4,7 @@ import storage
 import time { Date }
 import extra/undo
 import widgets/toasts
+import ./rules/chains { Chain, suggest }
 import ./rules/day { Ride, Seat }
 import ./rules/lesson { Lesson, LessonId }
 import ./rules/sample { sample_school }
@@ -12,15 +13,20 @@ import ./rules/yard { Horse, HorseId, Rider, RiderId, Saddle, SaddleId, Yard }
 
 fn local_today() -> Date { locale.local_date(Clock.now()) else time.date(Clock.now()) }
 
+fn local_minute() -> Int {
+  ((Clock.now().ms() / 60_000) + Window.utc_offset_minutes()).floor_mod(24 * 60)
+}
+
 var opened_on = local_today()
 pub var today = local_today()
+var minute = local_minute()
 pub var date = local_today()
 
 // The page may be left open overnight. The day on show stays, since a form may be open for it.
 task follow_the_clock {
   loop {
     await sleep(1m)
-    @today = local_today()
+    (@today, @minute) = (local_today(), local_minute())
   }
 }
 
@@ -42,6 +48,12 @@ fn sorted_horses(yard: Yard) -> List<(HorseId, Horse)> {
   var horses = yard.horses.map((id, horse) => (id, horse))
   locale.sort_by(edit horses, entry => entry.1.name)
   horses
+}
+
+// On today's board, these leave alone the earlier lessons that have already begun.
+pub fn suggestions(seat: Seat, wanted: Size) -> List<Chain> {
+  begun: List<Ride> = if @date == @today { @board.begun_before(seat, @minute) } else { [] }
+  suggest(@board, seat, wanted, pinned: begun)
 }
 
 // Every change to the school goes through here.

@@ -1,6 +1,5 @@
 // The dialog in which one rider is given a horse.
 import ../rules/board { Board }
-import ../rules/chains { suggest }
 import ../rules/choices { RuledOut, choices_for, other_saddles }
 import ../rules/day { Day, Ride, Seat }
 import ../state
@@ -15,7 +14,7 @@ pub view HorsePicker(board: Board, seat: Seat, on.close) {
   live free = @choices.free.filter(ride => ride.horse != @current?.horse)
 
   // The first suggestions are the free horses, which are listed already.
-  live swaps = suggest(board, seat, @choices.free.size + 3).filter(chain => chain.size > 1)
+  live swaps = state.suggestions(seat, @choices.free.size + 3).filter(chain => chain.size > 1)
 
   fn choose(moves: [Ride]) {
     state.make_moves(moves)

@@ -2,7 +2,7 @@
 import icons { Icon }
 import locale
 import ../rules/board { Board }
-import ../rules/chains { max_moves, suggest }
+import ../rules/chains { max_moves }
 import ../rules/day { Seat }
 import ../rules/yard { HorseId }
 import ../state
@@ -33,7 +33,7 @@ pub view Replacements(board: Board, horse: HorseId, seats: [Seat], on.close) {
 }
 
 view Replacement(board: Board, seat: Seat) {
-  live chains = suggest(board, seat, 3)
+  live chains = state.suggestions(seat, 3)
 
   lesson = board.day.lessons[seat.lesson]
 

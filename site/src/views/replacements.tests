@@ -1,4 +1,4 @@
-import test_tabs { css, open_tab }
+import test_tabs { css, open_tab, wait }
 import ./steps { mount_of, open_picker }
 
 with test_tabs
@@ -59,4 +59,14 @@ test "the picker offers a swap between two riders" {
   open_picker(tab, "Poppy")
   tab.click("Use Toffee for Poppy Hale")
   expect mount_of(tab, "Poppy") == "Toffee Pony GP" and mount_of(tab, "Arlo") == "Domino Wide cob"
+}
+
+test "a chain can't free a horse's allowance by moving a lesson that has already begun" {
+  tab = open_tab("/")
+  open_picker(tab, "Callum")
+  expect tab.has_text(css(".chain", showing: "takes Juniper"), "Priya Nair, at 10:30, moves")
+  wait(2h)
+  expect tab.has_text(css(".chain", showing: "takes Juniper"), "Yusuf Kaya, at 12:30, moves")
+  wait(2h)
+  expect not tab.is_visible(css(".chain", showing: "takes Juniper"))
 }
