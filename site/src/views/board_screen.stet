@@ -41,15 +41,7 @@ pub view BoardScreen() {
       <div class="beside">
         <Timeline board={state.board} on.pick={@open = :picker(value)}>
           view horse_button(id, horse) {
-            is_lame = state.board.day.is_lame(id)
-            mark = if is_lame { "sound" } else { "lame" }
-            <button
-              class="small"
-              aria-label="Mark {horse.name} {mark}"
-              on.click={if is_lame { state.mark_sound(id) } else { mark_lame(id) }}
-            >
-              "Mark {mark}"
-            </button>
+            <LameButton id={id} name={horse.name} on.lame={mark_lame(id)}/>
           }
         </Timeline>
       </div>
@@ -69,4 +61,18 @@ pub view BoardScreen() {
     some(:lesson(id)) => <LessonForm id={id} on.close={@open = none}/>
     none => {}
   }
+}
+
+view LameButton(id: HorseId, name: Str, on.lame) {
+  live is_lame = state.board.day.is_lame(id)
+  live mark = if @is_lame { "sound" } else { "lame" }
+
+  fn toggle() {
+    if @is_lame { state.mark_sound(id) } else { on.lame() }
+  }
+
+  // The second half of a double click would take the mark straight back.
+  <button class="small" aria-label="Mark {name} {@mark}" on.click={if event.click_count < 2 { toggle() }}>
+    "Mark {@mark}"
+  </button>
 }

@@ -70,3 +70,11 @@ test "a chain can't free a horse's allowance by moving a lesson that has already
   wait(2h)
   expect not tab.is_visible(css(".chain", showing: "takes Juniper"))
 }
+
+test "a double click marks a horse sound just once" {
+  tab = open_tab("/")
+  tab.click("Mark Bramble lame")
+  tab.click("Done")
+  tab.double_click("Mark Bramble sound")
+  expect mount_of(tab, "Helen") == "Bramble Light cob"
+}
