@@ -1,7 +1,8 @@
 // What must never happen in the yard, as a horse or a groom would put it. These go by the clock and
 // by names, and not by the gaps and ranks that the rules use, so they don't share the rules' slips.
 import ./board { Board }
-import ./day { Ride }
+import ./chains { suggest }
+import ./day { Ride, Seat }
 
 spec fn is_under_way(board: Board, ride: Ride, minute: Int) -> Bool {
   lesson = board.day.lesson(ride)
@@ -40,5 +41,39 @@ pub proof fn nobody_is_overhorsed(board: Board, ride: Ride) {
     :willing => board.day.rider(ride).level != :beginner
     :forward => board.day.rider(ride).level is :intermediate | :advanced
     :sharp => board.day.rider(ride).level == :advanced
+  }
+}
+
+pub proof fn a_move_leaves_nobody_on_foot(board: Board, moves: [Ride], ride: Ride) {
+  require board.rides.has(ride)
+  claim if board.after(moves) is some(changed) {
+    any now in changed.rides { now.seat == ride.seat }
+  }
+}
+
+// This reads the suggestion itself, beside any ride that it doesn't mention.
+pub proof fn a_suggestion_respects_levels_and_rest(
+  board: Board,
+  seat: Seat,
+  wanted: Size,
+  pinned: [Ride],
+) {
+  require board.day.has_seat(seat)
+
+  spec day = board.day
+  claim every chain in suggest(board, seat, wanted, pinned: pinned) {
+    every move in chain {
+      day.horse(move).temperament.needs.rank <= day.rider(move).level.rank
+    }
+  }
+
+  claim every chain in suggest(board, seat, wanted, pinned: pinned) {
+    every move in chain {
+      every other in board.rides {
+        if other.horse == move.horse and chain.all(it => it.seat != other.seat) {
+          day.lesson(move).gap_to(day.lesson(other)) >= day.horse(move).rest_minutes
+        }
+      }
+    }
   }
 }

@@ -72,7 +72,11 @@ view LameButton(id: HorseId, name: Str, on.lame) {
   }
 
   // The second half of a double click would take the mark straight back.
-  <button class="small" aria-label="Mark {name} {@mark}" on.click={if event.click_count < 2 { toggle() }}>
+  <button
+    class="small"
+    aria-label="Mark {name} {@mark}"
+    on.click={if event.click_count < 2 { toggle() }}
+  >
     "Mark {@mark}"
   </button>
 }
