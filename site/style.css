@@ -8,7 +8,7 @@
 }
 
 @media screen {
-  body { background: var(--paper) }
+  html, body { background: var(--paper) }
 }
 
 h1 { font-size: 1.9rem }

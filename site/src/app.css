@@ -20,6 +20,7 @@
 }
 
 .tools { display: flex; gap: 0.15rem; margin-inline-start: auto }
+.tools :global(button) { color: inherit }
 
 @media screen {
   main { padding: 1.25rem var(--margin) 4rem }

@@ -1,4 +1,5 @@
 import test_tabs { css, open_tab }
+import ./views/steps { go_to }
 
 with test_tabs
 
@@ -17,4 +18,13 @@ test "a first visit shows the sample's lessons in order, with their horses" {
   ]
   expect tab.texts(css(".lesson:last-of-type .mount b"))
     == ["Pip", "Toffee", "Needs a horse", "Needs a horse"]
+}
+
+test "every screen fits a phone" {
+  tab = open_tab("/")
+  tab.resize(360, 740)
+  for screen in ["Board", "Yard list", "Horses", "Riders", "Saddles"] {
+    go_to(tab, screen)
+    expect not tab.overflows_horizontally(css("html"))
+  }
 }

@@ -20,3 +20,9 @@ button.option:hover { border-color: var(--input); background: var(--muted) }
 ul { display: grid; gap: 0.3rem; margin: 0; padding: 0; --portrait-size: 1.4rem }
 li { display: flex; gap: 0.5rem; margin: 0; color: var(--muted-foreground) }
 li b { color: var(--foreground) }
+
+@media (max-width: 32rem) {
+  .option { grid-template-columns: auto minmax(0, 1fr); row-gap: 0.1rem }
+  .option > :global(svg) { grid-row: span 3 }
+  .option > span { display: flex; flex-wrap: wrap; align-items: baseline; column-gap: 0.3rem }
+}

@@ -22,7 +22,8 @@ header {
 }
 
 h1, h2 { margin: 0 }
-h2 small { margin-inline-start: 0.4rem; font: 0.9rem var(--font-sans); letter-spacing: normal }
+h2 { display: flex; flex-wrap: wrap; align-items: baseline; gap: 0.1rem 0.7rem }
+h2 small { font: 0.9rem var(--font-sans); letter-spacing: normal }
 .yard-sheet p { margin: 0.5rem 0 0 }
 mark { font-weight: 600 }
 
