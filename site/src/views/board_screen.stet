@@ -25,7 +25,11 @@ pub view BoardScreen() {
 
   <div class="stack">
     <DayHeading/>
-    <DayStatus board={state.board} on.add_lesson={@open = :lesson(LessonId(new_id()))}/>
+    <DayStatus
+      board={state.board}
+      on.pick={@open = :picker(value)}
+      on.add_lesson={@open = :lesson(LessonId(new_id()))}
+    />
     <div class="board">
       <section class="stack" aria-label="Lessons">
         for id in state.board.day.timetable() {

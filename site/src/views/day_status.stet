@@ -2,26 +2,45 @@
 import icons { Icon }
 import widgets/toasts
 import ../rules/board { Board }
+import ../rules/day { Seat }
 import ../rules/fill { fill }
+import ../rules/lesson { clock }
 import ../state
 
-pub view DayStatus(board: Board, on.add_lesson) {
-  live waiting = board.waiting().size
+// Only this many waiting riders are named, so that the line stays short.
+const max_named = 4
+
+pub view DayStatus(board: Board, on.pick: Seat, on.add_lesson) {
+  live waiting = board.waiting()
+  live total = @waiting.size + board.rides.size
 
   <div class="row">
-    <p class="status" class.warning={@waiting > 0} class.success={@waiting == 0} role="status">
-      if @waiting > 0 {
-        "{@waiting} of {(@waiting + board.rides.size).with_noun("ride", "rides")} still without a horse"
-      } else if board.rides.is_empty() {
+    <p
+      class="status"
+      class.warning={not @waiting.is_empty()}
+      class.success={@waiting.is_empty() and @total > 0}
+      role="status"
+    >
+      if @total == 0 {
         "Nobody is booked yet"
-      } else {
+      } else if @waiting.is_empty() {
         "Every rider has a horse"
+      } else {
+        "{@waiting.size} of {@total.with_noun("ride", "rides")} still without a horse"
       }
     </p>
-    <button class="end" on.click={on.add_lesson()}><Icon name={icons.plus}/>"Add lesson"</button>
-    <button class="primary" disabled={@waiting == 0} on.click={find_horses()}>
-      <Icon name={icons.wand_sparkles}/>"Find horses"
-    </button>
+    for seat in @waiting[..min(@waiting.size, max_named)] key seat {
+      name = board.day.yard.riders[seat.rider].name
+      <button class="small waiting" on.click={on.pick(seat)}>
+        "{clock(board.day.lessons[seat.lesson].start)} {name}"
+      </button>
+    }
+    <div class="row end">
+      <button class="add" on.click={on.add_lesson()}><Icon name={icons.plus}/>"Add lesson"</button>
+      <button class="primary" disabled={@waiting.is_empty()} on.click={find_horses()}>
+        <Icon name={icons.wand_sparkles}/>"Find horses"
+      </button>
+    </div>
   </div>
 }
 

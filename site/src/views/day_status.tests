@@ -1,4 +1,4 @@
-import test_tabs { open_tab }
+import test_tabs { css, open_tab }
 import ./steps { mount_of }
 
 with test_tabs
@@ -20,4 +20,12 @@ test "it leaves a rider waiting sooner than move someone who has a horse" {
   tab.click("Find horses")
   expect tab.is_visible("1 of 17 rides still without a horse")
   expect mount_of(tab, "Helen") == "Needs a horse Bramble is lame"
+}
+
+test "the riders who are waiting are named at the top, and each opens their picker" {
+  tab = open_tab("/")
+  expect tab.texts(css("button.waiting"))
+    == ["14:30 Callum Frost", "16:00 Zara Ellis", "16:00 Ruby Quinn"]
+  tab.click("16:00 Zara Ellis")
+  expect tab.texts(css("dialog h2")) == ["A horse for Zara Ellis"]
 }
