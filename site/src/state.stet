@@ -32,7 +32,10 @@ task follow_the_clock {
 
 pub fn show_day(day: Date) { @date = day }
 
-pub var history = undo.History<School>.new(max_steps: 50)
+// The school before a change, and the day that was on show when it was made.
+pub type Snapshot { school: School, date: Date }
+
+pub var history = undo.History<Snapshot>.new(max_steps: 50)
 
 // Undo would erase another tab's work, so a change from there clears the history.
 live saved = storage.slot("school", sample_school(@opened_on), on.outside_change: @history.clear())
@@ -64,7 +67,7 @@ fn change<E>(make_change: pure fn(edit School) fails E) fails E {
     unchanged
   })
 
-  if before != @school { @history.record(before) }
+  if before != @school { @history.record(Snapshot { school: before, date: @date }) }
 }
 
 // The same, for a change to the day that's on show.
@@ -132,13 +135,15 @@ pub fn forget_old_days() {
 
 pub type Direction = back | forward
 
-// Undoes or redoes one change.
+// Undoes or redoes one change. Undo goes to the change's day, so that it doesn't happen unseen.
 pub fn step(direction: Direction) {
-  var restored = copy @school
+  var restored = Snapshot { school: @school, date: @date }
   has_moved = match direction {
     :back => @history.undo(edit restored)
     :forward => @history.redo(edit restored)
   }
 
-  if has_moved { @saved.set(restored) }
+  if not has_moved { return }
+  @saved.set(restored.school)
+  if direction == :back { @date = restored.date }
 }

@@ -1,4 +1,4 @@
-import test_tabs { open_tab }
+import test_tabs { css, open_tab }
 import ./views/steps { give_horse, mount_of }
 
 with test_tabs
@@ -22,4 +22,12 @@ test "Undo can't erase another tab's work" {
   barn.click("Undo")
   expect mount_of(office, "Callum") == "Fern Brown GP"
     and mount_of(office, "Zara") == "Needs a horse"
+}
+
+test "Undo goes back to the day that it changes" {
+  tab = open_tab("/")
+  tab.click("Find horses")
+  tab.click("Next week")
+  tab.click("Undo")
+  expect tab.texts(css("h1")) == ["Monday, March 1, 2027"]
 }
