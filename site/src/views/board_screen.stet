@@ -17,6 +17,13 @@ type OpenDialog = picker(Seat) | lesson(LessonId) | replacements(HorseId, List<S
 pub view BoardScreen() {
   var open: OpenDialog? = none
 
+  // Another tab may take a rider out of their lesson while their picker is open.
+  task close_stale_picker {
+    run while @open is some(:picker(seat)) and not state.board.day.has_seat(seat)
+
+    @open = none
+  }
+
   fn mark_lame(horse: HorseId) {
     seats = state.board.in_order().filter(ride => ride.horse == horse).map(ride => ride.seat)
     state.mark_lame(horse)
@@ -52,7 +59,6 @@ pub view BoardScreen() {
     </div>
   </div>
   match @open {
-    // Another tab may take the rider out of the lesson while this is open.
     some(:picker(seat)) => if state.board.day.has_seat(seat) {
       <HorsePicker board={state.board} seat={seat} on.close={@open = none}/>
     }

@@ -59,3 +59,13 @@ test "a tab that hasn't heard of the other's choice can't book the same horse" {
   expect mount_of(office, "Zara") == "Needs a horse"
     and mount_of(office, "Ruby") == "Domino Wide cob"
 }
+
+test "the picker closes for good if another tab removes its lesson" {
+  (office, barn) = (open_tab("/"), open_tab("/"))
+  open_picker(office, "Mia")
+  barn.click("Edit Pony club")
+  barn.click("Remove")
+  expect not office.is_visible(role(:dialog))
+  barn.click("Undo")
+  expect not office.is_visible(role(:dialog))
+}
