@@ -38,10 +38,16 @@ pub type Snapshot { school: School, date: Date }
 pub var history = undo.History<Snapshot>.new(max_steps: 50)
 
 // Undo would erase another tab's work, so a change from there clears the history.
-live saved = storage.slot("school", sample_school(@opened_on), on.outside_change: @history.clear())
+live saved = storage.slot(
+  "school",
+  sample_school(@opened_on),
+  shows_notice: false,
+  on.outside_change: @history.clear(),
+)
 
 pub live school = @saved.value
 pub live is_unreadable = @saved.is_unreadable
+pub live has_save_failed = @saved.has_failed
 pub live yard = @school.yard
 pub live horses_by_name = sorted_horses(@yard)
 pub live board = @school.board_on(@date)

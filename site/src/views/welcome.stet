@@ -1,12 +1,16 @@
-// What someone needs to know before they've entered a school of their own.
+// The notice above every screen, for a school that's new, is the sample, or isn't being saved.
 import widgets/dialog
 import ../rules/school { School }
 import ../state
 
 pub view Welcome() {
-  if state.is_unreadable {
+  if state.has_save_failed {
     <p class="alert danger" role="alert">
-      "The school that's saved in this browser couldn't be read, so this is the sample. You can restore a backup from the menu."
+      "This browser couldn't save your changes. Open Backups, at the top, to download them or make room."
+    </p>
+  } else if state.is_unreadable {
+    <p class="alert danger" role="alert">
+      "The school that's saved in this browser couldn't be read, so this is the sample. Open Backups, at the top, to restore yours."
     </p>
   } else if state.school.is_sample {
     <aside class="row">

@@ -54,3 +54,13 @@ test "a saved school that can't be read is reported, and isn't lost" {
   tab.click("Find horses")
   expect tab.stored(:local, "school.unread") == "damaged"
 }
+
+test "a failed save is reported until one works" {
+  tab = open_tab("/")
+  tab.set_storage_full(true)
+  tab.click("Find horses")
+  expect tab.has_text(css(".alert"), "couldn't save")
+  tab.set_storage_full(false)
+  tab.click("Undo")
+  expect not tab.is_visible(css(".alert"))
+}
