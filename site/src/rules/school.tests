@@ -77,3 +77,19 @@ test "a school reads back as it was saved" {
   school.yard.mark_lame(fern, today)
   expect json.try_decode<School>(json.encode(school)) == school
 }
+
+test "a rider who leaves a lesson has no horse remembered there" {
+  var school = school_with([ann_on_pip, ride(noon, ann, pip, red)])
+  school.put_lesson(today, morning, Lesson {
+    ..school.plan_on(today).lessons[morning],
+    riders: [ben],
+  })
+
+  expect school.plan_on(today).chosen == [ride(noon, ann, pip, red)]
+}
+
+test "a day whose lessons have all been removed isn't offered to copy" {
+  var school = school_with([])
+  for lesson in [morning, noon] { school.remove_lesson(today, lesson) }
+  expect school.days_to_copy(later(7)).is_empty()
+}

@@ -41,3 +41,12 @@ test "the list is the same whatever the riders weigh" (mounted: Light, waiting: 
   day.yard.riders[cat].weight = waiting
   expect yard_list(Board(day, rides)) == yard_list(Board(friday(), rides))
 }
+
+test "a horse stays saddled through a break of ten minutes, and no longer" {
+  (gap, source) = each((10, "Already on"), (11, "Tack room"))
+  var day = friday()
+  day.yard.horses[pip].rest_minutes = 0
+  next = add_lesson(edit day, 10 * 60 + gap)
+  board = Board(day, [ride(morning, ann, pip, red), ride(next, ben, pip, red)])
+  expect yard_list(board)[1].jobs[0].source == source
+}

@@ -60,3 +60,11 @@ test "taking out a rider or a lesson gives the horses their allowance back" {
   tab.click("Remove")
   expect tab.texts(css("li .used"))[0] == "0 of 360 pts"
 }
+
+test "saving a lesson as it is leaves the board as it was" {
+  tab = open_tab("/")
+  before = tab.texts(css(".lesson"))
+  tab.click("Edit Pole clinic")
+  tab.click("Save")
+  expect not tab.is_visible("Save") and tab.texts(css(".lesson")) == before
+}

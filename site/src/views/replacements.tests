@@ -1,5 +1,5 @@
-import test_tabs { css, open_tab, wait }
-import ./steps { mount_of, open_picker }
+import test_tabs { css, open_blank_tab, open_tab, wait }
+import ./steps { go_to, mount_of, open_picker }
 
 with test_tabs
 
@@ -77,4 +77,27 @@ test "a double click marks a horse sound just once" {
   tab.click("Done")
   tab.double_click("Mark Bramble sound")
   expect mount_of(tab, "Helen") == "Bramble Light cob"
+}
+
+test "lessons have begun by the device's own clock, and only on today's board" {
+  tab = open_blank_tab()
+  tab.set_time_zone("Asia/Dubai")  // It's 13:00 there.
+  tab.visit("/")
+  open_picker(tab, "Callum")
+  expect not tab.is_visible("Use Juniper for Callum Frost")
+  tab.click("Close")
+  tab.click("Next week")
+  tab.click("Copy Monday, March 1, 2027")
+  open_picker(tab, "Callum")
+  expect tab.is_visible("Use Juniper for Callum Frost")
+}
+
+test "a rider who only gives up a saddle is said to stay on their horse" {
+  tab = open_tab("/")
+  go_to(tab, "Saddles")
+  tab.click("Brown GP fits Maple")
+  go_to(tab, "Board")
+  open_picker(tab, "Callum")
+  expect tab.texts(css(".chain li"))[..2]
+    == ["Callum Frost takes Maple, in the Tan jump", "Elsie Tran stays on Otter, in the Black GP"]
 }
