@@ -88,10 +88,24 @@ pub fn Yard.is_lame(self, horse: HorseId, date: Date) -> Bool {
   @lame_spells.any(spell => spell.covers(horse, date))
 }
 
+// The two yards differ in nothing but whether this horse is lame from this date on.
+spec fn changes_only(before: Yard, after: Yard, horse: HorseId, from: Date) -> Bool {
+  identical(after.horses, before.horses)
+    and identical(after.riders, before.riders)
+    and identical(after.saddles, before.saddles)
+    and every id: HorseId {
+      every date: Date {
+        if id != horse or date < from { after.is_lame(id, date) == before.is_lame(id, date) }
+      }
+    }
+}
+
 pub fn Yard.mark_lame(edit self, horse: HorseId, date: Date) {
   claim every later: Date {
     if date <= later { @is_lame(horse, later) }
   }
+
+  claim changes_only(old self, self, horse, date)
 
   @lame_spells.push(LameSpell { horse, from: date })
 }
@@ -99,6 +113,17 @@ pub fn Yard.mark_lame(edit self, horse: HorseId, date: Date) {
 // The horse stays lame on the days before this one, so that planning for its return next week
 // doesn't put it back to work today.
 pub fn Yard.mark_sound(edit self, horse: HorseId, date: Date) {
+  claim not @is_lame(horse, date)
+  claim changes_only(old self, self, horse, date)
+
+  // It's lame after that only by a spell that was marked to begin later.
+  claim every later: Date {
+    if date < later {
+      @is_lame(horse, later)
+        == any spell in old @lame_spells { date < spell.from and spell.covers(horse, later) }
+    }
+  }
+
   for edit spell in @lame_spells {
     if spell.covers(horse, date) { spell.sound_on = date }
   }
@@ -118,11 +143,19 @@ pub fn Saddle.set_fit(edit self, horse: HorseId, does_fit: Bool) {
 
 // Adds or replaces a horse. Just these saddles fit it afterward.
 pub fn Yard.put_horse(edit self, id: HorseId, horse: Horse, saddles: [SaddleId]) {
+  claim @lame_spells == old @lame_spells
+
   @horses[id] = horse
   for saddle_id, edit saddle in @saddles { saddle.set_fit(id, saddles.has(saddle_id)) }
 }
 
 pub fn Yard.remove_horse(edit self, id: HorseId) {
+  claim every other: HorseId {
+    every date: Date {
+      other == id or @is_lame(other, date) == (old self).is_lame(other, date)
+    }
+  }
+
   @horses.retain((other, _) => other != id)
   @lame_spells.retain(spell => spell.horse != id)
   for _, edit saddle in @saddles { saddle.set_fit(id, false) }

@@ -9,6 +9,11 @@ fn lame_days(yard: Yard, horse: HorseId) -> List<Int> {
 
 expect [4, 8, 10].map(day => weekday_of(january(day))) == [:monday, :friday, :sunday]
 
+test "each day of the week follows the last" (date: Date) {
+  next = date.plus_days(1) else return
+  expect Int(weekday_of(next)) == (Int(weekday_of(date)) + 1) % 7
+}
+
 test "a horse is lame from the day that it's marked until the day that it's sound" {
   var yard = Yard {}
   yard.mark_lame(pip, january(8))
@@ -25,6 +30,15 @@ test "a return that was planned earlier doesn't end a new lameness" {
   yard.mark_sound(pip, january(8))
   yard.mark_lame(pip, january(10))
   expect lame_days(yard, pip) == [7, 10, 11, 12]
+}
+
+test "a return ends every spell that has begun, and none that hasn't" {
+  (sound_on, expected) = each((11, [8, 9, 10]), (9, [8, 10, 11, 12]))
+  var yard = Yard {}
+  yard.mark_lame(pip, january(10))
+  yard.mark_lame(pip, january(8))
+  yard.mark_sound(pip, january(sound_on))
+  expect lame_days(yard, pip) == expected
 }
 
 test "a horse's saddles are replaced with it, and nothing names it once it's removed" {
