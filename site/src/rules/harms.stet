@@ -3,6 +3,9 @@
 import ./board { Board }
 import ./chains { suggest }
 import ./day { Ride, Seat }
+import ./lesson { Lesson }
+import ./safety { saddling_minutes }
+import ./yard { Horse }
 
 spec fn is_under_way(board: Board, ride: Ride, minute: Int) -> Bool {
   lesson = board.day.lesson(ride)
@@ -27,6 +30,19 @@ pub proof fn no_horse_is_ridden_while_it_rests(
   require board.rides.has(earlier) and board.rides.has(ride) and earlier.horse == ride.horse
   require 0 <= minute - board.day.lesson(earlier).end() < board.day.horse(ride).rest_minutes
   claim not is_under_way(board, ride, minute)
+}
+
+// Each day's board is checked alone, which is only enough while this holds. It allows for the night
+// on which the clocks go forward.
+pub proof fn a_rest_ends_before_the_next_day(horse: Horse, tonight: Lesson, tomorrow: Lesson) {
+  spec shortest_day = 23 * 60
+  claim tonight.start + tonight.minutes + horse.rest_minutes <= shortest_day + tomorrow.start
+  claim tonight.start + tonight.minutes + saddling_minutes <= shortest_day + tomorrow.start
+}
+
+// Otherwise it could run into a day on which its horse is lame or off.
+pub proof fn a_lesson_ends_by_midnight(lesson: Lesson) {
+  claim lesson.start + lesson.minutes <= 24 * 60
 }
 
 pub proof fn no_saddle_counts_as_weightless(board: Board, ride: Ride) {

@@ -13,7 +13,7 @@ pub type Weight = Kilos where 0.1 <= it <= 300.0, "Enter a weight from 0.1 to 30
 // A day's work is counted in points. A minute of walking is one point.
 pub type Allowance = Int where 1 <= it <= 5000, "Enter from 1 to 5000 points."
 
-// The longest rest is shorter than the night, so one day's lessons never affect the next day's.
+// The longest rest has to fit in the night. See `a_rest_ends_before_the_next_day`.
 pub type RestMinutes = Int where 0 <= it <= 240, "Enter from 0 to 240 minutes."
 
 pub table Level | label: Str     | rank: Int {

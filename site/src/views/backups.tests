@@ -31,6 +31,23 @@ test "a file that isn't a backup changes nothing" {
   expect tab.stored(:local, "school") is none
 }
 
+test "a backup that has been edited past a limit is refused" {
+  (saved, edited) = each(
+    (`"rest_minutes":45`, `"rest_minutes":241`),
+    (`"start":540`, `"start":299`),
+    (`"start":540`, `"start":1261`),
+    (`"minutes":60`, `"minutes":181`),
+  )
+
+  office = open_tab("/")
+  office.click("Backups")
+  office.click("Download")
+
+  phone = open_tab("/", browser: "phone")
+  choose_backup(phone, office.downloads()[0].body.replace(saved, edited))
+  expect phone.is_visible("That file isn't a Horse Board backup.")
+}
+
 test "only days from more than four weeks ago are forgotten" {
   first = open_tab("/")
   first.click("Tuesday 2, no lessons")
