@@ -1,6 +1,7 @@
 // A day's board. Everything that the page shows, suggests or prints is read from one of these, and
 // there's no way to make one that breaks a rule.
 import ./day { Day, Ride, Seat }
+import ./kept { kept, next_can_join }
 import ./safety { Obstacle, can_join, is_safe, obstacle }
 import ./yard { HorseId }
 
@@ -12,9 +13,15 @@ pub type Board { pub readonly day: Day, pub readonly rides: List<Ride> }
 pub fn Board.new(take day: Day, chosen: [Ride]) -> Board {
   claim identical(result.day, day)
   claim every ride in result.rides { chosen.has(ride) }
+  claim result.rides == kept(day, chosen)
 
   var board = Board { day, rides: [] }
-  for ride in chosen { _ = board.add(ride) }
+  for at, ride in chosen {
+    invariant board.rides == kept(board.day, chosen[..at])
+
+    _ = board.add(ride)
+  }
+
   board
 }
 
@@ -32,12 +39,14 @@ fn Board.add(edit self, ride: Ride) -> Bool {
 pub fn Board.after(self, moves: [Ride]) -> Board? {
   claim if result is some(board) { identical(board.day, @day) }
   claim if result is some(board) { board.rides == unmoved(@rides, moves) + moves }
+  claim (result is not none) == is_safe(@day, unmoved(@rides, moves) + moves)
 
   var board = Board { day: copy @day, rides: [] }
   wanted = unmoved(@rides, moves) + moves
   for at, ride in wanted {
     invariant board.rides == wanted[..at]
 
+    proof next_can_join(@day, wanted, at)
     if not board.add(ride) { return none }
   }
 

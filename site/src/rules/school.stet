@@ -3,6 +3,7 @@ import json { Json }
 import time { Date }
 import ./board { Board, unmoved }
 import ./day { Day, Ride, Seat }
+import ./kept { kept }
 import ./lesson { Lesson, LessonId }
 import ./yard { HorseId, RiderId, SaddleId, Yard }
 
@@ -29,6 +30,10 @@ fn School.day_on(self, date: Date) -> Day {
 pub fn School.board_on(self, date: Date) -> Board {
   claim result.day.date == date and identical(result.day.yard, @yard)
   claim if @plans.get(date) is some(plan) { identical(result.day.lessons, plan.lessons) }
+  claim match @plans.get(date) {
+    some(plan) => result.rides == kept(result.day, plan.chosen)
+    none => result.rides.is_empty() and result.day.lessons.is_empty()
+  }
 
   Board(@day_on(date), @plan_on(date).chosen)
 }

@@ -1,0 +1,48 @@
+// Which of a day's chosen rides are on its board. This is only for the prover.
+import ./day { Day, Ride }
+import ./safety { can_join, is_safe, points_used }
+
+// Each ride in turn is kept if it can join those that were kept before it.
+pub spec fn kept(day: Day, chosen: [Ride]) -> [Ride] {
+  claim every ride in result { chosen.has(ride) and day.knows(ride) }
+
+  // A ride is left off only if it would break a rule.
+  claim every ride in chosen { result.has(ride) or not can_join(day, result, ride) }
+
+  last = chosen.last() else return []
+  earlier = kept(day, chosen[..chosen.size - 1])
+  if can_join(day, earlier, last) { earlier + [last] } else { earlier }
+}
+
+pub proof fn next_can_join(day: Day, rides: [Ride], at: Int) {
+  require 0 <= at < rides.size
+  claim if is_safe(day, rides) { can_join(day, rides[..at], rides[at]) }
+}
+
+pub proof fn a_safe_plan_is_kept_whole(day: Day, rides: [Ride]) {
+  require is_safe(day, rides)
+  claim kept(day, rides) == rides
+
+  start_is_kept(day, rides, rides.size)
+}
+
+proof fn start_is_kept(day: Day, rides: [Ride], count: Int) {
+  require is_safe(day, rides) and 0 <= count <= rides.size
+  claim kept(day, rides[..count]) == rides[..count]
+
+  if count > 0 {
+    start_is_kept(day, rides, count - 1)
+    next_can_join(day, rides, count - 1)
+  }
+}
+
+pub proof fn later_rides_push_none_off(day: Day, rides: [Ride], later: [Ride]) {
+  require is_safe(day, rides)
+  claim every ride in rides { kept(day, rides + later).has(ride) }
+
+  if later.is_empty() {
+    a_safe_plan_is_kept_whole(day, rides)
+  } else {
+    later_rides_push_none_off(day, rides, later[..later.size - 1])
+  }
+}
