@@ -55,6 +55,10 @@ pub fn Board.after(self, moves: [Ride]) -> Board? {
 
 // Returns the rides of everyone whom the moves leave alone.
 pub fn unmoved(rides: [Ride], moves: [Ride]) -> List<Ride> {
+  claim every ride: Ride {
+    result.has(ride) == (rides.has(ride) and every move in moves { move.seat != ride.seat })
+  }
+
   rides.filter(ride => moves.all(move => move.seat != ride.seat))
 }
 

@@ -3,8 +3,9 @@ import json { Json }
 import time { Date }
 import ./board { Board, unmoved }
 import ./day { Day, Ride, Seat }
-import ./kept { kept }
+import ./kept { kept, later_rides_push_none_off }
 import ./lesson { Lesson, LessonId }
+import ./safety { is_safe }
 import ./yard { HorseId, RiderId, SaddleId, Yard }
 
 // `chosen` can include rides that the rules no longer allow. They're kept off the board, but
@@ -27,25 +28,64 @@ fn School.day_on(self, date: Date) -> Day {
   Day { date, yard: @yard, lessons: @plan_on(date).lessons }
 }
 
+// The rides that are on a date's board, whenever it's read.
+spec fn School.rides_on(self, date: Date) -> [Ride] {
+  plan = @plans.get(date) else return []
+  kept(Day { date, yard: @yard, lessons: plan.lessons }, plan.chosen)
+}
+
 pub fn School.board_on(self, date: Date) -> Board {
   claim result.day.date == date and identical(result.day.yard, @yard)
   claim if @plans.get(date) is some(plan) { identical(result.day.lessons, plan.lessons) }
-  claim match @plans.get(date) {
-    some(plan) => result.rides == kept(result.day, plan.chosen)
-    none => result.rides.is_empty() and result.day.lessons.is_empty()
-  }
+  claim if not @plans.has(date) { result.day.lessons.is_empty() }
+  claim result.rides == @rides_on(date)
 
   Board(@day_on(date), @plan_on(date).chosen)
+}
+
+// The two schools differ in nothing but the rides that are chosen for this date.
+spec fn changes_only_rides(before: School, after: School, date: Date) -> Bool {
+  identical(after.yard, before.yard)
+    and identical(after.plan_on(date).lessons, before.plan_on(date).lessons)
+    and every other: Date {
+      other == date or identical(after.plans.get(other), before.plans.get(other))
+    }
+}
+
+// The board has all of these rides. Any other is one that was remembered for a rider who would
+// otherwise be waiting.
+spec fn shows(before: School, after: School, date: Date, rides: [Ride]) -> Bool {
+  (every ride in rides { after.rides_on(date).has(ride) }) and every ride in after.rides_on(date) {
+    rides.has(ride)
+      or (before.plan_on(date).chosen.has(ride)
+        and every other in rides { other.seat != ride.seat })
+  }
+}
+
+fn School.save(edit self, board: Board) {
+  proved require identical(board.day, @day_on(board.day.date))
+  claim shows(old self, self, board.day.date, board.rides)
+  claim changes_only_rides(old self, self, board.day.date)
+
+  spec remembered = unmoved(@plan_on(board.day.date).chosen, board.rides)
+  @plans.get_or_insert(board.day.date, Plan {}).put_first(board.rides)
+  prove @plans[board.day.date].chosen == board.rides + remembered
+  prove @rides_on(board.day.date) == kept(board.day, board.rides + remembered)
+  proof later_rides_push_none_off(board.day, board.rides, remembered)
 }
 
 // Another tab has changed the board since these moves were offered.
 pub data OutOfDate {}
 
 pub fn School.make_moves(edit self, date: Date, moves: [Ride]) {
+  spec before = (old self).board_on(date)
+  spec wanted = unmoved(before.rides, moves) + moves
+  claim succeeds == is_safe(before.day, wanted)
   claim if fails { identical(self, old self) }
+  claim if succeeds { shows(old self, self, date, wanted) }
+  claim changes_only_rides(old self, self, date)
 
-  board = @board_on(date).after(moves) else fail OutOfDate {}
-  @plans.get_or_insert(date, Plan {}).put_first(board.rides)
+  @save(@board_on(date).after(moves) else fail OutOfDate {})
 }
 
 pub fn School.dismount(edit self, date: Date, seat: Seat) {

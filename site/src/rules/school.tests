@@ -28,6 +28,13 @@ test "it doesn't take back a saddle that has since gone to someone else" {
   expect school.board_on(today).rides == [ride(morning, ben, fern, red)]
 }
 
+test "a move that frees a horse gives it back to the rider who was waiting for it" {
+  var school = school_with([ann_on_pip, ride(morning, ben, pip, blue)])
+  school.make_moves(today, [ride(morning, ann, fern, red)])
+  expect school.board_on(today).rides
+    == [ride(morning, ann, fern, red), ride(morning, ben, pip, blue)]
+}
+
 test "moves that the board no longer allows are refused" {
   var school = school_with([ann_on_pip])
   expect school.make_moves(today, [ride(morning, ben, pip, blue)]) fails OutOfDate {}
