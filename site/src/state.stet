@@ -67,7 +67,13 @@ pub fn suggestions(seat: Seat, wanted: Size) -> List<Chain> {
 
 // Every change to the school goes through here.
 fn change<E>(make_change: pure fn(edit School) fails E) fails E {
+  (shown, present) = (@date, @today)
   before = @saved.change(it => {
+    // There may be years of past days, so they're settled only while they're on show.
+    for day in it.plans.keys() {
+      if day == shown or day >= present { it.settle(day) }
+    }
+
     unchanged = copy it
     make_change(edit it)
     unchanged

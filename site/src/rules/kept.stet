@@ -37,12 +37,21 @@ proof fn start_is_kept(day: Day, rides: [Ride], count: Int) {
 }
 
 pub proof fn later_rides_push_none_off(day: Day, rides: [Ride], later: [Ride]) {
-  require is_safe(day, rides)
-  claim every ride in rides { kept(day, rides + later).has(ride) }
+  claim every ride in kept(day, rides) { kept(day, rides + later).has(ride) }
 
-  if later.is_empty() {
+  if not later.is_empty() {
+    later_rides_push_none_off(day, rides, later[..later.size - 1])
+  }
+}
+
+pub proof fn refused_rides_change_nothing(day: Day, rides: [Ride], refused: [Ride]) {
+  require is_safe(day, rides)
+  require every ride in refused { not can_join(day, rides, ride) }
+  claim kept(day, rides + refused) == rides
+
+  if refused.is_empty() {
     a_safe_plan_is_kept_whole(day, rides)
   } else {
-    later_rides_push_none_off(day, rides, later[..later.size - 1])
+    refused_rides_change_nothing(day, rides, refused[..refused.size - 1])
   }
 }

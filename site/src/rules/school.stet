@@ -3,7 +3,9 @@ import json { Json }
 import time { Date }
 import ./board { Board, unmoved }
 import ./day { Day, Ride, Seat }
-import ./kept { kept, later_rides_push_none_off }
+import ./kept {
+  a_safe_plan_is_kept_whole, kept, later_rides_push_none_off, refused_rides_change_nothing,
+}
 import ./lesson { Lesson, LessonId }
 import ./safety { is_safe }
 import ./yard { HorseId, RiderId, SaddleId, Yard }
@@ -71,7 +73,25 @@ fn School.save(edit self, board: Board) {
   @plans.get_or_insert(board.day.date, Plan {}).put_first(board.rides)
   prove @plans[board.day.date].chosen == board.rides + remembered
   prove @rides_on(board.day.date) == kept(board.day, board.rides + remembered)
+  proof a_safe_plan_is_kept_whole(board.day, board.rides)
   proof later_rides_push_none_off(board.day, board.rides, remembered)
+}
+
+// A ride that has returned to the board may still be behind remembered ones. This puts it ahead of
+// them, so that the next change can't bring one of them back in its place.
+pub fn School.settle(edit self, date: Date) {
+  spec rides = (old self).rides_on(date)
+  claim @rides_on(date) == rides
+  claim if @plans.get(date) is some(plan) {
+    rides.size <= plan.chosen.size and plan.chosen[..rides.size] == rides
+  }
+
+  claim changes_only_rides(old self, self, date)
+
+  board = @board_on(date)
+  edit plan = @plans.get(date) else return
+  proof refused_rides_change_nothing(board.day, board.rides, unmoved(plan.chosen, board.rides))
+  plan.put_first(board.rides)
 }
 
 // Another tab has changed the board since these moves were offered.

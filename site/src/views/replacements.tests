@@ -1,5 +1,5 @@
 import test_tabs { css, open_blank_tab, open_tab, wait }
-import ./steps { go_to, mount_of, open_picker }
+import ./steps { give_horse, go_to, mount_of, open_picker }
 
 with test_tabs
 
@@ -100,4 +100,31 @@ test "a rider who only gives up a saddle is said to stay on their horse" {
   open_picker(tab, "Callum")
   expect tab.texts(css(".chain li"))[..2]
     == ["Callum Frost takes Maple, in the Tan jump", "Elsie Tran stays on Otter, in the Black GP"]
+}
+
+test "a horse that's sound again can't take a saddle from a ride that came back before it" {
+  tab = open_tab("/")
+  tab.click("Tuesday 2, no lessons")
+  tab.click("Copy Monday, March 1, 2027")
+  give_horse(tab, "Zara", "Domino")
+  tab.click("Mark Domino lame")
+  tab.click("Done")
+  give_horse(tab, "Ruby", "Bramble")
+  open_picker(tab, "Ruby")
+  tab.click("Use the Wide cob")
+  tab.click("Close")
+  tab.click("Back to today")
+  tab.click("Mark Bramble lame")
+  tab.click("Done")
+  tab.click("Tuesday 2, riders need horses")
+  tab.click("Mark Domino sound")
+  expect mount_of(tab, "Zara") == "Domino Wide cob"
+
+  // By then Tuesday is either a day to come that isn't on show, or a past day that is.
+  if each(true, false) { tab.click("Back to today") } else { wait(48h) }
+  tab.click("Mark Bramble sound")
+  tab.click("Tuesday 2, riders need horses")
+  expect mount_of(tab, "Zara") == "Domino Wide cob"
+  expect mount_of(tab, "Ruby")
+    == "Needs a horse Bramble needs the Wide cob, which is on Domino at 16:00–16:45"
 }
