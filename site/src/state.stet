@@ -59,9 +59,9 @@ fn sorted_horses(yard: Yard) -> List<(HorseId, Horse)> {
   horses
 }
 
-// On today's board, these leave alone the earlier lessons that have already begun.
+// On today's board, these leave alone the other lessons that have already begun.
 pub fn suggestions(seat: Seat, wanted: Size) -> List<Chain> {
-  begun: List<Ride> = if @date == @today { @board.begun_before(seat, @minute) } else { [] }
+  begun: List<Ride> = if @date == @today { @board.begun_elsewhere(seat, @minute) } else { [] }
   suggest(@board, seat, wanted, pinned: begun)
 }
 

@@ -71,9 +71,12 @@ pub fn Board.work(self, horse: HorseId) -> Int { @day.work(@rides, horse) }
 
 pub fn Board.in_order(self) -> List<Ride> { @rides.sorted_by(ride => @day.lesson(ride).start) }
 
-// Returns the rides of earlier lessons that have begun by this minute. That work has been done, so
-// a chain for this seat can't win back a horse's allowance or rest by moving it to another.
-pub fn Board.begun_before(self, seat: Seat, minute: Int) -> List<Ride> {
-  own_start = @day.lessons[seat.lesson].start
-  @rides.filter(ride => @day.lesson(ride).start <= minute and @day.lesson(ride).start < own_start)
+// Returns the rides of the other lessons that have begun by this minute. That work has been done,
+// so a chain for this seat can't win back a horse's allowance or rest by moving it to another.
+pub fn Board.begun_elsewhere(self, seat: Seat, minute: Int) -> List<Ride> {
+  claim every ride in @rides {
+    result.has(ride) == (ride.seat.lesson != seat.lesson and @day.lesson(ride).start <= minute)
+  }
+
+  @rides.filter(ride => ride.seat.lesson != seat.lesson and @day.lesson(ride).start <= minute)
 }

@@ -37,3 +37,12 @@ test "a horse's work adds up over its own lessons" {
   board = Board(day, [ann_on_pip, ben_on_fern, ride(poles, cat, pip, green)])
   expect [pip, fern, moss].map(horse => board.work(horse)) == [195, 60, 0]
 }
+
+test "another lesson has begun from its first minute, whether it's before, with or after this one" {
+  start = each(8 * 60, 9 * 60, 9 * 60 + 30)
+  var day = friday()
+  other = ride(add_lesson(edit day, start), cat, moss, green)
+  board = Board(day, [ben_on_fern, other])
+  expect board.begun_elsewhere(seat(morning, ann), start - 1).is_empty()
+  expect board.begun_elsewhere(seat(morning, ann), start) == [other]
+}

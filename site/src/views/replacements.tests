@@ -1,5 +1,5 @@
 import test_tabs { css, open_blank_tab, open_tab, wait }
-import ./steps { give_horse, go_to, mount_of, open_picker }
+import ./steps { enter, give_horse, go_to, mount_of, open_picker }
 
 with test_tabs
 
@@ -127,4 +127,15 @@ test "a horse that's sound again can't take a saddle from a ride that came back 
   expect mount_of(tab, "Zara") == "Domino Wide cob"
   expect mount_of(tab, "Ruby")
     == "Needs a horse Bramble needs the Wide cob, which is on Domino at 16:00–16:45"
+}
+
+test "a chain can't move a lesson that has begun, though it began no earlier than this one" {
+  tab = open_tab("/")
+  tab.click("Edit Show jumping")
+  enter(tab, [("starts", "08:00")])
+  tab.click("Save")
+  open_picker(tab, "Callum")
+  expect tab.has_text(css(".chain", showing: "takes Juniper"), "Priya Nair, at 10:30, moves")
+  wait(4h)
+  expect not tab.is_visible(css(".chain", showing: "takes Juniper"))
 }
