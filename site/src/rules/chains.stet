@@ -18,12 +18,18 @@ pub type Chain = List<Ride>
 pub fn suggest(board: Board, seat: Seat, wanted: Size, pinned: [Ride] = []) -> List<Chain> {
   claim every chain in result { is_safe(board.day, unmoved(board.rides, chain) + chain) }
   claim every chain in result { 1 <= chain.size <= 3 and chain[0].seat == seat }
+  claim every chain in result {
+    every move in chain {
+      every ride in pinned { move.seat != ride.seat }
+    }
+  }
 
   // The search only proposes. A chain is offered once the board has accepted it.
   var offered = List<Chain>()
   for chain in search(board, seat, wanted, pinned) {
     is_for_seat = 1 <= chain.size <= max_moves and chain[0].seat == seat
-    if is_for_seat and board.after(chain) is not none { offered.push(chain) }
+    spares_pinned = chain.all(move => pinned.all(ride => move.seat != ride.seat))
+    if is_for_seat and spares_pinned and board.after(chain) is not none { offered.push(chain) }
   }
 
   offered

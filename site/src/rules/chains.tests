@@ -73,12 +73,13 @@ fn can_mount(day: Day, rides: [Ride], seats: [Seat]) -> Bool {
 }
 
 // Tries taking every one or two other riders off their horses.
-fn fewest_moves(board: Board, needy: Seat) -> Int? {
+fn fewest_moves(board: Board, needy: Seat, pinned: [Ride] = []) -> Int? {
   if can_mount(board.day, board.rides, [needy]) { return 1 }
 
   var counts = List<Int>()
   for a in board.rides {
     for b in board.rides {
+      if pinned.has(a) or pinned.has(b) { continue }
       seats = Set.of([needy, a.seat, b.seat]).keys()
       staying = board.rides.filter(other => other != a and other != b)
       if can_mount(board.day, staying, seats) { counts.push(seats.size) }
@@ -91,6 +92,7 @@ fn fewest_moves(board: Board, needy: Seat) -> Int? {
 test "the first chain is as short as any that brute force finds" (
   fits: [(Pick, Pick); 3],
   chosen: [(Pick, Pick, Pick, Pick); 40],
+  pinned_lesson: Pick,
 ) {
   var day = ladder()
   _ = add_lesson(edit day, 10 * 60 + 5, activity: :flatwork)
@@ -111,8 +113,11 @@ test "the first chain is as short as any that brute force finds" (
     ),
   )
 
+  pinned = board.rides.filter(it => it.seat.lesson == LessonId(pinned_lesson))
   for needy in board.waiting() {
     expect suggest(board, needy, 1).first()?.size == fewest_moves(board, needy)
+    expect suggest(board, needy, 1, pinned: pinned).first()?.size
+      == fewest_moves(board, needy, pinned: pinned)
   }
 }
 

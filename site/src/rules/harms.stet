@@ -93,3 +93,17 @@ pub proof fn a_suggestion_respects_levels_and_rest(
     }
   }
 }
+
+pub proof fn a_suggestion_undoes_no_work(
+  board: Board,
+  seat: Seat,
+  wanted: Size,
+  now: Int,
+  ride: Ride,
+) {
+  require board.day.has_seat(seat) and board.rides.has(ride)
+  require ride.seat.lesson != seat.lesson and board.day.lesson(ride).start <= now
+  claim every chain in suggest(board, seat, wanted, pinned: board.begun_elsewhere(seat, now)) {
+    every move in chain { move.seat != ride.seat }
+  }
+}
