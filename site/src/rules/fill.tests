@@ -1,6 +1,8 @@
+import ./lesson { LessonId }
 import ./small_yard {
-  ann, ben, blue, cat, dev, fern, friday, morning, moss, oak, pip, red, ride, seat,
+  add_lesson, ann, ben, blue, cat, dev, fern, friday, morning, moss, oak, pip, red, ride, seat,
 }
+import ./yard { HorseId, RiderId, SaddleId, Temperament }
 
 test "everyone is mounted, though the first rider's favourite is the beginner's only horse" {
   var day = friday()
@@ -27,4 +29,29 @@ test "an earlier pick is changed to make room for a later rider" {
   day.yard.saddles[blue].fits = [pip]
   expect fill(Board(day, [])).map(it => (it.horse, it.saddle)).sorted()
     == [(pip, blue), (fern, red)]
+}
+
+type Pick = Int where 1 <= it <= 4
+
+test "someone is mounted whenever a horse and a saddle are free for them" (
+  horses: [(Temperament, Bool); 4],
+  chosen: [(Pick, Pick, Pick, Pick); 12],
+) {
+  var day = friday()
+  _ = add_lesson(edit day, 10 * 60 + 5, activity: :flatwork)
+  _ = add_lesson(edit day, 12 * 60, activity: :jumping)
+  for at, (temperament, jumps) in horses {
+    day.yard.horses[HorseId(at + 1)].temperament = temperament
+    day.yard.horses[HorseId(at + 1)].jumps = jumps
+  }
+
+  rides = chosen.map(it => ride(LessonId(it.0), RiderId(it.1), HorseId(it.2), SaddleId(it.3)))
+  board = Board(day, rides)
+  has_room = board.waiting().any(needy => day.yard.horses.any((horse, _) => {
+    day.yard.saddles.any(
+      (saddle, _) => board.after([Ride { seat: needy, horse, saddle }]) is not none
+    )
+  }))
+
+  expect fill(board).is_empty() != has_room
 }
