@@ -66,24 +66,24 @@ pub fn suggestions(seat: Seat, wanted: Size) -> List<Chain> {
 }
 
 // Every change to the school goes through here.
-fn change<E>(make_change: pure fn(edit School) fails E) fails E {
+fn change<R: Owned, E>(make_change: pure fn(edit School) -> R fails E) -> R fails E {
   (shown, present) = (@date, @today)
-  before = @saved.change(it => {
+  (before, outcome) = @saved.change(it => {
     // There may be years of past days, so they're settled only while they're on show.
     for day in it.plans.keys() {
       if day == shown or day >= present { it.settle(day) }
     }
 
     unchanged = copy it
-    make_change(edit it)
-    unchanged
+    (unchanged, make_change(edit it))
   })
 
   if before != @school { @history.record(Snapshot { school: before, date: @date }) }
+  outcome
 }
 
 // The same, for a change to the day that's on show.
-fn change_day<E>(make_change: pure fn(edit School, Date) fails E) fails E {
+fn change_day<R: Owned, E>(make_change: pure fn(edit School, Date) -> R fails E) -> R fails E {
   shown = @date
   change(it => make_change(edit it, shown))
 }
@@ -104,6 +104,9 @@ pub fn make_moves(moves: [Ride]) {
     toasts.show("The board has changed, and that's no longer possible.", kind: :warning)
   }
 }
+
+// The search runs on the newest saved board, since another tab may have just mounted someone.
+pub fn find_horses() -> List<Ride> { change_day((it, day) => it.find_horses(day)) }
 
 pub fn dismount(seat: Seat) { change_day((it, day) => it.dismount(day, seat)) }
 pub fn mark_lame(horse: HorseId) { change_day((it, day) => it.yard.mark_lame(horse, day)) }

@@ -3,6 +3,7 @@ import json { Json }
 import time { Date }
 import ./board { Board, unmoved }
 import ./day { Day, Ride, Seat }
+import ./fill { fill }
 import ./kept {
   a_safe_plan_is_kept_whole, kept, later_rides_push_none_off, refused_rides_change_nothing,
 }
@@ -106,6 +107,21 @@ pub fn School.make_moves(edit self, date: Date, moves: [Ride]) {
   claim changes_only_rides(old self, self, date)
 
   @save(@board_on(date).after(moves) else fail OutOfDate {})
+}
+
+// Mounts as many waiting riders as it can, and returns their rides.
+pub fn School.find_horses(edit self, date: Date) -> List<Ride> {
+  claim shows(old self, self, date, (old self).rides_on(date) + result)
+  claim changes_only_rides(old self, self, date)
+
+  // A day with no plan isn't given an empty one, which would then be offered to copy.
+  if not @plans.has(date) { return [] }
+
+  board = @board_on(date)
+  rides = fill(board)
+  prove unmoved(board.rides, rides) == board.rides
+  @save(board.after(rides) else panic("`fill` is proved to give safe rides"))
+  rides
 }
 
 pub fn School.dismount(edit self, date: Date, seat: Seat) {

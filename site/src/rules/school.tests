@@ -98,5 +98,7 @@ test "a rider who leaves a lesson has no horse remembered there" {
 test "a day whose lessons have all been removed isn't offered to copy" {
   var school = school_with([])
   for lesson in [morning, noon] { school.remove_lesson(today, lesson) }
+  school.settle(today)
+  expect school.find_horses(today).is_empty()
   expect school.days_to_copy(later(7)).is_empty()
 }

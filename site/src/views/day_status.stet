@@ -3,7 +3,6 @@ import icons { Icon }
 import widgets/toasts
 import ../rules/board { Board }
 import ../rules/day { Seat }
-import ../rules/fill { fill }
 import ../rules/lesson { clock }
 import ../state
 
@@ -45,9 +44,8 @@ pub view DayStatus(board: Board, on.pick: Seat, on.add_lesson) {
 }
 
 fn find_horses() {
-  rides = fill(state.board)
-  left = state.board.waiting().size - rides.size
-  state.make_moves(rides)
+  rides = state.find_horses()
+  left = state.board.waiting().size
 
   found = if rides.is_empty() {
     "No free horse was found."

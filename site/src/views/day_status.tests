@@ -1,5 +1,5 @@
 import test_tabs { css, open_tab }
-import ./steps { mount_of }
+import ./steps { give_horse, mount_of }
 
 with test_tabs
 
@@ -28,4 +28,13 @@ test "the riders who are waiting are named at the top, and each opens their pick
     == ["14:30 Callum Frost", "16:00 Zara Ellis", "16:00 Ruby Quinn"]
   tab.click("16:00 Zara Ellis")
   expect tab.texts(css("dialog h2")) == ["A horse for Zara Ellis"]
+}
+
+test "it doesn't move a rider whom another tab has just mounted, even before hearing of that" {
+  (office, barn) = (open_tab("/"), open_tab("/", browser: "barn"))
+  give_horse(barn, "Zara", "Bramble")
+  office.store(:local, "school", barn.stored(:local, "school"), is_heard: false)
+  office.click("Find horses")
+  expect mount_of(office, "Zara") == "Bramble Light cob"
+  expect office.is_visible("Mounted 2 riders.") and office.is_visible("Every rider has a horse")
 }
