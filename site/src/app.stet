@@ -77,7 +77,7 @@ view Page() {
           }
         </div>
         <div class.paper-only={@screen != :yard_list}>
-          <YardSheet board={state.board}/>
+          <YardSheet sheet={state.sheet}/>
         </div>
       </tabs.Panel>
     </main>

@@ -10,6 +10,7 @@ import ./rules/lesson { Lesson, LessonId }
 import ./rules/sample { sample_school }
 import ./rules/school { OutOfDate, School }
 import ./rules/yard { Horse, HorseId, Rider, RiderId, Saddle, SaddleId, Yard }
+import ./rules/yard_list { sheet_for }
 
 fn local_today() -> Date { locale.local_date(Clock.now()) else time.date(Clock.now()) }
 
@@ -51,6 +52,7 @@ pub live has_save_failed = @saved.has_failed
 pub live yard = @school.yard
 pub live horses_by_name = sorted_horses(@yard)
 pub live board = @school.board_on(@date)
+pub live sheet = sheet_for(@board)
 pub live chosen = @school.plan_on(@date).chosen
 
 fn sorted_horses(yard: Yard) -> List<(HorseId, Horse)> {

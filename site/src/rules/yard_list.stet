@@ -1,10 +1,11 @@
 // What the yard has to saddle, and when.
 import fields
+import time { Date }
 import ./board { Board }
 import ./day { Ride }
 import ./lesson { Lesson, LessonId, clock }
 import ./safety { saddling_minutes }
-import ./yard { Horse, HorseId, Name, RiderId, Saddle, SaddleId }
+import ./yard { Horse, HorseId, Name, RiderId, Saddle, SaddleId, Yard }
 
 // A saddle that's wanted again this soon goes straight to the next horse.
 const handover_minutes = 30
@@ -24,9 +25,26 @@ pub data Round {
 pub data Job { horse: Text, saddle: Text, rider: Text, source: Text, afterwards: Text }
 pub Job is fields.Fields
 
+// All that's printed. The view that draws it is given nothing else.
+pub data Sheet { date: Date, lame: List<Text>, rounds: List<Round> }
+
+pub fn sheet_for(board: Board) -> Sheet {
+  claim result.date == board.day.date and result.rounds == yard_list(board)
+
+  day = board.day
+
+  // Leaving the riders out lets the prover see that no weight can reach the names.
+  stables = Yard { horses: day.yard.horses, lame_spells: day.yard.lame_spells }
+  Sheet { date: day.date, lame: lame_names(stables, day.date), rounds: yard_list(board) }
+}
+
+fn lame_names(yard: Yard, date: Date) -> List<Text> {
+  yard.horses.filter((id, _) => yard.is_lame(id, date)).map((_, horse) => "{horse.name}")
+}
+
 pub fn yard_list(board: Board) -> List<Round> { rounds(roster_of(board)) }
 
-// If two boards differ only in what the riders weigh, their lists are the same.
+// If two boards differ only in what the riders weigh, their lists and sheets are the same.
 pub proof fn weights_stay_off_the_list(a: Board, b: Board) {
   require a.rides == b.rides and identical(a.day.lessons, b.day.lessons)
   require identical(a.day.yard.horses, b.day.yard.horses)
@@ -34,6 +52,9 @@ pub proof fn weights_stay_off_the_list(a: Board, b: Board) {
   require a.day.yard.riders.keys() == b.day.yard.riders.keys()
   require every id, rider in a.day.yard.riders { b.day.yard.riders.get(id)?.name == rider.name }
   claim yard_list(a) == yard_list(b)
+  claim if a.day.date == b.day.date and a.day.yard.lame_spells == b.day.yard.lame_spells {
+    if sheet_for(a) returns first and sheet_for(b) returns second { first == second }
+  }
 }
 
 // The list is made from this alone, and all that it has of a rider is a name.

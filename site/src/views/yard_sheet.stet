@@ -2,8 +2,7 @@
 import icons { Icon }
 import locale
 import extra/data_table { Query, column }
-import ../rules/board { Board }
-import ../rules/yard_list { Round, from_tack_room, to_tack_room, yard_list }
+import ../rules/yard_list { Round, Sheet, from_tack_room, to_tack_room }
 
 const columns = [
   column("horse", "Horse", sortable: false, cell_class: "wrap"),
@@ -22,18 +21,16 @@ pub view PrintBar() {
   </div>
 }
 
-pub view YardSheet(board: Board) {
-  live rounds = yard_list(board)
-  live lame =
-    board.day.yard.horses.filter((id, _) => board.day.is_lame(id)).map((_, horse) => "{horse.name}")
-
+pub view YardSheet(sheet: Sheet) {
   <article class="yard-sheet">
-    <header><h1>"Yard list"</h1><p>{locale.date(board.day.date, style: :full)}</p></header>
-    if not @lame.is_empty() {
-      <p><strong class="danger">"Lame, and not to be ridden: {locale.list(@lame)}."</strong></p>
+    <header><h1>"Yard list"</h1><p>{locale.date(sheet.date, style: :full)}</p></header>
+    if not sheet.lame.is_empty() {
+      <p>
+        <strong class="danger">"Lame, and not to be ridden: {locale.list(sheet.lame)}."</strong>
+      </p>
     }
-    for round in @rounds { <RoundSection round={round}/> }
-    if @rounds.is_empty() { <p>"There's nothing to saddle on this day."</p> }
+    for round in sheet.rounds { <RoundSection round={round}/> }
+    if sheet.rounds.is_empty() { <p>"There's nothing to saddle on this day."</p> }
   </article>
 }
 

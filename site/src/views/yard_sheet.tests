@@ -1,7 +1,13 @@
-import test_tabs { css, open_tab }
+import json
+import test_tabs { BrowserTab, css, open_tab }
+import time { Date }
+import ../rules/sample { sample_school }
+import ../rules/yard { HorseId, Kilos }
 import ./steps { go_to, open_picker }
 
 with test_tabs
+
+const monday = Date { year: 2027, month: 3, day: 1 }
 
 test "the list says what to saddle and when, and who is still waiting" {
   tab = open_tab("/")
@@ -51,4 +57,41 @@ test "the list is all that prints, even while weights are on the screen" {
   tab.set_printing(true)
   expect not tab.screen().contains("kg") and not tab.is_visible(css("input"))
   expect tab.texts(css(".round tbody tr")).size == 14
+}
+
+fn printed(tab: BrowserTab) -> Text {
+  tab.set_printing(true)
+  paper = tab.screen()
+  tab.set_printing(false)
+  paper
+}
+
+// This would see a weight in any form, such as a bare number, a total or the order of the rows.
+test "every screen prints the same words, whatever the riders weigh" {
+  set_time_limit(120s)
+  var school = sample_school(monday)
+  school.yard.mark_lame(HorseId(0), monday)
+  tab = open_tab("/")
+  tab.store(:local, "school", json.encode(school))
+  paper = printed(tab)
+  expect paper.contains("Marcus Obi") and paper.contains("not to be ridden: Bramble")
+
+  // Everyone gets lighter, so that the rides stay the same, and the heaviest becomes the lightest.
+  for _, edit rider in school.yard.riders {
+    rider.weight = Kilos.units(240 - rider.weight.units / 5)
+  }
+
+  tab.store(:local, "school", json.encode(school))
+  for screen in ["Yard list", "Horses", "Saddles", "Riders"] {
+    go_to(tab, screen)
+    expect printed(tab) == paper
+  }
+
+  expect tab.has_text(css("tbody tr", showing: "Helen Marsh"), "9.6 kg")
+  tab.click("Edit Helen Marsh")
+  expect printed(tab) == paper
+  tab.click("Cancel")
+  go_to(tab, "Board")
+  open_picker(tab, "Marcus")
+  expect printed(tab) == paper
 }
