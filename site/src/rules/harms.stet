@@ -6,6 +6,7 @@ import ./day { Ride, Seat }
 import ./lesson { Lesson }
 import ./safety { saddling_minutes }
 import ./yard { Horse }
+import ./yard_list { yard_list }
 
 spec fn is_under_way(board: Board, ride: Ride, minute: Int) -> Bool {
   lesson = board.day.lesson(ride)
@@ -105,5 +106,25 @@ pub proof fn a_suggestion_undoes_no_work(
   require ride.seat.lesson != seat.lesson and board.day.lesson(ride).start <= now
   claim every chain in suggest(board, seat, wanted, pinned: board.begun_elsewhere(seat, now)) {
     every move in chain { move.seat != ride.seat }
+  }
+}
+
+pub proof fn no_rider_finds_their_horse_unsaddled(board: Board, ride: Ride) {
+  require board.rides.has(ride)
+  require yard_list(board) returns _
+  claim any round in yard_list(board) {
+    round.lesson == ride.seat.lesson and any job in round.jobs {
+      job.horse == board.day.horse(ride).name and job.saddle == board.day.saddle(ride).name
+    }
+  }
+
+  list = yard_list(board)
+  lessons = list.map(round => round.lesson)
+  rides = board.rides.filter(other => other.seat.lesson == ride.seat.lesson)
+  prove lessons.has(ride.seat.lesson) and rides.has(ride)
+  if lessons.find(ride.seat.lesson) is some(at) and rides.find(ride) is some(line) {
+    prove list[at].lesson == ride.seat.lesson
+    prove list[at].jobs.size == rides.size
+    prove list[at].jobs[line].horse == board.day.horse(ride).name
   }
 }

@@ -1,3 +1,5 @@
+import time { TimeOfDay }
+
 fn lesson_at(start: Start, minutes: Length, activity: Activity = :walking) -> Lesson {
   Lesson { title: "Group", start, minutes, activity, riders: [] }
 }
@@ -18,3 +20,9 @@ test "lessons that only touch don't overlap, but one inside another does" {
 }
 
 expect lesson_at(545, 60).hours() == "09:05–10:05"
+
+test "every minute of the day reads back from its clock time" {
+  for minute in 0..24 * 60 {
+    expect TimeOfDay.parse(clock(minute)).map(it => it.hour * 60 + it.minute) == minute
+  }
+}

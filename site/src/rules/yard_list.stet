@@ -30,6 +30,11 @@ pub data Sheet { date: Date, lame: List<Text>, rounds: List<Round> }
 
 pub fn sheet_for(board: Board) -> Sheet {
   claim result.date == board.day.date and result.rounds == yard_list(board)
+  claim every name: Text {
+    result.lame.has(name) == any id, horse in board.day.yard.horses {
+      horse.name == name and board.day.yard.is_lame(id, board.day.date)
+    }
+  }
 
   day = board.day
 
@@ -42,7 +47,30 @@ fn lame_names(yard: Yard, date: Date) -> List<Text> {
   yard.horses.filter((id, _) => yard.is_lame(id, date)).map((_, horse) => "{horse.name}")
 }
 
-pub fn yard_list(board: Board) -> List<Round> { rounds(roster_of(board)) }
+// The round has one line for each of its lesson's rides and no other, ten minutes before it starts.
+spec fn agrees_with(board: Board, round: Round) -> Bool {
+  day = board.day
+  lesson = day.lessons.get(round.lesson) else return false
+  rides = board.rides.filter(ride => ride.seat.lesson == round.lesson)
+  round.saddle_at == clock(lesson.start - 10)
+    and round.jobs.size == rides.size
+    and every at, job in round.jobs {
+      job.horse == day.horse(rides[at]).name
+        and job.saddle == day.saddle(rides[at]).name
+        and job.rider == day.rider(rides[at]).name
+    }
+}
+
+pub fn yard_list(board: Board) -> List<Round> {
+  spec lessons = board.day.lessons
+  claim is_permutation(result.map(round => round.lesson), lessons.keys())
+  claim every round in result { agrees_with(board, round) }
+  claim every at in 1..result.size {
+    lessons[result[at - 1].lesson].start <= lessons[result[at].lesson].start
+  }
+
+  rounds(roster_of(board))
+}
 
 // If two boards differ only in what the riders weigh, their lists and sheets are the same.
 pub proof fn weights_stay_off_the_list(a: Board, b: Board) {
@@ -67,6 +95,8 @@ type Roster {
 }
 
 fn roster_of(board: Board) -> Roster {
+  claim every entry in result.names { board.day.yard.riders.get(entry.0)?.name == entry.1 }
+
   yard = board.day.yard
   Roster {
     lessons: board.day.lessons,
@@ -101,6 +131,8 @@ fn Roster.round_for(self, id: LessonId) -> Round {
 }
 
 fn Roster.job_for(self, ride: Ride) -> Job {
+  claim any entry in @names { entry.0 == ride.seat.rider and entry.1 == result.rider }
+
   Job {
     horse: @horses[ride.horse].name,
     saddle: @saddles[ride.saddle].name,

@@ -37,7 +37,8 @@ pub view YardSheet(sheet: Sheet) {
 view RoundSection(round: Round) {
   // Paper has no button for the next page, so one page holds every row.
   live query = Query { page_size: round.jobs.size + 1 }
-  live table = data_table.table(round.jobs, job => job.horse, columns, query: @query)
+  live table =
+    data_table.table(round.jobs, job => "{job.horse}, {job.rider}", columns, query: @query)
 
   <section class="round">
     <h2>"Saddle at {round.saddle_at} "<small>{round.heading}</small></h2>

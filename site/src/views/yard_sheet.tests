@@ -1,8 +1,10 @@
 import json
 import test_tabs { BrowserTab, css, open_tab }
 import time { Date }
+import ../rules/day { Ride, Seat }
+import ../rules/lesson { LessonId }
 import ../rules/sample { sample_school }
-import ../rules/yard { HorseId, Kilos }
+import ../rules/yard { Horse, HorseId, Kilos, Rider, RiderId, Saddle, SaddleId }
 import ./steps { go_to, open_picker }
 
 with test_tabs
@@ -19,6 +21,57 @@ test "the list says what to saddle and when, and who is still waiting" {
   expect tab.texts(css(".round tbody tr")).size == 14
   expect tab.texts(css(".round p"))
     == ["No horse yet for Callum Frost.", "No horse yet for Zara Ellis and Ruby Quinn."]
+}
+
+test "each ride is drawn under its own time" {
+  tab = open_tab("/")
+  go_to(tab, "Yard list")
+  expect tab.texts(css(".yard-sheet header p, .round h2, .round tbody tr")) == [
+    "Monday, March 1, 2027",
+    "Saddle at 08:50 Lead rein, 09:00–09:45 · Walking",
+    "Pip Pony cub Tack room Poppy Hale Put it away",
+    "Toffee Pony GP Tack room Arlo Reid Put it away",
+    "Bramble Light cob Tack room Noor Aziz Put it away",
+    "Saddle at 10:20 Adult improvers, 10:30–11:30 · Flatwork",
+    "Bramble Light cob Tack room Helen Marsh Put it away",
+    "Domino Wide cob Tack room Marcus Obi Put it away",
+    "Juniper Black GP Tack room Priya Nair Put it away",
+    "Fern Brown GP Tack room Ines Costa Put it away",
+    "Saddle at 12:20 Pole clinic, 12:30–13:15 · Poles",
+    "Maple Brown GP Tack room Freya Lund Put it away",
+    "Raven Event Tack room Tomas Berg Put it away",
+    "Juniper Black GP Tack room Yusuf Kaya Put it away",
+    "Saddle at 14:20 Show jumping, 14:30–15:30 · Jumping",
+    "Raven Event Tack room Tomas Berg Put it away",
+    "Otter Tan jump Tack room Elsie Tran Put it away",
+    "Saddle at 15:50 Pony club, 16:00–16:45 · Flatwork",
+    "Pip Pony cub Tack room Mia Novak Put it away",
+    "Toffee Pony GP Tack room Theo Baker Put it away",
+  ]
+}
+
+test "a lesson of sixty has every line, even if a backup gave its horses one name" {
+  var school = sample_school(monday)
+  edit plan = school.plans[monday]
+  for n in 100..160 {
+    ride = Ride {
+      seat: Seat { lesson: LessonId(0), rider: RiderId(n) },
+      horse: HorseId(n),
+      saddle: SaddleId(n),
+    }
+
+    school.yard.horses[ride.horse] = Horse { ..school.yard.horses[HorseId(0)], name: "Twin" }
+    school.yard.riders[ride.seat.rider] = Rider { name: "Rider {n}", weight: 50.0, level: :novice }
+    school.yard.saddles[ride.saddle] = Saddle { name: "No. {n}", weight: 5.0, fits: [ride.horse] }
+    plan.lessons[ride.seat.lesson].riders.push(ride.seat.rider)
+    plan.chosen.push(ride)
+  }
+
+  tab = open_tab("/")
+  tab.store(:local, "school", json.encode(school))
+  go_to(tab, "Yard list")
+  expect tab.texts(css(".round tr", showing: "Twin"))
+    == List.filled_by(60, at => "Twin No. {100 + at} Tack room Rider {100 + at} Put it away")
 }
 
 test "a saddle that goes straight to another horse is on both of their lines" {
