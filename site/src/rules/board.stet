@@ -65,7 +65,13 @@ pub fn unmoved(rides: [Ride], moves: [Ride]) -> List<Ride> {
 pub fn Board.ride_of(self, seat: Seat) -> Ride? { @rides.first_where(ride => ride.seat == seat) }
 
 // Returns the seats that still need a horse, in the order of the day.
-pub fn Board.waiting(self) -> List<Seat> { @day.seats().filter(seat => @ride_of(seat) is none) }
+pub fn Board.waiting(self) -> List<Seat> {
+  claim every seat: Seat {
+    result.has(seat) == (@day.has_seat(seat) and every ride in @rides { ride.seat != seat })
+  }
+
+  @day.seats().filter(seat => @ride_of(seat) is none)
+}
 
 pub fn Board.work(self, horse: HorseId) -> Int { @day.work(@rides, horse) }
 

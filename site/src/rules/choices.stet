@@ -1,7 +1,7 @@
 // Which horses a rider could have, best first, and why the others won't do.
 import ./board { Board }
 import ./day { Day, Ride, Seat }
-import ./safety { Obstacle, horse_mismatch, mismatch, obstacle }
+import ./safety { Obstacle, can_join, horse_mismatch, mismatch, obstacle }
 import ./yard { HorseId }
 
 // Returns each horse and saddle that suits the seat, whether or not they're free.
@@ -23,6 +23,8 @@ fn horses_by_preference(day: Day, rides: [Ride], seat: Seat) -> List<HorseId> {
 // A saddle that the horse already wears that day comes first, and then one that no other horse
 // wears, since each saves the yard a change. After that, the lightest does.
 fn saddlings(day: Day, rides: [Ride], seat: Seat, horse: HorseId) -> List<Ride> {
+  claim every ride in result { ride.seat == seat }
+
   fitting = day.yard.saddles_for(horse).map(saddle => Ride { seat, horse, saddle })
   fitting.filter(ride => mismatch(day, ride) is none).sorted_by(ride => {
     is_worn_here = rides.any(other => other.saddle == ride.saddle and other.horse == horse)
@@ -36,6 +38,10 @@ pub data Choices { free: List<Ride> = [], ruled_out: List<RuledOut> = [] }
 
 // Sorts the horses by whether the seat could have them with nobody else moved.
 pub fn choices_for(board: Board, seat: Seat) -> Choices {
+  claim every ride in result.free {
+    ride.seat == seat and can_join(board.day, board.rides.filter(other => other.seat != seat), ride)
+  }
+
   others = board.rides.filter(ride => ride.seat != seat)
   var choices = Choices {}
   for horse in horses_by_preference(board.day, others, seat) {
@@ -51,6 +57,10 @@ pub fn choices_for(board: Board, seat: Seat) -> Choices {
 }
 
 fn best_ride(day: Day, others: [Ride], seat: Seat, horse: HorseId) -> Ride {
+  claim if succeeds and others.all(other => day.knows(other)) {
+    result.seat == seat and can_join(day, others, result)
+  }
+
   if horse_mismatch(day, seat, horse) is some(reason) { fail reason }
   if day.yard.saddles_for(horse).is_empty() { fail Obstacle.no_fitting_saddle }
 

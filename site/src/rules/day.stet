@@ -49,12 +49,20 @@ pub fn Day.work(self, rides: [Ride], horse: HorseId) -> Int {
 pub fn Day.timetable(self) -> List<LessonId> { @lessons.keys().sorted_by(id => @lessons[id].start) }
 
 pub fn Day.seats_in(self, lesson: LessonId) -> List<Seat> {
+  claim every seat: Seat {
+    result.has(seat) == (seat.lesson == lesson and @has_seat(seat))
+  }
+
   Set.of(@lessons[lesson].riders)
     .map(rider => Seat { lesson, rider })
     .filter(seat => @has_seat(seat))
 }
 
-pub fn Day.seats(self) -> List<Seat> { @timetable().flat_map(lesson => @seats_in(lesson)) }
+pub fn Day.seats(self) -> List<Seat> {
+  claim every seat: Seat { result.has(seat) == @has_seat(seat) }
+
+  @timetable().flat_map(lesson => @seats_in(lesson))
+}
 
 // Returns one of a lesson's riders who's due elsewhere at the same time, and the other lesson.
 pub fn Day.double_booking(self, id: LessonId, lesson: Lesson) -> (Rider, Lesson)? {
