@@ -102,3 +102,60 @@ test "a day whose lessons have all been removed isn't offered to copy" {
   expect school.find_horses(today).is_empty()
   expect school.days_to_copy(later(7)).is_empty()
 }
+
+// With so few of everything, the rides in a generated plan often compete.
+type Pick = Int where 1 <= it <= 3
+type Picks = (Pick, Pick, Pick, Pick)
+
+type Edit =
+  | lame
+  | sound
+  | dismount
+  | move_lesson
+  | remove_lesson
+  | remove_horse
+  | remove_saddle
+  | remove_rider
+
+fn picked(picks: Picks) -> Ride {
+  ride(LessonId(picks.0), RiderId(picks.1), HorseId(picks.2), SaddleId(picks.3))
+}
+
+fn Edit.make(self, edit school: School, target: Ride) {
+  match self {
+    :lame => school.yard.mark_lame(target.horse, today)
+    :sound => school.yard.mark_sound(target.horse, today)
+    :dismount => school.dismount(today, target.seat)
+    :move_lesson => school.put_lesson(today, target.seat.lesson, friday().lessons[morning])
+    :remove_lesson => school.remove_lesson(today, target.seat.lesson)
+    :remove_horse => school.remove_horse(target.horse)
+    :remove_saddle => school.remove_saddle(target.saddle)
+    :remove_rider => school.remove_rider(target.seat.rider)
+  }
+}
+
+fn Edit.may_take_off(self, target: Ride, other: Ride) -> Bool {
+  match self {
+    :sound => false
+    :lame | :remove_horse => other.horse == target.horse
+    :dismount => other.seat == target.seat
+    :move_lesson | :remove_lesson => other.seat.lesson == target.seat.lesson
+    :remove_saddle => other.saddle == target.saddle
+    :remove_rider => other.seat.rider == target.seat.rider
+  }
+}
+
+test "on a settled day, an edit takes off only the rides that it's about" (
+  chosen: [Picks; 12],
+  edits: List<(Edit, Picks)>,
+) {
+  var school = school_with(chosen.map(picked))
+  for (change, picks) in edits {
+    target = picked(picks)
+    staying = school.board_on(today).rides.filter(other => not change.may_take_off(target, other))
+    school.settle(today)
+    change.make(edit school, target)
+    rides = school.board_on(today).rides
+    expect staying.all(other => rides.has(other))
+  }
+}
