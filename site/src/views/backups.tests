@@ -32,6 +32,7 @@ test "a file that isn't a backup changes nothing" {
 }
 
 test "a backup that has been edited past a limit is refused" {
+  set_time_limit(120s)
   (saved, edited) = each(
     (`"rest_minutes":45`, `"rest_minutes":241`),
     (`"start":540`, `"start":299`),

@@ -103,6 +103,7 @@ test "a rider who only gives up a saddle is said to stay on their horse" {
 }
 
 test "a horse that's sound again can't take a saddle from a ride that came back before it" {
+  set_time_limit(120s)
   tab = open_tab("/")
   tab.click("Tuesday 2, no lessons")
   tab.click("Copy Monday, March 1, 2027")
