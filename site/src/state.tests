@@ -31,3 +31,13 @@ test "Undo goes back to the day that it changes" {
   tab.click("Undo")
   expect tab.texts(css("h1")) == ["Monday, March 1, 2027"]
 }
+
+test "Undo can't put a lame horse back to work, in a tab that hasn't heard that it's lame" {
+  (office, barn) = (open_tab("/"), open_tab("/", browser: "barn"))
+  for tab in [office, barn] { give_horse(tab, "Callum", "Fern") }
+  barn.click("Mark Pip lame")
+  office.store(:local, "school", barn.stored(:local, "school"), is_heard: false)
+  office.click("Undo")
+  expect mount_of(office, "Poppy") == "Needs a horse Pip is lame"
+  expect office.is_disabled("Undo")
+}

@@ -55,3 +55,18 @@ test "a form that was left open can't put back a weight that another tab has cor
   expect office.is_visible("Another tab has changed this. Cancel, and open it again.")
   expect barn.texts(css("tbody tr", showing: "Mia")) == ["MN Mia Novak Novice 43.0 kg"]
 }
+
+test "nor can it before its tab has heard of the correction" {
+  (office, barn) = (open_tab("/"), open_tab("/", browser: "barn"))
+  for tab in [office, barn] {
+    go_to(tab, "Riders")
+    tab.click("Edit Mia Novak")
+  }
+
+  enter(barn, [("weight", "43")])
+  barn.click("Save")
+  office.store(:local, "school", barn.stored(:local, "school"), is_heard: false)
+  office.click("Save")
+  expect office.texts(css("tbody tr", showing: "Mia")) == ["MN Mia Novak Novice 43.0 kg"]
+  expect office.is_visible("Another tab has changed this. Cancel, and open it again.")
+}
