@@ -1,5 +1,6 @@
-import test_tabs { css, open_tab }
-import ./views/steps { give_horse, mount_of }
+import json
+import test_tabs { BrowserTab, css, open_tab }
+import ./views/steps { give_horse, go_to, mount_of }
 
 with test_tabs
 
@@ -40,4 +41,45 @@ test "Undo can't put a lame horse back to work, in a tab that hasn't heard that 
   office.click("Undo")
   expect mount_of(office, "Poppy") == "Needs a horse Pip is lame"
   expect office.is_disabled("Undo")
+}
+
+// Each way to write the school out. The last of its `buttons` is the one that writes.
+table Write | screen: Str | buttons: [Str] {
+  undo      | "Board"     | ["Find horses", "Undo"]
+  redo      | "Board"     | ["Find horses", "Undo", "Redo"]
+  fill      | "Board"     | ["Find horses"]
+  lame      | "Board"     | ["Mark Fern lame"]
+  chain     | "Board"     | ["Mark Bramble lame", "Use Domino for Noor Aziz"]
+  lesson    | "Board"     | ["Edit Lead rein", "Save"]
+  horse     | "Horses"    | ["Edit Pip", "Save"]
+  rider     | "Riders"    | ["Edit Mia Novak", "Save"]
+  removal   | "Riders"    | ["Edit Mia Novak", "Remove"]
+  saddle    | "Saddles"   | ["Edit Event", "Save"]
+  fit       | "Saddles"   | ["Event fits Pip"]
+  backup    | "Board"     | ["Backups", "Download"]
+}
+
+// Another tab corrects every record just before the write. Returns what's saved and downloaded.
+fn Write.after_corrections(self, tab: BrowserTab, is_heard: Bool) -> (Text?, List<List<u8>>) {
+  var corrected = sample_school(Date { year: 2027, month: 3, day: 1 })
+  for _, edit horse in corrected.yard.horses { horse.allowance += 1 }
+  for _, edit rider in corrected.yard.riders { rider.weight -= 0.1 }
+  for _, edit saddle in corrected.yard.saddles { saddle.weight -= 0.1 }
+  for _, edit plan in corrected.plans {
+    for _, edit lesson in plan.lessons { lesson.minutes -= 1 }
+  }
+
+  go_to(tab, @screen)
+  last = @buttons.size - 1
+  for button in @buttons[..last] { tab.click(button) }
+  tab.store(:local, "school", json.encode(corrected), is_heard: is_heard)
+  if not tab.is_disabled(@buttons[last]) { tab.click(@buttons[last]) }
+  (tab.stored(:local, "school"), tab.downloads().map(file => file.body))
+}
+
+test "a tab writes the same, whether or not it has heard of another's save" {
+  set_time_limit(120s)
+  write = each(Write.all)
+  (awake, frozen) = (open_tab("/"), open_tab("/", browser: "frozen"))
+  expect write.after_corrections(frozen, false) == write.after_corrections(awake, true)
 }
