@@ -55,6 +55,10 @@ pub live board = @school.board_on(@date)
 pub live sheet = sheet_for(@board)
 pub live chosen = @school.plan_on(@date).chosen
 
+// A tab that was frozen may have missed another's save. So whatever writes out what it has read,
+// other than inside `change`, calls this first.
+pub fn catch_up() { @saved.read_again() }
+
 fn sorted_horses(yard: Yard) -> List<(HorseId, Horse)> {
   var horses = yard.horses.map((id, horse) => (id, horse))
   locale.sort_by(edit horses, entry => entry.1.name)
@@ -154,6 +158,7 @@ pub type Direction = back | forward
 
 // Undoes or redoes one change. Undo goes to the change's day, so that it doesn't happen unseen.
 pub fn step(direction: Direction) {
+  catch_up()
   var restored = Snapshot { school: @school, date: @date }
   has_moved = match direction {
     :back => @history.undo(edit restored)

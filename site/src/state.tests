@@ -61,7 +61,15 @@ table Write | screen: Str | buttons: [Str] {
 
 // Another tab corrects every record just before the write. Returns what's saved and downloaded.
 fn Write.after_corrections(self, tab: BrowserTab, is_heard: Bool) -> (Text?, List<List<u8>>) {
-  var corrected = sample_school(Date { year: 2027, month: 3, day: 1 })
+  go_to(tab, @screen)
+  last = @buttons.size - 1
+  for button in @buttons[..last] { tab.click(button) }
+
+  var corrected = match tab.stored(:local, "school") {
+    some(text) => json.decode<School>(text)
+    none => sample_school(Date { year: 2027, month: 3, day: 1 })
+  }
+
   for _, edit horse in corrected.yard.horses { horse.allowance += 1 }
   for _, edit rider in corrected.yard.riders { rider.weight -= 0.1 }
   for _, edit saddle in corrected.yard.saddles { saddle.weight -= 0.1 }
@@ -69,9 +77,6 @@ fn Write.after_corrections(self, tab: BrowserTab, is_heard: Bool) -> (Text?, Lis
     for _, edit lesson in plan.lessons { lesson.minutes -= 1 }
   }
 
-  go_to(tab, @screen)
-  last = @buttons.size - 1
-  for button in @buttons[..last] { tab.click(button) }
   tab.store(:local, "school", json.encode(corrected), is_heard: is_heard)
   if not tab.is_disabled(@buttons[last]) { tab.click(@buttons[last]) }
   (tab.stored(:local, "school"), tab.downloads().map(file => file.body))

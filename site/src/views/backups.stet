@@ -44,6 +44,7 @@ pub view Backups(on.close) {
 }
 
 fn download() {
+  state.catch_up()
   Files.download(File([json.encode(state.school)], "horse-board-{state.today}.json"))
 }
 

@@ -9,8 +9,8 @@ pub view HorseForm(id: HorseId, on.close) {
   var saddles = @saved_saddles.map(saddle => Int(saddle))
 
   fn save(horse: Horse) {
-    check_unchanged(@saved, state.yard.horses.get(id))
-    check_unchanged(@saved_saddles, state.yard.saddles_for(id))
+    check_unchanged(@saved, () => state.yard.horses.get(id))
+    check_unchanged(@saved_saddles, () => state.yard.saddles_for(id))
     others = state.yard.horses.filter((other, _) => other != id)
     name = unused_name(horse.name, others.map((_, other) => other.name))
     state.put_horse(id, Horse { ..horse, name }, @saddles.map(saddle => SaddleId(saddle)))

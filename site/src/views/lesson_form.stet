@@ -11,7 +11,7 @@ pub view LessonForm(id: LessonId, on.close) {
   var riders = (@saved?.riders else []).map(rider => Int(rider))
 
   fn save(title: Name, starts: TimeOfDay, minutes: Length, activity: Activity) {
-    check_unchanged(@saved, state.board.day.lessons.get(id))
+    check_unchanged(@saved, () => state.board.day.lessons.get(id))
     start = Start.of(starts.hour * 60 + starts.minute)
       else fail calls.invalid("Enter a time from 05:00 to 21:00.", field: "starts")
     lesson = Lesson {

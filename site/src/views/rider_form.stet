@@ -7,7 +7,7 @@ pub view RiderForm(id: RiderId, on.close) {
   var saved: Rider? = state.yard.riders.get(id)
 
   fn save(rider: Rider) {
-    check_unchanged(@saved, state.yard.riders.get(id))
+    check_unchanged(@saved, () => state.yard.riders.get(id))
     others = state.yard.riders.filter((other, _) => other != id)
     name = unused_name(rider.name, others.map((_, other) => other.name))
     state.put_rider(id, Rider { ..rider, name })

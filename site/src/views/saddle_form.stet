@@ -8,7 +8,7 @@ pub view SaddleForm(id: SaddleId, on.close) {
   var horses = (@saved?.fits else []).map(horse => Int(horse))
 
   fn save(name: Name, weight: Weight) {
-    check_unchanged(@saved, state.yard.saddles.get(id))
+    check_unchanged(@saved, () => state.yard.saddles.get(id))
     others = state.yard.saddles.filter((other, _) => other != id)
     saddle = Saddle {
       name: unused_name(name, others.map((_, other) => other.name)),

@@ -1,5 +1,5 @@
 import test_tabs { css, open_blank_tab, open_tab }
-import ./steps { enter, go_to, pick_name }
+import ./steps { enter, give_horse, go_to, mount_of, pick_name }
 
 with test_tabs
 
@@ -63,4 +63,20 @@ test "a failed save is reported until one works" {
   tab.set_storage_full(false)
   tab.click("Undo")
   expect not tab.is_visible(css(".alert"))
+}
+
+test "changes that couldn't be saved are still there to add to, to undo and to download" {
+  tab = open_tab("/")
+  give_horse(tab, "Ruby", "Bramble")
+  tab.set_storage_full(true)
+  give_horse(tab, "Callum", "Fern")
+  tab.click("Edit Lead rein")
+  enter(tab, [("title", "Tiny tots")])
+  tab.click("Save")
+  give_horse(tab, "Zara", "Domino")
+  tab.click("Undo")
+  expect mount_of(tab, "Callum") == "Fern Brown GP" and mount_of(tab, "Zara") == "Needs a horse"
+  tab.click("Backups")
+  tab.click("Download")
+  expect tab.downloads()[0].body.contains("Tiny tots")
 }
