@@ -33,6 +33,15 @@ test "Undo goes back to the day that it changes" {
   expect tab.texts(css("h1")) == ["Monday, March 1, 2027"]
 }
 
+test "so does Redo" {
+  tab = open_tab("/")
+  tab.click("Find horses")
+  tab.click("Undo")
+  tab.click("Next week")
+  tab.click("Redo")
+  expect tab.texts(css("h1")) == ["Monday, March 1, 2027"]
+}
+
 test "Undo can't put a lame horse back to work, in a tab that hasn't heard that it's lame" {
   (office, barn) = (open_tab("/"), open_tab("/", browser: "barn"))
   for tab in [office, barn] { give_horse(tab, "Callum", "Fern") }
