@@ -42,6 +42,24 @@ test "so does Redo" {
   expect tab.texts(css("h1")) == ["Monday, March 1, 2027"]
 }
 
+test "however Undo and Redo are mixed, each shows the day of its change" {
+  set_time_limit(120s)
+  tab = open_tab("/")
+  tab.click("Find horses")
+  tab.click("Next week")
+  tab.click("Copy Monday, March 1, 2027")
+
+  days = ["Monday, March 1, 2027", "Monday, March 8, 2027"]
+  var made = days.size
+  for _ in 0..4 {
+    tab.click("Next week")
+    is_undo = made == days.size or (made > 0 and each(true, false))
+    tab.click(if is_undo { "Undo" } else { "Redo" })
+    expect tab.texts(css("h1")) == [days[if is_undo { made - 1 } else { made }]]
+    made += if is_undo { -1 } else { 1 }
+  }
+}
+
 test "Undo can't put a lame horse back to work, in a tab that hasn't heard that it's lame" {
   (office, barn) = (open_tab("/"), open_tab("/", browser: "barn"))
   for tab in [office, barn] { give_horse(tab, "Callum", "Fern") }
