@@ -33,8 +33,10 @@ task follow_the_clock {
 
 pub fn show_day(day: Date) { @date = day }
 
-// The school before a change, and the day that was on show when it was made.
-pub type Snapshot { school: School, date: Date }
+// The day that was on show for the latest change that hasn't been undone.
+var changed_on = local_today()
+
+pub type Snapshot { school: School, changed_on: Date }
 
 pub var history = undo.History<Snapshot>.new(max_steps: 50)
 
@@ -84,7 +86,11 @@ fn change<R: Owned, E>(make_change: pure fn(edit School) -> R fails E) -> R fail
     (unchanged, make_change(edit it))
   })
 
-  if before != @school { @history.record(Snapshot { school: before, date: @date }) }
+  if before != @school {
+    @history.record(Snapshot { school: before, changed_on: @changed_on })
+    @changed_on = @date
+  }
+
   outcome
 }
 
@@ -156,10 +162,10 @@ pub fn forget_old_days() {
 
 pub type Direction = back | forward
 
-// Undoes or redoes one change. Undo goes to the change's day, so that it doesn't happen unseen.
+// Undoes or redoes one change, and goes to its day so that it doesn't happen unseen.
 pub fn step(direction: Direction) {
   catch_up()
-  var restored = Snapshot { school: @school, date: @date }
+  var restored = Snapshot { school: @school, changed_on: @changed_on }
   has_moved = match direction {
     :back => @history.undo(edit restored)
     :forward => @history.redo(edit restored)
@@ -167,5 +173,6 @@ pub fn step(direction: Direction) {
 
   if not has_moved { return }
   @saved.set(restored.school)
-  if direction == :back { @date = restored.date }
+  @date = if direction == :back { @changed_on } else { restored.changed_on }
+  @changed_on = restored.changed_on
 }
