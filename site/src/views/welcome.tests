@@ -80,3 +80,12 @@ test "changes that couldn't be saved are still there to add to, to undo and to d
   tab.click("Download")
   expect tab.downloads()[0].body.contains("Tiny tots")
 }
+
+test "a failed save is reported in sight, however far the page is scrolled" {
+  tab = open_tab("/")
+  tab.resize(each(390, 1280), 600)
+  tab.set_storage_full(true)
+  give_horse(tab, "Ruby", "Bramble")
+  alert = tab.bounding_box(css(".alert"))
+  expect 0.0 <= alert.y and alert.y + alert.height <= 600.0
+}
