@@ -5,3 +5,6 @@ aside {
   border: 1px dashed #c9a24b;
   border-radius: 0.6rem;
 }
+
+/* Work that isn't being saved looks just like work that is, so this can't scroll away. */
+.alert { position: sticky; top: 0.5rem; z-index: 5; background: light-dark(#fbd9d3, #57221b) }
