@@ -1,4 +1,10 @@
+import json
 import test_tabs { css, open_blank_tab, open_tab, wait }
+import time { Date }
+import ../rules/school { Plan, School }
+import ../rules/small_yard {
+  ann, ben, blue, fern, friday, green, morning, moss, oak, pip, red, ride, tan,
+}
 import ./steps { enter, give_horse, go_to, mount_of, open_picker }
 
 with test_tabs
@@ -139,4 +145,29 @@ test "a chain can't move a lesson that has begun, though it began no earlier tha
   expect tab.has_text(css(".chain", showing: "takes Juniper"), "Priya Nair, at 10:30, moves")
   wait(4h)
   expect not tab.is_visible(css(".chain", showing: "takes Juniper"))
+}
+
+test "a chain for a lesson that has been ridden can't wipe out another horse's work in it" {
+  var day = friday()
+  day.yard.riders[ann].level = :beginner
+  for horse in [fern, moss] { day.yard.horses[horse].temperament = :willing }
+  day.yard.saddles[red].fits = [pip, fern]
+  day.yard.saddles[green].fits = [moss]
+  for saddle in [blue, tan] { day.yard.saddles[saddle].fits = [oak] }
+  plan = Plan {
+    lessons: day.lessons,
+    chosen: [ride(morning, ann, oak, tan), ride(morning, ben, fern, red)],
+  }
+
+  plans = Map.of_pairs([(Date { year: 2027, month: 3, day: 1 }, plan)])
+
+  tab = open_blank_tab()
+  tab.set_time_zone("Atlantic/Azores")  // It's 08:00 there, an hour before the lesson.
+  tab.store(:local, "school", json.encode(School { yard: day.yard, plans }))
+  tab.visit("/")
+  tab.click("Mark Oak lame")
+  expect tab.texts(css(".chain li"))
+    == ["Ann takes Pip, in the Red", "Ben moves from Fern to Moss, in the Green"]
+  wait(2h)
+  expect tab.texts(css(".chain li")).is_empty()
 }
