@@ -1,6 +1,6 @@
 // What must never happen in the yard, as a horse or a groom would put it. These go by the clock and
 // by names, and not by the gaps and ranks that the rules use, so they don't share the rules' slips.
-import ./board { Board }
+import ./board { Board, unmoved }
 import ./chains { suggest }
 import ./day { Ride, Seat }
 import ./lesson { Lesson }
@@ -106,6 +106,23 @@ pub proof fn a_suggestion_undoes_no_work(
   require ride.seat.lesson != seat.lesson and board.day.lesson(ride).start <= now
   claim every chain in suggest(board, seat, wanted, pinned: board.begun_elsewhere(seat, now)) {
     every move in chain { move.seat != ride.seat }
+  }
+}
+
+// A horse that has been ridden has earned its rest, whoever a chain then says is on it.
+pub proof fn a_ridden_horse_keeps_its_work(
+  board: Board,
+  seat: Seat,
+  wanted: Size,
+  now: Int,
+  ride: Ride,
+) {
+  require board.day.has_seat(seat) and board.rides.has(ride)
+  require ride.seat != seat and board.day.lesson(ride).start <= now
+  claim every chain in suggest(board, seat, wanted, pinned: board.begun_elsewhere(seat, now)) {
+    any other in unmoved(board.rides, chain) + chain {
+      other.horse == ride.horse and other.seat.lesson == ride.seat.lesson
+    }
   }
 }
 
