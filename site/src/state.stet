@@ -67,10 +67,9 @@ fn sorted_horses(yard: Yard) -> List<(HorseId, Horse)> {
   horses
 }
 
-// On today's board, these leave alone the other lessons that have already begun.
+// On today's board, these undo no work that has already been done.
 pub fn suggestions(seat: Seat, wanted: Size) -> List<Chain> {
-  begun: List<Ride> = if @date == @today { @board.begun_elsewhere(seat, @minute) } else { [] }
-  suggest(@board, seat, wanted, pinned: begun)
+  suggest(@board, seat, wanted, now: if @date == @today { @minute } else { 0 })
 }
 
 // Every change to the school goes through here.

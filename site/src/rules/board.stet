@@ -86,3 +86,12 @@ pub fn Board.begun_elsewhere(self, seat: Seat, minute: Int) -> List<Ride> {
 
   @rides.filter(ride => ride.seat.lesson != seat.lesson and @day.lesson(ride).start <= minute)
 }
+
+// Returns the rides that have begun by this minute, in any lesson, apart from this seat's own.
+pub fn Board.begun_by_others(self, seat: Seat, minute: Int) -> List<Ride> {
+  claim every ride in @rides {
+    result.has(ride) == (ride.seat != seat and @day.lesson(ride).start <= minute)
+  }
+
+  @rides.filter(ride => ride.seat != seat and @day.lesson(ride).start <= minute)
+}

@@ -14,8 +14,16 @@ const max_checks = 20_000
 pub type Chain = List<Ride>
 
 // Returns up to `wanted` ways to mount a seat's rider, shortest first, each on a different horse.
-// None of them moves a ride that's in `pinned`.
-pub fn suggest(board: Board, seat: Seat, wanted: Size, pinned: [Ride] = []) -> List<Chain> {
+// None of them moves a ride that's in `pinned`, or in another lesson that has begun by the minute
+// `now`. Once the seat's own lesson has begun its riders may still swap, since a horse can go lame
+// during it, but the other riders' horses all stay in it.
+pub fn suggest(
+  board: Board,
+  seat: Seat,
+  wanted: Size,
+  pinned: [Ride] = [],
+  now: Int = 0,
+) -> List<Chain> {
   claim every chain in result { is_safe(board.day, unmoved(board.rides, chain) + chain) }
   claim every chain in result { 1 <= chain.size <= 3 and chain[0].seat == seat }
   claim every chain in result {
@@ -24,20 +32,44 @@ pub fn suggest(board: Board, seat: Seat, wanted: Size, pinned: [Ride] = []) -> L
     }
   }
 
+  claim every chain in result {
+    every move in chain {
+      every ride in board.begun_elsewhere(seat, now) { move.seat != ride.seat }
+    }
+  }
+
+  claim every chain in result { keeps_work(chain, board.begun_by_others(seat, now)) }
+
+  fixed = pinned + board.begun_elsewhere(seat, now)
+  begun = board.begun_by_others(seat, now)
+
   // The search only proposes. A chain is offered once the board has accepted it.
   var offered = List<Chain>()
-  for chain in search(board, seat, wanted, pinned) {
+  for chain in search(board, seat, wanted, fixed, begun) {
     is_for_seat = 1 <= chain.size <= max_moves and chain[0].seat == seat
-    spares_pinned = chain.all(move => pinned.all(ride => move.seat != ride.seat))
-    if is_for_seat and spares_pinned and board.after(chain) is not none { offered.push(chain) }
+    spares_pinned = chain.all(move => fixed.all(ride => move.seat != ride.seat))
+    if is_for_seat
+        and spares_pinned
+        and keeps_work(chain, begun)
+        and board.after(chain) is not none {
+      offered.push(chain)
+    }
   }
 
   offered
 }
 
-fn search(board: Board, seat: Seat, wanted: Size, pinned: [Ride]) -> List<Chain> {
+// Returns whether each of these rides' horses is still in that lesson after the chain.
+fn keeps_work(chain: [Ride], begun: [Ride]) -> Bool {
+  begun.all(ride => {
+    chain.all(move => move.seat != ride.seat)
+      or chain.any(move => move.horse == ride.horse and move.seat.lesson == ride.seat.lesson)
+  })
+}
+
+fn search(board: Board, seat: Seat, wanted: Size, pinned: [Ride], begun: [Ride]) -> List<Chain> {
   others = board.rides.filter(ride => ride.seat != seat)
-  var state = Search { pinned: copy pinned }, found = List<Chain>()
+  var state = Search { pinned: copy pinned, begun: copy begun }, found = List<Chain>()
   for length in 1..=max_moves {
     start = Attempt { rides: copy others, spare_moves: length - 1 }
     for first in suitable_rides(board.day, others, seat) {
@@ -52,6 +84,7 @@ fn search(board: Board, seat: Seat, wanted: Size, pinned: [Ride]) -> List<Chain>
 
 type Search {
   pinned: List<Ride>,
+  begun: List<Ride>,
   checks_left: Int = max_checks,
   candidates: Map<Seat, List<Ride>> = Map(),  // These are worked out once for each seat.
 }
@@ -85,7 +118,8 @@ fn Search.place(edit self, board: Board, attempt: Attempt, ride: Ride) -> Chain?
 }
 
 fn Search.finish(edit self, board: Board, take attempt: Attempt) -> Chain? {
-  lost = attempt.displaced.pop() else return attempt.moves
+  lost = attempt.displaced.pop()
+    else return if keeps_work(attempt.moves, @begun) { attempt.moves } else { none }
   candidates = copy @candidates.get_or_insert_by(lost.seat, () => replacements(board, lost))
   for ride in candidates {
     if @place(board, attempt, ride) is some(chain) { return chain }

@@ -63,18 +63,21 @@ test "a rider who only has to give up a saddle keeps their horse" {
 // With four of everything, generated rides often compete.
 type Pick = Int where 1 <= it <= 4
 
-// Tries every horse and saddle for each of the seats in turn.
-fn can_mount(day: Day, rides: [Ride], seats: [Seat]) -> Bool {
-  next = seats.first() else return true
+// Tries every horse and saddle for each of the seats in turn. The horses of the rides in `begun`
+// have to end up in those lessons.
+fn can_mount(day: Day, rides: [Ride], seats: [Seat], begun: [Ride]) -> Bool {
+  next = seats.first() else return begun.all(
+    done => rides.any(it => (it.horse, it.seat.lesson) == (done.horse, done.seat.lesson))
+  )
   day.yard.horses.any((horse, _) => day.yard.saddles.any((saddle, _) => {
     tried = Ride { seat: next, horse, saddle }
-    obstacle(day, rides, tried) is none and can_mount(day, rides + [tried], seats[1..])
+    obstacle(day, rides, tried) is none and can_mount(day, rides + [tried], seats[1..], begun)
   }))
 }
 
 // Tries taking every one or two other riders off their horses.
-fn fewest_moves(board: Board, needy: Seat, pinned: [Ride] = []) -> Int? {
-  if can_mount(board.day, board.rides, [needy]) { return 1 }
+fn fewest_moves(board: Board, needy: Seat, pinned: [Ride] = [], begun: [Ride] = []) -> Int? {
+  if can_mount(board.day, board.rides, [needy], begun) { return 1 }
 
   var counts = List<Int>()
   for a in board.rides {
@@ -82,7 +85,7 @@ fn fewest_moves(board: Board, needy: Seat, pinned: [Ride] = []) -> Int? {
       if pinned.has(a) or pinned.has(b) { continue }
       seats = Set.of([needy, a.seat, b.seat]).keys()
       staying = board.rides.filter(other => other != a and other != b)
-      if can_mount(board.day, staying, seats) { counts.push(seats.size) }
+      if can_mount(board.day, staying, seats, begun) { counts.push(seats.size) }
     }
   }
 
@@ -118,6 +121,12 @@ test "the first chain is as short as any that brute force finds" (
     expect suggest(board, needy, 1).first()?.size == fewest_moves(board, needy)
     expect suggest(board, needy, 1, pinned: pinned).first()?.size
       == fewest_moves(board, needy, pinned: pinned)
+
+    now = day.lessons[needy.lesson].start
+    begun = board.rides.filter(it => day.lesson(it).start <= now)
+    earlier = begun.filter(it => it.seat.lesson != needy.lesson)
+    expect suggest(board, needy, 1, now: now).first()?.size
+      == fewest_moves(board, needy, pinned: earlier, begun: begun)
   }
 }
 

@@ -74,17 +74,18 @@ pub proof fn a_suggestion_respects_levels_and_rest(
   seat: Seat,
   wanted: Size,
   pinned: [Ride],
+  now: Int,
 ) {
   require board.day.has_seat(seat)
 
   spec day = board.day
-  claim every chain in suggest(board, seat, wanted, pinned: pinned) {
+  claim every chain in suggest(board, seat, wanted, pinned: pinned, now: now) {
     every move in chain {
       day.horse(move).temperament.needs.rank <= day.rider(move).level.rank
     }
   }
 
-  claim every chain in suggest(board, seat, wanted, pinned: pinned) {
+  claim every chain in suggest(board, seat, wanted, pinned: pinned, now: now) {
     every move in chain {
       every other in board.rides {
         if other.horse == move.horse and chain.all(it => it.seat != other.seat) {
@@ -104,7 +105,7 @@ pub proof fn a_suggestion_undoes_no_work(
 ) {
   require board.day.has_seat(seat) and board.rides.has(ride)
   require ride.seat.lesson != seat.lesson and board.day.lesson(ride).start <= now
-  claim every chain in suggest(board, seat, wanted, pinned: board.begun_elsewhere(seat, now)) {
+  claim every chain in suggest(board, seat, wanted, now: now) {
     every move in chain { move.seat != ride.seat }
   }
 }
@@ -119,7 +120,7 @@ pub proof fn a_ridden_horse_keeps_its_work(
 ) {
   require board.day.has_seat(seat) and board.rides.has(ride)
   require ride.seat != seat and board.day.lesson(ride).start <= now
-  claim every chain in suggest(board, seat, wanted, pinned: board.begun_elsewhere(seat, now)) {
+  claim every chain in suggest(board, seat, wanted, now: now) {
     any other in unmoved(board.rides, chain) + chain {
       other.horse == ride.horse and other.seat.lesson == ride.seat.lesson
     }
