@@ -50,3 +50,11 @@ test "a horse stays saddled through a break of ten minutes, and no longer" {
   board = Board(day, [ride(morning, ann, pip, red), ride(next, ben, pip, red)])
   expect yard_list(board)[1].jobs[0].source == source
 }
+
+test "nobody is sent to saddle a horse that's still in a lesson" {
+  var day = friday()
+  day.yard.horses[pip].rest_minutes = 0
+  next = add_lesson(edit day, 10 * 60)
+  expect lines(Board(day, [ride(morning, ann, pip, red), ride(next, ben, pip, blue)]))
+    == ["08:50 Pip: Tack room, Put it away"]
+}
