@@ -33,6 +33,18 @@ pub proof fn no_horse_is_ridden_while_it_rests(
   claim not is_under_way(board, ride, minute)
 }
 
+// The yard list has a saddle put on in the ten minutes before its lesson, unless it's on already.
+pub proof fn horse_and_saddle_are_free_for_saddling(
+  board: Board,
+  ride: Ride,
+  other: Ride,
+  minute: Int,
+) {
+  require board.rides.has(ride) and board.rides.has(other)
+  require 0 < board.day.lesson(ride).start - minute <= 10 and is_under_way(board, other, minute)
+  claim (other.horse == ride.horse) == (other.saddle == ride.saddle)
+}
+
 // Each day's board is checked alone, which is only enough while this holds. It allows for the night
 // on which the clocks go forward.
 pub proof fn a_rest_ends_before_the_next_day(horse: Horse, tonight: Lesson, tomorrow: Lesson) {
