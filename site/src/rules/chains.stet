@@ -103,7 +103,8 @@ fn Search.place(edit self, board: Board, attempt: Attempt, ride: Ride) -> Chain?
       rides: attempt.rides + [ride],
       moves: attempt.moves + [ride],
     })
-    some(:horse_busy(other) | :horse_resting(other) | :saddle_busy(other)) => [other]
+    some(:horse_busy(other) | :horse_resting(other)) => [other]
+    some(:saddle_busy(other) | :in_another_saddle(other)) => [other]
     some(:overworked) => attempt.rides.filter(other => other.horse == ride.horse)
     else => []
   }

@@ -96,8 +96,10 @@ test "the first chain is as short as any that brute force finds" (
   fits: [(Pick, Pick); 3],
   chosen: [(Pick, Pick, Pick, Pick); 40],
   pinned_lesson: Pick,
+  tireless: Pick?,
 ) {
   var day = ladder()
+  if tireless is some(horse) { day.yard.horses[HorseId(horse)].rest_minutes = 0 }
   _ = add_lesson(edit day, 10 * 60 + 5, activity: :flatwork)
   _ = add_lesson(edit day, 11 * 60 + 20, activity: :poles)
   for (saddle, horse) in fits {

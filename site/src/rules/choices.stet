@@ -69,8 +69,9 @@ fn best_ride(day: Day, others: [Ride], seat: Seat, horse: HorseId) -> Ride {
     reasons.push(obstacle(day, others, ride) else return ride)
   }
 
-  // A busy saddle is the least of the reasons, since finding another saddle wouldn't cure the rest.
-  fail reasons.min_by(reason => reason is :saddle_busy(_)) else Obstacle.too_heavy
+  // The saddle is the least of the reasons, since finding another one wouldn't cure the rest.
+  fail reasons.min_by(reason => reason is :saddle_busy(_) | :in_another_saddle(_))
+    else Obstacle.too_heavy
 }
 
 // Returns the same ride in each saddle that it could have instead.

@@ -5,7 +5,8 @@ import ./day { Day, Ride, Seat }
 import ./lesson { Lesson }
 import ./yard { HorseId, weekday_of }
 
-// It takes this long to saddle a horse, so a saddle needs this long to change backs.
+// It takes this long to saddle a horse, so a saddle needs this long to change backs, and a back to
+// change saddles.
 pub const saddling_minutes = 10
 
 pub spec fn is_safe(day: Day, rides: [Ride]) -> Bool {
@@ -37,7 +38,8 @@ pub spec fn can_both_happen(day: Day, a: Ride, b: Ride) -> Bool {
   (first, second) = (day.lesson(a), day.lesson(b))
   (a.seat.rider != b.seat.rider or are_apart(first, second, 0))
     and (a.horse != b.horse or are_apart(first, second, day.horse(a).rest_minutes))
-    and (a.saddle != b.saddle or a.horse == b.horse or are_apart(first, second, saddling_minutes))
+    and ((a.saddle == b.saddle) == (a.horse == b.horse)
+      or are_apart(first, second, saddling_minutes))
 }
 
 pub spec fn are_apart(a: Lesson, b: Lesson, minutes: Int) -> Bool {
@@ -64,6 +66,7 @@ pub type Obstacle =
   | horse_busy(Ride)
   | horse_resting(Ride)
   | saddle_busy(Ride)
+  | in_another_saddle(Ride)
   | overworked
 
 // Returns what stops a ride from joining the others. It refuses nothing that the rules allow.
@@ -124,6 +127,7 @@ fn clash_between(day: Day, ride: Ride, other: Ride) -> Obstacle? {
   if other.horse == ride.horse {
     if gap < 0 { return :horse_busy(other) }
     if gap < day.horse(ride).rest_minutes { return :horse_resting(other) }
+    if other.saddle != ride.saddle and gap < saddling_minutes { return :in_another_saddle(other) }
   } else if other.saddle == ride.saddle and gap < saddling_minutes {
     return :saddle_busy(other)
   }

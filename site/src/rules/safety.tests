@@ -86,3 +86,12 @@ test "a rider can't be on two horses at once" {
   overlapping = add_lesson(edit day, 9 * 60 + 30)
   expect obstacle(day, [ann_on_pip], ride(overlapping, ann, fern, blue)) == :rider_busy(ann_on_pip)
 }
+
+test "a horse needs ten minutes to change saddles, however short its rest" {
+  var day = friday()
+  day.yard.horses[pip].rest_minutes = 0
+  too_soon = ride(add_lesson(edit day, 10 * 60 + 9), ben, pip, blue)
+  in_time = ride(add_lesson(edit day, 10 * 60 + 10), ben, pip, blue)
+  expect obstacle(day, [ann_on_pip], too_soon) == :in_another_saddle(ann_on_pip)
+  expect obstacle(day, [ann_on_pip], in_time) is none
+}

@@ -28,6 +28,8 @@ pub fn explain(day: Day, horse: Horse, reason: Obstacle) -> Text {
     :horse_resting(other) =>
       "needs {horse.rest_minutes} minutes' rest, and works at {hours(day, other)}"
     :saddle_busy(other) => "needs the {day.saddle(other).name}, which is on {day.horse(other).name} at {hours(day, other)}"
+    :in_another_saddle(other) =>
+      "wears the {day.saddle(other).name} at {hours(day, other)}, with no time to change"
     :overworked => "hasn't enough allowance left"
   }
 }
