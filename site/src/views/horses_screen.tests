@@ -1,4 +1,4 @@
-import test_tabs { css, open_tab }
+import test_tabs { css, open_tab, wait }
 import ./steps { enter, give_horse, go_to, mount_of, pick_name }
 
 with test_tabs
@@ -64,4 +64,18 @@ test "a horse that's removed by mistake comes back with its riders" {
   tab.click("Undo")
   go_to(tab, "Board")
   expect mount_of(tab, "Mia") == "Pip Pony cub"
+}
+
+test "a tired horse whose allowance is cut loses its afternoon, and not the work that it has done" {
+  tab = open_tab("/")
+  tab.click("Edit Pole clinic")
+  tab.click("Save")
+  wait(5h)
+  go_to(tab, "Horses")
+  tab.click("Edit Raven")
+  enter(tab, [each(("allowance", "300"), ("rest_minutes", "120"))])
+  tab.click("Save")
+  go_to(tab, "Board")
+  expect tab.texts(css(".seat", showing: "Tomas")).map(text => text.contains("Needs a horse"))
+    == [false, true]
 }
