@@ -159,3 +159,22 @@ test "on a settled day, an edit takes off only the rides that it's about" (
     expect staying.all(other => rides.has(other))
   }
 }
+
+test "new limits take off no ride for the sake of a later one" (
+  chosen: [Picks; 12],
+  limits: [(Pick, Pick); 3],
+) {
+  var school = school_with(chosen.map(picked))
+  before = school.board_on(today)
+  school.settle(today)
+  for at, (allowance, rest) in limits {
+    edit horse = school.yard.horses[HorseId(at + 1)]
+    (horse.allowance, horse.rest_minutes) = (allowance * 50, rest * 60)
+  }
+
+  after = school.board_on(today)
+  for _, lesson in before.day.lessons {
+    so_far = before.rides.filter(it => before.day.lesson(it).start <= lesson.start)
+    expect Board(after.day, so_far).rides.size == so_far.count(it => after.rides.has(it))
+  }
+}
