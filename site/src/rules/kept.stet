@@ -44,7 +44,7 @@ pub proof fn later_rides_push_none_off(day: Day, rides: [Ride], later: [Ride]) {
   }
 }
 
-pub proof fn refused_rides_change_nothing(day: Day, rides: [Ride], refused: [Ride]) {
+proof fn refused_rides_change_nothing(day: Day, rides: [Ride], refused: [Ride]) {
   require is_safe(day, rides)
   require every ride in refused { not can_join(day, rides, ride) }
   claim kept(day, rides + refused) == rides
@@ -54,4 +54,27 @@ pub proof fn refused_rides_change_nothing(day: Day, rides: [Ride], refused: [Rid
   } else {
     refused_rides_change_nothing(day, rides, refused[..refused.size - 1])
   }
+}
+
+proof fn safe_in_any_order(day: Day, rides: [Ride], shuffled: [Ride]) {
+  require is_safe(day, rides) and is_permutation(shuffled, rides)
+  claim is_safe(day, shuffled)
+  claim every ride: Ride { can_join(day, shuffled, ride) == can_join(day, rides, ride) }
+}
+
+pub proof fn reads_back_in_any_order(
+  day: Day,
+  chosen: [Ride],
+  shuffled: [Ride],
+  remembered: [Ride],
+) {
+  require is_safe(day, kept(day, chosen)) and is_permutation(shuffled, kept(day, chosen))
+  require every ride in remembered { chosen.has(ride) and not shuffled.has(ride) }
+  claim kept(day, shuffled + remembered) == shuffled
+
+  prove every ride in remembered { not kept(day, chosen).has(ride) }
+  prove every ride in remembered { not can_join(day, kept(day, chosen), ride) }
+
+  safe_in_any_order(day, kept(day, chosen), shuffled)
+  refused_rides_change_nothing(day, shuffled, remembered)
 }

@@ -5,7 +5,7 @@ import ./board { Board, unmoved }
 import ./day { Day, Ride, Seat }
 import ./fill { fill }
 import ./kept {
-  a_safe_plan_is_kept_whole, kept, later_rides_push_none_off, refused_rides_change_nothing,
+  a_safe_plan_is_kept_whole, kept, later_rides_push_none_off, reads_back_in_any_order,
 }
 import ./lesson { Lesson, LessonId }
 import ./safety { is_safe }
@@ -79,20 +79,25 @@ fn School.save(edit self, board: Board) {
 }
 
 // A ride that has returned to the board may still be behind remembered ones. This puts it ahead of
-// them, so that the next change can't bring one of them back in its place.
+// them, so that the next change can't bring one of them back in its place. It also puts the board's
+// rides in order of time, so that if a horse's limits are cut, it's the later ride that gives way.
 pub fn School.settle(edit self, date: Date) {
   spec rides = (old self).rides_on(date)
-  claim @rides_on(date) == rides
+  claim is_permutation(@rides_on(date), rides)
   claim if @plans.get(date) is some(plan) {
-    rides.size <= plan.chosen.size and plan.chosen[..rides.size] == rides
+    rides.size <= plan.chosen.size and plan.chosen[..rides.size] == @rides_on(date)
   }
 
   claim changes_only_rides(old self, self, date)
 
   board = @board_on(date)
   edit plan = @plans.get(date) else return
-  proof refused_rides_change_nothing(board.day, board.rides, unmoved(plan.chosen, board.rides))
-  plan.put_first(board.rides)
+  in_order = board.in_order()
+  spec remembered = unmoved(plan.chosen, in_order)
+  proof reads_back_in_any_order(board.day, plan.chosen, in_order, remembered)
+  plan.put_first(in_order)
+  prove @plans[date].chosen == in_order + remembered
+  prove @rides_on(date) == in_order
 }
 
 // Another tab has changed the board since these moves were offered.
