@@ -127,8 +127,9 @@ test "a horse that's sound again can't take a saddle from a ride that came back 
   tab.click("Mark Domino sound")
   expect mount_of(tab, "Zara") == "Domino Wide cob"
 
-  // By then Tuesday is either a day to come that isn't on show, or a past day that is.
-  if each(true, false) { tab.click("Back to today") } else { wait(48h) }
+  (is_past, is_on_show) = each((false, false), (true, true), (true, false))
+  if is_past { wait(48h) }
+  if not is_on_show { tab.click("Monday 1, riders need horses") }
   tab.click("Mark Bramble sound")
   tab.click("Tuesday 2, riders need horses")
   expect mount_of(tab, "Zara") == "Domino Wide cob"
