@@ -1,6 +1,8 @@
 import json
 import test_tabs { BrowserTab, css, open_tab }
-import ./views/steps { give_horse, go_to, mount_of }
+import ./rules/school { Plan }
+import ./rules/small_yard { ann, ben, fern, friday, morning, pip, red, ride }
+import ./views/steps { enter, give_horse, go_to, mount_of }
 
 with test_tabs
 
@@ -114,4 +116,33 @@ test "a tab writes the same, whether or not it has heard of another's save" {
   write = each(Write.all)
   (awake, frozen) = (open_tab("/"), open_tab("/", browser: "frozen"))
   expect write.after_corrections(frozen, false) == write.after_corrections(awake, true)
+}
+
+test "easing a rule takes no ride off any day, however long ago or far ahead" {
+  set_time_limit(120s)
+  (screen, button, field, text) = each(
+    ("Horses", "Edit Pip", "carrying_limit", "80"),
+    ("Riders", "Edit Ann", "weight", "60"),
+    ("Saddles", "Edit Red", "weight", "5"),
+  )
+
+  // Ann's ride is a kilogram over the limit, so Ben has the saddle.
+  var day = friday()
+  day.yard.riders[ann].weight = 65.0
+  bens = ride(morning, ben, fern, red)
+  plan = Plan { lessons: day.lessons, chosen: [ride(morning, ann, pip, red), bens] }
+  monday = Date { year: 2027, month: 3, day: 1 }
+  dates = [-400, -7, -1, 0, 1, 400].filter_map(days => monday.plus_days(days))
+
+  tab = open_tab("/")
+  plans = Map.of(dates, it => (it, plan))
+  tab.store(:local, "school", json.encode(School { yard: day.yard, plans }))
+  go_to(tab, screen)
+  tab.click(button)
+  enter(tab, [(field, text)])
+  tab.click("Save")
+
+  eased = json.decode<School>(tab.stored(:local, "school") else panic("the school was saved"))
+  expect eased.yard != day.yard
+  expect dates.filter(it => eased.board_on(it).rides != [bens]) == []
 }
