@@ -72,13 +72,13 @@ pub fn suggestions(seat: Seat, wanted: Size) -> List<Chain> {
   suggest(@board, seat, wanted, now: if @date == @today { @minute } else { 0 })
 }
 
-// Every change to the school goes through here.
-fn change<R: Owned, E>(make_change: pure fn(edit School) -> R fails E) -> R fails E {
-  (shown, present) = (@date, @today)
+// Every change to the school goes through here. `only_on` is for one that can affect no other day,
+// since there may be a year of them to settle.
+fn change<R: Owned, E>(make_change: pure fn(edit School) -> R fails E, only_on: Date? = none) -> R
+    fails E {
   (before, outcome) = @saved.change(it => {
-    // There may be years of past days, so they're settled only while they're on show.
     for day in it.plans.keys() {
-      if day == shown or day >= present { it.settle(day) }
+      if only_on is none or only_on == day { it.settle(day) }
     }
 
     unchanged = copy it
@@ -93,10 +93,10 @@ fn change<R: Owned, E>(make_change: pure fn(edit School) -> R fails E) -> R fail
   outcome
 }
 
-// The same, for a change to the day that's on show.
+// The same, for a change to the plan of the day that's on show.
 fn change_day<R: Owned, E>(make_change: pure fn(edit School, Date) -> R fails E) -> R fails E {
   shown = @date
-  change(it => make_change(edit it, shown))
+  change(it => make_change(edit it, shown), only_on: shown)
 }
 
 // The board isn't in sight while the yard is edited, so this says if anyone loses a horse by it.
@@ -120,8 +120,16 @@ pub fn make_moves(moves: [Ride]) {
 pub fn find_horses() -> List<Ride> { change_day((it, day) => it.find_horses(day)) }
 
 pub fn dismount(seat: Seat) { change_day((it, day) => it.dismount(day, seat)) }
-pub fn mark_lame(horse: HorseId) { change_day((it, day) => it.yard.mark_lame(horse, day)) }
-pub fn mark_sound(horse: HorseId) { change_day((it, day) => it.yard.mark_sound(horse, day)) }
+
+pub fn mark_lame(horse: HorseId) {
+  shown = @date
+  change(it => it.yard.mark_lame(horse, shown))
+}
+
+pub fn mark_sound(horse: HorseId) {
+  shown = @date
+  change(it => it.yard.mark_sound(horse, shown))
+}
 
 pub fn put_lesson(id: LessonId, lesson: Lesson) {
   change_day((it, day) => it.put_lesson(day, id, lesson))
