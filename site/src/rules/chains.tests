@@ -132,7 +132,8 @@ test "the first chain is as short as any that brute force finds" (
   }
 }
 
-test "a search ends when thirty-one riders want thirty horses, and every swap looks possible" {
+// Thirty-one riders want thirty horses, and every saddle fits every back.
+fn overbooked() -> (Day, List<Ride>) {
   var day = friday(), rides = List<Ride>()
   horses = List.filled_by(30, n => HorseId(n + 1))
   for n in 1..=31 {
@@ -145,5 +146,22 @@ test "a search ends when thirty-one riders want thirty horses, and every swap lo
     }
   }
 
+  (day, rides)
+}
+
+test "a search ends when thirty-one riders want thirty horses, and every swap looks possible" {
+  (day, rides) = overbooked()
   expect suggest(Board(day, rides), seat(morning, RiderId(31)), 3).is_empty()
+}
+
+test "of thirty riders, it finds the only one who can move up to a spare horse" {
+  (crowded, rides) = overbooked()
+  var day = crowded
+  spare = HorseId(31)
+  day.yard.horses[spare] = day.yard.horses[pip]
+  day.yard.horses[spare].temperament = :sharp
+  day.yard.saddles[SaddleId(31)].fits.push(spare)
+  day.yard.riders[RiderId(30)].level = :advanced
+  chains = suggest(Board(day, rides), seat(morning, RiderId(31)), 1)
+  expect chains.map(chain => chain.map(move => move.horse)) == [[HorseId(30), spare]]
 }
