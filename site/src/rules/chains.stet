@@ -67,9 +67,17 @@ fn keeps_work(chain: [Ride], begun: [Ride]) -> Bool {
   })
 }
 
-fn search(board: Board, seat: Seat, wanted: Size, pinned: [Ride], begun: [Ride]) -> List<Chain> {
+fn search(
+  board: Board,
+  seat: Seat,
+  wanted: Size,
+  pinned: [Ride],
+  begun: [Ride],
+  checks: Int = max_checks,
+) -> List<Chain> {
   others = board.rides.filter(ride => ride.seat != seat)
-  var state = Search { pinned: copy pinned, begun: copy begun }, found = List<Chain>()
+  var state = Search { pinned: copy pinned, begun: copy begun, checks_left: checks }
+  var found = List<Chain>()
   for length in 1..=max_moves {
     start = Attempt { rides: copy others, spare_moves: length - 1 }
     for first in suitable_rides(board.day, others, seat) {
@@ -85,7 +93,7 @@ fn search(board: Board, seat: Seat, wanted: Size, pinned: [Ride], begun: [Ride])
 type Search {
   pinned: List<Ride>,
   begun: List<Ride>,
-  checks_left: Int = max_checks,
+  checks_left: Int,
   candidates: Map<Seat, List<Ride>> = Map(),  // These are worked out once for each seat.
 }
 

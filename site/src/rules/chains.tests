@@ -1,3 +1,5 @@
+import ./fill { fill }
+import ./large_yard { busy_day }
 import ./lesson { Activity, LessonId }
 import ./small_yard {
   add_lesson, ann, ben, blue, cat, dev, fern, friday, green, morning, moss, oak, pip, red, ride,
@@ -164,4 +166,16 @@ test "of thirty riders, it finds the only one who can move up to a spare horse" 
   day.yard.riders[RiderId(30)].level = :advanced
   chains = suggest(Board(day, rides), seat(morning, RiderId(31)), 1)
   expect chains.map(chain => chain.map(move => move.horse)) == [[HorseId(30), spare]]
+}
+
+test "on a large school's busy day, the limit on checks costs no rider their replacement" {
+  set_time_limit(120s)
+  var day = busy_day(u64(each(0..4)))
+  rides = fill(Board(day, []))
+  for horse in 0..2 { day.yard.mark_lame(HorseId(horse), day.date) }
+
+  board = Board(day, rides)
+  for needy in board.waiting() {
+    expect suggest(board, needy, 1) == search(board, needy, 1, [], [], checks: Int.max_value())
+  }
 }
