@@ -3,13 +3,13 @@
 import ./board { Board, unmoved }
 import ./choices { suitable_rides }
 import ./day { Day, Ride, Seat }
-import ./safety { is_safe, obstacle }
+import ./safety { Obstacle, is_safe, obstacle }
 
 // A longer chain is more than anyone wants to explain in the yard.
 pub const max_moves = 3
 
 // A search gives up after this many checks, so that an overbooked day can't freeze the page.
-const max_checks = 20_000
+const max_checks = 100_000
 
 pub type Chain = List<Ride>
 
@@ -23,6 +23,7 @@ pub fn suggest(
   wanted: Size,
   pinned: [Ride] = [],
   now: Int = 0,
+  checks: Size = max_checks,
 ) -> List<Chain> {
   claim every chain in result { is_safe(board.day, unmoved(board.rides, chain) + chain) }
   claim every chain in result { 1 <= chain.size <= 3 and chain[0].seat == seat }
@@ -45,7 +46,7 @@ pub fn suggest(
 
   // The search only proposes. A chain is offered once the board has accepted it.
   var offered = List<Chain>()
-  for chain in search(board, seat, wanted, fixed, begun) {
+  for chain in search(board, seat, wanted, fixed, begun, checks) {
     is_for_seat = 1 <= chain.size <= max_moves and chain[0].seat == seat
     spares_pinned = chain.all(move => fixed.all(ride => move.seat != ride.seat))
     if is_for_seat
@@ -73,7 +74,7 @@ fn search(
   wanted: Size,
   pinned: [Ride],
   begun: [Ride],
-  checks: Int = max_checks,
+  checks: Size,
 ) -> List<Chain> {
   others = board.rides.filter(ride => ride.seat != seat)
   var state = Search { pinned: copy pinned, begun: copy begun, checks_left: checks }
@@ -94,7 +95,7 @@ type Search {
   pinned: List<Ride>,
   begun: List<Ride>,
   checks_left: Int,
-  candidates: Map<Seat, List<Ride>> = Map(),  // These are worked out once for each seat.
+  candidates: Map<Seat, List<Candidate>> = Map(),  // These are worked out once for each seat.
 }
 
 // A chain that's partly made. `rides` is the board so far, and includes the `moves`.
@@ -105,20 +106,14 @@ fn Search.place(edit self, board: Board, attempt: Attempt, ride: Ride) -> Chain?
   if @checks_left == 0 { return none }
   @checks_left -= 1
 
-  in_the_way: List<Ride> = match obstacle(board.day, attempt.rides, ride) {
-    none => return @finish(board, Attempt {
-      ..attempt,
-      rides: attempt.rides + [ride],
-      moves: attempt.moves + [ride],
-    })
-    some(:horse_busy(other) | :horse_resting(other)) => [other]
-    some(:saddle_busy(other) | :in_another_saddle(other)) => [other]
-    some(:overworked) => attempt.rides.filter(other => other.horse == ride.horse)
-    else => []
-  }
+  reason = obstacle(board.day, attempt.rides, ride) else return @finish(board, Attempt {
+    ..attempt,
+    rides: attempt.rides + [ride],
+    moves: attempt.moves + [ride],
+  })
 
   if attempt.spare_moves == 0 { return none }
-  for other in in_the_way {
+  for other in in_the_way(attempt.rides, ride, reason) {
     if attempt.moves.has(other) or @pinned.has(other) { continue }
     if @place(board, attempt.displacing(other), ride) is some(chain) { return chain }
   }
@@ -129,17 +124,48 @@ fn Search.place(edit self, board: Board, attempt: Attempt, ride: Ride) -> Chain?
 fn Search.finish(edit self, board: Board, take attempt: Attempt) -> Chain? {
   lost = attempt.displaced.pop()
     else return if keeps_work(attempt.moves, @begun) { attempt.moves } else { none }
-  candidates = copy @candidates.get_or_insert_by(lost.seat, () => replacements(board, lost))
-  for ride in candidates {
-    if @place(board, attempt, ride) is some(chain) { return chain }
+  candidates = @candidates
+    .get_or_insert_by(lost.seat, () => replacements(board, lost))
+    .filter(candidate => attempt.might_allow(candidate))
+  for candidate in candidates {
+    if @place(board, attempt, candidate.ride) is some(chain) { return chain }
   }
 
   none
 }
 
+// Returns the rides of which at least one would have to go, to clear this obstacle.
+fn in_the_way(rides: [Ride], ride: Ride, reason: Obstacle?) -> List<Ride> {
+  match reason {
+    some(:horse_busy(other) | :horse_resting(other)) => [other]
+    some(:saddle_busy(other) | :in_another_saddle(other)) => [other]
+    some(:overworked) => rides.filter(other => other.horse == ride.horse)
+    else => []
+  }
+}
+
+// A ride for a displaced rider, and what's in its way before anyone else has moved.
+type Candidate { ride: Ride, blockers: List<Ride> }
+
 // A displaced rider keeps their horse if a change of saddle is enough.
-fn replacements(board: Board, lost: Ride) -> List<Ride> {
-  suitable_rides(board.day, board.rides, lost.seat).sorted_by(ride => ride.horse != lost.horse)
+fn replacements(board: Board, lost: Ride) -> List<Candidate> {
+  others = board.rides.filter(ride => ride != lost)
+  suitable_rides(board.day, board.rides, lost.seat)
+    .sorted_by(ride => ride.horse != lost.horse)
+    .map(ride => Candidate {
+      ride,
+      blockers: in_the_way(others, ride, obstacle(board.day, others, ride)),
+    })
+}
+
+// A chain that can displace nobody else is stuck with the blockers that it hasn't moved. That rules
+// out nearly every candidate on a busy day, without spending a check.
+fn Attempt.might_allow(self, candidate: Candidate) -> Bool {
+  @spare_moves > 0
+    or candidate.blockers.is_empty()
+    or candidate.blockers.any(
+      other => @displaced.has(other) or @moves.any(move => move.seat == other.seat)
+    )
 }
 
 fn Attempt.displacing(self, other: Ride) -> Attempt {

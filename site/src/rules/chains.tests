@@ -170,12 +170,12 @@ test "of thirty riders, it finds the only one who can move up to a spare horse" 
 
 test "on a large school's busy day, the limit on checks costs no rider their replacement" {
   set_time_limit(120s)
-  var day = busy_day(u64(each(0..4)))
+  var day = busy_day(u64(each(0..10)))
   rides = fill(Board(day, []))
   for horse in 0..2 { day.yard.mark_lame(HorseId(horse), day.date) }
 
   board = Board(day, rides)
   for needy in board.waiting() {
-    expect suggest(board, needy, 1) == search(board, needy, 1, [], [], checks: Int.max_value())
+    expect suggest(board, needy, 1) == suggest(board, needy, 1, checks: 1 << 50)
   }
 }

@@ -5,6 +5,9 @@ import ./choices { suitable_rides }
 import ./day { Ride, Seat }
 import ./safety { is_safe }
 
+// There's a search for each waiting rider, so each gives up sooner than a single one would.
+const checks_each = 5000
+
 // Returns new rides for as many waiting riders as it can. It may rearrange its own picks to fit
 // one more in, but it leaves alone those who already had a horse.
 pub fn fill(board: Board) -> List<Ride> {
@@ -23,7 +26,7 @@ pub fn fill(board: Board) -> List<Ride> {
       every ride in board.rides { new.seat != ride.seat }
     }
 
-    chain = suggest(filled, seat, 1, pinned: board.rides).first() else continue
+    chain = suggest(filled, seat, 1, pinned: board.rides, checks: checks_each).first() else continue
     prove unmoved(filled.rides, chain)
       == board.rides + added.filter(ride => chain.all(move => move.seat != ride.seat))
     spec added = added.filter(ride => chain.all(move => move.seat != ride.seat)) + chain
