@@ -7,6 +7,13 @@ A riding school's daily board, which matches riders with horses and saddles. It 
     stet test           # runs the tests, some of them in Chromium
     stet release        # writes the site to site/dist
 
+## Questions for the owner
+
+1. **Will the board be edited after lessons begin?** Settle this before a release. The board is a plan, so a ride that comes off it stops counting toward its horse's work and rest, even if it has been ridden. In the sample at 14:00, make Yusuf a beginner, and Juniper is offered to Callum at "360 of 400 pts", though her day would come to 495. Removing a rider, or changing their horse, can do the same. Mark lame and Find horses also find horses for lessons that are over, and that counts as work. The alternative is to keep a record of finished lessons that no edit changes, with a way to say that a ride didn't happen.
+2. **Should a remembered ride return unasked?** It does, as soon as there's room. So moving one rider off a horse can put another on it, and the chain doesn't list that. The alternative is to leave that rider waiting, with their old horse offered first.
+3. **Does being saddled count as rest?** It does, so the list can have a horse saddled in the last ten minutes of its rest. The alternative adds ten minutes to every rest.
+4. **Should a page that's left open overnight turn to the new day?** It doesn't, so it prints yesterday's list, with yesterday's date, until someone chooses Back to today.
+
 ## Using it
 
 A first visit shows a sample school. Try marking Bramble lame, and then choose **Start my own school**.
@@ -26,7 +33,7 @@ The top bar has Undo, Redo and Backups. Keep a backup, since clearing the browse
 Whatever has been entered, saved or restored, on every day's board:
 
 - The rider and the saddle together are within the horse's carrying limit, and the saddle fits that horse.
-- No saddle, horse or rider is in two places at once. A saddle has ten minutes to change backs.
+- No saddle, horse or rider is in two places at once. A saddle has ten minutes to change backs, and a horse has ten to change saddles.
 - Nobody has a horse above their level.
 - Each horse gets its rest after a lesson, and stays within its daily allowance. Jumping uses more of that than a walk of the same length.
 - A lesson ends by midnight, and a rest ends before the next day's first lesson, even when the clocks go forward.
@@ -52,7 +59,7 @@ The search for chains isn't proved. Each chain that it finds goes through a prov
 
 - keeps all of the board's rules, and never gives a rider a horse above their level or cuts into a horse's rest;
 - has at most three moves, mounts the rider that it's for, and leaves nobody else without a horse;
-- on today's board, moves nobody in another lesson that has begun. Telling it the day and the time is only tested.
+- on today's board, moves nobody in another lesson that has begun, and takes no other rider's horse out of its own lesson once that has begun. Telling it the day and the time is only tested.
 
 The limits on weights, times and rests are checked as a form, a backup or the saved school is read.
 
@@ -62,9 +69,9 @@ They cover site/src/rules, and not state.stet or the views, which call the rules
 
 ### Only tested
 
-- That the search finds a chain when there is one, and the shortest first. It's compared with brute force in a small yard. It gives up after 20,000 checks, so it can miss one on a crowded day.
+- That the search finds a chain when there is one, and the shortest first. It's compared with brute force in a small yard. It gives up after 100,000 checks. That's enough on ten generated days of 30 horses and 112 rides, but it can miss one on a harder day.
 - That **Find horses** mounts someone when a horse is free, and that every free horse is offered. Find horses may miss a plan that mounts everyone.
-- That removing something, or moving a lesson, takes off only the rides that it's about, and that a ride which returns pushes no other off.
+- That removing something, or moving a lesson, takes off only the rides that it's about, and that a ride which returns pushes no other off. That when a horse's limits are cut, it's the later ride that gives way.
 - Telling the day of the week, and writing a time as 08:50.
 - The yard list's headings, saddle handovers and waiting riders. That the sheet draws every line that it's given and adds no weight, and that it's all that prints, from any screen.
 - All else that the page draws, and its forms, saving, Undo, backups and use in two tabs.
@@ -75,8 +82,8 @@ They cover site/src/rules, and not state.stet or the views, which call the rules
 - **Temperament sets the level.** Steady horses take anyone, willing ones novices and up, forward ones intermediates and up, and sharp ones only advanced riders.
 - **Work is in points a minute:** walking 1, flatwork 2, poles 3 and jumping 4. It starts afresh each day. Weights are in kilograms, and lessons start between 05:00 and 21:00.
 - **An edit that breaks a rule takes the ride off the board,** which says why. The ride returns if that's put right and nothing has taken its place.
-- **The board is a plan, and not a log.** Lameness covers whole days, so marking it at noon takes the horse off that morning's lessons too. Past days are judged by today's weights and limits, and an edit can change which of two clashing rides one of them shows.
-- **A lesson that has begun can still swap within itself,** since a horse may go lame during it. On a day other than today, a chain may move any lesson's riders.
+- **The board is a plan, and not a log.** Lameness covers whole days, so marking it at noon takes the horse off that morning's lessons too. Past days are judged by today's weights and limits.
+- **A lesson that has begun can still swap its riders,** since a horse may go lame during it. On a day other than today, a chain may move any lesson's riders.
 - **The board shows no weights,** since riders can often see it. They're on the Riders screen, in the dialog for choosing a horse, and in backups.
 
 ## The code
