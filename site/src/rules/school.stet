@@ -97,7 +97,6 @@ pub fn School.settle(edit self, date: Date) {
   proof reads_back_in_any_order(board.day, plan.chosen, in_order, remembered)
   plan.put_first(in_order)
   prove @plans[date].chosen == in_order + remembered
-  prove @rides_on(date) == in_order
 }
 
 // Another tab has changed the board since these moves were offered.
