@@ -28,3 +28,32 @@ pub fn go_to(tab: BrowserTab, screen: Str) { tab.click(role(:tab, screen)) }
 pub fn enter(tab: BrowserTab, entries: [(Str, Str)]) {
   for (name, text) in entries { tab.type(css("dialog [name={name}]"), text) }
 }
+
+// Opens the form of a horse, a rider or a saddle on its screen, saves the entries, and comes back.
+pub fn amend(tab: BrowserTab, screen: Str, name: Str, entries: [(Str, Str)]) {
+  go_to(tab, screen)
+  tab.click("Edit {name}")
+  enter(tab, entries)
+  tab.click("Save")
+  go_to(tab, "Board")
+}
+
+pub fn remove(tab: BrowserTab, screen: Str, name: Str) {
+  go_to(tab, screen)
+  tab.click("Edit {name}")
+  tab.click("Remove")
+  go_to(tab, "Board")
+}
+
+// Returns what the timeline says beside a horse, such as "45 of 300 pts".
+pub fn points_of(tab: BrowserTab, horse: Str) -> Text {
+  at = tab.texts(css(".timeline .horse b")).find(horse) else return "not in the yard"
+  tab.texts(css("li .used"))[at]
+}
+
+pub fn free_horses(tab: BrowserTab, rider: Str) -> List<Text> {
+  open_picker(tab, rider)
+  names = tab.texts(css(".free b"))
+  tab.click("Close")
+  names
+}
