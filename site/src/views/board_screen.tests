@@ -1,6 +1,6 @@
 // The board through the day. Each test opens the sample school at 09:00.
-import test_tabs { css, open_tab, wait }
-import ./steps { amend, free_horses, mount_of, points_of, remove }
+import test_tabs { BrowserTab, css, open_tab, wait }
+import ./steps { amend, enter, free_horses, go_to, mount_of, points_of, remove }
 
 with test_tabs
 
@@ -35,4 +35,52 @@ test "Find horses leaves a lesson that's over alone" {
   expect ["Callum", "Zara", "Ruby"].map(rider => mount_of(tab, rider))
     == ["No horse", "Domino Wide cob", "Fern Brown GP"]
   expect tab.count(css("button.waiting")) == 0 and tab.is_disabled("Find horses")
+}
+
+// Each way to change the yard or to take a suggestion. A form's `entries` are then saved.
+table Change   | screen: Str | buttons: [Str]                | entries: [(Str, Str)] {
+  level        | "Riders"    | ["Edit Yusuf Kaya"]           | [("level", "beginner")]
+  weight       | "Riders"    | ["Edit Priya Nair"]           | [("weight", "90")]
+  no_rider     | "Riders"    | ["Edit Tomas Berg", "Remove"] | []
+  temperament  | "Horses"    | ["Edit Juniper"]              | [("temperament", "sharp")]
+  allowance    | "Horses"    | ["Edit Juniper"]              | [("allowance", "1")]
+  rest         | "Horses"    | ["Edit Juniper"]              | [("rest_minutes", "240")]
+  day_off      | "Horses"    | ["Edit Juniper"]              | [("day_off", "monday")]
+  no_horse     | "Horses"    | ["Edit Juniper", "Remove"]    | []
+  fit          | "Saddles"   | ["Black GP fits Juniper"]     | []
+  heavy_saddle | "Saddles"   | ["Edit Black GP"]             | [("weight", "30")]
+  no_saddle    | "Saddles"   | ["Edit Black GP", "Remove"]   | []
+  lame         | "Board"     | ["Mark Juniper lame", "Done"] | []
+  fill         | "Board"     | ["Find horses"]               | []
+}
+
+fn Change.make(self, tab: BrowserTab) {
+  go_to(tab, @screen)
+  for button in @buttons {
+    if tab.is_enabled(button) { tab.click(button) }
+  }
+
+  enter(tab, @entries)
+  if not @entries.is_empty() { tab.click("Save") }
+  go_to(tab, "Board")
+}
+
+test "no change to the yard, and no suggestion, alters a finished lesson or takes back any work" {
+  set_time_limit(120s)
+
+  // After this long, so many of the board's places are in lessons that are over, and Juniper and
+  // Raven have earned these points.
+  (time, finished, earned) =
+    each((3h + 45m, 7, [255, 135]), (6h + 45m, 13, [255, 375]), (24h, 17, [255, 375]))
+
+  tab = open_tab("/")
+  wait(time)
+  tab.click(css("nav .day", showing: "Mon"))
+  before = tab.texts(css(".seat .mount"))[..finished].sorted()
+  each(Change.all).make(tab)
+  after = tab.texts(css(".seat .mount"))
+  expect after.size >= finished and after[..finished].sorted() == before
+  for at, horse in ["Juniper", "Raven"] {
+    if points_of(tab, horse).cut(' ').0.to_int() is some(points) { expect points >= earned[at] }
+  }
 }
