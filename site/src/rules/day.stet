@@ -1,10 +1,13 @@
 // The facts of one day, and the rides that could be planned for it.
 import time { Date }
 import ./lesson { Lesson, LessonId }
+import ./record { Record, Work }
 import ./safety { points_used }
-import ./yard { Horse, HorseId, Kilos, Rider, RiderId, Saddle, SaddleId, Yard, weekday_of }
+import ./yard {
+  Horse, HorseId, Kilos, RestMinutes, Rider, RiderId, Saddle, SaddleId, Yard, weekday_of,
+}
 
-pub data Day { date: Date, yard: Yard, lessons: Map<LessonId, Lesson> }
+pub data Day { date: Date, yard: Yard, lessons: Map<LessonId, Lesson>, record: Record = Record {} }
 
 // One rider's place in one lesson.
 pub data Seat { lesson: LessonId, rider: RiderId }
@@ -34,16 +37,32 @@ pub fn Day.is_lame(self, horse: HorseId) -> Bool { @yard.is_lame(horse, @date) }
 
 pub fn Day.is_day_off(self, horse: Horse) -> Bool { horse.day_off == weekday_of(@date) }
 
-// Returns the points that these rides use of a horse's allowance.
+// Returns the points that a horse has earned, along with those that these rides would add.
 pub fn Day.work(self, rides: [Ride], horse: HorseId) -> Int {
   claim result == points_used(self, rides, horse)
 
   var points = 0
+  for work in @record.work {
+    if work.horse == horse and @lessons.get(work.lesson) is some(lesson) {
+      points += lesson.points()
+    }
+  }
+
   for ride in rides {
-    if ride.horse == horse { points += @lesson(ride).points() }
+    if ride.horse == horse { points += @points_added(ride) }
   }
 
   points
+}
+
+// A lesson counts once, however often a horse leaves it and comes back.
+pub fn Day.points_added(self, ride: Ride) -> Int {
+  if @record.counts(ride) { 0 } else { @lesson(ride).points() }
+}
+
+// A rest that has been earned can be lengthened, but not shortened.
+pub fn Day.rest_after(self, work: Work) -> RestMinutes {
+  max(work.rest, @yard.horses.get(work.horse)?.rest_minutes else return work.rest)
 }
 
 pub fn Day.timetable(self) -> List<LessonId> { @lessons.keys().sorted_by(id => @lessons[id].start) }

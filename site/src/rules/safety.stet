@@ -2,26 +2,33 @@
 // spec functions state the rules for the prover. The check is written apart from them, so that a
 // slip in either one fails the proof.
 import ./day { Day, Ride, Seat }
-import ./lesson { Lesson }
+import ./lesson { Lesson, LessonId }
+import ./record { Work }
 import ./yard { HorseId, weekday_of }
 
 // It takes this long to saddle a horse, so a saddle needs this long to change backs, and a back to
 // change saddles.
 pub const saddling_minutes = 10
 
+// These are the unfinished rides. What's in the day's record can't be helped, and is only counted.
 pub spec fn is_safe(day: Day, rides: [Ride]) -> Bool {
-  (every ride in rides { day.knows(ride) and is_suitable(day, ride) })
+  (every ride in rides {
+    day.knows(ride) and is_suitable(day, ride) and fits_record(day, ride)
+  })
     and (every i in 0..rides.size {
       every j in 0..rides.size { i == j or can_both_happen(day, rides[i], rides[j]) }
     })
-    and (every id, horse in day.yard.horses { points_used(day, rides, id) <= horse.allowance })
+    and (every ride in rides {
+      points_used(day, rides, ride.horse) <= day.horse(ride).allowance
+    })
 }
 
 pub spec fn can_join(day: Day, rides: [Ride], ride: Ride) -> Bool {
   day.knows(ride)
     and is_suitable(day, ride)
+    and fits_record(day, ride)
     and (every other in rides { can_both_happen(day, ride, other) })
-    and points_used(day, rides, ride.horse) + day.lesson(ride).points() <= day.horse(ride).allowance
+    and points_used(day, rides, ride.horse) + points_to_come(day, ride) <= day.horse(ride).allowance
 }
 
 pub spec fn is_suitable(day: Day, ride: Ride) -> Bool {
@@ -42,15 +49,40 @@ pub spec fn can_both_happen(day: Day, a: Ride, b: Ride) -> Bool {
       or are_apart(first, second, saddling_minutes))
 }
 
+pub spec fn fits_record(day: Day, ride: Ride) -> Bool {
+  every work in day.record.work { fits_around(day, ride, work) }
+}
+
+spec fn fits_around(day: Day, ride: Ride, work: Work) -> Bool {
+  done = day.lessons.get(work.lesson) else return true
+  (lesson, rest) = (day.lesson(ride), day.horse(ride).rest_minutes)
+  (if work.ride() is some(ridden) { can_both_happen(day, ride, ridden) })
+    and (work.horse != ride.horse
+      or work.lesson == ride.seat.lesson
+      or lesson.start + lesson.minutes + rest <= done.start
+      or done.start + done.minutes + max(rest, work.rest) <= lesson.start)
+}
+
 pub spec fn are_apart(a: Lesson, b: Lesson, minutes: Int) -> Bool {
   a.start + a.minutes + minutes <= b.start or b.start + b.minutes + minutes <= a.start
 }
 
 pub spec fn points_used(day: Day, rides: [Ride], horse: HorseId) -> Int {
-  rides.sum(ride => match day.lessons.get(ride.seat.lesson) {
-    some(lesson) if ride.horse == horse => lesson.minutes * lesson.activity.points_a_minute
-    else => 0
-  })
+  day.record.work.sum(work => if work.horse == horse { points_for(day, work.lesson) } else { 0 })
+    + rides.sum(ride => if ride.horse == horse { points_to_come(day, ride) } else { 0 })
+}
+
+spec fn points_to_come(day: Day, ride: Ride) -> Int {
+  is_counted = any work in day.record.work {
+    work.horse == ride.horse and work.lesson == ride.seat.lesson
+  }
+
+  if is_counted { 0 } else { points_for(day, ride.seat.lesson) }
+}
+
+spec fn points_for(day: Day, id: LessonId) -> Int {
+  lesson = day.lessons.get(id) else return 0
+  lesson.minutes * lesson.activity.points_a_minute
 }
 
 // Why a ride can't happen. A case that holds a ride names the one that's in the way.
@@ -67,6 +99,7 @@ pub type Obstacle =
   | horse_resting(Ride)
   | saddle_busy(Ride)
   | in_another_saddle(Ride)
+  | has_worked(Work)
   | overworked
 
 // Returns what stops a ride from joining the others. It refuses nothing that the rules allow.
@@ -75,7 +108,8 @@ pub fn obstacle(day: Day, rides: [Ride], ride: Ride) -> Obstacle? {
 
   if mismatch(day, ride) is some(reason) { return reason }
   if clash(day, rides, ride) is some(reason) { return reason }
-  work = day.work(rides, ride.horse) + day.lesson(ride).points()
+  if clash_with_record(day, ride) is some(reason) { return reason }
+  work = day.work(rides, ride.horse) + day.points_added(ride)
   if work > day.horse(ride).allowance { :overworked } else { none }
 }
 
@@ -110,8 +144,33 @@ fn clash(day: Day, rides: [Ride], ride: Ride) -> Obstacle? {
   none
 }
 
+fn clash_with_record(day: Day, ride: Ride) -> Obstacle? {
+  claim if day.knows(ride) { (result is none) == fits_record(day, ride) }
+
+  for work in day.record.work {
+    if clash_with_work(day, ride, work) is some(reason) { return reason }
+  }
+
+  none
+}
+
+fn clash_with_work(day: Day, ride: Ride, work: Work) -> Obstacle? {
+  claim if day.knows(ride) { (result is none) == fits_around(day, ride, work) }
+
+  done = try day.lessons.get(work.lesson)
+  if work.ride() is some(ridden) and clash_between(day, ride, ridden) is some(reason) {
+    return reason
+  }
+
+  if work.horse != ride.horse or work.lesson == ride.seat.lesson { return none }
+
+  lesson = day.lesson(ride)
+  rest = if lesson.start < done.start { day.horse(ride).rest_minutes } else { day.rest_after(work) }
+  if lesson.gap_to(done) < rest { :has_worked(work) } else { none }
+}
+
 fn clash_between(day: Day, ride: Ride, other: Ride) -> Obstacle? {
-  claim if day.knows(ride) and day.knows(other) {
+  claim if day.knows(ride) and day.lessons.has(other.seat.lesson) {
     (result is none) == can_both_happen(day, ride, other)
   }
 

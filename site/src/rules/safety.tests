@@ -95,3 +95,35 @@ test "a horse needs ten minutes to change saddles, however short its rest" {
   expect obstacle(day, [ann_on_pip], too_soon) == :in_another_saddle(ann_on_pip)
   expect obstacle(day, [ann_on_pip], in_time) is none
 }
+
+const pip_left = Work { lesson: morning, horse: pip, rest: 30 }
+
+test "a horse that left a lesson gets its rest after the end, even if its rest is then shortened" {
+  (rest, rested_at) = each((0, 630), (30, 630), (45, 645))
+  var day = friday()
+  day.record.work = [pip_left]
+  day.yard.horses[pip].rest_minutes = rest
+  too_soon = ride(add_lesson(edit day, rested_at - 1), ben, pip, red)
+  rested = ride(add_lesson(edit day, rested_at), ben, pip, red)
+  expect obstacle(day, [], too_soon) == :has_worked(pip_left)
+  expect obstacle(day, [], rested) is none
+}
+
+test "it counts the whole lesson once, whether or not it comes back" {
+  var day = friday()
+  day.record.work = [pip_left]
+  day.yard.horses[pip].allowance = 60
+  noon = add_lesson(edit day, 12 * 60, minutes: 10)
+  expect day.work([], pip) == 60 and day.work([ann_on_pip], pip) == 60
+  expect obstacle(day, [], ann_on_pip) is none
+  expect obstacle(day, [], ride(noon, ann, pip, red)) == :overworked
+}
+
+test "a ridden ride keeps its rider, its horse and its saddle from any other" {
+  var day = friday()
+  day.record.work = [Work { ..pip_left, ridden: (ann, red) }]
+  expect obstacle(day, [], ride(morning, ann, fern, blue)) == :rider_busy(ann_on_pip)
+  expect obstacle(day, [], ride(morning, ben, pip, blue)) == :horse_busy(ann_on_pip)
+  expect obstacle(day, [], ride(morning, ben, fern, red)) == :saddle_busy(ann_on_pip)
+  expect obstacle(day, [], ride(morning, ben, fern, blue)) is none
+}

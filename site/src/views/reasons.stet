@@ -30,6 +30,8 @@ pub fn explain(day: Day, horse: Horse, reason: Obstacle) -> Text {
     :saddle_busy(other) => "needs the {day.saddle(other).name}, which is on {day.horse(other).name} at {hours(day, other)}"
     :in_another_saddle(other) =>
       "wears the {day.saddle(other).name} at {hours(day, other)}, with no time to change"
+    :has_worked(work) =>
+      "needs {day.rest_after(work)} minutes' rest, and worked at {day.lessons[work.lesson].hours()}"
     :overworked => "hasn't enough allowance left"
   }
 }
