@@ -2,9 +2,11 @@
 // there's no way to make one that breaks a rule.
 import ./day { Day, Ride, Seat }
 import ./kept { kept, next_can_join }
+import ./record { Record, Work }
 import ./safety { Obstacle, can_join, is_safe, obstacle }
 import ./yard { HorseId }
 
+// `rides` are the unfinished ones. Those that have been ridden are in the day's record.
 pub type Board { pub readonly day: Day, pub readonly rides: List<Ride> }
   claim is_safe(@day, @rides)
 
@@ -62,15 +64,49 @@ pub fn unmoved(rides: [Ride], moves: [Ride]) -> List<Ride> {
   rides.filter(ride => moves.all(move => move.seat != ride.seat))
 }
 
-pub fn Board.ride_of(self, seat: Seat) -> Ride? { @rides.first_where(ride => ride.seat == seat) }
+pub fn Board.all_rides(self) -> List<Ride> { @day.ridden() + @rides }
+
+pub fn Board.ride_of(self, seat: Seat) -> Ride? {
+  @all_rides().first_where(ride => ride.seat == seat)
+}
 
 // Returns the seats that still need a horse, in the order of the day.
 pub fn Board.waiting(self) -> List<Seat> {
   claim every seat: Seat {
-    result.has(seat) == (@day.has_seat(seat) and every ride in @rides { ride.seat != seat })
+    result.has(seat)
+      == (@day.has_seat(seat)
+        and @day.phase(seat.lesson) != :over
+        and every ride in @all_rides() { ride.seat != seat })
   }
 
-  @day.seats().filter(seat => @ride_of(seat) is none)
+  rides = @all_rides()
+  @day.seats()
+    .filter(seat => @day.phase(seat.lesson) != :over and rides.all(ride => ride.seat != seat))
+}
+
+// Returns the day's record as it will be at this minute, if nothing is changed before then.
+pub fn Board.record_at(self, minute: Int) -> Record {
+  begun = @rides.filter(ride => @day.lesson(ride).phase_at(minute) != :to_come)
+  earlier = @day.record.work.filter(work => not begun.any(ride => work.covers(ride)))
+  Record { ..@day.record, minute, work: earlier + begun.map(ride => work_by(@day, ride, minute)) }
+}
+
+fn work_by(day: Day, ride: Ride, minute: Int) -> Work {
+  var rest = day.horse(ride).rest_minutes
+  for work in day.record.work {
+    if work.covers(ride) { rest = max(rest, work.rest) }
+  }
+
+  Work {
+    lesson: ride.seat.lesson,
+    horse: ride.horse,
+    rest,
+    ridden: if day.lesson(ride).phase_at(minute) == :over {
+      (ride.seat.rider, ride.saddle)
+    } else {
+      none
+    },
+  }
 }
 
 pub fn Board.work(self, horse: HorseId) -> Int { @day.work(@rides, horse) }

@@ -16,7 +16,7 @@ pub type Chain = List<Ride>
 // Returns up to `wanted` ways to mount a seat's rider, shortest first, each on a different horse.
 // None of them moves a ride that's in `pinned`, or in another lesson that has begun by the minute
 // `now`. Once the seat's own lesson has begun its riders may still swap, since a horse can go lame
-// during it, but the other riders' horses all stay in it.
+// during it, but the other riders' horses all stay in it. There are none for a lesson that's over.
 pub fn suggest(
   board: Board,
   seat: Seat,
@@ -40,6 +40,10 @@ pub fn suggest(
   }
 
   claim every chain in result { keeps_work(chain, board.begun_by_others(seat, now)) }
+
+  claim if board.day.phase(seat.lesson) == :over { result.is_empty() }
+
+  if board.day.phase(seat.lesson) == :over { return [] }
 
   fixed = pinned + board.begun_elsewhere(seat, now)
   begun = board.begun_by_others(seat, now)

@@ -131,6 +131,12 @@ test "the first chain is as short as any that brute force finds" (
     earlier = begun.filter(it => it.seat.lesson != needy.lesson)
     expect suggest(board, needy, 1, now: now).first()?.size
       == fewest_moves(board, needy, pinned: earlier, begun: begun)
+
+    // Recording the work that has been done by then loses no chain, and adds none.
+    unfinished = board.rides.filter(it => now < day.lesson(it).end())
+    recorded = Board(Day { ..day, record: board.record_at(now) }, unfinished)
+    expect suggest(recorded, needy, 1, now: now).first()?.size
+      == suggest(board, needy, 1, now: now).first()?.size
   }
 }
 

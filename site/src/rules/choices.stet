@@ -4,9 +4,11 @@ import ./day { Day, Ride, Seat }
 import ./safety { Obstacle, can_join, horse_mismatch, mismatch, obstacle }
 import ./yard { HorseId }
 
-// Returns each horse and saddle that suits the seat, whether or not they're free.
+// Returns each horse and saddle that the seat could have, if no unfinished ride were in the way.
 pub fn suitable_rides(day: Day, rides: [Ride], seat: Seat) -> List<Ride> {
-  horses_by_preference(day, rides, seat).flat_map(horse => saddlings(day, rides, seat, horse))
+  horses_by_preference(day, rides, seat)
+    .flat_map(horse => saddlings(day, rides, seat, horse))
+    .filter(ride => obstacle(day, [], ride) is none)
 }
 
 // A rider's favourite comes first. Then come the horses nearest to their level, which saves the

@@ -1,6 +1,6 @@
 // The facts of one day, and the rides that could be planned for it.
 import time { Date }
-import ./lesson { Lesson, LessonId }
+import ./lesson { Lesson, LessonId, Phase }
 import ./record { Record, Work }
 import ./safety { points_used }
 import ./yard {
@@ -32,6 +32,13 @@ pub fn Day.horse(self, ride: Ride) -> read Horse { @yard.horses[ride.horse] }
 pub fn Day.saddle(self, ride: Ride) -> read Saddle { @yard.saddles[ride.saddle] }
 
 pub fn Day.load(self, ride: Ride) -> Kilos { @rider(ride).weight + @saddle(ride).weight }
+
+pub fn Day.phase(self, lesson: LessonId) -> Phase { @lessons[lesson].phase_at(@record.minute) }
+
+// Only a backup that was edited by hand can have work for a lesson that isn't there.
+pub fn Day.work_done(self) -> List<Work> { @record.work.filter(work => @lessons.has(work.lesson)) }
+
+pub fn Day.ridden(self) -> List<Ride> { @work_done().filter_map(work => work.ride()) }
 
 pub fn Day.is_lame(self, horse: HorseId) -> Bool { @yard.is_lame(horse, @date) }
 

@@ -24,6 +24,12 @@ pub data Lesson {
 
 pub fn Lesson.end(self) -> Int { @start + @minutes }
 
+pub type Phase = to_come | under_way | over
+
+pub fn Lesson.phase_at(self, minute: Int) -> Phase {
+  if minute < @start { :to_come } else if minute < @end() { :under_way } else { :over }
+}
+
 // Returns how much of a horse's daily allowance the lesson uses.
 pub fn Lesson.points(self) -> Int {
   claim result > 0

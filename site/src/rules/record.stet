@@ -1,7 +1,15 @@
 // What has already happened on a day. The rules don't judge this, as they do a plan. They count it.
+import time { Date }
 import ./day { Ride, Seat }
 import ./lesson { LessonId }
 import ./yard { HorseId, RestMinutes, RiderId, SaddleId }
+
+pub data Now { date: Date, minute: Int }
+
+// Returns how far a day has got. An earlier one is all over, and a later one hasn't started.
+pub fn Now.minute_of(self, date: Date) -> Int {
+  if date < @date { 24 * 60 } else if date == @date { @minute } else { 0 }
+}
 
 // One horse's part in a lesson that has begun. It counts in full, even if the horse left early.
 pub data Work {
@@ -21,6 +29,7 @@ pub fn Work.covers(self, ride: Ride) -> Bool {
   @horse == ride.horse and @lesson == ride.seat.lesson
 }
 
-pub data Record { work: List<Work> = [] }
+// This has all that had happened by `minute`.
+pub data Record { minute: Int = 0, work: List<Work> = [] }
 
 pub fn Record.counts(self, ride: Ride) -> Bool { @work.any(work => work.covers(ride)) }

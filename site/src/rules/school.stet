@@ -8,17 +8,40 @@ import ./kept {
   a_safe_plan_is_kept_whole, kept, later_rides_push_none_off, reads_back_in_any_order,
 }
 import ./lesson { Lesson, LessonId }
+import ./record { Record }
 import ./safety { is_safe }
 import ./yard { HorseId, RiderId, SaddleId, Yard }
 
 // `chosen` can include rides that the rules no longer allow. They're kept off the board, but
 // remembered, so that the page can say what went wrong, and so that they return once it's put
-// right.
-pub data Plan { lessons: Map<LessonId, Lesson> = Map(), chosen: List<Ride> = [] }
+// right. When a lesson ends, its rides leave `chosen`: for the record if they were on the board,
+// and otherwise for `lapsed`, which is kept in case the lesson is moved or the day is copied.
+pub data Plan {
+  lessons: Map<LessonId, Lesson> = Map(),
+  chosen: List<Ride> = [],
+  lapsed: List<Ride> = [],
+  record: Record = Record {},
+}
 
 // The first of two rides that clash is the one that stays. So with the board's rides put first, a
 // remembered ride can't return by pushing one of them off.
 fn Plan.put_first(edit self, rides: [Ride]) { @chosen = rides + unmoved(@chosen, rides) }
+
+fn Plan.forget(edit self, is_gone: fn(Ride) -> Bool) {
+  @chosen.retain(ride => not is_gone(ride))
+  @lapsed.retain(ride => not is_gone(ride))
+}
+
+fn Plan.is_over(self, lesson: LessonId) -> Bool {
+  @lessons.get(lesson) is some(found) and found.phase_at(@record.minute) == :over
+}
+
+// `board` is this plan's own.
+fn Plan.record_work(edit self, board: Board, minute: Int) {
+  @record = board.record_at(minute)
+  @lapsed = unmoved(@lapsed + @chosen.filter(ride => @is_over(ride.seat.lesson)), board.rides)
+  @chosen = @chosen.filter(ride => not @is_over(ride.seat.lesson))
+}
 
 pub data School { yard: Yard, plans: Map<Date, Plan>, is_sample: Bool = false }
 pub School is Json
@@ -28,15 +51,17 @@ pub fn School.new() -> School { School { yard: Yard {}, plans: Map() } }
 pub fn School.plan_on(self, date: Date) -> Plan { @plans.get(date) else Plan {} }
 
 fn School.day_on(self, date: Date) -> Day {
-  Day { date, yard: @yard, lessons: @plan_on(date).lessons }
+  plan = @plan_on(date)
+  Day { date, yard: @yard, lessons: plan.lessons, record: plan.record }
 }
 
-// The rides that are on a date's board, whenever it's read.
+// The unfinished rides that are on a date's board, whenever it's read.
 spec fn School.rides_on(self, date: Date) -> [Ride] {
   plan = @plans.get(date) else return []
-  kept(Day { date, yard: @yard, lessons: plan.lessons }, plan.chosen)
+  kept(Day { date, yard: @yard, lessons: plan.lessons, record: plan.record }, plan.chosen)
 }
 
+// Returns the board as it was when the day's work was last recorded.
 pub fn School.board_on(self, date: Date) -> Board {
   claim result.day.date == date and identical(result.day.yard, @yard)
   claim if @plans.get(date) is some(plan) { identical(result.day.lessons, plan.lessons) }
@@ -46,10 +71,27 @@ pub fn School.board_on(self, date: Date) -> Board {
   Board(@day_on(date), @plan_on(date).chosen)
 }
 
+// Returns the board as it is at this minute of its day.
+pub fn School.board_at(self, date: Date, minute: Int) -> Board {
+  var that_day = School { yard: @yard, plans: Map() }
+  that_day.plans[date] = @plan_on(date)
+  that_day.record_work(date, minute)
+  that_day.board_on(date)
+}
+
+// Moves what has happened by this minute out of the reach of any later change. A board stays the
+// same until something is changed, so it's enough to do this just before, and no page need be open
+// as a lesson ends.
+pub fn School.record_work(edit self, date: Date, minute: Int) {
+  board = @board_on(date)
+  if edit @plans.get(date) is some(plan) { plan.record_work(board, minute) }
+}
+
 // The two schools differ in nothing but the rides that are chosen for this date.
 spec fn changes_only_rides(before: School, after: School, date: Date) -> Bool {
   identical(after.yard, before.yard)
     and identical(after.plan_on(date).lessons, before.plan_on(date).lessons)
+    and identical(after.plan_on(date).record, before.plan_on(date).record)
     and every other: Date {
       other == date or identical(after.plans.get(other), before.plans.get(other))
     }
@@ -138,19 +180,33 @@ pub fn School.put_lesson(edit self, date: Date, id: LessonId, lesson: Lesson) {
   edit plan = @plans.get_or_insert(date, Plan {})
   plan.lessons[id] = lesson
   plan.put_first(rides.sorted_by(ride => ride.seat.lesson == id))
-  plan.chosen.retain(ride => ride.seat.lesson != id or lesson.riders.has(ride.seat.rider))
+  plan.forget(ride => ride.seat.lesson == id and not lesson.riders.has(ride.seat.rider))
+  if not plan.is_over(id) {
+    plan.chosen += plan.lapsed.filter(ride => ride.seat.lesson == id)
+    plan.lapsed.retain(ride => ride.seat.lesson != id)
+  }
 }
 
 pub fn School.remove_lesson(edit self, date: Date, id: LessonId) {
   edit plan = @plans.get(date) else return
   plan.lessons.retain((other, _) => other != id)
-  plan.chosen.retain(ride => ride.seat.lesson != id)
+  plan.forget(ride => ride.seat.lesson == id)
   if plan.lessons.is_empty() { @plans.swap_remove(date) }
 }
 
-// Fills an empty day with another's lessons, riders and horses.
+// Fills an empty day with another's lessons, riders and horses, as a plan with nothing yet done.
 pub fn School.copy_day(edit self, from: Date, to: Date) {
-  if @plan_on(to).lessons.is_empty() { @plans[to] = @plan_on(from) }
+  if not @plan_on(to).lessons.is_empty() { return }
+
+  (source, day) = (@plan_on(from), @day_on(from))
+  ridden = day.ridden().filter(ride => day.knows(ride)).sorted_by(ride => day.lesson(ride).start)
+  rides = ridden + source.chosen
+  @plans[to] = Plan {
+    lessons: source.lessons,
+    chosen: rides + unmoved(source.lapsed, rides),
+    lapsed: [],
+    record: Record {},
+  }
 }
 
 // Returns the days that are worth copying to this one: the last on the same weekday, since most
@@ -178,18 +234,18 @@ pub fn School.forget_old_days(edit self, today: Date) {
 
 pub fn School.remove_horse(edit self, id: HorseId) {
   @yard.remove_horse(id)
-  for _, edit plan in @plans { plan.chosen.retain(ride => ride.horse != id) }
+  for _, edit plan in @plans { plan.forget(ride => ride.horse == id) }
 }
 
 pub fn School.remove_saddle(edit self, id: SaddleId) {
   @yard.saddles.retain((other, _) => other != id)
-  for _, edit plan in @plans { plan.chosen.retain(ride => ride.saddle != id) }
+  for _, edit plan in @plans { plan.forget(ride => ride.saddle == id) }
 }
 
 pub fn School.remove_rider(edit self, id: RiderId) {
   @yard.riders.retain((other, _) => other != id)
   for _, edit plan in @plans {
-    plan.chosen.retain(ride => ride.seat.rider != id)
+    plan.forget(ride => ride.seat.rider == id)
     for _, edit lesson in plan.lessons { lesson.riders.retain(other => other != id) }
   }
 }

@@ -178,3 +178,53 @@ test "new limits take off no ride for the sake of a later one" (
     expect Board(after.day, so_far).rides.size == so_far.count(it => after.rides.has(it))
   }
 }
+
+test "a lesson's work counts from its first minute, and its rides are ridden from its last" {
+  var school = school_with([ann_on_pip])
+  (minute, points, rides) = each((539, 0, 0), (540, 60, 0), (599, 60, 0), (600, 60, 1))
+  school.record_work(today, minute)
+  school.yard.mark_lame(pip, today)
+  board = school.board_at(today, 11 * 60)
+  expect (board.work(pip), board.all_rides().size) == (points, rides)
+}
+
+test "a remembered ride doesn't return to a lesson that's over, unless that's moved or copied" {
+  var school = school_with([ann_on_pip])
+  school.yard.mark_lame(pip, today)
+  school.record_work(today, 10 * 60)
+  school.yard.mark_sound(pip, today)
+  school.put_lesson(today, morning, Lesson { ..friday().lessons[morning], start: 8 * 60 })
+  expect school.board_at(today, 10 * 60).all_rides().is_empty()
+
+  school.copy_day(today, later(1))
+  expect school.board_on(later(1)).rides == [ann_on_pip]
+  school.put_lesson(today, morning, Lesson { ..friday().lessons[morning], start: 15 * 60 })
+  expect school.board_on(today).rides == [ann_on_pip]
+}
+
+test "a ridden day is copied as a plan, with nothing done" {
+  var school = school_with([ann_on_pip, ride(noon, ben, fern, red)])
+  planned = school.plan_on(today)
+  school.record_work(today, each(9 * 60, 12 * 60, 24 * 60))
+  school.copy_day(today, later(1))
+  expect school.plan_on(later(1)) == planned
+}
+
+type Quarter = Int where 8 * 4 <= it <= 14 * 4
+
+test "the passing of time alone changes no ride, and no horse's points" (
+  chosen: [Picks; 12],
+  allowance: Pick,
+  times: [Quarter; 3],
+) {
+  var school = school_with(chosen.map(picked))
+  school.yard.horses[pip].allowance = allowance * 50
+  before = school.board_on(today)
+  for quarter in times.sorted() {
+    school.record_work(today, quarter * 15)
+    board = school.board_on(today)
+    expect board.all_rides().size == before.rides.size
+    expect Set.of(board.all_rides()) == Set.of(before.rides)
+    expect school.yard.horses.all((horse, _) => board.work(horse) == before.work(horse))
+  }
+}
