@@ -4,7 +4,7 @@ import ./lesson { Lesson, LessonId, Phase }
 import ./record { Record, Work }
 import ./safety { points_used }
 import ./yard {
-  Horse, HorseId, Kilos, RestMinutes, Rider, RiderId, Saddle, SaddleId, Yard, weekday_of,
+  Horse, HorseId, Kilos, Name, RestMinutes, Rider, RiderId, Saddle, SaddleId, Yard, weekday_of,
 }
 
 pub data Day { date: Date, yard: Yard, lessons: Map<LessonId, Lesson>, record: Record = Record {} }
@@ -30,6 +30,19 @@ pub fn Day.lesson(self, ride: Ride) -> read Lesson { @lessons[ride.seat.lesson] 
 pub fn Day.rider(self, ride: Ride) -> read Rider { @yard.riders[ride.seat.rider] }
 pub fn Day.horse(self, ride: Ride) -> read Horse { @yard.horses[ride.horse] }
 pub fn Day.saddle(self, ride: Ride) -> read Saddle { @yard.saddles[ride.saddle] }
+
+// These three are for the record's too. Only a backup that was edited by hand can lack a name.
+pub fn Day.horse_name(self, id: HorseId) -> Name {
+  @yard.horses.get(id)?.name else @record.removed.horses.get(id) else "Unknown horse"
+}
+
+pub fn Day.rider_name(self, id: RiderId) -> Name {
+  @yard.riders.get(id)?.name else @record.removed.riders.get(id) else "Unknown rider"
+}
+
+pub fn Day.saddle_name(self, id: SaddleId) -> Name {
+  @yard.saddles.get(id)?.name else @record.removed.saddles.get(id) else "Unknown saddle"
+}
 
 pub fn Day.load(self, ride: Ride) -> Kilos { @rider(ride).weight + @saddle(ride).weight }
 

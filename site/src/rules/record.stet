@@ -2,7 +2,7 @@
 import time { Date }
 import ./day { Ride, Seat }
 import ./lesson { LessonId }
-import ./yard { HorseId, RestMinutes, RiderId, SaddleId }
+import ./yard { HorseId, Name, RestMinutes, RiderId, SaddleId }
 
 pub data Now { date: Date, minute: Int }
 
@@ -29,7 +29,14 @@ pub fn Work.covers(self, ride: Ride) -> Bool {
   @horse == ride.horse and @lesson == ride.seat.lesson
 }
 
+// The last names of those in a day's work that have since been removed from the yard.
+pub data Removed {
+  horses: Map<HorseId, Name> = Map(),
+  riders: Map<RiderId, Name> = Map(),
+  saddles: Map<SaddleId, Name> = Map(),
+}
+
 // This has all that had happened by `minute`.
-pub data Record { minute: Int = 0, work: List<Work> = [] }
+pub data Record { minute: Int = 0, work: List<Work> = [], removed: Removed = Removed {} }
 
 pub fn Record.counts(self, ride: Ride) -> Bool { @work.any(work => work.covers(ride)) }

@@ -233,19 +233,33 @@ pub fn School.forget_old_days(edit self, today: Date) {
 }
 
 pub fn School.remove_horse(edit self, id: HorseId) {
+  name = @yard.horses.get(id)?.name else return
   @yard.remove_horse(id)
-  for _, edit plan in @plans { plan.forget(ride => ride.horse == id) }
+  for _, edit plan in @plans {
+    plan.forget(ride => ride.horse == id)
+    if plan.record.work.any(work => work.horse == id) { plan.record.removed.horses[id] = name }
+  }
 }
 
 pub fn School.remove_saddle(edit self, id: SaddleId) {
+  name = @yard.saddles.get(id)?.name else return
   @yard.saddles.retain((other, _) => other != id)
-  for _, edit plan in @plans { plan.forget(ride => ride.saddle == id) }
+  for _, edit plan in @plans {
+    plan.forget(ride => ride.saddle == id)
+    if plan.record.work.any(work => work.ride()?.saddle == id) {
+      plan.record.removed.saddles[id] = name
+    }
+  }
 }
 
 pub fn School.remove_rider(edit self, id: RiderId) {
+  name = @yard.riders.get(id)?.name else return
   @yard.riders.retain((other, _) => other != id)
   for _, edit plan in @plans {
     plan.forget(ride => ride.seat.rider == id)
     for _, edit lesson in plan.lessons { lesson.riders.retain(other => other != id) }
+    if plan.record.work.any(work => work.ride()?.seat.rider == id) {
+      plan.record.removed.riders[id] = name
+    }
   }
 }

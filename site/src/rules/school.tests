@@ -1,4 +1,5 @@
 import ./small_yard { add_lesson, ann, ben, blue, fern, friday, morning, pip, red, ride, seat }
+import ./yard_list { yard_list }
 
 const today = friday().date
 const noon = LessonId(2)
@@ -227,4 +228,19 @@ test "the passing of time alone changes no ride, and no horse's points" (
     expect Set.of(board.all_rides()) == Set.of(before.rides)
     expect school.yard.horses.all((horse, _) => board.work(horse) == before.work(horse))
   }
+}
+
+test "the yard list keeps a ridden ride, by name, once all three have been removed" {
+  var school = school_with([ann_on_pip])
+  school.record_work(today, 10 * 60)
+  school.yard.horses[pip].name = "Pippin"
+  school.remove_rider(ann)
+  school.remove_horse(pip)
+  school.remove_saddle(red)
+  rounds = yard_list(json.decode<School>(json.encode(school)).board_on(today))
+  expect rounds[0].jobs.map(job => "{job.rider}, {job.horse}, {job.saddle}") == ["Ann, Pippin, Red"]
+  expect rounds[0].waiting.is_empty() and rounds[1].waiting == ["Ben", "Cat", "Dev"]
+
+  school.copy_day(today, later(1))
+  expect school.plan_on(later(1)).chosen.is_empty()
 }

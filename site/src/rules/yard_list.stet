@@ -51,13 +51,13 @@ fn lame_names(yard: Yard, date: Date) -> List<Text> {
 spec fn agrees_with(board: Board, round: Round) -> Bool {
   day = board.day
   lesson = day.lessons.get(round.lesson) else return false
-  rides = board.rides.filter(ride => ride.seat.lesson == round.lesson)
+  rides = board.all_rides().filter(ride => ride.seat.lesson == round.lesson)
   round.saddle_at == clock(lesson.start - 10)
     and round.jobs.size == rides.size
     and every at, job in round.jobs {
-      job.horse == day.horse(rides[at]).name
-        and job.saddle == day.saddle(rides[at]).name
-        and job.rider == day.rider(rides[at]).name
+      job.horse == day.horse_name(rides[at].horse)
+        and job.saddle == day.saddle_name(rides[at].saddle)
+        and job.rider == day.rider_name(rides[at].seat.rider)
     }
 }
 
@@ -75,6 +75,7 @@ pub fn yard_list(board: Board) -> List<Round> {
 // If two boards differ only in what the riders weigh, their lists and sheets are the same.
 pub proof fn weights_stay_off_the_list(a: Board, b: Board) {
   require a.rides == b.rides and identical(a.day.lessons, b.day.lessons)
+  require identical(a.day.record, b.day.record)
   require identical(a.day.yard.horses, b.day.yard.horses)
   require identical(a.day.yard.saddles, b.day.yard.saddles)
   require a.day.yard.riders.keys() == b.day.yard.riders.keys()
@@ -88,30 +89,27 @@ pub proof fn weights_stay_off_the_list(a: Board, b: Board) {
 // The list is made from this alone, and all that it has of a rider is a name.
 type Roster {
   lessons: Map<LessonId, Lesson>,
-  rides: List<Ride>,
-  horses: Map<HorseId, Horse>,
-  saddles: Map<SaddleId, Saddle>,
-  names: List<(RiderId, Name)>,
+  rides: List<NamedRide>,
+  waiting: List<(LessonId, Name)>,
 }
 
-fn roster_of(board: Board) -> Roster {
-  claim every entry in result.names { board.day.yard.riders.get(entry.0)?.name == entry.1 }
+type NamedRide { ids: Ride, horse: Name, saddle: Name, rider: Name }
 
-  yard = board.day.yard
+fn roster_of(board: Board) -> Roster {
+  day = board.day
   Roster {
-    lessons: board.day.lessons,
-    rides: board.rides,
-    horses: yard.horses,
-    saddles: yard.saddles,
-    names: yard.riders.map((id, rider) => (id, rider.name)),
+    lessons: day.lessons,
+    rides: board.all_rides().map(ride => NamedRide {
+      ids: ride,
+      horse: day.horse_name(ride.horse),
+      saddle: day.saddle_name(ride.saddle),
+      rider: day.rider_name(ride.seat.rider),
+    }),
+    waiting: board.waiting().map(seat => (seat.lesson, day.rider_name(seat.rider))),
   }
 }
 
-fn Roster.lesson(self, ride: Ride) -> read Lesson { @lessons[ride.seat.lesson] }
-
-fn Roster.name_of(self, rider: RiderId) -> Text? {
-  (try @names.first_where(entry => entry.0 == rider)).1
-}
+fn Roster.lesson(self, ride: NamedRide) -> read Lesson { @lessons[ride.ids.seat.lesson] }
 
 fn rounds(roster: Roster) -> List<Round> {
   roster.lessons.keys().sorted_by(id => roster.lessons[id].start).map(id => roster.round_for(id))
@@ -119,55 +117,54 @@ fn rounds(roster: Roster) -> List<Round> {
 
 fn Roster.round_for(self, id: LessonId) -> Round {
   lesson = @lessons[id]
-  rides = @rides.filter(ride => ride.seat.lesson == id)
-  waiting = lesson.riders.filter(rider => rides.all(ride => ride.seat.rider != rider))
+  rides = @rides.filter(ride => ride.ids.seat.lesson == id)
   Round {
     lesson: id,
     saddle_at: clock(lesson.start - saddling_minutes),
     heading: "{lesson.title}, {lesson.hours()} · {lesson.activity.label}",
     jobs: rides.map(ride => @job_for(ride)),
-    waiting: waiting.filter_map(rider => @name_of(rider)),
+    waiting: @waiting.filter(entry => entry.0 == id).map(entry => "{entry.1}"),
   }
 }
 
-fn Roster.job_for(self, ride: Ride) -> Job {
-  claim any entry in @names { entry.0 == ride.seat.rider and entry.1 == result.rider }
-
+fn Roster.job_for(self, ride: NamedRide) -> Job {
   Job {
-    horse: @horses[ride.horse].name,
-    saddle: @saddles[ride.saddle].name,
-    rider: @name_of(ride.seat.rider) else panic("a board's riders are all in its yard"),
+    horse: ride.horse,
+    saddle: ride.saddle,
+    rider: ride.rider,
     source: @source(ride) else from_tack_room,
     afterwards: @next_step(ride) else to_tack_room,
   }
 }
 
-fn Roster.uses_of(self, saddle: SaddleId) -> List<Ride> {
-  @rides.filter(ride => ride.saddle == saddle).sorted_by(ride => @lesson(ride).start)
+fn Roster.uses_of(self, saddle: SaddleId) -> List<NamedRide> {
+  @rides.filter(ride => ride.ids.saddle == saddle).sorted_by(ride => @lesson(ride).start)
 }
 
-fn Roster.source(self, ride: Ride) -> Text? {
-  last = try @uses_of(ride.saddle).last_where(other => @lesson(other).start < @lesson(ride).start)
+fn Roster.source(self, ride: NamedRide) -> Text? {
+  last =
+    try @uses_of(ride.ids.saddle).last_where(other => @lesson(other).start < @lesson(ride).start)
   match try @handover(last, ride) {
     :stays_on => "Already on"
-    :changes_backs => "Off {@horses[last.horse].name} at {clock(@lesson(last).end())}"
+    :changes_backs => "Off {last.horse} at {clock(@lesson(last).end())}"
   }
 }
 
-fn Roster.next_step(self, ride: Ride) -> Text? {
-  next = try @uses_of(ride.saddle).first_where(other => @lesson(other).start > @lesson(ride).start)
+fn Roster.next_step(self, ride: NamedRide) -> Text? {
+  next =
+    try @uses_of(ride.ids.saddle).first_where(other => @lesson(other).start > @lesson(ride).start)
   match try @handover(ride, next) {
     :stays_on => "Leave it on"
-    :changes_backs => "Take it to {@horses[next.horse].name}"
+    :changes_backs => "Take it to {next.horse}"
   }
 }
 
 type Handover = stays_on | changes_backs
 
 // Returns none if the saddle goes back to the tack room between these two uses.
-fn Roster.handover(self, first: Ride, second: Ride) -> Handover? {
+fn Roster.handover(self, first: NamedRide, second: NamedRide) -> Handover? {
   gap = @lesson(first).gap_to(@lesson(second))
-  if first.horse == second.horse and gap <= saddling_minutes { return :stays_on }
-  if first.horse != second.horse and gap <= handover_minutes { return :changes_backs }
+  if first.ids.horse == second.ids.horse and gap <= saddling_minutes { return :stays_on }
+  if first.ids.horse != second.ids.horse and gap <= handover_minutes { return :changes_backs }
   none
 }

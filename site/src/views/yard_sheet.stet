@@ -57,7 +57,7 @@ view RoundSection(round: Round) {
     if not round.waiting.is_empty() {
       <p class="warning">"No horse yet for {locale.list(round.waiting)}."</p>
     } else if round.jobs.is_empty() {
-      <p class="muted">"Nobody is booked."</p>
+      <p class="muted">"Nobody is riding."</p>
     }
   </section>
 }
