@@ -7,34 +7,39 @@ import widgets/toasts
 import ./rules/chains { Chain, suggest }
 import ./rules/day { Ride, Seat }
 import ./rules/lesson { Lesson, LessonId }
+import ./rules/record { Now }
 import ./rules/sample { sample_school }
 import ./rules/school { OutOfDate, School }
 import ./rules/yard { Horse, HorseId, Rider, RiderId, Saddle, SaddleId, Yard }
 import ./rules/yard_list { sheet_for }
 
-fn local_today() -> Date { locale.local_date(Clock.now()) else time.date(Clock.now()) }
-
-fn local_minute() -> Int {
-  ((Clock.now().ms() / 60_000) + Window.utc_offset_minutes()).floor_mod(24 * 60)
+fn local_now() -> Now {
+  moment = Clock.now()
+  Now {
+    date: locale.local_date(moment) else time.date(moment),
+    minute: ((moment.ms() / 60_000) + Window.utc_offset_minutes()).floor_mod(24 * 60),
+  }
 }
 
-var opened_on = local_today()
-pub var today = local_today()
-var minute = local_minute()
-pub var date = local_today()
+var opened_on = local_now().date
+pub var now = local_now()
+pub live today = @now.date
+pub var date = local_now().date
+
+fn read_clock() { @now = local_now() }
 
 // The page may be left open overnight. The day on show stays, since a form may be open for it.
 task follow_the_clock {
   loop {
-    await sleep(1m)
-    (@today, @minute) = (local_today(), local_minute())
+    await sleep(Duration.from_ms(60_000 - Clock.now().ms().floor_mod(60_000)))
+    read_clock()
   }
 }
 
 pub fn show_day(day: Date) { @date = day }
 
 // The day that was on show for the latest change that hasn't been undone.
-var changed_on = local_today()
+var changed_on = local_now().date
 
 pub type Snapshot { school: School, changed_on: Date }
 
@@ -53,7 +58,8 @@ pub live is_unreadable = @saved.is_unreadable
 pub live has_save_failed = @saved.has_failed
 pub live yard = @school.yard
 pub live horses_by_name = sorted_horses(@yard)
-pub live board = @school.board_on(@date)
+live minute = @now.minute_of(@date)
+pub live board = @school.board_at(@date, @minute)
 pub live sheet = sheet_for(@board)
 pub live chosen = @school.plan_on(@date).chosen
 
@@ -67,18 +73,23 @@ fn sorted_horses(yard: Yard) -> List<(HorseId, Horse)> {
   horses
 }
 
-// On today's board, these undo no work that has already been done.
+// These undo no work that has already been done.
 pub fn suggestions(seat: Seat, wanted: Size) -> List<Chain> {
-  suggest(@board, seat, wanted, now: if @date == @today { @minute } else { 0 })
+  suggest(@board, seat, wanted, now: @minute)
 }
 
 // Every change to the school goes through here. `only_on` is for one that can affect no other day,
 // since there may be a year of them to settle.
 fn change<R: Owned, E>(make_change: pure fn(edit School) -> R fails E, only_on: Date? = none) -> R
     fails E {
+  read_clock()
+  present = @now
   (before, outcome) = @saved.change(it => {
     for day in it.plans.keys() {
-      if only_on is none or only_on == day { it.settle(day) }
+      if only_on is none or only_on == day {
+        it.settle(day)
+        it.record_work(day, present.minute_of(day))
+      }
     }
 
     unchanged = copy it

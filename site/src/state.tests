@@ -144,5 +144,5 @@ test "easing a rule takes no ride off any day, however long ago or far ahead" {
 
   eased = json.decode<School>(tab.stored(:local, "school") else panic("the school was saved"))
   expect eased.yard != day.yard
-  expect dates.filter(it => eased.board_on(it).rides != [bens]) == []
+  expect dates.filter(it => eased.board_on(it).all_rides() != [bens]) == []
 }

@@ -2,9 +2,10 @@
 // there's no way to make one that breaks a rule.
 import ./day { Day, Ride, Seat }
 import ./kept { kept, next_can_join }
+import ./lesson { LessonId }
 import ./record { Record, Work }
 import ./safety { Obstacle, can_join, is_safe, obstacle }
-import ./yard { HorseId }
+import ./yard { HorseId, RiderId }
 
 // `rides` are the unfinished ones. Those that have been ridden are in the day's record.
 pub type Board { pub readonly day: Day, pub readonly rides: List<Ride> }
@@ -130,4 +131,22 @@ pub fn Board.begun_by_others(self, seat: Seat, minute: Int) -> List<Ride> {
   }
 
   @rides.filter(ride => ride.seat != seat and @day.lesson(ride).start <= minute)
+}
+
+// A lesson that counts toward a horse's day, and the rest after it. It has no rider if the horse
+// left.
+pub data Stint { key lesson: LessonId, rest: Int, rider: RiderId? }
+
+pub fn Board.stints(self, horse: HorseId) -> List<Stint> {
+  rides = @all_rides().filter(ride => ride.horse == horse)
+  done = @day.record.work.filter(work => work.horse == horse)
+  @day.timetable().filter_map(lesson => {
+    ride = rides.first_where(it => it.seat.lesson == lesson)
+    rest = match done.first_where(it => it.lesson == lesson) {
+      some(work) => @day.rest_after(work)
+      none => @day.horse(try ride).rest_minutes
+    }
+
+    some(Stint { lesson, rest, rider: ride?.seat.rider })
+  })
 }

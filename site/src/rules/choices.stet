@@ -27,10 +27,11 @@ fn horses_by_preference(day: Day, rides: [Ride], seat: Seat) -> List<HorseId> {
 fn saddlings(day: Day, rides: [Ride], seat: Seat, horse: HorseId) -> List<Ride> {
   claim every ride in result { ride.seat == seat }
 
+  all_day = day.ridden() + rides
   fitting = day.yard.saddles_for(horse).map(saddle => Ride { seat, horse, saddle })
   fitting.filter(ride => mismatch(day, ride) is none).sorted_by(ride => {
-    is_worn_here = rides.any(other => other.saddle == ride.saddle and other.horse == horse)
-    is_worn = rides.any(other => other.saddle == ride.saddle)
+    is_worn_here = all_day.any(other => other.saddle == ride.saddle and other.horse == horse)
+    is_worn = all_day.any(other => other.saddle == ride.saddle)
     (not is_worn_here, is_worn, day.saddle(ride).weight)
   })
 }

@@ -53,6 +53,8 @@ pub fn Day.work_done(self) -> List<Work> { @record.work.filter(work => @lessons.
 
 pub fn Day.ridden(self) -> List<Ride> { @work_done().filter_map(work => work.ride()) }
 
+pub fn Day.ridden_in(self, seat: Seat) -> Ride? { @ridden().first_where(ride => ride.seat == seat) }
+
 pub fn Day.is_lame(self, horse: HorseId) -> Bool { @yard.is_lame(horse, @date) }
 
 pub fn Day.is_day_off(self, horse: Horse) -> Bool { horse.day_off == weekday_of(@date) }
@@ -95,6 +97,12 @@ pub fn Day.seats_in(self, lesson: LessonId) -> List<Seat> {
   Set.of(@lessons[lesson].riders)
     .map(rider => Seat { lesson, rider })
     .filter(seat => @has_seat(seat))
+}
+
+// The same, with any rider who rode in the lesson and has since been removed.
+pub fn Day.seats_shown_in(self, lesson: LessonId) -> List<Seat> {
+  ridden = @ridden().map(ride => ride.seat)
+  @seats_in(lesson) + ridden.filter(seat => seat.lesson == lesson and not @has_seat(seat))
 }
 
 pub fn Day.seats(self) -> List<Seat> {

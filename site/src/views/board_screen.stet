@@ -10,6 +10,7 @@ import ./horse_picker { HorsePicker }
 import ./lesson_card { LessonCard }
 import ./lesson_form { LessonForm }
 import ./replacements { Replacements }
+import ./ridden_ride { RiddenRide }
 import ./timeline { Timeline }
 
 type OpenDialog = picker(Seat) | lesson(LessonId) | replacements(HorseId, List<Seat>)
@@ -19,7 +20,9 @@ pub view BoardScreen() {
 
   // Another tab may take a rider out of their lesson while their picker is open.
   task close_stale_picker {
-    run while @open is some(:picker(seat)) and not state.board.day.has_seat(seat)
+    run while @open is some(:picker(seat))
+      and not state.board.day.has_seat(seat)
+      and state.board.day.ridden_in(seat) is none
 
     @open = none
   }
@@ -59,7 +62,9 @@ pub view BoardScreen() {
     </div>
   </div>
   match @open {
-    some(:picker(seat)) => if state.board.day.has_seat(seat) {
+    some(:picker(seat)) => if state.board.day.ridden_in(seat) is some(ride) {
+      <RiddenRide day={state.board.day} ride={ride} on.close={@open = none}/>
+    } else if state.board.day.has_seat(seat) {
       <HorsePicker board={state.board} seat={seat} on.close={@open = none}/>
     }
     some(:replacements(horse, seats)) => <Replacements

@@ -1,6 +1,6 @@
 // The board through the day. Each test opens the sample school at 09:00.
 import test_tabs { BrowserTab, css, open_tab, wait }
-import ./steps { amend, enter, free_horses, go_to, mount_of, points_of, remove }
+import ./steps { amend, enter, free_horses, give_horse, go_to, mount_of, points_of, remove }
 
 with test_tabs
 
@@ -35,6 +35,63 @@ test "Find horses leaves a lesson that's over alone" {
   expect ["Callum", "Zara", "Ruby"].map(rider => mount_of(tab, rider))
     == ["No horse", "Domino Wide cob", "Fern Brown GP"]
   expect tab.count(css("button.waiting")) == 0 and tab.is_disabled("Find horses")
+  expect tab.is_visible("Nobody is waiting for a horse")
+}
+
+test "the board says which lessons are under way or over, to the minute" {
+  tab = open_tab("/")
+  wait(44m + 50s)
+  tab.reload()
+  expect tab.texts(css(".phase")) == ["Under way"]
+  wait(10s)
+  expect tab.texts(css(".phase")) == ["Over"]
+  wait(45m)
+  expect tab.texts(css(".phase")) == ["Over", "Under way"]
+}
+
+test "a horse that leaves a minute before its lesson has done none of it" {
+  tab = open_tab("/")
+  wait(3h + 29m)
+  amend(tab, "Riders", "Yusuf Kaya", [("level", "beginner")])
+  expect mount_of(tab, "Yusuf").starts_with("Needs a horse")
+  expect points_of(tab, "Juniper") == "120 of 400 pts"
+}
+
+test "one that leaves as it starts counts all of it, and no more if it comes back" {
+  tab = open_tab("/")
+  wait(3h + 30m)
+  amend(tab, "Riders", "Yusuf Kaya", [("level", "beginner")])
+  expect mount_of(tab, "Yusuf").starts_with("Needs a horse")
+  expect points_of(tab, "Juniper") == "255 of 400 pts"
+  expect tab.texts(css(".track"))[4] == "Priya Left"
+  expect free_horses(tab, "Callum") == ["Maple", "Fern"]
+
+  wait(10m)
+  amend(tab, "Riders", "Yusuf Kaya", [("level", "novice")])
+  expect mount_of(tab, "Yusuf") == "Juniper Black GP"
+  expect points_of(tab, "Juniper") == "255 of 400 pts"
+}
+
+test "a horse whose allowance is cut below what it has done shows its true total" {
+  tab = open_tab("/")
+  wait(5h)
+  amend(tab, "Horses", "Raven", [("allowance", "120")])
+  expect tab.texts(css(".seat", showing: "Tomas")) == [
+    "Tomas Berg Advanced Raven Event",
+    "Tomas Berg Advanced ? Needs a horse Raven hasn't enough allowance left",
+  ]
+  expect points_of(tab, "Raven") == "135 of 120 pts"
+}
+
+test "a horse that's given by hand in a lesson that's over has done that work" {
+  tab = open_tab("/")
+  wait(6h + 30m)
+  give_horse(tab, "Callum", "Maple")
+  expect points_of(tab, "Maple") == "375 of 420 pts"
+  tab.click("Mark Maple lame")
+  expect tab.is_visible("Maple has no more lessons on this day.")
+  tab.click("Done")
+  expect mount_of(tab, "Callum") == "Maple Brown GP" and points_of(tab, "Maple") == "375 of 420 pts"
 }
 
 // Each way to change the yard or to take a suggestion. A form's `entries` are then saved.
@@ -73,8 +130,13 @@ test "no change to the yard, and no suggestion, alters a finished lesson or take
   (time, finished, earned) =
     each((3h + 45m, 7, [255, 135]), (6h + 45m, 13, [255, 375]), (24h, 17, [255, 375]))
 
-  tab = open_tab("/")
+  // The school is saved at 09:00, and no page is open as the lessons go by.
+  early = open_tab("/")
+  amend(early, "Horses", "Pip", [("coat", "dun")])
+  early.close()
   wait(time)
+
+  tab = open_tab("/")
   tab.click(css("nav .day", showing: "Mon"))
   before = tab.texts(css(".seat .mount"))[..finished].sorted()
   each(Change.all).make(tab)

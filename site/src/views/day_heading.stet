@@ -35,7 +35,8 @@ table Progress | label: Str {
 }
 
 view DayButton(date: Date) {
-  live board = state.school.board_on(date)
+  live minute = state.now.minute_of(date)
+  live board = state.school.board_at(date, @minute)
   live progress: Progress = if @board.day.lessons.is_empty() {
     :blank
   } else if @board.waiting().is_empty() {

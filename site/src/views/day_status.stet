@@ -11,7 +11,8 @@ const max_named = 4
 
 pub view DayStatus(board: Board, on.pick: Seat, on.add_lesson) {
   live waiting = board.waiting()
-  live total = @waiting.size + board.rides.size
+  live total = @waiting.size + board.all_rides().size
+  live has_unmounted = board.day.seats().any(seat => board.ride_of(seat) is none)
 
   <div class="row">
     <p
@@ -20,7 +21,9 @@ pub view DayStatus(board: Board, on.pick: Seat, on.add_lesson) {
       class.success={@waiting.is_empty() and @total > 0}
       role="status"
     >
-      if @total == 0 {
+      if @waiting.is_empty() and @has_unmounted {
+        "Nobody is waiting for a horse"
+      } else if @total == 0 {
         "Nobody is booked yet"
       } else if @waiting.is_empty() {
         "Every rider has a horse"

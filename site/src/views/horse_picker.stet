@@ -41,7 +41,11 @@ pub view HorsePicker(board: Board, seat: Seat, on.close) {
       <h3>"Free and suitable"</h3>
       for ride in @free key ride.horse {
         <button class="plain option" on.click={choose([ride])}>
-          <Figures day={board.day} ride={ride} work={board.work(ride.horse) + lesson.points()}/>
+          <Figures
+            day={board.day}
+            ride={ride}
+            work={board.work(ride.horse) + board.day.points_added(ride)}
+          />
         </button>
       }
       if @free.is_empty() { <p class="muted">"No spare horse suits this rider."</p> }

@@ -50,3 +50,16 @@ small { display: block; color: var(--muted-foreground) }
   color: var(--warning);
   font-weight: 700;
 }
+
+.vacancy.closed { border-color: var(--border) }
+
+.phase {
+  margin: 0;
+  padding: 0.15rem 0.9rem;
+  background: var(--secondary);
+  color: var(--muted-foreground);
+  font-size: 0.75rem;
+  font-weight: 600;
+}
+
+.phase.under-way { background: var(--primary); color: var(--primary-foreground) }

@@ -8,6 +8,8 @@ import ./portrait { Portrait }
 import ./reasons { what_went_wrong }
 
 pub view LessonCard(board: Board, id: LessonId, on.pick: Seat, on.open) {
+  live waiting = board.waiting()
+
   lesson = board.day.lessons.get(id) else return
 
   <article class="lesson" data-activity={lesson.activity}>
@@ -23,9 +25,14 @@ pub view LessonCard(board: Board, id: LessonId, on.pick: Seat, on.open) {
         <Icon name={icons.pencil}/>
       </button>
     </header>
+    match board.day.phase(id) {
+      :to_come => {}
+      :under_way => <p class="phase under-way">"Under way"</p>
+      :over => <p class="phase">"Over"</p>
+    }
     <ul>
-      for seat in board.day.seats_in(id) key seat.rider {
-        <SeatRow board={board} seat={seat} on.pick={on.pick(seat)}/>
+      for seat in board.day.seats_shown_in(id) key seat.rider {
+        <SeatRow board={board} seat={seat} is_waiting={@waiting.has(seat)} on.pick={on.pick(seat)}/>
       }
     </ul>
     if lesson.riders.is_empty() {
@@ -34,16 +41,21 @@ pub view LessonCard(board: Board, id: LessonId, on.pick: Seat, on.open) {
   </article>
 }
 
-view SeatRow(board: Board, seat: Seat, on.pick) {
-  rider = board.day.yard.riders.get(seat.rider) else return
+view SeatRow(board: Board, seat: Seat, is_waiting: Bool, on.pick) {
+  day = board.day
+  level = day.yard.riders.get(seat.rider)?.level.label else "Removed"
 
   <li>
     <button class="plain seat" aria-haspopup="dialog" on.click={on.pick()}>
-      <span class="rider">{rider.name}<small>{rider.level.label}</small></span>
+      <span class="rider">{day.rider_name(seat.rider)}<small>{level}</small></span>
       if board.ride_of(seat) is some(ride) {
-        horse = board.day.horse(ride)
-        <Portrait coat={horse.coat}/>
-        <span class="mount"><b>{horse.name}</b><small>{board.day.saddle(ride).name}</small></span>
+        <Portrait coat={day.yard.horses.get(ride.horse)?.coat}/>
+        <span class="mount">
+          <b>{day.horse_name(ride.horse)}</b><small>{day.saddle_name(ride.saddle)}</small>
+        </span>
+      } else if not is_waiting {
+        <span class="vacancy closed" aria-hidden="true"></span>
+        <span class="mount muted">"No horse"</span>
       } else {
         <span class="vacancy" aria-hidden="true">"?"</span>
         <span class="mount">

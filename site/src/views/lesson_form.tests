@@ -1,10 +1,17 @@
-import test_tabs { css, open_tab }
+import test_tabs { BrowserTab, css, open_blank_tab, open_tab }
 import ./steps { mount_of, pick_name }
 
 with test_tabs
 
+fn open_before_lessons() -> BrowserTab {
+  tab = open_blank_tab()
+  tab.set_time_zone("America/Sao_Paulo")  // It's 06:00 there.
+  tab.visit("/")
+  tab
+}
+
 test "a new lesson takes its place in the day, with its riders waiting" {
-  tab = open_tab("/")
+  tab = open_before_lessons()
   tab.click("Add lesson")
   tab.type("Name", "Early private")
   tab.type("Starts", "07:30")
@@ -51,7 +58,7 @@ test "a lesson that's moved onto another gives up the saddle that they share" {
 }
 
 test "taking out a rider or a lesson gives the horses their allowance back" {
-  tab = open_tab("/")
+  tab = open_before_lessons()
   tab.click("Edit Lead rein")
   tab.click("Remove: Noor Aziz")
   tab.click("Save")

@@ -6,8 +6,8 @@
   background: #dfe8d8;
 }
 
-.coat { fill: var(--coat) }
-.mane { fill: var(--mane) }
+.coat { fill: var(--coat, #b4bfae) }
+.mane { fill: var(--mane, #b4bfae) }
 .white { fill: #fffdf7 }
 .eye { fill: var(--eye, #1b1512) }
 

@@ -1,7 +1,7 @@
 import ../rules/yard { Coat }
 
-// A horse's head, in the colors of its coat.
-pub view Portrait(coat: Coat) {
+// A horse's head, in the colors of its coat. One that has been removed has none.
+pub view Portrait(coat: Coat?) {
   <svg class="portrait" data-coat={coat} viewBox="0 0 48 48" aria-hidden="true">
     <path
       class="coat"

@@ -12,6 +12,8 @@ import ./modal { Modal }
 // `seats` are those that the horse had. Each stays listed once it's filled, to show what was done.
 pub view Replacements(board: Board, horse: HorseId, seats: [Seat], on.close) {
   live later_days = state.school.days_booked_after(horse, board.day.date)
+  live unfinished =
+    seats.filter(seat => board.day.has_seat(seat) and board.day.phase(seat.lesson) != :over)
 
   name = board.day.yard.horses.get(horse)?.name else return
 
@@ -20,10 +22,14 @@ pub view Replacements(board: Board, horse: HorseId, seats: [Seat], on.close) {
     subtitle="Off work from this day on, until you mark {name} sound."
     on.close={on.close()}
   >
-    for seat in seats if board.day.has_seat(seat) key seat {
+    for seat in @unfinished key seat {
       <Replacement board={board} seat={seat}/>
     }
-    if seats.is_empty() { <p>"{name} had no lessons on this day."</p> }
+    if seats.is_empty() and board.work(horse) == 0 {
+      <p>"{name} had no lessons on this day."</p>
+    } else if @unfinished.is_empty() {
+      <p>"{name} has no more lessons on this day."</p>
+    }
     if not @later_days.is_empty() {
       days = locale.list(@later_days.map(date => locale.date(date, style: :month_and_day)))
       <p class="alert warning">"{name}'s riders on {days} will need another horse too."</p>

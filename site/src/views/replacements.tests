@@ -129,23 +129,27 @@ test "a horse that's sound again can't take a saddle from a ride that came back 
 
   (is_past, is_on_show) = each((false, false), (true, true), (true, false))
   if is_past { wait(48h) }
-  if not is_on_show { tab.click("Monday 1, riders need horses") }
+  tab.click(css("nav .day", showing: if is_on_show { "Tue" } else { "Mon" }))
   tab.click("Mark Bramble sound")
-  tab.click("Tuesday 2, riders need horses")
+  tab.click(if is_past { "Tuesday 2, ready" } else { "Tuesday 2, riders need horses" })
   expect mount_of(tab, "Zara") == "Domino Wide cob"
   expect mount_of(tab, "Ruby")
-    == "Needs a horse Bramble needs the Wide cob, which is on Domino at 16:00–16:45"
+    == if is_past {
+      "No horse"
+    } else {
+      "Needs a horse Bramble needs the Wide cob, which is on Domino at 16:00–16:45"
+    }
 }
 
 test "a chain can't move a lesson that has begun, though it began no earlier than this one" {
   tab = open_tab("/")
-  tab.click("Edit Show jumping")
-  enter(tab, [("starts", "08:00")])
+  tab.click("Edit Pony club")
+  enter(tab, [("starts", "10:00")])
   tab.click("Save")
-  open_picker(tab, "Callum")
-  expect tab.has_text(css(".chain", showing: "takes Juniper"), "Priya Nair, at 10:30, moves")
-  wait(4h)
-  expect not tab.is_visible(css(".chain", showing: "takes Juniper"))
+  open_picker(tab, "Zara")
+  expect tab.has_text(css(".chain", showing: "takes Domino"), "Marcus Obi, at 10:30, moves")
+  wait(each(90m, 4h))
+  expect not tab.is_visible(css(".chain", showing: "takes Domino"))
 }
 
 test "a chain for a lesson that has been ridden can't wipe out another horse's work in it" {

@@ -1,5 +1,5 @@
 // Each horse's day: when it works, when it rests, and how much of its allowance that uses.
-import ../rules/board { Board }
+import ../rules/board { Board, Stint }
 import ../rules/day { Day, Ride, Seat }
 import ../rules/lesson { Activity }
 import ../rules/yard { Horse, HorseId }
@@ -52,7 +52,8 @@ view HorseLine(
   on.pick: Seat,
   children: view(),
 ) {
-  live rides = board.in_order().filter(ride => ride.horse == id)
+  live stints = board.stints(id)
+  live points = board.work(id)
   live is_lame = board.day.is_lame(id)
 
   <li class="line">
@@ -66,43 +67,57 @@ view HorseLine(
       } else if board.day.is_day_off(horse) {
         <span class="out">"Day off"</span>
       }
-      for ride in @rides {
-        <RideBar day={board.day} ride={ride} scale={scale} on.pick={on.pick(ride.seat)}/>
+      for stint in @stints {
+        <StintBar
+          day={board.day}
+          horse={horse.name}
+          stint={stint}
+          scale={scale}
+          on.pick={on.pick(value)}
+        />
       }
     </div>
     <div class="used">
       <div class="gauge" aria-hidden="true">
-        for ride in @rides {
-          lesson = board.day.lesson(ride)
+        for stint in @stints {
+          lesson = board.day.lessons[stint.lesson]
           percent = F64(lesson.points() * 100) / F64(horse.allowance)
           <span data-activity={lesson.activity} style.width="{percent}%"></span>
         }
       </div>
-      <small>"{board.work(id)} of {horse.allowance} pts"</small>
+      <small class.over={@points > horse.allowance}>"{@points} of {horse.allowance} pts"</small>
     </div>
     children()
   </li>
 }
 
-view RideBar(day: Day, ride: Ride, scale: Scale, on.pick) {
-  lesson = day.lesson(ride)
-  summary = "{day.rider(ride).name} on {day.horse(ride).name}, {lesson.hours()}"
+view StintBar(day: Day, horse: Str, stint: Stint, scale: Scale, on.pick: Seat) {
+  lesson = day.lessons[stint.lesson]
+  (left, width) = (scale.position(lesson.start), scale.width(lesson.minutes))
 
-  <button
-    class="plain ride"
-    aria-label={summary}
-    data-tip={summary}
-    on.click={on.pick()}
-    data-activity={lesson.activity}
-    style.left="{scale.position(lesson.start)}%"
-    style.width="{scale.width(lesson.minutes)}%"
-  >
-    {day.rider(ride).name.cut(' ').0}
-  </button>
+  if stint.rider is some(rider) {
+    name = day.rider_name(rider)
+    summary = "{name} on {horse}, {lesson.hours()}"
+    <button
+      class="plain ride"
+      aria-label={summary}
+      data-tip={summary}
+      on.click={on.pick(Seat { lesson: stint.lesson, rider })}
+      data-activity={lesson.activity}
+      style.left="{left}%"
+      style.width="{width}%"
+    >
+      {name.cut(' ').0}
+    </button>
+  } else {
+    <span class="ride" data-activity={lesson.activity} style.left="{left}%" style.width="{width}%">
+      <i>"Left"</i>
+    </span>
+  }
   <span
     class="rest"
     style.left="{scale.position(lesson.end())}%"
-    style.width="{scale.width(day.horse(ride).rest_minutes)}%"
+    style.width="{scale.width(stint.rest)}%"
   ></span>
 }
 

@@ -1,0 +1,16 @@
+// The dialog for a ride that has been ridden, and so has no horse to choose.
+import ../rules/day { Day, Ride }
+import ./modal { Modal }
+
+pub view RiddenRide(day: Day, ride: Ride, on.close) {
+  lesson = day.lesson(ride)
+  horse = day.horse_name(ride.horse)
+
+  <Modal
+    title="{day.rider_name(ride.seat.rider)} rode {horse}"
+    subtitle="{lesson.title}, {lesson.hours()} · in the {day.saddle_name(ride.saddle)}"
+    on.close={on.close()}
+  >
+    <p>"The lesson is over, so its {lesson.points()} points count toward {horse}'s day."</p>
+  </Modal>
+}
