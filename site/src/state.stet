@@ -132,6 +132,10 @@ pub fn find_horses() -> List<Ride> { change_day((it, day) => it.find_horses(day)
 
 pub fn dismount(seat: Seat) { change_day((it, day) => it.dismount(day, seat)) }
 
+pub fn did_not_ride(lesson: LessonId, horse: HorseId) {
+  change_day((it, day) => it.did_not_ride(day, lesson, horse))
+}
+
 pub fn mark_lame(horse: HorseId) {
   shown = @date
   change(it => it.yard.mark_lame(horse, shown))

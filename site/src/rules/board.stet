@@ -77,19 +77,26 @@ pub fn Board.waiting(self) -> List<Seat> {
     result.has(seat)
       == (@day.has_seat(seat)
         and @day.phase(seat.lesson) != :over
+        and not @day.record.did_not_ride.has(seat)
         and every ride in @all_rides() { ride.seat != seat })
   }
 
   rides = @all_rides()
   @day.seats()
-    .filter(seat => @day.phase(seat.lesson) != :over and rides.all(ride => ride.seat != seat))
+    .filter(seat => @day.phase(seat.lesson) != :over and not @day.record.did_not_ride.has(seat))
+    .filter(seat => rides.all(ride => ride.seat != seat))
 }
 
 // Returns the day's record as it will be at this minute, if nothing is changed before then.
 pub fn Board.record_at(self, minute: Int) -> Record {
   begun = @rides.filter(ride => @day.lesson(ride).phase_at(minute) != :to_come)
   earlier = @day.record.work.filter(work => not begun.any(ride => work.covers(ride)))
-  Record { ..@day.record, minute, work: earlier + begun.map(ride => work_by(@day, ride, minute)) }
+  Record {
+    ..@day.record,
+    minute,
+    work: earlier + begun.map(ride => work_by(@day, ride, minute)),
+    did_not_ride: @day.record.did_not_ride.filter(seat => @rides.all(ride => ride.seat != seat)),
+  }
 }
 
 fn work_by(day: Day, ride: Ride, minute: Int) -> Work {
@@ -131,6 +138,13 @@ pub fn Board.begun_by_others(self, seat: Seat, minute: Int) -> List<Ride> {
   }
 
   @rides.filter(ride => ride.seat != seat and @day.lesson(ride).start <= minute)
+}
+
+// Returns the horses that left a lesson after it had begun.
+pub fn Board.left(self, lesson: LessonId) -> List<HorseId> {
+  @day.record.work
+    .filter(work => work.lesson == lesson and work.ridden is none and not @rides.any(ride => work.covers(ride)))
+    .map(work => work.horse)
 }
 
 // A lesson that counts toward a horse's day, and the rest after it. It has no rider if the horse

@@ -37,6 +37,11 @@ pub data Removed {
 }
 
 // This has all that had happened by `minute`.
-pub data Record { minute: Int = 0, work: List<Work> = [], removed: Removed = Removed {} }
+pub data Record {
+  minute: Int = 0,
+  work: List<Work> = [],
+  did_not_ride: List<Seat> = [],
+  removed: Removed = Removed {},
+}
 
 pub fn Record.counts(self, ride: Ride) -> Bool { @work.any(work => work.covers(ride)) }

@@ -174,6 +174,17 @@ pub fn School.dismount(edit self, date: Date, seat: Seat) {
   if edit @plans.get(date) is some(plan) { plan.chosen.retain(ride => ride.seat != seat) }
 }
 
+// Takes back a horse's work in a lesson. Any rider who's on it comes off, and doesn't want another.
+pub fn School.did_not_ride(edit self, date: Date, lesson: LessonId, horse: HorseId) {
+  rides = @board_on(date).all_rides()
+  edit plan = @plans.get(date) else return
+  at = plan.record.work.find_where(it => it.lesson == lesson and it.horse == horse) else return
+  work = plan.record.work.remove(at)
+  seat = rides.first_where(ride => work.covers(ride))?.seat else return
+  plan.forget(ride => ride.seat == seat)
+  plan.record.did_not_ride.push(seat)
+}
+
 // Adds or replaces a lesson. If it now clashes with another, it's this one's riders who give way.
 pub fn School.put_lesson(edit self, date: Date, id: LessonId, lesson: Lesson) {
   rides = @board_on(date).rides
@@ -181,6 +192,11 @@ pub fn School.put_lesson(edit self, date: Date, id: LessonId, lesson: Lesson) {
   plan.lessons[id] = lesson
   plan.put_first(rides.sorted_by(ride => ride.seat.lesson == id))
   plan.forget(ride => ride.seat.lesson == id and not lesson.riders.has(ride.seat.rider))
+
+  has_begun = lesson.phase_at(plan.record.minute) != :to_come
+  plan.record.did_not_ride.retain(
+    seat => seat.lesson != id or (has_begun and lesson.riders.has(seat.rider))
+  )
   if not plan.is_over(id) {
     plan.chosen += plan.lapsed.filter(ride => ride.seat.lesson == id)
     plan.lapsed.retain(ride => ride.seat.lesson != id)

@@ -26,6 +26,11 @@ pub view HorsePicker(board: Board, seat: Seat, on.close) {
     on.close()
   }
 
+  fn did_not_ride(ride: Ride) {
+    state.did_not_ride(seat.lesson, ride.horse)
+    on.close()
+  }
+
   rider = board.day.yard.riders[seat.rider]
   lesson = board.day.lessons[seat.lesson]
 
@@ -35,7 +40,12 @@ pub view HorsePicker(board: Board, seat: Seat, on.close) {
     on.close={on.close()}
   >
     if @current is some(ride) {
-      <CurrentHorse board={board} ride={ride} on.dismount={dismount()}/>
+      <CurrentHorse
+        board={board}
+        ride={ride}
+        on.dismount={dismount()}
+        on.did_not_ride={did_not_ride(ride)}
+      />
     }
     <section class="free">
       <h3>"Free and suitable"</h3>
@@ -62,7 +72,7 @@ pub view HorsePicker(board: Board, seat: Seat, on.close) {
   </Modal>
 }
 
-view CurrentHorse(board: Board, ride: Ride, on.dismount) {
+view CurrentHorse(board: Board, ride: Ride, on.dismount, on.did_not_ride) {
   <section class="current">
     <h3>"Riding now"</h3>
     <div class="option"><Figures day={board.day} ride={ride} work={board.work(ride.horse)}/></div>
@@ -75,6 +85,9 @@ view CurrentHorse(board: Board, ride: Ride, on.dismount) {
       <button class="small end" on.click={on.dismount()}>
         "Take off {board.day.horse(ride).name}"
       </button>
+      if board.day.record.counts(ride) {
+        <button class="small" on.click={on.did_not_ride()}>"Didn't ride"</button>
+      }
     </div>
   </section>
 }

@@ -63,3 +63,6 @@ small { display: block; color: var(--muted-foreground) }
 }
 
 .phase.under-way { background: var(--primary); color: var(--primary-foreground) }
+
+.left { display: flex; align-items: center; gap: 0.6rem; padding: 0.4rem 0.9rem; line-height: 1.3 }
+.left span { flex: 1; overflow-wrap: anywhere }

@@ -1,8 +1,9 @@
 // One lesson on the board. It shows no weights, since riders can often see the office screen.
 import icons { Icon }
 import ../rules/board { Board }
-import ../rules/day { Seat }
+import ../rules/day { Day, Seat }
 import ../rules/lesson { LessonId }
+import ../rules/yard { HorseId }
 import ../state
 import ./portrait { Portrait }
 import ./reasons { what_went_wrong }
@@ -34,6 +35,7 @@ pub view LessonCard(board: Board, id: LessonId, on.pick: Seat, on.open) {
       for seat in board.day.seats_shown_in(id) key seat.rider {
         <SeatRow board={board} seat={seat} is_waiting={@waiting.has(seat)} on.pick={on.pick(seat)}/>
       }
+      for horse in board.left(id) key horse { <LeftRow day={board.day} lesson={id} horse={horse}/> }
     </ul>
     if lesson.riders.is_empty() {
       <p><button class="link" on.click={on.open()}>"Add riders"</button></p>
@@ -55,7 +57,9 @@ view SeatRow(board: Board, seat: Seat, is_waiting: Bool, on.pick) {
         </span>
       } else if not is_waiting {
         <span class="vacancy closed" aria-hidden="true"></span>
-        <span class="mount muted">"No horse"</span>
+        <span class="mount muted">
+          if day.record.did_not_ride.has(seat) { "Didn't ride" } else { "No horse" }
+        </span>
       } else {
         <span class="vacancy" aria-hidden="true">"?"</span>
         <span class="mount">
@@ -64,6 +68,23 @@ view SeatRow(board: Board, seat: Seat, is_waiting: Bool, on.pick) {
         </span>
       }
       <Icon name={icons.chevron_right} class="muted"/>
+    </button>
+  </li>
+}
+
+view LeftRow(day: Day, lesson: LessonId, horse: HorseId) {
+  name = day.horse_name(horse)
+
+  // The second half of a double click would land on the next horse's button.
+  <li class="left">
+    <Portrait coat={day.yard.horses.get(horse)?.coat}/>
+    <span><b>{name}</b><small>"Left, and still counts {day.lessons[lesson].points()} pts"</small></span>
+    <button
+      class="small"
+      aria-label="Didn't ride {name} in {day.lessons[lesson].title}"
+      on.click={if event.click_count < 2 { state.did_not_ride(lesson, horse) }}
+    >
+      "Didn't ride"
     </button>
   </li>
 }
