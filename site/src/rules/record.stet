@@ -44,4 +44,6 @@ pub data Record {
   removed: Removed = Removed {},
 }
 
+pub fn Record.has_work_in(self, lesson: LessonId) -> Bool { @work.any(work => work.lesson == lesson) }
+
 pub fn Record.counts(self, ride: Ride) -> Bool { @work.any(work => work.covers(ride)) }

@@ -185,8 +185,27 @@ pub fn School.did_not_ride(edit self, date: Date, lesson: LessonId, horse: Horse
   plan.record.did_not_ride.push(seat)
 }
 
+// Why a lesson can't be changed or removed.
+pub type Refusal = has_work | has_ridden(RiderId)
+
+fn Plan.check_change(self, id: LessonId, lesson: Lesson) {
+  was = @lessons.get(id) else return
+  is_same_work =
+    (lesson.start, lesson.minutes, lesson.activity) == (was.start, was.minutes, was.activity)
+  if @record.has_work_in(id) and not is_same_work { fail Refusal.has_work }
+
+  for work in @record.work {
+    (rider, _) = work.ridden else continue
+    if work.lesson == id and was.riders.has(rider) and not lesson.riders.has(rider) {
+      fail Refusal.has_ridden(rider)
+    }
+  }
+}
+
 // Adds or replaces a lesson. If it now clashes with another, it's this one's riders who give way.
 pub fn School.put_lesson(edit self, date: Date, id: LessonId, lesson: Lesson) {
+  @plan_on(date).check_change(id, lesson)
+
   rides = @board_on(date).rides
   edit plan = @plans.get_or_insert(date, Plan {})
   plan.lessons[id] = lesson
@@ -205,6 +224,8 @@ pub fn School.put_lesson(edit self, date: Date, id: LessonId, lesson: Lesson) {
 
 pub fn School.remove_lesson(edit self, date: Date, id: LessonId) {
   edit plan = @plans.get(date) else return
+  if plan.record.has_work_in(id) { fail Refusal.has_work }
+
   plan.lessons.retain((other, _) => other != id)
   plan.forget(ride => ride.seat.lesson == id)
   if plan.lessons.is_empty() { @plans.swap_remove(date) }

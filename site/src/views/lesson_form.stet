@@ -1,6 +1,7 @@
 import calls
 import time { TimeOfDay }
 import ../rules/lesson { Activity, Length, Lesson, LessonId, Start, clock }
+import ../rules/school { Refusal }
 import ../rules/yard { Name, RiderId }
 import ../state
 import ./form_parts { FormButtons, FormDialog, NamePicker, check_unchanged }
@@ -9,8 +10,10 @@ import ./form_parts { FormButtons, FormDialog, NamePicker, check_unchanged }
 pub view LessonForm(id: LessonId, on.close) {
   var saved: Lesson? = state.board.day.lessons.get(id)
   var riders = (@saved?.riders else []).map(rider => Int(rider))
+  var why_not_removed: Text? = none
 
   fn save(title: Name, starts: TimeOfDay, minutes: Length, activity: Activity) {
+    @why_not_removed = none
     check_unchanged(@saved, () => state.board.day.lessons.get(id))
     start = Start.of(starts.hour * 60 + starts.minute)
       else fail calls.invalid("Enter a time from 05:00 to 21:00.", field: "starts")
@@ -26,12 +29,16 @@ pub view LessonForm(id: LessonId, on.close) {
       fail calls.invalid("{rider.name} is already in {other.title}, {other.hours()}.")
     }
 
-    state.put_lesson(id, lesson)
+    state.put_lesson(id, lesson) catch refusal { fail calls.invalid(explain(refusal)) }
     on.close()
   }
 
   fn remove() {
-    state.remove_lesson(id)
+    state.remove_lesson(id) catch refusal {
+      @why_not_removed = explain(refusal)
+      return
+    }
+
     on.close()
   }
 
@@ -65,7 +72,15 @@ pub view LessonForm(id: LessonId, on.close) {
         names={state.yard.riders.map((key, rider) => (Int(key), rider.name))}
         picked={edit @riders}
       />
+      if @why_not_removed is some(reason) { <p class="alert danger" role="alert">{reason}</p> }
       <FormButtons can_remove={@saved is not none} on.remove={remove()} on.cancel={on.close()}/>
     </form>
   </FormDialog>
+}
+
+fn explain(refusal: Refusal) -> Text {
+  match refusal {
+    :has_work => "Horses have worked in this lesson, so you can't remove it, or change its time, length or activity. If it didn't happen, first choose Didn't ride for each horse."
+    :has_ridden(rider) => "{state.board.day.rider_name(rider)} has ridden in this lesson, and so stays booked. If that's wrong, first choose Didn't ride."
+  }
 }

@@ -1,5 +1,5 @@
-import test_tabs { BrowserTab, css, open_blank_tab, open_tab }
-import ./steps { mount_of, pick_name }
+import test_tabs { BrowserTab, css, open_blank_tab, open_tab, wait }
+import ./steps { did_not_ride, enter, mount_of, pick_name, points_of }
 
 with test_tabs
 
@@ -74,4 +74,50 @@ test "saving a lesson as it is leaves the board as it was" {
   tab.click("Edit Pole clinic")
   tab.click("Save")
   expect not tab.is_visible("Save") and tab.texts(css(".lesson")) == before
+}
+
+test "a lesson that has work counted can't be removed, moved or made easier, but can be renamed" {
+  tab = open_tab("/")
+  wait(each(3h + 30m, 5h))
+  tab.click("Edit Pole clinic")
+  tab.click("Remove")
+  expect tab.has_text(css("dialog"), "Horses have worked in this lesson")
+  for entry in [("starts", "12:31"), ("minutes", "44"), ("activity", "walking")] {
+    tab.click("Cancel")
+    tab.click("Edit Pole clinic")
+    enter(tab, [entry])
+    tab.click("Save")
+    expect tab.has_text(css("dialog"), "Horses have worked in this lesson")
+  }
+
+  expect tab.stored(:local, "school") is none
+  enter(tab, [("activity", "poles"), ("title", "Poles")])
+  tab.click("Save")
+  expect tab.texts(css(".lesson h3"))[2] == "12:30–13:15 Poles"
+  expect mount_of(tab, "Yusuf") == "Juniper Black GP"
+}
+
+test "a rider can be unbooked during a lesson, which still counts, but not once they've ridden" {
+  tab = open_tab("/")
+  tab.click("Edit Lead rein")
+  tab.click("Remove: Noor Aziz")
+  tab.click("Save")
+  expect mount_of(tab, "Noor") == "not booked" and points_of(tab, "Bramble") == "165 of 360 pts"
+
+  tab.click("Edit Lead rein")
+  tab.click("Remove: Poppy Hale")
+  wait(45m)
+  tab.click("Save")
+  expect tab.has_text(css("dialog"), "Poppy Hale has ridden in this lesson")
+}
+
+test "a lesson that nobody rode in can be put off, and its riders then need horses" {
+  tab = open_tab("/")
+  wait(each(10m, 1h))
+  for rider in ["Poppy", "Arlo", "Noor"] { did_not_ride(tab, rider) }
+  tab.click("Edit Lead rein")
+  enter(tab, [("starts", "18:00")])
+  tab.click("Save")
+  expect mount_of(tab, "Poppy") == "Needs a horse"
+  expect tab.is_visible("6 of 17 rides still without a horse")
 }

@@ -1,12 +1,7 @@
 import test_tabs { BrowserTab, css, open_tab, role, wait }
-import ./steps { amend, give_horse, go_to, mount_of, open_picker, points_of, remove }
+import ./steps { amend, did_not_ride, give_horse, go_to, mount_of, open_picker, points_of, remove }
 
 with test_tabs
-
-fn did_not_ride(tab: BrowserTab, rider: Str) {
-  open_picker(tab, rider)
-  tab.click(css("dialog button", text: "Didn't ride"))
-}
 
 test "Didn't ride takes back the work, and leaves the rider booked but not waiting" {
   tab = open_tab("/")

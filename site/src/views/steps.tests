@@ -57,3 +57,8 @@ pub fn free_horses(tab: BrowserTab, rider: Str) -> List<Text> {
   tab.click("Close")
   names
 }
+
+pub fn did_not_ride(tab: BrowserTab, rider: Str) {
+  open_picker(tab, rider)
+  tab.click(css("dialog button", text: "Didn't ride"))
+}
