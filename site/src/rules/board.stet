@@ -83,23 +83,83 @@ pub fn Board.waiting(self) -> List<Seat> {
 
   rides = @all_rides()
   @day.seats()
-    .filter(seat => @day.phase(seat.lesson) != :over and not @day.record.did_not_ride.has(seat))
+    .filter(seat => @day.record.wants_horse(seat, @day.lessons[seat.lesson]))
     .filter(seat => rides.all(ride => ride.seat != seat))
 }
 
 // Returns the day's record as it will be at this minute, if nothing is changed before then.
 pub fn Board.record_at(self, minute: Int) -> Record {
-  begun = @rides.filter(ride => @day.lesson(ride).phase_at(minute) != :to_come)
-  earlier = @day.record.work.filter(work => not begun.any(ride => work.covers(ride)))
+  claim result.minute == minute and identical(result.removed, @day.record.removed)
+
+  // Nothing that was there is lost.
+  claim every work in @day.record.work {
+    any now in result.work {
+      now.lesson == work.lesson and now.horse == work.horse and now.rest >= work.rest
+    }
+  }
+
+  claim every work in @day.record.work { work.ridden is none or result.work.has(work) }
+
+  // Each ride counts from its lesson's start, and is ridden from its end. Nothing else is added.
+  claim every ride in @rides {
+    minute < @day.lesson(ride).start
+      or any work in result.work { records(@day, work, ride, minute) }
+  }
+
+  claim every work in result.work {
+    @day.record.work.has(work) or any ride in @rides { records(@day, work, ride, minute) }
+  }
+
+  added = @work_begun(minute)
+  prove every work in @day.record.work {
+    every new in added {
+      not work.is_same(new) or (work.ridden is none and work.rest <= new.rest)
+    }
+  }
+
+  earlier = @day.record.work.filter(work => not added.any(new => work.is_same(new)))
   Record {
     ..@day.record,
     minute,
-    work: earlier + begun.map(ride => work_by(@day, ride, minute)),
+    work: earlier + added,
     did_not_ride: @day.record.did_not_ride.filter(seat => @rides.all(ride => ride.seat != seat)),
   }
 }
 
+fn Board.work_begun(self, minute: Int) -> List<Work> {
+  claim every ride in @rides {
+    minute < @day.lesson(ride).start or any work in result { records(@day, work, ride, minute) }
+  }
+
+  claim every work in result {
+    any ride in @rides { records(@day, work, ride, minute) }
+  }
+
+  var begun = List<Work>()
+  for ride in @rides {
+    if @day.lesson(ride).phase_at(minute) != :to_come { begun.push(work_by(@day, ride, minute)) }
+  }
+
+  begun
+}
+
+pub spec fn records(day: Day, work: Work, ride: Ride, minute: Int) -> Bool {
+  lesson = day.lesson(ride)
+  lesson.start <= minute
+    and work.lesson == ride.seat.lesson
+    and work.horse == ride.horse
+    and work.rest >= day.horse(ride).rest_minutes
+    and (every earlier in day.record.work { not earlier.covers(ride) or work.rest >= earlier.rest })
+    and if lesson.start + lesson.minutes <= minute {
+      work.ride() == ride
+    } else {
+      work.ridden is none
+    }
+}
+
 fn work_by(day: Day, ride: Ride, minute: Int) -> Work {
+  claim if day.lesson(ride).start <= minute { records(day, result, ride, minute) }
+
   var rest = day.horse(ride).rest_minutes
   for work in day.record.work {
     if work.covers(ride) { rest = max(rest, work.rest) }
@@ -143,7 +203,11 @@ pub fn Board.begun_by_others(self, seat: Seat, minute: Int) -> List<Ride> {
 // Returns the horses that left a lesson after it had begun.
 pub fn Board.left(self, lesson: LessonId) -> List<HorseId> {
   @day.record.work
-    .filter(work => work.lesson == lesson and work.ridden is none and not @rides.any(ride => work.covers(ride)))
+    .filter(
+      work => work.lesson == lesson
+        and work.ridden is none
+        and not @rides.any(ride => work.covers(ride))
+    )
     .map(work => work.horse)
 }
 

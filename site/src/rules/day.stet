@@ -31,17 +31,17 @@ pub fn Day.rider(self, ride: Ride) -> read Rider { @yard.riders[ride.seat.rider]
 pub fn Day.horse(self, ride: Ride) -> read Horse { @yard.horses[ride.horse] }
 pub fn Day.saddle(self, ride: Ride) -> read Saddle { @yard.saddles[ride.saddle] }
 
-// These three are for the record's too. Only a backup that was edited by hand can lack a name.
+// These three are for the record's too.
 pub fn Day.horse_name(self, id: HorseId) -> Name {
-  @yard.horses.get(id)?.name else @record.removed.horses.get(id) else "Unknown horse"
+  @yard.horses.get(id)?.name else @record.removed.horse(id)
 }
 
 pub fn Day.rider_name(self, id: RiderId) -> Name {
-  @yard.riders.get(id)?.name else @record.removed.riders.get(id) else "Unknown rider"
+  @yard.riders.get(id)?.name else @record.removed.rider(id)
 }
 
 pub fn Day.saddle_name(self, id: SaddleId) -> Name {
-  @yard.saddles.get(id)?.name else @record.removed.saddles.get(id) else "Unknown saddle"
+  @yard.saddles.get(id)?.name else @record.removed.saddle(id)
 }
 
 pub fn Day.load(self, ride: Ride) -> Kilos { @rider(ride).weight + @saddle(ride).weight }
@@ -51,7 +51,13 @@ pub fn Day.phase(self, lesson: LessonId) -> Phase { @lessons[lesson].phase_at(@r
 // Only a backup that was edited by hand can have work for a lesson that isn't there.
 pub fn Day.work_done(self) -> List<Work> { @record.work.filter(work => @lessons.has(work.lesson)) }
 
-pub fn Day.ridden(self) -> List<Ride> { @work_done().filter_map(work => work.ride()) }
+pub fn Day.ridden(self) -> List<Ride> {
+  claim every ride: Ride {
+    result.has(ride) == any work in @work_done() { work.ride() == ride }
+  }
+
+  @work_done().filter_map(work => work.ride())
+}
 
 pub fn Day.ridden_in(self, seat: Seat) -> Ride? { @ridden().first_where(ride => ride.seat == seat) }
 

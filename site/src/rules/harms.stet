@@ -1,11 +1,14 @@
 // What must never happen in the yard, as a horse or a groom would put it. These go by the clock and
 // by names, and not by the gaps and ranks that the rules use, so they don't share the rules' slips.
+import time { Date }
 import ./board { Board, unmoved }
 import ./chains { suggest }
 import ./day { Ride, Seat }
 import ./lesson { Lesson }
+import ./record { Work }
 import ./safety { saddling_minutes }
-import ./yard { Horse }
+import ./school { School }
+import ./yard { Horse, Yard }
 import ./yard_list { yard_list }
 
 spec fn is_under_way(board: Board, ride: Ride, minute: Int) -> Bool {
@@ -31,6 +34,45 @@ pub proof fn no_horse_is_ridden_while_it_rests(
   require board.rides.has(earlier) and board.rides.has(ride) and earlier.horse == ride.horse
   require 0 <= minute - board.day.lesson(earlier).end() < board.day.horse(ride).rest_minutes
   claim not is_under_way(board, ride, minute)
+}
+
+// This holds for a horse that left the lesson too, and for one whose rest has since been shortened.
+pub proof fn no_ride_cuts_into_an_earned_rest(board: Board, work: Work, ride: Ride, minute: Int) {
+  require board.day.work_done().has(work) and board.rides.has(ride)
+  require ride.horse == work.horse and ride.seat.lesson != work.lesson
+  require board.day.lessons[work.lesson].start
+    <= minute
+    < board.day.lessons[work.lesson].end() + work.rest
+  claim not is_under_way(board, ride, minute)
+}
+
+// `yard` stands for any edits, lameness and removals at all, and `later` for any time.
+pub proof fn no_change_to_the_yard_undoes_work(
+  school: School,
+  yard: Yard,
+  date: Date,
+  later: Int,
+  work: Work,
+) {
+  require school.board_on(date).day.work_done().has(work)
+  require School { ..school, yard }.board_at(date, later) returns _
+
+  spec board = School { ..school, yard }.board_at(date, later)
+  claim if board.all_rides() returns rides {
+    if work.ride() is some(ride) { rides.has(ride) }
+  }
+
+  claim any now in board.day.work_done() {
+    now.lesson == work.lesson and now.horse == work.horse and now.rest >= work.rest
+  }
+
+  edited = School { ..school, yard }.board_on(date)
+  prove edited.day.record.work.has(work) and board.day.lessons.has(work.lesson)
+  prove any now in board.day.record.work {
+    now.lesson == work.lesson and now.horse == work.horse and now.rest >= work.rest
+  }
+
+  prove work.ridden is none or board.day.work_done().has(work)
 }
 
 // The yard list has a saddle put on in the ten minutes before its lesson, unless it's on already.
@@ -150,7 +192,7 @@ pub proof fn no_rider_finds_their_horse_unsaddled(board: Board, ride: Ride) {
 
   list = yard_list(board)
   lessons = list.map(round => round.lesson)
-  rides = board.rides.filter(other => other.seat.lesson == ride.seat.lesson)
+  rides = board.all_rides().filter(other => other.seat.lesson == ride.seat.lesson)
   prove lessons.has(ride.seat.lesson) and rides.has(ride)
   if lessons.find(ride.seat.lesson) is some(at) and rides.find(ride) is some(line) {
     prove list[at].lesson == ride.seat.lesson

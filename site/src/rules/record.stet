@@ -1,7 +1,7 @@
 // What has already happened on a day. The rules don't judge this, as they do a plan. They count it.
 import time { Date }
 import ./day { Ride, Seat }
-import ./lesson { LessonId }
+import ./lesson { Lesson, LessonId }
 import ./yard { HorseId, Name, RestMinutes, RiderId, SaddleId }
 
 pub data Now { date: Date, minute: Int }
@@ -29,12 +29,19 @@ pub fn Work.covers(self, ride: Ride) -> Bool {
   @horse == ride.horse and @lesson == ride.seat.lesson
 }
 
+pub fn Work.is_same(self, other: Work) -> Bool { @horse == other.horse and @lesson == other.lesson }
+
 // The last names of those in a day's work that have since been removed from the yard.
 pub data Removed {
   horses: Map<HorseId, Name> = Map(),
   riders: Map<RiderId, Name> = Map(),
   saddles: Map<SaddleId, Name> = Map(),
 }
+
+// Only a backup that was edited by hand can lack a name.
+pub fn Removed.horse(self, id: HorseId) -> Name { @horses.get(id) else "Unknown horse" }
+pub fn Removed.rider(self, id: RiderId) -> Name { @riders.get(id) else "Unknown rider" }
+pub fn Removed.saddle(self, id: SaddleId) -> Name { @saddles.get(id) else "Unknown saddle" }
 
 // This has all that had happened by `minute`.
 pub data Record {
@@ -44,6 +51,13 @@ pub data Record {
   removed: Removed = Removed {},
 }
 
-pub fn Record.has_work_in(self, lesson: LessonId) -> Bool { @work.any(work => work.lesson == lesson) }
+pub fn Record.has_work_in(self, lesson: LessonId) -> Bool {
+  @work.any(work => work.lesson == lesson)
+}
 
 pub fn Record.counts(self, ride: Ride) -> Bool { @work.any(work => work.covers(ride)) }
+
+// Returns whether a rider in this lesson would be waiting, if they had no horse.
+pub fn Record.wants_horse(self, seat: Seat, lesson: Lesson) -> Bool {
+  lesson.phase_at(@minute) != :over and not @did_not_ride.has(seat)
+}

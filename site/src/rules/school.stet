@@ -66,6 +66,7 @@ pub fn School.board_on(self, date: Date) -> Board {
   claim result.day.date == date and identical(result.day.yard, @yard)
   claim if @plans.get(date) is some(plan) { identical(result.day.lessons, plan.lessons) }
   claim if not @plans.has(date) { result.day.lessons.is_empty() }
+  claim identical(result.day.record, @plan_on(date).record)
   claim result.rides == @rides_on(date)
 
   Board(@day_on(date), @plan_on(date).chosen)
@@ -73,16 +74,36 @@ pub fn School.board_on(self, date: Date) -> Board {
 
 // Returns the board as it is at this minute of its day.
 pub fn School.board_at(self, date: Date, minute: Int) -> Board {
-  var that_day = School { yard: @yard, plans: Map() }
-  that_day.plans[date] = @plan_on(date)
-  that_day.record_work(date, minute)
-  that_day.board_on(date)
+  claim result.day.date == date and identical(result.day.yard, @yard)
+  claim identical(result.day.lessons, @plan_on(date).lessons)
+  claim identical(result.day.record, @board_on(date).record_at(minute))
+
+  var plan = @plan_on(date)
+  plan.record_work(@board_on(date), minute)
+  Board(Day { date, yard: @yard, lessons: plan.lessons, record: plan.record }, plan.chosen)
 }
 
 // Moves what has happened by this minute out of the reach of any later change. A board stays the
 // same until something is changed, so it's enough to do this just before, and no page need be open
 // as a lesson ends.
 pub fn School.record_work(edit self, date: Date, minute: Int) {
+  claim if (old @plans).has(date) {
+    identical(@plan_on(date).record, (old self).board_on(date).record_at(minute))
+  }
+
+  claim identical(@yard, old @yard)
+    and identical(@plan_on(date).lessons, (old self).plan_on(date).lessons)
+  claim every other: Date {
+    other == date or identical(@plans.get(other), (old @plans).get(other))
+  }
+
+  // No ride is left that could return to a lesson that's over.
+  claim every ride in @plan_on(date).chosen {
+    if @plan_on(date).lessons.get(ride.seat.lesson) is some(lesson) {
+      minute < lesson.start + lesson.minutes
+    }
+  }
+
   board = @board_on(date)
   if edit @plans.get(date) is some(plan) { plan.record_work(board, minute) }
 }
@@ -95,6 +116,13 @@ spec fn changes_only_rides(before: School, after: School, date: Date) -> Bool {
     and every other: Date {
       other == date or identical(after.plans.get(other), before.plans.get(other))
     }
+}
+
+// Every day has the same work, rests and ridden rides in both schools.
+spec fn keeps_work(before: School, after: School) -> Bool {
+  every date: Date {
+    after.plan_on(date).record.work == before.plan_on(date).record.work
+  }
 }
 
 // The board has all of these rides. Any other is one that was remembered for a rider who would
@@ -171,15 +199,21 @@ pub fn School.find_horses(edit self, date: Date) -> List<Ride> {
 }
 
 pub fn School.dismount(edit self, date: Date, seat: Seat) {
+  claim keeps_work(old self, self)
+
   if edit @plans.get(date) is some(plan) { plan.chosen.retain(ride => ride.seat != seat) }
 }
 
 // Takes back a horse's work in a lesson. Any rider who's on it comes off, and doesn't want another.
 pub fn School.did_not_ride(edit self, date: Date, lesson: LessonId, horse: HorseId) {
+  claim @plan_on(date).record.work == (old self).plan_on(date).record.work
+    .filter(work => work.lesson != lesson or work.horse != horse)
+
   rides = @board_on(date).all_rides()
   edit plan = @plans.get(date) else return
-  at = plan.record.work.find_where(it => it.lesson == lesson and it.horse == horse) else return
-  work = plan.record.work.remove(at)
+  work =
+    copy plan.record.work.first_where(it => it.lesson == lesson and it.horse == horse) else return
+  plan.record.work.retain(other => not other.is_same(work))
   seat = rides.first_where(ride => work.covers(ride))?.seat else return
   plan.forget(ride => ride.seat == seat)
   plan.record.did_not_ride.push(seat)
@@ -188,7 +222,22 @@ pub fn School.did_not_ride(edit self, date: Date, lesson: LessonId, horse: Horse
 // Why a lesson can't be changed or removed.
 pub type Refusal = has_work | has_ridden(RiderId)
 
+spec fn rewrites_work(plan: Plan, id: LessonId, lesson: Lesson) -> Bool {
+  was = plan.lessons.get(id) else return false
+  any work in plan.record.work {
+    work.lesson == id
+      and (lesson.start != was.start
+        or lesson.minutes != was.minutes
+        or lesson.activity != was.activity
+        or (work.ridden is some((rider, _))
+          and was.riders.has(rider)
+          and not lesson.riders.has(rider)))
+  }
+}
+
 fn Plan.check_change(self, id: LessonId, lesson: Lesson) {
+  claim fails == rewrites_work(self, id, lesson)
+
   was = @lessons.get(id) else return
   is_same_work =
     (lesson.start, lesson.minutes, lesson.activity) == (was.start, was.minutes, was.activity)
@@ -204,6 +253,10 @@ fn Plan.check_change(self, id: LessonId, lesson: Lesson) {
 
 // Adds or replaces a lesson. If it now clashes with another, it's this one's riders who give way.
 pub fn School.put_lesson(edit self, date: Date, id: LessonId, lesson: Lesson) {
+  claim keeps_work(old self, self)
+  claim if fails { identical(self, old self) }
+  claim fails == rewrites_work((old self).plan_on(date), id, lesson)
+
   @plan_on(date).check_change(id, lesson)
 
   rides = @board_on(date).rides
@@ -223,6 +276,9 @@ pub fn School.put_lesson(edit self, date: Date, id: LessonId, lesson: Lesson) {
 }
 
 pub fn School.remove_lesson(edit self, date: Date, id: LessonId) {
+  claim fails == any work in (old self).plan_on(date).record.work { work.lesson == id }
+  claim if fails { identical(self, old self) }
+
   edit plan = @plans.get(date) else return
   if plan.record.has_work_in(id) { fail Refusal.has_work }
 
@@ -270,6 +326,8 @@ pub fn School.forget_old_days(edit self, today: Date) {
 }
 
 pub fn School.remove_horse(edit self, id: HorseId) {
+  claim keeps_work(old self, self)
+
   name = @yard.horses.get(id)?.name else return
   @yard.remove_horse(id)
   for _, edit plan in @plans {
@@ -279,6 +337,8 @@ pub fn School.remove_horse(edit self, id: HorseId) {
 }
 
 pub fn School.remove_saddle(edit self, id: SaddleId) {
+  claim keeps_work(old self, self)
+
   name = @yard.saddles.get(id)?.name else return
   @yard.saddles.retain((other, _) => other != id)
   for _, edit plan in @plans {
@@ -290,6 +350,8 @@ pub fn School.remove_saddle(edit self, id: SaddleId) {
 }
 
 pub fn School.remove_rider(edit self, id: RiderId) {
+  claim keeps_work(old self, self)
+
   name = @yard.riders.get(id)?.name else return
   @yard.riders.retain((other, _) => other != id)
   for _, edit plan in @plans {

@@ -2,8 +2,9 @@
 import fields
 import time { Date }
 import ./board { Board }
-import ./day { Ride }
+import ./day { Ride, Seat }
 import ./lesson { Lesson, LessonId, clock }
+import ./record { Record }
 import ./safety { saddling_minutes }
 import ./yard { Horse, HorseId, Name, RiderId, Saddle, SaddleId, Yard }
 
@@ -69,7 +70,11 @@ pub fn yard_list(board: Board) -> List<Round> {
     lessons[result[at - 1].lesson].start <= lessons[result[at].lesson].start
   }
 
-  rounds(roster_of(board))
+  roster = roster_of(board)
+  prove every id: HorseId { roster.horse_name(id) == board.day.horse_name(id) }
+  prove every id: RiderId { roster.rider_name(id) == board.day.rider_name(id) }
+  prove every id: SaddleId { roster.saddle_name(id) == board.day.saddle_name(id) }
+  rounds(roster)
 }
 
 // If two boards differ only in what the riders weigh, their lists and sheets are the same.
@@ -89,27 +94,43 @@ pub proof fn weights_stay_off_the_list(a: Board, b: Board) {
 // The list is made from this alone, and all that it has of a rider is a name.
 type Roster {
   lessons: Map<LessonId, Lesson>,
-  rides: List<NamedRide>,
-  waiting: List<(LessonId, Name)>,
+  record: Record,
+  rides: List<Ride>,
+  horses: Map<HorseId, Horse>,
+  saddles: Map<SaddleId, Saddle>,
+  names: List<(RiderId, Name)>,
 }
 
-type NamedRide { ids: Ride, horse: Name, saddle: Name, rider: Name }
-
 fn roster_of(board: Board) -> Roster {
-  day = board.day
+  claim every entry in result.names { board.day.yard.riders.get(entry.0)?.name == entry.1 }
+  claim every id, _ in board.day.yard.riders { result.names.any(entry => entry.0 == id) }
+
+  yard = board.day.yard
   Roster {
-    lessons: day.lessons,
-    rides: board.all_rides().map(ride => NamedRide {
-      ids: ride,
-      horse: day.horse_name(ride.horse),
-      saddle: day.saddle_name(ride.saddle),
-      rider: day.rider_name(ride.seat.rider),
-    }),
-    waiting: board.waiting().map(seat => (seat.lesson, day.rider_name(seat.rider))),
+    lessons: board.day.lessons,
+    record: board.day.record,
+    rides: board.all_rides(),
+    horses: yard.horses,
+    saddles: yard.saddles,
+    names: yard.riders.map((id, rider) => (id, rider.name)),
   }
 }
 
-fn Roster.lesson(self, ride: NamedRide) -> read Lesson { @lessons[ride.ids.seat.lesson] }
+fn Roster.lesson(self, ride: Ride) -> read Lesson { @lessons[ride.seat.lesson] }
+
+fn Roster.name_of(self, rider: RiderId) -> Text? {
+  (try @names.first_where(entry => entry.0 == rider)).1
+}
+
+fn Roster.horse_name(self, id: HorseId) -> Name {
+  @horses.get(id)?.name else @record.removed.horse(id)
+}
+
+fn Roster.rider_name(self, id: RiderId) -> Text { @name_of(id) else @record.removed.rider(id) }
+
+fn Roster.saddle_name(self, id: SaddleId) -> Name {
+  @saddles.get(id)?.name else @record.removed.saddle(id)
+}
 
 fn rounds(roster: Roster) -> List<Round> {
   roster.lessons.keys().sorted_by(id => roster.lessons[id].start).map(id => roster.round_for(id))
@@ -117,54 +138,55 @@ fn rounds(roster: Roster) -> List<Round> {
 
 fn Roster.round_for(self, id: LessonId) -> Round {
   lesson = @lessons[id]
-  rides = @rides.filter(ride => ride.ids.seat.lesson == id)
+  rides = @rides.filter(ride => ride.seat.lesson == id)
+  waiting = lesson.riders
+    .filter(rider => rides.all(ride => ride.seat.rider != rider))
+    .filter(rider => @record.wants_horse(Seat { lesson: id, rider }, lesson))
   Round {
     lesson: id,
     saddle_at: clock(lesson.start - saddling_minutes),
     heading: "{lesson.title}, {lesson.hours()} · {lesson.activity.label}",
     jobs: rides.map(ride => @job_for(ride)),
-    waiting: @waiting.filter(entry => entry.0 == id).map(entry => "{entry.1}"),
+    waiting: waiting.filter_map(rider => @name_of(rider)),
   }
 }
 
-fn Roster.job_for(self, ride: NamedRide) -> Job {
+fn Roster.job_for(self, ride: Ride) -> Job {
   Job {
-    horse: ride.horse,
-    saddle: ride.saddle,
-    rider: ride.rider,
+    horse: @horse_name(ride.horse),
+    saddle: @saddle_name(ride.saddle),
+    rider: @rider_name(ride.seat.rider),
     source: @source(ride) else from_tack_room,
     afterwards: @next_step(ride) else to_tack_room,
   }
 }
 
-fn Roster.uses_of(self, saddle: SaddleId) -> List<NamedRide> {
-  @rides.filter(ride => ride.ids.saddle == saddle).sorted_by(ride => @lesson(ride).start)
+fn Roster.uses_of(self, saddle: SaddleId) -> List<Ride> {
+  @rides.filter(ride => ride.saddle == saddle).sorted_by(ride => @lesson(ride).start)
 }
 
-fn Roster.source(self, ride: NamedRide) -> Text? {
-  last =
-    try @uses_of(ride.ids.saddle).last_where(other => @lesson(other).start < @lesson(ride).start)
+fn Roster.source(self, ride: Ride) -> Text? {
+  last = try @uses_of(ride.saddle).last_where(other => @lesson(other).start < @lesson(ride).start)
   match try @handover(last, ride) {
     :stays_on => "Already on"
-    :changes_backs => "Off {last.horse} at {clock(@lesson(last).end())}"
+    :changes_backs => "Off {@horse_name(last.horse)} at {clock(@lesson(last).end())}"
   }
 }
 
-fn Roster.next_step(self, ride: NamedRide) -> Text? {
-  next =
-    try @uses_of(ride.ids.saddle).first_where(other => @lesson(other).start > @lesson(ride).start)
+fn Roster.next_step(self, ride: Ride) -> Text? {
+  next = try @uses_of(ride.saddle).first_where(other => @lesson(other).start > @lesson(ride).start)
   match try @handover(ride, next) {
     :stays_on => "Leave it on"
-    :changes_backs => "Take it to {next.horse}"
+    :changes_backs => "Take it to {@horse_name(next.horse)}"
   }
 }
 
 type Handover = stays_on | changes_backs
 
 // Returns none if the saddle goes back to the tack room between these two uses.
-fn Roster.handover(self, first: NamedRide, second: NamedRide) -> Handover? {
+fn Roster.handover(self, first: Ride, second: Ride) -> Handover? {
   gap = @lesson(first).gap_to(@lesson(second))
-  if first.ids.horse == second.ids.horse and gap <= saddling_minutes { return :stays_on }
-  if first.ids.horse != second.ids.horse and gap <= handover_minutes { return :changes_backs }
+  if first.horse == second.horse and gap <= saddling_minutes { return :stays_on }
+  if first.horse != second.horse and gap <= handover_minutes { return :changes_backs }
   none
 }

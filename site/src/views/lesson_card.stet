@@ -78,7 +78,9 @@ view LeftRow(day: Day, lesson: LessonId, horse: HorseId) {
   // The second half of a double click would land on the next horse's button.
   <li class="left">
     <Portrait coat={day.yard.horses.get(horse)?.coat}/>
-    <span><b>{name}</b><small>"Left, and still counts {day.lessons[lesson].points()} pts"</small></span>
+    <span>
+      <b>{name}</b><small>"Left, and still counts {day.lessons[lesson].points()} pts"</small>
+    </span>
     <button
       class="small"
       aria-label="Didn't ride {name} in {day.lessons[lesson].title}"
