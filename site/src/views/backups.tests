@@ -1,5 +1,5 @@
 import test_tabs { BrowserTab, css, open_tab, wait }
-import ./steps { give_horse, mount_of }
+import ./steps { amend, give_horse, mount_of, points_of }
 
 with test_tabs
 
@@ -60,4 +60,32 @@ test "only days from more than four weeks ago are forgotten" {
   tab.click("Backups")
   tab.click("Forget 1 day")
   expect tab.is_disabled("Forget 0 days") and tab.is_visible("Copy Tuesday, March 2, 2027")
+}
+
+// The first release wrote this. Bo is too heavy for Star, so that ride was only remembered.
+const old_save = """
+  \{"yard":\{"horses":[[1,\{"name":"Star","coat":"bay","temperament":"steady","carrying_limit":60.0,
+  "allowance":360,"rest_minutes":30,"jumps":false}]],"riders":[[1,\{"name":"Jo","weight":50.0,
+  "level":"beginner"}],[2,\{"name":"Bo","weight":70.0,"level":"beginner"}]],"saddles":[[1,
+  \{"name":"Brown","weight":6.0,"fits":[1]}]],"lame_spells":[]},"plans":\{"2027-03-01":\{"lessons":
+  [[1,\{"title":"Dawn","start":360,"minutes":30,"activity":"walking","riders":[1]}],
+  [2,\{"title":"Early","start":480,"minutes":45,"activity":"walking","riders":[2]}]],"chosen":
+  [\{"seat":\{"lesson":1,"rider":1},"horse":1,"saddle":1},
+  \{"seat":\{"lesson":2,"rider":2},"horse":1,"saddle":1}]}},"is_sample":false}
+  """
+
+test "in an older save or backup, just the rides that a finished lesson shows are ridden" {
+  tab = open_tab("/")
+  if each(true, false) {
+    tab.store(:local, "school", old_save)
+  } else {
+    choose_backup(tab, old_save)
+    tab.click("Replace it")
+  }
+
+  tab.reload()
+  amend(tab, "Riders", "Jo", [("weight", "70")])
+  amend(tab, "Riders", "Bo", [("weight", "50")])
+  expect tab.texts(css(".seat .mount")) == ["Star Brown", "No horse"]
+  expect points_of(tab, "Star") == "30 of 360 pts"
 }
