@@ -26,6 +26,7 @@ test "a horse that goes lame at noon keeps its morning, and only its later rider
   expect tab.texts(css(".replacement h3")) == ["Mia Novak Pony club, 16:00–16:45"]
   tab.click("Done")
   expect mount_of(tab, "Poppy") == "Pip Pony cub" and points_of(tab, "Pip") == "45 of 300 pts"
+  expect tab.texts(css(".timeline .horse", showing: "Pip")) == ["Pip Steady Lame"]
 }
 
 test "Find horses leaves a lesson that's over alone" {

@@ -25,7 +25,7 @@ h2 { margin: 0; font-size: 1.2rem }
 
 .horse { display: flex; align-items: center; gap: 0.55rem; line-height: 1.3; overflow-wrap: anywhere }
 .used { grid-area: used }
-.over { color: var(--destructive); font-weight: 600 }
+.danger { color: var(--destructive); font-weight: 600 }
 
 .track {
   grid-area: track;

@@ -55,17 +55,33 @@ view HorseLine(
   live stints = board.stints(id)
   live points = board.work(id)
   live is_lame = board.day.is_lame(id)
+  live why_out: Text? = if @is_lame {
+    "Lame"
+  } else if board.day.is_day_off(horse) {
+    "Day off"
+  } else {
+    none
+  }
+
+  // Its bars would hide any words on the track.
+  has_worked = not @stints.is_empty()
 
   <li class="line">
     <div class="horse">
       <Portrait coat={horse.coat}/>
-      <span><b>{horse.name}</b><small>{horse.temperament.label}</small></span>
+      <span>
+        <b>{horse.name}</b>
+        <small>{horse.temperament.label}</small>
+        if @why_out is some(reason) and has_worked {
+          <small class.danger={@is_lame}>{reason}</small>
+        }
+      </span>
     </div>
     <div class="track" style.background-size="{scale.width(60)}% 100%">
-      if @is_lame {
-        <span class="out lame">"Lame"</span>
-      } else if board.day.is_day_off(horse) {
-        <span class="out">"Day off"</span>
+      if @why_out is some(reason) {
+        <span class="out" class.lame={@is_lame}>
+          if not has_worked { {reason} }
+        </span>
       }
       for stint in @stints {
         <StintBar
@@ -85,7 +101,7 @@ view HorseLine(
           <span data-activity={lesson.activity} style.width="{percent}%"></span>
         }
       </div>
-      <small class.over={@points > horse.allowance}>"{@points} of {horse.allowance} pts"</small>
+      <small class.danger={@points > horse.allowance}>"{@points} of {horse.allowance} pts"</small>
     </div>
     children()
   </li>
