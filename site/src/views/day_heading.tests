@@ -1,5 +1,5 @@
 import test_tabs { css, open_tab, wait }
-import ./steps { mount_of }
+import ./steps { amend, go_to, mount_of }
 
 with test_tabs
 
@@ -30,9 +30,18 @@ test "a lame horse loses its later days too, and the manager is told which" {
   expect tab.is_visible("Wednesday 3, ready") and tab.is_visible("Monday 1, riders need horses")
 }
 
-test "a page that was left open overnight offers the new day" {
+test "a page that was left open overnight turns to the new day, which can start as a copy" {
+  set_time_limit(120s)
   tab = open_tab("/")
-  wait(16h)
-  tab.click("Back to today")
+  wait(22h)
   expect tab.texts(css("h1")) == ["Tuesday, March 2, 2027"]
+  go_to(tab, "Yard list")
+  expect tab.texts(css(".yard-sheet header p")) == ["Tuesday, March 2, 2027"]
+
+  amend(tab, "Riders", "Yusuf Kaya", [("level", "beginner")])
+  tab.click("Copy Monday, March 1, 2027")
+  expect mount_of(tab, "Yusuf") == "Needs a horse Juniper needs a rider who's at least novice"
+  expect mount_of(tab, "Priya") == "Juniper Black GP" and tab.count(css(".phase")) == 0
+  tab.click("Monday 1, ready")
+  expect mount_of(tab, "Yusuf") == "Juniper Black GP" and tab.count(css(".phase")) == 5
 }
