@@ -1,5 +1,6 @@
 // The saved school, and the day that's on show.
 import locale
+import page
 import storage
 import time { Date }
 import extra/undo
@@ -26,14 +27,37 @@ pub var now = local_now()
 pub live today = @now.date
 pub var date = local_now().date
 
-fn read_clock() { @now = local_now() }
+// This is true from when the day on show stops being today, until the page has turned.
+var is_behind = false
 
-// The page may be left open overnight. The day on show stays, since a form may be open for it.
+fn read_clock() {
+  latest = local_now()
+  if latest.date != @today and @date == @today { @is_behind = true }
+  @now = latest
+}
+
 task follow_the_clock {
   loop {
     await sleep(Duration.from_ms(60_000 - Clock.now().ms().floor_mod(60_000)))
     read_clock()
   }
+}
+
+// Timers stop while a device sleeps, and the list may be printed before the next one is due.
+task notice_waking {
+  loop {
+    await Window.wait_for(["focus", "visibilitychange", "beforeprint"])
+    read_clock()
+  }
+}
+
+// An open dialog is about the day on show, so that stays until it closes.
+task turn_to_today {
+  run while @is_behind
+
+  await next_draw()
+  while page.exists("dialog[open]") { await Window.wait_for_match("dialog[open]") }
+  (@date, @is_behind) = (@today, false)
 }
 
 pub fn show_day(day: Date) { @date = day }
