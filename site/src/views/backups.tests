@@ -1,4 +1,4 @@
-import test_tabs { BrowserTab, css, open_tab, wait }
+import test_tabs { BrowserTab, css, open_blank_tab, open_tab, wait }
 import ./steps { amend, give_horse, mount_of, points_of }
 
 with test_tabs
@@ -88,4 +88,14 @@ test "in an older save or backup, just the rides that a finished lesson shows ar
   amend(tab, "Riders", "Bo", [("weight", "50")])
   expect tab.texts(css(".seat .mount")) == ["Star Brown", "No horse"]
   expect points_of(tab, "Star") == "30 of 360 pts"
+}
+
+test "Download gives the damaged text of a school that can't be read" {
+  tab = open_blank_tab()
+  tab.store(:local, "school", "damaged")
+  tab.visit("/")
+  tab.click("Backups")
+  tab.click("Download")
+  expect tab.downloads()[0].text() == "damaged"
+  expect tab.downloads()[0].name == "horse-board-2027-03-01-unreadable.json"
 }
