@@ -99,3 +99,30 @@ test "Download gives the damaged text of a school that can't be read" {
   expect tab.downloads()[0].text() == "damaged"
   expect tab.downloads()[0].name == "horse-board-2027-03-01-unreadable.json"
 }
+
+test "Download gives exactly what's saved, and calls it unreadable just when the page does" {
+  set_time_limit(120s)
+  office = open_tab("/")
+  give_horse(office, "Callum", "Fern")
+  good = office.stored(:local, "school") else panic("the school was saved")
+  texts: List<Text> = [
+    good,
+    good.first_bytes(good.size / 2),
+    good.replace(`"rest_minutes":45`, `"rest_minutes":241`),
+    "",
+    "null",
+    " Zoë's \"pony\" 🐴\r\n",
+  ]
+
+  // The text may have been saved at any time, and the page may not have heard of it.
+  text = each(texts)
+  tab = open_tab("/", browser: "barn")
+  tab.store(:local, "school", text, is_heard: each(true, false))
+  if each(false, true) { tab.reload() }
+  wait(1h)
+  tab.click("Backups")
+  tab.click("Download")
+  expect tab.downloads()[0].text() == text
+  expect tab.downloads()[0].name.contains("unreadable") == (text != good)
+  expect tab.texts(css(".alert")).any(it => it.contains("couldn't be read")) == (text != good)
+}
