@@ -69,17 +69,22 @@ pub type Snapshot { school: School, changed_on: Date }
 
 pub var history = undo.History<Snapshot>.new(max_steps: 50)
 
+const storage_key = "school"
+
 // Undo would erase another tab's work, so a change from there clears the history.
 live saved = storage.slot(
-  "school",
+  storage_key,
   sample_school(@opened_on),
   shows_notice: false,
   on.outside_change: @history.clear(),
 )
 
-pub live school = @saved.value
-pub live is_unreadable = @saved.is_unreadable
 pub live has_save_failed = @saved.has_failed
+
+// After a failed save, it's the changes that are at risk, and the damaged text stays where it is.
+pub live is_unreadable = @saved.is_unreadable and not @has_save_failed
+
+pub live school = @saved.value
 pub live yard = @school.yard
 pub live horses_by_name = sorted_horses(@yard)
 live minute = @now.minute_of(@date)
@@ -90,6 +95,11 @@ pub live chosen = @school.plan_on(@date).chosen
 // A tab that was frozen may have missed another's save. So whatever writes out what it has read,
 // other than inside `change`, calls this first.
 pub fn catch_up() { @saved.read_again() }
+
+// Returns what's saved, if it can't be read.
+pub fn damaged_text() -> Text? {
+  if @is_unreadable { Storage.get(:local, storage_key) } else { none }
+}
 
 fn sorted_horses(yard: Yard) -> List<(HorseId, Horse)> {
   var horses = yard.horses.map((id, horse) => (id, horse))

@@ -45,7 +45,10 @@ pub view Backups(on.close) {
 
 fn download() {
   state.catch_up()
-  Files.download(File([json.encode(state.school)], "horse-board-{state.today}.json"))
+  Files.download(match state.damaged_text() {
+    some(text) => File([text], "horse-board-{state.today}-unreadable.json")
+    none => File([json.encode(state.school)], "horse-board-{state.today}.json")
+  })
 }
 
 action restore(file: File) {

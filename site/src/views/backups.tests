@@ -1,4 +1,6 @@
 import test_tabs { BrowserTab, css, open_blank_tab, open_tab, wait }
+import time { Date }
+import ../rules/sample { sample_school }
 import ./steps { amend, give_horse, mount_of, points_of }
 
 with test_tabs
@@ -102,9 +104,7 @@ test "Download gives the damaged text of a school that can't be read" {
 
 test "Download gives exactly what's saved, and calls it unreadable just when the page does" {
   set_time_limit(120s)
-  office = open_tab("/")
-  give_horse(office, "Callum", "Fern")
-  good = office.stored(:local, "school") else panic("the school was saved")
+  good = json.encode(sample_school(Date { year: 2027, month: 3, day: 2 }))
   texts: List<Text> = [
     good,
     good.first_bytes(good.size / 2),
@@ -116,13 +116,24 @@ test "Download gives exactly what's saved, and calls it unreadable just when the
 
   // The text may have been saved at any time, and the page may not have heard of it.
   text = each(texts)
-  tab = open_tab("/", browser: "barn")
+  tab = open_tab("/")
   tab.store(:local, "school", text, is_heard: each(true, false))
   if each(false, true) { tab.reload() }
-  wait(1h)
+  wait(2m)
   tab.click("Backups")
   tab.click("Download")
   expect tab.downloads()[0].text() == text
   expect tab.downloads()[0].name.contains("unreadable") == (text != good)
   expect tab.texts(css(".alert")).any(it => it.contains("couldn't be read")) == (text != good)
+}
+
+test "a backup that's restored over damaged text is what's downloaded, even if it couldn't be saved" {
+  tab = open_tab("/")
+  tab.store(:local, "school", "damaged")
+  tab.set_storage_full(each(false, true))
+  choose_backup(tab, old_save)
+  tab.click("Replace it")
+  tab.click("Download")
+  expect not tab.texts(css(".alert")).any(it => it.contains("couldn't be read"))
+  expect tab.downloads()[0].text().contains("Star")
 }

@@ -10,7 +10,7 @@ pub view Welcome() {
     </p>
   } else if state.is_unreadable {
     <p class="alert danger" role="alert">
-      "The school that's saved in this browser couldn't be read, so this is the sample. Open Backups, at the top, to restore yours."
+      "The school that's saved in this browser couldn't be read, so this is the sample. Open Backups, at the top, to restore yours or download the damaged text."
     </p>
   } else if state.school.is_sample {
     <aside class="row">
