@@ -143,7 +143,7 @@ fn Board.work_begun(self, minute: Int) -> List<Work> {
   begun
 }
 
-pub spec fn records(day: Day, work: Work, ride: Ride, minute: Int) -> Bool {
+spec fn records(day: Day, work: Work, ride: Ride, minute: Int) -> Bool {
   lesson = day.lesson(ride)
   lesson.start <= minute
     and work.lesson == ride.seat.lesson

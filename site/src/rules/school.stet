@@ -9,7 +9,7 @@ import ./kept {
 }
 import ./lesson { Lesson, LessonId }
 import ./record { Record }
-import ./safety { is_safe }
+import ./safety { can_join, is_safe }
 import ./yard { HorseId, RiderId, SaddleId, Yard }
 
 // `chosen` can include rides that the rules no longer allow. They're kept off the board, but
@@ -72,15 +72,39 @@ pub fn School.board_on(self, date: Date) -> Board {
   Board(@day_on(date), @plan_on(date).chosen)
 }
 
+spec fn is_still_planned(plan: Plan, ride: Ride, minute: Int) -> Bool {
+  plan.chosen.has(ride)
+    and if plan.lessons.get(ride.seat.lesson) is some(lesson) {
+      minute < lesson.start + lesson.minutes
+    }
+}
+
 // Returns the board as it is at this minute of its day.
 pub fn School.board_at(self, date: Date, minute: Int) -> Board {
   claim result.day.date == date and identical(result.day.yard, @yard)
   claim identical(result.day.lessons, @plan_on(date).lessons)
   claim identical(result.day.record, @board_on(date).record_at(minute))
+  claim every ride in result.rides { is_still_planned(@plan_on(date), ride, minute) }
+  claim every ride: Ride {
+    if is_still_planned(@plan_on(date), ride, minute) {
+      result.rides.has(ride) or not can_join(result.day, result.rides, ride)
+    }
+  }
 
   var plan = @plan_on(date)
   plan.record_work(@board_on(date), minute)
-  Board(Day { date, yard: @yard, lessons: plan.lessons, record: plan.record }, plan.chosen)
+  prove every ride: Ride {
+    plan.chosen.has(ride) == is_still_planned(@plan_on(date), ride, minute)
+  }
+
+  spec chosen = plan.chosen
+  board = Board(Day { date, yard: @yard, lessons: plan.lessons, record: plan.record }, plan.chosen)
+  prove board.rides == kept(board.day, chosen)
+  prove every ride in chosen {
+    board.rides.has(ride) or not can_join(board.day, board.rides, ride)
+  }
+
+  board
 }
 
 // Moves what has happened by this minute out of the reach of any later change. A board stays the
@@ -98,10 +122,8 @@ pub fn School.record_work(edit self, date: Date, minute: Int) {
   }
 
   // No ride is left that could return to a lesson that's over.
-  claim every ride in @plan_on(date).chosen {
-    if @plan_on(date).lessons.get(ride.seat.lesson) is some(lesson) {
-      minute < lesson.start + lesson.minutes
-    }
+  claim every ride: Ride {
+    @plan_on(date).chosen.has(ride) == is_still_planned((old self).plan_on(date), ride, minute)
   }
 
   board = @board_on(date)
