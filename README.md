@@ -7,13 +7,6 @@ A riding school's daily board, which matches riders with horses and saddles. It 
     stet test           # runs the tests, some of them in Chromium
     stet release        # writes the site to site/dist
 
-## Questions for the owner
-
-1. **Will the board be edited after lessons begin?** Settle this before a release. The board is a plan, so a ride that comes off it stops counting toward its horse's work and rest, even if it has been ridden. In the sample at 14:00, make Yusuf a beginner, and Juniper is offered to Callum at "360 of 400 pts", though her day would come to 495. Removing a rider, or changing their horse, can do the same. Mark lame and Find horses also find horses for lessons that are over, and that counts as work. The alternative is to keep a record of finished lessons that no edit changes, with a way to say that a ride didn't happen.
-2. **Should a remembered ride return unasked?** It does, as soon as there's room. So moving one rider off a horse can put another on it, and the chain doesn't list that. The alternative is to leave that rider waiting, with their old horse offered first.
-3. **Does being saddled count as rest?** It does, so the list can have a horse saddled in the last ten minutes of its rest. The alternative adds ten minutes to every rest.
-4. **Should a page that's left open overnight turn to the new day?** It doesn't, so it prints yesterday's list, with yesterday's date, until someone chooses Back to today.
-
 ## Using it
 
 A first visit shows a sample school. Try marking Bramble lame, and then choose **Start my own school**.
@@ -21,16 +14,32 @@ A first visit shows a sample school. Try marking Bramble lame, and then choose *
 1. Enter your **Horses**, **Saddles** and **Riders**.
 2. On the **Board**, add the day's lessons, or copy an earlier day's.
 3. Choose a rider to see the horses that they can have, and why not the others. **Find horses** does that for all who are waiting, and moves nobody who already has one.
-4. **Mark lame** offers each of that horse's riders chains of up to three moves.
-5. Print the **Yard list**, which says what to saddle, when, and where each saddle goes next.
+4. **Mark lame** offers each of that horse's remaining riders chains of up to three moves.
+5. If a ride didn't happen, choose its rider, and then **Didn't ride**.
+6. Print the **Yard list**, which says what to saddle, when, and where each saddle goes next.
 
-The top bar has Undo, Redo and Backups. Keep a backup, since clearing the browser's data erases the school.
+The top bar has Undo, Redo and Backups. Keep a backup, since clearing the browser's data erases the school. While the page warns that the saved school can't be read, Download gives the damaged text exactly, with "unreadable" in the file's name.
+
+A page that's showing today turns to the new day when the date changes, once any open dialog has closed. If it's showing another day, it stays there.
 
 ## The rules
 
+### Work that's done stays done
+
+- **A lesson is under way from its start time, and over from its end time,** even if the page was closed then. Earlier days' lessons are over. The board shows which is which.
+- **The rides on the board when a lesson ends are ridden.** They keep their rider, horse and saddle, and count toward work and rest, through any edit to the yard, lameness or removal. A removed name still shows there.
+- **A lesson that's over is left alone** by Mark lame, Find horses, chains and remembered rides, and nobody in it is waiting.
+- **A horse that leaves a lesson under way** still counts all of its points, once, and gets its rest after the lesson's end.
+- **Didn't ride** takes back the points and the rest of any work in a lesson that has begun. A rider on that horse comes off and stays booked, but isn't waiting.
+- **A free horse can be given by hand** to anyone without one, even once the lesson is over, under the usual rules. It counts as work.
+- **A lesson that has work counted** can't be removed, or have its time, length or activity changed, and a ridden ride's rider can't be unbooked. The form says why.
+- **If a horse's limits are cut** below what it has done, its true total shows, and only unfinished rides give way.
+- **A copied day is a fresh plan,** under today's limits. In an older save or backup, the rides that finished lessons show are ridden.
+- **Undo, Redo, restoring, emptying and forgetting old days** apply to work that's done as they do to the rest of the school.
+
 ### Proved
 
-Whatever has been entered, saved or restored, on every day's board:
+Whatever has been entered, saved or restored, every unfinished ride on every day's board keeps these rules, counting the work already done that day:
 
 - The rider and the saddle together are within the horse's carrying limit, and the saddle fits that horse.
 - No saddle, horse or rider is in two places at once. A saddle has ten minutes to change backs, and a horse has ten to change saddles.
@@ -38,7 +47,15 @@ Whatever has been entered, saved or restored, on every day's board:
 - Each horse gets its rest after a lesson, and stays within its daily allowance. Jumping uses more of that than a walk of the same length.
 - A lesson ends by midnight, and a rest ends before the next day's first lesson, even when the clocks go forward.
 - No horse works while it's lame or on its day off, or jumps if it can't.
-- A saved ride is left off only if it would break a rule, and no ride appears that wasn't saved. Each booked rider either has a horse or is counted as waiting.
+- A saved ride whose lesson isn't over is left off only if it would break a rule, and no ride appears that wasn't saved. A booked rider with no horse is counted as waiting, unless the lesson is over or they didn't ride.
+
+Of the work that's done:
+
+- Recording a day at a given minute adds the work of each ride that has begun, makes those that have ended ridden, and adds no other work. It leaves no remembered ride that could return to a lesson that's over.
+- Once work is recorded, it stays on the board with its rest and any ridden ride, whatever the yard then becomes. Choosing a horse or a chain, Find horses, taking a rider off, editing a lesson and removing a horse, a rider or a saddle all leave it as it was.
+- Changing or removing a lesson is refused exactly when it would rewrite that work, and then nothing changes. Of a day's work, Didn't ride takes out just that horse's, in that lesson.
+
+That the page records the work before every change, by the right clock, is only tested.
 
 When the manager makes a change:
 
@@ -59,7 +76,7 @@ The search for chains isn't proved. Each chain that it finds goes through a prov
 
 - keeps all of the board's rules, and never gives a rider a horse above their level or cuts into a horse's rest;
 - has at most three moves, mounts the rider that it's for, and leaves nobody else without a horse;
-- on today's board, moves nobody in another lesson that has begun, and takes no other rider's horse out of its own lesson once that has begun. Telling it the day and the time is only tested.
+- moves nobody in another lesson that has begun, and takes no other rider's horse out of its own lesson once that has begun. Telling it the day and the time is only tested.
 
 The limits on weights, times and rests are checked as a form, a backup or the saved school is read.
 
@@ -71,6 +88,8 @@ They cover site/src/rules, and not state.stet or the views, which call the rules
 
 - That the search finds a chain when there is one, and the shortest first. It's compared with brute force in a small yard. It gives up after 100,000 checks. That's enough on ten generated days of 30 horses and 112 rides, but it can miss one on a harder day.
 - That **Find horses** mounts someone when a horse is free, and that every free horse is offered. Find horses may miss a plan that mounts everyone.
+- That Find horses mounts only those who are waiting. That the passing of time alone changes no ride and no horse's points, and that a lesson counts once for a horse that leaves and comes back. The record is compared with a diary, over generated days of changes.
+- Keeping removed names, what Didn't ride does to the rider, copying a day, and turning to the new day.
 - That removing something, or moving a lesson, takes off only the rides that it's about, and that a ride which returns pushes no other off. That when a horse's limits are cut, it's the later ride that gives way.
 - Telling the day of the week, and writing a time as 08:50.
 - The yard list's headings, saddle handovers and waiting riders. That the sheet draws every line that it's given and adds no weight, and that it's all that prints, from any screen.
@@ -81,14 +100,16 @@ They cover site/src/rules, and not state.stet or the views, which call the rules
 - **The rules bind the manager too.** There's no override: to allow a ride, change the rider's level or the horse's limits.
 - **Temperament sets the level.** Steady horses take anyone, willing ones novices and up, forward ones intermediates and up, and sharp ones only advanced riders.
 - **Work is in points a minute:** walking 1, flatwork 2, poles 3 and jumping 4. It starts afresh each day. Weights are in kilograms, and lessons start between 05:00 and 21:00.
-- **An edit that breaks a rule takes the ride off the board,** which says why. The ride returns if that's put right and nothing has taken its place.
-- **The board is a plan, and not a log.** Lameness covers whole days, so marking it at noon takes the horse off that morning's lessons too. Past days are judged by today's weights and limits.
-- **A lesson that has begun can still swap its riders,** since a horse may go lame during it. On a day other than today, a chain may move any lesson's riders.
+- **An edit that breaks a rule takes the ride off the board,** which says why. The ride returns unasked if that's put right and nothing has taken its place, unless its lesson is over.
+- **Being saddled counts as rest,** so the list can have a horse saddled in the last ten minutes of it.
+- **A rest that has been earned can't be shortened.** A shorter one applies to lessons that begin afterward, and a longer one applies at once.
+- **Rides that are copied or moved into the past count as ridden,** if the rules allow them.
+- **A lesson that has begun can still swap its riders,** since a horse may go lame during it. On a later day, a chain may move any lesson's riders.
 - **The board shows no weights,** since riders can often see it. They're on the Riders screen, in the dialog for choosing a horse, and in backups.
 
 ## The code
 
-- site/src/rules has the rules, with no vars or views. Start at safety.stet, then board.stet and harms.stet. kept.stet says which saved rides are on a board.
+- site/src/rules has the rules, with no vars or views. Start at safety.stet, then board.stet and harms.stet. kept.stet says which saved rides are on a board, and record.stet holds the work that's done.
 - site/src/state.stet has what's saved, and every change to it. site/src/views draws it.
 - saved/ records the saved types, and proofs/ keeps the proofs that took a long search.
 
