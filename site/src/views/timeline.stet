@@ -1,6 +1,6 @@
 // Each horse's day: when it works, when it rests, and how much of its allowance that uses.
 import ../rules/board { Board, Stint }
-import ../rules/day { Day, Ride, Seat }
+import ../rules/day { Day, Seat }
 import ../rules/lesson { Activity }
 import ../rules/yard { Horse, HorseId }
 import ../state
