@@ -37,6 +37,18 @@ A page that's showing today turns to the new day when the date changes, once any
 - **A copied day is a fresh plan,** under today's limits. In an older save or backup, the rides that finished lessons show are ridden.
 - **Undo, Redo, restoring, emptying and forgetting old days** apply to work that's done as they do to the rest of the school.
 
+### Seven days' work
+
+- **A horse may have a seven-day limit,** of 1 to 35,000 points. It applies to any seven days in a row, alongside the daily allowance, and may be reached exactly.
+- **It counts work that's done, and the unfinished rides on every day's board,** earlier or later. A remembered ride counts nothing.
+- **Choosing a horse, chains and Find horses keep it,** and never make room by taking a horse off another day.
+- **When a day is copied or a lesson is edited,** only those rides give way, even in the past. Among copied rides, earlier ones are kept first.
+- **When a limit is set or cut,** work that's done stays, and the true total shows. The horse's unfinished rides are taken by date and time, and each stays if it fits. The page says who lost a horse, and on which days.
+- **A ride that gave way is remembered.** It returns when any day makes room, earliest day first, and pushes off no ride on any day. Once its lesson is over it doesn't return, and isn't ridden.
+- **Horses are offered in this order:** the rider's favourite, then those nearest their level, and of those the one that has used the smallest share of its limit, in its busiest seven days that include the day on show. For this order only, a horse with no limit is measured against seven daily allowances.
+- **The board shows those busiest seven days** for a horse with a limit, and the **Week** screen shows every horse's Monday to Sunday, with no weights.
+- **Undo** takes back a change together with its effects on other days.
+
 ### Proved
 
 Whatever has been entered, saved or restored, every unfinished ride on every day's board keeps these rules, counting the work already done that day:
@@ -99,7 +111,7 @@ They cover site/src/rules, and not state.stet or the views, which call the rules
 
 - **The rules bind the manager too.** There's no override: to allow a ride, change the rider's level or the horse's limits.
 - **Temperament sets the level.** Steady horses take anyone, willing ones novices and up, forward ones intermediates and up, and sharp ones only advanced riders.
-- **Work is in points a minute:** walking 1, flatwork 2, poles 3 and jumping 4. It starts afresh each day. Weights are in kilograms, and lessons start between 05:00 and 21:00.
+- **Work is in points a minute:** walking 1, flatwork 2, poles 3 and jumping 4. The daily allowance starts afresh each day. Weights are in kilograms, and lessons start between 05:00 and 21:00.
 - **An edit that breaks a rule takes the ride off the board,** which says why. The ride returns unasked if that's put right and nothing has taken its place, unless its lesson is over.
 - **Being saddled counts as rest,** so the list can have a horse saddled in the last ten minutes of it.
 - **A rest that has been earned can't be shortened.** A shorter one applies to lessons that begin afterward, and a longer one applies at once.
