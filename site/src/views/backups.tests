@@ -37,6 +37,7 @@ test "a backup that has been edited past a limit is refused" {
   set_time_limit(120s)
   (saved, edited) = each(
     (`"rest_minutes":45`, `"rest_minutes":241`),
+    (`"rest_minutes":45`, `"rest_minutes":45,"seven_day_limit":35001`),
     (`"start":540`, `"start":299`),
     (`"start":540`, `"start":1261`),
     (`"minutes":60`, `"minutes":181`),

@@ -83,6 +83,11 @@ view Limits(saved: Horse?) {
       <small>"An hour's walk is 60, and an hour's jumping 240"</small>
     </label>
   </div>
+  <label>
+    "Seven-day limit"
+    <input name="seven_day_limit" inputmode="numeric" value={saved?.seven_day_limit}/>
+    <small>"Points in any seven days in a row. Leave it blank for no limit."</small>
+  </label>
   <div class="pair">
     <label>
       "Minutes' rest after a lesson"

@@ -14,6 +14,7 @@ data Row {
   temperament: Temperament,
   limit: Kilos,
   allowance: Int,
+  seven_day_limit: Int?,
   rest: Int,
   jumps: Text,
   day_off: Text,
@@ -30,6 +31,7 @@ fn row_for(yard: Yard, id: HorseId, horse: Horse) -> Row {
     temperament: horse.temperament,
     limit: horse.carrying_limit,
     allowance: horse.allowance,
+    seven_day_limit: horse.seven_day_limit,
     rest: horse.rest_minutes,
     jumps: if horse.jumps { "Yes" } else { "No" },
     day_off: horse.day_off?.label else "None",
@@ -42,6 +44,7 @@ const columns = [
   column("temperament", "Temperament"),
   column("limit", "Carries"),
   column("allowance", "Allowance"),
+  column("seven_day_limit", "Seven-day limit"),
   column("rest", "Rest"),
   column("jumps", "Jumps"),
   column("day_off", "Day off"),
@@ -69,6 +72,11 @@ pub view HorsesScreen() {
           "temperament" => "{row.temperament.label}: {suited_riders(row.temperament)}"
           "limit" => "{row.limit} kg"
           "allowance" => "{row.allowance} pts"
+          "seven_day_limit" => if row.seven_day_limit is some(limit) {
+            "{limit} pts"
+          } else {
+            "None"
+          }
           "rest" => "{row.rest} min"
           "saddles" if row.saddles.is_empty() => <span class="badge warning">
             "No saddle fits yet"

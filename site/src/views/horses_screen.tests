@@ -1,5 +1,5 @@
 import test_tabs { css, open_tab, wait }
-import ./steps { enter, give_horse, go_to, mount_of, pick_name }
+import ./steps { amend, enter, give_horse, go_to, mount_of, pick_name }
 
 with test_tabs
 
@@ -15,7 +15,7 @@ test "a new horse is listed with its limits, and can then be ridden" {
   pick_name(tab, "Saddles that fit", "Black GP")
   tab.click("Save")
   expect tab.texts(css("tbody tr", showing: "Apollo"))
-    == ["Apollo Forward: intermediate and up 82.5 kg 360 pts 30 min Yes Sunday Black GP"]
+    == ["Apollo Forward: intermediate and up 82.5 kg 360 pts None 30 min Yes Sunday Black GP"]
 
   go_to(tab, "Board")
   give_horse(tab, "Callum", "Apollo")
@@ -78,4 +78,28 @@ test "a tired horse whose allowance is cut loses its afternoon, and not the work
   go_to(tab, "Board")
   expect tab.texts(css(".seat", showing: "Tomas")).map(text => text.contains("Needs a horse"))
     == [false, true]
+}
+
+test "a seven-day limit is listed, kept after a reload, and cleared by leaving it blank" {
+  limit = each("1", "35000")
+  tab = open_tab("/")
+  amend(tab, "Horses", "Clover", [("seven_day_limit", limit)])
+  tab.reload()
+  go_to(tab, "Horses")
+  expect tab.texts(css("tbody tr", showing: "Clover"))[0].contains("300 pts {limit} pts 20 min")
+
+  amend(tab, "Horses", "Clover", [("seven_day_limit", "")])
+  go_to(tab, "Horses")
+  expect tab.texts(css("tbody tr", showing: "Clover"))[0].contains("300 pts None 20 min")
+}
+
+test "a seven-day limit has to be a whole number from 1 to 35,000" {
+  tab = open_tab("/")
+  go_to(tab, "Horses")
+  tab.click("Edit Raven")
+  for limit in ["0", "12.5", "35001", "-1", "many"] {
+    enter(tab, [("seven_day_limit", limit)])
+    tab.click("Save")
+    expect tab.count(css(".field-error")) == 1 and tab.stored(:local, "school") is none
+  }
 }
