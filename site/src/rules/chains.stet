@@ -143,7 +143,7 @@ fn in_the_way(rides: [Ride], ride: Ride, reason: Obstacle?) -> List<Ride> {
   match reason {
     some(:horse_busy(other) | :horse_resting(other)) => [other]
     some(:saddle_busy(other) | :in_another_saddle(other)) => [other]
-    some(:overworked) => rides.filter(other => other.horse == ride.horse)
+    some(:overworked | :over_seven_day_limit) => rides.filter(other => other.horse == ride.horse)
     else => []
   }
 }

@@ -1,6 +1,7 @@
 import ./fill { fill }
 import ./large_yard { busy_day }
 import ./lesson { Activity, LessonId }
+import ./seven_days { SevenDays }
 import ./small_yard {
   add_lesson, ann, ben, blue, cat, dev, fern, friday, green, morning, moss, oak, pip, red, ride,
   seat, tan,
@@ -55,6 +56,14 @@ test "a horse is let off its jumping, so that it has the allowance for a walk" {
     == [[ride(morning, ann, pip, red), ride(jumping, ben, fern, blue)]]
 }
 
+test "a horse is let off another of the day's lessons, so that it keeps its seven-day limit" {
+  var day = ladder()
+  day.seven_days[pip] = SevenDays { limit: 500, elsewhere: 440 }
+  later = add_lesson(edit day, 15 * 60)
+  expect suggest(Board(day, [ride(later, ben, pip, red)]), seat(morning, ann), 3)
+    == [[ride(morning, ann, pip, red), ride(later, ben, fern, blue)]]
+}
+
 test "a rider who only has to give up a saddle keeps their horse" {
   var day = ladder()
   day.yard.saddles[red].fits = [pip, fern]
@@ -99,9 +108,14 @@ test "the first chain is as short as any that brute force finds" (
   chosen: [(Pick, Pick, Pick, Pick); 40],
   pinned_lesson: Pick,
   tireless: Pick?,
+  limited: (Pick, Pick)?,
 ) {
   var day = ladder()
   if tireless is some(horse) { day.yard.horses[HorseId(horse)].rest_minutes = 0 }
+  if limited is some((horse, hours)) {
+    day.seven_days[HorseId(horse)] = SevenDays { limit: 500, elsewhere: 500 - hours * 60 }
+  }
+
   _ = add_lesson(edit day, 10 * 60 + 5, activity: :flatwork)
   _ = add_lesson(edit day, 11 * 60 + 20, activity: :poles)
   for (saddle, horse) in fits {

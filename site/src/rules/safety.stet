@@ -3,7 +3,7 @@
 // slip in either one fails the proof.
 import ./day { Day, Ride, Seat }
 import ./lesson { Lesson, LessonId }
-import ./record { Work }
+import ./record { Record, Work }
 import ./yard { HorseId, weekday_of }
 
 // It takes this long to saddle a horse, so a saddle needs this long to change backs, and a back to
@@ -19,7 +19,7 @@ pub spec fn is_safe(day: Day, rides: [Ride]) -> Bool {
       every j in 0..rides.size { i == j or can_both_happen(day, rides[i], rides[j]) }
     })
     and (every ride in rides {
-      points_used(day, rides, ride.horse) <= day.horse(ride).allowance
+      is_within_limits(day, ride.horse, points_used(day, rides, ride.horse))
     })
 }
 
@@ -28,7 +28,12 @@ pub spec fn can_join(day: Day, rides: [Ride], ride: Ride) -> Bool {
     and is_suitable(day, ride)
     and fits_record(day, ride)
     and (every other in rides { can_both_happen(day, ride, other) })
-    and points_used(day, rides, ride.horse) + points_to_come(day, ride) <= day.horse(ride).allowance
+    and is_within_limits(day, ride.horse, points_used(day, rides + [ride], ride.horse))
+}
+
+spec fn is_within_limits(day: Day, horse: HorseId, points: Int) -> Bool {
+  points <= day.yard.horses[horse].allowance
+    and if day.seven_days.get(horse) is some(seven) { seven.elsewhere + points <= seven.limit }
 }
 
 pub spec fn is_suitable(day: Day, ride: Ride) -> Bool {
@@ -68,20 +73,29 @@ pub spec fn are_apart(a: Lesson, b: Lesson, minutes: Int) -> Bool {
 }
 
 pub spec fn points_used(day: Day, rides: [Ride], horse: HorseId) -> Int {
-  day.record.work.sum(work => if work.horse == horse { points_for(day, work.lesson) } else { 0 })
-    + rides.sum(ride => if ride.horse == horse { points_to_come(day, ride) } else { 0 })
+  points_in(day.lessons, day.record, rides, horse)
 }
 
-spec fn points_to_come(day: Day, ride: Ride) -> Int {
-  is_counted = any work in day.record.work {
+pub spec fn points_in(
+  lessons: Map<LessonId, Lesson>,
+  record: Record,
+  rides: [Ride],
+  horse: HorseId,
+) -> Int {
+  record.work.sum(work => if work.horse == horse { points_for(lessons, work.lesson) } else { 0 })
+    + rides.sum(ride => if ride.horse == horse { points_to_come(lessons, record, ride) } else { 0 })
+}
+
+spec fn points_to_come(lessons: Map<LessonId, Lesson>, record: Record, ride: Ride) -> Int {
+  is_counted = any work in record.work {
     work.horse == ride.horse and work.lesson == ride.seat.lesson
   }
 
-  if is_counted { 0 } else { points_for(day, ride.seat.lesson) }
+  if is_counted { 0 } else { points_for(lessons, ride.seat.lesson) }
 }
 
-spec fn points_for(day: Day, id: LessonId) -> Int {
-  lesson = day.lessons.get(id) else return 0
+spec fn points_for(lessons: Map<LessonId, Lesson>, id: LessonId) -> Int {
+  lesson = lessons.get(id) else return 0
   lesson.minutes * lesson.activity.points_a_minute
 }
 
@@ -101,6 +115,7 @@ pub type Obstacle =
   | in_another_saddle(Ride)
   | has_worked(Work)
   | overworked
+  | over_seven_day_limit
 
 // Returns what stops a ride from joining the others. It refuses nothing that the rules allow.
 pub fn obstacle(day: Day, rides: [Ride], ride: Ride) -> Obstacle? {
@@ -110,7 +125,9 @@ pub fn obstacle(day: Day, rides: [Ride], ride: Ride) -> Obstacle? {
   if clash(day, rides, ride) is some(reason) { return reason }
   if clash_with_record(day, ride) is some(reason) { return reason }
   work = day.work(rides, ride.horse) + day.points_added(ride)
-  if work > day.horse(ride).allowance { :overworked } else { none }
+  if work > day.horse(ride).allowance { return :overworked }
+  seven = try day.seven_days.get(ride.horse)
+  if seven.elsewhere + work > seven.limit { :over_seven_day_limit } else { none }
 }
 
 // Returns what would stop a ride even if it were the only one that day.

@@ -1,3 +1,4 @@
+import ./seven_days { SevenDays }
 import ./small_yard { add_lesson, ann, ben, blue, fern, friday, morning, pip, red, ride }
 import ./yard { Level, Temperament }
 
@@ -126,4 +127,14 @@ test "a ridden ride keeps its rider, its horse and its saddle from any other" {
   expect obstacle(day, [], ride(morning, ben, pip, blue)) == :horse_busy(ann_on_pip)
   expect obstacle(day, [], ride(morning, ben, fern, red)) == :saddle_busy(ann_on_pip)
   expect obstacle(day, [], ride(morning, ben, fern, blue)) is none
+}
+
+test "the seven-day limit holds beside the allowance, and may be reached exactly" {
+  var day = friday()
+  day.seven_days[pip] = SevenDays { limit: 500, elsewhere: 440 }
+  expect obstacle(day, [], ann_on_pip) is none
+  day.seven_days[pip].elsewhere = 441
+  expect obstacle(day, [], ann_on_pip) == :over_seven_day_limit
+  day.yard.horses[pip].allowance = 59
+  expect obstacle(day, [], ann_on_pip) == :overworked
 }

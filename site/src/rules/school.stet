@@ -2,7 +2,7 @@
 import json { Json }
 import time { Date }
 import ./board { Board, unmoved }
-import ./day { Day, Ride, Seat }
+import ./day { Day, Ride, Seat, count_points }
 import ./fill { fill }
 import ./kept {
   a_safe_plan_is_kept_whole, kept, later_rides_push_none_off, reads_back_in_any_order,
@@ -10,6 +10,7 @@ import ./kept {
 import ./lesson { Lesson, LessonId }
 import ./record { Record }
 import ./safety { can_join, is_safe }
+import ./seven_days { SevenDays, busiest_seven, days_around }
 import ./yard { HorseId, RiderId, SaddleId, Yard }
 
 // `chosen` can include rides that the rules no longer allow. They're kept off the board, but
@@ -52,13 +53,32 @@ pub fn School.plan_on(self, date: Date) -> Plan { @plans.get(date) else Plan {} 
 
 fn School.day_on(self, date: Date) -> Day {
   plan = @plan_on(date)
-  Day { date, yard: @yard, lessons: plan.lessons, record: plan.record }
+  Day {
+    date,
+    yard: @yard,
+    lessons: plan.lessons,
+    record: plan.record,
+    seven_days: @seven_days(date),
+  }
+}
+
+// The other days' chosen rides are counted without making their boards, each of which would need
+// its own neighbours'. A board can't have more than those.
+fn School.seven_days(self, date: Date) -> Map<HorseId, SevenDays> {
+  limited = @yard.horses.filter_map((id, horse) => horse.seven_day_limit.map(limit => (id, limit)))
+  if limited.is_empty() { return Map() }
+
+  plans = days_around(date).map(day => @plan_on(day else return Plan {}))
+  Map.of(limited, ((id, limit)) => {
+    points = plans.map(plan => count_points(plan.lessons, plan.record, plan.chosen, id))
+    (id, SevenDays { limit, elsewhere: busiest_seven(points) })
+  })
 }
 
 // The unfinished rides that are on a date's board, whenever it's read.
 spec fn School.rides_on(self, date: Date) -> [Ride] {
   plan = @plans.get(date) else return []
-  kept(Day { date, yard: @yard, lessons: plan.lessons, record: plan.record }, plan.chosen)
+  kept(@day_on(date), plan.chosen)
 }
 
 // Returns the board as it was when the day's work was last recorded.
@@ -92,13 +112,14 @@ pub fn School.board_at(self, date: Date, minute: Int) -> Board {
   }
 
   var plan = @plan_on(date)
-  plan.record_work(@board_on(date), minute)
+  recorded = @board_on(date)
+  plan.record_work(recorded, minute)
   prove every ride: Ride {
     plan.chosen.has(ride) == is_still_planned(@plan_on(date), ride, minute)
   }
 
   spec chosen = plan.chosen
-  board = Board(Day { date, yard: @yard, lessons: plan.lessons, record: plan.record }, plan.chosen)
+  board = Board(Day { ..recorded.day, record: plan.record }, plan.chosen)
   prove board.rides == kept(board.day, chosen)
   prove every ride in chosen {
     board.rides.has(ride) or not can_join(board.day, board.rides, ride)

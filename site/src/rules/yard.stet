@@ -14,7 +14,8 @@ pub type Weight = Kilos where 0.1 <= it <= 300.0, "Enter a weight from 0.1 to 30
 pub type Allowance = Int where 1 <= it <= 5000, "Enter from 1 to 5000 points."
 
 // The most work that a horse may do in any seven days in a row.
-pub type SevenDayLimit = Int where 1 <= it <= 35_000, "Enter from 1 to 35,000 points, or leave it blank."
+pub type SevenDayLimit = Int
+  where 1 <= it <= 35_000, "Enter from 1 to 35,000 points, or leave it blank."
 
 // The longest rest has to fit in the night. See `a_rest_ends_before_the_next_day`.
 pub type RestMinutes = Int where 0 <= it <= 240, "Enter from 0 to 240 minutes."

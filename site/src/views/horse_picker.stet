@@ -7,6 +7,7 @@ import ./chain_list { ChainList }
 import ./modal { Modal }
 import ./portrait { Portrait }
 import ./reasons { explain }
+import ./seven_day_figure { SevenDayFigure }
 
 pub view HorsePicker(board: Board, seat: Seat, on.close) {
   live current = board.ride_of(seat)
@@ -107,7 +108,11 @@ view Figures(day: Day, ride: Ride, work: Int) {
   <span>
     "{day.load(ride)} of {horse.carrying_limit} kg"<small>"with the {day.saddle(ride).name}"</small>
   </span>
-  <span>"{work} of {horse.allowance} pts"<small>"with this lesson"</small></span>
+  <span>
+    "{work} of {horse.allowance} pts"
+    if day.seven_days.get(ride.horse) is some(seven) { <SevenDayFigure seven={seven} points={work}/> }
+    <small>"with this lesson"</small>
+  </span>
 }
 
 view Reasons(day: Day, ruled_out: [RuledOut]) {

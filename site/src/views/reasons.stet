@@ -33,6 +33,7 @@ pub fn explain(day: Day, horse: Horse, reason: Obstacle) -> Text {
     :has_worked(work) =>
       "needs {day.rest_after(work)} minutes' rest, and worked at {day.lessons[work.lesson].hours()}"
     :overworked => "hasn't enough allowance left"
+    :over_seven_day_limit => "would be over the seven-day limit"
   }
 }
 

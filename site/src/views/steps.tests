@@ -62,3 +62,20 @@ pub fn did_not_ride(tab: BrowserTab, rider: Str) {
   open_picker(tab, rider)
   tab.click(css("dialog button", text: "Didn't ride"))
 }
+
+// Shows a day of March 2027, from one that's in the first two weeks.
+pub fn show_day(tab: BrowserTab, day: Int) {
+  button = css("nav .day b", text: "{day}")
+  if not tab.is_visible(button) { tab.click(if day > 7 { "Next week" } else { "Previous week" }) }
+  tab.click(button)
+}
+
+// Copies one of those days to another, which it leaves on show.
+pub fn copy_day(tab: BrowserTab, from: Int, to: Int) {
+  show_day(tab, to)
+  tab.click(css(".empty button", showing: "March {from},"))
+}
+
+pub fn set_limit(tab: BrowserTab, horse: Str, limit: Str) {
+  amend(tab, "Horses", horse, [("seven_day_limit", limit)])
+}

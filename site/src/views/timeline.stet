@@ -5,6 +5,7 @@ import ../rules/lesson { Activity }
 import ../rules/yard { Horse, HorseId }
 import ../state
 import ./portrait { Portrait }
+import ./seven_day_figure { SevenDayFigure }
 
 // The whole hours that the timeline spans.
 type Scale { first_hour: Int, last_hour: Int }
@@ -102,6 +103,9 @@ view HorseLine(
         }
       </div>
       <small class.danger={@points > horse.allowance}>"{@points} of {horse.allowance} pts"</small>
+      if board.day.seven_days.get(id) is some(seven) {
+        <small><SevenDayFigure seven={seven} points={@points}/></small>
+      }
     </div>
     children()
   </li>

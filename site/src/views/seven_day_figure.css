@@ -1,0 +1,2 @@
+.seven-days { display: block }
+.danger { color: var(--destructive); font-weight: 600 }
