@@ -90,7 +90,7 @@ pub live horses_by_name = sorted_horses(@yard)
 live minute = @now.minute_of(@date)
 pub live board = @school.board_at(@date, @minute)
 pub live sheet = sheet_for(@board)
-pub live chosen = @school.plan_on(@date).chosen
+pub live chosen = @school.plan_on(@date).chosen_or_held()
 
 // A tab that was frozen may have missed another's save. So whatever writes out what it has read,
 // other than inside `change`, calls this first.
@@ -112,8 +112,8 @@ pub fn suggestions(seat: Seat, wanted: Size) -> List<Chain> {
   suggest(@board, seat, wanted, now: @minute)
 }
 
-// Every change to the school goes through here. `only_on` is for one that can affect no other day,
-// since there may be a year of them to settle.
+// Every change to the school goes through here. `only_on` is for one that can take no ride off
+// another day, since there may be a year of them to settle.
 fn change<R: Owned, E>(make_change: pure fn(edit School) -> R fails E, only_on: Date? = none) -> R
     fails E {
   read_clock()
@@ -127,7 +127,9 @@ fn change<R: Owned, E>(make_change: pure fn(edit School) -> R fails E, only_on: 
     }
 
     unchanged = copy it
-    (unchanged, make_change(edit it))
+    made = make_change(edit it)
+    it.recall_rides(present, only_on)
+    (unchanged, made)
   })
 
   if before != @school {

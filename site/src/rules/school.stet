@@ -8,40 +8,53 @@ import ./kept {
   a_safe_plan_is_kept_whole, kept, later_rides_push_none_off, reads_back_in_any_order,
 }
 import ./lesson { Lesson, LessonId }
-import ./record { Record }
+import ./record { Now, Record }
 import ./safety { can_join, is_safe }
-import ./seven_days { SevenDays, busiest_seven, days_around }
+import ./seven_days { SevenDays, busiest_seven, days_around, reach }
 import ./yard { HorseId, RiderId, SaddleId, Yard }
 
 // `chosen` can include rides that the rules no longer allow. They're kept off the board, but
 // remembered, so that the page can say what went wrong, and so that they return once it's put
 // right. When a lesson ends, its rides leave `chosen`: for the record if they were on the board,
 // and otherwise for `lapsed`, which is kept in case the lesson is moved or the day is copied.
+//
+// Other days count what's chosen here toward a horse's seven days. So if a horse has a limit, its
+// remembered rides are `held` apart, where they count nothing, and return only by `recall`.
 pub data Plan {
   lessons: Map<LessonId, Lesson> = Map(),
   chosen: List<Ride> = [],
+  held: List<Ride> = [],
   lapsed: List<Ride> = [],
   record: Record = Record {},
 }
 
+pub fn Plan.chosen_or_held(self) -> List<Ride> { @chosen + @held }
+
 // The first of two rides that clash is the one that stays. So with the board's rides put first, a
 // remembered ride can't return by pushing one of them off.
-fn Plan.put_first(edit self, rides: [Ride]) { @chosen = rides + unmoved(@chosen, rides) }
+fn Plan.put_first(edit self, rides: [Ride], yard: Yard) {
+  remembered = unmoved(@chosen, rides)
+  @chosen = rides + remembered.filter(ride => not yard.has_seven_day_limit(ride.horse))
+  @held = remembered.filter(ride => yard.has_seven_day_limit(ride.horse)) + unmoved(@held, rides)
+}
 
 fn Plan.forget(edit self, is_gone: fn(Ride) -> Bool) {
   @chosen.retain(ride => not is_gone(ride))
+  @held.retain(ride => not is_gone(ride))
   @lapsed.retain(ride => not is_gone(ride))
 }
 
-fn Plan.is_over(self, lesson: LessonId) -> Bool {
-  @lessons.get(lesson) is some(found) and found.phase_at(@record.minute) == :over
+fn Plan.is_over(self, lesson: LessonId, minute: Int) -> Bool {
+  @lessons.get(lesson) is some(found) and found.phase_at(minute) == :over
 }
 
 // `board` is this plan's own.
 fn Plan.record_work(edit self, board: Board, minute: Int) {
   @record = board.record_at(minute)
-  @lapsed = unmoved(@lapsed + @chosen.filter(ride => @is_over(ride.seat.lesson)), board.rides)
-  @chosen = @chosen.filter(ride => not @is_over(ride.seat.lesson))
+  ended = @chosen_or_held().filter(ride => @is_over(ride.seat.lesson, minute))
+  @lapsed = unmoved(@lapsed + ended, board.rides)
+  @chosen = @chosen.filter(ride => not @is_over(ride.seat.lesson, minute))
+  @held = @held.filter(ride => not @is_over(ride.seat.lesson, minute))
 }
 
 pub data School { yard: Yard, plans: Map<Date, Plan>, is_sample: Bool = false }
@@ -184,7 +197,7 @@ fn School.save(edit self, board: Board) {
   claim changes_only_rides(old self, self, board.day.date)
 
   spec remembered = unmoved(@plan_on(board.day.date).chosen, board.rides)
-  @plans.get_or_insert(board.day.date, Plan {}).put_first(board.rides)
+  @plans.get_or_insert(board.day.date, Plan {}).put_first(board.rides, @yard)
   prove @plans[board.day.date].chosen == board.rides + remembered
   prove @rides_on(board.day.date) == kept(board.day, board.rides + remembered)
   proof a_safe_plan_is_kept_whole(board.day, board.rides)
@@ -208,8 +221,37 @@ pub fn School.settle(edit self, date: Date) {
   in_order = board.in_order()
   spec remembered = unmoved(plan.chosen, in_order)
   proof reads_back_in_any_order(board.day, plan.chosen, in_order, remembered)
-  plan.put_first(in_order)
+  plan.put_first(in_order, @yard)
   prove @plans[date].chosen == in_order + remembered
+}
+
+// Brings back the held rides that have room, unless their lessons are over by this minute.
+fn School.recall(edit self, date: Date, minute: Int) {
+  plan = @plan_on(date)
+  due = plan.held.filter(ride => not plan.is_over(ride.seat.lesson, minute))
+  if due.is_empty() { return }
+
+  @save(Board(@day_on(date), plan.chosen + due))
+}
+
+// Follows a change, by giving any room that it made to the held rides, earliest day first.
+// `only_on` is the day whose plan was changed, if nothing else was.
+pub fn School.recall_rides(edit self, now: Now, only_on: Date?) {
+  var dates = @plans.keys()
+  if only_on is some(changed) {
+    dates.retain(date => (date.day_number() - changed.day_number()).abs() <= reach)
+  } else {
+    for date in dates { @hold_lost_rides(date) }
+  }
+
+  for date in dates.sorted() { @recall(date, now.minute_of(date)) }
+}
+
+// Stops the rides that are no longer on a board from counting on other days.
+fn School.hold_lost_rides(edit self, date: Date) {
+  if @plan_on(date).chosen.any(ride => @yard.has_seven_day_limit(ride.horse)) {
+    @save(@board_on(date))
+  }
 }
 
 // Another tab has changed the board since these moves were offered.
@@ -244,7 +286,10 @@ pub fn School.find_horses(edit self, date: Date) -> List<Ride> {
 pub fn School.dismount(edit self, date: Date, seat: Seat) {
   claim keeps_work(old self, self)
 
-  if edit @plans.get(date) is some(plan) { plan.chosen.retain(ride => ride.seat != seat) }
+  if edit @plans.get(date) is some(plan) {
+    plan.chosen.retain(ride => ride.seat != seat)
+    plan.held.retain(ride => ride.seat != seat)
+  }
 }
 
 // Takes back a horse's work in a lesson. Any rider who's on it comes off, and doesn't want another.
@@ -294,7 +339,8 @@ fn Plan.check_change(self, id: LessonId, lesson: Lesson) {
   }
 }
 
-// Adds or replaces a lesson. If it now clashes with another, it's this one's riders who give way.
+// Adds or replaces a lesson. If it now clashes with another, or takes a horse over its seven-day
+// limit, it's this one's riders who give way.
 pub fn School.put_lesson(edit self, date: Date, id: LessonId, lesson: Lesson) {
   claim keeps_work(old self, self)
   claim if fails { identical(self, old self) }
@@ -305,17 +351,23 @@ pub fn School.put_lesson(edit self, date: Date, id: LessonId, lesson: Lesson) {
   rides = @board_on(date).rides
   edit plan = @plans.get_or_insert(date, Plan {})
   plan.lessons[id] = lesson
-  plan.put_first(rides.sorted_by(ride => ride.seat.lesson == id))
+  plan.put_first(rides.sorted_by(ride => ride.seat.lesson == id), @yard)
   plan.forget(ride => ride.seat.lesson == id and not lesson.riders.has(ride.seat.rider))
 
   has_begun = lesson.phase_at(plan.record.minute) != :to_come
   plan.record.did_not_ride.retain(
     seat => seat.lesson != id or (has_begun and lesson.riders.has(seat.rider))
   )
-  if not plan.is_over(id) {
+  if plan.is_over(id, plan.record.minute) {
+    // It's being moved into the past, where it's too late for `recall`.
+    plan.chosen += plan.held.filter(ride => ride.seat.lesson == id)
+    plan.held.retain(ride => ride.seat.lesson != id)
+  } else {
     plan.chosen += plan.lapsed.filter(ride => ride.seat.lesson == id)
     plan.lapsed.retain(ride => ride.seat.lesson != id)
   }
+
+  @hold_lost_rides(date)
 }
 
 pub fn School.remove_lesson(edit self, date: Date, id: LessonId) {
@@ -336,13 +388,21 @@ pub fn School.copy_day(edit self, from: Date, to: Date) {
 
   (source, day) = (@plan_on(from), @day_on(from))
   ridden = day.ridden().filter(ride => day.knows(ride)).sorted_by(ride => day.lesson(ride).start)
-  rides = ridden + source.chosen
+  rides = ridden + source.chosen_or_held()
+  wanted = rides + unmoved(source.lapsed, rides)
+
+  // Where two clash, the one that was on the board stays. Only then do the seven-day limits take
+  // their turn, and those keep the earlier ride.
+  allowed = Board(Day { date: to, yard: @yard, lessons: source.lessons }, wanted).in_order()
   @plans[to] = Plan {
     lessons: source.lessons,
-    chosen: rides + unmoved(source.lapsed, rides),
+    chosen: allowed + unmoved(wanted, allowed),
+    held: [],
     lapsed: [],
     record: Record {},
   }
+
+  @hold_lost_rides(to)
 }
 
 // Returns the days that are worth copying to this one: the last on the same weekday, since most
@@ -355,7 +415,7 @@ pub fn School.days_to_copy(self, to: Date) -> List<Date> {
 
 pub fn School.days_booked_after(self, horse: HorseId, after: Date) -> List<Date> {
   @plans.keys()
-    .filter(date => date > after and @plans[date].chosen.any(ride => ride.horse == horse))
+    .filter(date => date > after and @plans[date].chosen_or_held().any(ride => ride.horse == horse))
     .sorted()
 }
 

@@ -104,6 +104,39 @@ test "a day whose lessons have all been removed isn't offered to copy" {
   expect school.days_to_copy(later(7)).is_empty()
 }
 
+const dawn = Now { date: today, minute: 0 }
+
+// Each of the day's two lessons is 60 points.
+fn limit_pip_to(limit: Int, chosen: List<Ride>) -> School {
+  var school = school_with(chosen)
+  school.yard.horses[pip].seven_day_limit = limit
+  school
+}
+
+test "of a day's copied rides the earlier is kept, whichever was chosen first" {
+  var school = limit_pip_to(180, [ride(noon, ben, pip, red), ann_on_pip])
+  to = later(each(-6, 6))
+  school.copy_day(today, to)
+  expect school.board_on(to).rides == [ann_on_pip] and school.board_on(today).rides.size == 2
+}
+
+test "room goes to the earliest day that's waiting, and not to the first that was copied" {
+  var school = limit_pip_to(60, [ann_on_pip])
+  for days in [3, 1, 2] { school.copy_day(today, later(days)) }
+  school.dismount(today, ann_on_pip.seat)
+  school.recall_rides(dawn, each(some(today), none))
+  expect [1, 2, 3].map(days => school.board_on(later(days)).rides.size) == [1, 0, 0]
+}
+
+test "a held ride that's moved into the past is ridden only if it fits" {
+  var school = limit_pip_to(100, [ride(noon, ben, pip, red)])
+  school.copy_day(today, later(1))
+  school.record_work(later(1), 10 * 60)
+  (minutes, ridden) = each((40, 1), (41, 0))
+  school.put_lesson(later(1), noon, Lesson { ..friday().lessons[morning], start: 7 * 60, minutes })
+  expect school.board_at(later(1), 10 * 60).day.ridden().size == ridden
+}
+
 // With so few of everything, the rides in a generated plan often compete.
 type Pick = Int where 1 <= it <= 3
 type Picks = (Pick, Pick, Pick, Pick)

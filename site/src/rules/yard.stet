@@ -93,6 +93,10 @@ pub fn Yard.is_lame(self, horse: HorseId, date: Date) -> Bool {
   @lame_spells.any(spell => spell.covers(horse, date))
 }
 
+pub fn Yard.has_seven_day_limit(self, horse: HorseId) -> Bool {
+  @horses.get(horse)?.seven_day_limit is not none
+}
+
 // The two yards differ in nothing but whether this horse is lame from this date on.
 spec fn changes_only(before: Yard, after: Yard, horse: HorseId, from: Date) -> Bool {
   identical(after.horses, before.horses)

@@ -1,8 +1,30 @@
 // The seven-day limit on the page. Each test opens the sample school at 09:00 on Monday, March 1.
-import test_tabs { css, open_tab }
-import ./steps { copy_day, free_horses, mount_of, open_picker, points_of, set_limit, show_day }
+import test_tabs { BrowserTab, css, open_tab, wait }
+import ./steps {
+  copy_day, enter, free_horses, go_to, mount_of, open_picker, points_of, set_limit, show_day,
+}
 
 with test_tabs
+
+// Tomas is in Pole clinic, for 135 points, and then in Show jumping, for 240.
+fn tomas_on(tab: BrowserTab, day: Int) -> List<Text> {
+  show_day(tab, day)
+  tab.texts(css(".seat", showing: "Tomas")).map(text => text.replace("Tomas Berg Advanced ", ""))
+}
+
+const on_raven = "Raven Event"
+const over_limit = "? Needs a horse Raven would be over the seven-day limit"
+
+fn take_tomas_off(tab: BrowserTab, hours: Str) {
+  tab.click("Tomas Berg on Raven, {hours}")
+  tab.click("Take off Raven")
+}
+
+fn edit_lesson(tab: BrowserTab, title: Str, entries: [(Str, Str)]) {
+  tab.click("Edit {title}")
+  enter(tab, entries)
+  tab.click("Save")
+}
 
 test "a horse is offered only if the lesson fits its seven days, which it may fill exactly" {
   tab = open_tab("/")
@@ -33,4 +55,95 @@ test "Find horses keeps the limit, and takes no horse off another day" {
   expect mount_of(tab, "Callum") == "Needs a horse"
   show_day(tab, 1)
   expect ["Freya", "Ines"].map(rider => mount_of(tab, rider)) == ["Maple Brown GP", "Fern Brown GP"]
+}
+
+test "a copy on the seventh day gives way, and keeps its earlier ride" {
+  tab = open_tab("/")
+  set_limit(tab, "Raven", "600")
+  copy_day(tab, 1, 7)
+  expect tomas_on(tab, 7) == [on_raven, over_limit]
+  expect points_of(tab, "Raven") == "135 of 400 pts 510 of 600 in 7 days"
+}
+
+test "one on the eighth is clear, and a copy between the two takes nothing from either" {
+  tab = open_tab("/")
+  set_limit(tab, "Raven", "600")
+  copy_day(tab, 1, 8)
+  expect tomas_on(tab, 8) == [on_raven, on_raven]
+  expect points_of(tab, "Raven") == "375 of 400 pts 375 of 600 in 7 days"
+
+  copy_day(tab, 1, 7)
+  expect [1, 7, 8].map(day => tomas_on(tab, day))
+    == [[on_raven, on_raven], [on_raven, over_limit], [on_raven, on_raven]]
+}
+
+test "a ride returns when another day makes room, and one Undo puts both days back" {
+  tab = open_tab("/")
+  set_limit(tab, "Raven", "750")
+  copy_day(tab, 1, 3)
+  copy_day(tab, 1, 2)
+  expect [3, 2].map(day => tomas_on(tab, day)) == [[on_raven, on_raven], [over_limit, over_limit]]
+
+  show_day(tab, 1)
+  take_tomas_off(tab, "12:30–13:15")
+  expect [3, 2].map(day => tomas_on(tab, day)) == [[on_raven, on_raven], [on_raven, over_limit]]
+
+  tab.click("Undo")
+  expect [1, 2].map(day => tomas_on(tab, day)) == [[on_raven, on_raven], [over_limit, over_limit]]
+}
+
+test "a lesson that's lengthened gives way, though the other day is later" {
+  tab = open_tab("/")
+  copy_day(tab, 1, 2)
+  set_limit(tab, "Otter", "480")
+  show_day(tab, 1)
+  edit_lesson(tab, "Show jumping", [("minutes", "61")])
+  if each(false, true) { tab.reload() }
+  expect mount_of(tab, "Elsie") == "Needs a horse Otter would be over the seven-day limit"
+  go_to(tab, "Yard list")
+  expect tab.screen().contains("Raven") and not tab.screen().contains("Otter")
+
+  go_to(tab, "Board")
+  show_day(tab, 2)
+  expect mount_of(tab, "Elsie") == "Otter Tan jump"
+}
+
+test "a horse that's sound again pushes off no later ride, and its lost one is never ridden" {
+  set_time_limit(120s)
+  tab = open_tab("/")
+  set_limit(tab, "Otter", "240")
+  tab.click("Mark Otter lame")
+  tab.click("Done")
+  show_day(tab, 2)
+  tab.click("Mark Otter sound")
+  copy_day(tab, 1, 2)
+  expect mount_of(tab, "Elsie") == "Otter Tan jump"
+  show_day(tab, 1)
+  tab.click("Mark Otter sound")
+  expect mount_of(tab, "Elsie") == "Needs a horse Otter would be over the seven-day limit"
+
+  wait(22h)
+  tab.reload()
+  expect mount_of(tab, "Elsie") == "Otter Tan jump"
+  show_day(tab, 1)
+  expect mount_of(tab, "Elsie") == "No horse"
+
+  // Room that's made on Tuesday comes too late for Monday.
+  show_day(tab, 2)
+  open_picker(tab, "Elsie")
+  tab.click("Take off Otter")
+  show_day(tab, 1)
+  expect mount_of(tab, "Elsie") == "No horse"
+}
+
+test "a lame horse's lost rides count nothing, and their days are named" {
+  tab = open_tab("/")
+  set_limit(tab, "Raven", "750")
+  copy_day(tab, 1, 4)
+  copy_day(tab, 1, 2)
+  show_day(tab, 3)
+  tab.click("Mark Raven lame")
+  expect tab.is_visible("Raven's riders on Mar 4 will need another horse too.")
+  tab.click("Done")
+  expect tomas_on(tab, 2) == [on_raven, on_raven]
 }
