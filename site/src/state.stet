@@ -10,7 +10,7 @@ import ./rules/day { Ride, Seat }
 import ./rules/lesson { Lesson, LessonId }
 import ./rules/record { Now }
 import ./rules/sample { sample_school }
-import ./rules/school { OutOfDate, School }
+import ./rules/school { Loss, OutOfDate, School }
 import ./rules/yard { Horse, HorseId, Rider, RiderId, Saddle, SaddleId, Yard }
 import ./rules/yard_list { sheet_for }
 
@@ -150,7 +150,10 @@ fn change_day<R: Owned, E>(make_change: pure fn(edit School, Date) -> R fails E)
 fn change_yard(make_change: pure fn(edit School)) {
   mounted = @board.rides.map(ride => ride.seat)
   change(make_change)
+  warn_of_unseated(mounted)
+}
 
+fn warn_of_unseated(mounted: [Seat]) {
   unseated = @board.waiting().filter(seat => mounted.has(seat))
   if unseated.is_empty() { return }
   names = Set.of(unseated.map(seat => "{@yard.riders[seat.rider].name}")).keys()
@@ -191,7 +194,22 @@ pub fn remove_lesson(id: LessonId) { change_day((it, day) => it.remove_lesson(da
 pub fn copy_from(source: Date) { change_day((it, day) => it.copy_day(source, day)) }
 
 pub fn put_horse(id: HorseId, horse: Horse, saddles: [SaddleId]) {
-  change_yard(it => it.yard.put_horse(id, horse, saddles))
+  mounted = @board.rides.map(ride => ride.seat)
+  losses = change(it => it.put_horse(id, horse, saddles))
+  if losses.is_empty() { warn_of_unseated(mounted) } else { warn_of_losses(losses) }
+}
+
+fn warn_of_losses(losses: [Loss]) {
+  var days_of = Map<RiderId, Set<Date>>()
+  for loss in losses { days_of.get_or_insert(loss.rider, Set()).add(loss.date) }
+
+  sentences = days_of.map((rider, days) => {
+    names = days.map(day => "{locale.date(day, style: :weekday)} {locale.date(day, style: :month_and_day)}")
+    "{@yard.riders[rider].name} will need another horse on {locale.list(names)}."
+  })
+
+  // A long list takes longer to read.
+  toasts.show(sentences.join(" "), kind: :warning, duration: 10s + 1s * losses.size)
 }
 
 pub fn remove_horse(id: HorseId) { change_yard(it => it.remove_horse(id)) }

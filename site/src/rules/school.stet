@@ -11,7 +11,7 @@ import ./lesson { Lesson, LessonId }
 import ./record { Now, Record }
 import ./safety { can_join, is_safe }
 import ./seven_days { SevenDays, busiest_seven, days_around, reach }
-import ./yard { HorseId, RiderId, SaddleId, Yard }
+import ./yard { Horse, HorseId, RiderId, SaddleId, Yard }
 
 // `chosen` can include rides that the rules no longer allow. They're kept off the board, but
 // remembered, so that the page can say what went wrong, and so that they return once it's put
@@ -426,6 +426,35 @@ pub fn School.old_days(self, today: Date) -> List<Date> {
 
 pub fn School.forget_old_days(edit self, today: Date) {
   for date in @old_days(today) { @plans.swap_remove(date) }
+}
+
+// A rider who has lost their horse on a date.
+pub data Loss { date: Date, rider: RiderId }
+
+// Adds or replaces a horse. If that sets or cuts its seven-day limit, its unfinished rides are
+// taken by date and time, and each stays if it fits. Returns who lost it then, in that order.
+pub fn School.put_horse(edit self, id: HorseId, horse: Horse, saddles: [SaddleId]) -> List<Loss> {
+  claim keeps_work(old self, self)
+
+  was = @yard.horses.get(id)?.seven_day_limit
+  is_cut = horse.seven_day_limit is some(limit) and not (was is some(looser) and looser <= limit)
+  dates = @plans.keys().filter(date => is_cut and @plans[date].chosen.any(ride => ride.horse == id))
+  before = dates.sorted().map(date => (date, @board_on(date).in_order()))
+  @yard.put_horse(id, horse, saddles)
+
+  // All of its rides are held at first, so that a later one can't count against an earlier.
+  for (date, rides) in before {
+    @plans[date].put_first(rides.filter(ride => ride.horse != id), @yard)
+  }
+
+  var losses = List<Loss>()
+  for (date, rides) in before {
+    board = Board(@day_on(date), rides)
+    @save(board)
+    for ride in unmoved(rides, board.rides) { losses.push(Loss { date, rider: ride.seat.rider }) }
+  }
+
+  losses
 }
 
 pub fn School.remove_horse(edit self, id: HorseId) {

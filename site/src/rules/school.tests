@@ -137,6 +137,18 @@ test "a held ride that's moved into the past is ridden only if it fits" {
   expect school.board_at(later(1), 10 * 60).day.ridden().size == ridden
 }
 
+test "a new limit keeps a later day's ride, ahead of an earlier one that was only remembered" {
+  var school = school_with([ride(noon, ben, pip, red), ann_on_pip])
+  school.yard.horses[pip].allowance = 60
+  school.copy_day(today, later(1))
+  eased = Horse { ..school.yard.horses[pip], allowance: 300, seven_day_limit: 120 }
+  expect school.put_horse(pip, eased, [red]).is_empty()
+  school.recall_rides(dawn, none)
+  for days in 0..2 {
+    expect school.board_on(later(days)).rides == [ride(noon, ben, pip, red)]
+  }
+}
+
 // With so few of everything, the rides in a generated plan often compete.
 type Pick = Int where 1 <= it <= 3
 type Picks = (Pick, Pick, Pick, Pick)

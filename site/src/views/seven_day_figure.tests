@@ -147,3 +147,53 @@ test "a lame horse's lost rides count nothing, and their days are named" {
   tab.click("Done")
   expect tomas_on(tab, 2) == [on_raven, on_raven]
 }
+
+test "a limit that's cut by a point takes off the last ride alone, and says whose and when" {
+  set_time_limit(120s)
+  tab = open_tab("/")
+  copy_day(tab, 1, 2)
+  copy_day(tab, 2, 3)
+  set_limit(tab, "Raven", "1125")
+  expect not tab.screen().contains("will need another horse")
+  for day in 1..=3 {
+    expect tomas_on(tab, day) == [on_raven, on_raven]
+    expect points_of(tab, "Raven") == "375 of 400 pts 1125 of 1125 in 7 days"
+  }
+
+  show_day(tab, each(1, 3))
+  set_limit(tab, "Raven", "1124")
+  expect tab.is_visible("Tomas Berg will need another horse on Wednesday Mar 3.")
+  expect not tab.is_visible("Tomas Berg will need another horse.")
+  expect [1, 2, 3].map(day => tomas_on(tab, day))
+    == [[on_raven, on_raven], [on_raven, on_raven], [on_raven, over_limit]]
+  expect points_of(tab, "Raven") == "135 of 400 pts 885 of 1124 in 7 days"
+
+  set_limit(tab, "Raven", "")
+  expect tomas_on(tab, 3) == [on_raven, on_raven] and points_of(tab, "Raven") == "375 of 400 pts"
+}
+
+test "each rider who lost a horse is named once, with all of their days" {
+  tab = open_tab("/")
+  copy_day(tab, 1, 2)
+  copy_day(tab, 2, 3)
+  set_limit(tab, "Juniper", "375")
+  expect tab.is_visible(
+    "Yusuf Kaya will need another horse on Tuesday Mar 2 and Wednesday Mar 3. Priya Nair will need another horse on Wednesday Mar 3."
+  )
+}
+
+test "work that's done stays over a new limit, and Didn't ride makes room on a later day" {
+  set_time_limit(120s)
+  tab = open_tab("/")
+  copy_day(tab, 1, 2)
+  wait(22h)
+  set_limit(tab, "Raven", "300")
+  expect [1, 2].map(day => tomas_on(tab, day)) == [[on_raven, on_raven], [over_limit, over_limit]]
+  expect points_of(tab, "Raven") == "0 of 400 pts 375 of 300 in 7 days"
+
+  show_day(tab, 1)
+  tab.click("Tomas Berg on Raven, 14:30–15:30")
+  tab.click("Didn't ride")
+  expect tomas_on(tab, 2) == [on_raven, over_limit]
+  expect points_of(tab, "Raven") == "135 of 400 pts 270 of 300 in 7 days"
+}
