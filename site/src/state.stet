@@ -119,13 +119,7 @@ fn change<R: Owned, E>(make_change: pure fn(edit School) -> R fails E, only_on: 
   read_clock()
   present = @now
   (before, outcome) = @saved.change(it => {
-    for day in it.plans.keys() {
-      if only_on is none or only_on == day {
-        it.settle(day)
-        it.record_work(day, present.minute_of(day))
-      }
-    }
-
+    it.prepare(present, only_on)
     unchanged = copy it
     made = make_change(edit it)
     it.recall_rides(present, only_on)
@@ -204,7 +198,9 @@ fn warn_of_losses(losses: [Loss]) {
   for loss in losses { days_of.get_or_insert(loss.rider, Set()).add(loss.date) }
 
   sentences = days_of.map((rider, days) => {
-    names = days.map(day => "{locale.date(day, style: :weekday)} {locale.date(day, style: :month_and_day)}")
+    names = days.map(
+      day => "{locale.date(day, style: :weekday)} {locale.date(day, style: :month_and_day)}"
+    )
     "{@yard.riders[rider].name} will need another horse on {locale.list(names)}."
   })
 

@@ -2,7 +2,7 @@
 import time { Date }
 import ./lesson { Lesson, LessonId, Phase }
 import ./record { Record, Work }
-import ./safety { points_in, points_used }
+import ./safety { points_used }
 import ./seven_days { SevenDays }
 import ./yard {
   Horse, HorseId, Kilos, Name, RestMinutes, Rider, RiderId, Saddle, SaddleId, Yard, weekday_of,
@@ -76,30 +76,15 @@ pub fn Day.is_day_off(self, horse: Horse) -> Bool { horse.day_off == weekday_of(
 pub fn Day.work(self, rides: [Ride], horse: HorseId) -> Int {
   claim result == points_used(self, rides, horse)
 
-  count_points(@lessons, @record, rides, horse)
-}
-
-pub fn count_points(
-  lessons: Map<LessonId, Lesson>,
-  record: Record,
-  rides: [Ride],
-  horse: HorseId,
-) -> Int {
-  claim result == points_in(lessons, record, rides, horse)
-
   var points = 0
-  for work in record.work {
-    if work.horse == horse and lessons.get(work.lesson) is some(lesson) {
+  for work in @record.work {
+    if work.horse == horse and @lessons.get(work.lesson) is some(lesson) {
       points += lesson.points()
     }
   }
 
   for ride in rides {
-    if ride.horse == horse
-        and not record.counts(ride)
-        and lessons.get(ride.seat.lesson) is some(lesson) {
-      points += lesson.points()
-    }
+    if ride.horse == horse { points += @points_added(ride) }
   }
 
   points

@@ -2,14 +2,14 @@
 import json { Json }
 import time { Date }
 import ./board { Board, unmoved }
-import ./day { Day, Ride, Seat, count_points }
+import ./day { Day, Ride, Seat }
 import ./fill { fill }
 import ./kept {
   a_safe_plan_is_kept_whole, kept, later_rides_push_none_off, reads_back_in_any_order,
 }
 import ./lesson { Lesson, LessonId }
 import ./record { Now, Record }
-import ./safety { can_join, is_safe }
+import ./safety { can_join, is_safe, points_in }
 import ./seven_days { SevenDays, busiest_seven, days_around, reach }
 import ./yard { Horse, HorseId, RiderId, SaddleId, Yard }
 
@@ -48,6 +48,10 @@ fn Plan.is_over(self, lesson: LessonId, minute: Int) -> Bool {
   @lessons.get(lesson) is some(found) and found.phase_at(minute) == :over
 }
 
+fn Plan.is_recorded(self, minute: Int) -> Bool {
+  @record.minute == minute and (minute == 0 or @chosen_or_held().is_empty())
+}
+
 // `board` is this plan's own.
 fn Plan.record_work(edit self, board: Board, minute: Int) {
   @record = board.record_at(minute)
@@ -75,15 +79,34 @@ fn School.day_on(self, date: Date) -> Day {
   }
 }
 
+// Returns each horse's points on a date, for its work and for the rides that are chosen.
+fn School.tally_on(self, date: Date) -> Map<HorseId, Int> {
+  plan = @plans.get(date) else return Map()
+  var tally = Map<HorseId, Int>()
+  for work in plan.record.work {
+    if plan.lessons.get(work.lesson) is some(lesson) {
+      tally[work.horse] = (tally.get(work.horse) else 0) + lesson.points()
+    }
+  }
+
+  for ride in plan.chosen {
+    if plan.lessons.get(ride.seat.lesson) is some(lesson) and not plan.record.counts(ride) {
+      tally[ride.horse] = (tally.get(ride.horse) else 0) + lesson.points()
+    }
+  }
+
+  tally
+}
+
 // The other days' chosen rides are counted without making their boards, each of which would need
 // its own neighbours'. A board can't have more than those.
 fn School.seven_days(self, date: Date) -> Map<HorseId, SevenDays> {
   limited = @yard.horses.filter_map((id, horse) => horse.seven_day_limit.map(limit => (id, limit)))
   if limited.is_empty() { return Map() }
 
-  plans = days_around(date).map(day => @plan_on(day else return Plan {}))
+  tallies = days_around(date).map(day => @tally_on(day else return Map()))
   Map.of(limited, ((id, limit)) => {
-    points = plans.map(plan => count_points(plan.lessons, plan.record, plan.chosen, id))
+    points = tallies.map(tally => tally.get(id) else 0)
     (id, SevenDays { limit, elsewhere: busiest_seven(points) })
   })
 }
@@ -223,6 +246,26 @@ pub fn School.settle(edit self, date: Date) {
   proof reads_back_in_any_order(board.day, plan.chosen, in_order, remembered)
   plan.put_first(in_order, @yard)
   prove @plans[date].chosen == in_order + remembered
+}
+
+// Comes before a change. `only_on` is the day whose plan will be changed, if nothing else will.
+// There may be a year of days, so this makes no board that it can do without.
+pub fn School.prepare(edit self, now: Now, only_on: Date?) {
+  for date in @plans.keys() {
+    if only_on is some(changed) and changed != date { continue }
+    if not @is_settled(date) { @settle(date) }
+    if not @plans[date].is_recorded(now.minute_of(date)) { @record_work(date, now.minute_of(date)) }
+  }
+}
+
+// This can leave out the seven days, which are slow to count, since the last change held any ride
+// that didn't fit them.
+fn School.is_settled(self, date: Date) -> Bool {
+  plan = @plan_on(date)
+  day = Day { date, yard: @yard, lessons: plan.lessons, record: plan.record }
+  var settled = copy plan
+  settled.put_first(Board(day, plan.chosen).in_order(), @yard)
+  settled.chosen == plan.chosen
 }
 
 // Brings back the held rides that have room, unless their lessons are over by this minute.
