@@ -89,6 +89,7 @@ pub live yard = @school.yard
 pub live horses_by_name = sorted_horses(@yard)
 live minute = @now.minute_of(@date)
 pub live board = @school.board_at(@date, @minute)
+pub live work_elsewhere = @school.work_elsewhere(@date)
 pub live sheet = sheet_for(@board)
 pub live chosen = @school.plan_on(@date).chosen_or_held()
 
@@ -109,7 +110,7 @@ fn sorted_horses(yard: Yard) -> List<(HorseId, Horse)> {
 
 // These undo no work that has already been done.
 pub fn suggestions(seat: Seat, wanted: Size) -> List<Chain> {
-  suggest(@board, seat, wanted, now: @minute)
+  suggest(@board, seat, wanted, now: @minute, elsewhere: @work_elsewhere)
 }
 
 // Every change to the school goes through here. `only_on` is for one that can take no ride off

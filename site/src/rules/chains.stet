@@ -4,6 +4,7 @@ import ./board { Board, unmoved }
 import ./choices { suitable_rides }
 import ./day { Day, Ride, Seat }
 import ./safety { Obstacle, is_safe, obstacle }
+import ./seven_days { Elsewhere }
 
 // A longer chain is more than anyone wants to explain in the yard.
 pub const max_moves = 3
@@ -24,6 +25,7 @@ pub fn suggest(
   pinned: [Ride] = [],
   now: Int = 0,
   checks: Size = max_checks,
+  elsewhere: Elsewhere = Map(),
 ) -> List<Chain> {
   claim every chain in result { is_safe(board.day, unmoved(board.rides, chain) + chain) }
   claim every chain in result { 1 <= chain.size <= 3 and chain[0].seat == seat }
@@ -50,7 +52,7 @@ pub fn suggest(
 
   // The search only proposes. A chain is offered once the board has accepted it.
   var offered = List<Chain>()
-  for chain in search(board, seat, wanted, fixed, begun, checks) {
+  for chain in search(board, seat, wanted, fixed, begun, checks, elsewhere) {
     is_for_seat = 1 <= chain.size <= max_moves and chain[0].seat == seat
     spares_pinned = chain.all(move => fixed.all(ride => move.seat != ride.seat))
     if is_for_seat
@@ -79,13 +81,20 @@ fn search(
   pinned: [Ride],
   begun: [Ride],
   checks: Size,
+  elsewhere: Elsewhere,
 ) -> List<Chain> {
   others = board.rides.filter(ride => ride.seat != seat)
-  var state = Search { pinned: copy pinned, begun: copy begun, checks_left: checks }
+  var state = Search {
+    pinned: copy pinned,
+    begun: copy begun,
+    elsewhere: copy elsewhere,
+    checks_left: checks,
+  }
+
   var found = List<Chain>()
   for length in 1..=max_moves {
     start = Attempt { rides: copy others, spare_moves: length - 1 }
-    for first in suitable_rides(board.day, others, seat) {
+    for first in suitable_rides(board.day, others, seat, elsewhere) {
       if found.size == wanted { return found }
       if found.any(chain => chain[0].horse == first.horse) { continue }
       found.push(state.place(board, start, first) else continue)
@@ -98,6 +107,7 @@ fn search(
 type Search {
   pinned: List<Ride>,
   begun: List<Ride>,
+  elsewhere: Elsewhere,
   checks_left: Int,
   candidates: Map<Seat, List<Candidate>> = Map(),  // These are worked out once for each seat.
 }
@@ -129,7 +139,7 @@ fn Search.finish(edit self, board: Board, take attempt: Attempt) -> Chain? {
   lost = attempt.displaced.pop()
     else return if keeps_work(attempt.moves, @begun) { attempt.moves } else { none }
   candidates = @candidates
-    .get_or_insert_by(lost.seat, () => replacements(board, lost))
+    .get_or_insert_by(lost.seat, () => replacements(board, lost, @elsewhere))
     .filter(candidate => attempt.might_allow(candidate))
   for candidate in candidates {
     if @place(board, attempt, candidate.ride) is some(chain) { return chain }
@@ -152,9 +162,9 @@ fn in_the_way(rides: [Ride], ride: Ride, reason: Obstacle?) -> List<Ride> {
 type Candidate { ride: Ride, blockers: List<Ride> }
 
 // A displaced rider keeps their horse if a change of saddle is enough.
-fn replacements(board: Board, lost: Ride) -> List<Candidate> {
+fn replacements(board: Board, lost: Ride, elsewhere: Elsewhere) -> List<Candidate> {
   others = board.rides.filter(ride => ride != lost)
-  suitable_rides(board.day, board.rides, lost.seat)
+  suitable_rides(board.day, board.rides, lost.seat, elsewhere)
     .sorted_by(ride => ride.horse != lost.horse)
     .map(ride => Candidate {
       ride,

@@ -2,23 +2,34 @@
 import ./board { Board }
 import ./day { Day, Ride, Seat }
 import ./safety { Obstacle, can_join, horse_mismatch, mismatch, obstacle }
+import ./seven_days { Elsewhere }
 import ./yard { HorseId }
 
 // Returns each horse and saddle that the seat could have, if no unfinished ride were in the way.
-pub fn suitable_rides(day: Day, rides: [Ride], seat: Seat) -> List<Ride> {
-  horses_by_preference(day, rides, seat)
+pub fn suitable_rides(day: Day, rides: [Ride], seat: Seat, elsewhere: Elsewhere) -> List<Ride> {
+  horses_by_preference(day, rides, seat, elsewhere)
     .flat_map(horse => saddlings(day, rides, seat, horse))
     .filter(ride => obstacle(day, [], ride) is none)
 }
 
+// No limit is over 35,000, so shares that differ at all still differ in these units.
+const share_scale = 35_000 * 35_000
+
 // A rider's favourite comes first. Then come the horses nearest to their level, which saves the
-// steady ones for beginners, and of those the one that has used the least of its allowance.
-fn horses_by_preference(day: Day, rides: [Ride], seat: Seat) -> List<HorseId> {
+// steady ones for beginners, and of those the one that has used the smallest share of its
+// seven-day limit, or of seven allowances if it has none.
+fn horses_by_preference(
+  day: Day,
+  rides: [Ride],
+  seat: Seat,
+  elsewhere: Elsewhere,
+) -> List<HorseId> {
   rider = day.yard.riders[seat.rider]
   day.yard.horses.keys().sorted_by(id => {
     horse = day.yard.horses[id]
-    percent_used = day.work(rides, id) * 100 / horse.allowance
-    (rider.favourite != id, -horse.temperament.needs.rank, percent_used)
+    used = day.work(rides, id) + (elsewhere.get(id) else 0)
+    limit: Int = horse.seven_day_limit else (7 * horse.allowance)
+    (rider.favourite != id, -horse.temperament.needs.rank, used * share_scale / limit)
   })
 }
 
@@ -40,14 +51,14 @@ pub data RuledOut { key horse: HorseId, reason: Obstacle }
 pub data Choices { free: List<Ride> = [], ruled_out: List<RuledOut> = [] }
 
 // Sorts the horses by whether the seat could have them with nobody else moved.
-pub fn choices_for(board: Board, seat: Seat) -> Choices {
+pub fn choices_for(board: Board, seat: Seat, elsewhere: Elsewhere = Map()) -> Choices {
   claim every ride in result.free {
     ride.seat == seat and can_join(board.day, board.rides.filter(other => other.seat != seat), ride)
   }
 
   others = board.rides.filter(ride => ride.seat != seat)
   var choices = Choices {}
-  for horse in horses_by_preference(board.day, others, seat) {
+  for horse in horses_by_preference(board.day, others, seat, elsewhere) {
     ride = best_ride(board.day, others, seat, horse) catch reason {
       choices.ruled_out.push(RuledOut { horse, reason })
       continue

@@ -15,6 +15,19 @@ test "the favourite comes first, then the nearest level, then the freshest horse
   expect free_horses(Board(day, [ride(noon, ben, pip, red)])) == [oak, moss, fern, pip]
 }
 
+test "a horse's share is of its limit, or else of seven allowances, and isn't rounded" {
+  var day = friday()
+  day.yard.horses[pip].seven_day_limit = 35_000
+  day.yard.horses[fern].seven_day_limit = 34_999
+  day.yard.horses[oak].seven_day_limit = 100
+
+  // Moss has used 21 of 2,100, which is a hundredth, as Pip has.
+  elsewhere = Map.of_pairs([(pip, 350), (fern, 349), (moss, 21), (oak, 2)])
+  expect choices_for(Board(day, []), seat(morning, ann), elsewhere: elsewhere).free
+      .map(it => it.horse)
+    == [fern, pip, moss, oak]
+}
+
 test "a rider's own horse is still free for them" {
   board = Board(friday(), [ride(morning, ann, pip, red), ride(morning, ben, fern, blue)])
   expect free_horses(board) == [pip, moss, oak]

@@ -4,13 +4,14 @@ import ./chains { suggest }
 import ./choices { suitable_rides }
 import ./day { Ride, Seat }
 import ./safety { is_safe }
+import ./seven_days { Elsewhere }
 
 // There's a search for each waiting rider, so each gives up sooner than a single one would.
 const checks_each = 5000
 
 // Returns new rides for as many waiting riders as it can. It may rearrange its own picks to fit
 // one more in, but it leaves alone those who already had a horse.
-pub fn fill(board: Board) -> List<Ride> {
+pub fn fill(board: Board, elsewhere: Elsewhere = Map()) -> List<Ride> {
   claim every new in result {
     every ride in board.rides { new.seat != ride.seat }
   }
@@ -26,7 +27,9 @@ pub fn fill(board: Board) -> List<Ride> {
       every ride in board.rides { new.seat != ride.seat }
     }
 
-    chain = suggest(filled, seat, 1, pinned: board.rides, checks: checks_each).first() else continue
+    chain = suggest(filled, seat, 1, pinned: board.rides, checks: checks_each, elsewhere: elsewhere)
+        .first()
+      else continue
     prove unmoved(filled.rides, chain)
       == board.rides + added.filter(ride => chain.all(move => move.seat != ride.seat))
     spec added = added.filter(ride => chain.all(move => move.seat != ride.seat)) + chain
@@ -38,5 +41,5 @@ pub fn fill(board: Board) -> List<Ride> {
 
 // The riders who are hardest to mount get first pick.
 fn suitable_horse_count(board: Board, seat: Seat) -> Int {
-  Set.of(suitable_rides(board.day, [], seat).map(ride => ride.horse)).size
+  Set.of(suitable_rides(board.day, [], seat, Map()).map(ride => ride.horse)).size
 }

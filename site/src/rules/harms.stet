@@ -8,6 +8,7 @@ import ./lesson { Lesson }
 import ./record { Work }
 import ./safety { saddling_minutes }
 import ./school { School }
+import ./seven_days { Elsewhere }
 import ./yard { Horse, Yard }
 import ./yard_list { yard_list }
 
@@ -129,17 +130,32 @@ pub proof fn a_suggestion_respects_levels_and_rest(
   wanted: Size,
   pinned: [Ride],
   now: Int,
+  elsewhere: Elsewhere,
 ) {
   require board.day.has_seat(seat)
 
   spec day = board.day
-  claim every chain in suggest(board, seat, wanted, pinned: pinned, now: now) {
+  claim every chain in suggest(
+    board,
+    seat,
+    wanted,
+    pinned: pinned,
+    now: now,
+    elsewhere: elsewhere,
+  ) {
     every move in chain {
       day.horse(move).temperament.needs.rank <= day.rider(move).level.rank
     }
   }
 
-  claim every chain in suggest(board, seat, wanted, pinned: pinned, now: now) {
+  claim every chain in suggest(
+    board,
+    seat,
+    wanted,
+    pinned: pinned,
+    now: now,
+    elsewhere: elsewhere,
+  ) {
     every move in chain {
       every other in board.rides {
         if other.horse == move.horse and chain.all(it => it.seat != other.seat) {
@@ -155,11 +171,12 @@ pub proof fn a_suggestion_undoes_no_work(
   seat: Seat,
   wanted: Size,
   now: Int,
+  elsewhere: Elsewhere,
   ride: Ride,
 ) {
   require board.day.has_seat(seat) and board.rides.has(ride)
   require ride.seat.lesson != seat.lesson and board.day.lesson(ride).start <= now
-  claim every chain in suggest(board, seat, wanted, now: now) {
+  claim every chain in suggest(board, seat, wanted, now: now, elsewhere: elsewhere) {
     every move in chain { move.seat != ride.seat }
   }
 }
@@ -170,11 +187,12 @@ pub proof fn a_ridden_horse_keeps_its_work(
   seat: Seat,
   wanted: Size,
   now: Int,
+  elsewhere: Elsewhere,
   ride: Ride,
 ) {
   require board.day.has_seat(seat) and board.rides.has(ride)
   require ride.seat != seat and board.day.lesson(ride).start <= now
-  claim every chain in suggest(board, seat, wanted, now: now) {
+  claim every chain in suggest(board, seat, wanted, now: now, elsewhere: elsewhere) {
     any other in unmoved(board.rides, chain) + chain {
       other.horse == ride.horse and other.seat.lesson == ride.seat.lesson
     }

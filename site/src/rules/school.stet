@@ -10,7 +10,7 @@ import ./kept {
 import ./lesson { Lesson, LessonId }
 import ./record { Now, Record }
 import ./safety { can_join, is_safe, points_in }
-import ./seven_days { SevenDays, busiest_seven, days_around, reach }
+import ./seven_days { Elsewhere, SevenDays, busiest_seven, days_around, reach }
 import ./yard { Horse, HorseId, RiderId, SaddleId, Yard }
 
 // `chosen` can include rides that the rules no longer allow. They're kept off the board, but
@@ -126,6 +126,15 @@ pub fn School.board_on(self, date: Date) -> Board {
   claim result.rides == @rides_on(date)
 
   Board(@day_on(date), @plan_on(date).chosen)
+}
+
+// This reads the other days' boards, since a horse with no limit has remembered rides in `chosen`.
+pub fn School.work_elsewhere(self, date: Date) -> Elsewhere {
+  boards = days_around(date).map(day => day.map(it => @board_on(it)))
+  Map.of(
+    @yard.horses.keys(),
+    id => (id, busiest_seven(boards.map(board => board?.work(id) else 0))),
+  )
 }
 
 spec fn is_still_planned(plan: Plan, ride: Ride, minute: Int) -> Bool {
@@ -320,7 +329,7 @@ pub fn School.find_horses(edit self, date: Date) -> List<Ride> {
   if not @plans.has(date) { return [] }
 
   board = @board_on(date)
-  rides = fill(board)
+  rides = fill(board, elsewhere: @work_elsewhere(date))
   prove unmoved(board.rides, rides) == board.rides
   @save(board.after(rides) else panic("`fill` is proved to give safe rides"))
   rides

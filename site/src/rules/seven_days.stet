@@ -1,8 +1,12 @@
 // A horse's work across seven days in a row, as it's seen from one of them.
 import time { Date }
+import ./yard { HorseId }
 
 // `elsewhere` is the work on the other six days, in the busiest seven that include this one.
 pub data SevenDays { limit: Int, elsewhere: Int }
+
+// The same work for every horse, whether or not it has a limit. It's only for sharing the work out.
+pub type Elsewhere = Map<HorseId, Int>
 
 // Seven days that include a date reach this far before it, and this far after.
 pub const reach = 6

@@ -11,7 +11,7 @@ import ./seven_day_figure { SevenDayFigure }
 
 pub view HorsePicker(board: Board, seat: Seat, on.close) {
   live current = board.ride_of(seat)
-  live choices = choices_for(board, seat)
+  live choices = choices_for(board, seat, elsewhere: state.work_elsewhere)
   live free = @choices.free.filter(ride => ride.horse != @current?.horse)
 
   // The first suggestions are the free horses, which are listed already.
@@ -110,7 +110,9 @@ view Figures(day: Day, ride: Ride, work: Int) {
   </span>
   <span>
     "{work} of {horse.allowance} pts"
-    if day.seven_days.get(ride.horse) is some(seven) { <SevenDayFigure seven={seven} points={work}/> }
+    if day.seven_days.get(ride.horse) is some(seven) {
+      <SevenDayFigure seven={seven} points={work}/>
+    }
     <small>"with this lesson"</small>
   </span>
 }

@@ -16,9 +16,9 @@ test "every horse is either offered, with its figures, or ruled out, with its re
     "Juniper hasn't enough allowance left",
     "Clover has the day off",
     "Domino doesn't jump",
-    "Bramble doesn't jump",
     "Pip would be over the carrying limit, with the saddle",
     "Toffee would be over the carrying limit, with the saddle",
+    "Bramble doesn't jump",
   ]
 }
 

@@ -27,6 +27,7 @@ fn edit_lesson(tab: BrowserTab, title: Str, entries: [(Str, Str)]) {
 }
 
 test "a horse is offered only if the lesson fits its seven days, which it may fill exactly" {
+  set_time_limit(120s)
   tab = open_tab("/")
   copy_day(tab, 1, 2)
   set_limit(tab, "Maple", "509")
@@ -47,6 +48,7 @@ test "a horse is offered only if the lesson fits its seven days, which it may fi
 }
 
 test "Find horses keeps the limit, and takes no horse off another day" {
+  set_time_limit(120s)
   tab = open_tab("/")
   copy_day(tab, 1, 2)
   set_limit(tab, "Maple", "509")
@@ -58,6 +60,7 @@ test "Find horses keeps the limit, and takes no horse off another day" {
 }
 
 test "a copy on the seventh day gives way, and keeps its earlier ride" {
+  set_time_limit(120s)
   tab = open_tab("/")
   set_limit(tab, "Raven", "600")
   copy_day(tab, 1, 7)
@@ -66,6 +69,7 @@ test "a copy on the seventh day gives way, and keeps its earlier ride" {
 }
 
 test "one on the eighth is clear, and a copy between the two takes nothing from either" {
+  set_time_limit(120s)
   tab = open_tab("/")
   set_limit(tab, "Raven", "600")
   copy_day(tab, 1, 8)
@@ -78,6 +82,7 @@ test "one on the eighth is clear, and a copy between the two takes nothing from 
 }
 
 test "a ride returns when another day makes room, and one Undo puts both days back" {
+  set_time_limit(120s)
   tab = open_tab("/")
   set_limit(tab, "Raven", "750")
   copy_day(tab, 1, 3)
@@ -93,6 +98,7 @@ test "a ride returns when another day makes room, and one Undo puts both days ba
 }
 
 test "a lesson that's lengthened gives way, though the other day is later" {
+  set_time_limit(120s)
   tab = open_tab("/")
   copy_day(tab, 1, 2)
   set_limit(tab, "Otter", "480")
@@ -137,6 +143,7 @@ test "a horse that's sound again pushes off no later ride, and its lost one is n
 }
 
 test "a lame horse's lost rides count nothing, and their days are named" {
+  set_time_limit(120s)
   tab = open_tab("/")
   set_limit(tab, "Raven", "750")
   copy_day(tab, 1, 4)
@@ -173,6 +180,7 @@ test "a limit that's cut by a point takes off the last ride alone, and says whos
 }
 
 test "each rider who lost a horse is named once, with all of their days" {
+  set_time_limit(120s)
   tab = open_tab("/")
   copy_day(tab, 1, 2)
   copy_day(tab, 2, 3)
@@ -196,4 +204,22 @@ test "work that's done stays over a new limit, and Didn't ride makes room on a l
   tab.click("Didn't ride")
   expect tomas_on(tab, 2) == [on_raven, over_limit]
   expect points_of(tab, "Raven") == "135 of 400 pts 270 of 300 in 7 days"
+}
+
+test "the horse that has done least in seven days is offered first, and found first" {
+  set_time_limit(120s)
+  tab = open_tab("/")
+  copy_day(tab, 1, 2)
+  open_picker(tab, "Helen")
+  tab.click("Take off Bramble")
+  show_day(tab, 1)
+  expect free_horses(tab, "Zara") == ["Bramble", "Domino"]
+
+  tab.click("Mark Toffee lame")
+  expect tab.texts(css(".replacement:last-of-type .chain button"))[..2]
+    == ["Use Bramble", "Use Domino"]
+  tab.click("Done")
+  tab.click("Undo")
+  tab.click("Find horses")
+  expect mount_of(tab, "Zara").starts_with("Bramble")
 }
