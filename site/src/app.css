@@ -31,5 +31,6 @@
 .screens :global([aria-selected="true"]) { color: #fff }
 
 @media (max-width: 48rem) {
-  .screens { order: 1; width: 100% }
+  .screens { order: 1; width: 100%; gap: 0; justify-content: space-between }
+  .screens :global([role="tab"]) { margin-inline: 0; padding-inline: 0.2rem }
 }

@@ -1,5 +1,6 @@
 import icons { Icon }
 import site
+import time { Date }
 import widgets/dialog
 import widgets/shortcuts { Command }
 import widgets/tabs
@@ -13,6 +14,7 @@ import ./views/portrait { Portrait }
 import ./views/riders_screen { RidersScreen }
 import ./views/saddles_screen { SaddlesScreen }
 import ./views/undo_buttons { UndoButtons }
+import ./views/week_screen { WeekScreen }
 import ./views/welcome { Welcome }
 import ./views/yard_sheet { PrintBar, YardSheet }
 
@@ -25,6 +27,7 @@ const commands = [
 
 table Screen | label: Str {
   board      | "Board"
+  week       | "Week"
   yard_list  | "Yard list"
   horses     | "Horses"
   riders     | "Riders"
@@ -35,6 +38,11 @@ view Page() {
   var screen = Screen.board
   var shows_backups = false
   var keys = shortcuts.Listener()
+
+  fn open_board(date: Date) {
+    state.show_day(date)
+    @screen = :board
+  }
 
   <div
     class="app"
@@ -70,6 +78,7 @@ view Page() {
           <Welcome/>
           match @screen {
             :board => <BoardScreen/>
+            :week => <WeekScreen on.open_day={open_board(value)}/>
             :yard_list => <PrintBar/>
             :horses => <HorsesScreen/>
             :riders => <RidersScreen/>

@@ -23,7 +23,7 @@ test "a first visit shows the sample's lessons in order, with their horses" {
 test "every screen fits a phone" {
   tab = open_tab("/")
   tab.resize(360, 740)
-  for screen in ["Board", "Yard list", "Horses", "Riders", "Saddles"] {
+  for screen in ["Board", "Week", "Yard list", "Horses", "Riders", "Saddles"] {
     go_to(tab, screen)
     expect not tab.overflows_horizontally(css("html"))
   }

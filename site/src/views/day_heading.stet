@@ -2,10 +2,11 @@
 import icons { Icon }
 import locale
 import time { Date }
+import ../rules/week { week_of }
 import ../state
 
 pub view DayHeading() {
-  live week = [0, 1, 2, 3, 4, 5, 6].filter_map(days => state.date.monday().plus_days(days))
+  live week = week_of(state.date)
 
   <header>
     <h1>{locale.date(state.date, style: :full)}</h1>
@@ -15,15 +16,21 @@ pub view DayHeading() {
       <button class="small" on.click={state.show_day(state.today)}>"Back to today"</button>
     }
     <nav aria-label="Days">
-      <button class="ghost icon" aria-label="Previous week" on.click={move_by(-7)}>
-        <Icon name={icons.chevron_left}/>
-      </button>
-      for date in @week key date.day_number() { <DayButton date={date}/> }
-      <button class="ghost icon" aria-label="Next week" on.click={move_by(7)}>
-        <Icon name={icons.chevron_right}/>
-      </button>
+      <WeekArrows>
+        for date in @week key date.day_number() { <DayButton date={date}/> }
+      </WeekArrows>
     </nav>
   </header>
+}
+
+pub view WeekArrows(children: view()) {
+  <button class="ghost icon" aria-label="Previous week" on.click={move_by(-7)}>
+    <Icon name={icons.chevron_left}/>
+  </button>
+  children()
+  <button class="ghost icon" aria-label="Next week" on.click={move_by(7)}>
+    <Icon name={icons.chevron_right}/>
+  </button>
 }
 
 fn move_by(days: Int) { state.show_day(state.date.plus_days(days) else return) }

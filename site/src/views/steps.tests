@@ -66,7 +66,10 @@ pub fn did_not_ride(tab: BrowserTab, rider: Str) {
 // Shows a day of March 2027, from one that's in the first two weeks.
 pub fn show_day(tab: BrowserTab, day: Int) {
   button = css("nav .day b", text: "{day}")
-  if not tab.is_visible(button) { tab.click(if day > 7 { "Next week" } else { "Previous week" }) }
+  if not tab.is_visible(button) {
+    tab.click(if day > 7 { "Next week" } else { "Previous week" })
+  }
+
   tab.click(button)
 }
 
