@@ -5,6 +5,6 @@ pub view SevenDayFigure(seven: SevenDays, points: Int) {
   total = seven.elsewhere + points
 
   <span class="seven-days" class.danger={total > seven.limit}>
-    "{total} of {seven.limit} in 7 days"
+    "{total} of {seven.limit} "<span class="unit">"in 7 days"</span>
   </span>
 }

@@ -1,5 +1,8 @@
 // The seven-day limit on the page. Each test opens the sample school at 09:00 on Monday, March 1.
+import json
 import test_tabs { BrowserTab, css, open_tab, wait }
+import time { Date }
+import ../rules/sample { sample_school }
 import ./steps {
   copy_day, enter, free_horses, go_to, mount_of, open_picker, points_of, set_limit, show_day,
 }
@@ -222,4 +225,20 @@ test "the horse that has done least in seven days is offered first, and found fi
   tab.click("Undo")
   tab.click("Find horses")
   expect mount_of(tab, "Zara").starts_with("Bramble")
+}
+
+test "a list of many lost days leaves most of a phone's screen free" {
+  set_time_limit(120s)
+  monday = Date { year: 2027, month: 3, day: 1 }
+  var school = sample_school(monday)
+  for date in monday.through(Date { year: 2027, month: 4, day: 30 }) {
+    school.copy_day(monday, date)
+  }
+
+  tab = open_tab("/")
+  tab.store(:local, "school", json.encode(school))
+  tab.resize(360, 740)
+  set_limit(tab, "Juniper", "1")
+  expect tab.texts(css(".toast"))[0].contains("and Friday Apr 30. Yusuf Kaya will need")
+  expect tab.bounding_box(css(".toast")).height <= 300.0
 }
