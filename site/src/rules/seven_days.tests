@@ -1,0 +1,201 @@
+// Generated changes to nine days, checked against sums that are done on paper from the boards.
+import ./board { Board }
+import ./day { Day, Ride, Seat }
+import ./lesson { Lesson, LessonId }
+import ./record { Now }
+import ./safety { obstacle }
+import ./school { Plan, School }
+import ./small_yard { add_lesson, friday, ride }
+import ./yard { Horse, RiderId, SaddleId, SevenDayLimit }
+
+const day_count = 9
+
+// With so few of everything, the changes often meet.
+type Pick = Int where 1 <= it <= 3
+type Pair = Int where 1 <= it <= 2
+type Picks = (Pick, Pick, Pair, Pick)
+type Offset = Int where 0 <= it < day_count
+type Digit = Int where 0 <= it <= 9
+
+type Change =
+  | give
+  | fill
+  | copy_day
+  | edit_lesson
+  | dismount
+  | did_not_ride
+  | limit
+  | lame
+  | sound
+  | tire
+
+// A pause, and then a change on a day. Its last number is a limit, a time or a day to copy.
+type Step = (Digit, Change, Offset, Picks, Digit)
+
+fn picked(picks: Picks) -> Ride {
+  ride(LessonId(picks.0), RiderId(picks.1), HorseId(picks.2), SaddleId(picks.3))
+}
+
+fn date_at(offset: Int) -> Date { Date.from_day_number(friday().date.day_number() + offset) }
+
+fn boards_of(school: School, now: Now) -> List<Board> {
+  List.filled_by(day_count, at => school.board_at(date_at(at), now.minute_of(date_at(at))))
+}
+
+// Makes a change as the page does.
+fn Change.make(self, edit school: School, now: Now, date: Date, target: Ride, digit: Digit) {
+  only_on = if self is :limit | :lame | :sound | :tire { none } else { some(date) }
+  school.prepare(now, only_on)
+  horse = copy school.yard.horses[target.horse]
+  saddles = school.yard.saddles.keys()
+  match self {
+    :give => school.make_moves(date, [target]) catch _ { return }
+    :fill => _ = school.find_horses(date)
+    :copy_day => school.copy_day(date_at(digit % day_count), date)
+    :edit_lesson => {
+      was = copy school.plan_on(date).lessons.get(target.seat.lesson) else return
+      lesson = Lesson { ..was, start: (6 + digit) * 60, minutes: 30 * Int(target.saddle) }
+      school.put_lesson(date, target.seat.lesson, lesson) catch _ { return }
+    }
+    :dismount => for rider in 1..=4 {
+      school.dismount(date, Seat { ..target.seat, rider: RiderId(rider) })
+    }
+    :did_not_ride => school.did_not_ride(date, target.seat.lesson, target.horse)
+    :limit => _ = school.put_horse(
+      target.horse,
+      Horse { ..horse, seven_day_limit: SevenDayLimit.of(digit * 90) },
+      saddles,
+    )
+    :lame => school.yard.mark_lame(target.horse, date)
+    :sound => school.yard.mark_sound(target.horse, date)
+    :tire =>
+      _ = school.put_horse(target.horse, Horse { ..horse, allowance: 60 + digit * 30 }, saddles)
+  }
+
+  school.recall_rides(now, only_on)
+}
+
+// Each day's record, and its unfinished rides.
+type Paper { days: List<Day>, rides: List<List<Ride>> }
+
+fn paper_from(boards: [Board]) -> Paper {
+  Paper {
+    days: boards.map(board => Day { ..board.day, seven_days: Map() }),
+    rides: boards.map(board => board.rides),
+  }
+}
+
+fn Paper.points(self, at: Int, horse: HorseId) -> Int {
+  day = @days[at]
+  day.lessons.keys().sum(id => {
+    has_worked = day.record.work.any(it => it.lesson == id and it.horse == horse)
+    will_work = @rides[at].any(it => it.seat.lesson == id and it.horse == horse)
+    if has_worked or will_work { day.lessons[id].points() } else { 0 }
+  })
+}
+
+fn Paper.busiest(self, at: Int, horse: HorseId) -> Int {
+  var most = 0
+  for first in at - 6..=at {
+    var total = 0
+    for other in max(first, 0)..min(first + 7, day_count) { total += @points(other, horse) }
+    most = max(most, total)
+  }
+
+  most
+}
+
+fn Paper.is_within_limit(self, at: Int, horse: HorseId) -> Bool {
+  limit = @days[at].yard.horses[horse].seven_day_limit else return true
+  @busiest(at, horse) <= limit
+}
+
+fn Paper.fits(take self, at: Int, added: Ride) -> Bool {
+  if obstacle(@days[at], @rides[at], added) is not none { return false }
+  @rides[at].push(added)
+  @is_within_limit(at, added.horse)
+}
+
+// The horse's rides are taken by date and time, and each stays if it fits.
+fn after_cut(before: [Board], after: [Board], horse: HorseId) -> Paper {
+  var paper = paper_from(after)
+  paper.rides = before.map(board => board.rides.filter(it => it.horse != horse))
+  for at, board in before {
+    for it in board.rides.sorted_by(it => board.day.lesson(it).start) {
+      if it.horse == horse and paper.fits(at, it) { paper.rides[at].push(it) }
+    }
+  }
+
+  paper
+}
+
+test "through any changes, the boards keep the limits, and the right rides give way and return" (
+  chosen: [[Picks; 6]; 4],
+  limits: [Digit; 2],
+  changes: [Step; 16],
+) {
+  set_time_limit(120s)
+  var day = friday()
+  _ = add_lesson(edit day, 11 * 60, minutes: 45, activity: :flatwork)
+  _ = add_lesson(edit day, 14 * 60, minutes: 40, activity: :poles)
+  var school = School { yard: day.yard, plans: Map() }
+  for at, offset in [7, 0, 2, 1] {
+    school.plans[date_at(offset)] = Plan { lessons: day.lessons, chosen: chosen[at].map(picked) }
+  }
+
+  var minutes = 8 * 60
+  var steps: List<Step> = [
+    (0, :limit, 0, (1, 1, 1, 1), limits[0]),
+    (0, :limit, 0, (1, 1, 2, 1), limits[1]),
+  ]
+  steps.extend(changes)
+  for (pause, change, offset, picks, digit) in steps {
+    minutes += pause * pause * 5
+    now = Now { date: date_at(minutes / 1440), minute: minutes % 1440 }
+    (before, target) = (boards_of(school, now), picked(picks))
+    change.make(edit school, now, date_at(offset), target, digit)
+    after = boards_of(school, now)
+    paper = paper_from(after)
+    staying = if change == :limit {
+      after_cut(before, after, target.horse)
+    } else {
+      paper_from(before)
+    }
+
+    for at, board in after {
+      // The limits hold, and the figures are true.
+      expect board.rides.all(it => paper.is_within_limit(at, it.horse))
+      for horse, seven in board.day.seven_days {
+        expect seven.elsewhere + board.work(horse) == paper.busiest(at, horse)
+      }
+
+      // A change takes off only the rides that it's about, and does no work on another day.
+      is_changed_day = at == offset and change is not :limit | :lame | :sound | :tire
+      for it in staying.rides[at] {
+        may_go = match change {
+          :lame | :tire => it.horse == target.horse
+          :give | :edit_lesson | :dismount | :did_not_ride =>
+            is_changed_day and it.seat.lesson == target.seat.lesson
+          else => false
+        }
+
+        expect may_go or board.rides.has(it)
+      }
+
+      expect is_changed_day or Set.of(board.day.ridden()) == Set.of(before[at].day.ridden())
+
+      // A ride that's still remembered wouldn't fit, even without those that came back on later
+      // days.
+      var earlier = copy paper
+      for later in at + 1..day_count {
+        if later != offset or change is not :give | :fill | :copy_day | :edit_lesson {
+          earlier.rides[later].retain(it => before[later].rides.has(it))
+        }
+      }
+
+      for it in school.plan_on(date_at(at)).chosen_or_held() {
+        if board.waiting().has(it.seat) { expect not earlier.fits(at, it) }
+      }
+    }
+  }
+}
