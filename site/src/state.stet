@@ -11,6 +11,7 @@ import ./rules/lesson { Lesson, LessonId }
 import ./rules/record { Now }
 import ./rules/sample { sample_school }
 import ./rules/school { Loss, OutOfDate, School }
+import ./rules/seven_days
 import ./rules/yard { Horse, HorseId, Rider, RiderId, Saddle, SaddleId, Yard }
 import ./rules/yard_list { sheet_for }
 
@@ -89,7 +90,7 @@ pub live yard = @school.yard
 pub live horses_by_name = sorted_horses(@yard)
 live minute = @now.minute_of(@date)
 pub live board = @school.board_at(@date, @minute)
-pub live work_elsewhere = @school.work_elsewhere(@date)
+pub live work_elsewhere = seven_days.work_elsewhere(@school, @date)
 pub live sheet = sheet_for(@board)
 pub live chosen = @school.plan_on(@date).chosen_or_held()
 

@@ -1,15 +1,16 @@
 // What must never happen in the yard, as a horse or a groom would put it. These go by the clock and
 // by names, and not by the gaps and ranks that the rules use, so they don't share the rules' slips.
-import time { Date }
+import time { Date, DayNumber }
 import ./board { Board, unmoved }
 import ./chains { suggest }
 import ./day { Ride, Seat }
 import ./lesson { Lesson }
+import ./other_days { points_on }
 import ./record { Work }
-import ./safety { saddling_minutes }
+import ./safety { points_used, saddling_minutes }
 import ./school { School }
-import ./seven_days { Elsewhere }
-import ./yard { Horse, Yard }
+import ./seven_days { Elsewhere, counted, has_figures }
+import ./yard { Horse, HorseId, Yard }
 import ./yard_list { yard_list }
 
 spec fn is_under_way(board: Board, ride: Ride, minute: Int) -> Bool {
@@ -88,12 +89,56 @@ pub proof fn horse_and_saddle_are_free_for_saddling(
   claim (other.horse == ride.horse) == (other.saddle == ride.saddle)
 }
 
-// Each day's board is checked alone, which is only enough while this holds. It allows for the night
-// on which the clocks go forward.
+// Each day's rests are checked alone, which is only enough while this holds. It allows for the
+// night on which the clocks go forward.
 pub proof fn a_rest_ends_before_the_next_day(horse: Horse, tonight: Lesson, tomorrow: Lesson) {
   spec shortest_day = 23 * 60
   claim tonight.start + tonight.minutes + horse.rest_minutes <= shortest_day + tomorrow.start
   claim tonight.start + tonight.minutes + saddling_minutes <= shortest_day + tomorrow.start
+}
+
+// A horse's work on the board of the day with this number, done and planned.
+spec fn work_on(school: School, day: Int, horse: HorseId) -> Int {
+  number = DayNumber.of(day) else return 0
+  date = Date.from_day_number(number)
+  points_on(school, date, school.rides_on(date), horse)
+}
+
+proof fn a_board_has_no_more_than_is_counted(school: School, day: Int, horse: HorseId) {
+  claim work_on(school, day, horse) <= counted(school, day, horse)
+}
+
+// Adds up a horse's work on seven days in a row, one of which is this board's.
+spec fn seven_days_of_work(school: School, board: Board, first: Int, horse: HorseId) -> Int {
+  days = range_list(first, first + 7).map(day => {
+    if day == board.day.date.day_number() {
+      points_used(board.day, board.rides, horse)
+    } else {
+      work_on(school, day, horse)
+    }
+  })
+
+  days[0] + days[1] + days[2] + days[3] + days[4] + days[5] + days[6]
+}
+
+// `school` is any at all, and `board` is any of its boards, as `board_on` and `board_at` claim.
+pub proof fn no_ride_falls_in_seven_days_of_too_much_work(
+  school: School,
+  board: Board,
+  ride: Ride,
+  first: Int,
+) {
+  require has_figures(school, board.day.date, board.day.seven_days) and board.rides.has(ride)
+  require first <= board.day.date.day_number() < first + 7
+  claim if school.yard.horses.get(ride.horse)?.seven_day_limit is some(limit) {
+    seven_days_of_work(school, board, first, ride.horse) <= limit
+  }
+
+  prove every day: Int {
+    work_on(school, day, ride.horse) <= counted(school, day, ride.horse)
+  } by {
+    a_board_has_no_more_than_is_counted(school, day, ride.horse)
+  }
 }
 
 // Otherwise it could run into a day on which its horse is lame or off.

@@ -14,6 +14,11 @@ pub spec fn kept(day: Day, chosen: [Ride]) -> [Ride] {
   if can_join(day, earlier, last) { earlier + [last] } else { earlier }
 }
 
+pub proof fn only_a_broken_rule_leaves_a_ride_off(day: Day, chosen: [Ride], rides: [Ride]) {
+  require rides == kept(day, chosen)
+  claim every ride in chosen { rides.has(ride) or not can_join(day, rides, ride) }
+}
+
 pub proof fn next_can_join(day: Day, rides: [Ride], at: Int) {
   require 0 <= at < rides.size
   claim if is_safe(day, rides) { can_join(day, rides[..at], rides[at]) }

@@ -82,8 +82,12 @@ pub spec fn points_in(
   rides: [Ride],
   horse: HorseId,
 ) -> Int {
-  record.work.sum(work => if work.horse == horse { points_for(lessons, work.lesson) } else { 0 })
+  points_done(lessons, record.work, horse)
     + rides.sum(ride => if ride.horse == horse { points_to_come(lessons, record, ride) } else { 0 })
+}
+
+pub spec fn points_done(lessons: Map<LessonId, Lesson>, done: [Work], horse: HorseId) -> Int {
+  done.sum(work => if work.horse == horse { points_for(lessons, work.lesson) } else { 0 })
 }
 
 spec fn points_to_come(lessons: Map<LessonId, Lesson>, record: Record, ride: Ride) -> Int {

@@ -5,12 +5,17 @@ import ./board { Board, unmoved }
 import ./day { Day, Ride, Seat }
 import ./fill { fill }
 import ./kept {
-  a_safe_plan_is_kept_whole, kept, later_rides_push_none_off, reads_back_in_any_order,
+  a_safe_plan_is_kept_whole, kept, later_rides_push_none_off, only_a_broken_rule_leaves_a_ride_off,
+  reads_back_in_any_order,
 }
 import ./lesson { Lesson, LessonId }
+import ./other_days {
+  a_day_that_fits_spares_the_others, day_fits, figures_stay, a_saved_board_fits, is_day_of,
+  kept_alike, kept_in, spares_other_days,
+}
 import ./record { Now, Record }
-import ./safety { can_join, is_safe, points_in }
-import ./seven_days { Elsewhere, SevenDays, busiest_seven, days_around, reach }
+import ./safety { can_join, is_safe }
+import ./seven_days { has_figures, reach, seven_days_around, work_elsewhere }
 import ./yard { Horse, HorseId, RiderId, SaddleId, Yard }
 
 // `chosen` can include rides that the rules no longer allow. They're kept off the board, but
@@ -68,53 +73,21 @@ pub fn School.new() -> School { School { yard: Yard {}, plans: Map() } }
 
 pub fn School.plan_on(self, date: Date) -> Plan { @plans.get(date) else Plan {} }
 
-fn School.day_on(self, date: Date) -> Day {
+// This knows nothing of the other days, and so of any seven-day limit.
+pub fn School.day_alone(self, date: Date) -> Day {
   plan = @plan_on(date)
-  Day {
-    date,
-    yard: @yard,
-    lessons: plan.lessons,
-    record: plan.record,
-    seven_days: @seven_days(date),
-  }
+  Day { date, yard: @yard, lessons: plan.lessons, record: plan.record }
 }
 
-// Returns each horse's points on a date, for its work and for the rides that are chosen.
-fn School.tally_on(self, date: Date) -> Map<HorseId, Int> {
-  plan = @plans.get(date) else return Map()
-  var tally = Map<HorseId, Int>()
-  for work in plan.record.work {
-    if plan.lessons.get(work.lesson) is some(lesson) {
-      tally[work.horse] = (tally.get(work.horse) else 0) + lesson.points()
-    }
-  }
+fn School.day_on(self, date: Date) -> Day {
+  claim result.date == date and is_day_of(self, result)
 
-  for ride in plan.chosen {
-    if plan.lessons.get(ride.seat.lesson) is some(lesson) and not plan.record.counts(ride) {
-      tally[ride.horse] = (tally.get(ride.horse) else 0) + lesson.points()
-    }
-  }
-
-  tally
-}
-
-// The other days' chosen rides are counted without making their boards, each of which would need
-// its own neighbours'. A board can't have more than those.
-fn School.seven_days(self, date: Date) -> Map<HorseId, SevenDays> {
-  limited = @yard.horses.filter_map((id, horse) => horse.seven_day_limit.map(limit => (id, limit)))
-  if limited.is_empty() { return Map() }
-
-  tallies = days_around(date).map(day => @tally_on(day else return Map()))
-  Map.of(limited, ((id, limit)) => {
-    points = tallies.map(tally => tally.get(id) else 0)
-    (id, SevenDays { limit, elsewhere: busiest_seven(points) })
-  })
+  Day { ..@day_alone(date), seven_days: seven_days_around(self, date) }
 }
 
 // The unfinished rides that are on a date's board, whenever it's read.
-spec fn School.rides_on(self, date: Date) -> [Ride] {
-  plan = @plans.get(date) else return []
-  kept(@day_on(date), plan.chosen)
+pub spec fn School.rides_on(self, date: Date) -> [Ride] {
+  kept_in(self, date, @plan_on(date).chosen)
 }
 
 // Returns the board as it was when the day's work was last recorded.
@@ -123,18 +96,12 @@ pub fn School.board_on(self, date: Date) -> Board {
   claim if @plans.get(date) is some(plan) { identical(result.day.lessons, plan.lessons) }
   claim if not @plans.has(date) { result.day.lessons.is_empty() }
   claim identical(result.day.record, @plan_on(date).record)
+  claim is_day_of(self, result.day)
   claim result.rides == @rides_on(date)
 
-  Board(@day_on(date), @plan_on(date).chosen)
-}
-
-// This reads the other days' boards, since a horse with no limit has remembered rides in `chosen`.
-pub fn School.work_elsewhere(self, date: Date) -> Elsewhere {
-  boards = days_around(date).map(day => day.map(it => @board_on(it)))
-  Map.of(
-    @yard.horses.keys(),
-    id => (id, busiest_seven(boards.map(board => board?.work(id) else 0))),
-  )
+  day = @day_on(date)
+  proof kept_alike(self, day, @plan_on(date).chosen)
+  Board(day, @plan_on(date).chosen)
 }
 
 spec fn is_still_planned(plan: Plan, ride: Ride, minute: Int) -> Bool {
@@ -148,6 +115,7 @@ spec fn is_still_planned(plan: Plan, ride: Ride, minute: Int) -> Bool {
 pub fn School.board_at(self, date: Date, minute: Int) -> Board {
   claim result.day.date == date and identical(result.day.yard, @yard)
   claim identical(result.day.lessons, @plan_on(date).lessons)
+  claim has_figures(self, date, result.day.seven_days)
   claim identical(result.day.record, @board_on(date).record_at(minute))
   claim every ride in result.rides { is_still_planned(@plan_on(date), ride, minute) }
   claim every ride: Ride {
@@ -166,10 +134,7 @@ pub fn School.board_at(self, date: Date, minute: Int) -> Board {
   spec chosen = plan.chosen
   board = Board(Day { ..recorded.day, record: plan.record }, plan.chosen)
   prove board.rides == kept(board.day, chosen)
-  prove every ride in chosen {
-    board.rides.has(ride) or not can_join(board.day, board.rides, ride)
-  }
-
+  proof only_a_broken_rule_leaves_a_ride_off(board.day, chosen, board.rides)
   board
 }
 
@@ -191,6 +156,8 @@ pub fn School.record_work(edit self, date: Date, minute: Int) {
   claim every ride: Ride {
     @plan_on(date).chosen.has(ride) == is_still_planned((old self).plan_on(date), ride, minute)
   }
+
+  claim every ride in @plan_on(date).held { not @plan_on(date).is_over(ride.seat.lesson, minute) }
 
   board = @board_on(date)
   if edit @plans.get(date) is some(plan) { plan.record_work(board, minute) }
@@ -224,16 +191,22 @@ spec fn shows(before: School, after: School, date: Date, rides: [Ride]) -> Bool 
 }
 
 fn School.save(edit self, board: Board) {
-  proved require identical(board.day, @day_on(board.day.date))
+  proved require is_day_of(self, board.day)
   claim shows(old self, self, board.day.date, board.rides)
   claim changes_only_rides(old self, self, board.day.date)
+  claim spares_other_days(old self, self, board.day.date)
 
-  spec remembered = unmoved(@plan_on(board.day.date).chosen, board.rides)
+  spec date = board.day.date
+  spec remembered = unmoved(@plan_on(date).chosen, board.rides)
+    .filter(ride => not @yard.has_seven_day_limit(ride.horse))
   @plans.get_or_insert(board.day.date, Plan {}).put_first(board.rides, @yard)
   prove @plans[board.day.date].chosen == board.rides + remembered
+  proof figures_stay(old self, self, board.day)
   prove @rides_on(board.day.date) == kept(board.day, board.rides + remembered)
   proof a_safe_plan_is_kept_whole(board.day, board.rides)
   proof later_rides_push_none_off(board.day, board.rides, remembered)
+  proof a_saved_board_fits(self, board.day, board.rides, remembered)
+  proof a_day_that_fits_spares_the_others(old self, self, date)
 }
 
 // A ride that has returned to the board may still be behind remembered ones. This puts it ahead of
@@ -251,10 +224,12 @@ pub fn School.settle(edit self, date: Date) {
   board = @board_on(date)
   edit plan = @plans.get(date) else return
   in_order = board.in_order()
-  spec remembered = unmoved(plan.chosen, in_order)
+  spec remembered =
+    unmoved(plan.chosen, in_order).filter(ride => not @yard.has_seven_day_limit(ride.horse))
   proof reads_back_in_any_order(board.day, plan.chosen, in_order, remembered)
   plan.put_first(in_order, @yard)
   prove @plans[date].chosen == in_order + remembered
+  proof figures_stay(old self, self, board.day)
 }
 
 // Comes before a change. `only_on` is the day whose plan will be changed, if nothing else will.
@@ -271,36 +246,70 @@ pub fn School.prepare(edit self, now: Now, only_on: Date?) {
 // that didn't fit them.
 fn School.is_settled(self, date: Date) -> Bool {
   plan = @plan_on(date)
-  day = Day { date, yard: @yard, lessons: plan.lessons, record: plan.record }
   var settled = copy plan
-  settled.put_first(Board(day, plan.chosen).in_order(), @yard)
+  settled.put_first(Board(@day_alone(date), plan.chosen).in_order(), @yard)
   settled.chosen == plan.chosen
+}
+
+// If every day fitted, they all still do, and every board has the rides that it had.
+spec fn takes_no_ride_off(before: School, after: School) -> Bool {
+  if every date: Date { day_fits(before, date) } {
+    every date: Date {
+      day_fits(after, date)
+        and every ride in before.rides_on(date) { after.rides_on(date).has(ride) }
+    }
+  } else {
+    true
+  }
 }
 
 // Brings back the held rides that have room, unless their lessons are over by this minute.
 fn School.recall(edit self, date: Date, minute: Int) {
+  claim takes_no_ride_off(old self, self)
+  claim changes_only_rides(old self, self, date)
+  claim every ride in @rides_on(date) {
+    (old self).plan_on(date).chosen.has(ride)
+      or not @plan_on(date).is_over(ride.seat.lesson, minute)
+  }
+
   plan = @plan_on(date)
   due = plan.held.filter(ride => not plan.is_over(ride.seat.lesson, minute))
   if due.is_empty() { return }
 
-  @save(Board(@day_on(date), plan.chosen + due))
+  day = @day_on(date)
+  proof kept_alike(self, day, plan.chosen)
+  proof later_rides_push_none_off(day, plan.chosen, due)
+  @save(Board(day, plan.chosen + due))
 }
 
 // Follows a change, by giving any room that it made to the held rides, earliest day first.
 // `only_on` is the day whose plan was changed, if nothing else was.
 pub fn School.recall_rides(edit self, now: Now, only_on: Date?) {
+  claim takes_no_ride_off(old self, self) and keeps_work(old self, self)
+
   var dates = @plans.keys()
   if only_on is some(changed) {
     dates.retain(date => (date.day_number() - changed.day_number()).abs() <= reach)
   } else {
-    for date in dates { @hold_lost_rides(date) }
+    for date in dates {
+      invariant takes_no_ride_off(old self, self) and keeps_work(old self, self)
+
+      @hold_lost_rides(date)
+    }
   }
 
-  for date in dates.sorted() { @recall(date, now.minute_of(date)) }
+  for date in dates.sorted() {
+    invariant takes_no_ride_off(old self, self) and keeps_work(old self, self)
+
+    @recall(date, now.minute_of(date))
+  }
 }
 
 // Stops the rides that are no longer on a board from counting on other days.
 fn School.hold_lost_rides(edit self, date: Date) {
+  claim takes_no_ride_off(old self, self) and day_fits(self, date)
+  claim changes_only_rides(old self, self, date)
+
   if @plan_on(date).chosen.any(ride => @yard.has_seven_day_limit(ride.horse)) {
     @save(@board_on(date))
   }
@@ -315,6 +324,7 @@ pub fn School.make_moves(edit self, date: Date, moves: [Ride]) {
   claim succeeds == is_safe(before.day, wanted)
   claim if fails { identical(self, old self) }
   claim if succeeds { shows(old self, self, date, wanted) }
+  claim if succeeds { spares_other_days(old self, self, date) }
   claim changes_only_rides(old self, self, date)
 
   @save(@board_on(date).after(moves) else fail OutOfDate {})
@@ -323,13 +333,14 @@ pub fn School.make_moves(edit self, date: Date, moves: [Ride]) {
 // Mounts as many waiting riders as it can, and returns their rides.
 pub fn School.find_horses(edit self, date: Date) -> List<Ride> {
   claim shows(old self, self, date, (old self).rides_on(date) + result)
+  claim spares_other_days(old self, self, date)
   claim changes_only_rides(old self, self, date)
 
   // A day with no plan isn't given an empty one, which would then be offered to copy.
   if not @plans.has(date) { return [] }
 
   board = @board_on(date)
-  rides = fill(board, elsewhere: @work_elsewhere(date))
+  rides = fill(board, elsewhere: work_elsewhere(self, date))
   prove unmoved(board.rides, rides) == board.rides
   @save(board.after(rides) else panic("`fill` is proved to give safe rides"))
   rides
@@ -398,6 +409,12 @@ pub fn School.put_lesson(edit self, date: Date, id: LessonId, lesson: Lesson) {
   claim if fails { identical(self, old self) }
   claim fails == rewrites_work((old self).plan_on(date), id, lesson)
 
+  // Only a backup that was edited by hand has work for a lesson that isn't there yet.
+  spec before = (old self).plan_on(date)
+  claim if succeeds and (before.lessons.has(id) or not before.record.has_work_in(id)) {
+    spares_other_days(old self, self, date)
+  }
+
   @plan_on(date).check_change(id, lesson)
 
   rides = @board_on(date).rides
@@ -420,6 +437,11 @@ pub fn School.put_lesson(edit self, date: Date, id: LessonId, lesson: Lesson) {
   }
 
   @hold_lost_rides(date)
+  prove if before.lessons.has(id) or not before.record.has_work_in(id) {
+    spares_other_days(old self, self, date)
+  } by {
+    a_day_that_fits_spares_the_others(old self, self, date)
+  }
 }
 
 pub fn School.remove_lesson(edit self, date: Date, id: LessonId) {
@@ -436,9 +458,11 @@ pub fn School.remove_lesson(edit self, date: Date, id: LessonId) {
 
 // Fills an empty day with another's lessons, riders and horses, as a plan with nothing yet done.
 pub fn School.copy_day(edit self, from: Date, to: Date) {
+  claim identical(self, old self) or spares_other_days(old self, self, to)
+
   if not @plan_on(to).lessons.is_empty() { return }
 
-  (source, day) = (@plan_on(from), @day_on(from))
+  (source, day) = (@plan_on(from), @day_alone(from))
   ridden = day.ridden().filter(ride => day.knows(ride)).sorted_by(ride => day.lesson(ride).start)
   rides = ridden + source.chosen_or_held()
   wanted = rides + unmoved(source.lapsed, rides)
@@ -455,6 +479,7 @@ pub fn School.copy_day(edit self, from: Date, to: Date) {
   }
 
   @hold_lost_rides(to)
+  proof a_day_that_fits_spares_the_others(old self, self, to)
 }
 
 // Returns the days that are worth copying to this one: the last on the same weekday, since most

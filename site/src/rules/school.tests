@@ -152,9 +152,9 @@ test "a new limit keeps a later day's ride, ahead of an earlier one that was onl
 test "a horse with no limit is ordered by its busiest seven days, without its remembered rides" {
   var school = school_with([ann_on_pip, ride(noon, ben, pip, red)])
   for days in [-7, -4, 3, 7] { school.copy_day(today, later(days)) }
-  expect school.work_elsewhere(today)[pip] == 120
+  expect work_elsewhere(school, today)[pip] == 120
   school.yard.horses[pip].allowance = 60
-  expect school.work_elsewhere(today)[pip] == 60
+  expect work_elsewhere(school, today)[pip] == 60
 }
 
 // With so few of everything, the rides in a generated plan often compete.

@@ -4,7 +4,7 @@ import ./day { Day, Ride, Seat }
 import ./lesson { Lesson, LessonId }
 import ./record { Now }
 import ./safety { obstacle }
-import ./school { Plan, School }
+import ./school { Plan }
 import ./small_yard { add_lesson, friday, ride }
 import ./yard { Horse, RiderId, SaddleId, SevenDayLimit }
 
