@@ -93,8 +93,6 @@ pub spec fn spares_other_days(before: School, after: School, date: Date) -> Bool
 pub proof fn counted_on(school: School, date: Date, horse: HorseId) {
   claim counted(school, date.day_number(), horse)
     == points_on(school, date, school.plan_on(date).chosen, horse)
-
-  time.epoch_day_round_trip(date)
 }
 
 proof fn others_count_the_same(before: School, after: School, date: Date, horse: HorseId) {
