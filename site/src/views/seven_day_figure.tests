@@ -4,7 +4,8 @@ import test_tabs { BrowserTab, css, open_tab, wait }
 import time { Date }
 import ../rules/sample { sample_school }
 import ./steps {
-  copy_day, enter, free_horses, go_to, mount_of, open_picker, points_of, set_limit, show_day,
+  copy_day, enter, free_horses, give_horse, go_to, mount_of, open_picker, points_of, set_limit,
+  show_day,
 }
 
 with test_tabs
@@ -241,4 +242,40 @@ test "a list of many lost days leaves most of a phone's screen free" {
   set_limit(tab, "Juniper", "1")
   expect tab.texts(css(".toast"))[0].contains("and Friday Apr 30. Yusuf Kaya will need")
   expect tab.bounding_box(css(".toast")).height <= 300.0
+}
+
+test "a day that's copied into the past keeps the limit" {
+  set_time_limit(120s)
+  tab = open_tab("/")
+  set_limit(tab, "Raven", "600")
+  wait(46h)
+  copy_day(tab, 1, 2)
+  expect tomas_on(tab, 2) == [on_raven, "No horse"]
+  expect points_of(tab, "Raven") == "135 of 400 pts 510 of 600 in 7 days"
+}
+
+test "a tab that hasn't heard of another day's ride can't use the same room" {
+  set_time_limit(120s)
+  (office, barn) = (open_tab("/"), open_tab("/", browser: "barn"))
+  for tab in [office, barn] {
+    copy_day(tab, 1, 2)
+    set_limit(tab, "Maple", "510")
+  }
+
+  show_day(office, 1)
+  give_horse(barn, "Callum", "Maple")
+  office.store(:local, "school", barn.stored(:local, "school"), is_heard: false)
+  give_horse(office, "Callum", "Maple")
+  expect office.is_visible("The board has changed, and that's no longer possible.")
+  expect points_of(office, "Maple") == "135 of 420 pts 510 of 510 in 7 days"
+}
+
+test "saving the same limit again is no change, so Undo takes back the cut on every day" {
+  set_time_limit(120s)
+  tab = open_tab("/")
+  copy_day(tab, 1, 2)
+  for _ in 0..2 { set_limit(tab, "Raven", "135") }
+  expect [1, 2].map(day => tomas_on(tab, day)) == [[on_raven, over_limit], [over_limit, over_limit]]
+  tab.click("Undo")
+  expect [1, 2].map(day => tomas_on(tab, day)) == [[on_raven, on_raven], [on_raven, on_raven]]
 }

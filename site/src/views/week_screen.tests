@@ -1,4 +1,7 @@
+import json
 import test_tabs { BrowserTab, css, open_tab, wait }
+import ../rules/large_yard { busy_day }
+import ../rules/school { School }
 import ./steps { copy_day, free_horses, go_to, open_picker, set_limit, show_day }
 
 with test_tabs
@@ -90,4 +93,11 @@ test "an empty school's week says so" {
   tab.click("Remove them all")
   go_to(tab, "Week")
   expect tab.is_visible("There are no horses yet.")
+}
+
+test "a large school's week has all of its horses on one page" {
+  tab = open_tab("/")
+  tab.store(:local, "school", json.encode(School { yard: busy_day(0).yard, plans: Map() }))
+  go_to(tab, "Week")
+  expect tab.count(css("tbody tr")) == 30
 }
