@@ -17,6 +17,7 @@ A first visit shows a sample school. Try marking Bramble lame, and then choose *
 4. **Mark lame** offers each of that horse's remaining riders chains of up to three moves.
 5. If a ride didn't happen, choose its rider, and then **Didn't ride**.
 6. Print the **Yard list**, which says what to saddle, when, and where each saddle goes next.
+7. **Week** shows each horse's work from Monday to Sunday. To cap it, give the horse a **Seven-day limit**.
 
 The top bar has Undo, Redo and Backups. Keep a backup, since clearing the browser's data erases the school. While the page warns that the saved school can't be read, Download gives the damaged text exactly, with "unreadable" in the file's name.
 
@@ -59,7 +60,8 @@ Whatever has been entered, saved or restored, every unfinished ride on every day
 - Each horse gets its rest after a lesson, and stays within its daily allowance. Jumping uses more of that than a walk of the same length.
 - A lesson ends by midnight, and a rest ends before the next day's first lesson, even when the clocks go forward.
 - No horse works while it's lame or on its day off, or jumps if it can't.
-- A saved ride whose lesson isn't over is left off only if it would break a rule, and no ride appears that wasn't saved. A booked rider with no horse is counted as waiting, unless the lesson is over or they didn't ride.
+- No ride falls in any seven days in a row in which its horse's work, done and planned, is over its seven-day limit. The other six days are counted as their boards stood when they were last recorded.
+- A saved ride whose lesson isn't over is left off only if it would break a rule, or is a remembered ride of a horse with a seven-day limit, whose return is only tested. No ride appears that wasn't saved. A booked rider with no horse is counted as waiting, unless the lesson is over or they didn't ride.
 
 Of the work that's done:
 
@@ -71,7 +73,8 @@ That the page records the work before every change, by the right clock, is only 
 
 When the manager makes a change:
 
-- **Choosing a horse or a chain** is refused exactly when it would break a rule, and then nothing changes. Otherwise the board reads back with those moves, and with every other ride as it was. All that it can gain besides is a waiting rider's remembered ride. The yard, the lessons and the other days stay as they were.
+- **Choosing a horse or a chain** is refused exactly when it would break a rule, and then nothing changes. Otherwise the board reads back with those moves, and with every other ride as it was. All that it can gain besides is a waiting rider's remembered ride. The yard, the lessons and the other days' plans stay as they were, until remembered rides are given any room that it made.
+- **Choosing a horse or a chain, Find horses, copying a day, editing a lesson and a remembered ride's return** take no ride off another day's board. This supposes that the rides saved as being on the boards were within the limits, and that no work is recorded for a lesson that's missing. Each of those changes leaves the rides within the limits, and that the page's other changes do is only tested.
 - **A horse that's offered as free** keeps all of the rules, with nobody else moved.
 - **Find horses** moves nobody who already has a horse, and the board reads back with every ride that it found.
 - **Mark lame** makes the horse lame from that day on. **Mark sound** makes it sound from that day on, except for a lameness that was marked to begin later. Neither changes whether another horse is lame, or an earlier day. Editing a horse, or removing another, ends no lameness.
@@ -90,7 +93,7 @@ The search for chains isn't proved. Each chain that it finds goes through a prov
 - has at most three moves, mounts the rider that it's for, and leaves nobody else without a horse;
 - moves nobody in another lesson that has begun, and takes no other rider's horse out of its own lesson once that has begun. Telling it the day and the time is only tested.
 
-The limits on weights, times and rests are checked as a form, a backup or the saved school is read.
+The limits on weights, points, times and rests are checked as a form, a backup or the saved school is read.
 
 ### Where the proofs stop
 
@@ -101,6 +104,7 @@ They cover site/src/rules, and not state.stet or the views, which call the rules
 - That the search finds a chain when there is one, and the shortest first. It's compared with brute force in a small yard. It gives up after 100,000 checks. That's enough on ten generated days of 30 horses and 112 rides, but it can miss one on a harder day.
 - That **Find horses** mounts someone when a horse is free, and that every free horse is offered. Find horses may miss a plan that mounts everyone.
 - That Find horses mounts only those who are waiting. That the passing of time alone changes no ride and no horse's points, and that a lesson counts once for a horse that leaves and comes back. The record is compared with a diary, over generated days of changes.
+- Which rides give way to a seven-day limit, that each returns as soon as there's room and earliest day first, and that the seven-day figure leaves out remembered rides. These are compared with sums done on paper, over generated changes to nine days. That earlier copied rides are kept first, the order in which horses are offered, who's named when a limit is cut, and the Week screen are tested by example.
 - Keeping removed names, what Didn't ride does to the rider, copying a day, and turning to the new day.
 - That removing something, or moving a lesson, takes off only the rides that it's about, and that a ride which returns pushes no other off. That when a horse's limits are cut, it's the later ride that gives way.
 - Telling the day of the week, and writing a time as 08:50.
@@ -117,11 +121,13 @@ They cover site/src/rules, and not state.stet or the views, which call the rules
 - **A rest that has been earned can't be shortened.** A shorter one applies to lessons that begin afterward, and a longer one applies at once.
 - **Rides that are copied or moved into the past count as ridden,** if the rules allow them.
 - **A lesson that has begun can still swap its riders,** since a horse may go lame during it. On a later day, a chain may move any lesson's riders.
+- **A day's own rules come before the seven-day limit.** If a ride breaks both, the day's rule is the reason given. If two copied rides clash with each other, the one that was on the board stays.
+- **On the Week screen, a lesson that's under way is done,** since its points already count in full.
 - **The board shows no weights,** since riders can often see it. They're on the Riders screen, in the dialog for choosing a horse, and in backups.
 
 ## The code
 
-- site/src/rules has the rules, with no vars or views. Start at safety.stet, then board.stet and harms.stet. kept.stet says which saved rides are on a board, and record.stet holds the work that's done.
+- site/src/rules has the rules, with no vars or views. Start at safety.stet, then board.stet and harms.stet. kept.stet says which saved rides are on a board, and record.stet holds the work that's done. seven_days.stet counts the other days' work, and other_days.stet proves that a change spares them.
 - site/src/state.stet has what's saved, and every change to it. site/src/views draws it.
 - saved/ records the saved types, and proofs/ keeps the proofs that took a long search.
 
