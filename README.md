@@ -50,6 +50,14 @@ A page that's showing today turns to the new day when the date changes, once any
 - **The board shows those busiest seven days** for a horse with a limit, and the **Week** screen shows every horse's Monday to Sunday, with no weights.
 - **Undo** takes back a change together with its effects on other days.
 
+### Making room
+
+- **Days to keep,** in Backups, is a whole number from 0 to 365. It's 28 each time the dialog opens, and isn't saved. For anything else, the dialog says what's allowed, and nothing can be forgotten.
+- **It counts calendar days before today,** whichever day is on show. With 10, on March 20, March 10 is kept and March 9 is old. Today and later days are never forgotten.
+- **A day stays while its work counts toward a seven-day limit:** that is, if it's one of the last six, and a horse with a limit worked on it. Forgetting it would let that horse be overworked. The dialog says how many days stay for that reason. A limit that's set later can't count work that has been forgotten.
+- **The button says how many days with lessons it will forget,** and forgets just those. If one of them is no longer there to forget, as when another tab has got there first, it forgets nothing and says so.
+- **A forgotten day has no lessons,** and isn't offered for copying. Horses, riders, saddles and lameness stay, and one Undo brings all of the days back.
+
 ### Proved
 
 Whatever has been entered, saved or restored, every unfinished ride on every day's board keeps these rules, counting the work already done that day:
