@@ -8,6 +8,7 @@ import widgets/toasts
 import ./rules/chains { Chain, suggest }
 import ./rules/day { Ride, Seat }
 import ./rules/lesson { Lesson, LessonId }
+import ./rules/old_days { DaysToKeep }
 import ./rules/record { Now }
 import ./rules/sample { sample_school }
 import ./rules/school { Loss, OutOfDate, School }
@@ -229,9 +230,9 @@ pub fn set_fit(id: SaddleId, horse: HorseId, does_fit: Bool) {
 
 pub fn replace_school(replacement: School) { change(it => it = copy replacement) }
 
-pub fn forget_old_days() {
+pub fn forget_old_days(keep: DaysToKeep) {
   present = @today
-  change(it => it.forget_old_days(present))
+  change(it => old_days.forget_old_days(edit it, present, keep))
 }
 
 pub type Direction = back | forward

@@ -496,15 +496,6 @@ pub fn School.days_booked_after(self, horse: HorseId, after: Date) -> List<Date>
     .sorted()
 }
 
-// Returns the planned days that are more than four weeks past.
-pub fn School.old_days(self, today: Date) -> List<Date> {
-  @plans.keys().filter(date => today.day_number() - date.day_number() > 28)
-}
-
-pub fn School.forget_old_days(edit self, today: Date) {
-  for date in @old_days(today) { @plans.swap_remove(date) }
-}
-
 // A rider who has lost their horse on a date.
 pub data Loss { date: Date, rider: RiderId }
 

@@ -7,12 +7,11 @@ import widgets/dialog
 import widgets/toasts
 import ../rules/school { School }
 import ../state
+import ./make_room { MakeRoom }
 import ./modal { Modal }
 import ./welcome
 
 pub view Backups(on.close) {
-  live old_days = state.school.old_days(state.today).size
-
   <Modal
     title="Your data"
     subtitle="It's saved in this browser, and sent nowhere."
@@ -29,12 +28,7 @@ pub view Backups(on.close) {
           <Icon name={icons.upload}/>"Choose file"
         </FileButton>
       </li>
-      <li>
-        <div>"Make room"<small>"Forget the lessons from more than four weeks ago."</small></div>
-        <button disabled={@old_days == 0} on.click={state.forget_old_days()}>
-          "Forget {@old_days.with_noun("day", "days")}"
-        </button>
-      </li>
+      <MakeRoom/>
       <li>
         <div>"Start again"<small>"Remove every horse, rider, saddle and lesson."</small></div>
         <button on.click={welcome.start_afresh()}>"Empty the school"</button>

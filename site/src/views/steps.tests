@@ -63,13 +63,12 @@ pub fn did_not_ride(tab: BrowserTab, rider: Str) {
   tab.click(css("dialog button", text: "Didn't ride"))
 }
 
-// Shows a day of March 2027, from one that's in the first two weeks.
+// Shows a day of March 2027, from any other.
 pub fn show_day(tab: BrowserTab, day: Int) {
   button = css("nav .day b", text: "{day}")
-  if not tab.is_visible(button) {
-    tab.click(if day > 7 { "Next week" } else { "Previous week" })
-  }
-
+  monday = tab.texts(css("nav .day b"))[0].to_int() else panic("the week's days are numbered")
+  weeks = (day - monday).floor_div(7)
+  for _ in 0..weeks.abs() { tab.click(if weeks > 0 { "Next week" } else { "Previous week" }) }
   tab.click(button)
 }
 

@@ -1,0 +1,139 @@
+// Each test opens the sample school at 09:00 on Monday, March 1.
+import test_tabs { BrowserTab, css, open_tab, wait }
+import ./steps { copy_day, go_to, mount_of, points_of, show_day }
+
+with test_tabs
+
+const allowed = "Enter a whole number from 0 to 365."
+
+// Plans March 1, 2, 8, 20 and 22, and shows the first.
+fn plan_march() -> BrowserTab {
+  tab = open_tab("/")
+  copy_day(tab, 1, 2)
+  copy_day(tab, 1, 8)
+  copy_day(tab, 8, 20)
+  copy_day(tab, 8, 22)
+  show_day(tab, 1)
+  tab
+}
+
+// The page is closed meanwhile, since its clock would tick through every minute.
+fn open_on(tab: BrowserTab, day: Int) -> BrowserTab {
+  tab.close()
+  wait(24h * (day - 1) - 2h)
+  open_tab("/")
+}
+
+fn button_for(tab: BrowserTab, days: Str) -> Text {
+  tab.type("Days to keep", days)
+  tab.texts(css(".choice button"))[0]
+}
+
+fn forget(tab: BrowserTab, keep: Str, button: Str) {
+  tab.click("Backups")
+  tab.type("Days to keep", keep)
+  tab.click(button)
+  expect tab.is_disabled("Forget 0 days")
+  tab.click("Close")
+}
+
+fn lessons_on(tab: BrowserTab, days: [Int]) -> List<Int> {
+  days.map(day => {
+    show_day(tab, day)
+    tab.count(css(".lesson"))
+  })
+}
+
+test "the button counts the old days as the number is typed, which forgets nothing" {
+  set_time_limit(120s)
+  tab = open_on(plan_march(), 20)
+  saved = tab.stored(:local, "school")
+  tab.click("Backups")
+  expect tab.value("Days to keep") == "28" and tab.is_disabled("Forget 0 days")
+  expect not tab.screen().contains("four weeks")
+  for days in ["365", "19"] {
+    expect button_for(tab, days) == "Forget 0 days" and tab.is_disabled("Forget 0 days")
+    expect not tab.is_visible(allowed)
+  }
+
+  expect ["18", "17", "12", "11"].map(days => button_for(tab, days))
+    == ["Forget 1 day", "Forget 2 days", "Forget 2 days", "Forget 3 days"]
+  tab.press("enter")
+  tab.click("Close")
+  expect lessons_on(tab, [1, 2, 8, 20, 22]) == [5, 5, 5, 5, 5]
+  expect tab.stored(:local, "school") == saved
+  tab.click("Backups")
+  expect tab.value("Days to keep") == "28"
+}
+
+test "a forgotten day has no lessons and can't be copied, and the first kept day is whole" {
+  set_time_limit(120s)
+  tab = open_on(plan_march(), 20)
+  forget(tab, "12", "Forget 2 days")
+  if each(false, true) { tab.reload() }
+  expect lessons_on(tab, [1, 2, 3]) == [0, 0, 0] and tab.count(css(".empty button")) == 0
+  show_day(tab, 8)
+  expect tab.texts(css(".seat", showing: "Tomas")).map(it => it.ends_with("Raven Event"))
+    == [true, true]
+}
+
+test "keeping no days spares today and later, whichever is on show, and one Undo brings all back" {
+  set_time_limit(120s)
+  tab = open_on(plan_march(), 20)
+  show_day(tab, 1)
+  forget(tab, "0", "Forget 3 days")
+  expect lessons_on(tab, [1, 2, 8]) == [0, 0, 0]
+  for day in [20, 22] {
+    expect lessons_on(tab, [day]) == [5] and tab.is_visible("3 of 17 rides still without a horse")
+  }
+
+  tab.click("Undo")
+  for day in [1, 2, 8] {
+    expect lessons_on(tab, [day]) == [5] and points_of(tab, "Raven") == "375 of 400 pts"
+  }
+}
+
+test "anything but a whole number from 0 to 365 is refused, with what's allowed" {
+  set_time_limit(120s)
+  tab = open_on(plan_march(), 20)
+  tab.click("Backups")
+  for entry in ["", "-1", "2.5", "366", "abc", "1e1", "99999999999999999999"] {
+    tab.type("Days to keep", entry)
+    expect tab.is_visible(allowed) and tab.is_disabled("Forget 0 days")
+    expect button_for(tab, "18") == "Forget 1 day"
+    expect not tab.is_visible(allowed) and not tab.is_disabled("Forget 1 day")
+  }
+}
+
+test "the yard stays, and so does a lameness that began on a forgotten day" {
+  set_time_limit(120s)
+  first = plan_march()
+  show_day(first, 2)
+  first.click("Mark Pip lame")
+  tab = open_on(first, 20)
+  forget(tab, "7", "Forget 3 days")
+  for rider in ["Poppy", "Mia"] { expect mount_of(tab, rider) == "Needs a horse Pip is lame" }
+  for (screen, rows) in [("Horses", 10), ("Riders", 16), ("Saddles", 8)] {
+    go_to(tab, screen)
+    expect tab.count(css("button[aria-label^='Edit ']")) == rows
+  }
+}
+
+test "left at 28, it keeps four weeks" {
+  set_time_limit(120s)
+  tab = open_on(plan_march(), 30)
+  tab.click("Backups")
+  tab.click("Forget 1 day")
+  tab.click("Close")
+  expect lessons_on(tab, [1, 2]) == [0, 5]
+}
+
+test "the dialog fits a phone, with or without its message" {
+  tab = open_tab("/")
+  tab.resize(320, 640)
+  tab.click("Backups")
+  tab.type("Days to keep", each("28", "abc"))
+  dialog = tab.bounding_box(css("dialog"))
+  expect 0.0 <= dialog.x and dialog.x + dialog.width <= 320.0
+  expect not tab.overflows_horizontally(css("dialog"))
+}
