@@ -230,9 +230,12 @@ pub fn set_fit(id: SaddleId, horse: HorseId, does_fit: Bool) {
 
 pub fn replace_school(replacement: School) { change(it => it = copy replacement) }
 
-pub fn forget_old_days(keep: DaysToKeep) {
+pub fn forget_old_days(keep: DaysToKeep, days: [Date]) {
+  read_clock()
   present = @today
-  change(it => old_days.forget_old_days(edit it, present, keep))
+  change(it => old_days.forget_old_days(edit it, present, keep, days)) catch OutOfDate(_) {
+    toasts.show("The old days have changed, so nothing was forgotten.", kind: :warning)
+  }
 }
 
 pub type Direction = back | forward

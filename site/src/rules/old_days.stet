@@ -1,6 +1,6 @@
 // Which days Make room forgets.
 import time { Date }
-import ./school { School }
+import ./school { OutOfDate, School }
 
 pub type DaysToKeep = Int where 0 <= it <= 365
 
@@ -14,6 +14,12 @@ pub fn old_days(school: School, today: Date, keep: DaysToKeep) -> List<Date> {
     .filter(date => is_old(date, today, keep) and not school.plans[date].lessons.is_empty())
 }
 
-pub fn forget_old_days(edit school: School, today: Date, keep: DaysToKeep) {
-  school.plans.retain((date, _) => not is_old(date, today, keep))
+// Forgets just the `days` that the manager was told of, since another tab or the clock may have
+// changed which are old. An old plan with no lessons goes too, or it would be offered to copy.
+pub fn forget_old_days(edit school: School, today: Date, keep: DaysToKeep, days: [Date]) {
+  still_old = Set.of(old_days(school, today, keep))
+  if not days.all(date => still_old.has(date)) { fail OutOfDate {} }
+
+  for date in days { school.plans.swap_remove(date) }
+  school.plans.retain((date, plan) => not (is_old(date, today, keep) and plan.lessons.is_empty()))
 }

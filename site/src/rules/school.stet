@@ -315,7 +315,7 @@ fn School.hold_lost_rides(edit self, date: Date) {
   }
 }
 
-// Another tab has changed the board since these moves were offered.
+// The school has changed since this was offered, as it can in another tab.
 pub data OutOfDate {}
 
 pub fn School.make_moves(edit self, date: Date, moves: [Ride]) {

@@ -10,6 +10,8 @@ pub view MakeRoom() {
   live keep = read_days(@typed)
   live days: List<Date> = @keep.map(keep => old_days(state.school, state.today, keep)) else []
 
+  fn forget() { state.forget_old_days(@keep else return, @days) }
+
   <li>
     <div class="about">
       "Make room"<small>"Forget the lessons from before the days that you keep."</small>
@@ -25,7 +27,7 @@ pub view MakeRoom() {
           value={edit @typed}
         />
       </label>
-      <button disabled={@days.is_empty()} on.click={state.forget_old_days(@keep else return)}>
+      <button disabled={@days.is_empty()} on.click={forget()}>
         "Forget {@days.size.with_noun("day", "days")}"
       </button>
     </div>

@@ -1,6 +1,8 @@
 // Each test opens the sample school at 09:00 on Monday, March 1.
+import json
 import test_tabs { BrowserTab, css, open_tab, wait }
-import ./steps { copy_day, go_to, mount_of, points_of, show_day }
+import ../rules/school { Plan, School }
+import ./steps { copy_day, give_horse, go_to, mount_of, points_of, show_day }
 
 with test_tabs
 
@@ -136,4 +138,75 @@ test "the dialog fits a phone, with or without its message" {
   dialog = tab.bounding_box(css("dialog"))
   expect 0.0 <= dialog.x and dialog.x + dialog.width <= 320.0
   expect not tab.overflows_horizontally(css("dialog"))
+}
+
+// Another tab saves this school, and the page doesn't hear of it.
+fn save_unheard(tab: BrowserTab, make_change: fn(edit School)) {
+  var school = json.decode<School>(tab.stored(:local, "school") else panic("it has been saved"))
+  make_change(edit school)
+  tab.store(:local, "school", json.encode(school), is_heard: false)
+}
+
+fn march(day: Int) -> Date {
+  Date.parse("2027-03-{day.zero_pad(2)}") else panic("not in March")
+}
+
+const out_of_date = "The old days have changed, so nothing was forgotten."
+
+test "a day that another tab has just planned isn't forgotten uncounted" {
+  set_time_limit(120s)
+  tab = open_on(plan_march(), 20)
+  tab.click("Backups")
+  tab.type("Days to keep", "12")
+  save_unheard(tab, it => it.copy_day(march(1), march(3)))
+  tab.click("Forget 2 days")
+  expect tab.is_visible("Forget 1 day") and not tab.is_visible(out_of_date)
+  tab.click("Close")
+  expect lessons_on(tab, [1, 2, 3, 8]) == [0, 0, 5, 5]
+}
+
+test "if another tab has forgotten one of the counted days, none goes until they're counted again" {
+  set_time_limit(120s)
+  tab = open_on(plan_march(), 20)
+  tab.click("Backups")
+  tab.type("Days to keep", "12")
+  save_unheard(tab, it => _ = it.plans.swap_remove(march(1)))
+  tab.click("Forget 2 days")
+  expect tab.is_visible("Forget 1 day") and tab.is_visible(out_of_date)
+  tab.click("Close")
+  expect lessons_on(tab, [1, 2, 8]) == [0, 5, 5]
+}
+
+test "the count follows the date while the dialog is open" {
+  set_time_limit(120s)
+  tab = open_on(plan_march(), 20)
+  tab.click("Backups")
+  expect button_for(tab, "12") == "Forget 2 days"
+  wait(17h + 1m)
+  tab.click("Forget 3 days")
+  tab.click("Close")
+  expect lessons_on(tab, [8, 20]) == [0, 5]
+}
+
+test "an old plan with no lessons isn't counted, and is cleared away with the rest" {
+  set_time_limit(120s)
+  tab = open_on(plan_march(), 20)
+  save_unheard(tab, it => it.plans[march(3)] = Plan {})
+  tab.reload()
+  forget(tab, "12", "Forget 2 days")
+  expect lessons_on(tab, [4]) == [0] and tab.count(css(".empty button")) == 0
+}
+
+test "making room after a failed save keeps the change that couldn't be saved" {
+  set_time_limit(120s)
+  tab = open_on(plan_march(), 20)
+  tab.set_storage_full(true)
+  give_horse(tab, "Callum", "Fern")
+  forget(tab, "18", "Forget 1 day")
+  expect tab.has_text(css(".alert"), "couldn't save")
+  tab.set_storage_full(false)
+  forget(tab, "0", "Forget 2 days")
+  expect not tab.is_visible(css(".alert"))
+  tab.reload()
+  expect mount_of(tab, "Callum") == "Fern Brown GP" and lessons_on(tab, [1, 2, 8]) == [0, 0, 0]
 }

@@ -1,0 +1,26 @@
+import ./school { Plan }
+import ./small_yard { ann, friday, morning, pip, red, ride }
+
+const today = friday().date
+
+fn ago(days: Int) -> Date { Date.from_day_number(today.day_number() - days) }
+
+// Ann has Pip for 60 points on each of these days.
+fn school_on(days_ago: [Int]) -> School {
+  plan = Plan { lessons: friday().lessons, chosen: [ride(morning, ann, pip, red)] }
+  School { yard: friday().yard, plans: Map.of(days_ago, days => (ago(days), plan)) }
+}
+
+test "the days to keep are counted on the calendar, across a year's end" {
+  school = school_on([366, -400, 0, 365, 1, 11, 10])
+  expect old_days(school, today, 365).map(date => "{date}") == ["2026-01-07"]
+  expect old_days(school, today, 10).max() == Date { year: 2026, month: 12, day: 28 }
+  expect old_days(school, today, 0).sorted() == [366, 365, 11, 10, 1].map(ago)
+}
+
+test "a counted day that has become today again, as the clock was put back, isn't forgotten" {
+  var school = school_on([2, 1])
+  counted = old_days(school, today, 0)
+  expect forget_old_days(edit school, ago(1), 0, counted) fails OutOfDate {}
+  expect school == school_on([2, 1])
+}
