@@ -1,5 +1,6 @@
+import ./record { Now }
 import ./school { Plan }
-import ./small_yard { ann, friday, morning, pip, red, ride }
+import ./small_yard { ann, fern, friday, morning, pip, red, ride }
 
 const today = friday().date
 
@@ -23,4 +24,20 @@ test "a counted day that has become today again, as the clock was put back, isn'
   counted = old_days(school, today, 0)
   expect forget_old_days(edit school, ago(1), 0, counted) fails OutOfDate {}
   expect school == school_on([2, 1])
+}
+
+test "the last six days stay if a horse with a limit worked on them, recorded or not" {
+  var school = school_on([7, 6, 2, 1])
+  school.plans[ago(2)].chosen = [ride(morning, ann, fern, red)]
+  school.yard.horses[pip].seven_day_limit = 35_000
+  if each(false, true) { school.prepare(Now { date: today, minute: 0 }, none) }
+  expect old_days(school, today, 0) == [ago(7), ago(2)]
+  expect [0, 1, 5, 6].map(keep => spared_days(school, today, keep).size) == [2, 1, 1, 0]
+}
+
+test "a counted day stays if its horse has since been given a limit" {
+  var school = school_on([1])
+  counted = old_days(school, today, 0)
+  school.yard.horses[pip].seven_day_limit = 60
+  expect forget_old_days(edit school, today, 0, counted) fails OutOfDate {}
 }

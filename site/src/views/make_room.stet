@@ -1,6 +1,6 @@
 // The row of the Backups dialog that forgets old days.
 import time { Date }
-import ../rules/old_days { DaysToKeep, old_days }
+import ../rules/old_days { DaysToKeep, old_days, spared_days }
 import ../state
 
 pub view MakeRoom() {
@@ -9,6 +9,7 @@ pub view MakeRoom() {
 
   live keep = read_days(@typed)
   live days: List<Date> = @keep.map(keep => old_days(state.school, state.today, keep)) else []
+  live spared = @keep.map(keep => spared_days(state.school, state.today, keep).size) else 0
 
   fn forget() { state.forget_old_days(@keep else return, @days) }
 
@@ -34,6 +35,10 @@ pub view MakeRoom() {
     <p id="days-to-keep-note" class="note" aria-live="polite">
       if @keep is none {
         <span class="danger">"Enter a whole number from 0 to 365."</span>
+      } else if @spared > 0 {
+        "{@spared.with_noun("older day stays", "older days stay")} too, since "
+        if @spared == 1 { "its" } else { "their" }
+        " work still counts toward a horse's seven-day limit."
       }
     </p>
   </li>

@@ -2,7 +2,7 @@
 import json
 import test_tabs { BrowserTab, css, open_tab, wait }
 import ../rules/school { Plan, School }
-import ./steps { copy_day, give_horse, go_to, mount_of, points_of, show_day }
+import ./steps { copy_day, give_horse, go_to, mount_of, points_of, set_limit, show_day }
 
 with test_tabs
 
@@ -209,4 +209,27 @@ test "making room after a failed save keeps the change that couldn't be saved" {
   expect not tab.is_visible(css(".alert"))
   tab.reload()
   expect mount_of(tab, "Callum") == "Fern Brown GP" and lessons_on(tab, [1, 2, 8]) == [0, 0, 0]
+}
+
+test "work that counts toward a seven-day limit isn't forgotten, and the dialog says so" {
+  set_time_limit(120s)
+  first = open_tab("/")
+  set_limit(first, "Raven", "600")
+  copy_day(first, 1, 8)
+  copy_day(first, 8, 14)
+
+  // Without March 8, Raven would seem to have room for today's Show jumping.
+  tab = open_on(first, 14)
+  spared = "1 older day stays too, since its work still counts toward a horse's seven-day limit."
+  tab.click("Backups")
+  expect button_for(tab, "6") == "Forget 1 day" and not tab.is_visible(spared)
+  expect button_for(tab, "0") == "Forget 1 day" and tab.is_visible(spared)
+  tab.click("Forget 1 day")
+  tab.click("Close")
+  expect points_of(tab, "Raven") == "135 of 400 pts 510 of 600 in 7 days"
+  expect lessons_on(tab, [1, 8]) == [0, 5]
+
+  set_limit(tab, "Raven", "")
+  forget(tab, "0", "Forget 1 day")
+  expect lessons_on(tab, [8]) == [0]
 }
