@@ -230,7 +230,7 @@ pub fn set_fit(id: SaddleId, horse: HorseId, does_fit: Bool) {
 
 pub fn replace_school(replacement: School) { change(it => it = copy replacement) }
 
-pub fn forget_old_days(keep: DaysToKeep, days: [Date]) {
+pub fn forget_old_days(keep: DaysToKeep, days: Set<Date>) {
   read_clock()
   present = @today
   change(it => old_days.forget_old_days(edit it, present, keep, days)) catch OutOfDate(_) {

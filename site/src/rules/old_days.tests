@@ -15,8 +15,8 @@ fn school_on(days_ago: [Int]) -> School {
 test "the days to keep are counted on the calendar, across a year's end" {
   school = school_on([366, -400, 0, 365, 1, 11, 10])
   expect old_days(school, today, 365).map(date => "{date}") == ["2026-01-07"]
-  expect old_days(school, today, 10).max() == Date { year: 2026, month: 12, day: 28 }
-  expect old_days(school, today, 0).sorted() == [366, 365, 11, 10, 1].map(ago)
+  expect old_days(school, today, 10).keys().max() == Date { year: 2026, month: 12, day: 28 }
+  expect old_days(school, today, 0).keys().sorted() == [366, 365, 11, 10, 1].map(ago)
 }
 
 test "a counted day that has become today again, as the clock was put back, isn't forgotten" {
@@ -31,7 +31,7 @@ test "the last six days stay if a horse with a limit worked on them, recorded or
   school.plans[ago(2)].chosen = [ride(morning, ann, fern, red)]
   school.yard.horses[pip].seven_day_limit = 35_000
   if each(false, true) { school.prepare(Now { date: today, minute: 0 }, none) }
-  expect old_days(school, today, 0) == [ago(7), ago(2)]
+  expect old_days(school, today, 0) == Set.of([ago(7), ago(2)])
   expect [0, 1, 5, 6].map(keep => spared_days(school, today, keep).size) == [2, 1, 1, 0]
 }
 

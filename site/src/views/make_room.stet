@@ -8,7 +8,7 @@ pub view MakeRoom() {
   var typed = "28"
 
   live keep = read_days(@typed)
-  live days: List<Date> = @keep.map(keep => old_days(state.school, state.today, keep)) else []
+  live days = @keep.map(keep => old_days(state.school, state.today, keep)) else Set<Date>()
   live spared = @keep.map(keep => spared_days(state.school, state.today, keep).size) else 0
 
   fn forget() { state.forget_old_days(@keep else return, @days) }

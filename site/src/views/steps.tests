@@ -68,7 +68,10 @@ pub fn show_day(tab: BrowserTab, day: Int) {
   button = css("nav .day b", text: "{day}")
   monday = tab.texts(css("nav .day b"))[0].to_int() else panic("the week's days are numbered")
   weeks = (day - monday).floor_div(7)
-  for _ in 0..weeks.abs() { tab.click(if weeks > 0 { "Next week" } else { "Previous week" }) }
+  for _ in 0..weeks.abs() {
+    tab.click(if weeks > 0 { "Next week" } else { "Previous week" })
+  }
+
   tab.click(button)
 }
 
