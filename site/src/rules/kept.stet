@@ -1,6 +1,7 @@
 // Which of a day's chosen rides are on its board. This is only for the prover.
 import ./day { Day, Ride }
 import ./safety { can_join, is_safe, points_used }
+import ./yard { HorseId }
 
 // Each ride in turn is kept if it can join those that were kept before it.
 pub spec fn kept(day: Day, chosen: [Ride]) -> [Ride] {
@@ -43,6 +44,9 @@ proof fn start_is_kept(day: Day, rides: [Ride], count: Int) {
 
 pub proof fn later_rides_push_none_off(day: Day, rides: [Ride], later: [Ride]) {
   claim every ride in kept(day, rides) { kept(day, rides + later).has(ride) }
+  claim every horse: HorseId {
+    points_used(day, kept(day, rides), horse) <= points_used(day, kept(day, rides + later), horse)
+  }
 
   if not later.is_empty() {
     later_rides_push_none_off(day, rides, later[..later.size - 1])

@@ -36,7 +36,7 @@ pub spec fn is_day_of(school: School, day: Day) -> Bool {
     and has_figures(school, day.date, day.seven_days)
 }
 
-proof fn joins_alike(school: School, day: Day, rides: [Ride], ride: Ride) {
+pub proof fn joins_alike(school: School, day: Day, rides: [Ride], ride: Ride) {
   require is_day_of(school, day)
   claim can_join(day, rides, ride)
     == (can_join(school.day_alone(day.date), rides, ride)
@@ -95,7 +95,7 @@ pub proof fn counted_on(school: School, date: Date, horse: HorseId) {
     == points_on(school, date, school.plan_on(date).chosen, horse)
 }
 
-proof fn others_count_the_same(before: School, after: School, date: Date, horse: HorseId) {
+pub proof fn others_count_the_same(before: School, after: School, date: Date, horse: HorseId) {
   require changes_only(before, after, date)
   claim every day: Int {
     day == date.day_number() or counted(after, day, horse) == counted(before, day, horse)
@@ -131,15 +131,16 @@ pub proof fn a_saved_board_fits(school: School, day: Day, rides: [Ride], remembe
   require is_day_of(school, day) and is_safe(day, rides)
   require school.plan_on(day.date).chosen == rides + remembered
   require every ride in remembered { not school.yard.has_seven_day_limit(ride.horse) }
-  claim day_fits(school, day.date)
-
-  prove every ride in rides { has_room(school, day.date, rides, ride.horse) }
-  prove every horse: HorseId {
+  claim every horse: HorseId {
     if school.yard.has_seven_day_limit(horse) {
       points_on(school, day.date, rides + remembered, horse)
         == points_on(school, day.date, rides, horse)
     }
   }
+
+  claim day_fits(school, day.date)
+
+  prove every ride in rides { has_room(school, day.date, rides, ride.horse) }
 }
 
 // Any seven days either miss the changed day, or have gained nothing on it, or were checked from

@@ -14,6 +14,10 @@ import ./other_days {
   kept_alike, kept_in, spares_other_days,
 }
 import ./record { Now, Record }
+import ./returns {
+  a_whole_board_counts_truly, could_return, counts_truly, is_recalled,
+  more_work_elsewhere_makes_no_room,
+}
 import ./safety { can_join, is_safe }
 import ./seven_days { has_figures, reach, seven_days_around, work_elsewhere }
 import ./yard { Horse, HorseId, RiderId, SaddleId, Yard }
@@ -49,7 +53,7 @@ fn Plan.forget(edit self, is_gone: fn(Ride) -> Bool) {
   @lapsed.retain(ride => not is_gone(ride))
 }
 
-fn Plan.is_over(self, lesson: LessonId, minute: Int) -> Bool {
+pub fn Plan.is_over(self, lesson: LessonId, minute: Int) -> Bool {
   @lessons.get(lesson) is some(found) and found.phase_at(minute) == :over
 }
 
@@ -195,6 +199,7 @@ fn School.save(edit self, board: Board) {
   claim shows(old self, self, board.day.date, board.rides)
   claim changes_only_rides(old self, self, board.day.date)
   claim spares_other_days(old self, self, board.day.date)
+  claim counts_truly(self, board.day.date)
 
   spec date = board.day.date
   spec remembered = unmoved(@plan_on(date).chosen, board.rides)
@@ -287,10 +292,11 @@ fn School.recall(edit self, date: Date, minute: Int) {
 pub fn School.recall_rides(edit self, now: Now, only_on: Date?) {
   claim takes_no_ride_off(old self, self) and keeps_work(old self, self)
 
-  var dates = @plans.keys()
-  if only_on is some(changed) {
-    dates.retain(date => (date.day_number() - changed.day_number()).abs() <= reach)
-  } else {
+  var dates = @plans.keys().filter(date => is_affected(date, only_on))
+
+  // Holding a lost ride makes room a further six days away, and so calls for a look at every day.
+  if only_on is none or dates.any(date => @has_lost_rides(date)) {
+    dates = @plans.keys()
     for date in dates {
       invariant takes_no_ride_off(old self, self) and keeps_work(old self, self)
 
@@ -303,6 +309,28 @@ pub fn School.recall_rides(edit self, now: Now, only_on: Date?) {
 
     @recall(date, now.minute_of(date))
   }
+}
+
+pub fn is_affected(date: Date, only_on: Date?) -> Bool {
+  changed = only_on else return true
+  (date.day_number() - changed.day_number()).abs() <= reach
+}
+
+// Returns the rides whose horses have seven-day limits.
+pub fn School.limited(self, rides: [Ride]) -> List<Ride> {
+  rides.filter(ride => @yard.has_seven_day_limit(ride.horse))
+}
+
+// Returns whether a ride that's off the board still counts on other days.
+fn School.has_lost_rides(self, date: Date) -> Bool {
+  claim result or counts_truly(self, date)
+
+  limited = @limited(@plan_on(date).chosen)
+  if limited.is_empty() { return false }
+
+  board = @board_on(date)
+  proof if limited == @limited(board.rides) { a_whole_board_counts_truly(self, board.day) }
+  limited != @limited(board.rides)
 }
 
 // Stops the rides that are no longer on a board from counting on other days.

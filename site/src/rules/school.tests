@@ -128,6 +128,21 @@ test "room goes to the earliest day that's waiting, and not to the first that wa
   expect [1, 2, 3].map(days => school.board_on(later(days)).rides.size) == [1, 0, 0]
 }
 
+test "a lost ride that a save still counts is held, and its room goes to a day beyond reach" {
+  var school = limit_pip_to(60, [])
+  school.yard.horses[pip].day_off = :thursday
+  lessons = friday().lessons
+  school.plans[later(6)] = Plan {
+    lessons,
+    chosen: [ann_on_pip],
+    held: [ride(morning, ben, pip, red)],
+  }
+
+  school.plans[later(12)] = Plan { lessons, held: [ann_on_pip] }
+  school.recall_rides(dawn, today)
+  expect school.board_on(later(12)).rides == [ann_on_pip]
+}
+
 test "a held ride that's moved into the past is ridden only if it fits" {
   var school = limit_pip_to(100, [ride(noon, ben, pip, red)])
   school.copy_day(today, later(1))

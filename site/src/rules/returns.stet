@@ -1,0 +1,91 @@
+// That a held ride is back on its board unless it would break a rule. This is only for the prover.
+import time { Date }
+import ./day { Day, Ride }
+import ./kept { kept }
+import ./other_days {
+  changes_only, counted_on, day_fits, has_room, is_day_of, joins_alike, kept_in,
+  others_count_the_same, points_on, spares_other_days,
+}
+import ./record { Now }
+import ./safety { can_join, is_safe }
+import ./school { School }
+import ./seven_days { counted, counted_elsewhere }
+import ./yard { HorseId }
+
+pub spec fn could_return(school: School, date: Date, ride: Ride) -> Bool {
+  can_join(school.day_alone(date), school.rides_on(date), ride)
+    and has_room(school, date, school.rides_on(date) + [ride], ride.horse)
+}
+
+// The day's chosen rides have room, and each held one is either too late or would break a rule.
+pub spec fn is_recalled(school: School, date: Date, minute: Int) -> Bool {
+  plan = school.plan_on(date)
+  day_fits(school, date) and every ride in plan.held {
+    plan.is_over(ride.seat.lesson, minute) or not could_return(school, date, ride)
+  }
+}
+
+// The day counts no more toward any limit than its board has, so saving it again makes no room.
+pub spec fn counts_truly(school: School, date: Date) -> Bool {
+  day_fits(school, date) and every horse: HorseId {
+    if school.yard.has_seven_day_limit(horse) {
+      points_on(school, date, school.plan_on(date).chosen, horse)
+        <= points_on(school, date, school.rides_on(date), horse)
+    }
+  }
+}
+
+proof fn only_limited_rides_count(school: School, date: Date, rides: [Ride], horse: HorseId) {
+  claim if school.yard.has_seven_day_limit(horse) {
+    points_on(school, date, school.limited(rides), horse) == points_on(school, date, rides, horse)
+  }
+}
+
+pub proof fn a_whole_board_counts_truly(school: School, day: Day) {
+  spec chosen = school.plan_on(day.date).chosen
+  spec rides = school.rides_on(day.date)
+
+  require is_day_of(school, day) and is_safe(day, rides)
+  require school.limited(chosen) == school.limited(rides)
+
+  claim counts_truly(school, day.date)
+
+  prove every horse: HorseId {
+    if school.yard.has_seven_day_limit(horse) {
+      points_on(school, day.date, chosen, horse) == points_on(school, day.date, rides, horse)
+    }
+  } by {
+    only_limited_rides_count(school, day.date, chosen, horse)
+    only_limited_rides_count(school, day.date, rides, horse)
+  }
+
+  prove every ride in rides { has_room(school, day.date, rides, ride.horse) }
+  prove every ride in school.limited(chosen) { rides.has(ride) }
+}
+
+pub proof fn more_work_elsewhere_makes_no_room(
+  before: School,
+  after: School,
+  date: Date,
+  other: Date,
+  minute: Int,
+) {
+  require changes_only(before, after, date) and spares_other_days(before, after, date)
+  require every horse: HorseId {
+    if before.yard.has_seven_day_limit(horse) {
+      counted(before, date.day_number(), horse) <= counted(after, date.day_number(), horse)
+    }
+  }
+
+  require other != date and is_recalled(before, other, minute)
+  claim is_recalled(after, other, minute)
+
+  prove every horse: HorseId {
+    if before.yard.has_seven_day_limit(horse) {
+      counted_elsewhere(before, other.day_number(), horse)
+        <= counted_elsewhere(after, other.day_number(), horse)
+    }
+  } by {
+    others_count_the_same(before, after, date, horse)
+  }
+}
