@@ -53,7 +53,7 @@ pub proof fn later_rides_push_none_off(day: Day, rides: [Ride], later: [Ride]) {
   }
 }
 
-proof fn refused_rides_change_nothing(day: Day, rides: [Ride], refused: [Ride]) {
+pub proof fn refused_rides_change_nothing(day: Day, rides: [Ride], refused: [Ride]) {
   require is_safe(day, rides)
   require every ride in refused { not can_join(day, rides, ride) }
   claim kept(day, rides + refused) == rides

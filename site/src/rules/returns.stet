@@ -63,7 +63,22 @@ pub proof fn a_whole_board_counts_truly(school: School, day: Day) {
   prove every ride in school.limited(chosen) { rides.has(ride) }
 }
 
-pub proof fn more_work_elsewhere_makes_no_room(
+// A change to this date leaves every day counting truly that did, and no other day with more to
+// recall.
+pub spec fn makes_no_room(before: School, after: School, date: Date) -> Bool {
+  (every other: Date {
+    if counts_truly(before, other) { counts_truly(after, other) }
+  })
+    and every other: Date {
+      every minute: Int {
+        if other != date and is_recalled(before, other, minute) {
+          is_recalled(after, other, minute)
+        }
+      }
+    }
+}
+
+proof fn a_recalled_day_stays_so(
   before: School,
   after: School,
   date: Date,
@@ -87,5 +102,35 @@ pub proof fn more_work_elsewhere_makes_no_room(
     }
   } by {
     others_count_the_same(before, after, date, horse)
+  }
+}
+
+pub proof fn more_work_makes_no_room(before: School, after: School, date: Date) {
+  require changes_only(before, after, date) and spares_other_days(before, after, date)
+  require counts_truly(before, date) and counts_truly(after, date)
+  require every horse: HorseId {
+    points_on(before, date, before.rides_on(date), horse)
+      <= points_on(after, date, after.rides_on(date), horse)
+  }
+
+  claim makes_no_room(before, after, date)
+
+  prove every horse: HorseId {
+    if before.yard.has_seven_day_limit(horse) {
+      counted(before, date.day_number(), horse) <= counted(after, date.day_number(), horse)
+    }
+  } by {
+    counted_on(before, date, horse)
+    counted_on(after, date, horse)
+  }
+
+  prove every other: Date {
+    every minute: Int {
+      if other != date and is_recalled(before, other, minute) { is_recalled(after, other, minute) }
+    }
+  } by {
+    if other != date and is_recalled(before, other, minute) {
+      a_recalled_day_stays_so(before, after, date, other, minute)
+    }
   }
 }

@@ -6,20 +6,20 @@ import ./day { Day, Ride, Seat }
 import ./fill { fill }
 import ./kept {
   a_safe_plan_is_kept_whole, kept, later_rides_push_none_off, only_a_broken_rule_leaves_a_ride_off,
-  reads_back_in_any_order,
+  reads_back_in_any_order, refused_rides_change_nothing,
 }
 import ./lesson { Lesson, LessonId }
 import ./other_days {
   a_day_that_fits_spares_the_others, day_fits, figures_stay, a_saved_board_fits, is_day_of,
-  kept_alike, kept_in, spares_other_days,
+  counted_on, joins_alike, points_on, kept_alike, kept_in, spares_other_days,
 }
 import ./record { Now, Record }
 import ./returns {
-  a_whole_board_counts_truly, could_return, counts_truly, is_recalled,
-  more_work_elsewhere_makes_no_room,
+  a_whole_board_counts_truly, could_return, counts_truly, is_recalled, makes_no_room,
+  more_work_makes_no_room,
 }
 import ./safety { can_join, is_safe }
-import ./seven_days { has_figures, reach, seven_days_around, work_elsewhere }
+import ./seven_days { counted, has_figures, reach, seven_days_around, work_elsewhere }
 import ./yard { Horse, HorseId, RiderId, SaddleId, Yard }
 
 // `chosen` can include rides that the rules no longer allow. They're kept off the board, but
@@ -38,6 +38,8 @@ pub data Plan {
 }
 
 pub fn Plan.chosen_or_held(self) -> List<Ride> { @chosen + @held }
+
+pub spec fn Plan.has_saved(self, ride: Ride) -> Bool { @chosen.has(ride) or @held.has(ride) }
 
 // The first of two rides that clash is the one that stays. So with the board's rides put first, a
 // remembered ride can't return by pushing one of them off.
@@ -194,16 +196,34 @@ spec fn shows(before: School, after: School, date: Date, rides: [Ride]) -> Bool 
   }
 }
 
+// None of these rides could be added to the board.
+spec fn is_full(board: Board, rides: [Ride]) -> Bool {
+  every ride in rides {
+    board.rides.has(ride) or not can_join(board.day, board.rides, ride)
+  }
+}
+
 fn School.save(edit self, board: Board) {
   proved require is_day_of(self, board.day)
   claim shows(old self, self, board.day.date, board.rides)
   claim changes_only_rides(old self, self, board.day.date)
   claim spares_other_days(old self, self, board.day.date)
-  claim counts_truly(self, board.day.date)
+  claim counts_truly(self, board.day.date) and forgets_no_ride(old self, self)
+  claim every ride in @plan_on(board.day.date).held {
+    (old self).plan_on(board.day.date).has_saved(ride) and not board.rides.has(ride)
+  }
+
+  claim if is_full(board, (old self).plan_on(board.day.date).chosen) {
+    @rides_on(board.day.date) == board.rides
+  }
 
   spec date = board.day.date
   spec remembered = unmoved(@plan_on(date).chosen, board.rides)
     .filter(ride => not @yard.has_seven_day_limit(ride.horse))
+  proof if is_full(board, @plan_on(date).chosen) {
+    refused_rides_change_nothing(board.day, board.rides, remembered)
+  }
+
   @plans.get_or_insert(board.day.date, Plan {}).put_first(board.rides, @yard)
   prove @plans[board.day.date].chosen == board.rides + remembered
   proof figures_stay(old self, self, board.day)
@@ -256,25 +276,38 @@ fn School.is_settled(self, date: Date) -> Bool {
   settled.chosen == plan.chosen
 }
 
-// If every day fitted, they all still do, and every board has the rides that it had.
+// Each day that fitted still does, and its board has the rides that it had.
 spec fn takes_no_ride_off(before: School, after: School) -> Bool {
-  if every date: Date { day_fits(before, date) } {
-    every date: Date {
+  every date: Date {
+    if day_fits(before, date) {
       day_fits(after, date)
         and every ride in before.rides_on(date) { after.rides_on(date).has(ride) }
     }
-  } else {
-    true
+  }
+}
+
+// A saved ride is forgotten only if its rider has a ride on the board in that lesson.
+spec fn forgets_no_ride(before: School, after: School) -> Bool {
+  every date: Date {
+    every ride: Ride {
+      if before.plan_on(date).has_saved(ride) and not after.plan_on(date).has_saved(ride) {
+        day_fits(after, date) and any other in after.rides_on(date) { other.seat == ride.seat }
+      }
+    }
   }
 }
 
 // Brings back the held rides that have room, unless their lessons are over by this minute.
 fn School.recall(edit self, date: Date, minute: Int) {
-  claim takes_no_ride_off(old self, self)
+  claim takes_no_ride_off(old self, self) and forgets_no_ride(old self, self)
   claim changes_only_rides(old self, self, date)
   claim every ride in @rides_on(date) {
     (old self).plan_on(date).chosen.has(ride)
       or not @plan_on(date).is_over(ride.seat.lesson, minute)
+  }
+
+  claim if counts_truly(old self, date) {
+    is_recalled(self, date, minute) and makes_no_room(old self, self, date)
   }
 
   plan = @plan_on(date)
@@ -284,28 +317,94 @@ fn School.recall(edit self, date: Date, minute: Int) {
   day = @day_on(date)
   proof kept_alike(self, day, plan.chosen)
   proof later_rides_push_none_off(day, plan.chosen, due)
-  @save(Board(day, plan.chosen + due))
+  spec wanted = plan.chosen + due
+  board = Board(day, plan.chosen + due)
+  proof only_a_broken_rule_leaves_a_ride_off(board.day, wanted, board.rides)
+  @save(board)
+  prove @rides_on(date) == board.rides
+  proof figures_stay(old self, self, board.day)
+  prove every ride: Ride {
+    could_return(self, date, ride) == can_join(board.day, board.rides, ride)
+  } by {
+    joins_alike(self, board.day, board.rides, ride)
+  }
+
+  prove every ride in @plan_on(date).held {
+    @plan_on(date).is_over(ride.seat.lesson, minute) or wanted.has(ride)
+  }
+
+  prove is_recalled(self, date, minute)
+  proof if counts_truly(old self, date) { more_work_makes_no_room(old self, self, date) }
 }
 
 // Follows a change, by giving any room that it made to the held rides, earliest day first.
 // `only_on` is the day whose plan was changed, if nothing else was.
 pub fn School.recall_rides(edit self, now: Now, only_on: Date?) {
   claim takes_no_ride_off(old self, self) and keeps_work(old self, self)
+  claim forgets_no_ride(old self, self)
+  claim every date: Date {
+    if is_affected(date, only_on) or is_recalled(old self, date, now.minute_of(date)) {
+      is_recalled(self, date, now.minute_of(date))
+    }
+  }
 
   var dates = @plans.keys().filter(date => is_affected(date, only_on))
 
   // Holding a lost ride makes room a further six days away, and so calls for a look at every day.
   if only_on is none or dates.any(date => @has_lost_rides(date)) {
     dates = @plans.keys()
-    for date in dates {
-      invariant takes_no_ride_off(old self, self) and keeps_work(old self, self)
+    @hold_all_lost_rides(dates)
+  }
 
-      @hold_lost_rides(date)
+  @recall_days(dates.sorted(), now)
+}
+
+fn School.hold_all_lost_rides(edit self, dates: [Date]) {
+  claim takes_no_ride_off(old self, self) and keeps_work(old self, self)
+  claim forgets_no_ride(old self, self)
+  claim every date in dates { counts_truly(self, date) }
+  claim keeps_other_plans(old self, self, dates)
+
+  for at, date in dates {
+    invariant takes_no_ride_off(old self, self) and keeps_work(old self, self)
+    invariant forgets_no_ride(old self, self)
+    invariant every done in dates[..at] { counts_truly(self, done) }
+    invariant keeps_other_plans(old self, self, dates)
+
+    @hold_lost_rides(date)
+  }
+}
+
+spec fn keeps_other_plans(before: School, after: School, dates: [Date]) -> Bool {
+  every other: Date {
+    dates.has(other) or identical(after.plans.get(other), before.plans.get(other))
+  }
+}
+
+// Each day's returns only use room up, so one pass is enough.
+fn School.recall_days(edit self, dates: [Date], now: Now) {
+  proved require every date in dates { counts_truly(self, date) }
+  claim takes_no_ride_off(old self, self) and keeps_work(old self, self)
+  claim forgets_no_ride(old self, self)
+  claim every date: Date {
+    if dates.has(date)
+        or not (old @plans).has(date)
+        or is_recalled(old self, date, now.minute_of(date)) {
+      is_recalled(self, date, now.minute_of(date))
     }
   }
 
-  for date in dates.sorted() {
+  for at, date in dates {
     invariant takes_no_ride_off(old self, self) and keeps_work(old self, self)
+    invariant forgets_no_ride(old self, self)
+    invariant every other in dates { counts_truly(self, other) }
+    invariant every other: Date {
+      if dates[..at].has(other)
+          or not (old @plans).has(other)
+          or is_recalled(old self, other, now.minute_of(other)) {
+        is_recalled(self, other, now.minute_of(other))
+      }
+    }
 
     @recall(date, now.minute_of(date))
   }
@@ -335,7 +434,8 @@ fn School.has_lost_rides(self, date: Date) -> Bool {
 
 // Stops the rides that are no longer on a board from counting on other days.
 fn School.hold_lost_rides(edit self, date: Date) {
-  claim takes_no_ride_off(old self, self) and day_fits(self, date)
+  claim takes_no_ride_off(old self, self) and counts_truly(self, date)
+  claim spares_other_days(old self, self, date) and forgets_no_ride(old self, self)
   claim changes_only_rides(old self, self, date)
 
   if @plan_on(date).chosen.any(ride => @yard.has_seven_day_limit(ride.horse)) {
