@@ -121,15 +121,19 @@ fn change<R: Owned, E>(make_change: pure fn(edit School) -> R fails E, only_on: 
     fails E {
   read_clock()
   present = @now
-  (before, outcome) = @saved.change(it => {
+
+  // Undo puts back the school as it was saved, and not as it was prepared, since that's the one in
+  // which every remembered ride is known to have had its chance.
+  (before, prepared, outcome) = @saved.change(it => {
+    as_saved = copy it
     it.prepare(present, only_on)
     unchanged = copy it
     made = make_change(edit it)
     it.recall_rides(present, only_on)
-    (unchanged, made)
+    (as_saved, unchanged, made)
   })
 
-  if before != @school {
+  if prepared != @school {
     @history.record(Snapshot { school: before, changed_on: @changed_on })
     @changed_on = @date
   }

@@ -1,5 +1,5 @@
 import json
-import test_tabs { BrowserTab, css, open_tab }
+import test_tabs { BrowserTab, css, open_tab, wait }
 import ./rules/school { Plan }
 import ./rules/small_yard { ann, ben, fern, friday, morning, pip, red, ride }
 import ./views/steps { enter, give_horse, go_to, mount_of }
@@ -15,6 +15,20 @@ test "Undo takes back a whole fill, and Redo restores it" {
   expect tab.is_visible("2 of 17 rides still without a horse")
   tab.click("Redo")
   expect tab.is_visible("Every rider has a horse") and tab.is_disabled("Redo")
+}
+
+test "Undo and Redo put back just what was saved, though lessons have ended since" {
+  set_time_limit(120s)
+  tab = open_tab("/")
+  give_horse(tab, "Callum", "Fern")
+  before = tab.stored(:local, "school")
+  wait(3h)
+  give_horse(tab, "Zara", "Domino")
+  after = tab.stored(:local, "school")
+  tab.click("Undo")
+  expect tab.stored(:local, "school") == before and mount_of(tab, "Zara") == "Needs a horse"
+  tab.click("Redo")
+  expect tab.stored(:local, "school") == after
 }
 
 test "Undo can't erase another tab's work" {

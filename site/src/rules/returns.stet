@@ -8,7 +8,7 @@ import ./other_days {
 }
 import ./record { Now }
 import ./safety { can_join, is_safe }
-import ./school { School }
+import ./school { School, is_affected }
 import ./seven_days { counted, counted_elsewhere }
 import ./yard { HorseId }
 
@@ -23,6 +23,10 @@ pub spec fn is_recalled(school: School, date: Date, minute: Int) -> Bool {
   day_fits(school, date) and every ride in plan.held {
     plan.is_over(ride.seat.lesson, minute) or not could_return(school, date, ride)
   }
+}
+
+pub spec fn all_recalled(school: School, now: Now) -> Bool {
+  every date: Date { is_recalled(school, date, now.minute_of(date)) }
 }
 
 // The day counts no more toward any limit than its board has, so saving it again makes no room.
@@ -133,4 +137,73 @@ pub proof fn more_work_makes_no_room(before: School, after: School, date: Date) 
       a_recalled_day_stays_so(before, after, date, other, minute)
     }
   }
+}
+
+proof fn same_figures_keep_the_same_rides(
+  before: School,
+  after: School,
+  date: Date,
+  chosen: [Ride],
+) {
+  require identical(after.day_alone(date), before.day_alone(date))
+  require every horse: HorseId {
+    counted_elsewhere(after, date.day_number(), horse)
+      == counted_elsewhere(before, date.day_number(), horse)
+  }
+
+  claim kept_in(after, date, chosen) == kept_in(before, date, chosen)
+
+  if not chosen.is_empty() {
+    same_figures_keep_the_same_rides(before, after, date, chosen[..chosen.size - 1])
+  }
+}
+
+proof fn a_distant_day_stays_recalled(
+  before: School,
+  after: School,
+  changed: Date,
+  date: Date,
+  minute: Int,
+) {
+  require changes_only(before, after, changed) and not is_affected(date, changed)
+  require is_recalled(before, date, minute)
+  claim is_recalled(after, date, minute)
+
+  prove every horse: HorseId {
+    counted_elsewhere(after, date.day_number(), horse)
+      == counted_elsewhere(before, date.day_number(), horse)
+  } by {
+    others_count_the_same(before, after, changed, horse)
+  }
+
+  same_figures_keep_the_same_rides(before, after, date, before.plan_on(date).chosen)
+}
+
+pub proof fn distant_days_stay_recalled(before: School, after: School, changed: Date) {
+  require changes_only(before, after, changed)
+  claim every date: Date {
+    every minute: Int {
+      if not is_affected(date, changed) and is_recalled(before, date, minute) {
+        is_recalled(after, date, minute)
+      }
+    }
+  } by {
+    if not is_affected(date, changed) and is_recalled(before, date, minute) {
+      a_distant_day_stays_recalled(before, after, changed, date, minute)
+    }
+  }
+}
+
+// Time alone only makes it too late for more of them.
+pub proof fn days_stay_recalled_as_time_passes(school: School, now: Now, later: Now) {
+  require all_recalled(school, now) and 0 <= now.minute <= 24 * 60 and 0 <= later.minute
+  require now.date < later.date or (now.date == later.date and now.minute <= later.minute)
+  claim all_recalled(school, later)
+}
+
+// So it is with a new school, and with any that was saved before there were limits.
+pub proof fn a_school_with_no_limits_is_recalled(school: School, now: Now) {
+  require every horse: HorseId { not school.yard.has_seven_day_limit(horse) }
+  require every _, plan in school.plans { plan.held.is_empty() }
+  claim all_recalled(school, now)
 }

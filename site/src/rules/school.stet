@@ -10,13 +10,13 @@ import ./kept {
 }
 import ./lesson { Lesson, LessonId }
 import ./other_days {
-  a_day_that_fits_spares_the_others, day_fits, figures_stay, a_saved_board_fits, is_day_of,
-  counted_on, joins_alike, points_on, kept_alike, kept_in, spares_other_days,
+  a_day_that_fits_spares_the_others, day_fits, figures_stay, a_saved_board_fits, changes_only,
+  is_day_of, counted_on, joins_alike, points_on, kept_alike, kept_in, spares_other_days,
 }
 import ./record { Now, Record }
 import ./returns {
-  a_whole_board_counts_truly, could_return, counts_truly, is_recalled, makes_no_room,
-  more_work_makes_no_room,
+  a_whole_board_counts_truly, all_recalled, distant_days_stay_recalled, could_return, counts_truly,
+  is_recalled, makes_no_room, more_work_makes_no_room,
 }
 import ./safety { can_join, is_safe }
 import ./seven_days { counted, has_figures, reach, seven_days_around, work_elsewhere }
@@ -260,7 +260,11 @@ pub fn School.settle(edit self, date: Date) {
 // Comes before a change. `only_on` is the day whose plan will be changed, if nothing else will.
 // There may be a year of days, so this makes no board that it can do without.
 pub fn School.prepare(edit self, now: Now, only_on: Date?) {
+  claim if only_on is some(changed) { changes_only(old self, self, changed) }
+
   for date in @plans.keys() {
+    invariant if only_on is some(changed) { changes_only(old self, self, changed) }
+
     if only_on is some(changed) and changed != date { continue }
     if not @is_settled(date) { @settle(date) }
     if not @plans[date].is_recorded(now.minute_of(date)) { @record_work(date, now.minute_of(date)) }
@@ -343,8 +347,19 @@ pub fn School.recall_rides(edit self, now: Now, only_on: Date?) {
   claim takes_no_ride_off(old self, self) and keeps_work(old self, self)
   claim forgets_no_ride(old self, self)
   claim every date: Date {
-    if is_affected(date, only_on) or is_recalled(old self, date, now.minute_of(date)) {
-      is_recalled(self, date, now.minute_of(date))
+    if is_affected(date, only_on) { is_recalled(self, date, now.minute_of(date)) }
+  }
+
+  // The days beyond a change's reach need no look, if the change before left them recalled.
+  claim every earlier: School {
+    if only_on is some(changed)
+        and changes_only(earlier, old self, changed)
+        and all_recalled(earlier, now) {
+      all_recalled(self, now)
+    }
+  } by {
+    if only_on is some(changed) and changes_only(earlier, old self, changed) {
+      distant_days_stay_recalled(earlier, old self, changed)
     }
   }
 
@@ -476,6 +491,7 @@ pub fn School.find_horses(edit self, date: Date) -> List<Ride> {
 
 pub fn School.dismount(edit self, date: Date, seat: Seat) {
   claim keeps_work(old self, self)
+  claim changes_only(old self, self, date)
 
   if edit @plans.get(date) is some(plan) {
     plan.chosen.retain(ride => ride.seat != seat)
@@ -487,6 +503,7 @@ pub fn School.dismount(edit self, date: Date, seat: Seat) {
 pub fn School.did_not_ride(edit self, date: Date, lesson: LessonId, horse: HorseId) {
   claim @plan_on(date).record.work == (old self).plan_on(date).record.work
     .filter(work => work.lesson != lesson or work.horse != horse)
+  claim changes_only(old self, self, date)
 
   rides = @board_on(date).all_rides()
   edit plan = @plans.get(date) else return
@@ -534,6 +551,7 @@ fn Plan.check_change(self, id: LessonId, lesson: Lesson) {
 // limit, it's this one's riders who give way.
 pub fn School.put_lesson(edit self, date: Date, id: LessonId, lesson: Lesson) {
   claim keeps_work(old self, self)
+  claim changes_only(old self, self, date)
   claim if fails { identical(self, old self) }
   claim fails == rewrites_work((old self).plan_on(date), id, lesson)
 
@@ -575,6 +593,7 @@ pub fn School.put_lesson(edit self, date: Date, id: LessonId, lesson: Lesson) {
 pub fn School.remove_lesson(edit self, date: Date, id: LessonId) {
   claim fails == any work in (old self).plan_on(date).record.work { work.lesson == id }
   claim if fails { identical(self, old self) }
+  claim changes_only(old self, self, date)
 
   edit plan = @plans.get(date) else return
   if plan.record.has_work_in(id) { fail Refusal.has_work }
@@ -587,6 +606,7 @@ pub fn School.remove_lesson(edit self, date: Date, id: LessonId) {
 // Fills an empty day with another's lessons, riders and horses, as a plan with nothing yet done.
 pub fn School.copy_day(edit self, from: Date, to: Date) {
   claim identical(self, old self) or spares_other_days(old self, self, to)
+  claim changes_only(old self, self, to)
 
   if not @plan_on(to).lessons.is_empty() { return }
 
