@@ -110,6 +110,9 @@ pub fn Board.record_at(self, minute: Int) -> Record {
     @day.record.work.has(work) or any ride in @rides { records(@day, work, ride, minute) }
   }
 
+  claim is_record_at(@day, @rides, result)
+  claim if @day.record.has_no_repeats() { result.has_no_repeats() }
+
   added = @work_begun(minute)
   prove every work in @day.record.work {
     every new in added {
@@ -135,12 +138,29 @@ fn Board.work_begun(self, minute: Int) -> List<Work> {
     any ride in @rides { records(@day, work, ride, minute) }
   }
 
+  claim result.all_distinct(work => (work.horse, work.lesson))
+
   var begun = List<Work>()
   for ride in @rides {
     if @day.lesson(ride).phase_at(minute) != :to_come { begun.push(work_by(@day, ride, minute)) }
   }
 
   begun
+}
+
+// What `record_at` claims, as one word for the lemmas that start from it.
+pub spec fn is_record_at(day: Day, rides: [Ride], record: Record) -> Bool {
+  (every work in day.record.work {
+    any now in record.work { now.is_same(work) and now.rest >= work.rest }
+  })
+    and (every work in day.record.work { work.ridden is none or record.work.has(work) })
+    and (every ride in rides {
+      record.minute < day.lesson(ride).start
+        or any work in record.work { records(day, work, ride, record.minute) }
+    })
+    and every work in record.work {
+      day.record.work.has(work) or any ride in rides { records(day, work, ride, record.minute) }
+    }
 }
 
 spec fn records(day: Day, work: Work, ride: Ride, minute: Int) -> Bool {
@@ -150,6 +170,8 @@ spec fn records(day: Day, work: Work, ride: Ride, minute: Int) -> Bool {
     and work.horse == ride.horse
     and work.rest >= day.horse(ride).rest_minutes
     and (every earlier in day.record.work { not earlier.covers(ride) or work.rest >= earlier.rest })
+    and (work.rest == day.horse(ride).rest_minutes
+      or any earlier in day.record.work { earlier.covers(ride) and work.rest == earlier.rest })
     and if lesson.start + lesson.minutes <= minute {
       work.ride() == ride
     } else {

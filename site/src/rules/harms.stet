@@ -6,8 +6,9 @@ import ./chains { suggest }
 import ./day { Ride, Seat }
 import ./lesson { Lesson }
 import ./other_days { points_on }
-import ./record { Work }
-import ./safety { points_used, saddling_minutes }
+import ./record { Now, Work }
+import ./returns { all_recalled }
+import ./safety { can_join, points_used, saddling_minutes }
 import ./school { School }
 import ./seven_days { Elsewhere, counted, has_figures }
 import ./yard { Horse, HorseId, Yard }
@@ -138,6 +139,25 @@ pub proof fn no_ride_falls_in_seven_days_of_too_much_work(
     work_on(school, day, ride.horse) <= counted(school, day, ride.horse)
   } by {
     a_board_has_no_more_than_is_counted(school, day, ride.horse)
+  }
+}
+
+// `school` is as any change leaves it, which `recall_rides` claims. This reads the board that the
+// page draws, and it's the same whether the ride is chosen or held.
+pub proof fn nobody_waits_for_a_saved_ride_that_could_happen(
+  school: School,
+  now: Now,
+  date: Date,
+  ride: Ride,
+) {
+  spec plan = school.plan_on(date)
+
+  require all_recalled(school, now) and plan.record.has_no_repeats()
+  require plan.chosen.has(ride) or plan.held.has(ride)
+  require plan.lessons.get(ride.seat.lesson) is some(lesson) and now.minute_of(date) < lesson.end()
+
+  claim if school.board_at(date, now.minute_of(date)) returns board {
+    board.rides.has(ride) or not can_join(board.day, board.rides, ride)
   }
 }
 

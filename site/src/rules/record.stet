@@ -51,6 +51,11 @@ pub data Record {
   removed: Removed = Removed {},
 }
 
+// Only a backup that was edited by hand has a horse's work in a lesson twice.
+pub spec fn Record.has_no_repeats(self) -> Bool {
+  @work.all_distinct(work => (work.horse, work.lesson))
+}
+
 pub fn Record.has_work_in(self, lesson: LessonId) -> Bool {
   @work.any(work => work.lesson == lesson)
 }

@@ -17,6 +17,15 @@ pub spec fn could_return(school: School, date: Date, ride: Ride) -> Bool {
     and has_room(school, date, school.rides_on(date) + [ride], ride.horse)
 }
 
+pub proof fn could_return_alike(school: School, day: Day) {
+  require is_day_of(school, day)
+  claim every ride: Ride {
+    could_return(school, day.date, ride) == can_join(day, school.rides_on(day.date), ride)
+  } by {
+    joins_alike(school, day, school.rides_on(day.date), ride)
+  }
+}
+
 // The day's chosen rides have room, and each held one is either too late or would break a rule.
 pub spec fn is_recalled(school: School, date: Date, minute: Int) -> Bool {
   plan = school.plan_on(date)

@@ -98,7 +98,7 @@ spec fn points_to_come(lessons: Map<LessonId, Lesson>, record: Record, ride: Rid
   if is_counted { 0 } else { points_for(lessons, ride.seat.lesson) }
 }
 
-spec fn points_for(lessons: Map<LessonId, Lesson>, id: LessonId) -> Int {
+pub spec fn points_for(lessons: Map<LessonId, Lesson>, id: LessonId) -> Int {
   lesson = lessons.get(id) else return 0
   lesson.minutes * lesson.activity.points_a_minute
 }

@@ -11,12 +11,13 @@ import ./kept {
 import ./lesson { Lesson, LessonId }
 import ./other_days {
   a_day_that_fits_spares_the_others, day_fits, figures_stay, a_saved_board_fits, changes_only,
-  is_day_of, counted_on, joins_alike, points_on, kept_alike, kept_in, spares_other_days,
+  is_day_of, counted_on, points_on, kept_alike, kept_in, spares_other_days,
 }
+import ./passing_time { time_alone_makes_no_room, unfinished }
 import ./record { Now, Record }
 import ./returns {
-  a_whole_board_counts_truly, all_recalled, distant_days_stay_recalled, could_return, counts_truly,
-  is_recalled, makes_no_room, more_work_makes_no_room,
+  a_whole_board_counts_truly, all_recalled, distant_days_stay_recalled, could_return_alike,
+  counts_truly, is_recalled, makes_no_room, more_work_makes_no_room,
 }
 import ./safety { can_join, is_safe }
 import ./seven_days { counted, has_figures, reach, seven_days_around, work_elsewhere }
@@ -130,6 +131,13 @@ pub fn School.board_at(self, date: Date, minute: Int) -> Board {
     }
   }
 
+  claim if is_recalled(self, date, minute) and @plan_on(date).record.has_no_repeats() {
+    every ride in @plan_on(date).held {
+      @plan_on(date).is_over(ride.seat.lesson, minute)
+        or not can_join(result.day, result.rides, ride)
+    }
+  }
+
   var plan = @plan_on(date)
   recorded = @board_on(date)
   plan.record_work(recorded, minute)
@@ -138,6 +146,13 @@ pub fn School.board_at(self, date: Date, minute: Int) -> Board {
   }
 
   spec chosen = plan.chosen
+  proof if recorded.day.record.has_no_repeats() {
+    prove chosen == unfinished(recorded.day, @plan_on(date).chosen, minute)
+    kept_alike(self, recorded.day, @plan_on(date).chosen)
+    time_alone_makes_no_room(recorded.day, @plan_on(date).chosen, plan.record)
+    could_return_alike(self, recorded.day)
+  }
+
   board = Board(Day { ..recorded.day, record: plan.record }, plan.chosen)
   prove board.rides == kept(board.day, chosen)
   proof only_a_broken_rule_leaves_a_ride_off(board.day, chosen, board.rides)
@@ -327,12 +342,7 @@ fn School.recall(edit self, date: Date, minute: Int) {
   @save(board)
   prove @rides_on(date) == board.rides
   proof figures_stay(old self, self, board.day)
-  prove every ride: Ride {
-    could_return(self, date, ride) == can_join(board.day, board.rides, ride)
-  } by {
-    joins_alike(self, board.day, board.rides, ride)
-  }
-
+  proof could_return_alike(self, board.day)
   prove every ride in @plan_on(date).held {
     @plan_on(date).is_over(ride.seat.lesson, minute) or wanted.has(ride)
   }
