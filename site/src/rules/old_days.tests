@@ -1,6 +1,8 @@
+import ./board { Board }
 import ./record { Now }
 import ./school { Plan }
 import ./small_yard { ann, fern, friday, morning, pip, red, ride }
+import ./yard { SevenDayLimit }
 
 const today = friday().date
 
@@ -40,4 +42,31 @@ test "a counted day stays if its horse has since been given a limit" {
   counted = old_days(school, today, 0)
   school.yard.horses[pip].seven_day_limit = 60
   expect forget_old_days(edit school, today, 0, counted) fails OutOfDate {}
+}
+
+type DaysAgo = Int where -3 <= it <= 12
+type FewDays = Int where 0 <= it <= 8
+
+fn boards_from_today(school: School) -> List<Board> {
+  [0, -1, -2, -3].map(days => school.board_at(ago(days), 0))
+}
+
+test "made as the page makes it, it forgets what it counted, and changes no board from today on" (
+  planned: [DaysAgo; 8],
+  keep: FewDays,
+  rides_allowed: FewDays,
+) {
+  var school = school_on(planned)
+  school.yard.horses[pip].seven_day_limit = SevenDayLimit.of(60 * rides_allowed)
+  school.recall_rides(Now { date: ago(13), minute: 0 }, none)
+  (before, counted) = (copy school, old_days(school, today, keep))
+
+  now = Now { date: today, minute: 0 }
+  school.prepare(now, none)
+  forget_old_days(edit school, today, keep, counted)
+  school.recall_rides(now, none)
+  expect before.plans.size - school.plans.size == counted.size
+  expect planned.all(days => days > keep or school.plans.has(ago(days)))
+  expect planned.all(days => days <= max(keep, 6) or not school.plans.has(ago(days)))
+  expect boards_from_today(school) == boards_from_today(before)
 }
