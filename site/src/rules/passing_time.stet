@@ -49,9 +49,6 @@ proof fn points_go_by_lessons(
     prove done.all_distinct(work => (work.horse, work.lesson)) and has_no_repeats(to_come)
     prove done.map(work => work.lesson).all_distinct(id => id)
     prove to_come.map(ride => ride.seat.lesson).all_distinct(id => id)
-    prove every work in done {
-      every ride in to_come { work.lesson != ride.seat.lesson }
-    }
   }
 }
 
@@ -64,7 +61,6 @@ proof fn some_lessons_have_no_more_points(
   claim part.sum(id => points_for(lessons, id)) <= whole.sum(id => points_for(lessons, id))
 
   if part.last() is some(last) and whole.find(last) is some(at) {
-    sum_without(whole, at, id => points_for(lessons, id))
     some_lessons_have_no_more_points(lessons, part[..part.size - 1], whole.without(at))
   }
 }

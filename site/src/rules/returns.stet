@@ -68,6 +68,7 @@ pub proof fn a_whole_board_counts_truly(school: School, day: Day) {
       points_on(school, day.date, chosen, horse) == points_on(school, day.date, rides, horse)
     }
   } by {
+    // Both lists count what their limited rides do, and those are the same.
     only_limited_rides_count(school, day.date, chosen, horse)
     only_limited_rides_count(school, day.date, rides, horse)
   }

@@ -278,8 +278,6 @@ pub fn School.prepare(edit self, now: Now, only_on: Date?) {
   claim if only_on is some(changed) { changes_only(old self, self, changed) }
 
   for date in @plans.keys() {
-    invariant if only_on is some(changed) { changes_only(old self, self, changed) }
-
     if only_on is some(changed) and changed != date { continue }
     if not @is_settled(date) { @settle(date) }
     if not @plans[date].is_recorded(now.minute_of(date)) { @record_work(date, now.minute_of(date)) }
