@@ -19,7 +19,7 @@ A first visit shows a sample school. Try marking Bramble lame, and then choose *
 6. Print the **Yard list**, which says what to saddle, when, and where each saddle goes next.
 7. **Week** shows each horse's work from Monday to Sunday. To cap it, give the horse a **Seven-day limit**.
 
-The top bar has Undo, Redo and Backups. Keep a backup, since clearing the browser's data erases the school. While the page warns that the saved school can't be read, Download gives the damaged text exactly, with "unreadable" in the file's name.
+The top bar has Undo, Redo and Backups. Keep a backup, since clearing the browser's data erases the school. **Make room,** in Backups, forgets the lessons from before the days that you choose to keep. While the page warns that the saved school can't be read, Download gives the damaged text exactly, with "unreadable" in the file's name.
 
 A page that's showing today turns to the new day when the date changes, once any open dialog has closed. If it's showing another day, it stays there.
 
@@ -69,7 +69,7 @@ Whatever has been entered, saved or restored, every unfinished ride on every day
 - A lesson ends by midnight, and a rest ends before the next day's first lesson, even when the clocks go forward.
 - No horse works while it's lame or on its day off, or jumps if it can't.
 - No ride falls in any seven days in a row in which its horse's work, done and planned, is over its seven-day limit. The other six days are counted as their boards stood when they were last recorded.
-- A saved ride whose lesson isn't over is left off only if it would break a rule, or is a remembered ride of a horse with a seven-day limit, whose return is only tested. No ride appears that wasn't saved. A booked rider with no horse is counted as waiting, unless the lesson is over or they didn't ride.
+- A saved ride whose lesson isn't over is left off only if it would break a rule. For a ride that was remembered while its horse had a seven-day limit, that's proved from each change onward, as set out below. No ride appears that wasn't saved. A booked rider with no horse is counted as waiting, unless the lesson is over or they didn't ride.
 
 Of the work that's done:
 
@@ -82,10 +82,15 @@ That the page records the work before every change, by the right clock, is only 
 When the manager makes a change:
 
 - **Choosing a horse or a chain** is refused exactly when it would break a rule, and then nothing changes. Otherwise the board reads back with those moves, and with every other ride as it was. All that it can gain besides is a waiting rider's remembered ride. The yard, the lessons and the other days' plans stay as they were, until remembered rides are given any room that it made.
-- **Choosing a horse or a chain, Find horses, copying a day, editing a lesson and a remembered ride's return** take no ride off another day's board. This supposes that the rides saved as being on the boards were within the limits, and that no work is recorded for a lesson that's missing. Each of those changes leaves the rides within the limits, and that the page's other changes do is only tested.
+- **Choosing a horse or a chain, Find horses, copying a day, editing a lesson and a remembered ride's return** take no ride off another day's board. This supposes that the rides saved as being on the boards were within the limits, and that no work is recorded for a lesson that's missing. Every change leaves the rides within the limits, on the terms of the next point.
+- **After every change, each saved ride whose lesson isn't over is on its board, or would break a rule.** That includes the remembered rides of a horse with a seven-day limit, and it stays true of the boards as time passes. Bringing rides back forgets none, unless its rider has a horse in that lesson.
+  - A change to the yard, a restore and Make room make this true of every day, whatever was saved. A change to one day's plan makes it true for six days either way, and keeps it true of the rest. It's true to begin with of a school that has never had a limit.
+  - It supposes that the clock doesn't go back, and that no horse's work in a lesson is recorded twice, which takes a backup edited by hand.
+  - That the page ends each change by bringing rides back, and that Undo and Redo put back just what was saved, is only tested.
 - **A horse that's offered as free** keeps all of the rules, with nobody else moved.
 - **Find horses** moves nobody who already has a horse, and the board reads back with every ride that it found.
 - **Mark lame** makes the horse lame from that day on. **Mark sound** makes it sound from that day on, except for a lameness that was marked to begin later. Neither changes whether another horse is lame, or an earlier day. Editing a horse, or removing another, ends no lameness.
+- **Make room** never forgets today, a later day or a day that's to be kept. Nor does it take a limited horse's work out of any seven days that reach today. The days that it counts are just the old ones with lessons, apart from those that a limit needs. It forgets all of those, no other day with lessons, and nothing in the yard. It's refused exactly when a counted day can no longer be forgotten, and then nothing changes. Reading the field, and showing that count on the button, are only tested.
 
 On the yard list:
 
@@ -112,7 +117,7 @@ They cover site/src/rules, and not state.stet or the views, which call the rules
 - That the search finds a chain when there is one, and the shortest first. It's compared with brute force in a small yard. It gives up after 100,000 checks. That's enough on ten generated days of 30 horses and 112 rides, but it can miss one on a harder day.
 - That **Find horses** mounts someone when a horse is free, and that every free horse is offered. Find horses may miss a plan that mounts everyone.
 - That Find horses mounts only those who are waiting. That the passing of time alone changes no ride and no horse's points, and that a lesson counts once for a horse that leaves and comes back. The record is compared with a diary, over generated days of changes.
-- Which rides give way to a seven-day limit, that each returns as soon as there's room and earliest day first, and that the seven-day figure leaves out remembered rides. These are compared with sums done on paper, over generated changes to nine days. That earlier copied rides are kept first, the order in which horses are offered, who's named when a limit is cut, and the Week screen are tested by example.
+- Which rides give way to a seven-day limit, that they return earliest day first, and that the seven-day figure leaves out remembered rides. These are compared with sums done on paper, over generated changes to nine days. That earlier copied rides are kept first, the order in which horses are offered, who's named when a limit is cut, and the Week screen are tested by example.
 - Keeping removed names, what Didn't ride does to the rider, copying a day, and turning to the new day.
 - That removing something, or moving a lesson, takes off only the rides that it's about, and that a ride which returns pushes no other off. That when a horse's limits are cut, it's the later ride that gives way.
 - Telling the day of the week, and writing a time as 08:50.
@@ -135,7 +140,7 @@ They cover site/src/rules, and not state.stet or the views, which call the rules
 
 ## The code
 
-- site/src/rules has the rules, with no vars or views. Start at safety.stet, then board.stet and harms.stet. kept.stet says which saved rides are on a board, and record.stet holds the work that's done. seven_days.stet counts the other days' work, and other_days.stet proves that a change spares them.
+- site/src/rules has the rules, with no vars or views. Start at safety.stet, then board.stet and harms.stet. kept.stet says which saved rides are on a board, and record.stet holds the work that's done. seven_days.stet counts the other days' work, and other_days.stet proves that a change spares them. returns.stet and passing_time.stet prove that a remembered ride doesn't wait without cause. old_days.stet has Make room.
 - site/src/state.stet has what's saved, and every change to it. site/src/views draws it.
 - saved/ records the saved types, and proofs/ keeps the proofs that took a long search.
 
