@@ -84,7 +84,7 @@ When the manager makes a change:
 - **Choosing a horse or a chain** is refused exactly when it would break a rule, and then nothing changes. Otherwise the board reads back with those moves, and with every other ride as it was. All that it can gain besides is a waiting rider's remembered ride. The yard, the lessons and the other days' plans stay as they were, until remembered rides are given any room that it made.
 - **Choosing a horse or a chain, Find horses, copying a day, editing a lesson and a remembered ride's return** take no ride off another day's board. This supposes that the rides saved as being on the boards were within the limits, and that no work is recorded for a lesson that's missing. Every change leaves the rides within the limits, on the terms of the next point.
 - **After every change, each saved ride whose lesson isn't over is on its board, or would break a rule.** That includes the remembered rides of a horse with a seven-day limit, and it stays true of the boards as time passes. Bringing rides back forgets none, unless its rider has a horse in that lesson.
-  - A change to the yard, a restore and Make room make this true of every day, whatever was saved. A change to one day's plan makes it true for six days either way, and keeps it true of the rest. It's true to begin with of a school that has never had a limit.
+  - A change to the yard, a restore and Make room make this true of every day, whatever was saved. A change to one day's plan makes it true for six days either way, and keeps it true of the rest. It's true to begin with of a school with no limits, and no rides remembered for one.
   - It supposes that the clock doesn't go back, and that no horse's work in a lesson is recorded twice, which takes a backup edited by hand.
   - That the page ends each change by bringing rides back, and that Undo and Redo put back just what was saved, is only tested.
 - **A horse that's offered as free** keeps all of the rules, with nobody else moved.

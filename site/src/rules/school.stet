@@ -11,7 +11,7 @@ import ./kept {
 import ./lesson { Lesson, LessonId }
 import ./other_days {
   a_day_that_fits_spares_the_others, day_fits, figures_stay, a_saved_board_fits, changes_only,
-  is_day_of, counted_on, points_on, kept_alike, kept_in, spares_other_days,
+  is_day_of, kept_alike, kept_in, spares_other_days,
 }
 import ./passing_time { time_alone_makes_no_room, unfinished }
 import ./record { Now, Record }
@@ -20,7 +20,7 @@ import ./returns {
   counts_truly, is_recalled, makes_no_room, more_work_makes_no_room,
 }
 import ./safety { can_join, is_safe }
-import ./seven_days { counted, has_figures, reach, seven_days_around, work_elsewhere }
+import ./seven_days { has_figures, reach, seven_days_around, work_elsewhere }
 import ./yard { Horse, HorseId, RiderId, SaddleId, Yard }
 
 // `chosen` can include rides that the rules no longer allow. They're kept off the board, but
