@@ -1,7 +1,6 @@
 // That a held ride is back on its board unless it would break a rule. This is only for the prover.
 import time { Date }
 import ./day { Day, Ride }
-import ./kept { kept }
 import ./other_days {
   changes_only, counted_on, day_fits, has_room, is_day_of, joins_alike, kept_in,
   others_count_the_same, points_on, spares_other_days,
