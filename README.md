@@ -68,35 +68,40 @@ Whatever has been entered, saved or restored, every unfinished ride on every day
 - Each horse gets its rest after a lesson, and stays within its daily allowance. Jumping uses more of that than a walk of the same length.
 - A lesson ends by midnight, and a rest ends before the next day's first lesson, even when the clocks go forward.
 - No horse works while it's lame or on its day off, or jumps if it can't.
-- No ride falls in any seven days in a row in which its horse's work, done and planned, is over its seven-day limit. The other six days are counted as their boards stood when they were last recorded.
-- A saved ride whose lesson isn't over is left off only if it would break a rule. For a ride that was remembered while its horse had a seven-day limit, that's proved from each change onward, as set out below. No ride appears that wasn't saved. A booked rider with no horse is counted as waiting, unless the lesson is over or they didn't ride.
+- No ride falls in seven days in a row in which its horse's saved work, done and planned, is over its seven-day limit.
+
+Of who has a horse:
+
+- No unfinished ride appears that wasn't saved.
+- A booked rider with no horse is counted as waiting, unless the lesson is over or they didn't ride.
+- After each change, a saved ride whose lesson isn't over is on its board, or would break a rule. That includes remembered rides, with or without a seven-day limit, and it stays true as time passes.
+- Bringing remembered rides back forgets none, unless its rider has a horse in that lesson. That the other changes go on remembering a ride is only tested.
 
 Of the work that's done:
 
-- Recording a day at a given minute adds the work of each ride that has begun, makes those that have ended ridden, and adds no other work. It leaves no remembered ride that could return to a lesson that's over.
-- Once work is recorded, it stays on the board with its rest and any ridden ride, whatever the yard then becomes. Choosing a horse or a chain, Find horses, taking a rider off, editing a lesson and removing a horse, a rider or a saddle all leave it as it was.
-- Changing or removing a lesson is refused exactly when it would rewrite that work, and then nothing changes. Of a day's work, Didn't ride takes out just that horse's, in that lesson.
-
-That the page records the work before every change, by the right clock, is only tested.
+- Recording a day adds the work of each ride that has begun, makes those that have ended ridden, and adds no other work. No remembered ride can then return to a lesson that's over.
+- Recorded work keeps its rest and any ridden ride, whatever is changed in the yard.
+- Choosing a horse or a chain, Find horses, taking a rider off, editing a lesson and removing a horse, a rider or a saddle all leave the record of that work as it was. Its points come from the lesson's length and activity, and it isn't proved that an unrelated edit or removal leaves those alone.
+- Changing or removing a lesson is refused exactly when it would rewrite that work, and then nothing changes. It isn't proved that removing one lesson leaves the others' work alone.
+- Didn't ride takes out just that horse's work, in that lesson.
 
 When the manager makes a change:
 
-- **Choosing a horse or a chain** is refused exactly when it would break a rule, and then nothing changes. Otherwise the board reads back with those moves, and with every other ride as it was. All that it can gain besides is a waiting rider's remembered ride. The yard, the lessons and the other days' plans stay as they were, until remembered rides are given any room that it made.
-- **Choosing a horse or a chain, Find horses, copying a day, editing a lesson and a remembered ride's return** take no ride off another day's board. This supposes that the rides saved as being on the boards were within the limits, and that no work is recorded for a lesson that's missing. Every change leaves the rides within the limits, on the terms of the next point.
-- **After every change, each saved ride whose lesson isn't over is on its board, or would break a rule.** That includes the remembered rides of a horse with a seven-day limit, and it stays true of the boards as time passes. Bringing rides back forgets none, unless its rider has a horse in that lesson.
-  - A change to the yard, a restore and Make room make this true of every day, whatever was saved. A change to one day's plan makes it true for six days either way, and keeps it true of the rest. It's true to begin with of a school with no limits, and no rides remembered for one.
-  - It supposes that the clock doesn't go back, and that no horse's work in a lesson is recorded twice, which takes a backup edited by hand.
-  - That the page ends each change by bringing rides back, and that Undo and Redo put back just what was saved, is only tested.
+- **Choosing a horse or a chain** is refused exactly when it would break a rule, and then nothing changes. Otherwise the board has those moves, and every other ride as it was. All that it can gain besides is a waiting rider's remembered ride.
 - **A horse that's offered as free** keeps all of the rules, with nobody else moved.
-- **Find horses** moves nobody who already has a horse, and the board reads back with every ride that it found.
+- **Find horses** moves nobody who already has a horse, and the board has every ride that it found.
+- **No ride is taken off another day's board** by choosing a horse or a chain, Find horses, copying a day, editing a lesson or a remembered ride's return.
 - **Mark lame** makes the horse lame from that day on. **Mark sound** makes it sound from that day on, except for a lameness that was marked to begin later. Neither changes whether another horse is lame, or an earlier day. Editing a horse, or removing another, ends no lameness.
-- **Make room** never forgets today, a later day or a day that's to be kept. Nor does it take a limited horse's work out of any seven days that reach today. The days that it counts are just the old ones with lessons, apart from those that a limit needs. It forgets all of those, no other day with lessons, and nothing in the yard. It's refused exactly when a counted day can no longer be forgotten, and then nothing changes. Reading the field, and showing that count on the button, are only tested.
+- **Make room** never forgets today, a later day or a day that's to be kept. In any seven days that reach today, a horse with a limit keeps all of its work.
+  - It counts the old days with lessons, apart from those that a limit needs. It forgets all of those, no other day with lessons, and nothing in the yard.
+  - It's refused exactly when a counted day can no longer be forgotten, and then nothing changes.
+  - Reading the field, and showing the count on the button, are only tested.
 
 On the yard list:
 
 - Each lesson is there once, in order of time, to be saddled ten minutes before it starts. It has one line for each of its rides on the board, with that ride's horse, saddle and rider, and no other line.
 - The horses that it names as lame are just those that are.
-- Riders' weights stay off it: for the same rides, all that the printed sheet is given is the same whatever the riders weigh.
+- Riders' weights stay off it: for the same rides, the list is the same whatever the riders weigh.
 
 ### Checked on every call
 
@@ -110,7 +115,11 @@ The limits on weights, points, times and rests are checked as a form, a backup o
 
 ### Where the proofs stop
 
-They cover site/src/rules, and not state.stet or the views, which call the rules and draw their answers. They cover calls that return, and don't rule out a panic.
+- **They cover the rules, in site/src/rules, and not the page.** Drawing, saving, Undo and use in two tabs aren't proved, and nor is it proved that nothing panics. REVIEWS.md has the bugs that were found there.
+- **Each change is proved by itself.** The page records the work before a change, by the clock, and brings remembered rides back after it. That it always does both, and that they disturb nothing else, is only tested.
+- **They suppose that the device's clock is right.** If it's put back, a ride that was recorded as ridden stays so, even if its horse then goes lame.
+- **An older save with a seven-day limit is covered in full from its first change to the yard, restore or Make room.** Until then, two proofs are weaker: remembered rides return for just six days either side of a change, and other days keep their rides only if those were within the limits.
+- **Those two proofs leave out a backup that was edited by hand** to record the same work twice, or work for a lesson that's missing.
 
 ### Only tested
 
