@@ -2,7 +2,7 @@ import json
 import test_tabs { BrowserTab, css, open_tab, wait }
 import ./rules/school { Plan }
 import ./rules/small_yard { ann, ben, fern, friday, morning, pip, red, ride }
-import ./views/steps { enter, give_horse, go_to, mount_of }
+import ./views/steps { amend, enter, give_horse, go_to, mount_of }
 
 with test_tabs
 
@@ -84,6 +84,37 @@ test "Undo can't put a lame horse back to work, in a tab that hasn't heard that 
   office.click("Undo")
   expect mount_of(office, "Poppy") == "Needs a horse Pip is lame"
   expect office.is_disabled("Undo")
+}
+
+// Returns a tab that couldn't save Callum's horse, and another that has since marked Raven lame.
+fn overtaken_tabs() -> (BrowserTab, BrowserTab) {
+  office = open_tab("/")
+  amend(office, "Riders", "Arlo Reid", [("weight", "32")])
+  office.set_storage_full(true)
+  give_horse(office, "Callum", "Fern")
+  expect office.has_text(css(".alert"), "couldn't save")
+  office.set_storage_full(false)
+
+  barn = open_tab("/")
+  barn.click("Mark Raven lame")
+  barn.click("Done")
+  (office, barn)
+}
+
+fn has_raven_lame(tab: BrowserTab) -> Bool {
+  tab.texts(css(".seat", showing: "Tomas")).count(it => it.contains("Needs a horse Raven is lame"))
+    == 2
+}
+
+test "after a failed save, Undo, Redo and Find horses leave another tab's lame horse lame" {
+  set_time_limit(120s)
+  (office, barn) = overtaken_tabs()
+  for button in ["Undo", "Redo", "Find horses"] {
+    office.click(button)
+    expect has_raven_lame(barn)
+    barn.reload()
+    expect has_raven_lame(barn)
+  }
 }
 
 // Each way to write the school out. The last of its `buttons` is the one that writes.
