@@ -18,6 +18,9 @@ import ./views/week_screen { WeekScreen }
 import ./views/welcome { Welcome }
 import ./views/yard_sheet { PrintBar, YardSheet }
 
+// No button can get around the check that a save erases nothing of another tab's.
+claim never uses Storage.set except [state.change]
+
 const config = site.Config { base: "./" }
 
 const commands = [

@@ -130,6 +130,8 @@ table Write | screen: Str | buttons: [Str] {
   removal   | "Riders"    | ["Edit Mia Novak", "Remove"]
   saddle    | "Saddles"   | ["Edit Event", "Save"]
   fit       | "Saddles"   | ["Event fits Pip"]
+  copy_day  | "Board"     | ["Next week", "Copy Monday, March 1, 2027"]
+  empty     | "Board"     | ["Backups", "Empty the school", "Remove them all"]
   backup    | "Board"     | ["Backups", "Download"]
 }
 
@@ -161,6 +163,23 @@ test "a tab writes the same, whether or not it has heard of another's save" {
   write = each(Write.all)
   (awake, frozen) = (open_tab("/"), open_tab("/", browser: "frozen"))
   expect write.after_corrections(frozen, false) == write.after_corrections(awake, true)
+}
+
+test "a tab whose save failed writes nothing over another's, whatever it does, awake or asleep" {
+  set_time_limit(120s)
+  (write, is_heard) = (each(Write.all), each(true, false))
+  tab = open_tab("/")
+  tab.set_storage_full(true)
+  give_horse(tab, "Callum", "Fern")
+  go_to(tab, write.screen)
+  last = write.buttons.size - 1
+  for button in write.buttons[..last] { tab.click(button) }
+
+  tab.set_storage_full(false)
+  theirs = json.encode(sample_school(Date { year: 2027, month: 3, day: 2 }))
+  tab.store(:local, "school", theirs, is_heard: is_heard)
+  tab.click(write.buttons[last])
+  expect tab.stored(:local, "school") == theirs
 }
 
 test "easing a rule takes no ride off any day, however long ago or far ahead" {
