@@ -19,7 +19,7 @@ import ./views/welcome { Welcome }
 import ./views/yard_sheet { PrintBar, YardSheet }
 
 // No button can get around the check that a save erases nothing of another tab's.
-claim never uses Storage.set except [state.change]
+claim never uses Storage.set except [state.save]
 
 const config = site.Config { base: "./" }
 

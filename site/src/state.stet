@@ -83,10 +83,19 @@ live saved = storage.slot(
 
 pub live has_save_failed = @saved.has_failed
 
+// What was stored when this tab last looked, with no unsaved changes of its own.
+var last_read: Text? = none
+
+// Once another tab has saved while this one couldn't, this tab's school is here, and is never
+// saved. The slot won't do, since it takes the other tab's as soon as Undo takes back what's
+// unsaved.
+var out_of_date: School? = none
+pub live is_out_of_date = @out_of_date is not none
+
 // After a failed save, it's the changes that are at risk, and the damaged text stays where it is.
 pub live is_unreadable = @saved.is_unreadable and not @has_save_failed
 
-pub live school = @saved.value
+pub live school = @out_of_date else @saved.value
 pub live yard = @school.yard
 pub live horses_by_name = sorted_horses(@yard)
 live minute = @now.minute_of(@date)
@@ -96,8 +105,27 @@ pub live sheet = sheet_for(@board)
 pub live chosen = @school.plan_on(@date).chosen_or_held()
 
 // A tab that was frozen may have missed another's save. So whatever writes out what it has read,
-// other than inside `change`, calls this first.
-pub fn catch_up() { @saved.read_again() }
+// other than inside `save`, calls this first.
+pub fn catch_up() {
+  if @is_out_of_date { return }
+
+  @saved.read_again()
+  stored = Storage.get(:local, storage_key)
+  if not @has_save_failed {
+    @last_read = stored
+  } else if stored != @last_read {
+    @out_of_date = @saved.value
+  }
+}
+
+// Edits the newest saved school, or this tab's own if it has changes that couldn't be saved.
+fn save<R: Owned, E>(make_change: pure fn(edit School) -> R fails E) -> R fails E {
+  catch_up()
+  var own = copy @out_of_date else return @saved.change(make_change)
+  outcome = make_change(edit own)
+  @out_of_date = own
+  outcome
+}
 
 // Returns what's saved, if it can't be read.
 pub fn damaged_text() -> Text? {
@@ -115,7 +143,7 @@ pub fn suggestions(seat: Seat, wanted: Size) -> List<Chain> {
   suggest(@board, seat, wanted, now: @minute, elsewhere: @work_elsewhere)
 }
 
-// Every change to the school goes through here. `only_on` is for one that can take no ride off
+// Every change but Undo and Redo goes through here. `only_on` is for one that can take no ride off
 // another day, since there may be a year of them to settle.
 fn change<R: Owned, E>(make_change: pure fn(edit School) -> R fails E, only_on: Date? = none) -> R
     fails E {
@@ -124,7 +152,7 @@ fn change<R: Owned, E>(make_change: pure fn(edit School) -> R fails E, only_on: 
 
   // Undo puts back the school as it was saved, and not as it was prepared, since that's the one in
   // which every remembered ride is known to have had its chance.
-  (before, prepared, outcome) = @saved.change(it => {
+  (before, prepared, outcome) = save(it => {
     as_saved = copy it
     it.prepare(present, only_on)
     unchanged = copy it
@@ -254,7 +282,7 @@ pub fn step(direction: Direction) {
   }
 
   if not has_moved { return }
-  @saved.set(restored.school)
+  save(it => it = copy restored.school)
   @date = if direction == :back { @changed_on } else { restored.changed_on }
   @changed_on = restored.changed_on
 }
