@@ -21,6 +21,8 @@ A first visit shows a sample school. Try marking Bramble lame, and then choose *
 
 The top bar has Undo, Redo and Backups. Keep a backup, since clearing the browser's data erases the school. **Make room,** in Backups, forgets the lessons from before the days that you choose to keep. While the page warns that the saved school can't be read, Download gives the damaged text exactly, with "unreadable" in the file's name.
 
+If a save fails, the page says so, and keeps the changes until one works. But once another tab has saved, a tab with unsaved changes saves nothing more, by Undo, Redo or any change, even if it was asleep at the time. It says that another tab has changed the school, and its yard list says that it's out of date. Download still gives its own version. **Use the saved school** drops its unsaved changes and its Undo, and it then saves as usual. That reloads the page if the saved school is damaged, gone or from another version.
+
 A page that's showing today turns to the new day when the date changes, once any open dialog has closed. If it's showing another day, it stays there.
 
 ## The rules

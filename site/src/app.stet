@@ -19,7 +19,7 @@ import ./views/welcome { Welcome }
 import ./views/yard_sheet { PrintBar, YardSheet }
 
 // No button can get around the check that a save erases nothing of another tab's.
-claim never uses Storage.set except [state.save]
+claim never uses Storage.set except [state.save, state.use_saved_school]
 
 const config = site.Config { base: "./" }
 
@@ -89,7 +89,7 @@ view Page() {
           }
         </div>
         <div class.paper-only={@screen != :yard_list}>
-          <YardSheet sheet={state.sheet}/>
+          <YardSheet sheet={state.sheet} is_out_of_date={state.is_out_of_date}/>
         </div>
       </tabs.Panel>
     </main>

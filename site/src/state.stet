@@ -1,4 +1,6 @@
 // The saved school, and the day that's on show.
+import browser
+import json
 import locale
 import page
 import storage
@@ -50,6 +52,7 @@ task notice_waking {
   loop {
     await Window.wait_for(["focus", "visibilitychange", "beforeprint"])
     read_clock()
+    catch_up()
   }
 }
 
@@ -95,6 +98,8 @@ pub live is_out_of_date = @out_of_date is not none
 // After a failed save, it's the changes that are at risk, and the damaged text stays where it is.
 pub live is_unreadable = @saved.is_unreadable and not @has_save_failed
 
+live other_tabs = storage.watch(storage_key, on.outside_change: catch_up())
+
 pub live school = @out_of_date else @saved.value
 pub live yard = @school.yard
 pub live horses_by_name = sorted_horses(@yard)
@@ -125,6 +130,18 @@ fn save<R: Owned, E>(make_change: pure fn(edit School) -> R fails E) -> R fails 
   outcome = make_change(edit own)
   @out_of_date = own
   outcome
+}
+
+// Drops this tab's unsaved changes. The slot only lets go of those by saving, so it's given just
+// what's there already. If this page can't write that, as when it's damaged, it starts afresh.
+pub fn use_saved_school() {
+  stored = Storage.get(:local, storage_key) else ""
+  theirs = json.try_decode<School>(stored) else return window.location.reload()
+  if json.encode(theirs) != stored { return window.location.reload() }
+
+  @saved.set(theirs)
+  @out_of_date = none
+  @history.clear()
 }
 
 // Returns what's saved, if it can't be read.

@@ -2,7 +2,7 @@ import json
 import test_tabs { BrowserTab, css, open_tab, wait }
 import ./rules/school { Plan }
 import ./rules/small_yard { ann, ben, fern, friday, morning, pip, red, ride }
-import ./views/steps { amend, enter, give_horse, go_to, mount_of }
+import ./views/steps { amend, enter, give_horse, go_to, mount_of, printed }
 
 with test_tabs
 
@@ -115,6 +115,84 @@ test "after a failed save, Undo, Redo and Find horses leave another tab's lame h
     barn.reload()
     expect has_raven_lame(barn)
   }
+}
+
+fn says_out_of_date(tab: BrowserTab) -> Bool {
+  tab.texts(css(".alert")).any(it => it.starts_with("Another tab has changed the school"))
+}
+
+test "that tab says why it can't save, on paper too, and goes on saying so" {
+  set_time_limit(120s)
+  (office, barn) = overtaken_tabs()
+  for button in ["Next week", "Undo", "Redo", "Find horses"] {
+    office.click(button)
+    expect says_out_of_date(office) and not office.screen().contains("make room")
+    expect printed(office).contains("This list is out of date.")
+  }
+
+  expect not barn.is_visible(css(".alert")) and not printed(barn).contains("out of date")
+}
+
+test "it downloads its own school, and saves as usual once it uses the saved one" {
+  set_time_limit(120s)
+  (office, barn) = overtaken_tabs()
+  office.click("Backups")
+  office.click("Download")
+  office.click("Close")
+  phone = open_tab("/", browser: "phone")
+  phone.store(:local, "school", office.downloads()[0].text())
+  expect mount_of(phone, "Callum") == "Fern Brown GP" and not has_raven_lame(phone)
+
+  go_to(office, "Riders")
+  office.set_storage_full(each(false, true))
+  office.click("Use the saved school")
+  office.set_storage_full(false)
+  expect not office.is_visible(css(".alert")) and not printed(office).contains("out of date")
+  expect office.has_text(css("tbody tr", showing: "Arlo"), "32.0 kg")
+  go_to(office, "Board")
+  expect has_raven_lame(office) and mount_of(office, "Callum") == "Needs a horse"
+  expect office.is_disabled("Undo") and office.is_disabled("Redo")
+
+  give_horse(office, "Zara", "Domino")
+  office.reload()
+  for tab in [office, barn] {
+    expect mount_of(tab, "Zara").starts_with("Domino") and has_raven_lame(tab)
+  }
+}
+
+test "a tab that slept through the other's save finds out as it wakes, prints or is used" {
+  set_time_limit(120s)
+  tab = open_tab("/")
+  tab.set_storage_full(true)
+  give_horse(tab, "Callum", "Fern")
+  expect not says_out_of_date(tab) and not printed(tab).contains("out of date")
+
+  tab.store(:local, "school", json.encode(School()), is_heard: false)
+  match each("wakes", "prints", "is used") {
+    "wakes" => {
+      tab.hide()
+      tab.show()
+    }
+    "prints" => expect printed(tab).contains("This list is out of date.")
+    else => tab.click("Undo")
+  }
+
+  expect says_out_of_date(tab)
+}
+
+test "using the saved school leaves it exactly as it is, even if it's damaged or gone" {
+  set_time_limit(120s)
+  empty = json.encode(School())
+  texts: List<Text?> = [empty, empty.replace(`"plans"`, `"newer":1,"plans"`), "damaged", none]
+  theirs = each(texts)
+  (office, barn) = overtaken_tabs()
+  barn.close()
+  office.store(:local, "school", theirs, is_heard: false)
+  office.click("Use the saved school")
+  wait(1s)
+  expect office.stored(:local, "school") == theirs and not says_out_of_date(office)
+  expect not office.screen().contains("couldn't save") and office.is_disabled("Undo")
+  expect office.screen().contains("couldn't be read") == (theirs == "damaged")
 }
 
 // Each way to write the school out. The last of its `buttons` is the one that writes.

@@ -84,3 +84,10 @@ pub fn copy_day(tab: BrowserTab, from: Int, to: Int) {
 pub fn set_limit(tab: BrowserTab, horse: Str, limit: Str) {
   amend(tab, "Horses", horse, [("seven_day_limit", limit)])
 }
+
+pub fn printed(tab: BrowserTab) -> Text {
+  tab.set_printing(true)
+  paper = tab.screen()
+  tab.set_printing(false)
+  paper
+}

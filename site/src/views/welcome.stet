@@ -4,7 +4,14 @@ import ../rules/school { School }
 import ../state
 
 pub view Welcome() {
-  if state.has_save_failed {
+  if state.is_out_of_date {
+    <div class="alert danger row" role="alert">
+      <span>
+        "Another tab has changed the school, so your changes here can't be saved. To keep them, download them from Backups first."
+      </span>
+      <button class="end" on.click={state.use_saved_school()}>"Use the saved school"</button>
+    </div>
+  } else if state.has_save_failed {
     <p class="alert danger" role="alert">
       "This browser couldn't save your changes. Open Backups, at the top, to download them or make room."
     </p>

@@ -21,9 +21,16 @@ pub view PrintBar() {
   </div>
 }
 
-pub view YardSheet(sheet: Sheet) {
+pub view YardSheet(sheet: Sheet, is_out_of_date: Bool) {
   <article class="yard-sheet">
     <header><h1>"Yard list"</h1><p>{locale.date(sheet.date, style: :full)}</p></header>
+    if is_out_of_date {
+      <p>
+        <strong class="danger">
+          "This list is out of date. Another tab has changed the school."
+        </strong>
+      </p>
+    }
     if not sheet.lame.is_empty() {
       <p>
         <strong class="danger">"Lame, and not to be ridden: {locale.list(sheet.lame)}."</strong>

@@ -1,11 +1,11 @@
 import json
-import test_tabs { BrowserTab, css, open_tab }
+import test_tabs { css, open_tab }
 import time { Date }
 import ../rules/day { Ride, Seat }
 import ../rules/lesson { LessonId }
 import ../rules/sample { sample_school }
 import ../rules/yard { Horse, HorseId, Kilos, Rider, RiderId, Saddle, SaddleId }
-import ./steps { go_to, open_picker }
+import ./steps { go_to, open_picker, printed }
 
 with test_tabs
 
@@ -110,13 +110,6 @@ test "the list is all that prints, even while weights are on the screen" {
   tab.set_printing(true)
   expect not tab.screen().contains("kg") and not tab.is_visible(css("input"))
   expect tab.texts(css(".round tbody tr")).size == 14
-}
-
-fn printed(tab: BrowserTab) -> Text {
-  tab.set_printing(true)
-  paper = tab.screen()
-  tab.set_printing(false)
-  paper
 }
 
 // This would see a weight in any form, such as a bare number, a total or the order of the rows.
