@@ -35,7 +35,7 @@ view Move(board: Board, move: Ride, is_elsewhere: Bool) {
       match board.ride_of(move.seat) {
         none => " takes "
         some(before) if before.horse == move.horse => " stays on "
-        some(before) => " moves from {board.day.horse(before).name} to "
+        some(before) => " moves from {board.day.horse_name(before.horse)} to "
       }
       <b>{horse.name}</b>
       <span class="muted">", in the {board.day.saddle(move).name}"</span>

@@ -12,7 +12,7 @@ pub fn what_went_wrong(board: Board, chosen: [Ride], seat: Seat) -> Text? {
 }
 
 // Says why a horse won't do, in words that follow its name. They never include a weight, since
-// they also show on the board.
+// they also show on the board. The ride that's in the way may be ridden, with names since removed.
 pub fn explain(day: Day, horse: Horse, reason: Obstacle) -> Text {
   match reason {
     :unknown => "can no longer take this ride"
@@ -23,13 +23,13 @@ pub fn explain(day: Day, horse: Horse, reason: Obstacle) -> Text {
     :no_fitting_saddle => "needs a saddle that fits"
     :too_heavy => "would be over the carrying limit, with the saddle"
     :rider_busy(other) =>
-      "can't have a rider who's on {day.horse(other).name} at {hours(day, other)}"
-    :horse_busy(other) => "has {day.rider(other).name} at {hours(day, other)}"
+      "can't have a rider who's on {day.horse_name(other.horse)} at {hours(day, other)}"
+    :horse_busy(other) => "has {day.rider_name(other.seat.rider)} at {hours(day, other)}"
     :horse_resting(other) =>
       "needs {horse.rest_minutes} minutes' rest, and works at {hours(day, other)}"
-    :saddle_busy(other) => "needs the {day.saddle(other).name}, which is on {day.horse(other).name} at {hours(day, other)}"
+    :saddle_busy(other) => "needs the {day.saddle_name(other.saddle)}, which is on {day.horse_name(other.horse)} at {hours(day, other)}"
     :in_another_saddle(other) =>
-      "wears the {day.saddle(other).name} at {hours(day, other)}, with no time to change"
+      "wears the {day.saddle_name(other.saddle)} at {hours(day, other)}, with no time to change"
     :has_worked(work) =>
       "needs {day.rest_after(work)} minutes' rest, and worked at {day.lessons[work.lesson].hours()}"
     :overworked => "hasn't enough allowance left"

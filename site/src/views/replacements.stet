@@ -50,7 +50,7 @@ view Replacement(board: Board, seat: Seat) {
     if board.ride_of(seat) is some(ride) {
       <p class="alert success" role="status">
         <Icon name={icons.check}/>
-        "Now on {board.day.horse(ride).name}, in the {board.day.saddle(ride).name}."
+        "Now on {board.day.horse_name(ride.horse)}, in the {board.day.saddle_name(ride.saddle)}."
       </p>
     } else if @chains.is_empty() {
       <p class="alert warning">
