@@ -2,35 +2,38 @@
 import json
 import test_tabs { BrowserTab, css, open_tab }
 import time { Date }
-import ../rules/day { Ride }
-import ../rules/lesson { LessonId }
 import ../rules/record { Now }
 import ../rules/school { Plan, School }
-import ../rules/small_yard { add_lesson, friday, ride }
-import ../rules/yard { HorseId, RiderId, SaddleId }
+import ../rules/small_yard {
+  add_lesson, ann, ben, blue, cat, dev, fern, friday, green, morning, moss, oak, pip, red, ride,
+  tan,
+}
 import ./steps { go_to }
 
 with test_tabs
 
 const monday = Date { year: 2027, month: 3, day: 1 }
 
-// With so few of everything, a ride that's been ridden is often in another's way.
-type Pick = Int where 1 <= it <= 3
-type Picks = (Pick, Pick, Pick, Pick)
-
-fn picked(picks: Picks) -> Ride {
-  ride(LessonId(picks.0), RiderId(picks.1), HorseId(picks.2), SaddleId(picks.3))
-}
-
-// At 09:00 one lesson is over, one that overlapped it is under way, and one is five minutes off.
-fn crowded_school(chosen: [Picks]) -> School {
+// At 09:00 Ann has ridden Pip, in a lesson that overlaps one and ends five minutes before another.
+// That stands in the way of the remembered rides, by its rider, its horse and its saddle.
+fn crowded_school() -> School {
   var day = friday()
-  day.lessons.clear()
-  for start in [8 * 60, 8 * 60 + 30, 9 * 60 + 5] { _ = add_lesson(edit day, start) }
-  for _, edit horse in day.yard.horses { horse.rest_minutes = 5 }
-  for id, edit saddle in day.yard.saddles { saddle.fits.retain(it => Int(it) >= Int(id) - 1) }
-  plan = Plan { lessons: day.lessons, chosen: chosen.map(picked) }
-  School { yard: day.yard, plans: Map.of_pairs([(monday, plan)]) }
+  day.lessons[morning].start = 8 * 60
+  (overlapping, next) = (add_lesson(edit day, 8 * 60 + 30), add_lesson(edit day, 9 * 60 + 5))
+  day.yard.horses[pip].rest_minutes = 5
+  day.yard.saddles[red].fits = [pip, fern]
+  day.yard.saddles[blue].fits = [pip]
+  day.yard.saddles[green].fits = [moss, oak]
+  day.yard.saddles[tan].fits = [oak]
+  chosen = [
+    ride(morning, ann, pip, red),
+    ride(overlapping, ann, moss, green),
+    ride(overlapping, ben, fern, red),
+    ride(overlapping, cat, pip, blue),
+    ride(overlapping, dev, oak, tan),
+    ride(next, ben, pip, blue),
+  ]
+  School { yard: day.yard, plans: Map.of_pairs([(monday, Plan { lessons: day.lessons, chosen })]) }
 }
 
 // A panic in anything that's drawn fails the test by itself.
@@ -56,22 +59,17 @@ fn open_everything(tab: BrowserTab, school: School) {
   }
 }
 
-test "whatever is removed, every screen and dialog draws, with each rider's row and ridden ride" (
-  first: (Pick, Pick, Pick),
-  chosen: [Picks; 5],
-  removes: [Bool; 3],
-) {
+test "whatever is removed, every screen and dialog draws, with each rider's row and ridden ride" {
   set_time_limit(120s)
-  ridden = (Pick(1), first.0, first.1, min(first.1, first.2))
-  var school = crowded_school([ridden] + chosen)
+  var school = crowded_school()
 
   // If the clock has been put back since, a ridden ride is in a lesson that isn't over.
   school.prepare(Now { date: monday, minute: each(9 * 60, 9 * 60 + 30) }, none)
   before = school.board_at(monday, 9 * 60).day
-  gone = before.ridden().last() else panic("the first ride is allowed, and is over")
-  if removes[0] { school.remove_rider(gone.seat.rider) }
-  if removes[1] { school.remove_horse(gone.horse) }
-  if removes[2] { school.remove_saddle(gone.saddle) }
+  gone = before.ridden().last() else panic("Ann has ridden, at least")
+  if each(false, true) { school.remove_rider(gone.seat.rider) }
+  if each(false, true) { school.remove_horse(gone.horse) }
+  if each(false, true) { school.remove_saddle(gone.saddle) }
 
   tab = open_tab("/")
   tab.store(:local, "school", json.encode(school))
