@@ -1,10 +1,17 @@
 // What the page says when an edit to the yard takes a horse away.
+import json
 import test_tabs { BrowserTab, css, open_tab, wait }
-import ./steps { amend, copy_day, remove, show_day }
+import time { Date }
+import ../rules/record { Now }
+import ../rules/sample { sample_school }
+import ../rules/school { School }
+import ./steps { amend, copy_day, enter, go_to, remove, show_day }
 
 with test_tabs
 
-fn messages(tab: BrowserTab) -> List<Text> { tab.texts(css(".toast")) }
+fn messages(tab: BrowserTab) -> List<Text> {
+  tab.texts(css(".toast")).map(it => it.replace(" ×", ""))
+}
 
 test "a corrected weight names each day that it costs a horse, but no lesson that's over" {
   set_time_limit(120s)
@@ -35,4 +42,71 @@ test "a ride that was already off the board isn't named again, and nor is a remo
   amend(tab, "Riders", "Arlo Reid", [("weight", "32")])
   remove(tab, "Riders", "Mia Novak")
   expect messages(tab).is_empty()
+}
+
+fn march(day: Int) -> Date {
+  Date.parse("2027-03-{day.zero_pad(2)}") else panic("not in March")
+}
+
+// Each way in which the yard can lose a ride. A form is saved if there's anything to enter.
+table Edit  | screen: Str | buttons: [Str]              | entries: [(Str, Str)] {
+  carrying  | "Horses"    | ["Edit Pip"]                | [("carrying_limit", "30")]
+  temper    | "Horses"    | ["Edit Toffee"]             | [("temperament", "sharp")]
+  allowance | "Horses"    | ["Edit Juniper"]            | [("allowance", "200")]
+  rest      | "Horses"    | ["Edit Raven"]              | [("rest_minutes", "120")]
+  day_off   | "Horses"    | ["Edit Pip"]                | [("day_off", "tuesday")]
+  jumps     | "Horses"    | ["Edit Otter", "Can jump"]  | [("name", "Otter")]
+  limit     | "Horses"    | ["Edit Juniper"]            | [("seven_day_limit", "375")]
+  two_cuts  | "Horses"    | ["Edit Pip"]                | [("seven_day_limit", "100"), ("day_off", "wednesday")]
+  no_horse  | "Horses"    | ["Edit Pip", "Remove"]      | []
+  weight    | "Riders"    | ["Edit Tomas Berg"]         | [("weight", "90")]
+  level     | "Riders"    | ["Edit Yusuf Kaya"]         | [("level", "beginner")]
+  heavier   | "Saddles"   | ["Edit Pony GP"]            | [("weight", "14")]
+  fit       | "Saddles"   | ["Light cob fits Bramble"]  | []
+  no_saddle | "Saddles"   | ["Edit Pony cub", "Remove"] | []
+}
+
+// Returns who has a horse in a lesson that isn't over, as (rider, day, lesson).
+fn mounted(school: School, now: Now) -> List<(Text, Text, Int)> {
+  days = [(1, "Monday Mar 1"), (2, "Tuesday Mar 2"), (31, "Wednesday Mar 31")]
+  days.flat_map(((day, words)) => {
+    board = school.board_at(march(day), now.minute_of(march(day)))
+    board.rides.map(ride => ("{board.day.rider(ride).name}", "{words}", Int(ride.seat.lesson)))
+  })
+}
+
+// Reads the messages back, as (rider, day).
+fn named(tab: BrowserTab) -> List<(Text, Text)> {
+  var found = List<(Text, Text)>()
+  for sentence in messages(tab).join(" ").split('.') {
+    (rider, some(days)) = sentence.trim().cut_text(" will need another horse on ") else continue
+    for day in days.replace(", and ", ",").replace(" and ", ",").split(',') {
+      found.push(("{rider}", "{day.trim()}"))
+    }
+  }
+
+  found
+}
+
+test "every edit names just the riders and days that lose a horse, whichever day is on show" {
+  set_time_limit(120s)
+  change = each(Edit.all)
+  (shown, hours) = each((1, 0), (3, 2))
+  var school = sample_school(march(1))
+  for day in [31, 2] { school.copy_day(march(1), march(day)) }
+
+  // The tab hasn't heard of the later days.
+  tab = open_tab("/")
+  show_day(tab, shown)
+  wait(1h * hours)
+  go_to(tab, change.screen)
+  tab.store(:local, "school", json.encode(school), is_heard: false)
+  for button in change.buttons { tab.click(button) }
+  enter(tab, change.entries)
+  if not change.entries.is_empty() { tab.click("Save") }
+
+  now = Now { date: march(1), minute: (9 + hours) * 60 }
+  after = mounted(json.decode<School>(tab.stored(:local, "school") else panic("it's saved")), now)
+  lost = mounted(school, now).filter(it => not after.has(it)).map(it => (it.0, it.1))
+  expect not lost.is_empty() and named(tab).sorted() == Set.of(lost).keys().sorted()
 }
