@@ -52,6 +52,12 @@ A page that's showing today turns to the new day when the date changes, once any
 - **The board shows those busiest seven days** for a horse with a limit, and the **Week** screen shows every horse's Monday to Sunday, with no weights.
 - **Undo** takes back a change together with its effects on other days.
 
+### Losing a horse
+
+- **An edit says who loses a horse by it, and on which days,** whichever day is on show. That goes for any edit to a horse, a rider or a saddle, any removal, and any change to what a saddle fits.
+- **It leaves out** lessons that are over, rides that were already off the board, and a rider who has just been removed.
+- **A long list isn't shortened.** It begins with the rider whose loss is earliest, and scrolls.
+
 ### Making room
 
 - **Days to keep,** in Backups, is a whole number from 0 to 365. It's 28 each time the dialog opens, and isn't saved. For anything else, the dialog says what's allowed, and nothing can be forgotten.

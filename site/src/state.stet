@@ -10,10 +10,11 @@ import widgets/toasts
 import ./rules/chains { Chain, suggest }
 import ./rules/day { Ride, Seat }
 import ./rules/lesson { Lesson, LessonId }
+import ./rules/losses { Loss, losses_between }
 import ./rules/old_days { DaysToKeep }
 import ./rules/record { Now }
 import ./rules/sample { sample_school }
-import ./rules/school { Loss, OutOfDate, School }
+import ./rules/school { OutOfDate, School }
 import ./rules/seven_days
 import ./rules/yard { Horse, HorseId, Rider, RiderId, Saddle, SaddleId, Yard }
 import ./rules/yard_list { sheet_for }
@@ -192,18 +193,31 @@ fn change_day<R: Owned, E>(make_change: pure fn(edit School, Date) -> R fails E)
   change(it => make_change(edit it, shown), only_on: shown)
 }
 
-// The board isn't in sight while the yard is edited, so this says if anyone loses a horse by it.
+// No board is in sight while the yard is edited, so this says who loses a horse by it, and when.
 fn change_yard(make_change: pure fn(edit School)) {
-  mounted = @board.rides.map(ride => ride.seat)
-  change(make_change)
-  warn_of_unseated(mounted)
+  before = change(it => {
+    prepared = copy it
+    make_change(edit it)
+    prepared
+  })
+
+  losses = losses_between(before, @school)
+  if not losses.is_empty() { warn_of_losses(losses) }
 }
 
-fn warn_of_unseated(mounted: [Seat]) {
-  unseated = @board.waiting().filter(seat => mounted.has(seat))
-  if unseated.is_empty() { return }
-  names = Set.of(unseated.map(seat => "{@yard.riders[seat.rider].name}")).keys()
-  toasts.show("{locale.list(names)} will need another horse.", kind: :warning, duration: 10s)
+fn warn_of_losses(losses: [Loss]) {
+  var days_of = Map<RiderId, Set<Date>>()
+  for loss in losses { days_of.get_or_insert(loss.rider, Set()).add(loss.date) }
+
+  sentences = days_of.map((rider, days) => {
+    names = days.map(
+      day => "{locale.date(day, style: :weekday)} {locale.date(day, style: :month_and_day)}"
+    )
+    "{@yard.riders[rider].name} will need another horse on {locale.list(names)}."
+  })
+
+  // A long list takes longer to read.
+  toasts.show(sentences.join(" "), kind: :warning, duration: 10s + 1s * losses.size)
 }
 
 pub fn make_moves(moves: [Ride]) {
@@ -240,24 +254,7 @@ pub fn remove_lesson(id: LessonId) { change_day((it, day) => it.remove_lesson(da
 pub fn copy_from(source: Date) { change_day((it, day) => it.copy_day(source, day)) }
 
 pub fn put_horse(id: HorseId, horse: Horse, saddles: [SaddleId]) {
-  mounted = @board.rides.map(ride => ride.seat)
-  losses = change(it => it.put_horse(id, horse, saddles))
-  if losses.is_empty() { warn_of_unseated(mounted) } else { warn_of_losses(losses) }
-}
-
-fn warn_of_losses(losses: [Loss]) {
-  var days_of = Map<RiderId, Set<Date>>()
-  for loss in losses { days_of.get_or_insert(loss.rider, Set()).add(loss.date) }
-
-  sentences = days_of.map((rider, days) => {
-    names = days.map(
-      day => "{locale.date(day, style: :weekday)} {locale.date(day, style: :month_and_day)}"
-    )
-    "{@yard.riders[rider].name} will need another horse on {locale.list(names)}."
-  })
-
-  // A long list takes longer to read.
-  toasts.show(sentences.join(" "), kind: :warning, duration: 10s + 1s * losses.size)
+  change_yard(it => it.put_horse(id, horse, saddles))
 }
 
 pub fn remove_horse(id: HorseId) { change_yard(it => it.remove_horse(id)) }

@@ -652,12 +652,9 @@ pub fn School.days_booked_after(self, horse: HorseId, after: Date) -> List<Date>
     .sorted()
 }
 
-// A rider who has lost their horse on a date.
-pub data Loss { date: Date, rider: RiderId }
-
 // Adds or replaces a horse. If that sets or cuts its seven-day limit, its unfinished rides are
-// taken by date and time, and each stays if it fits. Returns who lost it then, in that order.
-pub fn School.put_horse(edit self, id: HorseId, horse: Horse, saddles: [SaddleId]) -> List<Loss> {
+// taken by date and time, and each stays if it fits.
+pub fn School.put_horse(edit self, id: HorseId, horse: Horse, saddles: [SaddleId]) {
   claim keeps_work(old self, self)
 
   was = @yard.horses.get(id)?.seven_day_limit
@@ -671,14 +668,7 @@ pub fn School.put_horse(edit self, id: HorseId, horse: Horse, saddles: [SaddleId
     @plans[date].put_first(rides.filter(ride => ride.horse != id), @yard)
   }
 
-  var losses = List<Loss>()
-  for (date, rides) in before {
-    board = Board(@day_on(date), rides)
-    @save(board)
-    for ride in unmoved(rides, board.rides) { losses.push(Loss { date, rider: ride.seat.rider }) }
-  }
-
-  losses
+  for (date, rides) in before { @save(Board(@day_on(date), rides)) }
 }
 
 pub fn School.remove_horse(edit self, id: HorseId) {

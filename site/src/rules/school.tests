@@ -1,3 +1,4 @@
+import ./losses { losses_between }
 import ./small_yard { add_lesson, ann, ben, blue, fern, friday, morning, pip, red, ride, seat }
 import ./yard_list { yard_list }
 
@@ -157,7 +158,9 @@ test "a new limit keeps a later day's ride, ahead of an earlier one that was onl
   school.yard.horses[pip].allowance = 60
   school.copy_day(today, later(1))
   eased = Horse { ..school.yard.horses[pip], allowance: 300, seven_day_limit: 120 }
-  expect school.put_horse(pip, eased, [red]).is_empty()
+  before = copy school
+  school.put_horse(pip, eased, [red])
+  expect losses_between(before, school).is_empty()
   school.recall_rides(dawn, none)
   for days in 0..2 {
     expect school.board_on(later(days)).rides == [ride(noon, ben, pip, red)]

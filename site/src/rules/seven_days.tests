@@ -61,15 +61,14 @@ fn Change.make(self, edit school: School, now: Now, date: Date, target: Ride, di
       school.dismount(date, Seat { ..target.seat, rider: RiderId(rider) })
     }
     :did_not_ride => school.did_not_ride(date, target.seat.lesson, target.horse)
-    :limit => _ = school.put_horse(
+    :limit => school.put_horse(
       target.horse,
       Horse { ..horse, seven_day_limit: SevenDayLimit.of(digit * 90) },
       saddles,
     )
     :lame => school.yard.mark_lame(target.horse, date)
     :sound => school.yard.mark_sound(target.horse, date)
-    :tire =>
-      _ = school.put_horse(target.horse, Horse { ..horse, allowance: 60 + digit * 30 }, saddles)
+    :tire => school.put_horse(target.horse, Horse { ..horse, allowance: 60 + digit * 30 }, saddles)
   }
 
   school.recall_rides(now, only_on)

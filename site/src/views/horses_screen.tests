@@ -49,7 +49,7 @@ test "a lower limit takes off the rider who's now too heavy with the saddle, and
   tab.click("Edit Bramble")
   enter(tab, [("carrying_limit", "76.9")])
   tab.click("Save")
-  expect tab.is_visible("Helen Marsh will need another horse.")
+  expect tab.is_visible("Helen Marsh will need another horse on Monday Mar 1.")
   go_to(tab, "Board")
   expect mount_of(tab, "Helen")
     == "Needs a horse Bramble would be over the carrying limit, with the saddle"
@@ -60,7 +60,9 @@ test "a horse that's removed by mistake comes back with its riders" {
   go_to(tab, "Horses")
   tab.click("Edit Pip")
   tab.click("Remove")
-  expect tab.is_visible("Poppy Hale and Mia Novak will need another horse.")
+  expect tab.is_visible(
+    "Poppy Hale will need another horse on Monday Mar 1. Mia Novak will need another horse on Monday Mar 1."
+  )
   tab.click("Undo")
   go_to(tab, "Board")
   expect mount_of(tab, "Mia") == "Pip Pony cub"

@@ -18,7 +18,7 @@ test "a saddle that no longer fits comes off the horse, until it's ticked again"
   tab = open_tab("/")
   go_to(tab, "Saddles")
   tab.click("Wide cob fits Domino")
-  expect tab.is_visible("Marcus Obi will need another horse.")
+  expect tab.is_visible("Marcus Obi will need another horse on Monday Mar 1.")
   tab.click("Wide cob fits Domino")
   go_to(tab, "Board")
   expect mount_of(tab, "Marcus") == "Domino Wide cob"
@@ -30,7 +30,7 @@ test "a heavier saddle can put a rider over the horse's limit" {
   tab.click("Edit Pony cub")
   enter(tab, [("weight", "11.1")])
   tab.click("Save")
-  expect tab.is_visible("Mia Novak will need another horse.")
+  expect tab.is_visible("Mia Novak will need another horse on Monday Mar 1.")
 }
 
 test "a rider whose saddle is removed is named once, though they have two lessons" {
@@ -38,5 +38,5 @@ test "a rider whose saddle is removed is named once, though they have two lesson
   go_to(tab, "Saddles")
   tab.click("Edit Event")
   tab.click("Remove")
-  expect tab.is_visible("Tomas Berg will need another horse.")
+  expect tab.is_visible("Tomas Berg will need another horse on Monday Mar 1.")
 }
