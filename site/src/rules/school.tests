@@ -1,4 +1,5 @@
 import ./losses { losses_between }
+import ./safety { mismatch }
 import ./small_yard { add_lesson, ann, ben, blue, fern, friday, morning, pip, red, ride, seat }
 import ./yard_list { yard_list }
 
@@ -283,6 +284,36 @@ test "a ridden day is copied as a plan, with nothing done" {
 }
 
 type Quarter = Int where 8 * 4 <= it <= 14 * 4
+
+test "a copy keeps every ride of the board, whatever was remembered and whatever is over" (
+  chosen: [Picks; 12],
+  edits: [(Quarter, Edit, Picks, Pick); 2],
+  has_limit: Bool,
+) {
+  // A limit with room to spare only changes where Pip's remembered rides are kept.
+  var school = school_with(chosen.map(picked))
+  if has_limit { school.yard.horses[pip].seven_day_limit = 1000 }
+  for (quarter, change, picks, resting) in edits.sorted_by(it => it.0) {
+    now = Now { date: today, minute: quarter * 15 }
+    school.prepare(now, none)
+    change.make(edit school, picked(picks)) catch _ { continue }
+
+    // One horse's rides are now only remembered, but are allowed on the day that they're copied to.
+    for id, edit horse in school.yard.horses {
+      horse.day_off = if id == HorseId(resting) { :friday } else { none }
+    }
+
+    school.recall_rides(now, none)
+  }
+
+  // A ridden ride's horse may have gone lame since, or its rider have left.
+  source = school.board_on(today)
+  school.copy_day(today, later(1))
+  board = school.board_on(later(1))
+  for it in source.all_rides() {
+    expect board.rides.has(it) or mismatch(board.day, it) is not none
+  }
+}
 
 test "the passing of time alone changes no ride, and no horse's points" (
   chosen: [Picks; 12],
