@@ -151,7 +151,7 @@ The limits on weights, points, times and rests are checked as a form, a backup o
 - **A rest that has been earned can't be shortened.** A shorter one applies to lessons that begin afterward, and a longer one applies at once.
 - **Rides that are copied or moved into the past count as ridden,** if the rules allow them.
 - **A lesson that has begun can still swap its riders,** since a horse may go lame during it. On a later day, a chain may move any lesson's riders.
-- **A day's own rules come before the seven-day limit.** If a ride breaks both, the day's rule is the reason given. If two copied rides clash with each other, the one that was on the board stays.
+- **A day's own rules come before the seven-day limit.** If a ride breaks both, the day's rule is the reason given. If two copied rides clash with each other, the one that was on the board stays, however it got there, and whether or not its lesson is over.
 - **On the Week screen, a lesson that's under way is done,** since its points already count in full.
 - **The board shows no weights,** since riders can often see it. They're on the Riders screen, in the dialog for choosing a horse, and in backups.
 

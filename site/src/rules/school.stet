@@ -618,9 +618,12 @@ pub fn School.copy_day(edit self, from: Date, to: Date) {
 
   if not @plan_on(to).lessons.is_empty() { return }
 
-  (source, day) = (@plan_on(from), @day_alone(from))
+  // `chosen` doesn't say what's on the board, since a ride that has just returned keeps its place.
+  (source, board) = (@plan_on(from), @board_on(from))
+  day = board.day
   ridden = day.ridden().filter(ride => day.knows(ride)).sorted_by(ride => day.lesson(ride).start)
-  rides = ridden + source.chosen_or_held()
+  on_board = ridden + board.rides
+  rides = on_board + unmoved(source.chosen_or_held(), on_board)
   wanted = rides + unmoved(source.lapsed, rides)
 
   // Where two clash, the one that was on the board stays. Only then do the seven-day limits take
