@@ -1,0 +1,43 @@
+import json
+import test_tabs { BrowserTab, css, open_tab }
+import time { Date }
+import ../rules/sample { sample_school }
+import ../rules/yard { RiderId }
+import ./steps { enter, go_to }
+
+const taken = "That name is taken, and the yard couldn't tell the two apart."
+
+fn add(tab: BrowserTab, screen: Str, button: Str, name: Str) {
+  go_to(tab, screen)
+  tab.click(button)
+  enter(tab, [("name", name), ("weight", "6")])
+  tab.click("Save")
+}
+
+test "a doubled space doesn't make a new name" with test_tabs {
+  tab = open_tab("/")
+  (screen, button, name) =
+    each(("Saddles", "Add saddle", "Brown  GP"), ("Riders", "Add rider", "Arlo  Reid"))
+  add(tab, screen, button, name)
+  expect tab.is_visible(taken) and tab.stored(:local, "school") is none
+}
+
+test "leaving the space out does" with test_tabs {
+  tab = open_tab("/")
+  add(tab, "Saddles", "Add saddle", "BrownGP")
+  expect tab.is_visible("Edit BrownGP") and not tab.is_visible(taken)
+}
+
+test "a school that has such a pair opens, and either can be renamed" with test_tabs {
+  var school = sample_school(Date { year: 2027, month: 3, day: 1 })
+  school.yard.riders[RiderId(1)].name = "Arlo  Reid"
+  tab = open_tab("/")
+  tab.store(:local, "school", json.encode(school))
+  tab.reload()
+  go_to(tab, "Riders")
+  tab.click(css("tbody tr:nth-child({each(1, 2)}) button.name"))
+  enter(tab, [("name", "Arlo Reid Jr")])
+  tab.click("Save")
+  expect tab.texts(css("tbody button.name", showing: "Arlo")).sorted()
+    == ["AJ Arlo Reid Jr", "AR Arlo Reid"]
+}
