@@ -41,3 +41,22 @@ test "a school that has such a pair opens, and either can be renamed" with test_
   expect tab.texts(css("tbody button.name", showing: "Arlo")).sorted()
     == ["AJ Arlo Reid Jr", "AR Arlo Reid"]
 }
+
+const spaces = [" ", "\t", "\n", "\u{a0}", "\u{2003}", "\u{202f}", "\u{3000}"]
+type Space = Int where 0 <= it < 7
+
+fn spaced(gaps: [List<Space>; 2]) -> Name {
+  [first, second] = gaps.map(gap => gap.map(at => spaces[at]).join("")) else panic("there are two")
+  Name.of("Old{first}Brown{second}GP") else panic("it has letters")
+}
+
+test "names are the same if they have white space in the same places, of any kind or length" (
+  typed: [List<Space>; 2],
+  other: [List<Space>; 2],
+) {
+  if typed.map(gap => gap.is_empty()) == other.map(gap => gap.is_empty()) {
+    expect unused_name(spaced(typed), [spaced(other)]) fails _
+  } else {
+    expect unused_name(spaced(typed), [spaced(other)]) == spaced(typed)
+  }
+}
