@@ -153,6 +153,7 @@ The limits on weights, points, times and rests are checked as a form, a backup o
 - **A lesson that has begun can still swap its riders,** since a horse may go lame during it. On a later day, a chain may move any lesson's riders.
 - **A day's own rules come before the seven-day limit.** If a ride breaks both, the day's rule is the reason given. If two copied rides clash with each other, the one that was on the board stays, however it got there, and whether or not its lesson is over.
 - **On the Week screen, a lesson that's under way is done,** since its points already count in full.
+- **Two horses, riders or saddles can't share a name.** Capitals don't count, and any run of white space counts as one space. A school that already has such a pair still opens, and the form of either asks for a new name before it saves.
 - **The board shows no weights,** since riders can often see it. They're on the Riders screen, in the dialog for choosing a horse, and in backups.
 
 ## The code

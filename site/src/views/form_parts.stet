@@ -15,7 +15,7 @@ pub fn new_id() -> Int { Random.below(1 << 48) }
 // The yard list goes by names, so two of a kind can't share one.
 pub fn unused_name(typed: Name, taken: [Name]) -> Name {
   name = Name.of(unicode.trim(typed)) else fail calls.invalid("Enter a name.", field: "name")
-  if taken.any(other => unicode.name_key(other) == unicode.name_key(name)) {
+  if taken.any(other => name_key(other) == name_key(name)) {
     fail calls.invalid(
       "That name is taken, and the yard couldn't tell the two apart.",
       field: "name",
@@ -24,6 +24,9 @@ pub fn unused_name(typed: Name, taken: [Name]) -> Name {
 
   name
 }
+
+// A run of white space is drawn as one space.
+fn name_key(name: Str) -> Text { unicode.name_key(unicode.words(name).join(" ")) }
 
 // Without this, a form that was left open could put back a weight that another tab has corrected.
 pub fn check_unchanged<T: Equal>(when_opened: T, read_now: fn() -> T) {
