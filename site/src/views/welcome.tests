@@ -1,5 +1,5 @@
-import test_tabs { css, open_blank_tab, open_tab }
-import ./steps { enter, give_horse, go_to, mount_of, pick_name }
+import test_tabs { css, open_blank_tab, open_tab, wait }
+import ./steps { enter, give_horse, go_to, mount_of, pick_name, show_day }
 
 with test_tabs
 
@@ -37,6 +37,23 @@ test "a school of one's own goes from nothing to a yard list" {
   go_to(tab, "Yard list")
   expect tab.texts(css("tbody tr")) == ["Star Old brown Tack room Jo Put it away"]
   expect not tab.is_visible(css("aside"))
+}
+
+test "the sample suggests a horse only if it has an unfinished ride on the day on show" {
+  set_time_limit(120s)
+  (time, day, hint) = each(
+    (0h, 1, ", or try marking Bramble lame."),
+    (2h + 29m, 1, ", or try marking Bramble lame."),
+    (3h, 1, ", or try marking Juniper lame."),
+    (8h, 1, "."),
+    (0h, 2, "."),
+  )
+
+  tab = open_tab("/")
+  wait(time)
+  show_day(tab, day)
+  expect tab.texts(css("aside span"))
+    == ["This is a sample school. On the board, choose any rider{hint}"]
 }
 
 test "the sample stays if the question is declined" {
