@@ -9,7 +9,7 @@ A riding school's daily board, which matches riders with horses and saddles. It 
 
 ## Using it
 
-A first visit shows a sample school. Try marking Bramble lame, and then choose **Start my own school**.
+A first visit shows a sample school. Try marking a horse lame, and then choose **Start my own school**. The sample suggests a horse only if it has an unfinished ride on the day on show.
 
 1. Enter your **Horses**, **Saddles** and **Riders**.
 2. On the **Board**, add the day's lessons, or copy an earlier day's.

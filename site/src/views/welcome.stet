@@ -4,6 +4,10 @@ import ../rules/school { School }
 import ../state
 
 pub view Welcome() {
+  // Marking a horse lame offers replacements only for its unfinished rides.
+  live horse_to_try =
+    state.horses_by_name.first_where(entry => state.board.rides.any(ride => ride.horse == entry.0))
+
   if state.is_out_of_date {
     <div class="alert danger row" role="alert">
       <span>
@@ -23,7 +27,8 @@ pub view Welcome() {
     <aside class="row">
       <span>
         <b>"This is a sample school. "</b>
-        "On the board, choose any rider, or try marking Bramble lame."
+        "On the board, choose any rider"
+        if @horse_to_try is some((_, horse)) { ", or try marking {horse.name} lame." } else { "." }
       </span>
       <button class="link end" on.click={start_afresh()}>"Start my own school"</button>
     </aside>
