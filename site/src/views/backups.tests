@@ -138,3 +138,12 @@ test "a backup that's restored over damaged text is what's downloaded, even if i
   expect not tab.texts(css(".alert")).any(it => it.contains("couldn't be read"))
   expect tab.downloads()[0].text().contains("Star")
 }
+
+test "no line of the dialog is cut short on a phone" {
+  tab = open_tab("/")
+  tab.resize(each(390, 320), 800)
+  tab.click("Backups")
+  expect tab.texts(css("dialog small")).has("This also moves a school to another device.")
+  expect tab.texts(css("dialog small")).has("Remove every horse, rider, saddle and lesson.")
+  expect not tab.overflows_horizontally(css("dialog, dialog li, dialog li > div, dialog small"))
+}
