@@ -1,5 +1,4 @@
 li { flex-wrap: wrap; row-gap: 0.4rem }
-small { white-space: normal }
 .about { flex: 1 1 14rem }
 .choice { display: flex; flex: none; align-items: end; gap: 0.5rem }
 input { width: 5.5rem }
