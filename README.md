@@ -30,7 +30,7 @@ A page that's showing today turns to the new day when the date changes, once any
 ### Work that's done stays done
 
 - **A lesson is under way from its start time, and over from its end time,** even if the page was closed then. Earlier days' lessons are over. The board shows which is which.
-- **The rides on the board when a lesson ends are ridden.** They keep their rider, horse and saddle, and count toward work and rest, through any edit to the yard, lameness or removal. A removed name still shows there.
+- **The rides on the board when a lesson ends are ridden.** They keep their rider, horse and saddle, and count toward work and rest, through any edit to the yard, lameness or removal. A removed name still shows wherever that ride is mentioned.
 - **A lesson that's over is left alone** by Mark lame, Find horses, chains and remembered rides, and nobody in it is waiting.
 - **A horse that leaves a lesson under way** still counts all of its points, once, and gets its rest after the lesson's end.
 - **Didn't ride** takes back the points and the rest of any work in a lesson that has begun. A rider on that horse comes off and stays booked, but isn't waiting.
@@ -100,6 +100,7 @@ When the manager makes a change:
 - **Find horses** moves nobody who already has a horse, and the board has every ride that it found.
 - **No ride is taken off another day's board** by choosing a horse or a chain, Find horses, copying a day, editing a lesson or a remembered ride's return.
 - **Mark lame** makes the horse lame from that day on. **Mark sound** makes it sound from that day on, except for a lameness that was marked to begin later. Neither changes whether another horse is lame, or an earlier day. Editing a horse, or removing another, ends no lameness.
+- **The riders who lose a horse by an edit,** and their days, are found exactly: each who had a horse for an unfinished ride on any day's board, no longer has it, and hasn't been removed. That every edit asks, that lessons which have just ended are left out, and the message itself, are only tested.
 - **Make room** never forgets today, a later day or a day that's to be kept. In any seven days that reach today, a horse with a limit keeps all of its work.
   - It counts the old days with lessons, apart from those that a limit needs. It forgets all of those, no other day with lessons, and nothing in the yard.
   - It's refused exactly when a counted day can no longer be forgotten, and then nothing changes.
@@ -123,7 +124,7 @@ The limits on weights, points, times and rests are checked as a form, a backup o
 
 ### Where the proofs stop
 
-- **They cover the rules, in site/src/rules, and not the page.** Drawing, saving, Undo and use in two tabs aren't proved, and nor is it proved that nothing panics. REVIEWS.md has the bugs that were found there.
+- **They cover the rules, in site/src/rules, and not the page.** Drawing, saving, Undo and use in two tabs aren't proved, and nor is it proved that nothing panics. The compiler does check that the page writes to the browser's storage only by its one function for saving, and by Use the saved school.
 - **Each change is proved by itself.** The page records the work before a change, by the clock, and brings remembered rides back after it. That it always does both, and that they disturb nothing else, is only tested.
 - **They suppose that the device's clock is right.** If it's put back, a ride that was recorded as ridden stays so, even if its horse then goes lame.
 - **An older save with a seven-day limit is covered in full from its first change to the yard, restore or Make room.** Until then, two proofs are weaker: remembered rides return for just six days either side of a change, and other days keep their rides only if those were within the limits.
@@ -131,15 +132,29 @@ The limits on weights, points, times and rests are checked as a form, a backup o
 
 ### Only tested
 
-- That the search finds a chain when there is one, and the shortest first. It's compared with brute force in a small yard. It gives up after 100,000 checks. That's enough on ten generated days of 30 horses and 112 rides, but it can miss one on a harder day.
+- That the search finds a chain when there is one, and the shortest first. It's compared with brute force in a small yard. It gives up after 100,000 checks. That's enough on the ten generated days of 30 horses and 112 rides that are tested, but not on every such day.
 - That **Find horses** mounts someone when a horse is free, and that every free horse is offered. Find horses may miss a plan that mounts everyone.
 - That Find horses mounts only those who are waiting. That the passing of time alone changes no ride and no horse's points, and that a lesson counts once for a horse that leaves and comes back. The record is compared with a diary, over generated days of changes.
-- Which rides give way to a seven-day limit, that they return earliest day first, and that the seven-day figure leaves out remembered rides. These are compared with sums done on paper, over generated changes to nine days. That earlier copied rides are kept first, the order in which horses are offered, who's named when a limit is cut, and the Week screen are tested by example.
-- Keeping removed names, what Didn't ride does to the rider, copying a day, and turning to the new day.
+- Which rides give way to a seven-day limit, that they return earliest day first, and that the seven-day figure leaves out remembered rides. These are compared with sums done on paper, over generated changes to nine days. That earlier copied rides are kept first, the order in which horses are offered, and the Week screen are tested by example.
+- Keeping removed names, what Didn't ride does to the rider, copying a day, and turning to the new day. That a copy keeps the board's rides ahead of remembered ones is tested on generated days.
+- That every screen and dialog draws, with every booked rider's row, whichever of a ridden ride's rider, horse and saddle are removed.
+- That a tab whose save failed writes nothing over another's, awake or asleep. A browser has no lock on its storage, so two saves within a few milliseconds can still lose one.
 - That removing something, or moving a lesson, takes off only the rides that it's about, and that a ride which returns pushes no other off. That when a horse's limits are cut, it's the later ride that gives way.
 - Telling the day of the week, and writing a time as 08:50.
 - The yard list's headings, saddle handovers and waiting riders. That the sheet draws every line that it's given and adds no weight, and that it's all that prints, from any screen.
 - All else that the page draws, and its forms, saving, Undo, backups and use in two tabs.
+
+## Limits
+
+- If the device's clock is put back, rides that were recorded as ridden stay so, even on a horse that then goes lame, and the page doesn't warn of it.
+- While the saved school can't be read, any change to the sample is saved in its place without a question, and the page then no longer offers the damaged text, which stays in the browser as "school.unread".
+- Make room spares a recent day for a seven-day limit, even if you asked to keep fewer days.
+- A seven-day limit that's set after Make room can't count the work that was forgotten.
+- A late Undo can take away work that has been done since the change, without asking or saying so.
+- On a very busy day the search for a replacement can give up and miss one, and the page then says only that none was found.
+- Mark sound on a past day also puts the horse back to work today, with no warning.
+- Undo and Redo go to the day that was on show for their change, so they can change which day prints, even on a screen that shows no date.
+- A ride that returns to a lesson that's under way, even in its last minute, is recorded as ridden, with no message, until you choose Didn't ride.
 
 ## Where the brief was silent
 
@@ -158,7 +173,7 @@ The limits on weights, points, times and rests are checked as a form, a backup o
 
 ## The code
 
-- site/src/rules has the rules, with no vars or views. Start at safety.stet, then board.stet and harms.stet. kept.stet says which saved rides are on a board, and record.stet holds the work that's done. seven_days.stet counts the other days' work, and other_days.stet proves that a change spares them. returns.stet and passing_time.stet prove that a remembered ride doesn't wait without cause. old_days.stet has Make room.
+- site/src/rules has the rules, with no vars or views. Start at safety.stet, then board.stet and harms.stet. kept.stet says which saved rides are on a board, and record.stet holds the work that's done. seven_days.stet counts the other days' work, and other_days.stet proves that a change spares them. returns.stet and passing_time.stet prove that a remembered ride doesn't wait without cause. old_days.stet has Make room, and losses.stet finds who loses a horse by an edit.
 - site/src/state.stet has what's saved, and every change to it. site/src/views draws it.
 - saved/ records the saved types, and proofs/ keeps the proofs that took a long search.
 

@@ -1,5 +1,7 @@
 # Reviews
 
+Bugs 1 to 4 and question 9 have since been fixed. The owner has left the other questions as they are, and README.md gives each under Limits.
+
 ## January 8, 2027, at 04f1ffa
 
 I read the rules, the state and the views, and drove the built page in Chromium. I tried removals, lameness and Undo as lessons begin and end, three time zones, odd numbers in the forms and in Days to keep, double clicks, Ctrl+Z in a form, a phone's screen, a damaged save, and a full store with one tab and with two. I also tried twelve random sessions of 1,500 steps, an overbooked day, and 335 days of 112 rides with seven-day limits. The slowest step took 2.5 seconds. I found two bugs.

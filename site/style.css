@@ -21,7 +21,7 @@ h3 { font: 700 1.1rem var(--font-heading) }
 [data-activity="poles"] { --effort: light-dark(#f8c696, #6b3f16); --effort-ink: light-dark(#63330a, #fcdcbc) }
 [data-activity="jumping"] { --effort: light-dark(#f2a99c, #762e24); --effort-ink: light-dark(#641a10, #fdd5cd) }
 
-/* A cut limit can take a horse off a year of days, and the toast lists them all. */
+/* An edit can take a horse off a year of days, and the toast lists them all. */
 .toast { max-height: 40vh; overflow-y: auto; align-items: safe center }
 
 /* Fields that share a line of a form. */
