@@ -7,6 +7,7 @@ import ./small_yard {
   seat, tan,
 }
 import ./yard { HorseId, Level, RiderId, Saddle, SaddleId, Temperament }
+import ./picks { WidePick, WidePicks, picked }
 
 // Each rider is a level above the last, and each horse a step sharper, with a saddle of its own.
 fn ladder() -> Day {
@@ -71,9 +72,6 @@ test "a rider who only has to give up a saddle keeps their horse" {
     == [[ride(morning, ann, pip, red), ride(morning, dev, fern, blue)]]
 }
 
-// With four of everything, generated rides often compete.
-type Pick = Int where 1 <= it <= 4
-
 // Tries every horse and saddle for each of the seats in turn. The horses of the rides in `begun`
 // have to end up in those lessons.
 fn can_mount(day: Day, rides: [Ride], seats: [Seat], begun: [Ride]) -> Bool {
@@ -104,11 +102,11 @@ fn fewest_moves(board: Board, needy: Seat, pinned: [Ride] = [], begun: [Ride] = 
 }
 
 test "the first chain is as short as any that brute force finds" (
-  fits: [(Pick, Pick); 3],
-  chosen: [(Pick, Pick, Pick, Pick); 40],
-  pinned_lesson: Pick,
-  tireless: Pick?,
-  limited: (Pick, Pick)?,
+  fits: [(WidePick, WidePick); 3],
+  chosen: [WidePicks; 40],
+  pinned_lesson: WidePick,
+  tireless: WidePick?,
+  limited: (WidePick, WidePick)?,
 ) {
   var day = ladder()
   if tireless is some(horse) { day.yard.horses[HorseId(horse)].rest_minutes = 0 }
@@ -122,18 +120,7 @@ test "the first chain is as short as any that brute force finds" (
     day.yard.saddles[SaddleId(saddle)].set_fit(HorseId(horse), true)
   }
 
-  board = Board(
-    day,
-    chosen.map(
-      ((lesson, rider, horse, saddle)) => ride(
-        LessonId(lesson),
-        RiderId(rider),
-        HorseId(horse),
-        SaddleId(saddle),
-      )
-    ),
-  )
-
+  board = Board(day, chosen.map(picked))
   pinned = board.rides.filter(it => it.seat.lesson == LessonId(pinned_lesson))
   for needy in board.waiting() {
     expect suggest(board, needy, 1).first()?.size == fewest_moves(board, needy)

@@ -1,8 +1,8 @@
-import ./lesson { LessonId }
 import ./small_yard {
   add_lesson, ann, ben, blue, cat, dev, fern, friday, morning, moss, oak, pip, red, ride, seat,
 }
 import ./yard { HorseId, RiderId, SaddleId, Temperament }
+import ./picks { WidePicks, picked }
 
 test "everyone is mounted, though the first rider's favourite is the beginner's only horse" {
   var day = friday()
@@ -31,11 +31,9 @@ test "an earlier pick is changed to make room for a later rider" {
     == [(pip, blue), (fern, red)]
 }
 
-type Pick = Int where 1 <= it <= 4
-
 test "someone is mounted whenever a horse and a saddle are free for them" (
   horses: [(Temperament, Bool); 4],
-  chosen: [(Pick, Pick, Pick, Pick); 12],
+  chosen: [WidePicks; 12],
 ) {
   var day = friday()
   _ = add_lesson(edit day, 10 * 60 + 5, activity: :flatwork)
@@ -45,8 +43,7 @@ test "someone is mounted whenever a horse and a saddle are free for them" (
     day.yard.horses[HorseId(at + 1)].jumps = jumps
   }
 
-  rides = chosen.map(it => ride(LessonId(it.0), RiderId(it.1), HorseId(it.2), SaddleId(it.3)))
-  board = Board(day, rides)
+  board = Board(day, chosen.map(picked))
   has_room = board.waiting().any(needy => day.yard.horses.any((horse, _) => {
     day.yard.saddles.any(
       (saddle, _) => board.after([Ride { seat: needy, horse, saddle }]) is not none

@@ -2,12 +2,12 @@
 import random
 import ./day { Day }
 import ./lesson { Activity, Lesson, LessonId }
-import ./small_yard { friday }
+import ./small_yard { today }
 import ./yard { Horse, HorseId, Kilos, Level, Rider, RiderId, Saddle, SaddleId, Temperament, Yard }
 
 pub fn busy_day(seed: u64) -> Day {
   var dice = random.new(seed)
-  var day = Day { date: friday().date, yard: Yard {}, lessons: Map() }
+  var day = Day { date: today, yard: Yard {}, lessons: Map() }
   for n in 0..30 {
     day.yard.horses[HorseId(n)] = Horse {
       name: "Horse {n}",

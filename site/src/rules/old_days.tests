@@ -1,39 +1,35 @@
 import ./board { Board }
 import ./record { Now }
 import ./school { Plan }
-import ./small_yard { ann, fern, friday, morning, pip, red, ride }
+import ./small_yard { ann, fern, friday, from_today, morning, pip, red, ride, today }
 import ./yard { SevenDayLimit }
-
-const today = friday().date
-
-fn ago(days: Int) -> Date { Date.from_day_number(today.day_number() - days) }
 
 // Ann has Pip for 60 points on each of these days.
 fn school_on(days_ago: [Int]) -> School {
   plan = Plan { lessons: friday().lessons, chosen: [ride(morning, ann, pip, red)] }
-  School { yard: friday().yard, plans: Map.of(days_ago, days => (ago(days), plan)) }
+  School { yard: friday().yard, plans: Map.of(days_ago, days => (from_today(-days), plan)) }
 }
 
 test "the days to keep are counted on the calendar, across a year's end" {
   school = school_on([366, -400, 0, 365, 1, 11, 10])
   expect old_days(school, today, 365).map(date => "{date}") == ["2026-01-07"]
   expect old_days(school, today, 10).keys().max() == Date { year: 2026, month: 12, day: 28 }
-  expect old_days(school, today, 0).keys().sorted() == [366, 365, 11, 10, 1].map(ago)
+  expect old_days(school, today, 0).keys().sorted() == [-366, -365, -11, -10, -1].map(from_today)
 }
 
 test "a counted day that has become today again, as the clock was put back, isn't forgotten" {
   var school = school_on([2, 1])
   counted = old_days(school, today, 0)
-  expect forget_old_days(edit school, ago(1), 0, counted) fails OutOfDate {}
+  expect forget_old_days(edit school, from_today(-1), 0, counted) fails OutOfDate {}
   expect school == school_on([2, 1])
 }
 
 test "the last six days stay if a horse with a limit worked on them, recorded or not" {
   var school = school_on([7, 6, 2, 1])
-  school.plans[ago(2)].chosen = [ride(morning, ann, fern, red)]
+  school.plans[from_today(-2)].chosen = [ride(morning, ann, fern, red)]
   school.yard.horses[pip].seven_day_limit = 35_000
   if each(false, true) { school.prepare(Now { date: today, minute: 0 }, none) }
-  expect old_days(school, today, 0) == Set.of([ago(7), ago(2)])
+  expect old_days(school, today, 0) == Set.of([from_today(-7), from_today(-2)])
   expect [0, 1, 5, 6].map(keep => spared_days(school, today, keep).size) == [2, 1, 1, 0]
 }
 
@@ -48,7 +44,7 @@ type DaysAgo = Int where -3 <= it <= 12
 type FewDays = Int where 0 <= it <= 8
 
 fn boards_from_today(school: School) -> List<Board> {
-  [0, -1, -2, -3].map(days => school.board_at(ago(days), 0))
+  [0, 1, 2, 3].map(days => school.board_at(from_today(days), 0))
 }
 
 test "made as the page makes it, it forgets what it counted, and changes no board from today on" (
@@ -58,7 +54,7 @@ test "made as the page makes it, it forgets what it counted, and changes no boar
 ) {
   var school = school_on(planned)
   school.yard.horses[pip].seven_day_limit = SevenDayLimit.of(60 * rides_allowed)
-  school.recall_rides(Now { date: ago(13), minute: 0 }, none)
+  school.recall_rides(Now { date: from_today(-13), minute: 0 }, none)
   (before, counted) = (copy school, old_days(school, today, keep))
 
   now = Now { date: today, minute: 0 }
@@ -66,7 +62,7 @@ test "made as the page makes it, it forgets what it counted, and changes no boar
   forget_old_days(edit school, today, keep, counted)
   school.recall_rides(now, none)
   expect before.plans.size - school.plans.size == counted.size
-  expect planned.all(days => days > keep or school.plans.has(ago(days)))
-  expect planned.all(days => days <= max(keep, 6) or not school.plans.has(ago(days)))
+  expect planned.all(days => days > keep or school.plans.has(from_today(-days)))
+  expect planned.all(days => days <= max(keep, 6) or not school.plans.has(from_today(-days)))
   expect boards_from_today(school) == boards_from_today(before)
 }

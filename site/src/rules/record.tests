@@ -1,17 +1,8 @@
 import ./school { Plan, School }
-import ./small_yard { add_lesson, friday, ride }
-
-const today = friday().date
-
-// With so few of everything, the changes often meet.
-type Pick = Int where 1 <= it <= 3
-type Picks = (Pick, Pick, Pick, Pick)
+import ./small_yard { add_lesson, friday, ride, today }
+import ./picks { Pick, Picks, picked }
 
 type Change = give | dismount | did_not_ride | lame | sound | tired | fresh | remove_saddle | fill
-
-fn picked(picks: Picks) -> Ride {
-  ride(LessonId(picks.0), RiderId(picks.1), HorseId(picks.2), SaddleId(picks.3))
-}
 
 fn Change.make(self, edit school: School, target: Ride) {
   match self {

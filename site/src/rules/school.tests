@@ -1,13 +1,13 @@
 import ./losses { losses_between }
 import ./safety { mismatch }
-import ./small_yard { add_lesson, ann, ben, blue, fern, friday, morning, pip, red, ride, seat }
+import ./small_yard {
+  add_lesson, ann, ben, blue, fern, friday, from_today, morning, pip, red, ride, seat, today,
+}
 import ./yard_list { yard_list }
+import ./picks { Pick, Picks, picked }
 
-const today = friday().date
 const noon = LessonId(2)
 const ann_on_pip = ride(morning, ann, pip, red)
-
-fn later(days: Int) -> Date { Date.from_day_number(today.day_number() + days) }
 
 fn school_with(chosen: List<Ride>) -> School {
   var day = friday()
@@ -56,19 +56,19 @@ test "a lesson that's moved onto another is the one that gives way" {
 test "a copied day leaves out a horse that's off, and never replaces a day that has lessons" {
   var school = school_with([ann_on_pip, ride(noon, ben, fern, red)])
   school.yard.horses[fern].day_off = :saturday
-  school.copy_day(today, later(1))
-  expect school.board_on(later(1)).rides == [ann_on_pip]
-  school.remove_lesson(later(1), noon)
-  school.copy_day(today, later(1))
-  expect school.plan_on(later(1)).lessons.keys() == [morning]
+  school.copy_day(today, from_today(1))
+  expect school.board_on(from_today(1)).rides == [ann_on_pip]
+  school.remove_lesson(from_today(1), noon)
+  school.copy_day(today, from_today(1))
+  expect school.plan_on(from_today(1)).lessons.keys() == [morning]
 }
 
 test "the days to copy are the last on that weekday, and the last of all" {
   var school = school_with([])
-  for days in [-7, 1, 20] { school.copy_day(today, later(days)) }
-  expect school.days_to_copy(later(7)) == [today, later(1)]
-  expect school.days_to_copy(later(8)) == [later(1)]
-  expect school.days_to_copy(later(-8)).is_empty()
+  for days in [-7, 1, 20] { school.copy_day(today, from_today(days)) }
+  expect school.days_to_copy(from_today(7)) == [today, from_today(1)]
+  expect school.days_to_copy(from_today(8)) == [from_today(1)]
+  expect school.days_to_copy(from_today(-8)).is_empty()
 }
 
 test "nothing is remembered of a rider, a horse or a saddle that's removed" {
@@ -103,7 +103,7 @@ test "a day whose lessons have all been removed isn't offered to copy" {
   for lesson in [morning, noon] { school.remove_lesson(today, lesson) }
   school.settle(today)
   expect school.find_horses(today).is_empty()
-  expect school.days_to_copy(later(7)).is_empty()
+  expect school.days_to_copy(from_today(7)).is_empty()
 }
 
 const dawn = Now { date: today, minute: 0 }
@@ -117,68 +117,69 @@ fn limit_pip_to(limit: Int, chosen: List<Ride>) -> School {
 
 test "of a day's copied rides the earlier is kept, whichever was chosen first" {
   var school = limit_pip_to(180, [ride(noon, ben, pip, red), ann_on_pip])
-  to = later(each(-6, 6))
+  to = from_today(each(-6, 6))
   school.copy_day(today, to)
   expect school.board_on(to).rides == [ann_on_pip] and school.board_on(today).rides.size == 2
 }
 
 test "room goes to the earliest day that's waiting, and not to the first that was copied" {
   var school = limit_pip_to(60, [ann_on_pip])
-  for days in [3, 1, 2] { school.copy_day(today, later(days)) }
+  for days in [3, 1, 2] { school.copy_day(today, from_today(days)) }
   school.dismount(today, ann_on_pip.seat)
   school.recall_rides(dawn, each(some(today), none))
-  expect [1, 2, 3].map(days => school.board_on(later(days)).rides.size) == [1, 0, 0]
+  expect [1, 2, 3].map(days => school.board_on(from_today(days)).rides.size) == [1, 0, 0]
 }
 
 test "a lost ride that a save still counts is held, and its room goes to a day beyond reach" {
   var school = limit_pip_to(60, [])
   school.yard.horses[pip].day_off = :thursday
   lessons = friday().lessons
-  school.plans[later(6)] = Plan {
+  school.plans[from_today(6)] = Plan {
     lessons,
     chosen: [ann_on_pip],
     held: [ride(morning, ben, pip, red)],
   }
 
-  school.plans[later(12)] = Plan { lessons, held: [ann_on_pip] }
+  school.plans[from_today(12)] = Plan { lessons, held: [ann_on_pip] }
   school.recall_rides(dawn, today)
-  expect school.board_on(later(12)).rides == [ann_on_pip]
+  expect school.board_on(from_today(12)).rides == [ann_on_pip]
 }
 
 test "a held ride that's moved into the past is ridden only if it fits" {
   var school = limit_pip_to(100, [ride(noon, ben, pip, red)])
-  school.copy_day(today, later(1))
-  school.record_work(later(1), 10 * 60)
+  school.copy_day(today, from_today(1))
+  school.record_work(from_today(1), 10 * 60)
   (minutes, ridden) = each((40, 1), (41, 0))
-  school.put_lesson(later(1), noon, Lesson { ..friday().lessons[morning], start: 7 * 60, minutes })
-  expect school.board_at(later(1), 10 * 60).day.ridden().size == ridden
+  school.put_lesson(from_today(1), noon, Lesson {
+    ..friday().lessons[morning],
+    start: 7 * 60,
+    minutes,
+  })
+
+  expect school.board_at(from_today(1), 10 * 60).day.ridden().size == ridden
 }
 
 test "a new limit keeps a later day's ride, ahead of an earlier one that was only remembered" {
   var school = school_with([ride(noon, ben, pip, red), ann_on_pip])
   school.yard.horses[pip].allowance = 60
-  school.copy_day(today, later(1))
+  school.copy_day(today, from_today(1))
   eased = Horse { ..school.yard.horses[pip], allowance: 300, seven_day_limit: 120 }
   before = copy school
   school.put_horse(pip, eased, [red])
   expect losses_between(before, school).is_empty()
   school.recall_rides(dawn, none)
   for days in 0..2 {
-    expect school.board_on(later(days)).rides == [ride(noon, ben, pip, red)]
+    expect school.board_on(from_today(days)).rides == [ride(noon, ben, pip, red)]
   }
 }
 
 test "a horse with no limit is ordered by its busiest seven days, without its remembered rides" {
   var school = school_with([ann_on_pip, ride(noon, ben, pip, red)])
-  for days in [-7, -4, 3, 7] { school.copy_day(today, later(days)) }
+  for days in [-7, -4, 3, 7] { school.copy_day(today, from_today(days)) }
   expect work_elsewhere(school, today)[pip] == 120
   school.yard.horses[pip].allowance = 60
   expect work_elsewhere(school, today)[pip] == 60
 }
-
-// With so few of everything, the rides in a generated plan often compete.
-type Pick = Int where 1 <= it <= 3
-type Picks = (Pick, Pick, Pick, Pick)
 
 type Edit =
   | lame
@@ -189,10 +190,6 @@ type Edit =
   | remove_horse
   | remove_saddle
   | remove_rider
-
-fn picked(picks: Picks) -> Ride {
-  ride(LessonId(picks.0), RiderId(picks.1), HorseId(picks.2), SaddleId(picks.3))
-}
 
 fn Edit.make(self, edit school: School, target: Ride) {
   match self {
@@ -269,8 +266,8 @@ test "a remembered ride doesn't return to a lesson that's over, unless that's mo
   school.put_lesson(today, morning, Lesson { ..friday().lessons[morning], start: 8 * 60 })
   expect school.board_at(today, 10 * 60).all_rides().is_empty()
 
-  school.copy_day(today, later(1))
-  expect school.board_on(later(1)).rides == [ann_on_pip]
+  school.copy_day(today, from_today(1))
+  expect school.board_on(from_today(1)).rides == [ann_on_pip]
   school.put_lesson(today, morning, Lesson { ..friday().lessons[morning], start: 15 * 60 })
   expect school.board_on(today).rides == [ann_on_pip]
 }
@@ -279,8 +276,8 @@ test "a ridden day is copied as a plan, with nothing done" {
   var school = school_with([ann_on_pip, ride(noon, ben, fern, red)])
   planned = school.plan_on(today)
   school.record_work(today, each(9 * 60, 12 * 60, 24 * 60))
-  school.copy_day(today, later(1))
-  expect school.plan_on(later(1)) == planned
+  school.copy_day(today, from_today(1))
+  expect school.plan_on(from_today(1)) == planned
 }
 
 type Quarter = Int where 8 * 4 <= it <= 14 * 4
@@ -308,8 +305,8 @@ test "a copy keeps every ride of the board, whatever was remembered and whatever
 
   // A ridden ride's horse may have gone lame since, or its rider have left.
   source = school.board_on(today)
-  school.copy_day(today, later(1))
-  board = school.board_on(later(1))
+  school.copy_day(today, from_today(1))
+  board = school.board_on(from_today(1))
   for it in source.all_rides() {
     expect board.rides.has(it) or mismatch(board.day, it) is not none
   }
@@ -343,6 +340,6 @@ test "the yard list keeps a ridden ride, by name, once all three have been remov
   expect rounds[0].jobs.map(job => "{job.rider}, {job.horse}, {job.saddle}") == ["Ann, Pippin, Red"]
   expect rounds[0].waiting.is_empty() and rounds[1].waiting == ["Ben", "Cat", "Dev"]
 
-  school.copy_day(today, later(1))
-  expect school.plan_on(later(1)).chosen.is_empty()
+  school.copy_day(today, from_today(1))
+  expect school.plan_on(from_today(1)).chosen.is_empty()
 }

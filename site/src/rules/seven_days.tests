@@ -5,15 +5,15 @@ import ./lesson { Lesson, LessonId }
 import ./record { Now }
 import ./safety { obstacle }
 import ./school { Plan }
-import ./small_yard { add_lesson, friday, ride }
+import ./small_yard { add_lesson, friday, from_today, ride }
 import ./yard { Horse, RiderId, SaddleId, SevenDayLimit }
+import ./picks { Pick, picked }
 
 const day_count = 9
 
-// With so few of everything, the changes often meet.
-type Pick = Int where 1 <= it <= 3
+// The rides go to just two horses, so that those often reach their limits.
 type Pair = Int where 1 <= it <= 2
-type Picks = (Pick, Pick, Pair, Pick)
+type TwoHorsePicks = (Pick, Pick, Pair, Pick)
 type Offset = Int where 0 <= it < day_count
 type Digit = Int where 0 <= it <= 9
 
@@ -30,16 +30,10 @@ type Change =
   | tire
 
 // A pause, and then a change on a day. Its last number is a limit, a time or a day to copy.
-type Step = (Digit, Change, Offset, Picks, Digit)
-
-fn picked(picks: Picks) -> Ride {
-  ride(LessonId(picks.0), RiderId(picks.1), HorseId(picks.2), SaddleId(picks.3))
-}
-
-fn date_at(offset: Int) -> Date { Date.from_day_number(friday().date.day_number() + offset) }
+type Step = (Digit, Change, Offset, TwoHorsePicks, Digit)
 
 fn boards_of(school: School, now: Now) -> List<Board> {
-  List.filled_by(day_count, at => school.board_at(date_at(at), now.minute_of(date_at(at))))
+  List.filled_by(day_count, at => school.board_at(from_today(at), now.minute_of(from_today(at))))
 }
 
 // Makes a change as the page does.
@@ -51,7 +45,7 @@ fn Change.make(self, edit school: School, now: Now, date: Date, target: Ride, di
   match self {
     :give => school.make_moves(date, [target]) catch _ { return }
     :fill => _ = school.find_horses(date)
-    :copy_day => school.copy_day(date_at(digit % day_count), date)
+    :copy_day => school.copy_day(from_today(digit % day_count), date)
     :edit_lesson => {
       was = copy school.plan_on(date).lessons.get(target.seat.lesson) else return
       lesson = Lesson { ..was, start: (6 + digit) * 60, minutes: 30 * Int(target.saddle) }
@@ -129,7 +123,7 @@ fn after_cut(before: [Board], after: [Board], horse: HorseId) -> Paper {
 }
 
 test "through any changes, the boards keep the limits, and the right rides give way and return" (
-  chosen: [[Picks; 6]; 4],
+  chosen: [[TwoHorsePicks; 6]; 4],
   limits: [Digit; 2],
   changes: [Step; 16],
 ) {
@@ -139,7 +133,7 @@ test "through any changes, the boards keep the limits, and the right rides give 
   _ = add_lesson(edit day, 14 * 60, minutes: 40, activity: :poles)
   var school = School { yard: day.yard, plans: Map() }
   for at, offset in [7, 0, 2, 1] {
-    school.plans[date_at(offset)] = Plan { lessons: day.lessons, chosen: chosen[at].map(picked) }
+    school.plans[from_today(offset)] = Plan { lessons: day.lessons, chosen: chosen[at].map(picked) }
   }
 
   var minutes = 8 * 60
@@ -150,9 +144,9 @@ test "through any changes, the boards keep the limits, and the right rides give 
   steps.extend(changes)
   for (pause, change, offset, picks, digit) in steps {
     minutes += pause * pause * 5
-    now = Now { date: date_at(minutes / 1440), minute: minutes % 1440 }
+    now = Now { date: from_today(minutes / 1440), minute: minutes % 1440 }
     (before, target) = (boards_of(school, now), picked(picks))
-    change.make(edit school, now, date_at(offset), target, digit)
+    change.make(edit school, now, from_today(offset), target, digit)
     after = boards_of(school, now)
     paper = paper_from(after)
     staying = if change == :limit {
@@ -192,7 +186,7 @@ test "through any changes, the boards keep the limits, and the right rides give 
         }
       }
 
-      for it in school.plan_on(date_at(at)).chosen_or_held() {
+      for it in school.plan_on(from_today(at)).chosen_or_held() {
         if board.waiting().has(it.seat) { expect not earlier.fits(at, it) }
       }
     }

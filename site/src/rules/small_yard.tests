@@ -23,6 +23,11 @@ pub const tan = SaddleId(4)
 // This is an hour of walking at 09:00, for all four riders.
 pub const morning = LessonId(1)
 
+// This is a Friday.
+pub const today = Date { year: 2027, month: 1, day: 8 }
+
+pub fn from_today(days: Int) -> Date { Date.from_day_number(today.day_number() + days) }
+
 pub fn friday() -> Day {
   var yard = Yard {}
   for (id, name) in [(pip, "Pip"), (fern, "Fern"), (moss, "Moss"), (oak, "Oak")] {
@@ -45,7 +50,7 @@ pub fn friday() -> Day {
     yard.saddles[id] = Saddle { name, weight: 6.0, fits: [pip, fern, moss, oak] }
   }
 
-  var day = Day { date: Date { year: 2027, month: 1, day: 8 }, yard, lessons: Map() }
+  var day = Day { date: today, yard, lessons: Map() }
   _ = add_lesson(edit day, 9 * 60)
   day
 }
