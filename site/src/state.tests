@@ -2,7 +2,10 @@ import json
 import test_tabs { BrowserTab, css, open_tab, wait }
 import ./rules/school { Plan }
 import ./rules/small_yard { ann, ben, fern, friday, morning, pip, red, ride }
-import ./views/steps { amend, enter, give_horse, go_to, mount_of, printed }
+import ./views/steps {
+  amend, give_horse, go_to, march, mount_of, press_all, press_all_but_last, printed, save_school,
+  saved_school,
+}
 
 with test_tabs
 
@@ -96,8 +99,7 @@ fn overtaken_tabs() -> (BrowserTab, BrowserTab) {
   office.set_storage_full(false)
 
   barn = open_tab("/")
-  barn.click("Mark Raven lame")
-  barn.click("Done")
+  steps.mark_lame(barn, "Raven")
   (office, barn)
 }
 
@@ -167,7 +169,7 @@ test "a tab that slept through the other's save finds out as it wakes, prints or
   give_horse(tab, "Callum", "Fern")
   expect not says_out_of_date(tab) and not printed(tab).contains("out of date")
 
-  tab.store(:local, "school", json.encode(School()), is_heard: false)
+  save_school(tab, School(), is_heard: false)
   match each("wakes", "prints", "is used") {
     "wakes" => {
       tab.hide()
@@ -215,15 +217,9 @@ table Write | screen: Str | buttons: [Str] {
 
 // Another tab corrects every record just before the write. Returns what's saved and downloaded.
 fn Write.after_corrections(self, tab: BrowserTab, is_heard: Bool) -> (Text?, List<List<u8>>) {
-  go_to(tab, @screen)
-  last = @buttons.size - 1
-  for button in @buttons[..last] { tab.click(button) }
-
-  var corrected = match tab.stored(:local, "school") {
-    some(text) => json.decode<School>(text)
-    none => sample_school(Date { year: 2027, month: 3, day: 1 })
-  }
-
+  last = press_all_but_last(tab, @screen, @buttons)
+  has_saved = tab.stored(:local, "school") is not none
+  var corrected = if has_saved { saved_school(tab) } else { sample_school(march(1)) }
   for _, edit horse in corrected.yard.horses { horse.allowance += 1 }
   for _, edit rider in corrected.yard.riders { rider.weight -= 0.1 }
   for _, edit saddle in corrected.yard.saddles { saddle.weight -= 0.1 }
@@ -231,8 +227,8 @@ fn Write.after_corrections(self, tab: BrowserTab, is_heard: Bool) -> (Text?, Lis
     for _, edit lesson in plan.lessons { lesson.minutes -= 1 }
   }
 
-  tab.store(:local, "school", json.encode(corrected), is_heard: is_heard)
-  if not tab.is_disabled(@buttons[last]) { tab.click(@buttons[last]) }
+  save_school(tab, corrected, is_heard: is_heard)
+  if not tab.is_disabled(last) { tab.click(last) }
   (tab.stored(:local, "school"), tab.downloads().map(file => file.body))
 }
 
@@ -249,14 +245,12 @@ test "a tab whose save failed writes nothing over another's, whatever it does, a
   tab = open_tab("/")
   tab.set_storage_full(true)
   give_horse(tab, "Callum", "Fern")
-  go_to(tab, write.screen)
-  last = write.buttons.size - 1
-  for button in write.buttons[..last] { tab.click(button) }
+  last = press_all_but_last(tab, write.screen, write.buttons)
 
   tab.set_storage_full(false)
-  theirs = json.encode(sample_school(Date { year: 2027, month: 3, day: 2 }))
+  theirs = json.encode(sample_school(march(2)))
   tab.store(:local, "school", theirs, is_heard: is_heard)
-  tab.click(write.buttons[last])
+  tab.click(last)
   expect tab.stored(:local, "school") == theirs
 }
 
@@ -273,18 +267,14 @@ test "easing a rule takes no ride off any day, however long ago or far ahead" {
   day.yard.riders[ann].weight = 65.0
   bens = ride(morning, ben, fern, red)
   plan = Plan { lessons: day.lessons, chosen: [ride(morning, ann, pip, red), bens] }
-  monday = Date { year: 2027, month: 3, day: 1 }
-  dates = [-400, -7, -1, 0, 1, 400].filter_map(days => monday.plus_days(days))
+  dates = [-400, -7, -1, 0, 1, 400].filter_map(days => march(1).plus_days(days))
 
   tab = open_tab("/")
   plans = Map.of(dates, it => (it, plan))
-  tab.store(:local, "school", json.encode(School { yard: day.yard, plans }))
-  go_to(tab, screen)
-  tab.click(button)
-  enter(tab, [(field, text)])
-  tab.click("Save")
+  save_school(tab, School { yard: day.yard, plans })
+  press_all(tab, screen, [button], entries: [(field, text)])
 
-  eased = json.decode<School>(tab.stored(:local, "school") else panic("the school was saved"))
+  eased = saved_school(tab)
   expect eased.yard != day.yard
   expect dates.filter(it => eased.board_on(it).all_rides() != [bens]) == []
 }

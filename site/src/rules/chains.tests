@@ -1,6 +1,6 @@
 import ./fill { fill }
 import ./large_yard { busy_day }
-import ./lesson { Activity, LessonId }
+import ./lesson { LessonId }
 import ./seven_days { SevenDays }
 import ./small_yard {
   add_lesson, ann, ben, blue, cat, dev, fern, friday, green, morning, moss, oak, pip, red, ride,

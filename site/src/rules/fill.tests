@@ -1,7 +1,7 @@
 import ./small_yard {
   add_lesson, ann, ben, blue, cat, dev, fern, friday, morning, moss, oak, pip, red, ride, seat,
 }
-import ./yard { HorseId, RiderId, SaddleId, Temperament }
+import ./yard { HorseId, Temperament }
 import ./picks { WidePicks, picked }
 
 test "everyone is mounted, though the first rider's favourite is the beginner's only horse" {

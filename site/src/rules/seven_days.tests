@@ -1,12 +1,12 @@
 // Generated changes to nine days, checked against sums that are done on paper from the boards.
 import ./board { Board }
 import ./day { Day, Ride, Seat }
-import ./lesson { Lesson, LessonId }
+import ./lesson { Lesson }
 import ./record { Now }
 import ./safety { obstacle }
 import ./school { Plan }
-import ./small_yard { add_lesson, friday, from_today, ride }
-import ./yard { Horse, RiderId, SaddleId, SevenDayLimit }
+import ./small_yard { add_lesson, friday, from_today }
+import ./yard { Horse, RiderId, SevenDayLimit }
 import ./picks { Pick, picked }
 
 const day_count = 9

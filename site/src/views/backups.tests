@@ -1,7 +1,6 @@
 import test_tabs { BrowserTab, css, open_blank_tab, open_tab, wait }
-import time { Date }
 import ../rules/sample { sample_school }
-import ./steps { amend, give_horse, mount_of, points_of }
+import ./steps { amend, give_horse, march, mount_of, points_of }
 
 with test_tabs
 
@@ -105,7 +104,7 @@ test "Download gives the damaged text of a school that can't be read" {
 
 test "Download gives exactly what's saved, and calls it unreadable just when the page does" {
   set_time_limit(120s)
-  good = json.encode(sample_school(Date { year: 2027, month: 3, day: 2 }))
+  good = json.encode(sample_school(march(2)))
   texts: List<Text> = [
     good,
     good.first_bytes(good.size / 2),

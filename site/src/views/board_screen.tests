@@ -1,6 +1,8 @@
 // The board through the day. Each test opens the sample school at 09:00.
-import test_tabs { BrowserTab, css, open_tab, wait }
-import ./steps { amend, enter, free_horses, give_horse, go_to, mount_of, points_of, remove }
+import test_tabs { css, open_tab, wait }
+import ./steps {
+  amend, free_horses, give_horse, go_to, mount_of, points_of, press_all_but_last, remove,
+}
 
 with test_tabs
 
@@ -112,17 +114,6 @@ table Change   | screen: Str | buttons: [Str]                | entries: [(Str, S
   fill         | "Board"     | ["Find horses"]               | []
 }
 
-fn Change.make(self, tab: BrowserTab) {
-  go_to(tab, @screen)
-  for button in @buttons {
-    if tab.is_enabled(button) { tab.click(button) }
-  }
-
-  enter(tab, @entries)
-  if not @entries.is_empty() { tab.click("Save") }
-  go_to(tab, "Board")
-}
-
 test "no change to the yard, and no suggestion, alters a finished lesson or takes back any work" {
   set_time_limit(120s)
 
@@ -140,7 +131,10 @@ test "no change to the yard, and no suggestion, alters a finished lesson or take
   tab = open_tab("/")
   tab.click(css("nav .day", showing: "Mon"))
   before = tab.texts(css(".seat .mount"))[..finished].sorted()
-  each(Change.all).make(tab)
+  change = each(Change.all)
+  last = press_all_but_last(tab, change.screen, change.buttons, entries: change.entries)
+  if tab.is_enabled(last) { tab.click(last) }
+  go_to(tab, "Board")
   after = tab.texts(css(".seat .mount"))
   expect after.size >= finished and after[..finished].sorted() == before
   for at, horse in ["Juniper", "Raven"] {

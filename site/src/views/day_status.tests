@@ -1,5 +1,5 @@
 import test_tabs { css, open_tab }
-import ./steps { give_horse, mount_of }
+import ./steps { give_horse, mark_lame, mount_of }
 
 with test_tabs
 
@@ -15,8 +15,7 @@ test "Find horses mounts everyone who's waiting, with a favourite where there is
 
 test "it leaves a rider waiting sooner than move someone who has a horse" {
   tab = open_tab("/")
-  tab.click("Mark Bramble lame")
-  tab.click("Done")
+  mark_lame(tab, "Bramble")
   tab.click("Find horses")
   expect tab.is_visible("1 of 17 rides still without a horse")
   expect mount_of(tab, "Helen") == "Needs a horse Bramble is lame"

@@ -1,14 +1,12 @@
 import test_tabs { open_tab, wait }
-import ./steps { amend, copy_day, enter, mount_of }
+import ./steps { amend, copy_day, edit_lesson, mount_of }
 
 with test_tabs
 
 test "a copied day keeps a ride that had returned to the board, and not the one that it replaced" {
   set_time_limit(120s)
   tab = open_tab("/")
-  tab.click("Edit Pole clinic")
-  enter(tab, [("starts", "11:35")])
-  tab.click("Save")
+  edit_lesson(tab, "Pole clinic", [("starts", "11:35")])
   amend(tab, "Horses", "Fern", [("day_off", "monday")])
   expect mount_of(tab, "Freya") == "Maple Brown GP"
   expect mount_of(tab, "Ines") == "Needs a horse Fern has the day off"

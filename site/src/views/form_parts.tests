@@ -1,17 +1,12 @@
-import json
 import test_tabs { BrowserTab, css, open_tab }
-import time { Date }
 import ../rules/sample { sample_school }
 import ../rules/yard { RiderId }
-import ./steps { enter, go_to }
+import ./steps { enter, go_to, march, press_all, save_school }
 
 const taken = "That name is taken, and the yard couldn't tell the two apart."
 
 fn add(tab: BrowserTab, screen: Str, button: Str, name: Str) {
-  go_to(tab, screen)
-  tab.click(button)
-  enter(tab, [("name", name), ("weight", "6")])
-  tab.click("Save")
+  press_all(tab, screen, [button], entries: [("name", name), ("weight", "6")])
 }
 
 test "a doubled space doesn't make a new name" with test_tabs {
@@ -29,10 +24,10 @@ test "leaving the space out does" with test_tabs {
 }
 
 test "a school that has such a pair opens, and either can be renamed" with test_tabs {
-  var school = sample_school(Date { year: 2027, month: 3, day: 1 })
+  var school = sample_school(march(1))
   school.yard.riders[RiderId(1)].name = "Arlo  Reid"
   tab = open_tab("/")
-  tab.store(:local, "school", json.encode(school))
+  save_school(tab, school)
   tab.reload()
   go_to(tab, "Riders")
   tab.click(css("tbody tr:nth-child({each(1, 2)}) button.name"))

@@ -1,5 +1,5 @@
 import test_tabs { BrowserTab, css, open_blank_tab, open_tab, wait }
-import ./steps { did_not_ride, enter, mount_of, pick_name, points_of }
+import ./steps { did_not_ride, edit_lesson, enter, mount_of, pick_name, points_of }
 
 with test_tabs
 
@@ -49,9 +49,7 @@ test "a rider can't be booked into two lessons at once" {
 
 test "a lesson that's moved onto another gives up the saddle that they share" {
   tab = open_tab("/")
-  tab.click("Edit Pole clinic")
-  tab.type("Starts", "11:00")
-  tab.click("Save")
+  edit_lesson(tab, "Pole clinic", [("starts", "11:00")])
   expect mount_of(tab, "Ines") == "Fern Brown GP"
   expect mount_of(tab, "Freya")
     == "Needs a horse Maple needs the Brown GP, which is on Fern at 10:30–11:30"
@@ -84,9 +82,7 @@ test "a lesson that has work counted can't be removed, moved or made easier, but
   expect tab.has_text(css("dialog"), "Horses have worked in this lesson")
   for entry in [("starts", "12:31"), ("minutes", "44"), ("activity", "walking")] {
     tab.click("Cancel")
-    tab.click("Edit Pole clinic")
-    enter(tab, [entry])
-    tab.click("Save")
+    edit_lesson(tab, "Pole clinic", [entry])
     expect tab.has_text(css("dialog"), "Horses have worked in this lesson")
   }
 
@@ -115,9 +111,7 @@ test "a lesson that nobody rode in can be put off, and its riders then need hors
   tab = open_tab("/")
   wait(each(10m, 1h))
   for rider in ["Poppy", "Arlo", "Noor"] { did_not_ride(tab, rider) }
-  tab.click("Edit Lead rein")
-  enter(tab, [("starts", "18:00")])
-  tab.click("Save")
+  edit_lesson(tab, "Lead rein", [("starts", "18:00")])
   expect mount_of(tab, "Poppy") == "Needs a horse"
   expect tab.is_visible("6 of 17 rides still without a horse")
 }

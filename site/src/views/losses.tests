@@ -1,11 +1,10 @@
 // What the page says when an edit to the yard takes a horse away.
 import json
 import test_tabs { BrowserTab, css, open_tab, wait }
-import time { Date }
 import ../rules/record { Now }
 import ../rules/sample { sample_school }
 import ../rules/school { School }
-import ./steps { amend, copy_day, enter, go_to, remove, show_day }
+import ./steps { amend, copy_day, march, press_all, remove, save_school, saved_school, show_day }
 
 with test_tabs
 
@@ -42,10 +41,6 @@ test "a ride that was already off the board isn't named again, and nor is a remo
   amend(tab, "Riders", "Arlo Reid", [("weight", "32")])
   remove(tab, "Riders", "Mia Novak")
   expect messages(tab).is_empty()
-}
-
-fn march(day: Int) -> Date {
-  Date.parse("2027-03-{day.zero_pad(2)}") else panic("not in March")
 }
 
 // Each way in which the yard can lose a ride. A form is saved if there's anything to enter.
@@ -99,14 +94,11 @@ test "every edit names just the riders and days that lose a horse, whichever day
   tab = open_tab("/")
   show_day(tab, shown)
   wait(1h * hours)
-  go_to(tab, change.screen)
-  tab.store(:local, "school", json.encode(school), is_heard: false)
-  for button in change.buttons { tab.click(button) }
-  enter(tab, change.entries)
-  if not change.entries.is_empty() { tab.click("Save") }
+  save_school(tab, school, is_heard: false)
+  press_all(tab, change.screen, change.buttons, entries: change.entries)
 
   now = Now { date: march(1), minute: (9 + hours) * 60 }
-  after = mounted(json.decode<School>(tab.stored(:local, "school") else panic("it's saved")), now)
+  after = mounted(saved_school(tab), now)
   lost = mounted(school, now).filter(it => not after.has(it)).map(it => (it.0, it.1))
   expect not lost.is_empty() and named(tab).sorted() == Set.of(lost).keys().sorted()
 }

@@ -1,8 +1,10 @@
 // Each test opens the sample school at 09:00 on Monday, March 1.
-import json
 import test_tabs { BrowserTab, css, open_tab, wait }
 import ../rules/school { Plan, School }
-import ./steps { copy_day, give_horse, go_to, mount_of, points_of, set_limit, show_day }
+import ./steps {
+  copy_day, give_horse, go_to, march, mount_of, points_of, save_school, saved_school, set_limit,
+  show_day,
+}
 
 with test_tabs
 
@@ -142,13 +144,9 @@ test "the dialog fits a phone, with or without its message" {
 
 // Another tab saves this school, and the page doesn't hear of it.
 fn save_unheard(tab: BrowserTab, make_change: fn(edit School)) {
-  var school = json.decode<School>(tab.stored(:local, "school") else panic("it has been saved"))
+  var school = saved_school(tab)
   make_change(edit school)
-  tab.store(:local, "school", json.encode(school), is_heard: false)
-}
-
-fn march(day: Int) -> Date {
-  Date.parse("2027-03-{day.zero_pad(2)}") else panic("not in March")
+  save_school(tab, school, is_heard: false)
 }
 
 const out_of_date = "The old days have changed, so nothing was forgotten."

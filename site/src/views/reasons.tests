@@ -1,5 +1,5 @@
 import test_tabs { BrowserTab, css, open_tab, wait }
-import ./steps { amend, enter, mount_of, open_picker, remove }
+import ./steps { amend, edit_lesson, mount_of, open_picker, remove }
 
 with test_tabs
 
@@ -12,9 +12,7 @@ fn why_not(tab: BrowserTab, rider: Str) -> List<Text> {
 
 // Freya's saddle is then still on Fern. This leaves the clock at 11:31, when Fern's ride is over.
 fn move_pole_clinic(tab: BrowserTab) {
-  tab.click("Edit Pole clinic")
-  enter(tab, [("starts", "11:35")])
-  tab.click("Save")
+  edit_lesson(tab, "Pole clinic", [("starts", "11:35")])
   wait(2h + 31m)
 }
 

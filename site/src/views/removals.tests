@@ -1,18 +1,15 @@
 // Whatever has been removed, the whole page still draws.
 import json
 import test_tabs { BrowserTab, css, open_tab }
-import time { Date }
 import ../rules/record { Now }
 import ../rules/school { Plan, School }
 import ../rules/small_yard {
   add_lesson, ann, ben, blue, cat, dev, fern, friday, green, morning, moss, oak, pip, red, ride,
   tan,
 }
-import ./steps { go_to }
+import ./steps { go_to, march, mark_lame, save_school }
 
 with test_tabs
-
-const monday = Date { year: 2027, month: 3, day: 1 }
 
 // At 09:00 Ann has ridden Pip, in a lesson that overlaps one and ends five minutes before another.
 // That stands in the way of the remembered rides, by its rider, its horse and its saddle.
@@ -33,7 +30,10 @@ fn crowded_school() -> School {
     ride(overlapping, dev, oak, tan),
     ride(next, ben, pip, blue),
   ]
-  School { yard: day.yard, plans: Map.of_pairs([(monday, Plan { lessons: day.lessons, chosen })]) }
+  School {
+    yard: day.yard,
+    plans: Map.of_pairs([(march(1), Plan { lessons: day.lessons, chosen })]),
+  }
 }
 
 // A panic in anything that's drawn fails the test by itself.
@@ -48,8 +48,7 @@ fn open_everything(tab: BrowserTab, school: School) {
   }
 
   for _, horse in school.yard.horses {
-    tab.click("Mark {horse.name} lame")
-    tab.click("Done")
+    mark_lame(tab, horse.name)
     tab.click("Undo")
   }
 
@@ -64,16 +63,16 @@ test "whatever is removed, every screen and dialog draws, with each rider's row 
   var school = crowded_school()
 
   // If the clock has been put back since, a ridden ride is in a lesson that isn't over.
-  school.prepare(Now { date: monday, minute: each(9 * 60, 9 * 60 + 30) }, none)
-  before = school.board_at(monday, 9 * 60).day
+  school.prepare(Now { date: march(1), minute: each(9 * 60, 9 * 60 + 30) }, none)
+  before = school.board_at(march(1), 9 * 60).day
   gone = before.ridden().last() else panic("Ann has ridden, at least")
   if each(false, true) { school.remove_rider(gone.seat.rider) }
   if each(false, true) { school.remove_horse(gone.horse) }
   if each(false, true) { school.remove_saddle(gone.saddle) }
 
   tab = open_tab("/")
-  tab.store(:local, "school", json.encode(school))
-  for id, lesson in school.plans[monday].lessons {
+  save_school(tab, school)
+  for id, lesson in school.plans[march(1)].lessons {
     rows = tab.texts(css(".lesson:nth-of-type({Int(id)}) .seat"))
     for rider in lesson.riders {
       expect rows.any(row => row.starts_with(before.yard.riders[rider].name))

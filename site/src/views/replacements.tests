@@ -1,11 +1,11 @@
-import json
 import test_tabs { css, open_blank_tab, open_tab, wait }
-import time { Date }
 import ../rules/school { Plan, School }
 import ../rules/small_yard {
   ann, ben, blue, fern, friday, green, morning, moss, oak, pip, red, ride, tan,
 }
-import ./steps { enter, give_horse, go_to, mount_of, open_picker }
+import ./steps {
+  edit_lesson, give_horse, go_to, march, mark_lame, mount_of, open_picker, save_school,
+}
 
 with test_tabs
 
@@ -79,8 +79,7 @@ test "a chain can't free a horse's allowance by moving a lesson that has already
 
 test "a double click marks a horse sound just once" {
   tab = open_tab("/")
-  tab.click("Mark Bramble lame")
-  tab.click("Done")
+  mark_lame(tab, "Bramble")
   tab.double_click("Mark Bramble sound")
   expect mount_of(tab, "Helen") == "Bramble Light cob"
 }
@@ -114,15 +113,13 @@ test "a horse that's sound again can't take a saddle from a ride that came back 
   tab.click("Tuesday 2, no lessons")
   tab.click("Copy Monday, March 1, 2027")
   give_horse(tab, "Zara", "Domino")
-  tab.click("Mark Domino lame")
-  tab.click("Done")
+  mark_lame(tab, "Domino")
   give_horse(tab, "Ruby", "Bramble")
   open_picker(tab, "Ruby")
   tab.click("Use the Wide cob")
   tab.click("Close")
   tab.click("Back to today")
-  tab.click("Mark Bramble lame")
-  tab.click("Done")
+  mark_lame(tab, "Bramble")
   tab.click("Tuesday 2, riders need horses")
   tab.click("Mark Domino sound")
   expect mount_of(tab, "Zara") == "Domino Wide cob"
@@ -143,9 +140,7 @@ test "a horse that's sound again can't take a saddle from a ride that came back 
 
 test "a chain can't move a lesson that has begun, though it began no earlier than this one" {
   tab = open_tab("/")
-  tab.click("Edit Pony club")
-  enter(tab, [("starts", "10:00")])
-  tab.click("Save")
+  edit_lesson(tab, "Pony club", [("starts", "10:00")])
   open_picker(tab, "Zara")
   expect tab.has_text(css(".chain", showing: "takes Domino"), "Marcus Obi, at 10:30, moves")
   wait(each(90m, 4h))
@@ -164,11 +159,11 @@ test "a chain for a lesson that has been ridden can't wipe out another horse's w
     chosen: [ride(morning, ann, oak, tan), ride(morning, ben, fern, red)],
   }
 
-  plans = Map.of_pairs([(Date { year: 2027, month: 3, day: 1 }, plan)])
+  plans = Map.of_pairs([(march(1), plan)])
 
   tab = open_blank_tab()
   tab.set_time_zone("Atlantic/Azores")  // It's 08:00 there, an hour before the lesson.
-  tab.store(:local, "school", json.encode(School { yard: day.yard, plans }))
+  save_school(tab, School { yard: day.yard, plans })
   tab.visit("/")
   tab.click("Mark Oak lame")
   expect tab.texts(css(".chain li"))

@@ -1,5 +1,7 @@
-import test_tabs { BrowserTab, css, open_tab, role, wait }
-import ./steps { amend, did_not_ride, give_horse, go_to, mount_of, open_picker, points_of, remove }
+import test_tabs { css, open_tab, wait }
+import ./steps {
+  amend, did_not_ride, give_horse, go_to, mark_lame, mount_of, open_picker, points_of, remove,
+}
 
 with test_tabs
 
@@ -58,8 +60,7 @@ test "a rider who's given a horse after all needs another if it goes lame" {
   tab = open_tab("/")
   did_not_ride(tab, "Poppy")
   give_horse(tab, "Poppy", "Pip")
-  tab.click("Mark Pip lame")
-  tab.click("Done")
+  mark_lame(tab, "Pip")
   expect mount_of(tab, "Poppy") == "Needs a horse Pip is lame"
 }
 

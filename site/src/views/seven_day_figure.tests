@@ -1,11 +1,10 @@
 // The seven-day limit on the page. Each test opens the sample school at 09:00 on Monday, March 1.
-import json
 import test_tabs { BrowserTab, css, open_tab, wait }
 import time { Date }
 import ../rules/sample { sample_school }
 import ./steps {
-  copy_day, enter, free_horses, give_horse, go_to, mount_of, open_picker, points_of, set_limit,
-  show_day,
+  copy_day, edit_lesson, free_horses, give_horse, go_to, march, mark_lame, mount_of, open_picker,
+  points_of, save_school, set_limit, show_day,
 }
 
 with test_tabs
@@ -22,12 +21,6 @@ const over_limit = "? Needs a horse Raven would be over the seven-day limit"
 fn take_tomas_off(tab: BrowserTab, hours: Str) {
   tab.click("Tomas Berg on Raven, {hours}")
   tab.click("Take off Raven")
-}
-
-fn edit_lesson(tab: BrowserTab, title: Str, entries: [(Str, Str)]) {
-  tab.click("Edit {title}")
-  enter(tab, entries)
-  tab.click("Save")
 }
 
 test "a horse is offered only if the lesson fits its seven days, which it may fill exactly" {
@@ -122,8 +115,7 @@ test "a horse that's sound again pushes off no later ride, and its lost one is n
   set_time_limit(120s)
   tab = open_tab("/")
   set_limit(tab, "Otter", "240")
-  tab.click("Mark Otter lame")
-  tab.click("Done")
+  mark_lame(tab, "Otter")
   show_day(tab, 2)
   tab.click("Mark Otter sound")
   copy_day(tab, 1, 2)
@@ -230,14 +222,14 @@ test "the horse that has done least in seven days is offered first, and found fi
 
 test "a list of many lost days leaves most of a phone's screen free" {
   set_time_limit(120s)
-  monday = Date { year: 2027, month: 3, day: 1 }
+  monday = march(1)
   var school = sample_school(monday)
   for date in monday.through(Date { year: 2027, month: 4, day: 30 }) {
     school.copy_day(monday, date)
   }
 
   tab = open_tab("/")
-  tab.store(:local, "school", json.encode(school))
+  save_school(tab, school)
   tab.resize(360, 740)
   set_limit(tab, "Juniper", "1")
   expect tab.texts(css(".toast"))[0].contains("and Friday Apr 30. Yusuf Kaya will need")

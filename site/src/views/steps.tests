@@ -1,5 +1,19 @@
 // Steps and questions that several page tests share. A test's first day is Monday, March 1, 2027.
+import json
 import test_tabs { BrowserTab, css, role }
+import time { Date }
+import ../rules/school { School }
+
+pub fn march(day: Int) -> Date { Date.of(2027, 3, day) else panic("March has no such day") }
+
+pub fn saved_school(tab: BrowserTab) -> School {
+  json.decode<School>(tab.stored(:local, "school") else panic("nothing has been saved"))
+}
+
+// Saves a school as another tab would. One that's asleep doesn't hear of that.
+pub fn save_school(tab: BrowserTab, school: School, is_heard: Bool = true) {
+  tab.store(:local, "school", json.encode(school), is_heard: is_heard)
+}
 
 fn seat_of(rider: Str) -> Text { css(".seat", showing: rider) }
 
@@ -29,20 +43,47 @@ pub fn enter(tab: BrowserTab, entries: [(Str, Str)]) {
   for (name, text) in entries { tab.type(css("dialog [name={name}]"), text) }
 }
 
+// Goes to a screen and presses its buttons, as far as the last press, whose button it returns. If
+// there are entries for a form, it types them, and the last press is Save.
+pub fn press_all_but_last(
+  tab: BrowserTab,
+  screen: Str,
+  buttons: [Str],
+  entries: [(Str, Str)] = [],
+) -> Text {
+  presses = buttons.map(button => "{button}") + if entries.is_empty() { [] } else { ["Save"] }
+  last = presses.size - 1
+  go_to(tab, screen)
+  for button in presses[..last] { tab.click(button) }
+  enter(tab, entries)
+  presses[last]
+}
+
+pub fn press_all(tab: BrowserTab, screen: Str, buttons: [Str], entries: [(Str, Str)] = []) {
+  tab.click(press_all_but_last(tab, screen, buttons, entries: entries))
+}
+
 // Opens the form of a horse, a rider or a saddle on its screen, saves the entries, and comes back.
 pub fn amend(tab: BrowserTab, screen: Str, name: Str, entries: [(Str, Str)]) {
-  go_to(tab, screen)
-  tab.click("Edit {name}")
-  enter(tab, entries)
-  tab.click("Save")
+  press_all(tab, screen, ["Edit {name}"], entries: entries)
   go_to(tab, "Board")
 }
 
 pub fn remove(tab: BrowserTab, screen: Str, name: Str) {
-  go_to(tab, screen)
-  tab.click("Edit {name}")
-  tab.click("Remove")
+  press_all(tab, screen, ["Edit {name}", "Remove"])
   go_to(tab, "Board")
+}
+
+pub fn edit_lesson(tab: BrowserTab, title: Str, entries: [(Str, Str)]) {
+  tab.click("Edit {title}")
+  enter(tab, entries)
+  tab.click("Save")
+}
+
+// Marks a horse lame, and takes none of the replacements that are offered.
+pub fn mark_lame(tab: BrowserTab, horse: Str) {
+  tab.click("Mark {horse} lame")
+  tab.click("Done")
 }
 
 // Returns what the timeline says beside a horse, such as "45 of 300 pts".

@@ -1,8 +1,9 @@
-import json
 import test_tabs { BrowserTab, css, open_tab, wait }
 import ../rules/large_yard { busy_day }
 import ../rules/school { School }
-import ./steps { copy_day, free_horses, go_to, open_picker, set_limit, show_day }
+import ./steps {
+  copy_day, free_horses, go_to, mark_lame, open_picker, save_school, set_limit, show_day,
+}
 
 with test_tabs
 
@@ -18,8 +19,7 @@ test "the week gives each day's points, done or planned, and marks days off and 
   copy_day(tab, 1, 2)
   open_picker(tab, "Helen")
   tab.click("Take off Bramble")
-  tab.click("Mark Pip lame")
-  tab.click("Done")
+  mark_lame(tab, "Pip")
   show_day(tab, 1)
   expect free_horses(tab, "Zara") == ["Bramble", "Domino"]
 
@@ -97,7 +97,7 @@ test "an empty school's week says so" {
 
 test "a large school's week has all of its horses on one page" {
   tab = open_tab("/")
-  tab.store(:local, "school", json.encode(School { yard: busy_day(0).yard, plans: Map() }))
+  save_school(tab, School { yard: busy_day(0).yard, plans: Map() })
   go_to(tab, "Week")
   expect tab.count(css("tbody tr")) == 30
 }

@@ -1,5 +1,5 @@
 import test_tabs { css, open_blank_tab, open_tab, wait }
-import ./steps { enter, give_horse, go_to, mount_of, pick_name, show_day }
+import ./steps { edit_lesson, enter, give_horse, go_to, mount_of, pick_name, show_day }
 
 with test_tabs
 
@@ -87,9 +87,7 @@ test "changes that couldn't be saved are still there to add to, to undo and to d
   give_horse(tab, "Ruby", "Bramble")
   tab.set_storage_full(true)
   give_horse(tab, "Callum", "Fern")
-  tab.click("Edit Lead rein")
-  enter(tab, [("title", "Tiny tots")])
-  tab.click("Save")
+  edit_lesson(tab, "Lead rein", [("title", "Tiny tots")])
   give_horse(tab, "Zara", "Domino")
   tab.click("Undo")
   expect mount_of(tab, "Callum") == "Fern Brown GP" and mount_of(tab, "Zara") == "Needs a horse"

@@ -1,15 +1,11 @@
-import json
 import test_tabs { css, open_tab }
-import time { Date }
 import ../rules/day { Ride, Seat }
 import ../rules/lesson { LessonId }
 import ../rules/sample { sample_school }
 import ../rules/yard { Horse, HorseId, Kilos, Rider, RiderId, Saddle, SaddleId }
-import ./steps { go_to, open_picker, printed }
+import ./steps { go_to, march, mark_lame, open_picker, printed, save_school }
 
 with test_tabs
-
-const monday = Date { year: 2027, month: 3, day: 1 }
 
 test "the list says what to saddle and when, and who is still waiting" {
   tab = open_tab("/")
@@ -51,8 +47,8 @@ test "each ride is drawn under its own time" {
 }
 
 test "a lesson of sixty has every line, even if a backup gave its horses one name" {
-  var school = sample_school(monday)
-  edit plan = school.plans[monday]
+  var school = sample_school(march(1))
+  edit plan = school.plans[march(1)]
   for n in 100..160 {
     ride = Ride {
       seat: Seat { lesson: LessonId(0), rider: RiderId(n) },
@@ -68,7 +64,7 @@ test "a lesson of sixty has every line, even if a backup gave its horses one nam
   }
 
   tab = open_tab("/")
-  tab.store(:local, "school", json.encode(school))
+  save_school(tab, school)
   go_to(tab, "Yard list")
   expect tab.texts(css(".round tr", showing: "Twin"))
     == List.filled_by(60, at => "Twin No. {100 + at} Tack room Rider {100 + at} Put it away")
@@ -88,8 +84,7 @@ test "a saddle that goes straight to another horse is on both of their lines" {
 
 test "a lame horse is named at the top, and isn't saddled" {
   tab = open_tab("/")
-  tab.click("Mark Pip lame")
-  tab.click("Done")
+  mark_lame(tab, "Pip")
   go_to(tab, "Yard list")
   expect tab.texts(css(".round:first-of-type b")) == ["Toffee", "Bramble"]
   expect tab.is_visible("Lame, and not to be ridden: Pip.")
@@ -115,10 +110,10 @@ test "the list is all that prints, even while weights are on the screen" {
 // This would see a weight in any form, such as a bare number, a total or the order of the rows.
 test "every screen prints the same words, whatever the riders weigh" {
   set_time_limit(120s)
-  var school = sample_school(monday)
-  school.yard.mark_lame(HorseId(0), monday)
+  var school = sample_school(march(1))
+  school.yard.mark_lame(HorseId(0), march(1))
   tab = open_tab("/")
-  tab.store(:local, "school", json.encode(school))
+  save_school(tab, school)
   paper = printed(tab)
   expect paper.contains("Marcus Obi") and paper.contains("not to be ridden: Bramble")
 
@@ -127,7 +122,7 @@ test "every screen prints the same words, whatever the riders weigh" {
     rider.weight = Kilos.units(240 - rider.weight.units / 5)
   }
 
-  tab.store(:local, "school", json.encode(school))
+  save_school(tab, school)
   for screen in ["Yard list", "Horses", "Saddles", "Riders"] {
     go_to(tab, screen)
     expect printed(tab) == paper
