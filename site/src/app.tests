@@ -1,5 +1,5 @@
 import test_tabs { css, open_tab }
-import ./views/steps { go_to }
+import ./page_tests/steps { go_to }
 
 with test_tabs
 

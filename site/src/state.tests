@@ -1,11 +1,13 @@
 import json
-import test_tabs { BrowserTab, css, open_tab, wait }
+import test_tabs { BrowserTab, css, open_blank_tab, open_tab, wait }
+import ./page_tests/steps {
+  amend, edit_lesson, give_horse, go_to, march, mount_of, press_all, press_all_but_last, printed,
+  save_school, saved_school,
+}
 import ./rules/school { Plan }
 import ./rules/small_yard { ann, ben, fern, friday, morning, pip, red, ride }
-import ./views/steps {
-  amend, give_horse, go_to, march, mount_of, press_all, press_all_but_last, printed, save_school,
-  saved_school,
-}
+import ./views/backups { choose_backup, old_save }
+import ./views/make_room { forget, lessons_on, open_on, plan_march }
 
 with test_tabs
 
@@ -87,6 +89,73 @@ test "Undo can't put a lame horse back to work, in a tab that hasn't heard that 
   office.click("Undo")
   expect mount_of(office, "Poppy") == "Needs a horse Pip is lame"
   expect office.is_disabled("Undo")
+}
+
+test "a saved school that can't be read is reported, and isn't lost" {
+  tab = open_blank_tab()
+  tab.store(:local, "school", "damaged")
+  tab.visit("/")
+  expect tab.has_text(css(".alert"), "couldn't be read")
+  tab.click("Find horses")
+  expect tab.stored(:local, "school.unread") == "damaged"
+}
+
+test "a failed save is reported until one works" {
+  tab = open_tab("/")
+  tab.set_storage_full(true)
+  tab.click("Find horses")
+  expect tab.has_text(css(".alert"), "couldn't save")
+  tab.set_storage_full(false)
+  tab.click("Undo")
+  expect not tab.is_visible(css(".alert"))
+}
+
+test "changes that couldn't be saved are still there to add to, to undo and to download" {
+  tab = open_tab("/")
+  give_horse(tab, "Ruby", "Bramble")
+  tab.set_storage_full(true)
+  give_horse(tab, "Callum", "Fern")
+  edit_lesson(tab, "Lead rein", [("title", "Tiny tots")])
+  give_horse(tab, "Zara", "Domino")
+  tab.click("Undo")
+  expect mount_of(tab, "Callum") == "Fern Brown GP" and mount_of(tab, "Zara") == "Needs a horse"
+  tab.click("Backups")
+  tab.click("Download")
+  expect tab.downloads()[0].body.contains("Tiny tots")
+}
+
+test "a failed save is reported in sight, however far the page is scrolled" {
+  tab = open_tab("/")
+  tab.resize(each(390, 1280), 600)
+  tab.set_storage_full(true)
+  give_horse(tab, "Ruby", "Bramble")
+  alert = tab.bounding_box(css(".alert"))
+  expect 0.0 <= alert.y and alert.y + alert.height <= 600.0
+}
+
+test "a backup that's restored over damaged text is what's downloaded, even if it couldn't be saved" {
+  tab = open_tab("/")
+  tab.store(:local, "school", "damaged")
+  tab.set_storage_full(each(false, true))
+  choose_backup(tab, old_save)
+  tab.click("Replace it")
+  tab.click("Download")
+  expect not tab.texts(css(".alert")).any(it => it.contains("couldn't be read"))
+  expect tab.downloads()[0].text().contains("Star")
+}
+
+test "making room after a failed save keeps the change that couldn't be saved" {
+  set_time_limit(120s)
+  tab = open_on(plan_march(), 20)
+  tab.set_storage_full(true)
+  give_horse(tab, "Callum", "Fern")
+  forget(tab, "18", "Forget 1 day")
+  expect tab.has_text(css(".alert"), "couldn't save")
+  tab.set_storage_full(false)
+  forget(tab, "0", "Forget 2 days")
+  expect not tab.is_visible(css(".alert"))
+  tab.reload()
+  expect mount_of(tab, "Callum") == "Fern Brown GP" and lessons_on(tab, [1, 2, 8]) == [0, 0, 0]
 }
 
 // Returns a tab that couldn't save Callum's horse, and another that has since marked Raven lame.

@@ -1,13 +1,13 @@
 import ./fill { fill }
 import ./large_yard { busy_day }
 import ./lesson { LessonId }
+import ./picks { WidePick, WidePicks, picked }
 import ./seven_days { SevenDays }
 import ./small_yard {
   add_lesson, ann, ben, blue, cat, dev, fern, friday, green, morning, moss, oak, pip, red, ride,
   seat, tan,
 }
 import ./yard { HorseId, Level, RiderId, Saddle, SaddleId, Temperament }
-import ./picks { WidePick, WidePicks, picked }
 
 // Each rider is a level above the last, and each horse a step sharper, with a saddle of its own.
 fn ladder() -> Day {

@@ -1,8 +1,8 @@
+import ./picks { WidePicks, picked }
 import ./small_yard {
   add_lesson, ann, ben, blue, cat, dev, fern, friday, morning, moss, oak, pip, red, ride, seat,
 }
 import ./yard { HorseId, Temperament }
-import ./picks { WidePicks, picked }
 
 test "everyone is mounted, though the first rider's favourite is the beginner's only horse" {
   var day = friday()

@@ -1,10 +1,10 @@
 import ./losses { losses_between }
+import ./picks { Pick, Picks, picked }
 import ./safety { mismatch }
 import ./small_yard {
   add_lesson, ann, ben, blue, fern, friday, from_today, morning, pip, red, ride, seat, today,
 }
 import ./yard_list { yard_list }
-import ./picks { Pick, Picks, picked }
 
 const noon = LessonId(2)
 const ann_on_pip = ride(morning, ann, pip, red)

@@ -2,12 +2,12 @@
 import ./board { Board }
 import ./day { Day, Ride, Seat }
 import ./lesson { Lesson }
+import ./picks { Pick, picked }
 import ./record { Now }
 import ./safety { obstacle }
 import ./school { Plan }
 import ./small_yard { add_lesson, friday, from_today }
 import ./yard { Horse, RiderId, SevenDayLimit }
-import ./picks { Pick, picked }
 
 const day_count = 9
 

@@ -1,10 +1,10 @@
 import test_tabs { BrowserTab, css, open_blank_tab, open_tab, wait }
+import ../page_tests/steps { amend, give_horse, march, mount_of, points_of }
 import ../rules/sample { sample_school }
-import ./steps { amend, give_horse, march, mount_of, points_of }
 
 with test_tabs
 
-fn choose_backup(tab: BrowserTab, contents: [u8]) {
+pub fn choose_backup(tab: BrowserTab, contents: [u8]) {
   tab.click("Backups")
   tab.add_file("backup.json", "application/json", contents)
   tab.type(css("input[type=file]"), "backup.json")
@@ -51,21 +51,8 @@ test "a backup that has been edited past a limit is refused" {
   expect phone.is_visible("That file isn't a Horse Board backup.")
 }
 
-test "only days from more than four weeks ago are forgotten" {
-  first = open_tab("/")
-  first.click("Tuesday 2, no lessons")
-  first.click("Copy Monday, March 1, 2027")
-  first.close()
-  wait(24h * 29)
-
-  tab = open_tab("/")
-  tab.click("Backups")
-  tab.click("Forget 1 day")
-  expect tab.is_disabled("Forget 0 days") and tab.is_visible("Copy Tuesday, March 2, 2027")
-}
-
 // The first release wrote this. Bo is too heavy for Star, so that ride was only remembered.
-const old_save = """
+pub const old_save = """
   \{"yard":\{"horses":[[1,\{"name":"Star","coat":"bay","temperament":"steady","carrying_limit":60.0,
   "allowance":360,"rest_minutes":30,"jumps":false}]],"riders":[[1,\{"name":"Jo","weight":50.0,
   "level":"beginner"}],[2,\{"name":"Bo","weight":70.0,"level":"beginner"}]],"saddles":[[1,
@@ -125,17 +112,6 @@ test "Download gives exactly what's saved, and calls it unreadable just when the
   expect tab.downloads()[0].text() == text
   expect tab.downloads()[0].name.contains("unreadable") == (text != good)
   expect tab.texts(css(".alert")).any(it => it.contains("couldn't be read")) == (text != good)
-}
-
-test "a backup that's restored over damaged text is what's downloaded, even if it couldn't be saved" {
-  tab = open_tab("/")
-  tab.store(:local, "school", "damaged")
-  tab.set_storage_full(each(false, true))
-  choose_backup(tab, old_save)
-  tab.click("Replace it")
-  tab.click("Download")
-  expect not tab.texts(css(".alert")).any(it => it.contains("couldn't be read"))
-  expect tab.downloads()[0].text().contains("Star")
 }
 
 test "no line of the dialog is cut short on a phone" {

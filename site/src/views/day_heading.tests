@@ -1,5 +1,5 @@
 import test_tabs { BrowserTab, css, open_blank_tab, open_tab, wait }
-import ./steps { amend, go_to, mount_of }
+import ../page_tests/steps { amend, go_to, mount_of }
 
 with test_tabs
 

@@ -1,5 +1,5 @@
 import test_tabs { css, open_tab }
-import ./steps { give_horse, mark_lame, mount_of }
+import ../page_tests/steps { give_horse, mark_lame, mount_of }
 
 with test_tabs
 

@@ -1,5 +1,5 @@
 import test_tabs { open_tab, wait }
-import ./steps { amend, copy_day, edit_lesson, mount_of }
+import ../page_tests/steps { amend, copy_day, edit_lesson, mount_of }
 
 with test_tabs
 

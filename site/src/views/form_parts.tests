@@ -1,7 +1,7 @@
 import test_tabs { BrowserTab, css, open_tab }
+import ../page_tests/steps { enter, go_to, march, press_all, save_school }
 import ../rules/sample { sample_school }
 import ../rules/yard { RiderId }
-import ./steps { enter, go_to, march, press_all, save_school }
 
 const taken = "That name is taken, and the yard couldn't tell the two apart."
 

@@ -1,5 +1,5 @@
 import test_tabs { css, open_tab, role }
-import ./steps { give_horse, mount_of, open_picker }
+import ../page_tests/steps { give_horse, mount_of, open_picker }
 
 with test_tabs
 

@@ -1,5 +1,5 @@
 import test_tabs { css, open_tab, wait }
-import ./steps { amend, enter, give_horse, go_to, mount_of, pick_name }
+import ../page_tests/steps { amend, enter, give_horse, go_to, mount_of, pick_name }
 
 with test_tabs
 

@@ -1,5 +1,5 @@
 import test_tabs { BrowserTab, css, open_blank_tab, open_tab, wait }
-import ./steps { did_not_ride, edit_lesson, enter, mount_of, pick_name, points_of }
+import ../page_tests/steps { did_not_ride, edit_lesson, enter, mount_of, pick_name, points_of }
 
 with test_tabs
 

@@ -1,10 +1,13 @@
 // What the page says when an edit to the yard takes a horse away.
 import json
 import test_tabs { BrowserTab, css, open_tab, wait }
+import time { Date }
+import ../page_tests/steps {
+  amend, copy_day, march, press_all, remove, save_school, saved_school, set_limit, show_day,
+}
 import ../rules/record { Now }
 import ../rules/sample { sample_school }
 import ../rules/school { School }
-import ./steps { amend, copy_day, march, press_all, remove, save_school, saved_school, show_day }
 
 with test_tabs
 
@@ -101,4 +104,31 @@ test "every edit names just the riders and days that lose a horse, whichever day
   after = mounted(saved_school(tab), now)
   lost = mounted(school, now).filter(it => not after.has(it)).map(it => (it.0, it.1))
   expect not lost.is_empty() and named(tab).sorted() == Set.of(lost).keys().sorted()
+}
+
+test "each rider who lost a horse is named once, with all of their days" {
+  set_time_limit(120s)
+  tab = open_tab("/")
+  copy_day(tab, 1, 2)
+  copy_day(tab, 2, 3)
+  set_limit(tab, "Juniper", "375")
+  expect tab.is_visible(
+    "Yusuf Kaya will need another horse on Tuesday Mar 2 and Wednesday Mar 3. Priya Nair will need another horse on Wednesday Mar 3."
+  )
+}
+
+test "a list of many lost days leaves most of a phone's screen free" {
+  set_time_limit(120s)
+  monday = march(1)
+  var school = sample_school(monday)
+  for date in monday.through(Date { year: 2027, month: 4, day: 30 }) {
+    school.copy_day(monday, date)
+  }
+
+  tab = open_tab("/")
+  save_school(tab, school)
+  tab.resize(360, 740)
+  set_limit(tab, "Juniper", "1")
+  expect tab.texts(css(".toast"))[0].contains("and Friday Apr 30. Yusuf Kaya will need")
+  expect tab.bounding_box(css(".toast")).height <= 300.0
 }

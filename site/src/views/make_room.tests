@@ -1,17 +1,16 @@
 // Each test opens the sample school at 09:00 on Monday, March 1.
 import test_tabs { BrowserTab, css, open_tab, wait }
-import ../rules/school { Plan, School }
-import ./steps {
-  copy_day, give_horse, go_to, march, mount_of, points_of, save_school, saved_school, set_limit,
-  show_day,
+import ../page_tests/steps {
+  copy_day, go_to, march, mount_of, points_of, save_school, saved_school, set_limit, show_day,
 }
+import ../rules/school { Plan, School }
 
 with test_tabs
 
 const allowed = "Enter a whole number from 0 to 365."
 
 // Plans March 1, 2, 8, 20 and 22, and shows the first.
-fn plan_march() -> BrowserTab {
+pub fn plan_march() -> BrowserTab {
   tab = open_tab("/")
   copy_day(tab, 1, 2)
   copy_day(tab, 1, 8)
@@ -22,7 +21,7 @@ fn plan_march() -> BrowserTab {
 }
 
 // The page is closed meanwhile, since its clock would tick through every minute.
-fn open_on(tab: BrowserTab, day: Int) -> BrowserTab {
+pub fn open_on(tab: BrowserTab, day: Int) -> BrowserTab {
   tab.close()
   wait(24h * (day - 1) - 2h)
   open_tab("/")
@@ -33,7 +32,7 @@ fn button_for(tab: BrowserTab, days: Str) -> Text {
   tab.texts(css(".choice button"))[0]
 }
 
-fn forget(tab: BrowserTab, keep: Str, button: Str) {
+pub fn forget(tab: BrowserTab, keep: Str, button: Str) {
   tab.click("Backups")
   tab.type("Days to keep", keep)
   tab.click(button)
@@ -41,7 +40,7 @@ fn forget(tab: BrowserTab, keep: Str, button: Str) {
   tab.click("Close")
 }
 
-fn lessons_on(tab: BrowserTab, days: [Int]) -> List<Int> {
+pub fn lessons_on(tab: BrowserTab, days: [Int]) -> List<Int> {
   days.map(day => {
     show_day(tab, day)
     tab.count(css(".lesson"))
@@ -128,6 +127,7 @@ test "left at 28, it keeps four weeks" {
   tab = open_on(plan_march(), 30)
   tab.click("Backups")
   tab.click("Forget 1 day")
+  expect tab.is_disabled("Forget 0 days") and tab.is_visible("Copy Tuesday, March 2, 2027")
   tab.click("Close")
   expect lessons_on(tab, [1, 2]) == [0, 5]
 }
@@ -193,20 +193,6 @@ test "an old plan with no lessons isn't counted, and is cleared away with the re
   tab.reload()
   forget(tab, "12", "Forget 2 days")
   expect lessons_on(tab, [4]) == [0] and tab.count(css(".empty button")) == 0
-}
-
-test "making room after a failed save keeps the change that couldn't be saved" {
-  set_time_limit(120s)
-  tab = open_on(plan_march(), 20)
-  tab.set_storage_full(true)
-  give_horse(tab, "Callum", "Fern")
-  forget(tab, "18", "Forget 1 day")
-  expect tab.has_text(css(".alert"), "couldn't save")
-  tab.set_storage_full(false)
-  forget(tab, "0", "Forget 2 days")
-  expect not tab.is_visible(css(".alert"))
-  tab.reload()
-  expect mount_of(tab, "Callum") == "Fern Brown GP" and lessons_on(tab, [1, 2, 8]) == [0, 0, 0]
 }
 
 test "work that counts toward a seven-day limit isn't forgotten, and the dialog says so" {

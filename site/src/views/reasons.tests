@@ -1,5 +1,5 @@
 import test_tabs { BrowserTab, css, open_tab, wait }
-import ./steps { amend, edit_lesson, mount_of, open_picker, remove }
+import ../page_tests/steps { amend, edit_lesson, mount_of, open_picker, remove }
 
 with test_tabs
 

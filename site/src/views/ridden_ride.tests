@@ -1,5 +1,5 @@
 import test_tabs { css, open_tab, wait }
-import ./steps {
+import ../page_tests/steps {
   amend, did_not_ride, give_horse, go_to, mark_lame, mount_of, open_picker, points_of, remove,
 }
 

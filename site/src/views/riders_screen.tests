@@ -1,5 +1,5 @@
 import test_tabs { css, open_tab }
-import ./steps { enter, go_to, mount_of }
+import ../page_tests/steps { enter, go_to, mount_of }
 
 with test_tabs
 

@@ -1,9 +1,9 @@
 import test_tabs { BrowserTab, css, open_tab, wait }
-import ../rules/large_yard { busy_day }
-import ../rules/school { School }
-import ./steps {
+import ../page_tests/steps {
   copy_day, free_horses, go_to, mark_lame, open_picker, save_school, set_limit, show_day,
 }
+import ../rules/large_yard { busy_day }
+import ../rules/school { School }
 
 with test_tabs
 

@@ -1,5 +1,5 @@
-import test_tabs { css, open_blank_tab, open_tab, wait }
-import ./steps { edit_lesson, enter, give_horse, go_to, mount_of, pick_name, show_day }
+import test_tabs { css, open_tab, wait }
+import ../page_tests/steps { enter, go_to, pick_name, show_day }
 
 with test_tabs
 
@@ -61,46 +61,4 @@ test "the sample stays if the question is declined" {
   tab.click("Start my own school")
   tab.click("Cancel")
   expect tab.count(css(".lesson")) == 5
-}
-
-test "a saved school that can't be read is reported, and isn't lost" {
-  tab = open_blank_tab()
-  tab.store(:local, "school", "damaged")
-  tab.visit("/")
-  expect tab.has_text(css(".alert"), "couldn't be read")
-  tab.click("Find horses")
-  expect tab.stored(:local, "school.unread") == "damaged"
-}
-
-test "a failed save is reported until one works" {
-  tab = open_tab("/")
-  tab.set_storage_full(true)
-  tab.click("Find horses")
-  expect tab.has_text(css(".alert"), "couldn't save")
-  tab.set_storage_full(false)
-  tab.click("Undo")
-  expect not tab.is_visible(css(".alert"))
-}
-
-test "changes that couldn't be saved are still there to add to, to undo and to download" {
-  tab = open_tab("/")
-  give_horse(tab, "Ruby", "Bramble")
-  tab.set_storage_full(true)
-  give_horse(tab, "Callum", "Fern")
-  edit_lesson(tab, "Lead rein", [("title", "Tiny tots")])
-  give_horse(tab, "Zara", "Domino")
-  tab.click("Undo")
-  expect mount_of(tab, "Callum") == "Fern Brown GP" and mount_of(tab, "Zara") == "Needs a horse"
-  tab.click("Backups")
-  tab.click("Download")
-  expect tab.downloads()[0].body.contains("Tiny tots")
-}
-
-test "a failed save is reported in sight, however far the page is scrolled" {
-  tab = open_tab("/")
-  tab.resize(each(390, 1280), 600)
-  tab.set_storage_full(true)
-  give_horse(tab, "Ruby", "Bramble")
-  alert = tab.bounding_box(css(".alert"))
-  expect 0.0 <= alert.y and alert.y + alert.height <= 600.0
 }

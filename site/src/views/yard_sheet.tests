@@ -1,9 +1,9 @@
 import test_tabs { css, open_tab }
+import ../page_tests/steps { go_to, march, mark_lame, open_picker, printed, save_school }
 import ../rules/day { Ride, Seat }
 import ../rules/lesson { LessonId }
 import ../rules/sample { sample_school }
 import ../rules/yard { Horse, HorseId, Kilos, Rider, RiderId, Saddle, SaddleId }
-import ./steps { go_to, march, mark_lame, open_picker, printed, save_school }
 
 with test_tabs
 

@@ -1,10 +1,8 @@
 // The seven-day limit on the page. Each test opens the sample school at 09:00 on Monday, March 1.
 import test_tabs { BrowserTab, css, open_tab, wait }
-import time { Date }
-import ../rules/sample { sample_school }
 import ./steps {
-  copy_day, edit_lesson, free_horses, give_horse, go_to, march, mark_lame, mount_of, open_picker,
-  points_of, save_school, set_limit, show_day,
+  copy_day, edit_lesson, free_horses, give_horse, go_to, mark_lame, mount_of, open_picker,
+  points_of, set_limit, show_day,
 }
 
 with test_tabs
@@ -175,17 +173,6 @@ test "a limit that's cut by a point takes off the last ride alone, and says whos
   expect tomas_on(tab, 3) == [on_raven, on_raven] and points_of(tab, "Raven") == "375 of 400 pts"
 }
 
-test "each rider who lost a horse is named once, with all of their days" {
-  set_time_limit(120s)
-  tab = open_tab("/")
-  copy_day(tab, 1, 2)
-  copy_day(tab, 2, 3)
-  set_limit(tab, "Juniper", "375")
-  expect tab.is_visible(
-    "Yusuf Kaya will need another horse on Tuesday Mar 2 and Wednesday Mar 3. Priya Nair will need another horse on Wednesday Mar 3."
-  )
-}
-
 test "work that's done stays over a new limit, and Didn't ride makes room on a later day" {
   set_time_limit(120s)
   tab = open_tab("/")
@@ -218,22 +205,6 @@ test "the horse that has done least in seven days is offered first, and found fi
   tab.click("Undo")
   tab.click("Find horses")
   expect mount_of(tab, "Zara").starts_with("Bramble")
-}
-
-test "a list of many lost days leaves most of a phone's screen free" {
-  set_time_limit(120s)
-  monday = march(1)
-  var school = sample_school(monday)
-  for date in monday.through(Date { year: 2027, month: 4, day: 30 }) {
-    school.copy_day(monday, date)
-  }
-
-  tab = open_tab("/")
-  save_school(tab, school)
-  tab.resize(360, 740)
-  set_limit(tab, "Juniper", "1")
-  expect tab.texts(css(".toast"))[0].contains("and Friday Apr 30. Yusuf Kaya will need")
-  expect tab.bounding_box(css(".toast")).height <= 300.0
 }
 
 test "a day that's copied into the past keeps the limit" {

@@ -1,4 +1,4 @@
-// The board through the day. Each test opens the sample school at 09:00.
+// Work that's done stays done, as the day goes by. Each test opens the sample school at 09:00.
 import test_tabs { css, open_tab, wait }
 import ./steps {
   amend, free_horses, give_horse, go_to, mount_of, points_of, press_all_but_last, remove,
