@@ -54,7 +54,7 @@ test "Undo goes back to the day that it changes" {
   expect tab.texts(css("h1")) == ["Monday, March 1, 2027"]
 }
 
-test "so does Redo" {
+test "Redo goes back to the day that it changes" {
   tab = open_tab("/")
   tab.click("Find horses")
   tab.click("Undo")
@@ -192,7 +192,7 @@ fn says_out_of_date(tab: BrowserTab) -> Bool {
   tab.texts(css(".alert")).any(it => it.starts_with("Another tab has changed the school"))
 }
 
-test "that tab says why it can't save, on paper too, and goes on saying so" {
+test "an overtaken tab says why it can't save, on paper too, and goes on saying so" {
   set_time_limit(120s)
   (office, barn) = overtaken_tabs()
   for button in ["Next week", "Undo", "Redo", "Find horses"] {
@@ -204,7 +204,7 @@ test "that tab says why it can't save, on paper too, and goes on saying so" {
   expect not barn.is_visible(css(".alert")) and not printed(barn).contains("out of date")
 }
 
-test "it downloads its own school, and saves as usual once it uses the saved one" {
+test "an overtaken tab downloads its own school, and saves as usual once it uses the saved one" {
   set_time_limit(120s)
   (office, barn) = overtaken_tabs()
   office.click("Backups")
@@ -231,7 +231,7 @@ test "it downloads its own school, and saves as usual once it uses the saved one
   }
 }
 
-test "a tab that slept through the other's save finds out as it wakes, prints or is used" {
+test "a tab that was overtaken in its sleep finds out as it wakes, prints or is used" {
   set_time_limit(120s)
   tab = open_tab("/")
   tab.set_storage_full(true)

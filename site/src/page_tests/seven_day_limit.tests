@@ -54,7 +54,7 @@ test "Find horses keeps the limit, and takes no horse off another day" {
   expect ["Freya", "Ines"].map(rider => mount_of(tab, rider)) == ["Maple Brown GP", "Fern Brown GP"]
 }
 
-test "a copy on the seventh day gives way, and keeps its earlier ride" {
+test "a copy on the seventh day gives way to the limit, and keeps its earlier ride" {
   set_time_limit(120s)
   tab = open_tab("/")
   set_limit(tab, "Raven", "600")
@@ -63,7 +63,7 @@ test "a copy on the seventh day gives way, and keeps its earlier ride" {
   expect points_of(tab, "Raven") == "135 of 400 pts 510 of 600 in 7 days"
 }
 
-test "one on the eighth is clear, and a copy between the two takes nothing from either" {
+test "a copy on the eighth day is clear of the limit, and one on the seventh takes nothing from it" {
   set_time_limit(120s)
   tab = open_tab("/")
   set_limit(tab, "Raven", "600")

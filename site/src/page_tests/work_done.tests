@@ -60,7 +60,7 @@ test "a horse that leaves a minute before its lesson has done none of it" {
   expect points_of(tab, "Juniper") == "120 of 400 pts"
 }
 
-test "one that leaves as it starts counts all of it, and no more if it comes back" {
+test "a horse that leaves as its lesson starts counts all of it, and no more if it comes back" {
   tab = open_tab("/")
   wait(3h + 30m)
   amend(tab, "Riders", "Yusuf Kaya", [("level", "beginner")])

@@ -24,7 +24,7 @@ test "a counted day that has become today again, as the clock was put back, isn'
   expect school == school_on([2, 1])
 }
 
-test "the last six days stay if a horse with a limit worked on them, recorded or not" {
+test "Make room spares the last six days if a horse with a limit worked on them, recorded or not" {
   var school = school_on([7, 6, 2, 1])
   school.plans[from_today(-2)].chosen = [ride(morning, ann, fern, red)]
   school.yard.horses[pip].seven_day_limit = 35_000
@@ -33,7 +33,7 @@ test "the last six days stay if a horse with a limit worked on them, recorded or
   expect [0, 1, 5, 6].map(keep => spared_days(school, today, keep).size) == [2, 1, 1, 0]
 }
 
-test "a counted day stays if its horse has since been given a limit" {
+test "a day that Make room counted stays if its horse has since been given a limit" {
   var school = school_on([1])
   counted = old_days(school, today, 0)
   school.yard.horses[pip].seven_day_limit = 60
@@ -47,7 +47,7 @@ fn boards_from_today(school: School) -> List<Board> {
   [0, 1, 2, 3].map(days => school.board_at(from_today(days), 0))
 }
 
-test "made as the page makes it, it forgets what it counted, and changes no board from today on" (
+test "Make room forgets the days that it counted, and changes no board from today on" (
   planned: [DaysAgo; 8],
   keep: FewDays,
   rides_allowed: FewDays,

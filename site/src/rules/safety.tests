@@ -110,7 +110,7 @@ test "a horse that left a lesson gets its rest after the end, even if its rest i
   expect obstacle(day, [], rested) is none
 }
 
-test "it counts the whole lesson once, whether or not it comes back" {
+test "a horse that left a lesson counts all of it once, whether or not it comes back" {
   var day = friday()
   day.record.work = [pip_left]
   day.yard.horses[pip].allowance = 60

@@ -23,7 +23,7 @@ test "a horse that's sound again gets its rider back" {
   expect school.board_on(today).rides == [ann_on_pip]
 }
 
-test "it doesn't take back a saddle that has since gone to someone else" {
+test "a horse that's sound again doesn't take back a saddle that has since gone to someone else" {
   var school = school_with([ann_on_pip])
   school.yard.mark_lame(pip, today)
   school.make_moves(today, [ride(morning, ben, fern, red)])

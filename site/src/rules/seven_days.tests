@@ -122,7 +122,7 @@ fn after_cut(before: [Board], after: [Board], horse: HorseId) -> Paper {
   paper
 }
 
-test "through any changes, the boards keep the limits, and the right rides give way and return" (
+test "through any changes, the seven-day limits hold, and the right rides give way and return" (
   chosen: [[TwoHorsePicks; 6]; 4],
   limits: [Digit; 2],
   changes: [Step; 16],

@@ -23,7 +23,7 @@ test "a horse is lame from the day that it's marked until the day that it's soun
   expect lame_days(yard, fern) == [10, 11, 12]
 }
 
-test "a return that was planned earlier doesn't end a new lameness" {
+test "a return to work that was planned earlier doesn't end a new lameness" {
   var yard = Yard {}
   yard.mark_lame(pip, january(7))
   yard.mark_sound(pip, january(12))
@@ -32,7 +32,7 @@ test "a return that was planned earlier doesn't end a new lameness" {
   expect lame_days(yard, pip) == [7, 10, 11, 12]
 }
 
-test "a return ends every spell that has begun, and none that hasn't" {
+test "Mark sound ends every spell of lameness that has begun, and none that hasn't" {
   (sound_on, expected) = each((11, [8, 9, 10]), (9, [8, 10, 11, 12]))
   var yard = Yard {}
   yard.mark_lame(pip, january(10))

@@ -7,7 +7,7 @@ fn lines(board: Board) -> List<Text> {
   )
 }
 
-test "the list follows a shared saddle through the day" {
+test "the yard list follows a shared saddle through the day" {
   var day = friday()
   day.yard.horses[fern].rest_minutes = 0
   late = add_lesson(edit day, 13 * 60 + 1)
@@ -27,14 +27,14 @@ test "the list follows a shared saddle through the day" {
   ]
 }
 
-test "riders with no horse are named" {
+test "the yard list names the riders who have no horse" {
   rounds = yard_list(Board(friday(), [ride(morning, ben, pip, red)]))
   expect rounds[0].waiting == ["Ann", "Cat", "Dev"]
 }
 
 type Light = Weight where it <= 64.0
 
-test "the list is the same whatever the riders weigh" (mounted: Light, waiting: Weight) {
+test "the yard list is the same whatever the riders weigh" (mounted: Light, waiting: Weight) {
   rides = [ride(morning, ann, pip, red), ride(morning, ben, fern, blue)]
   var day = friday()
   day.yard.riders[ann].weight = mounted

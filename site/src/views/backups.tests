@@ -114,7 +114,7 @@ test "Download gives exactly what's saved, and calls it unreadable just when the
   expect tab.texts(css(".alert")).any(it => it.contains("couldn't be read")) == (text != good)
 }
 
-test "no line of the dialog is cut short on a phone" {
+test "no line of Backups is cut short on a phone" {
   tab = open_tab("/")
   tab.resize(each(390, 320), 800)
   tab.click("Backups")

@@ -78,7 +78,7 @@ test "the page follows the date only from a day that was today, even while it's 
   expect day_on_show(tab) == shown
 }
 
-test "it turns as soon as any dialog closes, and not before" {
+test "the page turns to the new day as soon as any dialog closes, and not before" {
   set_time_limit(120s)
   (screen, button) = each(
     ("Board", "Edit Lead rein"),

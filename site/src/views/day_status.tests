@@ -13,7 +13,7 @@ test "Find horses mounts everyone who's waiting, with a favourite where there is
   expect tab.is_disabled("Find horses")
 }
 
-test "it leaves a rider waiting sooner than move someone who has a horse" {
+test "Find horses leaves a rider waiting sooner than move someone who has a horse" {
   tab = open_tab("/")
   mark_lame(tab, "Bramble")
   tab.click("Find horses")
@@ -29,7 +29,7 @@ test "the riders who are waiting are named at the top, and each opens their pick
   expect tab.texts(css("dialog h2")) == ["A horse for Zara Ellis"]
 }
 
-test "it doesn't move a rider whom another tab has just mounted, even before hearing of that" {
+test "Find horses doesn't move a rider whom another tab has just mounted, even before hearing of it" {
   (office, barn) = (open_tab("/"), open_tab("/", browser: "barn"))
   give_horse(barn, "Zara", "Bramble")
   office.store(:local, "school", barn.stored(:local, "school"), is_heard: false)

@@ -17,13 +17,14 @@ test "a doubled space doesn't make a new name" with test_tabs {
   expect tab.is_visible(taken) and tab.stored(:local, "school") is none
 }
 
-test "leaving the space out does" with test_tabs {
+test "leaving a space out makes a new name" with test_tabs {
   tab = open_tab("/")
   add(tab, "Saddles", "Add saddle", "BrownGP")
   expect tab.is_visible("Edit BrownGP") and not tab.is_visible(taken)
 }
 
-test "a school that has such a pair opens, and either can be renamed" with test_tabs {
+test "a school with two names that differ only by a doubled space opens, and either can be renamed"
+    with test_tabs {
   var school = sample_school(march(1))
   school.yard.riders[RiderId(1)].name = "Arlo  Reid"
   tab = open_tab("/")

@@ -26,7 +26,7 @@ test "a corrected weight names each day that it costs a horse, but no lesson tha
   expect messages(tab) == ["Mia Novak will need another horse on {days}."]
 }
 
-test "so does a removed saddle" {
+test "removing a saddle names each day on which that costs a rider their horse" {
   tab = open_tab("/")
   copy_day(tab, 1, 2)
   show_day(tab, 3)

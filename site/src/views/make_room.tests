@@ -47,7 +47,7 @@ pub fn lessons_on(tab: BrowserTab, days: [Int]) -> List<Int> {
   })
 }
 
-test "the button counts the old days as the number is typed, which forgets nothing" {
+test "Make room's button counts the old days as the number is typed, which forgets nothing" {
   set_time_limit(120s)
   tab = open_on(plan_march(), 20)
   saved = tab.stored(:local, "school")
@@ -96,7 +96,7 @@ test "keeping no days spares today and later, whichever is on show, and one Undo
   }
 }
 
-test "anything but a whole number from 0 to 365 is refused, with what's allowed" {
+test "Days to keep refuses anything but a whole number from 0 to 365, and says what's allowed" {
   set_time_limit(120s)
   tab = open_on(plan_march(), 20)
   tab.click("Backups")
@@ -108,7 +108,7 @@ test "anything but a whole number from 0 to 365 is refused, with what's allowed"
   }
 }
 
-test "the yard stays, and so does a lameness that began on a forgotten day" {
+test "Make room keeps the yard, and a lameness that began on a forgotten day" {
   set_time_limit(120s)
   first = plan_march()
   show_day(first, 2)
@@ -122,7 +122,7 @@ test "the yard stays, and so does a lameness that began on a forgotten day" {
   }
 }
 
-test "left at 28, it keeps four weeks" {
+test "with Days to keep left at 28, Make room keeps four weeks" {
   set_time_limit(120s)
   tab = open_on(plan_march(), 30)
   tab.click("Backups")
@@ -132,7 +132,7 @@ test "left at 28, it keeps four weeks" {
   expect lessons_on(tab, [1, 2]) == [0, 5]
 }
 
-test "the dialog fits a phone, with or without its message" {
+test "Make room fits a phone, with or without its message" {
   tab = open_tab("/")
   tab.resize(320, 640)
   tab.click("Backups")
@@ -149,7 +149,7 @@ fn save_unheard(tab: BrowserTab, make_change: fn(edit School)) {
   save_school(tab, school, is_heard: false)
 }
 
-const out_of_date = "The old days have changed, so nothing was forgotten."
+const nothing_forgotten = "The old days have changed, so nothing was forgotten."
 
 test "a day that another tab has just planned isn't forgotten uncounted" {
   set_time_limit(120s)
@@ -158,7 +158,7 @@ test "a day that another tab has just planned isn't forgotten uncounted" {
   tab.type("Days to keep", "12")
   save_unheard(tab, it => it.copy_day(march(1), march(3)))
   tab.click("Forget 2 days")
-  expect tab.is_visible("Forget 1 day") and not tab.is_visible(out_of_date)
+  expect tab.is_visible("Forget 1 day") and not tab.is_visible(nothing_forgotten)
   tab.click("Close")
   expect lessons_on(tab, [1, 2, 3, 8]) == [0, 0, 5, 5]
 }
@@ -170,12 +170,12 @@ test "if another tab has forgotten one of the counted days, none goes until they
   tab.type("Days to keep", "12")
   save_unheard(tab, it => _ = it.plans.swap_remove(march(1)))
   tab.click("Forget 2 days")
-  expect tab.is_visible("Forget 1 day") and tab.is_visible(out_of_date)
+  expect tab.is_visible("Forget 1 day") and tab.is_visible(nothing_forgotten)
   tab.click("Close")
   expect lessons_on(tab, [1, 2, 8]) == [0, 5, 5]
 }
 
-test "the count follows the date while the dialog is open" {
+test "Make room's count follows the date while the dialog is open" {
   set_time_limit(120s)
   tab = open_on(plan_march(), 20)
   tab.click("Backups")

@@ -26,7 +26,7 @@ test "Didn't ride takes back the work, and leaves the rider booked but not waiti
   expect tab.screen().contains("Freya") and not tab.screen().contains("Yusuf")
 }
 
-test "it can be chosen for a horse that left, whose rider goes on waiting" {
+test "Didn't ride can be chosen for a horse that left, whose rider goes on waiting" {
   tab = open_tab("/")
   wait(3h + 40m)
   amend(tab, "Riders", "Yusuf Kaya", [("level", "beginner")])
@@ -36,7 +36,7 @@ test "it can be chosen for a horse that left, whose rider goes on waiting" {
   expect tab.is_visible("12:30 Yusuf Kaya")
 }
 
-test "it can be chosen for a rider and a horse that have been removed" {
+test "Didn't ride can be chosen for a rider and a horse that have been removed" {
   tab = open_tab("/")
   wait(5h)
   remove(tab, "Riders", "Yusuf Kaya")
@@ -45,7 +45,7 @@ test "it can be chosen for a rider and a horse that have been removed" {
   expect mount_of(tab, "Yusuf") == "not booked" and mount_of(tab, "Priya") == "Juniper Black GP"
 }
 
-test "it isn't offered before the lesson begins" {
+test "Didn't ride isn't offered before the lesson begins" {
   tab = open_tab("/")
   wait(3h + 29m)
   open_picker(tab, "Yusuf")

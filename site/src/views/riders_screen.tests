@@ -56,7 +56,7 @@ test "a form that was left open can't put back a weight that another tab has cor
   expect barn.texts(css("tbody tr", showing: "Mia")) == ["MN Mia Novak Novice 43.0 kg"]
 }
 
-test "nor can it before its tab has heard of the correction" {
+test "an open form can't put back an old weight, even before it hears of another tab's correction" {
   (office, barn) = (open_tab("/"), open_tab("/", browser: "barn"))
   for tab in [office, barn] {
     go_to(tab, "Riders")

@@ -46,7 +46,7 @@ test "the week gives each day's points, done or planned, and marks days off and 
   expect not tab.screen().contains("kg")
 }
 
-test "it follows the clock, and shows a total that's over a new limit" {
+test "the Week screen follows the clock, and shows a total that's over a new limit" {
   set_time_limit(120s)
   tab = open_tab("/")
   go_to(tab, "Week")
@@ -57,7 +57,7 @@ test "it follows the clock, and shows a total that's over a new limit" {
   expect week_row(tab, "Raven")[7..] == ["375", "300"] and tab.count(css(".total.danger")) == 1
 }
 
-test "it shows the week of the day on show, moves between weeks, and opens a day's board" {
+test "the Week screen starts at the day on show, moves between weeks, and opens a day's board" {
   set_time_limit(120s)
   tab = open_tab("/")
   copy_day(tab, 1, 14)
@@ -74,7 +74,7 @@ test "it shows the week of the day on show, moves between weeks, and opens a day
   expect tab.texts(css("h1")) == ["Wednesday, March 10, 2027"] and tab.is_visible("Add lesson")
 }
 
-test "on a phone, all seven days are in view, and no figure is cut off" {
+test "on a phone, the Week screen has all seven days in view, and no figure is cut off" {
   set_time_limit(120s)
   tab = open_tab("/")
   set_limit(tab, "Bramble", "35000")

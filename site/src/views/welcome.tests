@@ -56,7 +56,7 @@ test "the sample suggests a horse only if it has an unfinished ride on the day o
     == ["This is a sample school. On the board, choose any rider{hint}"]
 }
 
-test "the sample stays if the question is declined" {
+test "the sample stays if Start my own school is canceled" {
   tab = open_tab("/")
   tab.click("Start my own school")
   tab.click("Cancel")

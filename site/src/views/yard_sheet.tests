@@ -7,7 +7,7 @@ import ../rules/yard { Horse, HorseId, Kilos, Rider, RiderId, Saddle, SaddleId }
 
 with test_tabs
 
-test "the list says what to saddle and when, and who is still waiting" {
+test "the yard list says what to saddle and when, and who is still waiting" {
   tab = open_tab("/")
   go_to(tab, "Yard list")
   expect tab.texts(css(".round h2"))[..2] == [
@@ -19,7 +19,7 @@ test "the list says what to saddle and when, and who is still waiting" {
     == ["No horse yet for Callum Frost.", "No horse yet for Zara Ellis and Ruby Quinn."]
 }
 
-test "each ride is drawn under its own time" {
+test "the yard list has each ride under its own time" {
   tab = open_tab("/")
   go_to(tab, "Yard list")
   expect tab.texts(css(".yard-sheet header p, .round h2, .round tbody tr")) == [
@@ -82,7 +82,7 @@ test "a saddle that goes straight to another horse is on both of their lines" {
   ]
 }
 
-test "a lame horse is named at the top, and isn't saddled" {
+test "a lame horse is named at the top of the yard list, and isn't saddled" {
   tab = open_tab("/")
   mark_lame(tab, "Pip")
   go_to(tab, "Yard list")
@@ -90,7 +90,7 @@ test "a lame horse is named at the top, and isn't saddled" {
   expect tab.is_visible("Lame, and not to be ridden: Pip.")
 }
 
-test "the list is all that prints, even while weights are on the screen" {
+test "the yard list is all that prints, even while weights are on the screen" {
   tab = open_tab("/")
   match each("picker", "table", "form") {
     "picker" => open_picker(tab, "Helen")
