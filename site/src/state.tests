@@ -1,8 +1,8 @@
 import json
 import test_tabs { BrowserTab, css, open_blank_tab, open_tab, wait }
 import ./page_tests/steps {
-  amend, edit_lesson, give_horse, go_to, march, mount_of, press_all, press_all_but_last, printed,
-  save_school, saved_school,
+  amend, edit_lesson, give_horse, go_to, march, mount_of, points_of, press_all, press_all_but_last,
+  printed, save_school, saved_school,
 }
 import ./rules/school { Plan }
 import ./rules/small_yard { ann, ben, fern, friday, morning, pip, red, ride }
@@ -34,6 +34,20 @@ test "Undo and Redo put back just what was saved, though lessons have ended sinc
   expect tab.stored(:local, "school") == before and mount_of(tab, "Zara") == "Needs a horse"
   tab.click("Redo")
   expect tab.stored(:local, "school") == after
+}
+
+test "a late Undo takes away work that has been done since, unasked, and Redo puts it back" {
+  set_time_limit(120s)
+  tab = open_tab("/")
+  steps.mark_lame(tab, "Bramble")
+  give_horse(tab, "Noor", "Domino")
+  wait(3h)
+  expect points_of(tab, "Domino") == "165 of 360 pts"
+  tab.click("Undo")
+  expect not tab.is_visible(css("dialog"))
+  expect points_of(tab, "Domino") == "120 of 360 pts" and mount_of(tab, "Noor") == "No horse"
+  tab.click("Redo")
+  expect points_of(tab, "Domino") == "165 of 360 pts" and mount_of(tab, "Noor") == "Domino Wide cob"
 }
 
 test "Undo can't erase another tab's work" {
@@ -202,6 +216,42 @@ test "an overtaken tab says why it can't save, on paper too, and goes on saying 
   }
 
   expect not barn.is_visible(css(".alert")) and not printed(barn).contains("out of date")
+}
+
+test "of two tabs whose saves failed, the first to save again overtakes the other" {
+  set_time_limit(120s)
+  office = open_tab("/")
+  amend(office, "Riders", "Arlo Reid", [("weight", "32")])
+  barn = open_tab("/")
+  for (tab, rider) in [(office, "Callum"), (barn, "Ruby")] {
+    tab.set_storage_full(true)
+    give_horse(tab, rider, "Fern")
+    expect tab.has_text(css(".alert"), "couldn't save")
+  }
+
+  for tab in [office, barn] { tab.set_storage_full(false) }
+  give_horse(office, "Zara", "Domino")
+  expect not office.is_visible(css(".alert"))
+  expect says_out_of_date(barn) and mount_of(barn, "Ruby") == "Fern Brown GP"
+
+  barn.click("Use the saved school")
+  expect ["Callum", "Zara", "Ruby"].map(rider => mount_of(barn, rider))
+    == ["Fern Brown GP", "Domino Wide cob", "Needs a horse"]
+}
+
+test "a tab that has used the saved school isn't overtaken by the same save again" {
+  set_time_limit(120s)
+  (office, barn) = overtaken_tabs()
+  office.click("Use the saved school")
+  office.set_storage_full(true)
+  give_horse(office, "Zara", "Domino")
+  expect office.has_text(css(".alert"), "couldn't save") and not says_out_of_date(office)
+
+  office.set_storage_full(false)
+  give_horse(office, "Callum", "Fern")
+  expect not office.is_visible(css(".alert")) and has_raven_lame(barn)
+  expect ["Zara", "Callum"].map(rider => mount_of(barn, rider))
+    == ["Domino Wide cob", "Fern Brown GP"]
 }
 
 test "an overtaken tab downloads its own school, and saves as usual once it uses the saved one" {

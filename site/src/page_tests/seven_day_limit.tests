@@ -2,16 +2,10 @@
 import test_tabs { BrowserTab, css, open_tab, wait }
 import ./steps {
   copy_day, edit_lesson, free_horses, give_horse, go_to, mark_lame, mount_of, open_picker,
-  points_of, set_limit, show_day,
+  points_of, set_limit, show_day, tomas_on,
 }
 
 with test_tabs
-
-// Tomas is in Pole clinic, for 135 points, and then in Show jumping, for 240.
-fn tomas_on(tab: BrowserTab, day: Int) -> List<Text> {
-  show_day(tab, day)
-  tab.texts(css(".seat", showing: "Tomas")).map(text => text.replace("Tomas Berg Advanced ", ""))
-}
 
 const on_raven = "Raven Event"
 const over_limit = "? Needs a horse Raven would be over the seven-day limit"
@@ -241,4 +235,17 @@ test "saving the same limit again is no change, so Undo takes back the cut on ev
   expect [1, 2].map(day => tomas_on(tab, day)) == [[on_raven, over_limit], [over_limit, over_limit]]
   tab.click("Undo")
   expect [1, 2].map(day => tomas_on(tab, day)) == [[on_raven, on_raven], [on_raven, on_raven]]
+}
+
+test "in a copy, the seven-day limit keeps a lapsed ride ahead of a later one on the board" {
+  set_time_limit(120s)
+  tab = open_tab("/")
+  set_limit(tab, "Raven", "400")
+  mark_lame(tab, "Raven")
+  wait(4h + 30m)
+  tab.click("Mark Raven sound")
+  expect tomas_on(tab, 1) == ["No horse", on_raven]
+  copy_day(tab, 1, 2)
+  expect tomas_on(tab, 2) == [on_raven, over_limit]
+  expect points_of(tab, "Raven") == "135 of 400 pts 375 of 400 in 7 days"
 }

@@ -126,6 +126,17 @@ pub fn set_limit(tab: BrowserTab, horse: Str, limit: Str) {
   amend(tab, "Horses", horse, [("seven_day_limit", limit)])
 }
 
+// Returns the messages that the page is showing.
+pub fn messages(tab: BrowserTab) -> List<Text> {
+  tab.texts(css(".toast")).map(it => it.replace(" ×", ""))
+}
+
+// Tomas is in Pole clinic, for 135 points, and then in Show jumping, for 240.
+pub fn tomas_on(tab: BrowserTab, day: Int) -> List<Text> {
+  show_day(tab, day)
+  tab.texts(css(".seat", showing: "Tomas")).map(text => text.replace("Tomas Berg Advanced ", ""))
+}
+
 pub fn printed(tab: BrowserTab) -> Text {
   tab.set_printing(true)
   paper = tab.screen()

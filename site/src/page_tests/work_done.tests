@@ -1,7 +1,8 @@
 // Work that's done stays done, as the day goes by. Each test opens the sample school at 09:00.
 import test_tabs { css, open_tab, wait }
 import ./steps {
-  amend, free_horses, give_horse, go_to, mount_of, points_of, press_all_but_last, remove,
+  amend, copy_day, free_horses, give_horse, go_to, mark_lame, messages, mount_of, points_of,
+  press_all_but_last, remove, show_day, tomas_on,
 }
 
 with test_tabs
@@ -140,4 +141,44 @@ test "no change to the yard, and no suggestion, alters a finished lesson or take
   for at, horse in ["Juniper", "Raven"] {
     if points_of(tab, horse).cut(' ').0.to_int() is some(points) { expect points >= earned[at] }
   }
+}
+
+test "a ride that returns in its lesson's last minute is ridden, with no message" {
+  set_time_limit(120s)
+  tab = open_tab("/")
+  mark_lame(tab, "Raven")
+  wait(6h + 29m)
+  tab.click("Mark Raven sound")
+  expect messages(tab).is_empty()
+  wait(2m)
+  expect tomas_on(tab, 1) == ["No horse", "Raven Event"]
+  expect points_of(tab, "Raven") == "240 of 400 pts"
+  tab.click("Tomas Berg on Raven, 14:30–15:30")
+  tab.click("Didn't ride")
+  expect points_of(tab, "Raven") == "0 of 400 pts"
+}
+
+test "Mark sound on a past day gives that day no ride, and puts the horse back to work today" {
+  set_time_limit(120s)
+  tab = open_tab("/")
+  wait(8h)
+  copy_day(tab, 1, 2)
+  copy_day(tab, 2, 3)
+  show_day(tab, 1)
+  mark_lame(tab, "Raven")
+  wait(38h)
+  show_day(tab, 2)
+  tab.click("Mark Raven sound")
+  expect messages(tab).is_empty() and tomas_on(tab, 2) == ["No horse", "No horse"]
+
+  show_day(tab, 3)
+  go_to(tab, "Yard list")
+  expect tab.texts(css(".round tr", showing: "Tomas")).map(it => it.starts_with("Raven"))
+    == [true, true]
+  expect not tab.screen().contains("Lame")
+
+  go_to(tab, "Board")
+  show_day(tab, 1)
+  expect tab.texts(css(".timeline .horse", showing: "Raven")) == ["Raven Sharp Lame"]
+  expect points_of(tab, "Raven") == "375 of 400 pts"
 }

@@ -3,17 +3,14 @@ import json
 import test_tabs { BrowserTab, css, open_tab, wait }
 import time { Date }
 import ../page_tests/steps {
-  amend, copy_day, march, press_all, remove, save_school, saved_school, set_limit, show_day,
+  amend, copy_day, march, messages, press_all, remove, save_school, saved_school, set_limit,
+  show_day,
 }
 import ../rules/record { Now }
 import ../rules/sample { sample_school }
 import ../rules/school { School }
 
 with test_tabs
-
-fn messages(tab: BrowserTab) -> List<Text> {
-  tab.texts(css(".toast")).map(it => it.replace(" ×", ""))
-}
 
 test "a corrected weight names each day that it costs a horse, but no lesson that's over" {
   set_time_limit(120s)
@@ -44,6 +41,21 @@ test "a ride that was already off the board isn't named again, and nor is a remo
   amend(tab, "Riders", "Arlo Reid", [("weight", "32")])
   remove(tab, "Riders", "Mia Novak")
   expect messages(tab).is_empty()
+}
+
+test "removing a horse that has left a lesson doesn't name that rider again, and keeps its name" {
+  set_time_limit(120s)
+  tab = open_tab("/")
+  wait(10m)
+  amend(tab, "Riders", "Poppy Hale", [("weight", "60")])
+  expect messages(tab) == ["Poppy Hale will need another horse on Monday Mar 1."]
+  left = css(".lesson:first-of-type .left span")
+  expect tab.texts(left) == ["Pip Left, and still counts 45 pts"]
+
+  wait(1m)
+  remove(tab, "Horses", "Pip")
+  expect messages(tab) == ["Mia Novak will need another horse on Monday Mar 1."]
+  expect tab.texts(left) == ["Pip Left, and still counts 45 pts"]
 }
 
 // Each way in which the yard can lose a ride. A form is saved if there's anything to enter.

@@ -1,7 +1,8 @@
 // Each test opens the sample school at 09:00 on Monday, March 1.
 import test_tabs { BrowserTab, css, open_tab, wait }
 import ../page_tests/steps {
-  copy_day, go_to, march, mount_of, points_of, save_school, saved_school, set_limit, show_day,
+  copy_day, go_to, march, messages, mount_of, points_of, save_school, saved_school, set_limit,
+  show_day, tomas_on,
 }
 import ../rules/school { Plan, School }
 
@@ -216,4 +217,15 @@ test "work that counts toward a seven-day limit isn't forgotten, and the dialog 
   set_limit(tab, "Raven", "")
   forget(tab, "0", "Forget 1 day")
   expect lessons_on(tab, [8]) == [0]
+}
+
+test "a seven-day limit that's set after Make room can't count the work that was forgotten" {
+  set_time_limit(120s)
+  first = open_tab("/")
+  copy_day(first, 1, 2)
+  tab = open_on(first, 2)
+  forget(tab, "0", "Forget 1 day")
+  set_limit(tab, "Raven", "400")
+  expect messages(tab).is_empty() and tomas_on(tab, 2) == ["Raven Event", "Raven Event"]
+  expect points_of(tab, "Raven") == "375 of 400 pts 375 of 400 in 7 days"
 }
