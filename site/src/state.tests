@@ -4,7 +4,7 @@ import ./page_tests/steps {
   amend, edit_lesson, give_horse, go_to, march, mount_of, points_of, press_all, press_all_but_last,
   printed, save_school, saved_school,
 }
-import ./rules/school { Plan }
+import ./rules/plan { Plan }
 import ./rules/small_yard { ann, ben, fern, friday, morning, pip, red, ride }
 import ./views/backups { choose_backup, old_save }
 import ./views/make_room { forget, lessons_on, open_on, plan_march }

@@ -1,8 +1,9 @@
 // Whatever has been removed, the whole page still draws.
 import json
 import test_tabs { BrowserTab, css, open_tab }
+import ../rules/plan { Plan }
 import ../rules/record { Now }
-import ../rules/school { Plan, School }
+import ../rules/school { School }
 import ../rules/small_yard {
   add_lesson, ann, ben, blue, cat, dev, fern, friday, green, morning, moss, oak, pip, red, ride,
   tan,

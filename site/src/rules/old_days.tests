@@ -1,6 +1,6 @@
 import ./board { Board }
+import ./plan { Plan }
 import ./record { Now }
-import ./school { Plan }
 import ./small_yard { ann, fern, friday, from_today, morning, pip, red, ride, today }
 import ./yard { SevenDayLimit }
 

@@ -1,5 +1,6 @@
 import ./picks { Pick, Picks, picked }
-import ./school { Plan, School }
+import ./plan { Plan }
+import ./school { School }
 import ./small_yard { add_lesson, friday, today }
 
 type Change = give | dismount | did_not_ride | lame | sound | tired | fresh | remove_saddle | fill

@@ -2,7 +2,8 @@
 import time { Date }
 import ./day { Ride, Seat }
 import ./lesson { Activity, Length, Lesson, LessonId, Start }
-import ./school { Plan, School }
+import ./plan { Plan }
+import ./school { School }
 import ./yard {
   Allowance, Coat, Horse, HorseId, Level, RestMinutes, Rider, RiderId, Saddle, SaddleId,
   Temperament, Weight, Yard, weekday_of,

@@ -14,6 +14,7 @@ import ./other_days {
   is_day_of, kept_alike, kept_in, spares_other_days,
 }
 import ./passing_time { time_alone_makes_no_room, unfinished }
+import ./plan { Plan, Refusal, rewrites_work }
 import ./record { Now, Record }
 import ./returns {
   a_whole_board_counts_truly, all_recalled, distant_days_stay_recalled, could_return_alike,
@@ -22,56 +23,6 @@ import ./returns {
 import ./safety { can_join, is_safe }
 import ./seven_days { has_figures, reach, seven_days_around, work_elsewhere }
 import ./yard { Horse, HorseId, RiderId, SaddleId, Yard }
-
-// `chosen` can include rides that the rules no longer allow. They're kept off the board, but
-// remembered, so that the page can say what went wrong, and so that they return once it's put
-// right. When a lesson ends, its rides leave `chosen`: for the record if they were on the board,
-// and otherwise for `lapsed`, which is kept in case the lesson is moved or the day is copied.
-//
-// Other days count what's chosen here toward a horse's seven days. So if a horse has a limit, its
-// remembered rides are `held` apart, where they count nothing, and return only by `recall`.
-pub data Plan {
-  lessons: Map<LessonId, Lesson> = Map(),
-  chosen: List<Ride> = [],
-  held: List<Ride> = [],
-  lapsed: List<Ride> = [],
-  record: Record = Record {},
-}
-
-pub fn Plan.chosen_or_held(self) -> List<Ride> { @chosen + @held }
-
-pub spec fn Plan.has_saved(self, ride: Ride) -> Bool { @chosen.has(ride) or @held.has(ride) }
-
-// The first of two rides that clash is the one that stays. So with the board's rides put first, a
-// remembered ride can't return by pushing one of them off.
-fn Plan.put_first(edit self, rides: [Ride], yard: Yard) {
-  remembered = unmoved(@chosen, rides)
-  @chosen = rides + remembered.filter(ride => not yard.has_seven_day_limit(ride.horse))
-  @held = remembered.filter(ride => yard.has_seven_day_limit(ride.horse)) + unmoved(@held, rides)
-}
-
-fn Plan.forget(edit self, is_gone: fn(Ride) -> Bool) {
-  @chosen.retain(ride => not is_gone(ride))
-  @held.retain(ride => not is_gone(ride))
-  @lapsed.retain(ride => not is_gone(ride))
-}
-
-pub fn Plan.is_over(self, lesson: LessonId, minute: Int) -> Bool {
-  @lessons.get(lesson) is some(found) and found.phase_at(minute) == :over
-}
-
-fn Plan.is_recorded(self, minute: Int) -> Bool {
-  @record.minute == minute and (minute == 0 or @chosen_or_held().is_empty())
-}
-
-// `board` is this plan's own.
-fn Plan.record_work(edit self, board: Board, minute: Int) {
-  @record = board.record_at(minute)
-  ended = @chosen_or_held().filter(ride => @is_over(ride.seat.lesson, minute))
-  @lapsed = unmoved(@lapsed + ended, board.rides)
-  @chosen = @chosen.filter(ride => not @is_over(ride.seat.lesson, minute))
-  @held = @held.filter(ride => not @is_over(ride.seat.lesson, minute))
-}
 
 pub data School { yard: Yard, plans: Map<Date, Plan>, is_sample: Bool = false }
 pub School is Json
@@ -328,7 +279,7 @@ fn School.recall(edit self, date: Date, minute: Int) {
   }
 
   plan = @plan_on(date)
-  due = plan.held.filter(ride => not plan.is_over(ride.seat.lesson, minute))
+  due = plan.due(minute)
   if due.is_empty() { return }
 
   day = @day_on(date)
@@ -501,10 +452,7 @@ pub fn School.dismount(edit self, date: Date, seat: Seat) {
   claim keeps_work(old self, self)
   claim changes_only(old self, self, date)
 
-  if edit @plans.get(date) is some(plan) {
-    plan.chosen.retain(ride => ride.seat != seat)
-    plan.held.retain(ride => ride.seat != seat)
-  }
+  if edit @plans.get(date) is some(plan) { plan.dismount(seat) }
 }
 
 // Takes back a horse's work in a lesson. Any rider who's on it comes off, and doesn't want another.
@@ -521,38 +469,6 @@ pub fn School.did_not_ride(edit self, date: Date, lesson: LessonId, horse: Horse
   seat = rides.first_where(ride => work.covers(ride))?.seat else return
   plan.forget(ride => ride.seat == seat)
   plan.record.did_not_ride.push(seat)
-}
-
-// Why a lesson can't be changed or removed.
-pub type Refusal = has_work | has_ridden(RiderId)
-
-spec fn rewrites_work(plan: Plan, id: LessonId, lesson: Lesson) -> Bool {
-  was = plan.lessons.get(id) else return false
-  any work in plan.record.work {
-    work.lesson == id
-      and (lesson.start != was.start
-        or lesson.minutes != was.minutes
-        or lesson.activity != was.activity
-        or (work.ridden is some((rider, _))
-          and was.riders.has(rider)
-          and not lesson.riders.has(rider)))
-  }
-}
-
-fn Plan.check_change(self, id: LessonId, lesson: Lesson) {
-  claim fails == rewrites_work(self, id, lesson)
-
-  was = @lessons.get(id) else return
-  is_same_work =
-    (lesson.start, lesson.minutes, lesson.activity) == (was.start, was.minutes, was.activity)
-  if @record.has_work_in(id) and not is_same_work { fail Refusal.has_work }
-
-  for work in @record.work {
-    (rider, _) = work.ridden else continue
-    if work.lesson == id and was.riders.has(rider) and not lesson.riders.has(rider) {
-      fail Refusal.has_ridden(rider)
-    }
-  }
 }
 
 // Adds or replaces a lesson. If it now clashes with another, or takes a horse over its seven-day
@@ -572,24 +488,7 @@ pub fn School.put_lesson(edit self, date: Date, id: LessonId, lesson: Lesson) {
   @plan_on(date).check_change(id, lesson)
 
   rides = @board_on(date).rides
-  edit plan = @plans.get_or_insert(date, Plan {})
-  plan.lessons[id] = lesson
-  plan.put_first(rides.sorted_by(ride => ride.seat.lesson == id), @yard)
-  plan.forget(ride => ride.seat.lesson == id and not lesson.riders.has(ride.seat.rider))
-
-  has_begun = lesson.phase_at(plan.record.minute) != :to_come
-  plan.record.did_not_ride.retain(
-    seat => seat.lesson != id or (has_begun and lesson.riders.has(seat.rider))
-  )
-  if plan.is_over(id, plan.record.minute) {
-    // It's being moved into the past, where it's too late for `recall`.
-    plan.chosen += plan.held.filter(ride => ride.seat.lesson == id)
-    plan.held.retain(ride => ride.seat.lesson != id)
-  } else {
-    plan.chosen += plan.lapsed.filter(ride => ride.seat.lesson == id)
-    plan.lapsed.retain(ride => ride.seat.lesson != id)
-  }
-
+  @plans.get_or_insert(date, Plan {}).put_lesson(id, lesson, rides, @yard)
   @hold_lost_rides(date)
   prove if before.lessons.has(id) or not before.record.has_work_in(id) {
     spares_other_days(old self, self, date)
@@ -618,13 +517,8 @@ pub fn School.copy_day(edit self, from: Date, to: Date) {
 
   if not @plan_on(to).lessons.is_empty() { return }
 
-  // `chosen` doesn't say what's on the board, since a ride that has just returned keeps its place.
-  (source, board) = (@plan_on(from), @board_on(from))
-  day = board.day
-  ridden = day.ridden().filter(ride => day.knows(ride)).sorted_by(ride => day.lesson(ride).start)
-  on_board = ridden + board.rides
-  rides = on_board + unmoved(source.chosen_or_held(), on_board)
-  wanted = rides + unmoved(source.lapsed, rides)
+  source = @plan_on(from)
+  wanted = source.rides_to_copy(@board_on(from))
 
   // Where two clash, the one that was on the board stays. Only then do the seven-day limits take
   // their turn, and those keep the earlier ride.

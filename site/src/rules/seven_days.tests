@@ -3,9 +3,9 @@ import ./board { Board }
 import ./day { Day, Ride, Seat }
 import ./lesson { Lesson }
 import ./picks { Pick, picked }
+import ./plan { Plan }
 import ./record { Now }
 import ./safety { obstacle }
-import ./school { Plan }
 import ./small_yard { add_lesson, friday, from_today }
 import ./yard { Horse, RiderId, SevenDayLimit }
 

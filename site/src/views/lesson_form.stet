@@ -1,7 +1,7 @@
 import calls
 import time { TimeOfDay }
 import ../rules/lesson { Activity, Length, Lesson, LessonId, Start, clock }
-import ../rules/school { Refusal }
+import ../rules/plan { Refusal }
 import ../rules/yard { Name, RiderId }
 import ../state
 import ./form_parts { FormButtons, FormDialog, NamePicker, check_unchanged }

@@ -4,7 +4,8 @@ import ../page_tests/steps {
   copy_day, go_to, march, messages, mount_of, points_of, save_school, saved_school, set_limit,
   show_day, tomas_on,
 }
-import ../rules/school { Plan, School }
+import ../rules/plan { Plan }
+import ../rules/school { School }
 
 with test_tabs
 

@@ -2,7 +2,8 @@ import test_tabs { css, open_blank_tab, open_tab, wait }
 import ../page_tests/steps {
   edit_lesson, give_horse, go_to, march, mark_lame, mount_of, open_picker, save_school,
 }
-import ../rules/school { Plan, School }
+import ../rules/plan { Plan }
+import ../rules/school { School }
 import ../rules/small_yard {
   ann, ben, blue, fern, friday, green, morning, moss, oak, pip, red, ride, tan,
 }
