@@ -90,26 +90,6 @@ pub fn Board.waiting(self) -> List<Seat> {
 // Returns the day's record as it will be at this minute, if nothing is changed before then.
 pub fn Board.record_at(self, minute: Int) -> Record {
   claim result.minute == minute and identical(result.removed, @day.record.removed)
-
-  // Nothing that was there is lost.
-  claim every work in @day.record.work {
-    any now in result.work {
-      now.lesson == work.lesson and now.horse == work.horse and now.rest >= work.rest
-    }
-  }
-
-  claim every work in @day.record.work { work.ridden is none or result.work.has(work) }
-
-  // Each ride counts from its lesson's start, and is ridden from its end. Nothing else is added.
-  claim every ride in @rides {
-    minute < @day.lesson(ride).start
-      or any work in result.work { records(@day, work, ride, minute) }
-  }
-
-  claim every work in result.work {
-    @day.record.work.has(work) or any ride in @rides { records(@day, work, ride, minute) }
-  }
-
   claim is_record_at(@day, @rides, result)
   claim if @day.record.has_no_repeats() { result.has_no_repeats() }
 
@@ -148,16 +128,25 @@ fn Board.work_begun(self, minute: Int) -> List<Work> {
   begun
 }
 
-// What `record_at` claims, as one word for the lemmas that start from it.
+// `record` is the day's record at a later minute, given the unfinished rides on its board.
 pub spec fn is_record_at(day: Day, rides: [Ride], record: Record) -> Bool {
-  (every work in day.record.work {
-    any now in record.work { now.is_same(work) and now.rest >= work.rest }
+  loses_no_work(day.record, record) and adds_just_the_work_begun(day, rides, record)
+}
+
+spec fn loses_no_work(before: Record, after: Record) -> Bool {
+  (every work in before.work {
+    any now in after.work {
+      now.lesson == work.lesson and now.horse == work.horse and now.rest >= work.rest
+    }
+  }) and every work in before.work { work.ridden is none or after.work.has(work) }
+}
+
+// Each ride counts from its lesson's start, and is ridden from its end. Nothing else is added.
+spec fn adds_just_the_work_begun(day: Day, rides: [Ride], record: Record) -> Bool {
+  (every ride in rides {
+    record.minute < day.lesson(ride).start
+      or any work in record.work { records(day, work, ride, record.minute) }
   })
-    and (every work in day.record.work { work.ridden is none or record.work.has(work) })
-    and (every ride in rides {
-      record.minute < day.lesson(ride).start
-        or any work in record.work { records(day, work, ride, record.minute) }
-    })
     and every work in record.work {
       day.record.work.has(work) or any ride in rides { records(day, work, ride, record.minute) }
     }

@@ -1,6 +1,7 @@
 // Which days Make room forgets.
 import time { Date }
 import ./school { OutOfDate, School }
+import ./school_specs { keeps_plan }
 import ./seven_days { counted, reach }
 import ./yard { HorseId }
 
@@ -62,15 +63,13 @@ pub fn forget_old_days(edit school: School, today: Date, keep: DaysToKeep, days:
   }
 
   claim every date: Date {
-    if has_lessons(old school, date) and not days.has(date) {
-      is_untouched(old school, school, date)
-    }
+    if has_lessons(old school, date) and not days.has(date) { keeps_plan(old school, school, date) }
   }
 
   // Whatever `days` has, it never touches today, a later day or a day that's to be kept.
   claim every date: Date {
     if date >= today or date.day_number() >= today.day_number() - keep {
-      is_untouched(old school, school, date)
+      keeps_plan(old school, school, date)
     }
   }
 
@@ -89,8 +88,4 @@ pub fn forget_old_days(edit school: School, today: Date, keep: DaysToKeep, days:
   school.plans.retain((date, plan) => {
     if plan.lessons.is_empty() { age(date, today) <= keep } else { not days.has(date) }
   })
-}
-
-spec fn is_untouched(before: School, after: School, date: Date) -> Bool {
-  identical(after.plans.get(date), before.plans.get(date))
 }

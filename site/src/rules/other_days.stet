@@ -4,6 +4,7 @@ import ./day { Day, Ride }
 import ./kept { kept }
 import ./safety { can_join, is_safe, points_in }
 import ./school { School }
+import ./school_specs { changes_only_plan }
 import ./seven_days { counted, counted_elsewhere, has_figures }
 import ./yard { HorseId }
 
@@ -75,12 +76,6 @@ pub spec fn day_fits(school: School, date: Date) -> Bool {
   every ride in chosen { has_room(school, date, chosen, ride.horse) }
 }
 
-pub spec fn changes_only(before: School, after: School, date: Date) -> Bool {
-  identical(after.yard, before.yard) and every other: Date {
-    other == date or identical(after.plans.get(other), before.plans.get(other))
-  }
-}
-
 // The changed day fits. Any other that fitted still does, and has just the rides that it had.
 pub spec fn spares_other_days(before: School, after: School, date: Date) -> Bool {
   day_fits(after, date) and every other: Date {
@@ -96,14 +91,14 @@ pub proof fn counted_on(school: School, date: Date, horse: HorseId) {
 }
 
 pub proof fn others_count_the_same(before: School, after: School, date: Date, horse: HorseId) {
-  require changes_only(before, after, date)
+  require changes_only_plan(before, after, date)
   claim every day: Int {
     day == date.day_number() or counted(after, day, horse) == counted(before, day, horse)
   }
 }
 
 proof fn elsewhere_stays(before: School, after: School, date: Date, horse: HorseId) {
-  require changes_only(before, after, date)
+  require changes_only_plan(before, after, date)
   claim counted_elsewhere(after, date.day_number(), horse)
     == counted_elsewhere(before, date.day_number(), horse)
 
@@ -112,7 +107,7 @@ proof fn elsewhere_stays(before: School, after: School, date: Date, horse: Horse
 
 // A day's own plan has no part in its figures for the other days.
 pub proof fn figures_stay(before: School, after: School, day: Day) {
-  require changes_only(before, after, day.date) and is_day_of(before, day)
+  require changes_only_plan(before, after, day.date) and is_day_of(before, day)
   require identical(after.day_alone(day.date), before.day_alone(day.date))
   claim is_day_of(after, day)
   claim after.rides_on(day.date) == kept(day, after.plan_on(day.date).chosen)
@@ -146,7 +141,7 @@ pub proof fn a_saved_board_fits(school: School, day: Day, rides: [Ride], remembe
 // Any seven days either miss the changed day, or have gained nothing on it, or were checked from
 // it.
 proof fn room_stays(before: School, after: School, date: Date, other: Date, horse: HorseId) {
-  require changes_only(before, after, date) and day_fits(after, date)
+  require changes_only_plan(before, after, date) and day_fits(after, date)
   require points_on(after, date, [], horse) <= points_on(before, date, [], horse)
   require has_room(before, other, before.plan_on(other).chosen, horse)
   claim has_room(after, other, after.plan_on(other).chosen, horse)
@@ -161,7 +156,7 @@ proof fn room_stays(before: School, after: School, date: Date, other: Date, hors
 }
 
 proof fn day_is_spared(before: School, after: School, date: Date, other: Date) {
-  require changes_only(before, after, date) and day_fits(after, date)
+  require changes_only_plan(before, after, date) and day_fits(after, date)
   require every horse: HorseId {
     points_on(after, date, [], horse) <= points_on(before, date, [], horse)
   }
@@ -179,7 +174,7 @@ proof fn day_is_spared(before: School, after: School, date: Date, other: Date) {
 }
 
 pub proof fn a_day_that_fits_spares_the_others(before: School, after: School, date: Date) {
-  require changes_only(before, after, date) and day_fits(after, date)
+  require changes_only_plan(before, after, date) and day_fits(after, date)
   require every horse: HorseId {
     points_on(after, date, [], horse) <= points_on(before, date, [], horse)
   }

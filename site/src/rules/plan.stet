@@ -17,6 +17,7 @@ import ./board { Board, unmoved }
 import ./day { Ride, Seat }
 import ./lesson { Lesson, LessonId }
 import ./record { Record }
+import ./school_specs { rewrites_work }
 import ./yard { RiderId, Yard }
 
 pub data Plan {
@@ -104,19 +105,6 @@ pub fn Plan.put_lesson(edit self, id: LessonId, lesson: Lesson, on_board: [Ride]
 
 // Why a lesson can't be changed or removed.
 pub type Refusal = has_work | has_ridden(RiderId)
-
-pub spec fn rewrites_work(plan: Plan, id: LessonId, lesson: Lesson) -> Bool {
-  was = plan.lessons.get(id) else return false
-  any work in plan.record.work {
-    work.lesson == id
-      and (lesson.start != was.start
-        or lesson.minutes != was.minutes
-        or lesson.activity != was.activity
-        or (work.ridden is some((rider, _))
-          and was.riders.has(rider)
-          and not lesson.riders.has(rider)))
-  }
-}
 
 pub fn Plan.check_change(self, id: LessonId, lesson: Lesson) {
   claim fails == rewrites_work(self, id, lesson)

@@ -2,12 +2,13 @@
 import time { Date }
 import ./day { Day, Ride }
 import ./other_days {
-  changes_only, counted_on, day_fits, has_room, is_day_of, joins_alike, kept_in,
-  others_count_the_same, points_on, spares_other_days,
+  counted_on, day_fits, has_room, is_day_of, joins_alike, kept_in, others_count_the_same, points_on,
+  spares_other_days,
 }
 import ./record { Now }
 import ./safety { can_join, is_safe }
 import ./school { School, is_affected }
+import ./school_specs { changes_only_plan }
 import ./seven_days { counted, counted_elsewhere }
 import ./yard { HorseId }
 
@@ -98,7 +99,7 @@ proof fn a_recalled_day_stays_so(
   other: Date,
   minute: Int,
 ) {
-  require changes_only(before, after, date) and spares_other_days(before, after, date)
+  require changes_only_plan(before, after, date) and spares_other_days(before, after, date)
   require every horse: HorseId {
     if before.yard.has_seven_day_limit(horse) {
       counted(before, date.day_number(), horse) <= counted(after, date.day_number(), horse)
@@ -119,7 +120,7 @@ proof fn a_recalled_day_stays_so(
 }
 
 pub proof fn more_work_makes_no_room(before: School, after: School, date: Date) {
-  require changes_only(before, after, date) and spares_other_days(before, after, date)
+  require changes_only_plan(before, after, date) and spares_other_days(before, after, date)
   require counts_truly(before, date) and counts_truly(after, date)
   require every horse: HorseId {
     points_on(before, date, before.rides_on(date), horse)
@@ -174,7 +175,7 @@ proof fn a_distant_day_stays_recalled(
   date: Date,
   minute: Int,
 ) {
-  require changes_only(before, after, changed) and not is_affected(date, changed)
+  require changes_only_plan(before, after, changed) and not is_affected(date, changed)
   require is_recalled(before, date, minute)
   claim is_recalled(after, date, minute)
 
@@ -189,7 +190,7 @@ proof fn a_distant_day_stays_recalled(
 }
 
 pub proof fn distant_days_stay_recalled(before: School, after: School, changed: Date) {
-  require changes_only(before, after, changed)
+  require changes_only_plan(before, after, changed)
   claim every date: Date {
     every minute: Int {
       if not is_affected(date, changed) and is_recalled(before, date, minute) {

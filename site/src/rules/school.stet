@@ -10,17 +10,21 @@ import ./kept {
 }
 import ./lesson { Lesson, LessonId }
 import ./other_days {
-  a_day_that_fits_spares_the_others, day_fits, figures_stay, a_saved_board_fits, changes_only,
-  is_day_of, kept_alike, kept_in, spares_other_days,
+  a_day_that_fits_spares_the_others, day_fits, figures_stay, a_saved_board_fits, is_day_of,
+  kept_alike, kept_in, spares_other_days,
 }
 import ./passing_time { time_alone_makes_no_room, unfinished }
-import ./plan { Plan, Refusal, rewrites_work }
+import ./plan { Plan, Refusal }
 import ./record { Now, Record }
 import ./returns {
   a_whole_board_counts_truly, all_recalled, distant_days_stay_recalled, could_return_alike,
   counts_truly, is_recalled, makes_no_room, more_work_makes_no_room,
 }
 import ./safety { can_join, is_safe }
+import ./school_specs {
+  changes_only_plan, changes_only_rides, forgets_no_ride, is_full, is_still_planned,
+  keeps_other_plans, keeps_recorded_work, rewrites_work, shows, takes_no_ride_off,
+}
 import ./seven_days { has_figures, reach, seven_days_around, work_elsewhere }
 import ./yard { Horse, HorseId, RiderId, SaddleId, Yard }
 
@@ -60,13 +64,6 @@ pub fn School.board_on(self, date: Date) -> Board {
   day = @day_on(date)
   proof kept_alike(self, day, @plan_on(date).chosen)
   Board(day, @plan_on(date).chosen)
-}
-
-spec fn is_still_planned(plan: Plan, ride: Ride, minute: Int) -> Bool {
-  plan.chosen.has(ride)
-    and if plan.lessons.get(ride.seat.lesson) is some(lesson) {
-      minute < lesson.start + lesson.minutes
-    }
 }
 
 // Returns the board as it is at this minute of its day.
@@ -118,11 +115,8 @@ pub fn School.record_work(edit self, date: Date, minute: Int) {
     identical(@plan_on(date).record, (old self).board_on(date).record_at(minute))
   }
 
-  claim identical(@yard, old @yard)
-    and identical(@plan_on(date).lessons, (old self).plan_on(date).lessons)
-  claim every other: Date {
-    other == date or identical(@plans.get(other), (old @plans).get(other))
-  }
+  claim changes_only_plan(old self, self, date)
+  claim identical(@plan_on(date).lessons, (old self).plan_on(date).lessons)
 
   // No ride is left that could return to a lesson that's over.
   claim every ride: Ride {
@@ -133,40 +127,6 @@ pub fn School.record_work(edit self, date: Date, minute: Int) {
 
   board = @board_on(date)
   if edit @plans.get(date) is some(plan) { plan.record_work(board, minute) }
-}
-
-// The two schools differ in nothing but the rides that are chosen for this date.
-spec fn changes_only_rides(before: School, after: School, date: Date) -> Bool {
-  identical(after.yard, before.yard)
-    and identical(after.plan_on(date).lessons, before.plan_on(date).lessons)
-    and identical(after.plan_on(date).record, before.plan_on(date).record)
-    and every other: Date {
-      other == date or identical(after.plans.get(other), before.plans.get(other))
-    }
-}
-
-// Every day has the same work, rests and ridden rides in both schools.
-spec fn keeps_work(before: School, after: School) -> Bool {
-  every date: Date {
-    after.plan_on(date).record.work == before.plan_on(date).record.work
-  }
-}
-
-// The board has all of these rides. Any other is one that was remembered for a rider who would
-// otherwise be waiting.
-spec fn shows(before: School, after: School, date: Date, rides: [Ride]) -> Bool {
-  (every ride in rides { after.rides_on(date).has(ride) }) and every ride in after.rides_on(date) {
-    rides.has(ride)
-      or (before.plan_on(date).chosen.has(ride)
-        and every other in rides { other.seat != ride.seat })
-  }
-}
-
-// None of these rides could be added to the board.
-spec fn is_full(board: Board, rides: [Ride]) -> Bool {
-  every ride in rides {
-    board.rides.has(ride) or not can_join(board.day, board.rides, ride)
-  }
 }
 
 fn School.save(edit self, board: Board) {
@@ -226,7 +186,7 @@ pub fn School.settle(edit self, date: Date) {
 // Comes before a change. `only_on` is the day whose plan will be changed, if nothing else will.
 // There may be a year of days, so this makes no board that it can do without.
 pub fn School.prepare(edit self, now: Now, only_on: Date?) {
-  claim if only_on is some(changed) { changes_only(old self, self, changed) }
+  claim if only_on is some(changed) { changes_only_plan(old self, self, changed) }
 
   for date in @plans.keys() {
     if only_on is some(changed) and changed != date { continue }
@@ -242,27 +202,6 @@ fn School.is_settled(self, date: Date) -> Bool {
   var settled = copy plan
   settled.put_first(Board(@day_alone(date), plan.chosen).in_order(), @yard)
   settled.chosen == plan.chosen
-}
-
-// Each day that fitted still does, and its board has the rides that it had.
-spec fn takes_no_ride_off(before: School, after: School) -> Bool {
-  every date: Date {
-    if day_fits(before, date) {
-      day_fits(after, date)
-        and every ride in before.rides_on(date) { after.rides_on(date).has(ride) }
-    }
-  }
-}
-
-// A saved ride is forgotten only if its rider has a ride on the board in that lesson.
-spec fn forgets_no_ride(before: School, after: School) -> Bool {
-  every date: Date {
-    every ride: Ride {
-      if before.plan_on(date).has_saved(ride) and not after.plan_on(date).has_saved(ride) {
-        day_fits(after, date) and any other in after.rides_on(date) { other.seat == ride.seat }
-      }
-    }
-  }
 }
 
 // Brings back the held rides that have room, unless their lessons are over by this minute.
@@ -303,7 +242,7 @@ fn School.recall(edit self, date: Date, minute: Int) {
 // Follows a change, by giving any room that it made to the held rides, earliest day first.
 // `only_on` is the day whose plan was changed, if nothing else was.
 pub fn School.recall_rides(edit self, now: Now, only_on: Date?) {
-  claim takes_no_ride_off(old self, self) and keeps_work(old self, self)
+  claim takes_no_ride_off(old self, self) and keeps_recorded_work(old self, self)
   claim forgets_no_ride(old self, self)
   claim every date: Date {
     if is_affected(date, only_on) { is_recalled(self, date, now.minute_of(date)) }
@@ -312,12 +251,12 @@ pub fn School.recall_rides(edit self, now: Now, only_on: Date?) {
   // The days beyond a change's reach need no look, if the change before left them recalled.
   claim every earlier: School {
     if only_on is some(changed)
-        and changes_only(earlier, old self, changed)
+        and changes_only_plan(earlier, old self, changed)
         and all_recalled(earlier, now) {
       all_recalled(self, now)
     }
   } by {
-    if only_on is some(changed) and changes_only(earlier, old self, changed) {
+    if only_on is some(changed) and changes_only_plan(earlier, old self, changed) {
       distant_days_stay_recalled(earlier, old self, changed)
     }
   }
@@ -334,13 +273,13 @@ pub fn School.recall_rides(edit self, now: Now, only_on: Date?) {
 }
 
 fn School.hold_all_lost_rides(edit self, dates: [Date]) {
-  claim takes_no_ride_off(old self, self) and keeps_work(old self, self)
+  claim takes_no_ride_off(old self, self) and keeps_recorded_work(old self, self)
   claim forgets_no_ride(old self, self)
   claim every date in dates { counts_truly(self, date) }
   claim keeps_other_plans(old self, self, dates)
 
   for at, date in dates {
-    invariant takes_no_ride_off(old self, self) and keeps_work(old self, self)
+    invariant takes_no_ride_off(old self, self) and keeps_recorded_work(old self, self)
     invariant forgets_no_ride(old self, self)
     invariant every done in dates[..at] { counts_truly(self, done) }
     invariant keeps_other_plans(old self, self, dates)
@@ -349,16 +288,10 @@ fn School.hold_all_lost_rides(edit self, dates: [Date]) {
   }
 }
 
-spec fn keeps_other_plans(before: School, after: School, dates: [Date]) -> Bool {
-  every other: Date {
-    dates.has(other) or identical(after.plans.get(other), before.plans.get(other))
-  }
-}
-
 // Each day's returns only use room up, so one pass is enough.
 fn School.recall_days(edit self, dates: [Date], now: Now) {
   proved require every date in dates { counts_truly(self, date) }
-  claim takes_no_ride_off(old self, self) and keeps_work(old self, self)
+  claim takes_no_ride_off(old self, self) and keeps_recorded_work(old self, self)
   claim forgets_no_ride(old self, self)
   claim every date: Date {
     if dates.has(date)
@@ -369,7 +302,7 @@ fn School.recall_days(edit self, dates: [Date], now: Now) {
   }
 
   for at, date in dates {
-    invariant takes_no_ride_off(old self, self) and keeps_work(old self, self)
+    invariant takes_no_ride_off(old self, self) and keeps_recorded_work(old self, self)
     invariant forgets_no_ride(old self, self)
     invariant every other in dates { counts_truly(self, other) }
     invariant every other: Date {
@@ -449,8 +382,8 @@ pub fn School.find_horses(edit self, date: Date) -> List<Ride> {
 }
 
 pub fn School.dismount(edit self, date: Date, seat: Seat) {
-  claim keeps_work(old self, self)
-  claim changes_only(old self, self, date)
+  claim keeps_recorded_work(old self, self)
+  claim changes_only_plan(old self, self, date)
 
   if edit @plans.get(date) is some(plan) { plan.dismount(seat) }
 }
@@ -459,7 +392,7 @@ pub fn School.dismount(edit self, date: Date, seat: Seat) {
 pub fn School.did_not_ride(edit self, date: Date, lesson: LessonId, horse: HorseId) {
   claim @plan_on(date).record.work == (old self).plan_on(date).record.work
     .filter(work => work.lesson != lesson or work.horse != horse)
-  claim changes_only(old self, self, date)
+  claim changes_only_plan(old self, self, date)
 
   rides = @board_on(date).all_rides()
   edit plan = @plans.get(date) else return
@@ -474,8 +407,8 @@ pub fn School.did_not_ride(edit self, date: Date, lesson: LessonId, horse: Horse
 // Adds or replaces a lesson. If it now clashes with another, or takes a horse over its seven-day
 // limit, it's this one's riders who give way.
 pub fn School.put_lesson(edit self, date: Date, id: LessonId, lesson: Lesson) {
-  claim keeps_work(old self, self)
-  claim changes_only(old self, self, date)
+  claim keeps_recorded_work(old self, self)
+  claim changes_only_plan(old self, self, date)
   claim if fails { identical(self, old self) }
   claim fails == rewrites_work((old self).plan_on(date), id, lesson)
 
@@ -500,7 +433,7 @@ pub fn School.put_lesson(edit self, date: Date, id: LessonId, lesson: Lesson) {
 pub fn School.remove_lesson(edit self, date: Date, id: LessonId) {
   claim fails == any work in (old self).plan_on(date).record.work { work.lesson == id }
   claim if fails { identical(self, old self) }
-  claim changes_only(old self, self, date)
+  claim changes_only_plan(old self, self, date)
 
   edit plan = @plans.get(date) else return
   if plan.record.has_work_in(id) { fail Refusal.has_work }
@@ -513,7 +446,7 @@ pub fn School.remove_lesson(edit self, date: Date, id: LessonId) {
 // Fills an empty day with another's lessons, riders and horses, as a plan with nothing yet done.
 pub fn School.copy_day(edit self, from: Date, to: Date) {
   claim identical(self, old self) or spares_other_days(old self, self, to)
-  claim changes_only(old self, self, to)
+  claim changes_only_plan(old self, self, to)
 
   if not @plan_on(to).lessons.is_empty() { return }
 
@@ -552,7 +485,7 @@ pub fn School.days_booked_after(self, horse: HorseId, after: Date) -> List<Date>
 // Adds or replaces a horse. If that sets or cuts its seven-day limit, its unfinished rides are
 // taken by date and time, and each stays if it fits.
 pub fn School.put_horse(edit self, id: HorseId, horse: Horse, saddles: [SaddleId]) {
-  claim keeps_work(old self, self)
+  claim keeps_recorded_work(old self, self)
 
   was = @yard.horses.get(id)?.seven_day_limit
   is_cut = horse.seven_day_limit is some(limit) and not (was is some(looser) and looser <= limit)
@@ -569,7 +502,7 @@ pub fn School.put_horse(edit self, id: HorseId, horse: Horse, saddles: [SaddleId
 }
 
 pub fn School.remove_horse(edit self, id: HorseId) {
-  claim keeps_work(old self, self)
+  claim keeps_recorded_work(old self, self)
 
   name = @yard.horses.get(id)?.name else return
   @yard.remove_horse(id)
@@ -580,7 +513,7 @@ pub fn School.remove_horse(edit self, id: HorseId) {
 }
 
 pub fn School.remove_saddle(edit self, id: SaddleId) {
-  claim keeps_work(old self, self)
+  claim keeps_recorded_work(old self, self)
 
   name = @yard.saddles.get(id)?.name else return
   @yard.saddles.retain((other, _) => other != id)
@@ -593,7 +526,7 @@ pub fn School.remove_saddle(edit self, id: SaddleId) {
 }
 
 pub fn School.remove_rider(edit self, id: RiderId) {
-  claim keeps_work(old self, self)
+  claim keeps_recorded_work(old self, self)
 
   name = @yard.riders.get(id)?.name else return
   @yard.riders.retain((other, _) => other != id)
