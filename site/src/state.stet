@@ -14,7 +14,7 @@ import ./rules/losses { Loss, losses_between }
 import ./rules/old_days { DaysToKeep }
 import ./rules/record { Now }
 import ./rules/sample { sample_school }
-import ./rules/school { OutOfDate, School }
+import ./rules/school { NoLongerPossible, School }
 import ./rules/seven_days
 import ./rules/yard { Horse, HorseId, Rider, RiderId, Saddle, SaddleId, Yard }
 import ./rules/yard_list { sheet_for }
@@ -106,9 +106,9 @@ pub live yard = @school.yard
 pub live horses_by_name = sorted_horses(@yard)
 live minute = @now.minute_of(@date)
 pub live board = @school.board_at(@date, @minute)
-pub live work_elsewhere = seven_days.work_elsewhere(@school, @date)
+pub live workloads = seven_days.workloads_around(@school, @date)
 pub live sheet = sheet_for(@board)
-pub live chosen = @school.plan_on(@date).chosen_or_held()
+pub live chosen_or_held = @school.plan_on(@date).chosen_or_held()
 
 // A tab that was frozen may have missed another's save. So whatever writes out what it has read,
 // other than inside `save`, calls this first.
@@ -158,7 +158,7 @@ fn sorted_horses(yard: Yard) -> List<(HorseId, Horse)> {
 
 // These undo no work that has already been done.
 pub fn suggestions(seat: Seat, wanted: Size) -> List<Chain> {
-  suggest(@board, seat, wanted, now: @minute, elsewhere: @work_elsewhere)
+  suggest(@board, seat, wanted, now: @minute, workloads: @workloads)
 }
 
 // Every change but Undo and Redo goes through here. `only_on` is for one that can take no ride off
@@ -172,7 +172,7 @@ fn change<R: Owned, E>(make_change: pure fn(edit School) -> R fails E, only_on: 
   // which every remembered ride is known to have had its chance.
   (before, prepared, outcome) = save(it => {
     as_saved = copy it
-    it.prepare(present, only_on)
+    it.record_up_to(present, only_on)
     unchanged = copy it
     made = make_change(edit it)
     it.recall_rides(present, only_on)
@@ -221,7 +221,7 @@ fn warn_of_losses(losses: [Loss]) {
 }
 
 pub fn make_moves(moves: [Ride]) {
-  change_day((it, day) => it.make_moves(day, moves)) catch OutOfDate(_) {
+  change_day((it, day) => it.make_moves(day, moves)) catch NoLongerPossible(_) {
     toasts.show("The board has changed, and that's no longer possible.", kind: :warning)
   }
 }
@@ -279,7 +279,7 @@ pub fn replace_school(replacement: School) { change(it => it = copy replacement)
 pub fn forget_old_days(keep: DaysToKeep, days: Set<Date>) {
   read_clock()
   present = @today
-  change(it => old_days.forget_old_days(edit it, present, keep, days)) catch OutOfDate(_) {
+  change(it => old_days.forget_old_days(edit it, present, keep, days)) catch NoLongerPossible(_) {
     toasts.show("The old days have changed, so nothing was forgotten.", kind: :warning)
   }
 }

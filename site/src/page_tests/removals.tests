@@ -64,7 +64,7 @@ test "whatever is removed, every screen and dialog draws, with each rider's row 
   var school = crowded_school()
 
   // If the clock has been put back since, a ridden ride is in a lesson that isn't over.
-  school.prepare(Now { date: march(1), minute: each(9 * 60, 9 * 60 + 30) }, none)
+  school.record_up_to(Now { date: march(1), minute: each(9 * 60, 9 * 60 + 30) }, none)
   before = school.board_at(march(1), 9 * 60).day
   gone = before.ridden().last() else panic("Ann has ridden, at least")
   if each(false, true) { school.remove_rider(gone.seat.rider) }

@@ -194,7 +194,7 @@ pub fn Board.in_order(self) -> List<Ride> { @rides.sorted_by(ride => @day.lesson
 
 // Returns the rides of the other lessons that have begun by this minute. That work has been done,
 // so a chain for this seat can't win back a horse's allowance or rest by moving it to another.
-pub fn Board.begun_elsewhere(self, seat: Seat, minute: Int) -> List<Ride> {
+pub fn Board.begun_in_other_lessons(self, seat: Seat, minute: Int) -> List<Ride> {
   claim every ride in @rides {
     result.has(ride) == (ride.seat.lesson != seat.lesson and @day.lesson(ride).start <= minute)
   }
@@ -203,7 +203,7 @@ pub fn Board.begun_elsewhere(self, seat: Seat, minute: Int) -> List<Ride> {
 }
 
 // Returns the rides that have begun by this minute, in any lesson, apart from this seat's own.
-pub fn Board.begun_by_others(self, seat: Seat, minute: Int) -> List<Ride> {
+pub fn Board.all_begun_except(self, seat: Seat, minute: Int) -> List<Ride> {
   claim every ride in @rides {
     result.has(ride) == (ride.seat != seat and @day.lesson(ride).start <= minute)
   }

@@ -43,6 +43,6 @@ test "another lesson has begun from its first minute, whether it's before, with 
   var day = friday()
   other = ride(add_lesson(edit day, start), cat, moss, green)
   board = Board(day, [ben_on_fern, other])
-  expect board.begun_elsewhere(seat(morning, ann), start - 1).is_empty()
-  expect board.begun_elsewhere(seat(morning, ann), start) == [other]
+  expect board.begun_in_other_lessons(seat(morning, ann), start - 1).is_empty()
+  expect board.begun_in_other_lessons(seat(morning, ann), start) == [other]
 }

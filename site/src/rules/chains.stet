@@ -4,7 +4,7 @@ import ./board { Board, unmoved }
 import ./choices { suitable_rides }
 import ./day { Day, Ride, Seat }
 import ./safety { Obstacle, is_safe, obstacle }
-import ./seven_days { Elsewhere }
+import ./seven_days { Workloads }
 
 // A longer chain is more than anyone wants to explain in the yard.
 pub const max_moves = 3
@@ -25,7 +25,7 @@ pub fn suggest(
   pinned: [Ride] = [],
   now: Int = 0,
   checks: Size = max_checks,
-  elsewhere: Elsewhere = Map(),
+  workloads: Workloads = Map(),
 ) -> List<Chain> {
   claim every chain in result { is_safe(board.day, unmoved(board.rides, chain) + chain) }
   claim every chain in result { 1 <= chain.size <= 3 and chain[0].seat == seat }
@@ -37,27 +37,29 @@ pub fn suggest(
 
   claim every chain in result {
     every move in chain {
-      every ride in board.begun_elsewhere(seat, now) { move.seat != ride.seat }
+      every ride in board.begun_in_other_lessons(seat, now) { move.seat != ride.seat }
     }
   }
 
-  claim every chain in result { keeps_work(chain, board.begun_by_others(seat, now)) }
+  claim every chain in result {
+    keeps_horses_in_lessons(chain, board.all_begun_except(seat, now))
+  }
 
   claim if board.day.phase(seat.lesson) == :over { result.is_empty() }
 
   if board.day.phase(seat.lesson) == :over { return [] }
 
-  fixed = pinned + board.begun_elsewhere(seat, now)
-  begun = board.begun_by_others(seat, now)
+  fixed = pinned + board.begun_in_other_lessons(seat, now)
+  begun = board.all_begun_except(seat, now)
 
   // The search only proposes. A chain is offered once the board has accepted it.
   var offered = List<Chain>()
-  for chain in search(board, seat, wanted, fixed, begun, checks, elsewhere) {
+  for chain in search(board, seat, wanted, fixed, begun, checks, workloads) {
     is_for_seat = 1 <= chain.size <= max_moves and chain[0].seat == seat
     spares_pinned = chain.all(move => fixed.all(ride => move.seat != ride.seat))
     if is_for_seat
         and spares_pinned
-        and keeps_work(chain, begun)
+        and keeps_horses_in_lessons(chain, begun)
         and board.after(chain) is not none {
       offered.push(chain)
     }
@@ -67,7 +69,7 @@ pub fn suggest(
 }
 
 // Returns whether each of these rides' horses is still in that lesson after the chain.
-fn keeps_work(chain: [Ride], begun: [Ride]) -> Bool {
+fn keeps_horses_in_lessons(chain: [Ride], begun: [Ride]) -> Bool {
   begun.all(ride => {
     chain.all(move => move.seat != ride.seat)
       or chain.any(move => move.horse == ride.horse and move.seat.lesson == ride.seat.lesson)
@@ -81,20 +83,20 @@ fn search(
   pinned: [Ride],
   begun: [Ride],
   checks: Size,
-  elsewhere: Elsewhere,
+  workloads: Workloads,
 ) -> List<Chain> {
   others = board.rides.filter(ride => ride.seat != seat)
   var state = Search {
     pinned: copy pinned,
     begun: copy begun,
-    elsewhere: copy elsewhere,
+    workloads: copy workloads,
     checks_left: checks,
   }
 
   var found = List<Chain>()
   for length in 1..=max_moves {
     start = Attempt { rides: copy others, spare_moves: length - 1 }
-    for first in suitable_rides(board.day, others, seat, elsewhere) {
+    for first in suitable_rides(board.day, others, seat, workloads) {
       if found.size == wanted { return found }
       if found.any(chain => chain[0].horse == first.horse) { continue }
       found.push(state.place(board, start, first) else continue)
@@ -107,7 +109,7 @@ fn search(
 type Search {
   pinned: List<Ride>,
   begun: List<Ride>,
-  elsewhere: Elsewhere,
+  workloads: Workloads,
   checks_left: Int,
   candidates: Map<Seat, List<Candidate>> = Map(),  // These are worked out once for each seat.
 }
@@ -137,9 +139,9 @@ fn Search.place(edit self, board: Board, attempt: Attempt, ride: Ride) -> Chain?
 
 fn Search.finish(edit self, board: Board, take attempt: Attempt) -> Chain? {
   lost = attempt.displaced.pop()
-    else return if keeps_work(attempt.moves, @begun) { attempt.moves } else { none }
+    else return if keeps_horses_in_lessons(attempt.moves, @begun) { attempt.moves } else { none }
   candidates = @candidates
-    .get_or_insert_by(lost.seat, () => replacements(board, lost, @elsewhere))
+    .get_or_insert_by(lost.seat, () => replacements(board, lost, @workloads))
     .filter(candidate => attempt.might_allow(candidate))
   for candidate in candidates {
     if @place(board, attempt, candidate.ride) is some(chain) { return chain }
@@ -162,9 +164,9 @@ fn in_the_way(rides: [Ride], ride: Ride, reason: Obstacle?) -> List<Ride> {
 type Candidate { ride: Ride, blockers: List<Ride> }
 
 // A displaced rider keeps their horse if a change of saddle is enough.
-fn replacements(board: Board, lost: Ride, elsewhere: Elsewhere) -> List<Candidate> {
+fn replacements(board: Board, lost: Ride, workloads: Workloads) -> List<Candidate> {
   others = board.rides.filter(ride => ride != lost)
-  suitable_rides(board.day, board.rides, lost.seat, elsewhere)
+  suitable_rides(board.day, board.rides, lost.seat, workloads)
     .sorted_by(ride => ride.horse != lost.horse)
     .map(ride => Candidate {
       ride,

@@ -59,7 +59,7 @@ test "a horse is let off its jumping, so that it has the allowance for a walk" {
 
 test "a horse is let off another of the day's lessons, so that it keeps its seven-day limit" {
   var day = ladder()
-  day.seven_days[pip] = SevenDays { limit: 500, elsewhere: 440 }
+  day.seven_days[pip] = SevenDays { limit: 500, counted_elsewhere: 440 }
   later = add_lesson(edit day, 15 * 60)
   expect suggest(Board(day, [ride(later, ben, pip, red)]), seat(morning, ann), 3)
     == [[ride(morning, ann, pip, red), ride(later, ben, fern, blue)]]
@@ -111,7 +111,7 @@ test "the first chain is as short as any that brute force finds" (
   var day = ladder()
   if tireless is some(horse) { day.yard.horses[HorseId(horse)].rest_minutes = 0 }
   if limited is some((horse, hours)) {
-    day.seven_days[HorseId(horse)] = SevenDays { limit: 500, elsewhere: 500 - hours * 60 }
+    day.seven_days[HorseId(horse)] = SevenDays { limit: 500, counted_elsewhere: 500 - hours * 60 }
   }
 
   _ = add_lesson(edit day, 10 * 60 + 5, activity: :flatwork)

@@ -2,12 +2,12 @@
 import ./board { Board }
 import ./day { Day, Ride, Seat }
 import ./safety { Obstacle, can_join, horse_mismatch, mismatch, obstacle }
-import ./seven_days { Elsewhere }
+import ./seven_days { Workloads }
 import ./yard { HorseId }
 
 // Returns each horse and saddle that the seat could have, if no unfinished ride were in the way.
-pub fn suitable_rides(day: Day, rides: [Ride], seat: Seat, elsewhere: Elsewhere) -> List<Ride> {
-  horses_by_preference(day, rides, seat, elsewhere)
+pub fn suitable_rides(day: Day, rides: [Ride], seat: Seat, workloads: Workloads) -> List<Ride> {
+  horses_by_preference(day, rides, seat, workloads)
     .flat_map(horse => saddlings(day, rides, seat, horse))
     .filter(ride => obstacle(day, [], ride) is none)
 }
@@ -22,12 +22,12 @@ fn horses_by_preference(
   day: Day,
   rides: [Ride],
   seat: Seat,
-  elsewhere: Elsewhere,
+  workloads: Workloads,
 ) -> List<HorseId> {
   rider = day.yard.riders[seat.rider]
   day.yard.horses.keys().sorted_by(id => {
     horse = day.yard.horses[id]
-    used = day.work(rides, id) + (elsewhere.get(id) else 0)
+    used = day.work(rides, id) + (workloads.get(id) else 0)
     limit: Int = horse.seven_day_limit else (7 * horse.allowance)
     (rider.favourite != id, -horse.temperament.needs.rank, used * share_scale / limit)
   })
@@ -51,14 +51,14 @@ pub data RuledOut { key horse: HorseId, reason: Obstacle }
 pub data Choices { free: List<Ride> = [], ruled_out: List<RuledOut> = [] }
 
 // Sorts the horses by whether the seat could have them with nobody else moved.
-pub fn choices_for(board: Board, seat: Seat, elsewhere: Elsewhere = Map()) -> Choices {
+pub fn choices_for(board: Board, seat: Seat, workloads: Workloads = Map()) -> Choices {
   claim every ride in result.free {
     ride.seat == seat and can_join(board.day, board.rides.filter(other => other.seat != seat), ride)
   }
 
   others = board.rides.filter(ride => ride.seat != seat)
   var choices = Choices {}
-  for horse in horses_by_preference(board.day, others, seat, elsewhere) {
+  for horse in horses_by_preference(board.day, others, seat, workloads) {
     ride = best_ride(board.day, others, seat, horse) catch reason {
       choices.ruled_out.push(RuledOut { horse, reason })
       continue

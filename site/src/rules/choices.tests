@@ -22,8 +22,8 @@ test "a horse's share is of its limit, or else of seven allowances, and isn't ro
   day.yard.horses[oak].seven_day_limit = 100
 
   // Moss has used 21 of 2,100, which is a hundredth, as Pip has.
-  elsewhere = Map.of_pairs([(pip, 350), (fern, 349), (moss, 21), (oak, 2)])
-  expect choices_for(Board(day, []), seat(morning, ann), elsewhere: elsewhere).free
+  workloads = Map.of_pairs([(pip, 350), (fern, 349), (moss, 21), (oak, 2)])
+  expect choices_for(Board(day, []), seat(morning, ann), workloads: workloads).free
       .map(it => it.horse)
     == [fern, pip, moss, oak]
 }

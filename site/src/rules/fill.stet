@@ -4,14 +4,14 @@ import ./chains { suggest }
 import ./choices { suitable_rides }
 import ./day { Ride, Seat }
 import ./safety { is_safe }
-import ./seven_days { Elsewhere }
+import ./seven_days { Workloads }
 
 // There's a search for each waiting rider, so each gives up sooner than a single one would.
 const checks_each = 5000
 
 // Returns new rides for as many waiting riders as it can. It may rearrange its own picks to fit
 // one more in, but it leaves alone those who already had a horse.
-pub fn fill(board: Board, elsewhere: Elsewhere = Map()) -> List<Ride> {
+pub fn fill(board: Board, workloads: Workloads = Map()) -> List<Ride> {
   claim every new in result {
     every ride in board.rides { new.seat != ride.seat }
   }
@@ -27,7 +27,7 @@ pub fn fill(board: Board, elsewhere: Elsewhere = Map()) -> List<Ride> {
       every ride in board.rides { new.seat != ride.seat }
     }
 
-    chain = suggest(filled, seat, 1, pinned: board.rides, checks: checks_each, elsewhere: elsewhere)
+    chain = suggest(filled, seat, 1, pinned: board.rides, checks: checks_each, workloads: workloads)
         .first()
       else continue
     prove unmoved(filled.rides, chain)

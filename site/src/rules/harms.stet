@@ -10,7 +10,7 @@ import ./record { Now, Work }
 import ./returns { all_recalled }
 import ./safety { can_join, points_used, saddling_minutes }
 import ./school { School }
-import ./seven_days { Elsewhere, counted, has_figures }
+import ./seven_days { Workloads, counted, has_figures }
 import ./yard { Horse, HorseId, Yard }
 import ./yard_list { yard_list }
 
@@ -195,7 +195,7 @@ pub proof fn a_suggestion_respects_levels_and_rest(
   wanted: Size,
   pinned: [Ride],
   now: Int,
-  elsewhere: Elsewhere,
+  workloads: Workloads,
 ) {
   require board.day.has_seat(seat)
 
@@ -206,7 +206,7 @@ pub proof fn a_suggestion_respects_levels_and_rest(
     wanted,
     pinned: pinned,
     now: now,
-    elsewhere: elsewhere,
+    workloads: workloads,
   ) {
     every move in chain {
       day.horse(move).temperament.needs.rank <= day.rider(move).level.rank
@@ -219,7 +219,7 @@ pub proof fn a_suggestion_respects_levels_and_rest(
     wanted,
     pinned: pinned,
     now: now,
-    elsewhere: elsewhere,
+    workloads: workloads,
   ) {
     every move in chain {
       every other in board.rides {
@@ -236,12 +236,12 @@ pub proof fn a_suggestion_undoes_no_work(
   seat: Seat,
   wanted: Size,
   now: Int,
-  elsewhere: Elsewhere,
+  workloads: Workloads,
   ride: Ride,
 ) {
   require board.day.has_seat(seat) and board.rides.has(ride)
   require ride.seat.lesson != seat.lesson and board.day.lesson(ride).start <= now
-  claim every chain in suggest(board, seat, wanted, now: now, elsewhere: elsewhere) {
+  claim every chain in suggest(board, seat, wanted, now: now, workloads: workloads) {
     every move in chain { move.seat != ride.seat }
   }
 }
@@ -252,12 +252,12 @@ pub proof fn a_ridden_horse_keeps_its_work(
   seat: Seat,
   wanted: Size,
   now: Int,
-  elsewhere: Elsewhere,
+  workloads: Workloads,
   ride: Ride,
 ) {
   require board.day.has_seat(seat) and board.rides.has(ride)
   require ride.seat != seat and board.day.lesson(ride).start <= now
-  claim every chain in suggest(board, seat, wanted, now: now, elsewhere: elsewhere) {
+  claim every chain in suggest(board, seat, wanted, now: now, workloads: workloads) {
     any other in unmoved(board.rides, chain) + chain {
       other.horse == ride.horse and other.seat.lesson == ride.seat.lesson
     }

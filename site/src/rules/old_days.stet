@@ -1,6 +1,6 @@
 // Which days Make room forgets.
 import time { Date }
-import ./school { OutOfDate, School }
+import ./school { NoLongerPossible, School }
 import ./school_specs { keeps_plan }
 import ./seven_days { counted, reach }
 import ./yard { HorseId }
@@ -83,7 +83,7 @@ pub fn forget_old_days(edit school: School, today: Date, keep: DaysToKeep, days:
   }
 
   still_old = old_days(school, today, keep)
-  if not days.all(date => still_old.has(date)) { fail OutOfDate {} }
+  if not days.all(date => still_old.has(date)) { fail NoLongerPossible {} }
 
   school.plans.retain((date, plan) => {
     if plan.lessons.is_empty() { age(date, today) <= keep } else { not days.has(date) }

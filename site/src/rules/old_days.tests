@@ -20,7 +20,7 @@ test "the days to keep are counted on the calendar, across a year's end" {
 test "a counted day that has become today again, as the clock was put back, isn't forgotten" {
   var school = school_on([2, 1])
   counted = old_days(school, today, 0)
-  expect forget_old_days(edit school, from_today(-1), 0, counted) fails OutOfDate {}
+  expect forget_old_days(edit school, from_today(-1), 0, counted) fails NoLongerPossible {}
   expect school == school_on([2, 1])
 }
 
@@ -28,7 +28,7 @@ test "Make room spares the last six days if a horse with a limit worked on them,
   var school = school_on([7, 6, 2, 1])
   school.plans[from_today(-2)].chosen = [ride(morning, ann, fern, red)]
   school.yard.horses[pip].seven_day_limit = 35_000
-  if each(false, true) { school.prepare(Now { date: today, minute: 0 }, none) }
+  if each(false, true) { school.record_up_to(Now { date: today, minute: 0 }, none) }
   expect old_days(school, today, 0) == Set.of([from_today(-7), from_today(-2)])
   expect [0, 1, 5, 6].map(keep => spared_days(school, today, keep).size) == [2, 1, 1, 0]
 }
@@ -37,7 +37,7 @@ test "a day that Make room counted stays if its horse has since been given a lim
   var school = school_on([1])
   counted = old_days(school, today, 0)
   school.yard.horses[pip].seven_day_limit = 60
-  expect forget_old_days(edit school, today, 0, counted) fails OutOfDate {}
+  expect forget_old_days(edit school, today, 0, counted) fails NoLongerPossible {}
 }
 
 type DaysAgo = Int where -3 <= it <= 12
@@ -58,7 +58,7 @@ test "Make room forgets the days that it counted, and changes no board from toda
   (before, counted) = (copy school, old_days(school, today, keep))
 
   now = Now { date: today, minute: 0 }
-  school.prepare(now, none)
+  school.record_up_to(now, none)
   forget_old_days(edit school, today, keep, counted)
   school.recall_rides(now, none)
   expect before.plans.size - school.plans.size == counted.size

@@ -122,7 +122,12 @@ pub proof fn figures_stay(before: School, after: School, day: Day) {
   kept_alike(after, day, after.plan_on(day.date).chosen)
 }
 
-pub proof fn a_saved_board_fits(school: School, day: Day, rides: [Ride], remembered: [Ride]) {
+pub proof fn a_day_with_its_board_first_fits(
+  school: School,
+  day: Day,
+  rides: [Ride],
+  remembered: [Ride],
+) {
   require is_day_of(school, day) and is_safe(day, rides)
   require school.plan_on(day.date).chosen == rides + remembered
   require every ride in remembered { not school.yard.has_seven_day_limit(ride.horse) }

@@ -48,7 +48,7 @@ test "through any day of changes, the record agrees with a diary" (
     diary.watch(day.lessons, last_seen, minute)
 
     target = picked(picks)
-    school.settle(today)
+    school.put_board_first(today)
     school.record_work(today, minute)
     change.make(edit school, target)
     if change == :did_not_ride {

@@ -38,7 +38,7 @@ pub spec fn all_recalled(school: School, now: Now) -> Bool {
   every date: Date { is_recalled(school, date, now.minute_of(date)) }
 }
 
-// The day counts no more toward any limit than its board has, so saving it again makes no room.
+// The day counts no more toward any limit than its board has, so setting it again makes no room.
 pub spec fn counts_truly(school: School, date: Date) -> Bool {
   day_fits(school, date) and every horse: HorseId {
     if school.yard.has_seven_day_limit(horse) {

@@ -33,7 +33,9 @@ pub spec fn can_join(day: Day, rides: [Ride], ride: Ride) -> Bool {
 
 spec fn is_within_limits(day: Day, horse: HorseId, points: Int) -> Bool {
   points <= day.yard.horses[horse].allowance
-    and if day.seven_days.get(horse) is some(seven) { seven.elsewhere + points <= seven.limit }
+    and if day.seven_days.get(horse) is some(seven) {
+      seven.counted_elsewhere + points <= seven.limit
+    }
 }
 
 pub spec fn is_suitable(day: Day, ride: Ride) -> Bool {
@@ -131,7 +133,7 @@ pub fn obstacle(day: Day, rides: [Ride], ride: Ride) -> Obstacle? {
   work = day.work(rides, ride.horse) + day.points_added(ride)
   if work > day.horse(ride).allowance { return :overworked }
   seven = try day.seven_days.get(ride.horse)
-  if seven.elsewhere + work > seven.limit { :over_seven_day_limit } else { none }
+  if seven.counted_elsewhere + work > seven.limit { :over_seven_day_limit } else { none }
 }
 
 // Returns what would stop a ride even if it were the only one that day.

@@ -131,9 +131,9 @@ test "a ridden ride keeps its rider, its horse and its saddle from any other" {
 
 test "the seven-day limit holds beside the allowance, and may be reached exactly" {
   var day = friday()
-  day.seven_days[pip] = SevenDays { limit: 500, elsewhere: 440 }
+  day.seven_days[pip] = SevenDays { limit: 500, counted_elsewhere: 440 }
   expect obstacle(day, [], ann_on_pip) is none
-  day.seven_days[pip].elsewhere = 441
+  day.seven_days[pip].counted_elsewhere = 441
   expect obstacle(day, [], ann_on_pip) == :over_seven_day_limit
   day.yard.horses[pip].allowance = 59
   expect obstacle(day, [], ann_on_pip) == :overworked

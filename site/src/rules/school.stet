@@ -10,8 +10,8 @@ import ./kept {
 }
 import ./lesson { Lesson, LessonId }
 import ./other_days {
-  a_day_that_fits_spares_the_others, day_fits, figures_stay, a_saved_board_fits, is_day_of,
-  kept_alike, kept_in, spares_other_days,
+  a_day_that_fits_spares_the_others, day_fits, figures_stay, a_day_with_its_board_first_fits,
+  is_day_of, kept_alike, kept_in, spares_other_days,
 }
 import ./passing_time { time_alone_makes_no_room, unfinished }
 import ./plan { Plan, Refusal }
@@ -25,7 +25,7 @@ import ./school_specs {
   changes_only_plan, changes_only_rides, forgets_no_ride, is_full, is_still_planned,
   keeps_other_plans, keeps_recorded_work, rewrites_work, shows, takes_no_ride_off,
 }
-import ./seven_days { has_figures, reach, seven_days_around, work_elsewhere }
+import ./seven_days { has_figures, reach, seven_days_around, workloads_around }
 import ./yard { Horse, HorseId, RiderId, SaddleId, Yard }
 
 pub data School { yard: Yard, plans: Map<Date, Plan>, is_sample: Bool = false }
@@ -129,7 +129,8 @@ pub fn School.record_work(edit self, date: Date, minute: Int) {
   if edit @plans.get(date) is some(plan) { plan.record_work(board, minute) }
 }
 
-fn School.save(edit self, board: Board) {
+// Makes these the day's chosen rides, ahead of any that are remembered.
+fn School.set_board(edit self, board: Board) {
   proved require is_day_of(self, board.day)
   claim shows(old self, self, board.day.date, board.rides)
   claim changes_only_rides(old self, self, board.day.date)
@@ -156,14 +157,14 @@ fn School.save(edit self, board: Board) {
   prove @rides_on(board.day.date) == kept(board.day, board.rides + remembered)
   proof a_safe_plan_is_kept_whole(board.day, board.rides)
   proof later_rides_push_none_off(board.day, board.rides, remembered)
-  proof a_saved_board_fits(self, board.day, board.rides, remembered)
+  proof a_day_with_its_board_first_fits(self, board.day, board.rides, remembered)
   proof a_day_that_fits_spares_the_others(old self, self, date)
 }
 
 // A ride that has returned to the board may still be behind remembered ones. This puts it ahead of
 // them, so that the next change can't bring one of them back in its place. It also puts the board's
 // rides in order of time, so that if a horse's limits are cut, it's the later ride that gives way.
-pub fn School.settle(edit self, date: Date) {
+pub fn School.put_board_first(edit self, date: Date) {
   spec rides = (old self).rides_on(date)
   claim is_permutation(@rides_on(date), rides)
   claim if @plans.get(date) is some(plan) {
@@ -185,23 +186,23 @@ pub fn School.settle(edit self, date: Date) {
 
 // Comes before a change. `only_on` is the day whose plan will be changed, if nothing else will.
 // There may be a year of days, so this makes no board that it can do without.
-pub fn School.prepare(edit self, now: Now, only_on: Date?) {
+pub fn School.record_up_to(edit self, now: Now, only_on: Date?) {
   claim if only_on is some(changed) { changes_only_plan(old self, self, changed) }
 
   for date in @plans.keys() {
     if only_on is some(changed) and changed != date { continue }
-    if not @is_settled(date) { @settle(date) }
+    if not @has_board_first(date) { @put_board_first(date) }
     if not @plans[date].is_recorded(now.minute_of(date)) { @record_work(date, now.minute_of(date)) }
   }
 }
 
 // This can leave out the seven days, which are slow to count, since the last change held any ride
 // that didn't fit them.
-fn School.is_settled(self, date: Date) -> Bool {
+fn School.has_board_first(self, date: Date) -> Bool {
   plan = @plan_on(date)
-  var settled = copy plan
-  settled.put_first(Board(@day_alone(date), plan.chosen).in_order(), @yard)
-  settled.chosen == plan.chosen
+  var reordered = copy plan
+  reordered.put_first(Board(@day_alone(date), plan.chosen).in_order(), @yard)
+  reordered.chosen == plan.chosen
 }
 
 // Brings back the held rides that have room, unless their lessons are over by this minute.
@@ -227,7 +228,7 @@ fn School.recall(edit self, date: Date, minute: Int) {
   spec wanted = plan.chosen + due
   board = Board(day, plan.chosen + due)
   proof only_a_broken_rule_leaves_a_ride_off(board.day, wanted, board.rides)
-  @save(board)
+  @set_board(board)
   prove @rides_on(date) == board.rides
   proof figures_stay(old self, self, board.day)
   proof could_return_alike(self, board.day)
@@ -346,12 +347,12 @@ fn School.hold_lost_rides(edit self, date: Date) {
   claim changes_only_rides(old self, self, date)
 
   if @plan_on(date).chosen.any(ride => @yard.has_seven_day_limit(ride.horse)) {
-    @save(@board_on(date))
+    @set_board(@board_on(date))
   }
 }
 
 // The school has changed since this was offered, as it can in another tab.
-pub data OutOfDate {}
+pub data NoLongerPossible {}
 
 pub fn School.make_moves(edit self, date: Date, moves: [Ride]) {
   spec before = (old self).board_on(date)
@@ -362,7 +363,7 @@ pub fn School.make_moves(edit self, date: Date, moves: [Ride]) {
   claim if succeeds { spares_other_days(old self, self, date) }
   claim changes_only_rides(old self, self, date)
 
-  @save(@board_on(date).after(moves) else fail OutOfDate {})
+  @set_board(@board_on(date).after(moves) else fail NoLongerPossible {})
 }
 
 // Mounts as many waiting riders as it can, and returns their rides.
@@ -375,9 +376,9 @@ pub fn School.find_horses(edit self, date: Date) -> List<Ride> {
   if not @plans.has(date) { return [] }
 
   board = @board_on(date)
-  rides = fill(board, elsewhere: work_elsewhere(self, date))
+  rides = fill(board, workloads: workloads_around(self, date))
   prove unmoved(board.rides, rides) == board.rides
-  @save(board.after(rides) else panic("`fill` is proved to give safe rides"))
+  @set_board(board.after(rides) else panic("`fill` is proved to give safe rides"))
   rides
 }
 
@@ -498,7 +499,7 @@ pub fn School.put_horse(edit self, id: HorseId, horse: Horse, saddles: [SaddleId
     @plans[date].put_first(rides.filter(ride => ride.horse != id), @yard)
   }
 
-  for (date, rides) in before { @save(Board(@day_on(date), rides)) }
+  for (date, rides) in before { @set_board(Board(@day_on(date), rides)) }
 }
 
 pub fn School.remove_horse(edit self, id: HorseId) {

@@ -40,7 +40,7 @@ test "a move that frees a horse gives it back to the rider who was waiting for i
 
 test "moves that the board no longer allows are refused" {
   var school = school_with([ann_on_pip])
-  expect school.make_moves(today, [ride(morning, ben, pip, blue)]) fails OutOfDate {}
+  expect school.make_moves(today, [ride(morning, ben, pip, blue)]) fails NoLongerPossible {}
   school.dismount(today, seat(morning, ann))
   school.make_moves(today, [ride(morning, ben, pip, blue)])
   expect school.plan_on(today).chosen == [ride(morning, ben, pip, blue)]
@@ -101,7 +101,7 @@ test "a rider who leaves a lesson has no horse remembered there" {
 test "a day whose lessons have all been removed isn't offered to copy" {
   var school = school_with([])
   for lesson in [morning, noon] { school.remove_lesson(today, lesson) }
-  school.settle(today)
+  school.put_board_first(today)
   expect school.find_horses(today).is_empty()
   expect school.days_to_copy(from_today(7)).is_empty()
 }
@@ -176,9 +176,9 @@ test "a new limit keeps a later day's ride, ahead of an earlier one that was onl
 test "a horse with no limit is ordered by its busiest seven days, without its remembered rides" {
   var school = school_with([ann_on_pip, ride(noon, ben, pip, red)])
   for days in [-7, -4, 3, 7] { school.copy_day(today, from_today(days)) }
-  expect work_elsewhere(school, today)[pip] == 120
+  expect workloads_around(school, today)[pip] == 120
   school.yard.horses[pip].allowance = 60
-  expect work_elsewhere(school, today)[pip] == 60
+  expect workloads_around(school, today)[pip] == 60
 }
 
 type Edit =
@@ -215,7 +215,7 @@ fn Edit.may_take_off(self, target: Ride, other: Ride) -> Bool {
   }
 }
 
-test "on a settled day, an edit takes off only the rides that it's about" (
+test "with the board's rides put first, an edit takes off only the rides that it's about" (
   chosen: [Picks; 12],
   edits: List<(Edit, Picks)>,
 ) {
@@ -223,7 +223,7 @@ test "on a settled day, an edit takes off only the rides that it's about" (
   for (change, picks) in edits {
     target = picked(picks)
     staying = school.board_on(today).rides.filter(other => not change.may_take_off(target, other))
-    school.settle(today)
+    school.put_board_first(today)
     change.make(edit school, target)
     rides = school.board_on(today).rides
     expect staying.all(other => rides.has(other))
@@ -236,7 +236,7 @@ test "new limits take off no ride for the sake of a later one" (
 ) {
   var school = school_with(chosen.map(picked))
   before = school.board_on(today)
-  school.settle(today)
+  school.put_board_first(today)
   for at, (allowance, rest) in limits {
     edit horse = school.yard.horses[HorseId(at + 1)]
     (horse.allowance, horse.rest_minutes) = (allowance * 50, rest * 60)
@@ -292,7 +292,7 @@ test "a copy keeps every ride of the board, whatever was remembered and whatever
   if has_limit { school.yard.horses[pip].seven_day_limit = 1000 }
   for (quarter, change, picks, resting) in edits.sorted_by(it => it.0) {
     now = Now { date: today, minute: quarter * 15 }
-    school.prepare(now, none)
+    school.record_up_to(now, none)
     change.make(edit school, picked(picks)) catch _ { continue }
 
     // One horse's rides are now only remembered, but are allowed on the day that they're copied to.

@@ -4,11 +4,13 @@ import ./safety { points_done, points_in }
 import ./school { School }
 import ./yard { HorseId }
 
-// `elsewhere` is the work on the other six days, in the busiest seven that include this one.
-pub data SevenDays { limit: Int, elsewhere: Int }
+// A horse's limit, and what the other six days count toward it, in the busiest seven that include
+// this one.
+pub data SevenDays { limit: Int, counted_elsewhere: Int }
 
-// The same work for every horse, whether or not it has a limit. It's only for sharing the work out.
-pub type Elsewhere = Map<HorseId, Int>
+// Each horse's work on those other six days, whether or not it has a limit. No rule reads this. It
+// only puts the horses in order, to share the work out.
+pub type Workloads = Map<HorseId, Int>
 
 // Seven days that include a date reach this far before it, and this far after.
 pub const reach = 6
@@ -68,7 +70,7 @@ spec fn has_figure(school: School, date: Date, id: HorseId, figure: SevenDays?) 
   limit = school.yard.horses.get(id)?.seven_day_limit else return figure is none
   figure is some(seven)
     and seven.limit == limit
-    and seven.elsewhere == counted_elsewhere(school, date.day_number(), id)
+    and seven.counted_elsewhere == counted_elsewhere(school, date.day_number(), id)
 }
 
 proof fn thirteen_days_give_the_figure(school: School, day: Int, horse: HorseId, points: [Int]) {
@@ -108,14 +110,14 @@ pub fn seven_days_around(school: School, date: Date) -> Map<HorseId, SevenDays> 
     limit = horse.seven_day_limit else continue
     points = tallies.map(tally => tally.get(id) else 0)
     proof thirteen_days_give_the_figure(school, date.day_number(), id, points)
-    found[id] = SevenDays { limit, elsewhere: busiest_seven(points) }
+    found[id] = SevenDays { limit, counted_elsewhere: busiest_seven(points) }
   }
 
   found
 }
 
 // This reads the other days' boards, since a horse with no limit has remembered rides in `chosen`.
-pub fn work_elsewhere(school: School, date: Date) -> Elsewhere {
+pub fn workloads_around(school: School, date: Date) -> Workloads {
   boards = days_around(date).map(day => day.map(it => school.board_on(it)))
   Map.of(
     school.yard.horses.keys(),

@@ -39,7 +39,7 @@ fn boards_of(school: School, now: Now) -> List<Board> {
 // Makes a change as the page does.
 fn Change.make(self, edit school: School, now: Now, date: Date, target: Ride, digit: Digit) {
   only_on = if self is :limit | :lame | :sound | :tire { none } else { some(date) }
-  school.prepare(now, only_on)
+  school.record_up_to(now, only_on)
   horse = copy school.yard.horses[target.horse]
   saddles = school.yard.saddles.keys()
   match self {
@@ -159,7 +159,7 @@ test "through any changes, the seven-day limits hold, and the right rides give w
       // The limits hold, and the figures are true.
       expect board.rides.all(it => paper.is_within_limit(at, it.horse))
       for horse, seven in board.day.seven_days {
-        expect seven.elsewhere + board.work(horse) == paper.busiest(at, horse)
+        expect seven.counted_elsewhere + board.work(horse) == paper.busiest(at, horse)
       }
 
       // A change takes off only the rides that it's about, and does no work on another day.

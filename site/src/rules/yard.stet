@@ -98,7 +98,7 @@ pub fn Yard.has_seven_day_limit(self, horse: HorseId) -> Bool {
 }
 
 // The two yards differ in nothing but whether this horse is lame from this date on.
-spec fn changes_only(before: Yard, after: Yard, horse: HorseId, from: Date) -> Bool {
+spec fn changes_only_lameness(before: Yard, after: Yard, horse: HorseId, from: Date) -> Bool {
   identical(after.horses, before.horses)
     and identical(after.riders, before.riders)
     and identical(after.saddles, before.saddles)
@@ -114,7 +114,7 @@ pub fn Yard.mark_lame(edit self, horse: HorseId, date: Date) {
     if date <= later { @is_lame(horse, later) }
   }
 
-  claim changes_only(old self, self, horse, date)
+  claim changes_only_lameness(old self, self, horse, date)
 
   @lame_spells.push(LameSpell { horse, from: date })
 }
@@ -123,7 +123,7 @@ pub fn Yard.mark_lame(edit self, horse: HorseId, date: Date) {
 // doesn't put it back to work today.
 pub fn Yard.mark_sound(edit self, horse: HorseId, date: Date) {
   claim not @is_lame(horse, date)
-  claim changes_only(old self, self, horse, date)
+  claim changes_only_lameness(old self, self, horse, date)
 
   // It's lame after that only by a spell that was marked to begin later.
   claim every later: Date {

@@ -11,7 +11,11 @@ pub view ChainList(board: Board, chains: [Chain], on.choose: Chain) {
     <div class="chain">
       <ol>
         for move in chain {
-          <Move board={board} move={move} is_elsewhere={move.seat.lesson != chain[0].seat.lesson}/>
+          <Move
+            board={board}
+            move={move}
+            is_in_other_lesson={move.seat.lesson != chain[0].seat.lesson}
+          />
         }
       </ol>
       <button
@@ -24,14 +28,14 @@ pub view ChainList(board: Board, chains: [Chain], on.choose: Chain) {
   }
 }
 
-view Move(board: Board, move: Ride, is_elsewhere: Bool) {
+view Move(board: Board, move: Ride, is_in_other_lesson: Bool) {
   horse = board.day.horse(move)
 
   <li>
     <Portrait coat={horse.coat}/>
     <span>
       {board.day.rider(move).name}
-      if is_elsewhere { ", at {clock(board.day.lesson(move).start)}," }
+      if is_in_other_lesson { ", at {clock(board.day.lesson(move).start)}," }
       match board.ride_of(move.seat) {
         none => " takes "
         some(before) if before.horse == move.horse => " stays on "

@@ -11,7 +11,7 @@ import ./seven_day_figure { SevenDayFigure }
 
 pub view HorsePicker(board: Board, seat: Seat, on.close) {
   live current = board.ride_of(seat)
-  live choices = choices_for(board, seat, elsewhere: state.work_elsewhere)
+  live choices = choices_for(board, seat, workloads: state.workloads)
   live free = @choices.free.filter(ride => ride.horse != @current?.horse)
 
   // The first suggestions are the free horses, which are listed already.

@@ -64,7 +64,9 @@ view SeatRow(board: Board, seat: Seat, is_waiting: Bool, on.pick) {
         <span class="vacancy" aria-hidden="true">"?"</span>
         <span class="mount">
           <b class="warning">"Needs a horse"</b>
-          if what_went_wrong(board, state.chosen, seat) is some(reason) { <small>{reason}</small> }
+          if what_went_wrong(board, state.chosen_or_held, seat) is some(reason) {
+            <small>{reason}</small>
+          }
         </span>
       }
       <Icon name={icons.chevron_right} class="muted"/>

@@ -4,8 +4,8 @@ import ../rules/safety { Obstacle, obstacle }
 import ../rules/yard { Horse }
 
 // Says why the horse that was chosen for a seat is no longer on the board.
-pub fn what_went_wrong(board: Board, chosen: [Ride], seat: Seat) -> Text? {
-  lost = try chosen.first_where(ride => ride.seat == seat)
+pub fn what_went_wrong(board: Board, chosen_or_held: [Ride], seat: Seat) -> Text? {
+  lost = try chosen_or_held.first_where(ride => ride.seat == seat)
   horse = try board.day.yard.horses.get(lost.horse)
   reason = try obstacle(board.day, board.rides, lost)
   "{horse.name} {explain(board.day, horse, reason)}"
