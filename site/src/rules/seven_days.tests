@@ -1,4 +1,3 @@
-// Generated changes to nine days, checked against sums that are done on paper from the boards.
 import ./board { Board }
 import ./day { Day, Ride, Seat }
 import ./lesson { Lesson }
@@ -6,9 +5,20 @@ import ./picks { Pick, picked }
 import ./plan { Plan }
 import ./record { Now }
 import ./safety { obstacle }
-import ./small_yard { add_lesson, friday, from_today }
+import ./school { ann_on_pip, noon, school_with }
+import ./small_yard { add_lesson, ben, friday, from_today, pip, red, ride, today }
 import ./yard { Horse, RiderId, SevenDayLimit }
 
+test "a horse with no limit is ordered by its busiest seven days, without its remembered rides" {
+  var school = school_with([ann_on_pip, ride(noon, ben, pip, red)])
+  for days in [-7, -4, 3, 7] { school.copy_day(today, from_today(days)) }
+  expect workloads_around(school, today)[pip] == 120
+  school.yard.horses[pip].allowance = 60
+  expect workloads_around(school, today)[pip] == 60
+}
+
+// The rest of this file checks generated changes to nine days against sums that are done on paper
+// from the boards.
 const day_count = 9
 
 // The rides go to just two horses, so that those often reach their limits.
