@@ -10,11 +10,11 @@ import widgets/toasts
 import ./rules/chains { Chain, suggest }
 import ./rules/day { Ride, Seat }
 import ./rules/lesson { Lesson, LessonId }
-import ./rules/losses { Loss, losses_between }
+import ./rules/losses { Loss }
 import ./rules/old_days { DaysToKeep }
 import ./rules/record { Now }
 import ./rules/sample { sample_school }
-import ./rules/school { NoLongerPossible, School }
+import ./rules/school { Changed, NoLongerPossible, School, Scope }
 import ./rules/seven_days
 import ./rules/yard { Horse, HorseId, Rider, RiderId, Saddle, SaddleId, Yard }
 import ./rules/yard_list { sheet_for }
@@ -161,48 +161,24 @@ pub fn suggestions(seat: Seat, wanted: Size) -> List<Chain> {
   suggest(@board, seat, wanted, now: @minute, workloads: @workloads)
 }
 
-// Every change but Undo and Redo goes through here. `only_on` is for one that can take no ride off
-// another day, since there may be a year of them to settle.
-fn change<R: Owned, E>(make_change: pure fn(edit School) -> R fails E, only_on: Date? = none) -> R
-    fails E {
+// Every change but Undo and Redo goes through here.
+fn change<R: Owned, E>(scope: Scope, make_edit: pure fn(edit School) -> R fails E) -> R fails E {
   read_clock()
   present = @now
-
-  // Undo puts back the school as it was saved, and not as it was prepared, since that's the one in
-  // which every remembered ride is known to have had its chance.
-  (before, prepared, outcome) = save(it => {
-    as_saved = copy it
-    it.record_up_to(present, only_on)
-    unchanged = copy it
-    made = make_change(edit it)
-    it.recall_rides(present, only_on)
-    (as_saved, unchanged, made)
-  })
-
-  if prepared != @school {
+  Changed { outcome, undo_to, losses } = save(it => it.change(present, scope, make_edit))
+  if undo_to is some(before) {
     @history.record(Snapshot { school: before, changed_on: @changed_on })
     @changed_on = @date
   }
 
+  if not losses.is_empty() { warn_of_losses(losses) }
   outcome
 }
 
 // The same, for a change to the plan of the day that's on show.
-fn change_day<R: Owned, E>(make_change: pure fn(edit School, Date) -> R fails E) -> R fails E {
+fn change_day<R: Owned, E>(make_edit: pure fn(edit School, Date) -> R fails E) -> R fails E {
   shown = @date
-  change(it => make_change(edit it, shown), only_on: shown)
-}
-
-// No board is in sight while the yard is edited, so this says who loses a horse by it, and when.
-fn change_yard(make_change: pure fn(edit School)) {
-  before = change(it => {
-    prepared = copy it
-    make_change(edit it)
-    prepared
-  })
-
-  losses = losses_between(before, @school)
-  if not losses.is_empty() { warn_of_losses(losses) }
+  change(:day(shown), it => make_edit(edit it, shown))
 }
 
 fn warn_of_losses(losses: [Loss]) {
@@ -237,12 +213,12 @@ pub fn did_not_ride(lesson: LessonId, horse: HorseId) {
 
 pub fn mark_lame(horse: HorseId) {
   shown = @date
-  change(it => it.yard.mark_lame(horse, shown))
+  change(:whole_school, it => it.yard.mark_lame(horse, shown))
 }
 
 pub fn mark_sound(horse: HorseId) {
   shown = @date
-  change(it => it.yard.mark_sound(horse, shown))
+  change(:whole_school, it => it.yard.mark_sound(horse, shown))
 }
 
 pub fn put_lesson(id: LessonId, lesson: Lesson) {
@@ -254,32 +230,38 @@ pub fn remove_lesson(id: LessonId) { change_day((it, day) => it.remove_lesson(da
 pub fn copy_from(source: Date) { change_day((it, day) => it.copy_day(source, day)) }
 
 pub fn put_horse(id: HorseId, horse: Horse, saddles: [SaddleId]) {
-  change_yard(it => it.put_horse(id, horse, saddles))
+  change(:yard_edit, it => it.put_horse(id, horse, saddles))
 }
 
-pub fn remove_horse(id: HorseId) { change_yard(it => it.remove_horse(id)) }
+pub fn remove_horse(id: HorseId) { change(:yard_edit, it => it.remove_horse(id)) }
 
-pub fn put_rider(id: RiderId, rider: Rider) { change_yard(it => it.yard.riders[id] = copy rider) }
-pub fn remove_rider(id: RiderId) { change_yard(it => it.remove_rider(id)) }
+pub fn put_rider(id: RiderId, rider: Rider) {
+  change(:yard_edit, it => it.yard.riders[id] = copy rider)
+}
+
+pub fn remove_rider(id: RiderId) { change(:yard_edit, it => it.remove_rider(id)) }
 
 pub fn put_saddle(id: SaddleId, saddle: Saddle) {
-  change_yard(it => it.yard.saddles[id] = copy saddle)
+  change(:yard_edit, it => it.yard.saddles[id] = copy saddle)
 }
 
-pub fn remove_saddle(id: SaddleId) { change_yard(it => it.remove_saddle(id)) }
+pub fn remove_saddle(id: SaddleId) { change(:yard_edit, it => it.remove_saddle(id)) }
 
 pub fn set_fit(id: SaddleId, horse: HorseId, does_fit: Bool) {
-  change_yard(it => {
+  change(:yard_edit, it => {
     if edit it.yard.saddles.get(id) is some(saddle) { saddle.set_fit(horse, does_fit) }
   })
 }
 
-pub fn replace_school(replacement: School) { change(it => it = copy replacement) }
+pub fn replace_school(replacement: School) { change(:whole_school, it => it = copy replacement) }
 
 pub fn forget_old_days(keep: DaysToKeep, days: Set<Date>) {
   read_clock()
   present = @today
-  change(it => old_days.forget_old_days(edit it, present, keep, days)) catch NoLongerPossible(_) {
+  change(
+    :whole_school,
+    it => old_days.forget_old_days(edit it, present, keep, days),
+  ) catch NoLongerPossible(_) {
     toasts.show("The old days have changed, so nothing was forgotten.", kind: :warning)
   }
 }

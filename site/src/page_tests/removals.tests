@@ -3,7 +3,7 @@ import json
 import test_tabs { BrowserTab, css, open_tab }
 import ../rules/plan { Plan }
 import ../rules/record { Now }
-import ../rules/school { School }
+import ../rules/school { School, change_nothing }
 import ../rules/small_yard {
   add_lesson, ann, ben, blue, cat, dev, fern, friday, green, morning, moss, oak, pip, red, ride,
   tan,
@@ -64,7 +64,7 @@ test "whatever is removed, every screen and dialog draws, with each rider's row 
   var school = crowded_school()
 
   // If the clock has been put back since, a ridden ride is in a lesson that isn't over.
-  school.record_up_to(Now { date: march(1), minute: each(9 * 60, 9 * 60 + 30) }, none)
+  change_nothing(edit school, Now { date: march(1), minute: each(9 * 60, 9 * 60 + 30) })
   before = school.board_at(march(1), 9 * 60).day
   gone = before.ridden().last() else panic("Ann has ridden, at least")
   if each(false, true) { school.remove_rider(gone.seat.rider) }

@@ -1,6 +1,7 @@
 import ./board { Board }
 import ./plan { Plan }
 import ./record { Now }
+import ./school { change_nothing }
 import ./small_yard { ann, fern, friday, from_today, morning, pip, red, ride, today }
 import ./yard { SevenDayLimit }
 
@@ -28,7 +29,7 @@ test "Make room spares the last six days if a horse with a limit worked on them,
   var school = school_on([7, 6, 2, 1])
   school.plans[from_today(-2)].chosen = [ride(morning, ann, fern, red)]
   school.yard.horses[pip].seven_day_limit = 35_000
-  if each(false, true) { school.record_up_to(Now { date: today, minute: 0 }, none) }
+  if each(false, true) { change_nothing(edit school, Now { date: today, minute: 0 }) }
   expect old_days(school, today, 0) == Set.of([from_today(-7), from_today(-2)])
   expect [0, 1, 5, 6].map(keep => spared_days(school, today, keep).size) == [2, 1, 1, 0]
 }
@@ -54,13 +55,11 @@ test "Make room forgets the days that it counted, and changes no board from toda
 ) {
   var school = school_on(planned)
   school.yard.horses[pip].seven_day_limit = SevenDayLimit.of(60 * rides_allowed)
-  school.recall_rides(Now { date: from_today(-13), minute: 0 }, none)
+  change_nothing(edit school, Now { date: from_today(-13), minute: 0 })
   (before, counted) = (copy school, old_days(school, today, keep))
 
   now = Now { date: today, minute: 0 }
-  school.record_up_to(now, none)
-  forget_old_days(edit school, today, keep, counted)
-  school.recall_rides(now, none)
+  _ = school.change(now, :whole_school, it => forget_old_days(edit it, today, keep, counted))
   expect before.plans.size - school.plans.size == counted.size
   expect planned.all(days => days > keep or school.plans.has(from_today(-days)))
   expect planned.all(days => days <= max(keep, 6) or not school.plans.has(from_today(-days)))

@@ -48,9 +48,7 @@ test "through any day of changes, the record agrees with a diary" (
     diary.watch(day.lessons, last_seen, minute)
 
     target = picked(picks)
-    school.put_board_first(today)
-    school.record_work(today, minute)
-    change.make(edit school, target)
+    _ = school.change(Now { date: today, minute }, :day(today), it => change.make(edit it, target))
     if change == :did_not_ride {
       diary.worked.swap_remove((target.seat.lesson, target.horse))
       diary.ridden.retain(it => it.seat.lesson != target.seat.lesson or it.horse != target.horse)

@@ -10,8 +10,9 @@ import ./kept {
   reads_back_in_any_order, refused_rides_change_nothing,
 }
 import ./lesson { Lesson, LessonId }
+import ./losses { Loss, losses_between }
 import ./other_days {
-  a_day_that_fits_spares_the_others, day_fits, figures_stay, a_day_with_its_board_first_fits,
+  a_day_that_fits_spares_the_others, a_day_with_its_board_first_fits, day_fits, figures_stay,
   is_day_of, kept_alike, kept_in, spares_other_days,
 }
 import ./passing_time { time_alone_makes_no_room, unfinished }
@@ -29,7 +30,7 @@ import ./school_specs {
 import ./seven_days { has_figures, reach, seven_days_around, workloads_around }
 import ./yard { Horse, HorseId, RiderId, SaddleId, Yard }
 
-part school/recording, school/day_edits, school/yard_edits, school/recall
+part school/change, school/recording, school/day_edits, school/yard_edits, school/recall
 
 pub data School { yard: Yard, plans: Map<Date, Plan>, is_sample: Bool = false }
 pub School is Json

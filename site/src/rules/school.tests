@@ -11,6 +11,11 @@ pub fn school_with(chosen: List<Ride>) -> School {
   School { yard: day.yard, plans: Map.of_pairs([(today, Plan { lessons: day.lessons, chosen })]) }
 }
 
+// Records the work that's done and brings rides back, as any change does.
+pub fn change_nothing(edit school: School, now: Now) {
+  _ = school.change(now, :whole_school, _ => {})
+}
+
 // Each of the day's two lessons is 60 points.
 fn limit_pip_to(limit: Int, chosen: List<Ride>) -> School {
   var school = school_with(chosen)

@@ -5,7 +5,7 @@ import ./picks { Pick, picked }
 import ./plan { Plan }
 import ./record { Now }
 import ./safety { obstacle }
-import ./school { ann_on_pip, noon, school_with }
+import ./school { Scope, ann_on_pip, noon, school_with }
 import ./small_yard { add_lesson, ben, friday, from_today, pip, red, ride, today }
 import ./yard { Horse, RiderId, SevenDayLimit }
 
@@ -46,20 +46,25 @@ fn boards_of(school: School, now: Now) -> List<Board> {
   List.filled_by(day_count, at => school.board_at(from_today(at), now.minute_of(from_today(at))))
 }
 
-// Makes a change as the page does.
-fn Change.make(self, edit school: School, now: Now, date: Date, target: Ride, digit: Digit) {
-  only_on = if self is :limit | :lame | :sound | :tire { none } else { some(date) }
-  school.record_up_to(now, only_on)
+fn Change.scope(self, date: Date) -> Scope {
+  match self {
+    :limit | :tire => :yard_edit
+    :lame | :sound => :whole_school
+    else => :day(date)
+  }
+}
+
+fn Change.make(self, edit school: School, date: Date, target: Ride, digit: Digit) {
   horse = copy school.yard.horses[target.horse]
   saddles = school.yard.saddles.keys()
   match self {
-    :give => school.make_moves(date, [target]) catch _ { return }
+    :give => school.make_moves(date, [target])
     :fill => _ = school.find_horses(date)
     :copy_day => school.copy_day(from_today(digit % day_count), date)
     :edit_lesson => {
       was = copy school.plan_on(date).lessons.get(target.seat.lesson) else return
       lesson = Lesson { ..was, start: (6 + digit) * 60, minutes: 30 * Int(target.saddle) }
-      school.put_lesson(date, target.seat.lesson, lesson) catch _ { return }
+      school.put_lesson(date, target.seat.lesson, lesson)
     }
     :dismount => for rider in 1..=4 {
       school.dismount(date, Seat { ..target.seat, rider: RiderId(rider) })
@@ -74,8 +79,6 @@ fn Change.make(self, edit school: School, now: Now, date: Date, target: Ride, di
     :sound => school.yard.mark_sound(target.horse, date)
     :tire => school.put_horse(target.horse, Horse { ..horse, allowance: 60 + digit * 30 }, saddles)
   }
-
-  school.recall_rides(now, only_on)
 }
 
 // Each day's record, and its unfinished rides.
@@ -156,7 +159,12 @@ test "through any changes, the seven-day limits hold, and the right rides give w
     minutes += pause * pause * 5
     now = Now { date: from_today(minutes / 1440), minute: minutes % 1440 }
     (before, target) = (boards_of(school, now), picked(picks))
-    change.make(edit school, now, from_today(offset), target, digit)
+    date = from_today(offset)
+    _ = school.change(
+      now,
+      change.scope(date),
+      it => change.make(edit it, date, target, digit),
+    ) catch _ {}
     after = boards_of(school, now)
     paper = paper_from(after)
     staying = if change == :limit {

@@ -85,15 +85,16 @@ test "a copy keeps every ride of the board, whatever was remembered and whatever
   if has_limit { school.yard.horses[pip].seven_day_limit = 1000 }
   for (quarter, change, picks, resting) in edits.sorted_by(it => it.0) {
     now = Now { date: today, minute: quarter * 15 }
-    school.record_up_to(now, none)
-    change.make(edit school, picked(picks)) catch _ { continue }
+    _ = school.change(now, :whole_school, it => {
+      change.make(edit it, picked(picks))
 
-    // One horse's rides are now only remembered, but are allowed on the day that they're copied to.
-    for id, edit horse in school.yard.horses {
-      horse.day_off = if id == HorseId(resting) { :friday } else { none }
+      // One horse's rides are now only remembered, but are allowed on the day they're copied to.
+      for id, edit horse in it.yard.horses {
+        horse.day_off = if id == HorseId(resting) { :friday } else { none }
+      }
+    }) catch _ {
+      continue
     }
-
-    school.recall_rides(now, none)
   }
 
   // A ridden ride's horse may have gone lame since, or its rider have left.

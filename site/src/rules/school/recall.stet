@@ -2,9 +2,9 @@
 // ones that now have room.
 part of school
 
-// Follows a change, by giving any room that it made to the held rides, earliest day first.
+// Gives any room that a change made to the held rides, earliest day first.
 // `only_on` is the day whose plan was changed, if nothing else was.
-pub fn School.recall_rides(edit self, now: Now, only_on: Date?) {
+fn School.recall_rides(edit self, now: Now, only_on: Date?) {
   claim takes_no_ride_off(old self, self) and keeps_recorded_work(old self, self)
   claim forgets_no_ride(old self, self)
   claim every date: Date {

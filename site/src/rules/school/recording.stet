@@ -1,9 +1,10 @@
 // What comes before a change: recording the work that has been done by then.
 part of school
 
-// Comes before a change. `only_on` is the day whose plan will be changed, if nothing else will.
-// There may be a year of days, so this makes no board that it can do without.
-pub fn School.record_up_to(edit self, now: Now, only_on: Date?) {
+// Makes each day's plan say what its board shows now. `only_on` is the day whose plan will be
+// changed, if nothing else will. There may be a year of days, so this makes no board that it can do
+// without.
+fn School.record_up_to(edit self, now: Now, only_on: Date?) {
   claim if only_on is some(changed) { changes_only_plan(old self, self, changed) }
 
   for date in @plans.keys() {
@@ -38,7 +39,7 @@ pub fn School.record_work(edit self, date: Date, minute: Int) {
 // A ride that has returned to the board may still be behind remembered ones. This puts it ahead of
 // them, so that the next change can't bring one of them back in its place. It also puts the board's
 // rides in order of time, so that if a horse's limits are cut, it's the later ride that gives way.
-pub fn School.put_board_first(edit self, date: Date) {
+fn School.put_board_first(edit self, date: Date) {
   spec rides = (old self).rides_on(date)
   claim is_permutation(@rides_on(date), rides)
   claim if @plans.get(date) is some(plan) {
