@@ -6,20 +6,24 @@ import widgets/shortcuts { Command }
 import widgets/tabs
 import widgets/toasts
 import widgets/tooltips
-import ./state { Direction }
+import ./state
+import ./state/calendar
+import ./state/history { Direction }
+import ./state/store
 import ./views/backups { Backups }
 import ./views/board_screen { BoardScreen }
 import ./views/horses_screen { HorsesScreen }
 import ./views/portrait { Portrait }
 import ./views/riders_screen { RidersScreen }
 import ./views/saddles_screen { SaddlesScreen }
+import ./views/save_warning { SaveWarning }
 import ./views/undo_buttons { UndoButtons }
 import ./views/week_screen { WeekScreen }
 import ./views/welcome { Welcome }
 import ./views/yard_sheet { PrintBar, YardSheet }
 
 // No button can get around the check that a save erases nothing of another tab's.
-claim never uses Storage.set except [state.save, state.use_saved_school]
+claim never uses Storage.set except [store.save, store.use_saved_school]
 
 const config = site.Config { base: "./" }
 
@@ -43,13 +47,13 @@ view Page() {
   var keys = shortcuts.Listener()
 
   fn open_board(date: Date) {
-    state.show_day(date)
+    calendar.show_day(date)
     @screen = :board
   }
 
   <div
     class="app"
-    on.keydown={if @keys.press(event, commands) is some(direction) { state.step(direction) }}
+    on.keydown={if @keys.press(event, commands) is some(direction) { history.step(direction) }}
   >
     <header class="top-bar dark screen-only">
       <span class="name"><Portrait coat={:palomino}/>"Horse Board"</span>
@@ -78,7 +82,7 @@ view Page() {
     <main>
       <tabs.Panel id="screens">
         <div class="screen-only">
-          <Welcome/>
+          if store.status == :saving { <Welcome/> } else { <SaveWarning/> }
           match @screen {
             :board => <BoardScreen/>
             :week => <WeekScreen on.open_day={open_board(value)}/>
@@ -89,7 +93,7 @@ view Page() {
           }
         </div>
         <div class.paper-only={@screen != :yard_list}>
-          <YardSheet sheet={state.sheet} is_out_of_date={state.is_out_of_date}/>
+          <YardSheet sheet={state.sheet} is_out_of_date={store.status == :overtaken}/>
         </div>
       </tabs.Panel>
     </main>

@@ -6,7 +6,9 @@ import uploads { FileButton }
 import widgets/dialog
 import widgets/toasts
 import ../rules/school { School }
-import ../state
+import ../state/calendar
+import ../state/commands
+import ../state/store
 import ./make_room { MakeRoom }
 import ./modal { Modal }
 import ./welcome
@@ -38,10 +40,10 @@ pub view Backups(on.close) {
 }
 
 fn download() {
-  state.catch_up()
-  Files.download(match state.damaged_text() {
-    some(text) => File([text], "horse-board-{state.today}-unreadable.json")
-    none => File([json.encode(state.school)], "horse-board-{state.today}.json")
+  store.catch_up()
+  Files.download(match store.damaged_text() {
+    some(text) => File([text], "horse-board-{calendar.today}-unreadable.json")
+    none => File([json.encode(store.school)], "horse-board-{calendar.today}.json")
   })
 }
 
@@ -62,7 +64,7 @@ action restore(file: File) {
   )
 
   if is_sure {
-    state.replace_school(restored)
+    commands.replace_school(restored)
     toasts.show("The backup is restored.", kind: :success)
   }
 }

@@ -2,6 +2,7 @@ import ../rules/day { Seat }
 import ../rules/lesson { LessonId }
 import ../rules/yard { HorseId }
 import ../state
+import ../state/commands
 import ./day_heading { DayHeading }
 import ./day_status { DayStatus }
 import ./empty_day { EmptyDay }
@@ -29,7 +30,7 @@ pub view BoardScreen() {
 
   fn mark_lame(horse: HorseId) {
     seats = state.board.in_order().filter(ride => ride.horse == horse).map(ride => ride.seat)
-    state.mark_lame(horse)
+    commands.mark_lame(horse)
     @open = :replacements(horse, seats)
   }
 
@@ -83,7 +84,7 @@ view LameButton(id: HorseId, name: Str, on.lame) {
   live mark = if @is_lame { "sound" } else { "lame" }
 
   fn toggle() {
-    if @is_lame { state.mark_sound(id) } else { on.lame() }
+    if @is_lame { commands.mark_sound(id) } else { on.lame() }
   }
 
   // The second half of a double click would take the mark straight back.

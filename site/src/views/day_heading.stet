@@ -3,17 +3,18 @@ import icons { Icon }
 import locale
 import time { Date }
 import ../rules/week { week_of }
-import ../state
+import ../state/calendar
+import ../state/store
 
 pub view DayHeading() {
-  live week = week_of(state.date)
+  live week = week_of(calendar.date)
 
   <header>
-    <h1>{locale.date(state.date, style: :full)}</h1>
-    if state.date == state.today {
+    <h1>{locale.date(calendar.date, style: :full)}</h1>
+    if calendar.date == calendar.today {
       <span class="badge">"Today"</span>
     } else {
-      <button class="small" on.click={state.show_day(state.today)}>"Back to today"</button>
+      <button class="small" on.click={calendar.show_day(calendar.today)}>"Back to today"</button>
     }
     <nav aria-label="Days">
       <WeekArrows>
@@ -33,7 +34,7 @@ pub view WeekArrows(children: view()) {
   </button>
 }
 
-fn move_by(days: Int) { state.show_day(state.date.plus_days(days) else return) }
+fn move_by(days: Int) { calendar.show_day(calendar.date.plus_days(days) else return) }
 
 table Progress | label: Str {
   blank        | "no lessons"
@@ -42,8 +43,8 @@ table Progress | label: Str {
 }
 
 view DayButton(date: Date) {
-  live minute = state.now.minute_of(date)
-  live board = state.school.board_at(date, @minute)
+  live minute = calendar.now.minute_of(date)
+  live board = store.school.board_at(date, @minute)
   live progress: Progress = if @board.day.lessons.is_empty() {
     :blank
   } else if @board.waiting().is_empty() {
@@ -55,8 +56,8 @@ view DayButton(date: Date) {
   <button
     class="plain day"
     aria-label="{locale.date(date, style: :weekday)} {date.day}, {@progress.label}"
-    aria-current={if date == state.date { "date" }}
-    on.click={state.show_day(date)}
+    aria-current={if date == calendar.date { "date" }}
+    on.click={calendar.show_day(date)}
   >
     <small>{locale.date(date, style: :short_weekday)}</small>
     <b>"{date.day}"</b>

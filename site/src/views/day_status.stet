@@ -5,6 +5,7 @@ import ../rules/board { Board }
 import ../rules/day { Seat }
 import ../rules/lesson { clock }
 import ../state
+import ../state/commands
 
 // Only this many waiting riders are named, so that the line stays short.
 const max_named = 4
@@ -47,7 +48,7 @@ pub view DayStatus(board: Board, on.pick: Seat, on.add_lesson) {
 }
 
 fn find_horses() {
-  rides = state.find_horses()
+  rides = commands.find_horses()
   left = state.board.waiting().size
 
   found = if rides.is_empty() {

@@ -6,7 +6,7 @@ import unicode
 import widgets/combobox { MultiSelect, Option }
 import widgets/dialog
 import ../rules/yard { Name }
-import ../state
+import ../state/store
 
 // A new record gets its id when its form opens, so saving twice can't add it twice. The id is
 // random, so that two tabs don't pick the same one.
@@ -30,7 +30,7 @@ fn name_key(name: Str) -> Text { unicode.name_key(unicode.words(name).join(" "))
 
 // Without this, a form that was left open could put back a weight that another tab has corrected.
 pub fn check_unchanged<T: Equal>(when_opened: T, read_now: fn() -> T) {
-  state.catch_up()
+  store.catch_up()
   if read_now() != when_opened {
     fail calls.invalid("Another tab has changed this. Cancel, and open it again.")
   }

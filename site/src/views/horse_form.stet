@@ -1,5 +1,6 @@
 import ../rules/yard { Coat, Horse, HorseId, SaddleId, Temperament, Weekday }
 import ../state
+import ../state/commands
 import ./form_parts { FormButtons, FormDialog, NamePicker, check_unchanged, unused_name }
 
 // Edits the horse that has this id, or adds it if there's none.
@@ -13,12 +14,12 @@ pub view HorseForm(id: HorseId, on.close) {
     check_unchanged(@saved_saddles, () => state.yard.saddles_for(id))
     others = state.yard.horses.filter((other, _) => other != id)
     name = unused_name(horse.name, others.map((_, other) => other.name))
-    state.put_horse(id, Horse { ..horse, name }, @saddles.map(saddle => SaddleId(saddle)))
+    commands.put_horse(id, Horse { ..horse, name }, @saddles.map(saddle => SaddleId(saddle)))
     on.close()
   }
 
   fn remove() {
-    state.remove_horse(id)
+    commands.remove_horse(id)
     on.close()
   }
 

@@ -3,6 +3,7 @@ import ../rules/board { Board }
 import ../rules/choices { RuledOut, choices_for, other_saddles }
 import ../rules/day { Day, Ride, Seat }
 import ../state
+import ../state/commands
 import ./chain_list { ChainList }
 import ./modal { Modal }
 import ./portrait { Portrait }
@@ -18,17 +19,17 @@ pub view HorsePicker(board: Board, seat: Seat, on.close) {
   live swaps = state.suggestions(seat, @choices.free.size + 3).filter(chain => chain.size > 1)
 
   fn choose(moves: [Ride]) {
-    state.make_moves(moves)
+    commands.make_moves(moves)
     on.close()
   }
 
   fn dismount() {
-    state.dismount(seat)
+    commands.dismount(seat)
     on.close()
   }
 
   fn did_not_ride(ride: Ride) {
-    state.did_not_ride(seat.lesson, ride.horse)
+    commands.did_not_ride(seat.lesson, ride.horse)
     on.close()
   }
 
@@ -79,7 +80,7 @@ view CurrentHorse(board: Board, ride: Ride, on.dismount, on.did_not_ride) {
     <div class="option"><Figures day={board.day} ride={ride} work={board.work(ride.horse)}/></div>
     <div class="row" tabindex="-1">
       for other in other_saddles(board, ride) key other.saddle {
-        <button class="small" on.click={state.make_moves([other])}>
+        <button class="small" on.click={commands.make_moves([other])}>
           "Use the {board.day.saddle(other).name}"
         </button>
       }

@@ -5,6 +5,7 @@ import ../rules/day { Day, Seat }
 import ../rules/lesson { LessonId }
 import ../rules/yard { HorseId }
 import ../state
+import ../state/commands
 import ./portrait { Portrait }
 import ./reasons { what_went_wrong }
 
@@ -86,7 +87,7 @@ view LeftRow(day: Day, lesson: LessonId, horse: HorseId) {
     <button
       class="small"
       aria-label="Didn't ride {name} in {day.lessons[lesson].title}"
-      on.click={if event.click_count < 2 { state.did_not_ride(lesson, horse) }}
+      on.click={if event.click_count < 2 { commands.did_not_ride(lesson, horse) }}
     >
       "Didn't ride"
     </button>

@@ -4,6 +4,7 @@ import ../rules/lesson { Activity, Length, Lesson, LessonId, Start, clock }
 import ../rules/plan { Refusal }
 import ../rules/yard { Name, RiderId }
 import ../state
+import ../state/commands
 import ./form_parts { FormButtons, FormDialog, NamePicker, check_unchanged }
 
 // Edits the lesson that has this id, or adds it if there's none.
@@ -29,12 +30,12 @@ pub view LessonForm(id: LessonId, on.close) {
       fail calls.invalid("{rider.name} is already in {other.title}, {other.hours()}.")
     }
 
-    state.put_lesson(id, lesson) catch refusal { fail calls.invalid(explain(refusal)) }
+    commands.put_lesson(id, lesson) catch refusal { fail calls.invalid(explain(refusal)) }
     on.close()
   }
 
   fn remove() {
-    state.remove_lesson(id) catch refusal {
+    commands.remove_lesson(id) catch refusal {
       @why_not_removed = explain(refusal)
       return
     }

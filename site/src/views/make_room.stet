@@ -1,17 +1,19 @@
 // The row of the Backups dialog that forgets old days.
 import time { Date }
 import ../rules/old_days { DaysToKeep, old_days, spared_days }
-import ../state
+import ../state/calendar
+import ../state/commands
+import ../state/store
 
 pub view MakeRoom() {
   // This is text, so that an entry which isn't allowed stays in the field beside its message.
   var typed = "28"
 
   live keep = read_days(@typed)
-  live days = @keep.map(keep => old_days(state.school, state.today, keep)) else Set<Date>()
-  live spared = @keep.map(keep => spared_days(state.school, state.today, keep).size) else 0
+  live days = @keep.map(keep => old_days(store.school, calendar.today, keep)) else Set<Date>()
+  live spared = @keep.map(keep => spared_days(store.school, calendar.today, keep).size) else 0
 
-  fn forget() { state.forget_old_days(@keep else return, @days) }
+  fn forget() { commands.forget_old_days(@keep else return, @days) }
 
   <li>
     <div class="about">

@@ -6,12 +6,14 @@ import ../rules/chains { max_moves }
 import ../rules/day { Seat }
 import ../rules/yard { HorseId }
 import ../state
+import ../state/commands
+import ../state/store
 import ./chain_list { ChainList }
 import ./modal { Modal }
 
 // `seats` are those that the horse had. Each stays listed once it's filled, to show what was done.
 pub view Replacements(board: Board, horse: HorseId, seats: [Seat], on.close) {
-  live later_days = state.school.days_booked_after(horse, board.day.date)
+  live later_days = store.school.days_booked_after(horse, board.day.date)
   live unfinished =
     seats.filter(seat => board.day.has_seat(seat) and board.day.phase(seat.lesson) != :over)
 
@@ -57,7 +59,7 @@ view Replacement(board: Board, seat: Seat) {
         "No safe replacement was found in {max_moves} moves or fewer. Choose this rider on the board to see what rules out each horse."
       </p>
     } else {
-      <ChainList board={board} chains={@chains} on.choose={state.make_moves(value)}/>
+      <ChainList board={board} chains={@chains} on.choose={commands.make_moves(value)}/>
     }
   </section>
 }

@@ -1,11 +1,11 @@
 // The dialog for a ride that has been ridden, and so has no horse to choose.
 import ../rules/day { Day, Ride }
-import ../state
+import ../state/commands
 import ./modal { Modal }
 
 pub view RiddenRide(day: Day, ride: Ride, on.close) {
   fn did_not_ride() {
-    state.did_not_ride(ride.seat.lesson, ride.horse)
+    commands.did_not_ride(ride.seat.lesson, ride.horse)
     on.close()
   }
 

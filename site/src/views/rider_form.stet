@@ -1,5 +1,6 @@
 import ../rules/yard { Level, Rider, RiderId }
 import ../state
+import ../state/commands
 import ./form_parts { FormButtons, FormDialog, check_unchanged, unused_name }
 
 // Edits the rider who has this id, or adds them if there's none.
@@ -10,12 +11,12 @@ pub view RiderForm(id: RiderId, on.close) {
     check_unchanged(@saved, () => state.yard.riders.get(id))
     others = state.yard.riders.filter((other, _) => other != id)
     name = unused_name(rider.name, others.map((_, other) => other.name))
-    state.put_rider(id, Rider { ..rider, name })
+    commands.put_rider(id, Rider { ..rider, name })
     on.close()
   }
 
   fn remove() {
-    state.remove_rider(id)
+    commands.remove_rider(id)
     on.close()
   }
 

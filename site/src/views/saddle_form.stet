@@ -1,5 +1,6 @@
 import ../rules/yard { HorseId, Name, Saddle, SaddleId, Weight }
 import ../state
+import ../state/commands
 import ./form_parts { FormButtons, FormDialog, NamePicker, check_unchanged, unused_name }
 
 // Edits the saddle that has this id, or adds it if there's none.
@@ -16,12 +17,12 @@ pub view SaddleForm(id: SaddleId, on.close) {
       fits: @horses.map(horse => HorseId(horse)),
     }
 
-    state.put_saddle(id, saddle)
+    commands.put_saddle(id, saddle)
     on.close()
   }
 
   fn remove() {
-    state.remove_saddle(id)
+    commands.remove_saddle(id)
     on.close()
   }
 

@@ -3,6 +3,7 @@ import fields
 import extra/data_table { Column, column }
 import ../rules/yard { Horse, HorseId, Kilos, SaddleId }
 import ../state
+import ../state/commands
 import ./form_parts { new_id }
 import ./list_screen { ListScreen, NameButton }
 import ./saddle_form { SaddleForm }
@@ -62,6 +63,6 @@ view FitBox(saddle: Row, field: Str) {
     type="checkbox"
     aria-label="{saddle.name} fits {horse.name}"
     checked={saddle.fits.has(id)}
-    on.change={state.set_fit(saddle.id, id, checked)}
+    on.change={commands.set_fit(saddle.id, id, checked)}
   />
 }

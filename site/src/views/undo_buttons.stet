@@ -1,13 +1,13 @@
 import icons { Icon }
-import ../state
+import ../state/history
 
 pub view UndoButtons() {
   <button
     class="ghost icon"
     aria-label="Undo"
     data-tip="Undo"
-    disabled={not state.history.can_undo()}
-    on.click={state.step(:back)}
+    disabled={not history.can_undo}
+    on.click={history.step(:back)}
   >
     <Icon name={icons.undo_2}/>
   </button>
@@ -15,8 +15,8 @@ pub view UndoButtons() {
     class="ghost icon"
     aria-label="Redo"
     data-tip="Redo"
-    disabled={not state.history.can_redo()}
-    on.click={state.step(:forward)}
+    disabled={not history.can_redo}
+    on.click={history.step(:forward)}
   >
     <Icon name={icons.redo_2}/>
   </button>

@@ -6,6 +6,8 @@ import extra/data_table { Column, Query, column }
 import ../rules/week { DayWork, week_of, work_in_week }
 import ../rules/yard { Coat, HorseId }
 import ../state
+import ../state/calendar
+import ../state/store
 import ./day_heading { WeekArrows }
 import ./portrait { Portrait }
 
@@ -23,8 +25,8 @@ fn columns_for(week: [Date]) -> List<Column> {
 }
 
 pub view WeekScreen(on.open_day: Date) {
-  live week = week_of(state.date)
-  live work = work_in_week(state.school, state.date, state.now)
+  live week = week_of(calendar.date)
+  live work = work_in_week(store.school, calendar.date, calendar.now)
   live rows = state.horses_by_name.map(((id, horse)) => Row {
     id,
     name: horse.name,
@@ -45,7 +47,7 @@ pub view WeekScreen(on.open_day: Date) {
       </hgroup>
       <nav class="end" aria-label="Weeks">
         <WeekArrows>
-          <button disabled={@week.has(state.today)} on.click={state.show_day(state.today)}>
+          <button disabled={@week.has(calendar.today)} on.click={calendar.show_day(calendar.today)}>
             "This week"
           </button>
         </WeekArrows>
@@ -64,7 +66,7 @@ pub view WeekScreen(on.open_day: Date) {
               <button
                 class="plain"
                 aria-label="Open {locale.date(date, style: :full)}"
-                aria-current={if date == state.today { "date" }}
+                aria-current={if date == calendar.today { "date" }}
                 on.click={on.open_day(date)}
               >
                 {column.label}

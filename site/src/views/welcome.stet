@@ -1,29 +1,16 @@
-// The notice above every screen, for a school that's new, is the sample, or isn't being saved.
+// The notice above every screen, for a school that's new or is the sample.
 import widgets/dialog
 import ../rules/school { School }
 import ../state
+import ../state/commands
+import ../state/store
 
 pub view Welcome() {
   // Marking a horse lame offers replacements only for its unfinished rides.
   live horse_to_try =
     state.horses_by_name.first_where(entry => state.board.rides.any(ride => ride.horse == entry.0))
 
-  if state.is_out_of_date {
-    <div class="alert danger row" role="alert">
-      <span>
-        "Another tab has changed the school, so your changes here can't be saved. To keep them, download them from Backups first."
-      </span>
-      <button class="end" on.click={state.use_saved_school()}>"Use the saved school"</button>
-    </div>
-  } else if state.has_save_failed {
-    <p class="alert danger" role="alert">
-      "This browser couldn't save your changes. Open Backups, at the top, to download them or make room."
-    </p>
-  } else if state.is_unreadable {
-    <p class="alert danger" role="alert">
-      "The school that's saved in this browser couldn't be read, so this is the sample. Open Backups, at the top, to restore yours or download the damaged text."
-    </p>
-  } else if state.school.is_sample {
+  if store.school.is_sample {
     <aside class="row">
       <span>
         <b>"This is a sample school. "</b>
@@ -58,5 +45,5 @@ pub action start_afresh() {
     is_destructive: true,
   )
 
-  if is_sure { state.replace_school(School()) }
+  if is_sure { commands.replace_school(School()) }
 }

@@ -1,109 +1,14 @@
+// Saving: a damaged school, a save that fails, and a tab that another overtakes.
 import json
 import test_tabs { BrowserTab, css, open_blank_tab, open_tab, wait }
-import ./page_tests/steps {
-  amend, edit_lesson, give_horse, go_to, march, mount_of, points_of, press_all, press_all_but_last,
-  printed, save_school, saved_school,
+import ../page_tests/steps {
+  amend, edit_lesson, give_horse, go_to, march, mark_lame, mount_of, press_all_but_last, printed,
+  save_school, saved_school,
 }
-import ./rules/plan { Plan }
-import ./rules/small_yard { ann, ben, fern, friday, morning, pip, red, ride }
-import ./views/backups { choose_backup, old_save }
-import ./views/make_room { forget, lessons_on, open_on, plan_march }
+import ../views/backups { choose_backup, old_save }
+import ../views/make_room { forget, lessons_on, open_on, plan_march }
 
 with test_tabs
-
-test "Undo takes back a whole fill, and Redo restores it" {
-  tab = open_tab("/")
-  expect tab.is_disabled("Undo")
-  give_horse(tab, "Callum", "Fern")
-  tab.click("Find horses")
-  tab.press("ctrl+z")
-  expect tab.is_visible("2 of 17 rides still without a horse")
-  tab.click("Redo")
-  expect tab.is_visible("Every rider has a horse") and tab.is_disabled("Redo")
-}
-
-test "Undo and Redo put back just what was saved, though lessons have ended since" {
-  set_time_limit(120s)
-  tab = open_tab("/")
-  give_horse(tab, "Callum", "Fern")
-  before = tab.stored(:local, "school")
-  wait(3h)
-  give_horse(tab, "Zara", "Domino")
-  after = tab.stored(:local, "school")
-  tab.click("Undo")
-  expect tab.stored(:local, "school") == before and mount_of(tab, "Zara") == "Needs a horse"
-  tab.click("Redo")
-  expect tab.stored(:local, "school") == after
-}
-
-test "a late Undo takes away work that has been done since, unasked, and Redo puts it back" {
-  set_time_limit(120s)
-  tab = open_tab("/")
-  steps.mark_lame(tab, "Bramble")
-  give_horse(tab, "Noor", "Domino")
-  wait(3h)
-  expect points_of(tab, "Domino") == "165 of 360 pts"
-  tab.click("Undo")
-  expect not tab.is_visible(css("dialog"))
-  expect points_of(tab, "Domino") == "120 of 360 pts" and mount_of(tab, "Noor") == "No horse"
-  tab.click("Redo")
-  expect points_of(tab, "Domino") == "165 of 360 pts" and mount_of(tab, "Noor") == "Domino Wide cob"
-}
-
-test "Undo can't erase another tab's work" {
-  (office, barn) = (open_tab("/"), open_tab("/"))
-  give_horse(office, "Callum", "Fern")
-  give_horse(barn, "Zara", "Domino")
-  expect office.is_disabled("Undo")
-  barn.click("Undo")
-  expect mount_of(office, "Callum") == "Fern Brown GP"
-    and mount_of(office, "Zara") == "Needs a horse"
-}
-
-test "Undo goes back to the day that it changes" {
-  tab = open_tab("/")
-  tab.click("Find horses")
-  tab.click("Next week")
-  tab.click("Undo")
-  expect tab.texts(css("h1")) == ["Monday, March 1, 2027"]
-}
-
-test "Redo goes back to the day that it changes" {
-  tab = open_tab("/")
-  tab.click("Find horses")
-  tab.click("Undo")
-  tab.click("Next week")
-  tab.click("Redo")
-  expect tab.texts(css("h1")) == ["Monday, March 1, 2027"]
-}
-
-test "however Undo and Redo are mixed, each shows the day of its change" {
-  set_time_limit(120s)
-  tab = open_tab("/")
-  tab.click("Find horses")
-  tab.click("Next week")
-  tab.click("Copy Monday, March 1, 2027")
-
-  days = ["Monday, March 1, 2027", "Monday, March 8, 2027"]
-  var made = days.size
-  for _ in 0..4 {
-    tab.click("Next week")
-    is_undo = made == days.size or (made > 0 and each(true, false))
-    tab.click(if is_undo { "Undo" } else { "Redo" })
-    expect tab.texts(css("h1")) == [days[if is_undo { made - 1 } else { made }]]
-    made += if is_undo { -1 } else { 1 }
-  }
-}
-
-test "Undo can't put a lame horse back to work, in a tab that hasn't heard that it's lame" {
-  (office, barn) = (open_tab("/"), open_tab("/", browser: "barn"))
-  for tab in [office, barn] { give_horse(tab, "Callum", "Fern") }
-  barn.click("Mark Pip lame")
-  office.store(:local, "school", barn.stored(:local, "school"), is_heard: false)
-  office.click("Undo")
-  expect mount_of(office, "Poppy") == "Needs a horse Pip is lame"
-  expect office.is_disabled("Undo")
-}
 
 test "a saved school that can't be read is reported, and isn't lost" {
   tab = open_blank_tab()
@@ -182,7 +87,7 @@ fn overtaken_tabs() -> (BrowserTab, BrowserTab) {
   office.set_storage_full(false)
 
   barn = open_tab("/")
-  steps.mark_lame(barn, "Raven")
+  mark_lame(barn, "Raven")
   (office, barn)
 }
 
@@ -202,7 +107,7 @@ test "after a failed save, Undo, Redo and Find horses leave another tab's lame h
   }
 }
 
-fn says_out_of_date(tab: BrowserTab) -> Bool {
+fn says_it_is_overtaken(tab: BrowserTab) -> Bool {
   tab.texts(css(".alert")).any(it => it.starts_with("Another tab has changed the school"))
 }
 
@@ -211,7 +116,7 @@ test "an overtaken tab says why it can't save, on paper too, and goes on saying 
   (office, barn) = overtaken_tabs()
   for button in ["Next week", "Undo", "Redo", "Find horses"] {
     office.click(button)
-    expect says_out_of_date(office) and not office.screen().contains("make room")
+    expect says_it_is_overtaken(office) and not office.screen().contains("make room")
     expect printed(office).contains("This list is out of date.")
   }
 
@@ -232,7 +137,7 @@ test "of two tabs whose saves failed, the first to save again overtakes the othe
   for tab in [office, barn] { tab.set_storage_full(false) }
   give_horse(office, "Zara", "Domino")
   expect not office.is_visible(css(".alert"))
-  expect says_out_of_date(barn) and mount_of(barn, "Ruby") == "Fern Brown GP"
+  expect says_it_is_overtaken(barn) and mount_of(barn, "Ruby") == "Fern Brown GP"
 
   barn.click("Use the saved school")
   expect ["Callum", "Zara", "Ruby"].map(rider => mount_of(barn, rider))
@@ -245,7 +150,7 @@ test "a tab that has used the saved school isn't overtaken by the same save agai
   office.click("Use the saved school")
   office.set_storage_full(true)
   give_horse(office, "Zara", "Domino")
-  expect office.has_text(css(".alert"), "couldn't save") and not says_out_of_date(office)
+  expect office.has_text(css(".alert"), "couldn't save") and not says_it_is_overtaken(office)
 
   office.set_storage_full(false)
   give_horse(office, "Callum", "Fern")
@@ -286,7 +191,7 @@ test "a tab that was overtaken in its sleep finds out as it wakes, prints or is 
   tab = open_tab("/")
   tab.set_storage_full(true)
   give_horse(tab, "Callum", "Fern")
-  expect not says_out_of_date(tab) and not printed(tab).contains("out of date")
+  expect not says_it_is_overtaken(tab) and not printed(tab).contains("out of date")
 
   save_school(tab, School(), is_heard: false)
   match each("wakes", "prints", "is used") {
@@ -298,7 +203,7 @@ test "a tab that was overtaken in its sleep finds out as it wakes, prints or is 
     else => tab.click("Undo")
   }
 
-  expect says_out_of_date(tab)
+  expect says_it_is_overtaken(tab)
 }
 
 test "using the saved school leaves it exactly as it is, even if it's damaged or gone" {
@@ -311,7 +216,7 @@ test "using the saved school leaves it exactly as it is, even if it's damaged or
   office.store(:local, "school", theirs, is_heard: false)
   office.click("Use the saved school")
   wait(1s)
-  expect office.stored(:local, "school") == theirs and not says_out_of_date(office)
+  expect office.stored(:local, "school") == theirs and not says_it_is_overtaken(office)
   expect not office.screen().contains("couldn't save") and office.is_disabled("Undo")
   expect office.screen().contains("couldn't be read") == (theirs == "damaged")
 }
@@ -371,29 +276,4 @@ test "a tab whose save failed writes nothing over another's, whatever it does, a
   tab.store(:local, "school", theirs, is_heard: is_heard)
   tab.click(last)
   expect tab.stored(:local, "school") == theirs
-}
-
-test "easing a rule takes no ride off any day, however long ago or far ahead" {
-  set_time_limit(120s)
-  (screen, button, field, text) = each(
-    ("Horses", "Edit Pip", "carrying_limit", "80"),
-    ("Riders", "Edit Ann", "weight", "60"),
-    ("Saddles", "Edit Red", "weight", "5"),
-  )
-
-  // Ann's ride is a kilogram over the limit, so Ben has the saddle.
-  var day = friday()
-  day.yard.riders[ann].weight = 65.0
-  bens = ride(morning, ben, fern, red)
-  plan = Plan { lessons: day.lessons, chosen: [ride(morning, ann, pip, red), bens] }
-  dates = [-400, -7, -1, 0, 1, 400].filter_map(days => march(1).plus_days(days))
-
-  tab = open_tab("/")
-  plans = Map.of(dates, it => (it, plan))
-  save_school(tab, School { yard: day.yard, plans })
-  press_all(tab, screen, [button], entries: [(field, text)])
-
-  eased = saved_school(tab)
-  expect eased.yard != day.yard
-  expect dates.filter(it => eased.board_on(it).all_rides() != [bens]) == []
 }

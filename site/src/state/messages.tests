@@ -1,5 +1,4 @@
 // What the page says when an edit to the yard takes a horse away.
-import json
 import test_tabs { BrowserTab, css, open_tab, wait }
 import time { Date }
 import ../page_tests/steps {
