@@ -30,6 +30,7 @@ fn School.recall_rides(edit self, now: Now, only_on: Date?) {
   if only_on is none or dates.any(date => @has_lost_rides(date)) {
     dates = @plans.keys()
     @hold_all_lost_rides(dates)
+    prove every date: Date { dates.has(date) or not @plans.has(date) }
   }
 
   @recall_days(dates.sorted(), now)

@@ -14,10 +14,16 @@ pub fn School.put_horse(edit self, id: HorseId, horse: Horse, saddles: [SaddleId
 
   // All of its rides are held at first, so that a later one can't count against an earlier.
   for (date, rides) in before {
+    invariant keeps_recorded_work(old self, self)
+
     @plans[date].put_first(rides.filter(ride => ride.horse != id), @yard)
   }
 
-  for (date, rides) in before { @set_board(Board(@day_on(date), rides)) }
+  for (date, rides) in before {
+    invariant keeps_recorded_work(old self, self)
+
+    @set_board(Board(@day_on(date), rides))
+  }
 }
 
 pub fn School.remove_horse(edit self, id: HorseId) {
