@@ -44,7 +44,7 @@ The top bar has Undo, Redo and Backups. Keep a backup, since clearing the browse
 
 These hold whatever has been entered, saved or restored. The next section ends with what the proofs take for granted.
 
-- **Every unfinished ride on every board keeps the rules under [Every ride](#every-ride).** So no horse is planned to be overloaded, overworked, short of rest or ridden while lame, and no saddle is in two lessons at once. No unfinished ride appears that wasn't saved.
+- **Every unfinished ride on every board keeps the rules under [Every ride](#every-ride).** So none overloads or overworks a horse, cuts into its rest or gives it to a rider below its level, and no saddle is in two lessons at once. No unfinished ride appears that wasn't saved.
 - **No rider is overlooked.** One with no horse is counted as waiting, unless the lesson is over or they didn't ride. An edit's lost horses are found exactly, by rider and day.
 - **Remembered rides return.** Once they've been brought back, each saved ride whose lesson isn't over is on its board or would break a rule, and that stays true as time passes. Bringing them back forgets none, unless its rider has a horse in that lesson.
 - **Work that's done stays done.** Recording a day adds the work of just the rides that have begun, and makes those that have ended ridden. No change to the yard or choice of horses takes any of it off the record, and Didn't ride takes off just that horse's work in that lesson. Changing or removing a lesson is refused exactly when it would rewrite that lesson's work.

@@ -117,7 +117,7 @@ pub fn School.days_booked_after(self, horse: HorseId, after: Date) -> List<Date>
     .sorted()
 }
 
-// Makes these the day's chosen rides, ahead of any that are remembered.
+// Makes the board's rides its day's chosen ones, ahead of any that are remembered.
 fn School.set_board(edit self, board: Board) {
   proved require is_day_of(self, board.day)
   claim shows(old self, self, board.day.date, board.rides)
